@@ -11,6 +11,7 @@ import server/members
 import server/saved_state
 import ./accounts
 import ./disks
+import ./options
 import ./state { database, operator_role }
 
 fn add_routes(edit router: http.Router<Text>) {
@@ -27,6 +28,7 @@ fn main() {
   system.private_file_modes()  // so that this machine's other users can't read what it saves
   host = settings.host("HOST") else "127.0.0.1"
   port = settings.port("PORT") else 8080
+  chosen = options.from_settings()
   http_config = http.Config {
     max_body: 65_536,
     staff_role: operator_role,
@@ -35,7 +37,7 @@ fn main() {
 
   // Check the settings first, since opening the data may upgrade it, and that can't be undone.
   http_config.validate(host)
-  with saved_state.Store = database.open() {
+  with settings.Given = settings.give(chosen), saved_state.Store = database.open() {
     members.add_admin_from_env("OPERATOR_NAME", "OPERATOR_PASSWORD", database, operator_role)
     cores.each(config.core_count(port), _ => {
       http.serve(

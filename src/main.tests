@@ -1,9 +1,21 @@
 // These tests run the real server on a simulated network, disk and clock.
-import server/scenarios { anonymous, kill, start }
-import ./scenes { declare_disk, log_in, sign_up }
+import server/scenarios { anonymous, kill, start, write_file }
+import ./scenes { declare_disk, log_in, mount, sign_up, unmount }
 
+// Runs a scene on a machine that has directories for five disks, none of them declared yet.
 fn with_server(scene: fn()) {
-  scenarios.run(main, settings: ["OPERATOR_NAME=olga", "OPERATOR_PASSWORD=olga password"], scene)
+  scenarios.run(
+    main,
+    settings: ["OPERATOR_NAME=olga", "OPERATOR_PASSWORD=olga password"],
+    files: [
+      ("disks/a1/label", ""),
+      ("disks/a2/label", ""),
+      ("disks/b1/label", ""),
+      ("disks/b2/label", ""),
+      ("disks/c1/label", ""),
+    ],
+    scene,
+  )
 }
 
 test "an operator declares a disk once, and it outlasts a crash" with scenarios {
@@ -13,6 +25,7 @@ test "an operator declares a disk once, and it outlasts a crash" with scenarios 
     kill()
     start([])
     expect declare_disk(olga, "a1", "b", 100).status() == 409
+    expect olga.get("/disks").text_at("disks.0.enclosure") == "a"
   })
 }
 
@@ -34,5 +47,34 @@ test "a disk needs plain names and a capacity" with scenarios {
     for capacity in [-1, 0, (1 << 50) + 1] {
       expect declare_disk(olga, "a1", "a", capacity).status() == 400
     }
+  })
+}
+
+test "a disk needs a directory that's its own" with scenarios {
+  with_server(() => {
+    olga = log_in("olga")
+    expect declare_disk(olga, "z9", "z", 100).text_at("error") == "no_directory"
+
+    write_file("disks/a1/copies-of-b1/x", "another disk's")
+    expect declare_disk(olga, "a1", "a", 100).text_at("error") == "directory_in_use"
+
+    write_file("disks/a2/copies-of-a2/x", "another store's")
+    expect declare_disk(olga, "a2", "a", 100).text_at("error") == "directory_in_use"
+    expect olga.get("/disks").int_at("disks.size") == 0
+  })
+}
+
+test "a disk is offline while it's unmounted" with scenarios {
+  with_server(() => {
+    olga = log_in("olga")
+    expect declare_disk(olga, "a1", "a", 100).status() == 201
+    expect olga.get("/disks").json_at("disks.0.is_online") == "true"
+
+    unmount("a1")
+    expect declare_disk(olga, "a1", "a", 100).status() == 409
+    expect olga.get("/disks").json_at("disks.0.is_online") == "false"
+
+    mount("a1")
+    expect olga.get("/disks").json_at("disks.0.is_online") == "true"
   })
 }
