@@ -1,0 +1,81 @@
+// Which disks a file's copies belong on, by weighted rendezvous hashing.
+import sha256
+
+// A disk that may take new copies. Its capacity is its weight.
+pub data Candidate { name: Text, enclosure: Text, capacity: Int, free: Int }
+
+// Each disk has the highest score for a share of files that's in proportion to its capacity. A
+// score doesn't depend on the other disks, so adding or retiring one moves no file between the
+// rest. Careful: a change to this function moves nearly every stored copy.
+pub fn score(file_id: Str, disk: Str, capacity: Int) -> F64 {
+  digest = sha256.sha256("{file_id}/{disk}")
+  bits = digest.be64(0) else panic("a digest has 32 bytes")
+  draw = (F64(bits >> 12) + 0.5) / F64(1 << 52)  // This is uniform, and never 0 or 1.
+  F64(capacity) / -draw.ln()
+}
+
+// Returns the disks in the order that this file prefers them.
+pub fn rank(file_id: Str, disks: [Candidate]) -> List<Candidate> {
+  var scored = disks.map(disk => (score(file_id, disk.name, disk.capacity), disk))
+  scored.sort_by(((points, _)) => -points)
+  scored.map(((_, disk)) => disk)
+}
+
+// Returns the best disk that has room for a copy and isn't in one of the enclosures to `avoid`.
+pub fn first_fit(ranked: [Candidate], size: Int, avoid: [Text]) -> Candidate? {
+  claim if result is some(disk) {
+    ranked.has(disk) and size <= disk.free and not avoid.has(disk.enclosure)
+  } else {
+    every disk in ranked { disk.free < size or avoid.has(disk.enclosure) }
+  }
+
+  ranked.first_where(disk => size <= disk.free and not avoid.has(disk.enclosure))
+}
+
+// Returns the best disks for a new file's copies. There are fewer than `wanted` only if no other
+// enclosure has a disk with room.
+pub fn choose(ranked: [Candidate], size: Int, wanted: Size) -> List<Candidate> {
+  claim result.size <= wanted
+  claim every disk in result { ranked.has(disk) and size <= disk.free }
+  claim every i in 0..result.size {
+    every j in 0..i { result[i].enclosure != result[j].enclosure }
+  }
+
+  claim if result.size < wanted {
+    every disk in ranked {
+      disk.free < size or result.any(chosen => chosen.enclosure == disk.enclosure)
+    }
+  }
+
+  var chosen = List<Candidate>()
+  while chosen.size < wanted {
+    disk = first_fit(ranked, size, chosen.map(each => each.enclosure)) else break
+    chosen.push(disk)
+  }
+
+  chosen
+}
+
+// How many failures of an enclosure it takes to lose a file whose copies are in these.
+pub fn protection(enclosures: [Text]) -> Size {
+  claim result <= enclosures.size
+  claim if result == enclosures.size {
+    every i in 0..enclosures.size {
+      every j in 0..i { enclosures[i] != enclosures[j] }
+    }
+  }
+
+  var count = 0
+  for i, enclosure in enclosures {
+    invariant count <= i
+    invariant if count == i {
+      every a in 0..i {
+        every b in 0..a { enclosures[a] != enclosures[b] }
+      }
+    }
+
+    if not enclosures[..i].has(enclosure) { count += 1 }
+  }
+
+  count
+}
