@@ -10,14 +10,20 @@ pub fn add_routes(edit router: http.Router<Text>) {
   router.write("POST /disks", add)
 }
 
-data DiskView is Json { name: Text, enclosure: Text, capacity: Int, is_online: Bool }
+data DiskView is Json { name: Text, enclosure: Text, capacity: Int, used: Int, is_online: Bool }
 data DiskList is Json { disks: List<DiskView> }
 
 fn list(_: Staff<Text>) -> DiskList {
   var disks = List<DiskView>()
   for (name, disk) in database.state().disks.all().to_list() {
     is_online = volumes.is_online(name)
-    disks.push(DiskView { name, enclosure: disk.enclosure, capacity: disk.capacity, is_online })
+    disks.push(DiskView {
+      name,
+      enclosure: disk.enclosure,
+      capacity: disk.capacity,
+      used: disk.used,
+      is_online,
+    })
   }
 
   DiskList { disks }
