@@ -4,6 +4,7 @@
 // another has been mounted in its place, and nothing is then written to the wrong drive.
 import error
 import io
+import sha256
 import ./options
 
 const folder_prefix = "copies-of-"
@@ -14,6 +15,10 @@ fn folder_of(disk: Str) -> Path {
   folder_name = "{folder_prefix}{disk}"
   "{directory_of(disk)}/{folder_name}"
 }
+
+fn path_of(disk: Str, file_id: Str) -> Path { "{folder_of(disk)}/{file_id}" }
+
+// ## Disks
 
 // Makes a new disk's folder. It refuses a directory that's already another disk, since one drive
 // could then pass for two enclosures, and one with old copies, whose bytes nothing would count.
@@ -40,3 +45,63 @@ pub fn is_online(disk: Str) -> Bool {
 }
 
 fn is_folder(path: Path) -> Bool { io.stat(path)?.kind == :folder }
+
+// ## Writing a copy
+
+// A copy that's being written. `room` is what's left of the bytes that were reserved for it.
+pub type Writer { file: io.File, path: Path, room: Size }
+
+pub fn create(disk: Str, file_id: Str, reserved: Size) -> Writer {
+  claim if succeeds { result.room == reserved }
+
+  path = path_of(disk, file_id)
+  Writer { file: io.create_new(path, replacing: none), path, room: reserved }
+}
+
+pub fn Writer.add(edit self, chunk: [u8]) {
+  // Whatever the source sends, a copy never outgrows its reservation.
+  claim before io.File.add(_, bytes) { bytes == chunk and chunk.size <= old @room }
+  claim io.File.add.calls.size <= 1
+  claim if io.File.add called { @room == old @room - chunk.size } else { @room == old @room }
+
+  if chunk.size > @room { fail @file.error(:too_large) }
+  @room -= chunk.size
+  @file.add(chunk)
+}
+
+// Makes the copy and its name survive a power failure.
+pub fn Writer.finish(self) {
+  @file.sync()
+  io.sync_parent(@path)
+}
+
+// ## Reading one back
+
+pub type Digest = [u8; 32]
+
+// What a disk was found to hold. Only `read_back` makes one.
+pub check ReadBack {
+  pub readonly disk: Text,
+  pub readonly file_id: Text,
+  pub readonly size: Size,
+  pub readonly sha256: Digest,
+}
+
+pub fn read_back(disk: Str, file_id: Str) -> ReadBack {
+  file = io.open(path_of(disk, file_id))
+  var hash = sha256.Sha256.new(), size: Size = 0
+  while file.next_at(edit size) is some(chunk) { hash.add(chunk) }
+  ReadBack { disk, file_id, size, sha256: hash.digest() }
+}
+
+// ## Erasing one
+
+// Evidence that a copy's bytes have left its disk. Only `erase` makes one.
+pub check Erased { pub readonly disk: Text, pub readonly file_id: Text }
+
+// Fails if the disk is offline, since the copy would come back with it.
+pub fn erase(disk: Str, file_id: Str) -> Erased {
+  folder = io.Folder.open_to_edit(folder_of(disk))
+  folder.remove(file_id)
+  Erased { disk, file_id }
+}

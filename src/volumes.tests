@@ -1,0 +1,36 @@
+import settings
+import system { FakeDisk }
+
+with Fs, Disk, FileInfo, FileControl = FakeDisk.new(),
+  settings.Given = settings.give(options.Options { disks_folder: "disks" })
+
+fn write_hello() {
+  io.make_folders("disks/a1")
+  prepare("a1")
+  var writer = create("a1", "f", 5)
+  writer.add("hel")
+  expect writer.add("lo!") fails io.Error { reason: :too_large, .. }
+  writer.add("lo")
+  writer.finish()
+}
+
+test "a finished copy outlasts a power failure, and reads back" {
+  write_hello()
+  Disk.restart(each(0..10))
+  found = read_back("a1", "f")
+  expect found.size == 5 and found.sha256 == sha256.sha256("hello")
+}
+
+test "an erased copy stays erased" {
+  write_hello()
+  for _ in 0..2 { _ = erase("a1", "f") }
+  Disk.restart(each(0..10))
+  expect read_back("a1", "f") fails io.Error { reason: :missing, .. }
+}
+
+test "nothing is written to an unmounted disk, or taken for erased there" {
+  write_hello()
+  io.rename("disks/a1/copies-of-a1", "elsewhere")
+  expect create("a1", "g", 5) fails io.Error { reason: :missing, .. }
+  expect erase("a1", "f") fails io.Error { reason: :missing, .. }
+}
