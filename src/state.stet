@@ -4,6 +4,7 @@ must only panic explicitly
 import error
 import server/saved_state { Tx }
 import server/store
+import ./volumes { Digest, Erased, ReadBack }
 
 pub const operator_role = 1
 
@@ -25,13 +26,24 @@ pub data StoredDisk { enclosure: Text, capacity: Capacity, used: Size = 0 } wher
 
 // A copy's row is saved before its first byte is written, and removed after its last is gone, so
 // the rows cover whatever a crash leaves on a disk. Bytes are written only to an incoming copy, and
-// erased only from an outgoing one.
-pub type Stage = incoming | outgoing
+// erased only from an outgoing one. A kept one has the hash of what was read back from it.
+pub type Stage = incoming | kept(Digest) | outgoing
 
 // `disk` repeats a part of the key, because the rule on totals is given only the row.
 pub data StoredCopy { disk: Text, size: Size, stage: Stage }
 
+// `homes` are the disks that have its kept copies. Its bytes never change.
+pub data StoredFile {
+  owner: Text,
+  name: Text,
+  size: Size,
+  sha256: Digest,
+  uploaded_at: Moment,
+  homes: List<Text>,
+}
+
 pub type State {
+  pub readonly files: store.Table<Text, StoredFile> = store.Table(),
   pub readonly disks: store.Table<Text, StoredDisk> = store.Table(),
   pub readonly copies: store.Table<(Text, Text), StoredCopy> = store.Table(),  // by file and disk
 }
@@ -44,7 +56,7 @@ pub State is saved_state.Stored {
   keeps_members = true
 
   fn rules(before: State, after: State, edit tx: Tx) {
-    State { disks, copies } = after  // A new table won't compile until it's listed here.
+    State { files, disks, copies } = after  // A new table won't compile until it's listed here.
 
     is_as_declared = disks.all_changes(before.disks, (_, was, now) => {
       was?.enclosure == now?.enclosure and was?.capacity == now?.capacity
@@ -76,6 +88,52 @@ pub State is saved_state.Stored {
 
     kept_in_order = tx.keeps_rule("a copy goes through its stages in order", is_in_order)
     proved require kept_in_order
+
+    is_owners = files.all_changes(before.files, (_, was, now) => match (was, now) {
+      (none, some(file)) | (some(file), none) => file.owner == tx.user_id
+      _ => was?.owner == now?.owner
+    })
+
+    kept_owners = tx.keeps_rule("only its owner adds or deletes a file", is_owners)
+    proved require kept_owners
+
+    is_whole = files.all_changes(before.files, (_, was, now) => match (was, now) {
+      (some(first), some(then)) => first.homes.size == then.homes.size
+        and first.size == then.size
+        and first.sha256 == then.sha256
+      _ => true
+    })
+
+    kept_whole = tx.keeps_rule("a file keeps its contents and its number of copies", is_whole)
+    proved require kept_whole
+
+    is_matched = files.all_changes(before.files, (id, was, now) => {
+      file = now else return true
+      every i in 0..file.homes.size {
+        was?.homes.get(i) == file.homes[i]
+          or copies.get((id, file.homes[i]))?.stage == :kept(file.sha256)
+      }
+    })
+
+    kept_matched = tx.keeps_rule("a new copy has been read back and matched", is_matched)
+    proved require kept_matched
+
+    is_apart = files.all_changes(before.files, (_, was, now) => {
+      file = now else return true
+      every i in 0..file.homes.size {
+        was?.homes.get(i) == file.homes[i] or after.is_alone_in_enclosure(file.homes, i)
+      }
+    })
+
+    kept_apart = tx.keeps_rule("a new copy has an enclosure to itself", is_apart)
+    proved require kept_apart
+
+    is_unneeded = copies.all_changes(before.copies, ((id, disk), was, _) => {
+      was?.stage is not some(:kept(_)) or not (files.get(id)?.homes.has(disk) else false)
+    })
+
+    kept_unneeded = tx.keeps_rule("a copy stays while its file counts on it", is_unneeded)
+    proved require kept_unneeded
   }
 }
 
@@ -87,6 +145,26 @@ pub fn State.add_disk(edit self, name: Str, enclosure: Str, capacity: Capacity) 
   }
 
   @disks.insert(name, StoredDisk { enclosure, capacity })
+}
+
+pub fn State.enclosure_of(self, disk: Str) -> Text {
+  claim @disks.row(disk)?.enclosure == result
+
+  @disks.get(disk)?.enclosure else panic("disks are never removed")
+}
+
+// Whether none of the other disks in the list shares an enclosure with the one at this position.
+fn State.is_alone_in_enclosure(self, homes: [Text], at: Size) -> Bool {
+  require at < homes.size
+
+  // The rules and the code both call this, so only this claim would notice a mistake in it.
+  claim result == every other in 0..homes.size {
+    other == at or @disks.row(homes[other])?.enclosure != @disks.row(homes[at])?.enclosure
+  }
+
+  every other in 0..homes.size {
+    other == at or @disks.get(homes[other])?.enclosure != @disks.get(homes[at])?.enclosure
+  }
 }
 
 // ## Room for copies
@@ -109,6 +187,7 @@ pub fn State.discard_incoming(edit self, file_id: Str) -> List<Text> {
   var outgoing = List<Text>()
   for key in @copies.all().under(file_id).keys() {
     var stored = @copies.get(key) else panic("the walk has just found it")
+    if stored.stage is :kept(_) { continue }
     stored.stage = :outgoing
     @copies.put(key, stored)
     outgoing.push(key.1)
@@ -118,8 +197,8 @@ pub fn State.discard_incoming(edit self, file_id: Str) -> List<Text> {
 }
 
 // Gives a disk back the room of an outgoing copy whose bytes are gone.
-pub fn State.release(edit self, file_id: Str, disk_name: Str) {
-  key = (file_id, disk_name)
+pub fn State.release(edit self, erased: Erased) {
+  key = (erased.file_id, erased.disk)
   stored = @copies.get(key) else return  // An earlier try was saved after all.
   if stored.stage is not :outgoing { panic("only an outgoing copy is erased") }
 
@@ -127,4 +206,45 @@ pub fn State.release(edit self, file_id: Str, disk_name: Str) {
   disk.used = Size.of(disk.used - stored.size) else panic("its use includes this copy")
   @disks.put(stored.disk, disk)
   @copies.remove(key)
+}
+
+// ## Files
+
+// Records an upload, given what was read back from each of its homes, in the same order.
+pub fn State.add_file(edit self, tx: Tx, id: Str, take file: StoredFile, found: [ReadBack]) {
+  require file.owner == tx.user_id and found.size == file.homes.size
+
+  for i, home in file.homes {
+    invariant every j in 0..i {
+      @copies.row((id, file.homes[j]))?.stage == :kept(file.sha256)
+    }
+
+    @keep_copy(id, file, home, found[i])
+  }
+
+  if not every i in 0..file.homes.size { @is_alone_in_enclosure(file.homes, i) } {
+    fail error.conflict("the disks changed during the upload", code: "disks_changed")
+  }
+
+  @files.insert(id, file)
+}
+
+// Makes an incoming copy a kept one, if what was read back from it is the file.
+fn State.keep_copy(edit self, id: Str, file: StoredFile, disk: Str, found: ReadBack) {
+  claim if succeeds {
+    found.file_id == id
+      and found.disk == disk
+      and found.size == file.size
+      and found.sha256 == file.sha256
+  }
+
+  if found.file_id != id or found.disk != disk { panic("the right copy was read back") }
+  if found.size != file.size or found.sha256 != file.sha256 {
+    fail error.unavailable("a copy read back wrong", code: "mismatch")
+  }
+
+  var stored = @copies.get((id, disk)) else panic("a copy is reserved before it's written")
+  if stored.stage is not :incoming { panic("a copy isn't given up while it's being written") }
+  stored.stage = :kept(found.sha256)
+  @copies.put((id, disk), stored)
 }

@@ -1,10 +1,36 @@
 // Most of these tests break a rule in `State.rules` on purpose. The routes never do, so nothing
 // else would notice if a rule were weakened or removed.
 
-// Three disks of 100 bytes, and an incoming copy of 10.
+import io
+import settings
+import sha256
+import system { FakeDisk }
+import ./options
+
+with Fs, Disk, FileInfo, FileControl = FakeDisk.new(),
+  settings.Given = settings.give(options.Options { disks_folder: "disks" })
+
+const digest: Digest = [7; 32]
+
+fn file_on(take homes: List<Text>, owner: Str = "ann") -> StoredFile {
+  StoredFile { owner, name: "x", size: 0, sha256: digest, uploaded_at: Moment.epoch(), homes }
+}
+
+fn State.set_stage(edit self, file_id: Str, disk: Str, stage: Stage) {
+  expect @copies.update((file_id, disk), stored => { stored.stage = stage })
+}
+
+// Ann's file "f" is kept on a1 and b1, and has incoming copies on a2 and b2. The upload "new" has
+// 10 bytes on the way to a1.
 fn sample() -> State {
   var state = State {}
-  for name in ["a1", "b1", "b2"] { state.add_disk(name, name[..1], 100) }
+  for name in ["a1", "a2", "b1", "b2"] {
+    state.add_disk(name, name[..1], 100)
+    expect state.reserve("f", name, 0)
+  }
+
+  for name in ["a1", "b1"] { state.set_stage("f", name, :kept(digest)) }
+  state.files.put("f", file_on(["a1", "b1"]))
   expect state.reserve("new", "a1", 10)
   state
 }
@@ -59,6 +85,61 @@ test "a copy takes up room from its reservation until its release" {
   expect state.discard_incoming("new") == ["a1"]
   expect not state.reserve("small", "a1", 1)
 
-  for _ in 0..2 { state.release("new", "a1") }
+  io.make_folders("disks/a1/copies-of-a1")
+  for _ in 0..2 { state.release(volumes.erase("a1", "new")) }
   expect state.disks.get("a1")?.used == 90
+}
+
+test "only its owner adds or deletes a file" {
+  rule = "only its owner adds or deletes a file"
+  expect broken_rule(state => state.files.put("g", file_on([], owner: "bo"))) == rule
+  expect broken_rule(state => state.files.put("f", file_on(["a1", "b1"], owner: "bo"))) == rule
+}
+
+test "a file keeps its contents and its number of copies" {
+  rule = "a file keeps its contents and its number of copies"
+  changed = StoredFile { ..file_on(["a1", "b1"]), sha256: [8; 32] }
+  expect broken_rule(state => state.files.put("f", file_on(["a1"]))) == rule
+  expect broken_rule(state => state.files.put("f", changed)) == rule
+}
+
+// Has "f" count on this disk in place of b1, with its copy there at this stage.
+fn State.replace_b1(edit self, disk: Str, stage: Stage) {
+  @set_stage("f", disk, stage)
+  @set_stage("f", "b1", :outgoing)
+  @files.put("f", file_on(["a1", disk]))
+}
+
+test "a new copy has been read back and matched" {
+  rule = "a new copy has been read back and matched"
+  expect broken_rule(state => state.replace_b1("b2", :kept(digest))) == ""
+  expect broken_rule(state => state.replace_b1("b2", :incoming)) == rule
+  expect broken_rule(state => state.replace_b1("b2", :kept([8; 32]))) == rule
+}
+
+test "a new copy has an enclosure to itself" {
+  expect broken_rule(state => state.replace_b1("a2", :kept(digest)))
+    == "a new copy has an enclosure to itself"
+}
+
+test "a copy stays while its file counts on it" {
+  expect broken_rule(state => state.set_stage("f", "b1", :outgoing))
+    == "a copy stays while its file counts on it"
+}
+
+test "a file is added only if every copy reads back as it was sent" {
+  second = each("hello", "hellp", "hell", "hello!")
+  var state = sample(), found = List<ReadBack>()
+  for (disk, contents) in [("a1", "hello"), ("b1", second)] {
+    expect state.reserve("g", disk, 5)
+    folder = "copies-of-{disk}"
+    io.make_folders("disks/{disk}/{folder}")
+    io.save("disks/{disk}/{folder}/g", contents)
+    found.push(volumes.read_back(disk, "g"))
+  }
+
+  tx = saved_state.fake_tx("ann", Moment.epoch())
+  file = StoredFile { ..file_on(["a1", "b1"]), size: 5, sha256: sha256.sha256("hello") }
+  state.add_file(tx, "g", file, found) catch e { expect e.status == 503 }
+  expect state.files.has("g") == (second == "hello")
 }
