@@ -13,10 +13,12 @@ import ./accounts
 import ./disks
 import ./options
 import ./state { database, operator_role }
+import ./uploads
 
 fn add_routes(edit router: http.Router<Text>) {
   accounts.add_routes(edit router)
   disks.add_routes(edit router)
+  uploads.add_routes(edit router)
   router.health("/healthz", () => true)
 }
 

@@ -1,7 +1,24 @@
 // Helpers for the tests that run the real server on a simulated network, disk and clock.
 import io
 import json
-import server/scenarios { Reply, TestClient, anonymous, as_user }
+import server/scenarios { Reply, TestClient, anonymous, as_user, read_file }
+import ./main
+
+// Runs a scene on a machine that has directories for five disks, none of them declared yet.
+pub fn with_server(scene: fn()) {
+  scenarios.run(
+    main.main,
+    settings: ["OPERATOR_NAME=olga", "OPERATOR_PASSWORD=olga password"],
+    files: [
+      ("disks/a1/label", ""),
+      ("disks/a2/label", ""),
+      ("disks/b1/label", ""),
+      ("disks/b2/label", ""),
+      ("disks/c1/label", ""),
+    ],
+    scene,
+  )
+}
 
 pub fn sign_up(name: Str) -> TestClient {
   as_user(name).with_login(anonymous().post("/join", "name={name}&password={name}+password", :form))
@@ -24,4 +41,41 @@ pub fn unmount(disk: Str) {
 
 pub fn mount(disk: Str) {
   io.rename("disks/unmounted-{disk}", "disks/{disk}/copies-of-{disk}")
+}
+
+// Declares disks, each in the enclosure that its name begins with, and returns the operator.
+pub fn with_disks(disks: [(Str, Int)]) -> TestClient {
+  olga = log_in("olga")
+  for (name, capacity) in disks {
+    expect declare_disk(olga, name, name[..1], capacity).status() == 201
+  }
+
+  olga
+}
+
+pub fn send_file(member: TestClient, name: Str, contents: Str) -> Reply {
+  member.post("/files?name={name.percent_encode()}", contents, :bytes)
+}
+
+const all_disks: List<Text> = ["a1", "a2", "b1", "b2", "c1"]
+
+pub fn copy_path(disk: Str, id: Str) -> Text { "disks/{disk}/copies-of-{disk}/{id}" }
+
+// The disks that really have these contents under this id.
+pub fn disks_with(id: Str, contents: Str) -> List<Text> {
+  all_disks.filter(disk => read_file(copy_path(disk, id)) == contents)
+}
+
+// How many bytes a disk really holds.
+pub fn bytes_on(disk: Str) -> Int {
+  folder = "copies-of-{disk}"
+  io.list("disks/{disk}/{folder}").sum(entry => entry.stat.size)
+}
+
+// Whether each disk holds exactly what the server says that it does.
+pub fn is_accounted_for(operator: TestClient) -> Bool {
+  listed = operator.get("/disks")
+  every i in 0..listed.int_at("disks.size") {
+    bytes_on(listed.text_at("disks.{i}.name")) == listed.int_at("disks.{i}.used")
+  }
 }

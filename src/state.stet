@@ -4,6 +4,7 @@ must only panic explicitly
 import error
 import server/saved_state { Tx }
 import server/store
+import ./placement { Candidate }
 import ./volumes { Digest, Erased, ReadBack }
 
 pub const operator_role = 1
@@ -42,8 +43,16 @@ pub data StoredFile {
   homes: List<Text>,
 }
 
+pub data FileIndexes { owner_and_name: store.Index<(Text, Text)> }
+
+pub FileIndexes is store.Indexes<Text, StoredFile> {
+  fn add_keys(edit self, _id: Text, file: StoredFile) {
+    @owner_and_name.add_unique((file.owner, file.name))
+  }
+}
+
 pub type State {
-  pub readonly files: store.Table<Text, StoredFile> = store.Table(),
+  pub readonly files: store.Table<Text, StoredFile, store.InMemory, FileIndexes> = store.Table(),
   pub readonly disks: store.Table<Text, StoredDisk> = store.Table(),
   pub readonly copies: store.Table<(Text, Text), StoredCopy> = store.Table(),  // by file and disk
 }
@@ -121,7 +130,7 @@ pub State is saved_state.Stored {
     is_apart = files.all_changes(before.files, (_, was, now) => {
       file = now else return true
       every i in 0..file.homes.size {
-        was?.homes.get(i) == file.homes[i] or after.is_alone_in_enclosure(file.homes, i)
+        was?.homes.get(i) == file.homes[i] or is_alone_in_enclosure(disks, file.homes, i)
       }
     })
 
@@ -153,17 +162,30 @@ pub fn State.enclosure_of(self, disk: Str) -> Text {
   @disks.get(disk)?.enclosure else panic("disks are never removed")
 }
 
+// The disks that may take new copies.
+fn State.candidates(self, online: Set<Text>) -> List<Candidate> {
+  @disks.all().to_list().filter_map(((name, disk)) => {
+    if not online.has(name) { return none }
+    Candidate {
+      name,
+      enclosure: disk.enclosure,
+      capacity: disk.capacity,
+      free: disk.capacity - disk.used,
+    }
+  })
+}
+
 // Whether none of the other disks in the list shares an enclosure with the one at this position.
-fn State.is_alone_in_enclosure(self, homes: [Text], at: Size) -> Bool {
+fn is_alone_in_enclosure(disks: store.Table<Text, StoredDisk>, homes: [Text], at: Size) -> Bool {
   require at < homes.size
 
   // The rules and the code both call this, so only this claim would notice a mistake in it.
   claim result == every other in 0..homes.size {
-    other == at or @disks.row(homes[other])?.enclosure != @disks.row(homes[at])?.enclosure
+    other == at or disks.row(homes[other])?.enclosure != disks.row(homes[at])?.enclosure
   }
 
   every other in 0..homes.size {
-    other == at or @disks.get(homes[other])?.enclosure != @disks.get(homes[at])?.enclosure
+    other == at or disks.get(homes[other])?.enclosure != disks.get(homes[at])?.enclosure
   }
 }
 
@@ -179,6 +201,28 @@ pub fn State.reserve(edit self, file_id: Str, disk_name: Str, size: Size) -> Boo
   @disks.put(disk_name, disk)
   @copies.insert((file_id, disk_name), StoredCopy { disk: disk_name, size, stage: :incoming })
   true
+}
+
+// Reserves room for each copy of a new file, on disks that are `online`, and returns those disks.
+pub fn State.reserve_upload(
+  edit self,
+  id: Str,
+  size: Size,
+  wanted: Size,
+  online: Set<Text>,
+) -> List<Text> {
+  claim if succeeds { result.size == wanted }
+
+  chosen = placement.choose(placement.rank(id, @candidates(online)), size, wanted)
+  if chosen.size < wanted {
+    fail error.new(507, "too few enclosures have room for this file", code: "no_room")
+  }
+
+  for disk in chosen {
+    if not @reserve(id, disk.name, size) { panic("a chosen disk has room") }
+  }
+
+  chosen.map(disk => disk.name)
 }
 
 // Gives up a file's incoming copies, and returns the disks that have an outgoing one. Nothing may
@@ -210,10 +254,19 @@ pub fn State.release(edit self, erased: Erased) {
 
 // ## Files
 
+// Fails unless this member may add such a file. Since a name is used only once, an upload whose
+// reply was lost is safe to send again.
+pub fn State.admit_upload(self, owner: Str, name: Str) {
+  if @files.count_by(it => it.owner_and_name, (owner, name)) > 0 {
+    fail error.conflict("you already have a file of that name", code: "taken")
+  }
+}
+
 // Records an upload, given what was read back from each of its homes, in the same order.
 pub fn State.add_file(edit self, tx: Tx, id: Str, take file: StoredFile, found: [ReadBack]) {
   require file.owner == tx.user_id and found.size == file.homes.size
 
+  @admit_upload(file.owner, file.name)
   for i, home in file.homes {
     invariant every j in 0..i {
       @copies.row((id, file.homes[j]))?.stage == :kept(file.sha256)
@@ -222,7 +275,7 @@ pub fn State.add_file(edit self, tx: Tx, id: Str, take file: StoredFile, found: 
     @keep_copy(id, file, home, found[i])
   }
 
-  if not every i in 0..file.homes.size { @is_alone_in_enclosure(file.homes, i) } {
+  if not every i in 0..file.homes.size { is_alone_in_enclosure(@disks, file.homes, i) } {
     fail error.conflict("the disks changed during the upload", code: "disks_changed")
   }
 

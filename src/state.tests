@@ -139,7 +139,7 @@ test "a file is added only if every copy reads back as it was sent" {
   }
 
   tx = saved_state.fake_tx("ann", Moment.epoch())
-  file = StoredFile { ..file_on(["a1", "b1"]), size: 5, sha256: sha256.sha256("hello") }
+  file = StoredFile { ..file_on(["a1", "b1"]), name: "y", size: 5, sha256: sha256.sha256("hello") }
   state.add_file(tx, "g", file, found) catch e { expect e.status == 503 }
   expect state.files.has("g") == (second == "hello")
 }

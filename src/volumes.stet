@@ -44,6 +44,8 @@ pub fn is_online(disk: Str) -> Bool {
   is_folder(folder_of(disk)) catch _ { false }
 }
 
+pub fn online_among(disks: [Text]) -> Set<Text> { Set.of(disks.filter(disk => is_online(disk))) }
+
 fn is_folder(path: Path) -> Bool { io.stat(path)?.kind == :folder }
 
 // ## Writing a copy

@@ -1,24 +1,9 @@
-// These tests run the real server on a simulated network, disk and clock.
 import server/scenarios { anonymous, kill, start, write_file }
-import ./scenes { declare_disk, log_in, mount, sign_up, unmount }
+import ./scenes { declare_disk, log_in, mount, sign_up, unmount, with_server }
 
-// Runs a scene on a machine that has directories for five disks, none of them declared yet.
-fn with_server(scene: fn()) {
-  scenarios.run(
-    main,
-    settings: ["OPERATOR_NAME=olga", "OPERATOR_PASSWORD=olga password"],
-    files: [
-      ("disks/a1/label", ""),
-      ("disks/a2/label", ""),
-      ("disks/b1/label", ""),
-      ("disks/b2/label", ""),
-      ("disks/c1/label", ""),
-    ],
-    scene,
-  )
-}
+with scenarios
 
-test "an operator declares a disk once, and it outlasts a crash" with scenarios {
+test "an operator declares a disk once, and it outlasts a crash" {
   with_server(() => {
     olga = log_in("olga")
     expect declare_disk(olga, "a1", "a", 100).status() == 201
@@ -29,14 +14,14 @@ test "an operator declares a disk once, and it outlasts a crash" with scenarios 
   })
 }
 
-test "nobody else can declare a disk" with scenarios {
+test "nobody else can declare a disk" {
   with_server(() => {
     expect declare_disk(sign_up("ann"), "a1", "a", 100).status() == 403
     expect declare_disk(anonymous(), "a1", "a", 100).status() == 401
   })
 }
 
-test "a disk needs plain names and a capacity" with scenarios {
+test "a disk needs plain names and a capacity" {
   with_server(() => {
     olga = log_in("olga")
     for name in ["", "..", "a/b", "A1", "a 1"] {
@@ -50,7 +35,7 @@ test "a disk needs plain names and a capacity" with scenarios {
   })
 }
 
-test "a disk needs a directory that's its own" with scenarios {
+test "a disk needs a directory that's its own" {
   with_server(() => {
     olga = log_in("olga")
     expect declare_disk(olga, "z9", "z", 100).text_at("error") == "no_directory"
@@ -64,7 +49,7 @@ test "a disk needs a directory that's its own" with scenarios {
   })
 }
 
-test "a disk is offline while it's unmounted" with scenarios {
+test "a disk is offline while it's unmounted" {
   with_server(() => {
     olga = log_in("olga")
     expect declare_disk(olga, "a1", "a", 100).status() == 201

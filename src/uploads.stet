@@ -1,0 +1,84 @@
+// Takes a member's upload: reserves room, writes every copy, reads each back, and records the file.
+import codec
+import error
+import io
+import json { Json }
+import sha256
+import uuid
+import server/http { Created, Reply, Request, Response, SignedIn }
+import server/verbs { Verbs }
+import ./leftovers
+import ./options
+import ./state { StoredFile, database }
+import ./volumes { Digest }
+
+const max_file_bytes = 4 << 30
+
+pub fn add_routes(edit router: http.Router<Text>) {
+  limits = http.Options { max_body: max_file_bytes, stream_body: true, time_limit: 2h, cpu: 60s }
+  router.with(limits, group => group.write_stream("POST /files", upload))
+}
+
+type FileName = Text where 1 <= it.size <= 255
+data Naming is http.Query { name: FileName }
+data Uploaded is Json { id: Text, name: Text, size: Int, sha256: Text }
+
+fn upload(caller: SignedIn<Text>, edit out: http.Stream, request: Request, naming: Naming) {
+  size = declared_size(request)
+  id = "{uuid.v4(Random.bytes(16))}"
+  response = leftovers.with_turn(id, () => store(caller, edit out, request, id, naming.name, size))
+  out.send(response else panic("nobody else knows a new id"))
+}
+
+// Room is reserved before a byte is written, so the size has to be known first.
+fn declared_size(request: Request) -> Size {
+  if not request.has_body() { return 0 }
+  length = request.header("content-length") else fail error.new(411, "send a Content-Length")
+  size = length.to_int() else fail error.bad_request("Content-Length isn't a number")
+  if not 0 <= size <= max_file_bytes { fail error.new(413, "a file can have up to 4 GiB") }
+  size
+}
+
+fn store(
+  caller: SignedIn<Text>,
+  edit out: http.Stream,
+  request: Request,
+  id: Str,
+  name: Str,
+  size: Size,
+) -> Response {
+  online = volumes.online_among(database.state().disks.all().keys())
+  wanted = options.current().copies
+  homes = database.change(caller, (state, tx) => {
+    state.admit_upload(tx.user_id, name)
+    state.reserve_upload(id, size, wanted, online)
+  })
+
+  digest = write_copies(edit out, request, id, size, homes) catch io.Error(e) { fail e.error() }
+  found = homes.map(disk => volumes.read_back(disk, id)) catch e { fail e.error() }
+
+  database.change(caller, (state, tx) => {
+    file = StoredFile { owner: tx.user_id, name, size, sha256: digest, uploaded_at: tx.now, homes }
+    state.add_file(tx, id, file, found)
+  })
+
+  Created(Uploaded { id, name, size, sha256: codec.hex(digest) }).respond()
+}
+
+// Writes the body to each of these disks, and returns its hash.
+fn write_copies(
+  edit out: http.Stream,
+  request: Request,
+  id: Str,
+  size: Size,
+  homes: [Text],
+) -> Digest {
+  var writers = homes.map(disk => volumes.create(disk, id, size)), hash = sha256.Sha256.new()
+  out.each_chunk(request, chunk => {
+    hash.add(chunk)
+    for edit writer in writers { writer.add(chunk) }
+  })
+
+  for writer in writers { writer.finish() }
+  hash.digest()
+}

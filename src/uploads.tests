@@ -1,0 +1,85 @@
+import tasks
+import server/scenarios { anonymous, becomes_true, close, start, write }
+import ./scenes {
+  bytes_on, disks_with, is_accounted_for, send_file, sign_up, unmount, with_disks, with_server,
+}
+
+with scenarios
+
+test "each upload has a copy in two enclosures" {
+  with_server(() => {
+    olga = with_disks([("a1", 1_000), ("a2", 1_000), ("b1", 200)])
+    ann = sign_up("ann")
+    for i in 0..12 {
+      reply = send_file(ann, "{i}", "file {i}")
+      expect reply.text_at("sha256") == codec.hex(sha256.sha256("file {i}"))
+      expect disks_with(reply.text_at("id"), "file {i}").map(disk => copy disk[..1]) == ["a", "b"]
+    }
+
+    expect bytes_on("a1") > 0 and bytes_on("a2") > 0 and is_accounted_for(olga)
+  })
+}
+
+test "an upload is refused unless separate enclosures have room for every copy" {
+  with_server(() => {
+    ann = sign_up("ann")
+    expect send_file(ann, "empty", "").status() == 507
+
+    olga = with_disks([("a1", 100), ("a2", 100), ("b1", 5)])
+    expect send_file(ann, "six", "123456").text_at("error") == "no_room"
+    expect send_file(ann, "five", "12345").status() == 201
+    expect send_file(ann, "one", "1").status() == 507
+    expect send_file(ann, "empty", "").status() == 201
+    expect bytes_on("a1") + bytes_on("a2") == 5 and is_accounted_for(olga)
+  })
+}
+
+test "COPIES sets the number of copies, and an offline disk is skipped" {
+  with_server(() => {
+    _ = with_disks([("a1", 1), ("b1", 1 << 40), ("b2", 1), ("c1", 1)])
+    start(["COPIES=3"])
+    unmount("b1")
+    expect disks_with(send_file(sign_up("ann"), "x", "x").text_at("id"), "x") == ["a1", "b2", "c1"]
+  })
+}
+
+test "uploads at the same time can't share the last of the room" {
+  with_server(() => {
+    olga = with_disks([("a1", 10), ("b1", 10)])
+    ann = sign_up("ann").with_slow_body(1s)
+    statuses =
+      simulate(only: [], () => tasks.map_index(3, i => send_file(ann, "{i}", "1234").status()))
+    expect statuses.sorted() == [201, 201, 507]
+    expect bytes_on("a1") == 8 and is_accounted_for(olga)
+  })
+}
+
+test "an upload that's cut off, or has no length, leaves nothing behind" {
+  with_server(() => {
+    olga = with_disks([("a1", 10), ("b1", 10)])
+    token = anonymous().post("/login", "name=olga&password=olga+password", :form).text_at("token")
+    head = "POST /files?name=x HTTP/1.1\r\nhost: 127.0.0.1\r\nauthorization: Bearer {token}\r\n"
+
+    _ = write("cut", "{head}content-length: 8\r\n\r\n1234", 1s)
+    expect olga.get("/disks").int_at("disks.0.used") == 8 and bytes_on("a1") == 4
+    close("cut")
+    expect becomes_true(2s, () => bytes_on("a1") == 0 and is_accounted_for(olga))
+
+    chunked = write("chunked", "{head}transfer-encoding: chunked\r\n\r\n1\r\nx\r\n0\r\n\r\n", 1s)
+    expect chunked[0].status() == 411
+    expect write("huge", "{head}content-length: {(4 << 30) + 1}\r\n\r\n", 1s)[0].status() == 413
+  })
+}
+
+test "a member's names are each used once, even by uploads at the same time" {
+  with_server(() => {
+    olga = with_disks([("a1", 100), ("b1", 100)])
+    ann = sign_up("ann").with_slow_body(1s)
+    statuses =
+      simulate(only: [], () => tasks.map_index(2, _ => send_file(ann, "x", "1234").status()))
+    expect statuses.sorted() == [201, 409]
+    expect send_file(ann, "x", "5678").text_at("error") == "taken"
+    expect send_file(sign_up("bo"), "x", "56").status() == 201
+    expect bytes_on("a1") == 6 and is_accounted_for(olga)
+  })
+}
