@@ -1,12 +1,17 @@
 // Clears away the copies that no file counts on.
 import error
 import logging
+import tasks
 import server/rules
 import server/slots
 import ./state { database }
 import ./volumes
 
 const one_at_a_time = slots.Limit { name: "file", max_per_key: 1 }
+const sweep_interval = 10s
+
+// A disk that has gone read-only would otherwise flood the log at every sweep.
+const max_failures_per_sweep = 10
 
 // Runs `work`, which may reserve and write copies of this file, and then clears its leftovers.
 // Returns none at once if another task is working on the file.
@@ -17,30 +22,54 @@ pub fn with_turn<R: Owned>(file_id: Str, work: fn() -> R fails error.Error) -> R
     fails error.Error {
   slots.try_run(one_at_a_time, file_id, () => {
     outcome = work() catch failure {
-      clear_or_log(file_id)
+      _ = clear(file_id)
       fail failure
     }
 
-    clear_or_log(file_id)
+    _ = clear(file_id)
     outcome
   })
 }
 
-// What can't be cleared stays on the record, so it doesn't fail the work that left it.
-fn clear_or_log(file_id: Str) {
+// Clears what a crash, a panic or a disk's fault has left, for as long as the server runs.
+pub fn keep_sweeping() {
+  loop {
+    for disk in database.state().disks.all().keys() { sweep(disk) }
+    if tasks.sleep(sweep_interval) is not :woke { return }
+  }
+}
+
+fn sweep(disk: Str) {
+  var file_ids = database.state().files_at(disk, :incoming), failures = 0
+  if volumes.is_online(disk) { file_ids += database.state().files_at(disk, :outgoing) }
+
+  for file_id in file_ids {
+    if slots.try_run(one_at_a_time, file_id, () => clear(file_id)) == false { failures += 1 }
+    if failures == max_failures_per_sweep or tasks.is_canceled() { return }
+  }
+}
+
+// Erases a file's leftovers from the disks that are online, and returns false if something failed.
+// What's left stays on the record for a later sweep. The caller has the file's turn.
+fn clear(file_id: Str) -> Bool {
   outgoing = database.change(rules.no_caller(), (state, tx) => {
     tx.allow_when_full()
     state.discard_incoming(file_id)
   }) catch failure {
     logging.warn("can't discard a copy", [("file", "{file_id}"), ("why", "{failure}")])
-    return
+    return false
   }
 
+  var has_failed = false
   for disk in outgoing {
+    if not volumes.is_online(disk) { continue }
     erase(disk, file_id) catch failure {
       logging.warn("can't erase a copy", [("file", "{file_id}"), ("why", "{failure}")])
+      has_failed = true
     }
   }
+
+  not has_failed
 }
 
 fn erase(disk: Str, file_id: Str) {

@@ -11,6 +11,7 @@ import server/members
 import server/saved_state
 import ./accounts
 import ./disks
+import ./leftovers
 import ./options
 import ./state { database, operator_role }
 import ./uploads
@@ -19,6 +20,7 @@ fn add_routes(edit router: http.Router<Text>) {
   accounts.add_routes(edit router)
   disks.add_routes(edit router)
   uploads.add_routes(edit router)
+  router.background(() => leftovers.keep_sweeping())
   router.health("/healthz", () => true)
 }
 

@@ -33,6 +33,25 @@ pub type Stage = incoming | kept(Digest) | outgoing
 // `disk` repeats a part of the key, because the rule on totals is given only the row.
 pub data StoredCopy { disk: Text, size: Size, stage: Stage }
 
+// A stage without what it holds.
+pub type StageKind = incoming | kept | outgoing
+
+fn Stage.kind(self) -> StageKind {
+  match self {
+    :incoming => :incoming
+    :kept(_) => :kept
+    :outgoing => :outgoing
+  }
+}
+
+pub data CopyIndexes { disk_and_stage: store.Index<(Text, Text)> }
+
+pub CopyIndexes is store.Indexes<(Text, Text), StoredCopy> {
+  fn add_keys(edit self, _key: (Text, Text), stored: StoredCopy) {
+    @disk_and_stage.add((stored.disk, stored.stage.kind().name))
+  }
+}
+
 // `homes` are the disks that have its kept copies. Its bytes never change.
 pub data StoredFile {
   owner: Text,
@@ -54,7 +73,9 @@ pub FileIndexes is store.Indexes<Text, StoredFile> {
 pub type State {
   pub readonly files: store.Table<Text, StoredFile, store.InMemory, FileIndexes> = store.Table(),
   pub readonly disks: store.Table<Text, StoredDisk> = store.Table(),
-  pub readonly copies: store.Table<(Text, Text), StoredCopy> = store.Table(),  // by file and disk
+  // by file and disk
+  pub readonly copies: store.Table<(Text, Text), StoredCopy, store.InMemory, CopyIndexes> =
+    store.Table(),
 }
 
 pub State is store.Tables
@@ -190,6 +211,11 @@ fn is_alone_in_enclosure(disks: store.Table<Text, StoredDisk>, homes: [Text], at
 }
 
 // ## Room for copies
+
+// The ids of the files that have a copy at this stage on this disk.
+pub fn State.files_at(self, disk: Str, stage: StageKind) -> List<Text> {
+  @copies.all_with_key(it => it.disk_and_stage, (disk, stage.name)).map(row => copy row.key().0)
+}
 
 // Sets room aside for an incoming copy. Returns false, and changes nothing, if the disk hasn't the
 // room or still has another copy of this file.
