@@ -8,4 +8,5 @@ limits src/main.stet
   may edit ($DATA or data) including $MORE_DATA
   // A disk's directory may be a link to one of the places that MORE_DISKS names.
   may edit ($DISKS or disks) including $MORE_DISKS
-  only src/main, src/state, src/volumes may use files
+  only src/main, src/state, src/volumes may use files except files.read
+  only src/main, src/state, src/volumes, src/files may use files.read

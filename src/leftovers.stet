@@ -4,6 +4,7 @@ import logging
 import tasks
 import server/rules
 import server/slots
+import ./readers { Readers }
 import ./state { database }
 import ./volumes
 
@@ -49,8 +50,8 @@ fn sweep(disk: Str) {
   }
 }
 
-// Erases a file's leftovers from the disks that are online, and returns false if something failed.
-// What's left stays on the record for a later sweep. The caller has the file's turn.
+// Erases those of a file's leftovers that are online and not being read, and returns false if
+// something failed. The rest stay on the record for a later sweep. The caller has the file's turn.
 fn clear(file_id: Str) -> Bool {
   outgoing = database.change(rules.no_caller(), (state, tx) => {
     tx.allow_when_full()
@@ -62,7 +63,7 @@ fn clear(file_id: Str) -> Bool {
 
   var has_failed = false
   for disk in outgoing {
-    if not volumes.is_online(disk) { continue }
+    if not volumes.is_online(disk) or Readers.is_being_read(disk, file_id) { continue }
     erase(disk, file_id) catch failure {
       logging.warn("can't erase a copy", [("file", "{file_id}"), ("why", "{failure}")])
       has_failed = true

@@ -11,6 +11,7 @@ import server/members
 import server/saved_state
 import ./accounts
 import ./disks
+import ./files
 import ./leftovers
 import ./options
 import ./state { database, operator_role }
@@ -19,6 +20,7 @@ import ./uploads
 fn add_routes(edit router: http.Router<Text>) {
   accounts.add_routes(edit router)
   disks.add_routes(edit router)
+  files.add_routes(edit router)
   uploads.add_routes(edit router)
   router.background(() => leftovers.keep_sweeping())
   router.health("/healthz", () => true)

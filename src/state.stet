@@ -280,6 +280,16 @@ pub fn State.release(edit self, erased: Erased) {
 
 // ## Files
 
+// Someone else's file gets 404, as if it didn't exist.
+pub fn State.file_of(self, member: Str, id: Str) -> StoredFile {
+  claim succeeds == (@files.row(id)?.owner == member)
+  claim if succeeds { @files.row(id) == result }
+
+  file = error.found(@files.get(id))
+  if file.owner != member { fail error.not_found() }
+  file
+}
+
 // Fails unless this member may add such a file. Since a name is used only once, an upload whose
 // reply was lost is safe to send again.
 pub fn State.admit_upload(self, owner: Str, name: Str) {

@@ -1,12 +1,11 @@
 // Takes a member's upload: reserves room, writes every copy, reads each back, and records the file.
-import codec
 import error
 import io
-import json { Json }
 import sha256
 import uuid
 import server/http { Created, Reply, Request, Response, SignedIn }
 import server/verbs { Verbs }
+import ./files
 import ./leftovers
 import ./options
 import ./state { StoredFile, database }
@@ -21,7 +20,6 @@ pub fn add_routes(edit router: http.Router<Text>) {
 
 type FileName = Text where 1 <= it.size <= 255
 data Naming is http.Query { name: FileName }
-data Uploaded is Json { id: Text, name: Text, size: Int, sha256: Text }
 
 fn upload(caller: SignedIn<Text>, edit out: http.Stream, request: Request, naming: Naming) {
   size = declared_size(request)
@@ -57,12 +55,13 @@ fn store(
   digest = write_copies(edit out, request, id, size, homes) catch io.Error(e) { fail e.error() }
   found = homes.map(disk => volumes.read_back(disk, id)) catch e { fail e.error() }
 
-  database.change(caller, (state, tx) => {
+  added = database.change(caller, (state, tx) => {
     file = StoredFile { owner: tx.user_id, name, size, sha256: digest, uploaded_at: tx.now, homes }
     state.add_file(tx, id, file, found)
+    files.view(state, id, file)
   })
 
-  Created(Uploaded { id, name, size, sha256: codec.hex(digest) }).respond()
+  Created(added).respond()
 }
 
 // Writes the body to each of these disks, and returns its hash.

@@ -1,3 +1,4 @@
+import codec
 import tasks
 import server/scenarios { anonymous, becomes_true, close, start, write }
 import ./scenes {

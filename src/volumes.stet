@@ -77,7 +77,14 @@ pub fn Writer.finish(self) {
   io.sync_parent(@path)
 }
 
-// ## Reading one back
+// ## Reading one
+
+// Fails if the copy is missing or has the wrong size.
+pub fn open_copy(disk: Str, file_id: Str, size: Size) -> io.File {
+  file = io.open(path_of(disk, file_id))
+  if file.size() != size { fail file.error(:changed) }
+  file
+}
 
 pub type Digest = [u8; 32]
 

@@ -1,0 +1,88 @@
+// The routes by which members list and download their files.
+import codec
+import error
+import json { Json }
+import logging
+import server/http { Request, SignedIn }
+import server/verbs { Verbs }
+import ./readers { Readers }
+import ./state { State, StoredFile, database }
+import ./volumes
+import ./placement
+
+pub fn add_routes(edit router: http.Router<Text>) {
+  router.read("GET /files", list)
+  router.read("GET /files/:id", show)
+
+  // A download holds up the erasing of its copy, so it mustn't last forever.
+  router.with(
+    http.Options { time_limit: 2h },
+    group => group.stream("GET /files/:id/content", download),
+  )
+}
+
+data CopyView { disk: Text, enclosure: Text }
+
+pub data FileView is Json {
+  id: Text,
+  name: Text,
+  size: Int,
+  sha256: Text,
+  uploaded_at: Moment,
+  copies: List<CopyView>,
+  protection: Int,
+}
+
+pub fn view(state: State, id: Str, file: StoredFile) -> FileView {
+  copies = file.homes.sorted().map(disk => CopyView { disk, enclosure: state.enclosure_of(disk) })
+  FileView {
+    id,
+    name: file.name,
+    size: file.size,
+    sha256: codec.hex(file.sha256),
+    uploaded_at: file.uploaded_at,
+    protection: placement.protection(copies.map(each => each.enclosure)),
+    copies,
+  }
+}
+
+type PageSize = Int where 1 <= it <= 1_000
+data Wanted is http.Query { from: Text = "", limit: PageSize = 100 }
+
+data FileList { files: List<FileView>, next: Text? }
+FileList is Json { writes_null = true }
+
+fn list(caller: SignedIn<Text>, request: Request, wanted: Wanted) -> FileList {
+  database.read(request, state => {
+    rows = state.files.all_by(it => it.owner_and_name).under(caller.id)
+    page = rows.page(wanted.from, wanted.limit, (id, file) => view(state, id, file))
+    FileList { files: page.items, next: page.next }
+  })
+}
+
+fn show(caller: SignedIn<Text>, id: Str) -> FileView {
+  state = database.state()
+  view(state, id, state.file_of(caller.id, id))
+}
+
+fn download(caller: SignedIn<Text>, edit out: http.Stream, request: Request, id: Str) {
+  var tried = List<Text>()
+  loop {
+    file = database.state().file_of(caller.id, id)
+    disk = file.homes.first_where(home => not tried.has(home))
+      else fail error.unavailable("no copy can be read", code: "unreadable")
+
+    // A copy that's still kept once the reading has begun can't be erased until it ends.
+    _reading = Readers.begin(disk, id)
+    if not database.state().file_of(caller.id, id).homes.has(disk) { continue }
+
+    tried.push(disk)
+    opened = volumes.open_copy(disk, id, file.size) catch failure {
+      logging.warn("can't open a copy", [("file", "{id}"), ("why", "{failure}")])
+      continue
+    }
+
+    head = http.download(file.name, []).header("etag", "\"{codec.hex(file.sha256)}\"")
+    return out.send_file(request, opened, head)
+  }
+}

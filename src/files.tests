@@ -1,0 +1,58 @@
+import server/scenarios { power_loss, start, write_file }
+import ./scenes { copy_path, send_file, sign_up, unmount, with_disks, with_server }
+
+with scenarios
+
+test "a member gets back what they sent, even after a power failure" {
+  with_server(() => {
+    _ = with_disks([("a1", 1_000), ("b1", 1_000)])
+    ann = sign_up("ann")
+    contents = List.filled_by(256, i => u8(i))
+    id = ann.call_with_bytes("POST", "/files?name=..%2Fbytes", contents).text_at("id")
+    power_loss()
+    start([])
+
+    expect ann.get("/files/{id}/content").bytes() == contents
+    expect ann.with_header("range", "bytes=65-67").get("/files/{id}/content").body == "ABC"
+
+    shown = ann.get("/files/{id}")
+    expect shown.text_at("name") == "../bytes" and shown.int_at("size") == 256
+    expect shown.json_at("copies")
+      == `[{"disk":"a1","enclosure":"a"},{"disk":"b1","enclosure":"b"}]`
+    expect shown.int_at("protection") == 2
+  })
+}
+
+test "a download uses another copy if one is offline or cut short" {
+  with_server(() => {
+    _ = with_disks([("a1", 100), ("b1", 100)])
+    ann = sign_up("ann")
+    id = send_file(ann, "x", "hello").text_at("id")
+    (first, second) = each(("a1", "b1"), ("b1", "a1"))
+
+    write_file(copy_path(first, id), "hel")
+    expect ann.get("/files/{id}/content").body == "hello"
+
+    unmount(second)
+    expect ann.get("/files/{id}/content").status() == 503
+  })
+}
+
+test "a member sees only their own files, in pages by name" {
+  with_server(() => {
+    olga = with_disks([("a1", 100), ("b1", 100)])
+    (ann, bo) = (sign_up("ann"), sign_up("bo"))
+    for name in ["c", "a", "b"] { expect send_file(ann, name, "").status() == 201 }
+    id = send_file(bo, "bb", "Bo's").text_at("id")
+
+    first = ann.get("/files?limit=2")
+    expect first.text_at("files.0.name") == "a" and first.text_at("files.1.name") == "b"
+    second = ann.get("/files?from={first.text_at("next").percent_encode()}")
+    expect second.int_at("files.size") == 1 and second.json_at("next") == "null"
+
+    for other in [ann, olga] {
+      expect other.get("/files/{id}").status() == 404
+      expect other.get("/files/{id}/content").status() == 404
+    }
+  })
+}
