@@ -1,18 +1,20 @@
-// The routes by which members list and download their files.
+// The routes by which members list, download and delete their files.
 import codec
 import error
 import json { Json }
 import logging
-import server/http { Request, SignedIn }
+import server/http { Request, Response, SignedIn }
 import server/verbs { Verbs }
 import ./readers { Readers }
 import ./state { State, StoredFile, database }
 import ./volumes
+import ./leftovers
 import ./placement
 
 pub fn add_routes(edit router: http.Router<Text>) {
   router.read("GET /files", list)
   router.read("GET /files/:id", show)
+  router.write("DELETE /files/:id", delete)
 
   // A download holds up the erasing of its copy, so it mustn't last forever.
   router.with(
@@ -85,4 +87,14 @@ fn download(caller: SignedIn<Text>, edit out: http.Stream, request: Request, id:
     head = http.download(file.name, []).header("etag", "\"{codec.hex(file.sha256)}\"")
     return out.send_file(request, opened, head)
   }
+}
+
+fn delete(caller: SignedIn<Text>, request: Request, id: Str) -> Response {
+  response = database.write(request, caller, (state, tx) => {
+    state.delete_file(tx, id)
+    http.empty(204)
+  })
+
+  leftovers.clear_if_idle(id)
+  response
 }

@@ -1,5 +1,11 @@
-import server/scenarios { power_loss, start, write_file }
-import ./scenes { copy_path, send_file, sign_up, unmount, with_disks, with_server }
+import tasks
+import server/scenarios {
+  becomes_true, close, power_loss, start, wait, write_bytes_until, write_file,
+}
+import ./scenes {
+  bytes_on, copy_path, headers_of, is_accounted_for, send_file, sign_up, unmount, with_disks,
+  with_server,
+}
 
 with scenarios
 
@@ -54,5 +60,42 @@ test "a member sees only their own files, in pages by name" {
       expect other.get("/files/{id}").status() == 404
       expect other.get("/files/{id}/content").status() == 404
     }
+  })
+}
+
+test "deleting a file frees its room and its name" {
+  with_server(() => {
+    olga = with_disks([("a1", 5), ("b1", 5)])
+    ann = sign_up("ann")
+    id = send_file(ann, "x", "hello").text_at("id")
+    expect olga.delete("/files/{id}").status() == 404
+
+    statuses = simulate(only: [], () => tasks.map_index(2, _ => ann.delete("/files/{id}").status()))
+    expect statuses.sorted() == [204, 404]
+    expect bytes_on("a1") == 0 and is_accounted_for(olga)
+    expect send_file(ann, "x", "again").status() == 201
+  })
+}
+
+test "a copy keeps its room until its download ends" {
+  with_server(() => {
+    olga = with_disks([("a1", 1 << 20), ("b1", 1 << 20)])
+    ann = sign_up("ann")
+    id = send_file(ann, "x", "x".repeat(1 << 20)).text_at("id")
+
+    // This client stops reading after the first bytes.
+    _ = write_bytes_until(
+      "slow",
+      "GET /files/{id}/content HTTP/1.1\r\n{headers_of("ann")}\r\n",
+      0s,
+      _ => true,
+    )
+    wait(1s)
+    expect ann.delete("/files/{id}").status() == 204
+    wait(15s)
+    expect bytes_on("a1") + bytes_on("b1") == 1 << 20 and is_accounted_for(olga)
+
+    close("slow")
+    expect becomes_true(15s, () => bytes_on("a1") + bytes_on("b1") == 0)
   })
 }

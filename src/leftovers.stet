@@ -32,6 +32,11 @@ pub fn with_turn<R: Owned>(file_id: Str, work: fn() -> R fails error.Error) -> R
   })
 }
 
+// Clears a file's leftovers without waiting for a sweep, unless another task has its turn.
+pub fn clear_if_idle(file_id: Str) {
+  _ = slots.try_run(one_at_a_time, file_id, () => clear(file_id))
+}
+
 // Clears what a crash, a panic or a disk's fault has left, for as long as the server runs.
 pub fn keep_sweeping() {
   loop {

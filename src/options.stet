@@ -1,14 +1,27 @@
 // What the operator chose when starting the server.
 import settings
 
+const max_setting = 1 << 50
+
+// The most that one member may store, counting each file once.
+pub data Quota { files: Size = 100_000, bytes: Size = 1 << 40 }
+
 pub data Options {
   disks_folder: Path,  // It has a directory for each disk, or a link to one.
   copies: Size = 2,    // of each new file
+  quota: Quota = Quota {},
 }
 
 pub fn from_settings() -> Options {
   usual = Options { disks_folder: settings.path("DISKS") else "disks" }
-  Options { ..usual, copies: settings.int("COPIES", 1, 8) else usual.copies }
+  Options {
+    ..usual,
+    copies: settings.int("COPIES", 1, 8) else usual.copies,
+    quota: Quota {
+      files: settings.int("QUOTA_FILES", 0, max_setting) else usual.quota.files,
+      bytes: settings.int("QUOTA_BYTES", 0, max_setting) else usual.quota.bytes,
+    },
+  }
 }
 
 pub fn current() -> Frozen<Options> { settings.Given<Options>.get() }

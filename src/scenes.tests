@@ -79,3 +79,9 @@ pub fn is_accounted_for(operator: TestClient) -> Bool {
     bytes_on(listed.text_at("disks.{i}.name")) == listed.int_at("disks.{i}.used")
   }
 }
+
+// The headers that sign a request in, for one that's written by hand.
+pub fn headers_of(name: Str) -> Text {
+  token = anonymous().post("/login", "name={name}&password={name}+password", :form).text_at("token")
+  "host: 127.0.0.1\r\nauthorization: Bearer {token}\r\n"
+}

@@ -4,6 +4,7 @@ must only panic explicitly
 import error
 import server/saved_state { Tx }
 import server/store
+import ./options { Quota }
 import ./placement { Candidate }
 import ./volumes { Digest, Erased, ReadBack }
 
@@ -62,10 +63,11 @@ pub data StoredFile {
   homes: List<Text>,
 }
 
-pub data FileIndexes { owner_and_name: store.Index<(Text, Text)> }
+pub data FileIndexes { owner: store.Index<Text>, owner_and_name: store.Index<(Text, Text)> }
 
 pub FileIndexes is store.Indexes<Text, StoredFile> {
   fn add_keys(edit self, _id: Text, file: StoredFile) {
+    @owner.add_amount(file.owner, file.size)
     @owner_and_name.add_unique((file.owner, file.name))
   }
 }
@@ -266,6 +268,11 @@ pub fn State.discard_incoming(edit self, file_id: Str) -> List<Text> {
   outgoing
 }
 
+fn State.discard_copy(edit self, file_id: Str, disk: Str) {
+  was_found = @copies.update((file_id, disk), stored => { stored.stage = :outgoing })
+  if not was_found { panic("each of a file's homes has a copy") }
+}
+
 // Gives a disk back the room of an outgoing copy whose bytes are gone.
 pub fn State.release(edit self, erased: Erased) {
   key = (erased.file_id, erased.disk)
@@ -292,9 +299,14 @@ pub fn State.file_of(self, member: Str, id: Str) -> StoredFile {
 
 // Fails unless this member may add such a file. Since a name is used only once, an upload whose
 // reply was lost is safe to send again.
-pub fn State.admit_upload(self, owner: Str, name: Str) {
+pub fn State.admit_upload(self, owner: Str, name: Str, size: Size, quota: Quota) {
   if @files.count_by(it => it.owner_and_name, (owner, name)) > 0 {
     fail error.conflict("you already have a file of that name", code: "taken")
+  }
+
+  if @files.count_by(it => it.owner, owner) >= quota.files
+      or size > quota.bytes - @files.sum_by(it => it.owner, owner) {
+    fail error.conflict("this file would take you past your quota", code: "over_quota")
   }
 }
 
@@ -302,7 +314,6 @@ pub fn State.admit_upload(self, owner: Str, name: Str) {
 pub fn State.add_file(edit self, tx: Tx, id: Str, take file: StoredFile, found: [ReadBack]) {
   require file.owner == tx.user_id and found.size == file.homes.size
 
-  @admit_upload(file.owner, file.name)
   for i, home in file.homes {
     invariant every j in 0..i {
       @copies.row((id, file.homes[j]))?.stage == :kept(file.sha256)
@@ -316,6 +327,13 @@ pub fn State.add_file(edit self, tx: Tx, id: Str, take file: StoredFile, found: 
   }
 
   @files.insert(id, file)
+}
+
+// Its copies keep their room until they've been erased.
+pub fn State.delete_file(edit self, tx: Tx, id: Str) {
+  file = @file_of(tx.user_id, id)
+  @files.remove(id)
+  for home in file.homes { @discard_copy(id, home) }
 }
 
 // Makes an incoming copy a kept one, if what was read back from it is the file.

@@ -4,6 +4,7 @@ import io
 import sha256
 import uuid
 import server/http { Created, Reply, Request, Response, SignedIn }
+import server/slots
 import server/verbs { Verbs }
 import ./files
 import ./leftovers
@@ -12,6 +13,9 @@ import ./state { StoredFile, database }
 import ./volumes { Digest }
 
 const max_file_bytes = 4 << 30
+
+// An upload holds its room from its start, before it counts toward a quota.
+const uploads_at_once = slots.Limit { name: "uploads", max_per_key: 16 }
 
 pub fn add_routes(edit router: http.Router<Text>) {
   limits = http.Options { max_body: max_file_bytes, stream_body: true, time_limit: 2h, cpu: 60s }
@@ -24,8 +28,12 @@ data Naming is http.Query { name: FileName }
 fn upload(caller: SignedIn<Text>, edit out: http.Stream, request: Request, naming: Naming) {
   size = declared_size(request)
   id = "{uuid.v4(Random.bytes(16))}"
-  response = leftovers.with_turn(id, () => store(caller, edit out, request, id, naming.name, size))
-  out.send(response else panic("nobody else knows a new id"))
+  response = slots.try_run(uploads_at_once, caller.id, () => {
+    leftovers.with_turn(id, () => store(caller, edit out, request, id, naming.name, size))
+      else panic("nobody else knows a new id")
+  })
+
+  out.send(response else fail error.new(429, "you have too many uploads under way"))
 }
 
 // Room is reserved before a byte is written, so the size has to be known first.
@@ -46,9 +54,9 @@ fn store(
   size: Size,
 ) -> Response {
   online = volumes.online_among(database.state().disks.all().keys())
-  wanted = options.current().copies
+  (wanted, quota) = (options.current().copies, options.current().quota)
   homes = database.change(caller, (state, tx) => {
-    state.admit_upload(tx.user_id, name)
+    state.admit_upload(tx.user_id, name, size, quota)
     state.reserve_upload(id, size, wanted, online)
   })
 
@@ -56,6 +64,7 @@ fn store(
   found = homes.map(disk => volumes.read_back(disk, id)) catch e { fail e.error() }
 
   added = database.change(caller, (state, tx) => {
+    state.admit_upload(tx.user_id, name, size, quota)  // Other uploads may have ended meanwhile.
     file = StoredFile { owner: tx.user_id, name, size, sha256: digest, uploaded_at: tx.now, homes }
     state.add_file(tx, id, file, found)
     files.view(state, id, file)

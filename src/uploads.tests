@@ -1,8 +1,9 @@
 import codec
 import tasks
-import server/scenarios { anonymous, becomes_true, close, start, write }
+import server/scenarios { becomes_true, close, start, write }
 import ./scenes {
-  bytes_on, disks_with, is_accounted_for, send_file, sign_up, unmount, with_disks, with_server,
+  bytes_on, disks_with, headers_of, is_accounted_for, log_in, send_file, sign_up, unmount,
+  with_disks, with_server,
 }
 
 with scenarios
@@ -58,8 +59,7 @@ test "uploads at the same time can't share the last of the room" {
 test "an upload that's cut off, or has no length, leaves nothing behind" {
   with_server(() => {
     olga = with_disks([("a1", 10), ("b1", 10)])
-    token = anonymous().post("/login", "name=olga&password=olga+password", :form).text_at("token")
-    head = "POST /files?name=x HTTP/1.1\r\nhost: 127.0.0.1\r\nauthorization: Bearer {token}\r\n"
+    head = "POST /files?name=x HTTP/1.1\r\n{headers_of("olga")}"
 
     _ = write("cut", "{head}content-length: 8\r\n\r\n1234", 1s)
     expect olga.get("/disks").int_at("disks.0.used") == 8 and bytes_on("a1") == 4
@@ -82,5 +82,26 @@ test "a member's names are each used once, even by uploads at the same time" {
     expect send_file(ann, "x", "5678").text_at("error") == "taken"
     expect send_file(sign_up("bo"), "x", "56").status() == 201
     expect bytes_on("a1") == 6 and is_accounted_for(olga)
+  })
+}
+
+test "a member can't pass their quota, even by uploads at the same time" {
+  with_server(() => {
+    _ = with_disks([("a1", 100), ("b1", 100)])
+    start(["QUOTA_FILES=2", "QUOTA_BYTES=6"])
+    ann = sign_up("ann").with_slow_body(1s)
+    expect tasks.map_index(2, i => send_file(ann, "{i}", "1234").status()).sorted() == [201, 409]
+    expect send_file(ann, "rest", "56").status() == 201
+    expect send_file(log_in("ann"), "third", "").text_at("error") == "over_quota"
+    expect send_file(sign_up("bo"), "x", "123456").status() == 201
+  })
+}
+
+test "a member has at most 16 uploads under way" {
+  with_server(() => {
+    _ = with_disks([("a1", 100), ("b1", 100)])
+    ann = sign_up("ann").with_slow_body(1s)
+    statuses = tasks.map_index(17, i => send_file(ann, "{i}", "1234").status())
+    expect statuses.sorted() == List.filled(16, 201) + [429]
   })
 }
