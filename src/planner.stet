@@ -1,0 +1,146 @@
+// Works out which copies should move, and which should but can't. A plan is only a proposal: each
+// move is checked again as it's made, against the disks as they are then.
+import ./placement { Candidate }
+
+pub data PlanDisk { name: Text, enclosure: Text, capacity: Int, is_retiring: Bool, is_online: Bool }
+pub data PlanFile { id: Text, size: Size, homes: List<Text> }
+
+// Why a copy should leave its disk.
+pub type Cause = retiring | shared_enclosure | rebalance
+
+// Why it can't.
+pub type Obstacle = no_separate_enclosure | no_room | disk_offline
+
+pub data Move { file_id: Text, size: Size, from: Text, to: Text, cause: Cause }
+
+// A file with nowhere to go, even after all of the plan's moves.
+pub data Stuck { file_id: Text, disk: Text, cause: Cause, obstacle: Obstacle }
+
+// A move may need the room that an earlier one frees, so their order matters.
+pub data Plan { moves: List<Move>, stuck: List<Stuck> }
+
+pub fn plan(disks: [PlanDisk], take files: List<PlanFile>) -> Plan {
+  // The largest are the hardest to place, so they choose first.
+  files.sort_by_int(file => -file.size)
+
+  var board = Board.new(disks, files)
+  board.move_misplaced(edit files)
+  for edit file in files { board.rebalance(edit file) }
+  board.move_misplaced(edit files)  // Rebalancing may have made room.
+
+  stuck = files.filter_map(file => board.explain(file))
+  Plan { moves: take board.moves, stuck }
+}
+
+// The disks as they would be after the moves so far. Only kept copies take up room here, since the
+// others are about to be kept or erased.
+type Board { disks: Map<Text, PlanDisk>, free: Map<Text, Int>, moves: List<Move> = [] }
+
+fn Board.new(disks: [PlanDisk], files: [PlanFile]) -> Board {
+  var board = Board {
+    disks: Map.of(disks, disk => (disk.name, disk)),
+    free: Map.of(disks, disk => (disk.name, disk.capacity)),
+  }
+
+  for file in files {
+    for home in file.homes { board.add_room(home, -file.size) }
+  }
+
+  board
+}
+
+fn Board.disk(self, name: Str) -> read PlanDisk {
+  @disks.get(name) else panic("every home is a disk")
+}
+
+fn Board.room_on(self, name: Str) -> Int { @free.get(name) else panic("every home is a disk") }
+
+fn Board.add_room(edit self, name: Str, bytes: Int) { @free[name] = @room_on(name) + bytes }
+
+// The enclosures of the file's other copies.
+fn Board.enclosures_beside(self, file: PlanFile, home: Str) -> List<Text> {
+  file.homes.filter(other => other != home).map(other => @disk(other).enclosure)
+}
+
+// The copies that have to leave their disks. Those on retiring disks come first, since moving one
+// may also part it from another in its enclosure.
+fn Board.misplaced(self, file: PlanFile) -> List<Text> {
+  file.homes
+    .filter(home => @cause_for(file, home) is not :rebalance)
+    .sorted_by(home => not @disk(home).is_retiring)
+}
+
+fn Board.cause_for(self, file: PlanFile, home: Str) -> Cause {
+  disk = @disk(home)
+  if disk.is_retiring { return :retiring }
+
+  is_shared = file.homes.any(other => other != home and @disk(other).enclosure == disk.enclosure)
+  if is_shared { :shared_enclosure } else { :rebalance }
+}
+
+// The disk that this file likes best among those that could take the copy at `home`.
+fn Board.best_for(self, file: PlanFile, home: Str) -> Candidate? {
+  candidates = @disks.filter_map((name, disk) => {
+    if disk.is_retiring or not disk.is_online { return none }
+    Candidate { name, enclosure: disk.enclosure, capacity: disk.capacity, free: @room_on(name) }
+  })
+
+  placement.first_fit(
+    placement.rank(file.id, candidates),
+    file.size,
+    @enclosures_beside(file, home),
+  )
+}
+
+fn Board.add_move(edit self, edit file: PlanFile, from: Str, to: Str) {
+  @moves.push(Move { file_id: file.id, size: file.size, from, to, cause: @cause_for(file, from) })
+  @add_room(from, file.size)
+  @add_room(to, -file.size)
+  file.homes[file.homes.find(from) else panic("a copy moves from one of its homes")] = to
+}
+
+// Moves misplaced copies until none can move. That ends, since each move leaves one fewer.
+fn Board.move_misplaced(edit self, edit files: [PlanFile]) {
+  loop {
+    moves_before = @moves.size
+    for edit file in files {
+      for home in @misplaced(file) {
+        if @cause_for(file, home) is :rebalance { continue }  // The copy beside it has just left.
+        if @best_for(file, home) is some(target) { @add_move(edit file, home, target.name) }
+      }
+    }
+
+    if @moves.size == moves_before { return }
+  }
+}
+
+// Moves each copy that has a better disk to go to. Starting with the worst placed takes the fewest
+// moves. A copy only ever goes to a disk with a higher score, so it can't go back and forth.
+fn Board.rebalance(edit self, edit file: PlanFile) {
+  for home in file.homes.sorted_by(home => @score(file, home)) {
+    if @cause_for(file, home) is not :rebalance { continue }
+
+    target = @best_for(file, home) else continue
+    if @score(file, target.name) > @score(file, home) { @add_move(edit file, home, target.name) }
+  }
+}
+
+fn Board.score(self, file: PlanFile, disk: Str) -> F64 {
+  placement.score(file.id, disk, @disk(disk).capacity)
+}
+
+// Returns none unless the file still has a misplaced copy.
+fn Board.explain(self, file: PlanFile) -> Stuck? {
+  home = try @misplaced(file).first()
+  avoid = @enclosures_beside(file, home)
+  separate = @disks.values().filter(disk => not disk.is_retiring and not avoid.has(disk.enclosure))
+  obstacle: Obstacle = if separate.is_empty() {
+    :no_separate_enclosure
+  } else if separate.any(disk => file.size <= @room_on(disk.name)) {
+    :disk_offline
+  } else {
+    :no_room
+  }
+
+  Stuck { file_id: file.id, disk: home, cause: @cause_for(file, home), obstacle }
+}
