@@ -1,5 +1,8 @@
-import server/scenarios { anonymous, kill, start, write_file }
-import ./scenes { declare_disk, log_in, mount, sign_up, unmount, with_server }
+import tasks
+import server/scenarios { anonymous, kill, start, wait, write_file }
+import ./scenes {
+  declare_disk, log_in, mount, send_file, sign_up, unmount, with_disks, with_server,
+}
 
 with scenarios
 
@@ -61,5 +64,47 @@ test "a disk is offline while it's unmounted" {
 
     mount("a1")
     expect olga.get("/disks").json_at("disks.0.is_online") == "true"
+  })
+}
+
+test "a retired disk takes no uploads until it's reinstated" {
+  with_server(() => {
+    olga = with_disks([("a1", 100), ("b1", 100)])
+    ann = sign_up("ann")
+    expect olga.post("/disks/z9/retire", "").status() == 404
+    expect olga.post("/disks/a1/retire", "").text_at("status") == "retired"
+    expect send_file(ann, "x", "hello").status() == 507
+
+    expect olga.post("/disks/a1/reinstate", "").text_at("status") == "active"
+    expect send_file(ann, "x", "hello").status() == 201
+    expect olga.post("/disks/a1/retire", "").text_at("status") == "draining"
+  })
+}
+
+test "a capacity can't be set below what the disk holds" {
+  with_server(() => {
+    olga = with_disks([("a1", 100), ("b1", 100)])
+    expect send_file(sign_up("ann"), "x", "hello").status() == 201
+    expect olga.patch("/disks/a1", `{"capacity":4}`).text_at("error") == "too_small"
+    expect olga.patch("/disks/a1", `{"capacity":5}`).text_at("enclosure") == "a"
+    expect olga.get("/disks").int_at("disks.0.capacity") == 5
+  })
+}
+
+test "copies count as one once their disks are found to share an enclosure" {
+  with_server(() => {
+    olga = with_disks([("a1", 100), ("b1", 100)])
+    ann = sign_up("ann")
+    id = send_file(ann, "x", "hello").text_at("id")
+    (during, _) = tasks.all(
+      () => send_file(ann.with_slow_body(2s), "y", "hello"),
+      () => {
+        wait(1s)
+        expect olga.patch("/disks/b1", `{"enclosure":"a"}`).int_at("capacity") == 100
+      },
+    )
+
+    expect during.text_at("error") == "disks_changed"
+    expect ann.get("/files/{id}").int_at("protection") == 1
   })
 }

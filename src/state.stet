@@ -24,7 +24,12 @@ fn is_name(text: Str) -> Bool {
 pub type Capacity = Int where 1 <= it <= 1 << 50
 
 // `used` is the size of all of its copies, at any stage.
-pub data StoredDisk { enclosure: Text, capacity: Capacity, used: Size = 0 } where used <= capacity
+pub data StoredDisk {
+  enclosure: Text,
+  capacity: Capacity,
+  used: Size = 0,
+  is_retiring: Bool = false,
+} where used <= capacity
 
 // A copy's row is saved before its first byte is written, and removed after its last is gone, so
 // the rows cover whatever a crash leaves on a disk. Bytes are written only to an incoming copy, and
@@ -91,7 +96,9 @@ pub State is saved_state.Stored {
     State { files, disks, copies } = after  // A new table won't compile until it's listed here.
 
     is_as_declared = disks.all_changes(before.disks, (_, was, now) => {
-      was?.enclosure == now?.enclosure and was?.capacity == now?.capacity
+      was?.enclosure == now?.enclosure
+        and was?.capacity == now?.capacity
+        and was?.is_retiring == now?.is_retiring
     })
 
     tx.guard_rule(
@@ -120,6 +127,13 @@ pub State is saved_state.Stored {
 
     kept_in_order = tx.keeps_rule("a copy goes through its stages in order", is_in_order)
     proved require kept_in_order
+
+    is_open = copies.all_changes(before.copies, ((_, disk), was, _) => {
+      was is not none or disks.get(disk)?.is_retiring == false
+    })
+
+    kept_open = tx.keeps_rule("a retiring disk takes no new copy", is_open)
+    proved require kept_open
 
     is_owners = files.all_changes(before.files, (_, was, now) => match (was, now) {
       (none, some(file)) | (some(file), none) => file.owner == tx.user_id
@@ -179,6 +193,25 @@ pub fn State.add_disk(edit self, name: Str, enclosure: Str, capacity: Capacity) 
   @disks.insert(name, StoredDisk { enclosure, capacity })
 }
 
+// Corrects what was declared about a disk. Its copies stay until they're moved.
+pub fn State.redeclare_disk(edit self, name: Str, enclosure: Name?, capacity: Capacity?) {
+  disk = error.found(@disks.get(name))
+  new_capacity = capacity else disk.capacity
+  if new_capacity < disk.used {
+    fail error.conflict("the disk already holds more than that", code: "too_small")
+  }
+
+  @disks.put(name, StoredDisk {
+    ..disk,
+    enclosure: enclosure else disk.enclosure,
+    capacity: new_capacity,
+  })
+}
+
+pub fn State.set_retiring(edit self, name: Str, is_retiring: Bool) {
+  @disks.put(name, StoredDisk { ..error.found(@disks.get(name)), is_retiring })
+}
+
 pub fn State.enclosure_of(self, disk: Str) -> Text {
   claim @disks.row(disk)?.enclosure == result
 
@@ -188,7 +221,7 @@ pub fn State.enclosure_of(self, disk: Str) -> Text {
 // The disks that may take new copies.
 fn State.candidates(self, online: Set<Text>) -> List<Candidate> {
   @disks.all().to_list().filter_map(((name, disk)) => {
-    if not online.has(name) { return none }
+    if disk.is_retiring or not online.has(name) { return none }
     Candidate {
       name,
       enclosure: disk.enclosure,
@@ -219,11 +252,17 @@ pub fn State.files_at(self, disk: Str, stage: StageKind) -> List<Text> {
   @copies.all_with_key(it => it.disk_and_stage, (disk, stage.name)).map(row => copy row.key().0)
 }
 
-// Sets room aside for an incoming copy. Returns false, and changes nothing, if the disk hasn't the
-// room or still has another copy of this file.
+pub fn State.count_at(self, disk: Str, stage: StageKind) -> Int {
+  @copies.count_by(it => it.disk_and_stage, (disk, stage.name))
+}
+
+// Sets room aside for an incoming copy. Returns false, and changes nothing, if the disk is
+// retiring, hasn't the room, or still has another copy of this file.
 pub fn State.reserve(edit self, file_id: Str, disk_name: Str, size: Size) -> Bool {
   var disk = @disks.get(disk_name) else panic("disks are never removed")
-  if size > disk.capacity - disk.used or @copies.has((file_id, disk_name)) { return false }
+  if disk.is_retiring or size > disk.capacity - disk.used or @copies.has((file_id, disk_name)) {
+    return false
+  }
 
   disk.used += size
   @disks.put(disk_name, disk)

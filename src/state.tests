@@ -21,7 +21,7 @@ fn State.set_stage(edit self, file_id: Str, disk: Str, stage: Stage) {
 }
 
 // Ann's file "f" is kept on a1 and b1, and has incoming copies on a2 and b2. The upload "new" has
-// 10 bytes on the way to a1.
+// 10 bytes on the way to a1, and the disk "old" is retiring.
 fn sample() -> State {
   var state = State {}
   for name in ["a1", "a2", "b1", "b2"] {
@@ -32,6 +32,8 @@ fn sample() -> State {
   for name in ["a1", "b1"] { state.set_stage("f", name, :kept(digest)) }
   state.files.put("f", file_on(["a1", "b1"]))
   expect state.reserve("new", "a1", 10)
+  state.add_disk("old", "d", 100)
+  state.set_retiring("old", true)
   state
 }
 
@@ -53,6 +55,8 @@ test "only an operator can change the disks" {
   expect broken_rule(state => { _ = state.reserve("other", "b1", 5) }) == ""
   expect broken_rule(state => state.add_disk("c1", "c", 100)) == rule
   expect broken_rule(state => state.disks.remove("b1")) == rule
+  expect broken_rule(state => state.set_retiring("b1", true)) == rule
+  expect broken_rule(state => state.redeclare_disk("b1", "c", none)) == rule
   expect broken_rule(state => {
     _ = state.disks.update("b1", disk => { disk.capacity = 7 })
   }) == rule
@@ -88,6 +92,12 @@ test "a copy takes up room from its reservation until its release" {
   io.make_folders("disks/a1/copies-of-a1")
   for _ in 0..2 { state.release(volumes.erase("a1", "new")) }
   expect state.disks.get("a1")?.used == 90
+}
+
+test "a retiring disk takes no new copy" {
+  late = StoredCopy { disk: "old", size: 0, stage: :incoming }
+  expect broken_rule(state => state.copies.put(("f", "old"), late))
+    == "a retiring disk takes no new copy"
 }
 
 test "only its owner adds or deletes a file" {
