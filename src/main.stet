@@ -14,6 +14,7 @@ import ./disks
 import ./files
 import ./leftovers
 import ./options
+import ./reports
 import ./state { database, operator_role }
 import ./uploads
 
@@ -21,6 +22,7 @@ fn add_routes(edit router: http.Router<Text>) {
   accounts.add_routes(edit router)
   disks.add_routes(edit router)
   files.add_routes(edit router)
+  reports.add_routes(edit router)
   uploads.add_routes(edit router)
   router.background(() => leftovers.keep_sweeping())
   router.health("/healthz", () => true)

@@ -1,5 +1,6 @@
 // What the operator chose when starting the server.
 import settings
+import ./planner { BatchLimits }
 
 const max_setting = 1 << 50
 
@@ -10,6 +11,7 @@ pub data Options {
   disks_folder: Path,  // It has a directory for each disk, or a link to one.
   copies: Size = 2,    // of each new file
   quota: Quota = Quota {},
+  batch: BatchLimits = BatchLimits {},
 }
 
 pub fn from_settings() -> Options {
@@ -20,6 +22,10 @@ pub fn from_settings() -> Options {
     quota: Quota {
       files: settings.int("QUOTA_FILES", 0, max_setting) else usual.quota.files,
       bytes: settings.int("QUOTA_BYTES", 0, max_setting) else usual.quota.bytes,
+    },
+    batch: BatchLimits {
+      moves: settings.int("BATCH_MOVES", 1, max_setting) else usual.batch.moves,
+      bytes: settings.int("BATCH_BYTES", 1, max_setting) else usual.batch.bytes,
     },
   }
 }

@@ -144,3 +144,25 @@ fn Board.explain(self, file: PlanFile) -> Stuck? {
 
   Stuck { file_id: file.id, disk: home, cause: @cause_for(file, home), obstacle }
 }
+
+pub data BatchLimits { moves: Size = 100, bytes: Size = 256 << 20 } where moves >= 1
+
+// How many of these moves, from the first, make the next batch. A file that's over the limit on
+// bytes goes in a batch by itself.
+pub fn batch_size(moves: [Move], limits: BatchLimits) -> Size {
+  require not moves.is_empty()
+  claim 1 <= result <= min(moves.size, limits.moves)
+  claim result == 1 or moves[..result].sum(move => move.size) <= limits.bytes
+
+  var count: Size = 1, room: Int = limits.bytes - moves[0].size
+  while count < min(moves.size, limits.moves) and moves[count].size <= room {
+    invariant 1 <= count <= min(moves.size, limits.moves)
+    invariant room == limits.bytes - moves[..count].sum(move => move.size)
+    invariant count == 1 or room >= 0
+
+    room -= moves[count].size
+    count += 1
+  }
+
+  count
+}

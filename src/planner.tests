@@ -137,3 +137,12 @@ test "large files are placed before small ones can break up the room" {
   files = List.filled_by(4, i => file("{i}", 1, ["a1"])) + [file("large", 8, ["a1"])]
   expect plan(disks, files).stuck.is_empty()
 }
+
+test "a batch takes as many moves as its limits allow" {
+  moves = [4, 6, 1, 11, 0, 0, 0, 0].map(size => {
+    Move { file_id: "f", size, from: "a1", to: "b1", cause: :retiring }
+  })
+
+  limits = BatchLimits { moves: 3, bytes: 10 }
+  expect [0, 2, 3, 4, 7].map(at => batch_size(moves[at..], limits)) == [2, 1, 1, 3, 1]
+}

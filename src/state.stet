@@ -6,6 +6,7 @@ import server/saved_state { Tx }
 import server/store
 import ./options { Quota }
 import ./placement { Candidate }
+import ./planner { Plan, PlanDisk, PlanFile }
 import ./volumes { Digest, Erased, ReadBack }
 
 pub const operator_role = 1
@@ -393,4 +394,20 @@ fn State.keep_copy(edit self, id: Str, file: StoredFile, disk: Str, found: ReadB
   if stored.stage is not :incoming { panic("a copy isn't given up while it's being written") }
   stored.stage = :kept(found.sha256)
   @copies.put((id, disk), stored)
+}
+
+// ## Moves
+
+pub fn State.plan(self, online: Set<Text>) -> Plan {
+  disks = @disks.all().to_list().map(((name, disk)) => PlanDisk {
+    name,
+    enclosure: disk.enclosure,
+    capacity: disk.capacity,
+    is_retiring: disk.is_retiring,
+    is_online: online.has(name),
+  })
+
+  files = @files.all()
+    .map(row => PlanFile { id: row.key(), size: row.value().size, homes: row.value().homes })
+  planner.plan(disks, files)
 }

@@ -1,0 +1,89 @@
+// The route that shows operators what's left to move, and which files have nowhere to go.
+import json { Json }
+import server/http { Request, Staff }
+import server/verbs { Verbs }
+import ./options
+import ./planner { BatchLimits, Cause, Obstacle, Plan }
+import ./state { State, database }
+import ./volumes
+
+pub fn add_routes(edit router: http.Router<Text>) { router.read("GET /plan", show) }
+
+data MoveView { batch: Int, file: Text, size: Int, from: Text, to: Text, cause: Cause }
+
+data StuckView {
+  file: Text,
+  name: Text,
+  owner: Text,
+  size: Int,
+  disk: Text,
+  cause: Cause,
+  obstacle: Obstacle,
+}
+
+// The counts are of the whole plan, and each list is the part of it that was asked for.
+data PlanView is Json {
+  move_count: Int,
+  batch_count: Int,
+  bytes_to_move: Int,
+  stuck_count: Int,
+  moves: List<MoveView>,
+  stuck: List<StuckView>,
+}
+
+type PageSize = Int where 1 <= it <= 10_000
+data Window is http.Query { offset: Size = 0, limit: PageSize = 100 }
+
+fn Window.of<T>(self, items: [T]) -> [T] { items[min(@offset, items.size)..].first_items(@limit) }
+
+// The plan is worked out from the records at each request, so it's never out of date.
+fn show(_: Staff<Text>, request: Request, window: Window) -> PlanView {
+  online = volumes.online_among(database.state().disks.all().keys())
+  limits = options.current().batch
+  database.read(request, state => view(state, state.plan(online), limits, window))
+}
+
+fn view(state: State, plan: Plan, limits: BatchLimits, window: Window) -> PlanView {
+  moves = in_batches(plan, limits)
+  stuck = window.of(plan.stuck).map(each => {
+    file = state.files.get(each.file_id) else panic("the plan is of these files")
+    StuckView {
+      file: each.file_id,
+      name: file.name,
+      owner: file.owner,
+      size: file.size,
+      disk: each.disk,
+      cause: each.cause,
+      obstacle: each.obstacle,
+    }
+  })
+
+  PlanView {
+    move_count: moves.size,
+    batch_count: moves.last()?.batch else 0,
+    bytes_to_move: moves.sum(move => move.size),
+    stuck_count: plan.stuck.size,
+    moves: copy window.of(moves),
+    stuck,
+  }
+}
+
+fn in_batches(plan: Plan, limits: BatchLimits) -> List<MoveView> {
+  var views = List<MoveView>(), batch = 0
+  while views.size < plan.moves.size {
+    rest = plan.moves[views.size..]
+    batch += 1
+    for move in rest[..planner.batch_size(rest, limits)] {
+      views.push(MoveView {
+        batch,
+        file: move.file_id,
+        size: move.size,
+        from: move.from,
+        to: move.to,
+        cause: move.cause,
+      })
+    }
+  }
+
+  views
+}

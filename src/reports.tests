@@ -1,0 +1,30 @@
+import server/scenarios { start }
+import ./scenes { declare_disk, send_file, sign_up, with_disks, with_server }
+
+with scenarios
+
+test "a retirement's plan has its moves in batches, and the files with nowhere to go" {
+  with_server(() => {
+    olga = with_disks([("a1", 100), ("b1", 100)])
+    start(["BATCH_MOVES=2"])
+    ann = sign_up("ann")
+    for name in ["x", "y", "z"] { expect send_file(ann, name, "12").status() == 201 }
+    large = send_file(ann, "large", "1234567").text_at("id")
+    expect olga.get("/plan").int_at("move_count") == 0
+
+    expect olga.post("/disks/a1/retire", "").status() == 200
+    last = olga.get("/plan?offset=3&limit=2")
+    expect last.int_at("stuck_count") == 4 and last.int_at("stuck.size") == 1
+    expect last.text_at("stuck.0.obstacle") == "no_separate_enclosure"
+    expect olga.get("/plan?offset=5").int_at("stuck.size") == 0
+
+    expect declare_disk(olga, "a2", "a", 6).status() == 201
+    plan = olga.get("/plan")
+    expect plan.int_at("move_count") == 3 and plan.int_at("bytes_to_move") == 6
+    expect [0, 1, 2].map(i => plan.int_at("moves.{i}.batch")) == [1, 1, 2]
+    expect plan.text_at("moves.0.from") == "a1" and plan.text_at("moves.0.to") == "a2"
+    expect plan.int_at("stuck_count") == 1 and plan.text_at("stuck.0.file") == large
+    expect plan.text_at("stuck.0.name") == "large" and plan.text_at("stuck.0.obstacle") == "no_room"
+    expect ann.get("/plan").status() == 403
+  })
+}
