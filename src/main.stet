@@ -13,6 +13,7 @@ import ./accounts
 import ./disks
 import ./files
 import ./leftovers
+import ./mover
 import ./options
 import ./reports
 import ./state { database, operator_role }
@@ -25,6 +26,7 @@ fn add_routes(edit router: http.Router<Text>) {
   reports.add_routes(edit router)
   uploads.add_routes(edit router)
   router.background(() => leftovers.keep_sweeping())
+  router.background(() => mover.keep_moving())
   router.health("/healthz", () => true)
 }
 

@@ -1,4 +1,4 @@
-// The route that shows operators what's left to move, and which files have nowhere to go.
+// The routes by which operators see what's left to move and what can't be, and pause the mover.
 import json { Json }
 import server/http { Request, Staff }
 import server/verbs { Verbs }
@@ -7,7 +7,24 @@ import ./planner { BatchLimits, Cause, Obstacle, Plan }
 import ./state { State, database }
 import ./volumes
 
-pub fn add_routes(edit router: http.Router<Text>) { router.read("GET /plan", show) }
+pub fn add_routes(edit router: http.Router<Text>) {
+  router.read("GET /plan", show)
+  router.write(
+    "POST /plan/pause",
+    (by: Staff<Text>, request: Request) => set_paused(by, request, true),
+  )
+  router.write(
+    "POST /plan/resume",
+    (by: Staff<Text>, request: Request) => set_paused(by, request, false),
+  )
+}
+
+fn set_paused(operator: Staff<Text>, request: Request, is_paused: Bool) -> http.Response {
+  database.write(request, operator, (state, _) => {
+    state.set_paused(is_paused)
+    http.empty(204)
+  })
+}
 
 data MoveView { batch: Int, file: Text, size: Int, from: Text, to: Text, cause: Cause }
 
@@ -23,6 +40,7 @@ data StuckView {
 
 // The counts are of the whole plan, and each list is the part of it that was asked for.
 data PlanView is Json {
+  is_paused: Bool,
   move_count: Int,
   batch_count: Int,
   bytes_to_move: Int,
@@ -59,6 +77,7 @@ fn view(state: State, plan: Plan, limits: BatchLimits, window: Window) -> PlanVi
   })
 
   PlanView {
+    is_paused: state.is_paused,
     move_count: moves.size,
     batch_count: moves.last()?.batch else 0,
     bytes_to_move: moves.sum(move => move.size),

@@ -7,6 +7,7 @@ test "a retirement's plan has its moves in batches, and the files with nowhere t
   with_server(() => {
     olga = with_disks([("a1", 100), ("b1", 100)])
     start(["BATCH_MOVES=2"])
+    expect olga.post("/plan/pause", "").status() == 204
     ann = sign_up("ann")
     for name in ["x", "y", "z"] { expect send_file(ann, name, "12").status() == 201 }
     large = send_file(ann, "large", "1234567").text_at("id")

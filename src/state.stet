@@ -6,7 +6,7 @@ import server/saved_state { Tx }
 import server/store
 import ./options { Quota }
 import ./placement { Candidate }
-import ./planner { Plan, PlanDisk, PlanFile }
+import ./planner { Move, Plan, PlanDisk, PlanFile }
 import ./volumes { Digest, Erased, ReadBack }
 
 pub const operator_role = 1
@@ -84,6 +84,9 @@ pub type State {
   // by file and disk
   pub readonly copies: store.Table<(Text, Text), StoredCopy, store.InMemory, CopyIndexes> =
     store.Table(),
+  pub readonly is_paused: Bool = false,
+  // This goes up whenever an operator changes what the mover should do.
+  pub readonly orders_version: Int = 0,
 }
 
 pub State is store.Tables
@@ -94,7 +97,8 @@ pub State is saved_state.Stored {
   keeps_members = true
 
   fn rules(before: State, after: State, edit tx: Tx) {
-    State { files, disks, copies } = after  // A new table won't compile until it's listed here.
+    // A new table won't compile until it's listed here.
+    State { files, disks, copies, is_paused, orders_version: _ } = after
 
     is_as_declared = disks.all_changes(before.disks, (_, was, now) => {
       was?.enclosure == now?.enclosure
@@ -104,7 +108,7 @@ pub State is saved_state.Stored {
 
     tx.guard_rule(
       "only an operator can change the disks",
-      tx.role >= operator_role or is_as_declared,
+      tx.role >= operator_role or (is_as_declared and is_paused == before.is_paused),
     )
 
     adds_up = copies.totals_match(
@@ -192,6 +196,7 @@ pub fn State.add_disk(edit self, name: Str, enclosure: Str, capacity: Capacity) 
   }
 
   @disks.insert(name, StoredDisk { enclosure, capacity })
+  @orders_version += 1
 }
 
 // Corrects what was declared about a disk. Its copies stay until they're moved.
@@ -207,10 +212,18 @@ pub fn State.redeclare_disk(edit self, name: Str, enclosure: Name?, capacity: Ca
     enclosure: enclosure else disk.enclosure,
     capacity: new_capacity,
   })
+
+  @orders_version += 1
 }
 
 pub fn State.set_retiring(edit self, name: Str, is_retiring: Bool) {
   @disks.put(name, StoredDisk { ..error.found(@disks.get(name)), is_retiring })
+  @orders_version += 1
+}
+
+pub fn State.set_paused(edit self, is_paused: Bool) {
+  @is_paused = is_paused
+  @orders_version += 1
 }
 
 pub fn State.enclosure_of(self, disk: Str) -> Text {
@@ -410,4 +423,30 @@ pub fn State.plan(self, online: Set<Text>) -> Plan {
   files = @files.all()
     .map(row => PlanFile { id: row.key(), size: row.value().size, homes: row.value().homes })
   planner.plan(disks, files)
+}
+
+// Reserves room for the new copy. Returns false if the move is no longer possible.
+pub fn State.begin_move(edit self, move: Move) -> Bool {
+  file = @after_move(move) else return false
+  @reserve(move.file_id, move.to, file.size)
+}
+
+// Has the file count on its new copy in place of the old one, which may then be erased. Returns
+// false if the move is no longer possible, and fails unless what was read back is the file.
+pub fn State.finish_move(edit self, move: Move, found: ReadBack) -> Bool {
+  file = @after_move(move) else return false
+  @keep_copy(move.file_id, file, move.to, found)
+  @discard_copy(move.file_id, move.from)
+  @files.put(move.file_id, file)
+  true
+}
+
+// The file as this move would leave it. It's none if the file has been deleted or moved since the
+// plan was made, or if the new copy would share an enclosure with one that stays.
+fn State.after_move(self, move: Move) -> StoredFile? {
+  var file = try @files.get(move.file_id)
+  at = try file.homes.find(move.from)
+  file.homes[at] = move.to
+  if file.homes.has(move.from) or not is_alone_in_enclosure(@disks, file.homes, at) { return none }
+  file
 }

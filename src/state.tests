@@ -55,6 +55,7 @@ test "only an operator can change the disks" {
   expect broken_rule(state => { _ = state.reserve("other", "b1", 5) }) == ""
   expect broken_rule(state => state.add_disk("c1", "c", 100)) == rule
   expect broken_rule(state => state.disks.remove("b1")) == rule
+  expect broken_rule(state => state.set_paused(true)) == rule
   expect broken_rule(state => state.set_retiring("b1", true)) == rule
   expect broken_rule(state => state.redeclare_disk("b1", "c", none)) == rule
   expect broken_rule(state => {

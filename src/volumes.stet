@@ -77,6 +77,13 @@ pub fn Writer.finish(self) {
   io.sync_parent(@path)
 }
 
+pub fn copy_between(source: Str, target: Str, file_id: Str, size: Size) {
+  original = open_copy(source, file_id, size)
+  var writer = create(target, file_id, size), at: Size = 0
+  while original.next_at(edit at) is some(chunk) { writer.add(chunk) }
+  writer.finish()
+}
+
 // ## Reading one
 
 // Fails if the copy is missing or has the wrong size.

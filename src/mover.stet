@@ -1,0 +1,89 @@
+// Carries out the plan in the background, a batch at a time. No plan is saved: after a restart or a
+// change to the disks, the mover makes a new one from where the copies are.
+import cores
+import error
+import logging
+import tasks
+import server/rules
+import ./leftovers
+import ./options
+import ./planner { Move }
+import ./state { StoredFile, database }
+import ./volumes
+
+// This leaves the disks to members for a while.
+const rest_between_batches = 1s
+
+// A deleted file or a disk that's back online can give a stuck file somewhere to go.
+const replan_interval = 1m
+
+pub fn keep_moving() {
+  while not tasks.is_canceled() {
+    version = database.state().orders_version
+    has_moved = not database.state().is_paused and run_plan(version)
+    if not has_moved {
+      news = database.watch(state => state.orders_version != version)
+      _ = news.key.wait_until(replan_interval, () => news.is_due())
+    }
+  }
+}
+
+// Makes a plan and follows it, until an operator's orders change. Returns whether a copy moved.
+fn run_plan(version: Int) -> Bool {
+  moves = plan_moves()
+  var done = 0, has_moved = false
+  while done < moves.size {
+    batch = moves[done..][..planner.batch_size(moves[done..], options.current().batch)]
+    for move in batch {
+      if database.state().orders_version != version or tasks.is_canceled() { return has_moved }
+      if try_move(move) { has_moved = true }
+    }
+
+    done += batch.size
+    if tasks.sleep(rest_between_batches) is not :woke { break }
+  }
+
+  has_moved
+}
+
+// It's empty if the server is stopping.
+fn plan_moves() -> List<Move> {
+  state = database.state()
+  online = volumes.online_among(state.disks.all().keys())
+  cores.compute(() => state.plan(online).moves) else []
+}
+
+// A move that fails leaves the file as it was, for the next plan.
+fn try_move(move: Move) -> Bool {
+  moved = leftovers.with_turn(move.file_id, () => make_move(move)) catch failure {
+    logging.warn("can't move a copy", [("file", "{move.file_id}"), ("why", "{failure}")])
+    return false
+  }
+
+  moved == true
+}
+
+// Returns false if the move is no longer possible. Otherwise the old copy is left outgoing.
+fn make_move(move: Move) -> Bool {
+  file = database.state().files.get(move.file_id) else return false
+  source = good_source(move.file_id, file)
+    else fail error.unavailable("no copy is both readable and intact")
+
+  is_reserved = database.change(rules.no_caller(), (state, _) => state.begin_move(move))
+  if not is_reserved { return false }
+
+  volumes.copy_between(source, move.to, move.file_id, file.size) catch e { fail e.error() }
+  found = volumes.read_back(move.to, move.file_id) catch e { fail e.error() }
+  database.change(rules.no_caller(), (state, _) => state.finish_move(move, found))
+}
+
+// Any intact copy will do, so a disk that's dead or damaged can still be retired.
+fn good_source(id: Str, file: StoredFile) -> Text? {
+  for home in file.homes {
+    found = volumes.read_back(home, id) catch _ { continue }
+    if found.sha256 == file.sha256 { return home }
+    logging.warn("a copy is damaged", [("file", "{id}"), ("disk", "{home}")])
+  }
+
+  none
+}

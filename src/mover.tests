@@ -1,0 +1,108 @@
+import server/scenarios { TestClient, becomes_true, start, wait }
+import ./scenes {
+  bytes_on, declare_disk, disks_with, is_accounted_for, send_file, sign_up, with_disks, with_server,
+}
+
+with scenarios
+
+// Uploads files of 5 bytes, and returns their ids.
+fn send_files(member: TestClient, count: Size) -> List<Text> {
+  List.filled_by(count, i => send_file(member, "{i}", "hello").text_at("id"))
+}
+
+fn retire(operator: TestClient, disk: Str) {
+  expect operator.post("/disks/{disk}/retire", "").status() == 200
+}
+
+fn is_settled(operator: TestClient) -> Bool {
+  operator.get("/plan").int_at("move_count") == 0 and is_accounted_for(operator)
+}
+
+test "a retired disk is drained in batches, which an operator can pause" {
+  with_server(() => {
+    olga = with_disks([("a1", 100), ("b1", 100)])
+    start(["BATCH_MOVES=2"])
+    ann = sign_up("ann")
+    ids = send_files(ann, 7)
+    retire(olga, "a1")
+    expect declare_disk(olga, "a2", "a", 100).status() == 201
+    wait(1.5s)
+    expect bytes_on("a2") == 20
+
+    expect olga.post("/plan/pause", "").status() == 204
+    start([])
+    wait(2m)
+    expect bytes_on("a2") == 20 and olga.get("/disks").text_at("disks.0.status") == "draining"
+
+    expect olga.post("/plan/resume", "").status() == 204
+    expect becomes_true(3s, () => is_settled(olga))
+    expect olga.get("/disks").text_at("disks.0.status") == "retired" and bytes_on("a1") == 0
+    for id in ids {
+      expect disks_with(id, "hello") == ["a2", "b1"]
+      expect ann.get("/files/{id}/content").body == "hello"
+    }
+  })
+}
+
+test "a new disk takes its share, and no more than fits" {
+  with_server(() => {
+    olga = with_disks([("a1", 100), ("b1", 100)])
+    ids = send_files(sign_up("ann"), 20)
+    expect declare_disk(olga, "c1", "c", 52).status() == 201
+    expect becomes_true(5s, () => is_settled(olga))
+    expect 20 <= bytes_on("c1") <= 50
+    for id in ids { expect disks_with(id, "hello").size == 2 }
+  })
+}
+
+test "a file with nowhere to go stays and is reported, and moves once there's room" {
+  with_server(() => {
+    olga = with_disks([("a1", 100), ("b1", 100)])
+    ann = sign_up("ann")
+    ids = send_files(ann, 2)
+    retire(olga, "a1")
+    expect declare_disk(olga, "a2", "a", 9).status() == 201
+    wait(5s)
+
+    plan = olga.get("/plan")
+    stuck = plan.text_at("stuck.0.file")
+    expect plan.int_at("stuck_count") == 1 and disks_with(stuck, "hello") == ["a1", "b1"]
+
+    expect ann.delete("/files/{if ids[0] == stuck { ids[1] } else { ids[0] }}").status() == 204
+    wait(65s)
+    expect disks_with(stuck, "hello") == ["a2", "b1"]
+  })
+}
+
+test "copies that turn out to share an enclosure are parted" {
+  with_server(() => {
+    olga = with_disks([("a1", 100), ("b1", 100)])
+    ann = sign_up("ann")
+    id = send_files(ann, 1)[0]
+    expect olga.patch("/disks/b1", `{"enclosure":"a"}`).status() == 200
+    expect olga.get("/plan").text_at("stuck.0.cause") == "shared_enclosure"
+
+    expect declare_disk(olga, "c1", "c", 5).status() == 201
+    wait(5s)
+    expect ann.get("/files/{id}").int_at("protection") == 2
+    expect disks_with(id, "hello").has("c1") and disks_with(id, "hello").size == 2
+  })
+}
+
+test "an upload that ends on a retiring disk is moved too" {
+  with_server(() => {
+    olga = with_disks([("a1", 100), ("b1", 100)])
+    ann = sign_up("ann").with_slow_body(5s)
+    (ids, _) = tasks.all(
+      () => send_files(ann, 1),
+      () => {
+        wait(1s)
+        expect olga.post("/disks/a1/retire", "").text_at("status") == "draining"
+        expect declare_disk(olga, "a2", "a", 100).status() == 201
+      },
+    )
+
+    wait(65s)
+    expect disks_with(ids[0], "hello") == ["a2", "b1"]
+  })
+}
