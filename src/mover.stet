@@ -1,15 +1,14 @@
 // Carries out the plan in the background, a batch at a time. No plan is saved: after a restart or a
 // change to the disks, the mover makes a new one from where the copies are.
 import cores
-import error
 import logging
 import tasks
 import server/rules
 import ./leftovers
 import ./options
 import ./planner { Move }
-import ./state { StoredFile, database }
-import ./volumes
+import ./state { Fault, StoredFile, database }
+import ./volumes { ReadBack }
 
 // This leaves the disks to members for a while.
 const rest_between_batches = 1s
@@ -63,18 +62,36 @@ fn try_move(move: Move) -> Bool {
   moved == true
 }
 
-// Returns false if the move is no longer possible. Otherwise the old copy is left outgoing.
+// Returns whether the copy moved. If so, the old one is left outgoing.
 fn make_move(move: Move) -> Bool {
   file = database.state().files.get(move.file_id) else return false
-  source = good_source(move.file_id, file)
-    else fail error.unavailable("no copy is both readable and intact")
+  source = good_source(move.file_id, file) else return give_up(move, :no_good_copy)
 
   is_reserved = database.change(rules.no_caller(), (state, _) => state.begin_move(move))
   if not is_reserved { return false }
 
-  volumes.copy_between(source, move.to, move.file_id, file.size) catch e { fail e.error() }
-  found = volumes.read_back(move.to, move.file_id) catch e { fail e.error() }
+  found = write_copy(move, source, file.size) catch failure {
+    logging.warn("can't write a copy", [("file", "{move.file_id}"), ("why", "{failure}")])
+    return give_up(move, :copy_failed)
+  }
+
+  if found.sha256 != file.sha256 { return give_up(move, :mismatch) }
   database.change(rules.no_caller(), (state, _) => state.finish_move(move, found))
+}
+
+fn write_copy(move: Move, source: Str, size: Size) -> ReadBack {
+  volumes.copy_between(source, move.to, move.file_id, size)
+  volumes.read_back(move.to, move.file_id)
+}
+
+// Records the fault for the operators' report, and returns false. Work that a shutdown has cut
+// short isn't at fault.
+fn give_up(move: Move, fault: Fault) -> Bool {
+  if not tasks.is_canceled() {
+    database.change(rules.no_caller(), (state, _) => state.record_fault(move.file_id, fault))
+  }
+
+  false
 }
 
 // Any intact copy will do, so a disk that's dead or damaged can still be retired.

@@ -1,6 +1,8 @@
-import server/scenarios { TestClient, becomes_true, start, wait }
+import sim
+import server/scenarios { TestClient, becomes_true, read_file, start, wait, write_file }
 import ./scenes {
-  bytes_on, declare_disk, disks_with, is_accounted_for, send_file, sign_up, with_disks, with_server,
+  bytes_on, copy_path, mount, unmount, declare_disk, disks_with, is_accounted_for, send_file,
+  sign_up, with_disks, with_server,
 }
 
 with scenarios
@@ -104,5 +106,113 @@ test "an upload that ends on a retiring disk is moved too" {
 
     wait(65s)
     expect disks_with(ids[0], "hello") == ["a2", "b1"]
+  })
+}
+
+// Runs a scene in which Ann's one file is on a1 and b1, and is planned to go from a1 to a2 as soon
+// as the operator resumes the mover.
+fn with_planned_move(scene: fn(TestClient, TestClient, Str)) {
+  with_server(() => {
+    olga = with_disks([("a1", 100), ("b1", 100)])
+    ann = sign_up("ann")
+    id = send_files(ann, 1)[0]
+    expect olga.post("/plan/pause", "").status() == 204
+    retire(olga, "a1")
+    expect declare_disk(olga, "a2", "a", 5).status() == 201
+    scene(olga, ann, id)
+  })
+}
+
+fn resume(operator: TestClient) { expect operator.post("/plan/resume", "").status() == 204 }
+
+test "a damaged copy isn't passed on" {
+  with_planned_move((olga, _, id) => {
+    write_file(copy_path(each("a1", "b1"), id), "jello")
+    resume(olga)
+    wait(5s)
+    expect disks_with(id, "hello").has("a2") and bytes_on("a1") == 0
+  })
+}
+
+test "a dead disk is drained from the other copies" {
+  with_planned_move((olga, _, id) => {
+    unmount("a1")
+    resume(olga)
+    wait(5s)
+    expect disks_with(id, "hello") == ["a2", "b1"]
+    disks = olga.get("/disks")
+    expect disks.text_at("disks.0.status") == "retired" and disks.int_at("disks.0.used") == 5
+  })
+}
+
+test "a file with no good copy is reported, and left until it has one" {
+  with_planned_move((olga, _, id) => {
+    write_file(copy_path("a1", id), "jello")
+    unmount("b1")
+    resume(olga)
+    wait(5s)
+    expect olga.get("/plan").text_at("failing.0.fault") == "no_good_copy"
+    expect bytes_on("a1") == 5 and bytes_on("a2") == 0
+
+    mount("b1")
+    wait(65s)
+    expect disks_with(id, "hello") == ["a2", "b1"]
+      and olga.get("/plan").int_at("failing_count") == 0
+  })
+}
+
+test "the old copy stays if the new one reads back wrong" {
+  with_planned_move((olga, _, id) => {
+    _ = tasks.all(
+      () => resume(olga),
+      () => {
+        await_copy("a2", id)
+        write_file(copy_path("a2", id), "jello")
+      },
+    )
+
+    wait(5s)
+    expect olga.get("/plan").text_at("failing.0.fault") == "mismatch"
+    expect disks_with(id, "hello") == ["a1", "b1"]
+      and bytes_on("a2") == 0
+      and is_accounted_for(olga)
+  })
+}
+
+// Returns once the mover has written this copy, and before it has synced it and read it back.
+fn await_copy(disk: Str, id: Str) {
+  while read_file(copy_path(disk, id)) != "hello" { _ = tasks.sleep(100us) }
+}
+
+test "a file that's deleted in the middle of its move leaves nothing behind" {
+  with_planned_move((olga, ann, id) => {
+    simulate(only: [], () => {
+      _ = tasks.all(
+        () => resume(olga),
+        () => {
+          _ = tasks.sleep(2ms * Sim.below(20))
+          expect ann.delete("/files/{id}").status() == 204
+        },
+      )
+    })
+
+    wait(15s)
+    expect disks_with(id, "hello").is_empty() and is_accounted_for(olga)
+  })
+}
+
+test "a move waits for room that an upload has taken since the plan was made" {
+  with_planned_move((olga, ann, id) => {
+    _ = tasks.all(
+      () => send_file(ann.with_slow_body(10s), "late", "12345"),
+      () => {
+        wait(1s)
+        resume(olga)
+        wait(1s)
+        expect olga.get("/plan").text_at("failing.0.fault") == "target_busy"
+      },
+    )
+
+    expect olga.get("/plan").text_at("stuck.0.file") == id and bytes_on("a2") == 5
   })
 }

@@ -4,7 +4,7 @@ import server/http { Request, Staff }
 import server/verbs { Verbs }
 import ./options
 import ./planner { BatchLimits, Cause, Obstacle, Plan }
-import ./state { State, database }
+import ./state { Fault, State, database }
 import ./volumes
 
 pub fn add_routes(edit router: http.Router<Text>) {
@@ -26,7 +26,16 @@ fn set_paused(operator: Staff<Text>, request: Request, is_paused: Bool) -> http.
   })
 }
 
-data MoveView { batch: Int, file: Text, size: Int, from: Text, to: Text, cause: Cause }
+// `fault` is why the last try at moving this file failed, if it did.
+data MoveView {
+  batch: Int,
+  file: Text,
+  size: Int,
+  from: Text,
+  to: Text,
+  cause: Cause,
+  fault: Fault?,
+}
 
 data StuckView {
   file: Text,
@@ -44,8 +53,10 @@ data PlanView is Json {
   move_count: Int,
   batch_count: Int,
   bytes_to_move: Int,
+  failing_count: Int,
   stuck_count: Int,
   moves: List<MoveView>,
+  failing: List<MoveView>,
   stuck: List<StuckView>,
 }
 
@@ -62,7 +73,8 @@ fn show(_: Staff<Text>, request: Request, window: Window) -> PlanView {
 }
 
 fn view(state: State, plan: Plan, limits: BatchLimits, window: Window) -> PlanView {
-  moves = in_batches(plan, limits)
+  moves = in_batches(state, plan, limits)
+  failing = moves.filter(move => move.fault is not none)
   stuck = window.of(plan.stuck).map(each => {
     file = state.files.get(each.file_id) else panic("the plan is of these files")
     StuckView {
@@ -81,13 +93,15 @@ fn view(state: State, plan: Plan, limits: BatchLimits, window: Window) -> PlanVi
     move_count: moves.size,
     batch_count: moves.last()?.batch else 0,
     bytes_to_move: moves.sum(move => move.size),
+    failing_count: failing.size,
     stuck_count: plan.stuck.size,
     moves: copy window.of(moves),
+    failing: copy window.of(failing),
     stuck,
   }
 }
 
-fn in_batches(plan: Plan, limits: BatchLimits) -> List<MoveView> {
+fn in_batches(state: State, plan: Plan, limits: BatchLimits) -> List<MoveView> {
   var views = List<MoveView>(), batch = 0
   while views.size < plan.moves.size {
     rest = plan.moves[views.size..]
@@ -100,6 +114,7 @@ fn in_batches(plan: Plan, limits: BatchLimits) -> List<MoveView> {
         from: move.from,
         to: move.to,
         cause: move.cause,
+        fault: state.files.get(move.file_id)?.fault,
       })
     }
   }

@@ -59,6 +59,9 @@ pub CopyIndexes is store.Indexes<(Text, Text), StoredCopy> {
   }
 }
 
+// Why a planned move wasn't made.
+pub type Fault = no_good_copy | target_busy | copy_failed | mismatch
+
 // `homes` are the disks that have its kept copies. Its bytes never change.
 pub data StoredFile {
   owner: Text,
@@ -67,6 +70,7 @@ pub data StoredFile {
   sha256: Digest,
   uploaded_at: Moment,
   homes: List<Text>,
+  fault: Fault? = none,  // of its latest move
 }
 
 pub data FileIndexes { owner: store.Index<Text>, owner_and_name: store.Index<(Text, Text)> }
@@ -78,12 +82,15 @@ pub FileIndexes is store.Indexes<Text, StoredFile> {
   }
 }
 
+pub type Disks = store.Table<Text, StoredDisk>
+
+// Its keys are a file's id and a disk's name.
+pub type Copies = store.Table<(Text, Text), StoredCopy, store.InMemory, CopyIndexes>
+
 pub type State {
   pub readonly files: store.Table<Text, StoredFile, store.InMemory, FileIndexes> = store.Table(),
-  pub readonly disks: store.Table<Text, StoredDisk> = store.Table(),
-  // by file and disk
-  pub readonly copies: store.Table<(Text, Text), StoredCopy, store.InMemory, CopyIndexes> =
-    store.Table(),
+  pub readonly disks: Disks = store.Table(),
+  pub readonly copies: Copies = store.Table(),
   pub readonly is_paused: Bool = false,
   // This goes up whenever an operator changes what the mover should do.
   pub readonly orders_version: Int = 0,
@@ -159,21 +166,14 @@ pub State is saved_state.Stored {
     proved require kept_whole
 
     is_matched = files.all_changes(before.files, (id, was, now) => {
-      file = now else return true
-      every i in 0..file.homes.size {
-        was?.homes.get(i) == file.homes[i]
-          or copies.get((id, file.homes[i]))?.stage == :kept(file.sha256)
-      }
+      now is not some(file) or are_new_copies_matched(copies, id, was?.homes else [], file)
     })
 
     kept_matched = tx.keeps_rule("a new copy has been read back and matched", is_matched)
     proved require kept_matched
 
     is_apart = files.all_changes(before.files, (_, was, now) => {
-      file = now else return true
-      every i in 0..file.homes.size {
-        was?.homes.get(i) == file.homes[i] or is_alone_in_enclosure(disks, file.homes, i)
-      }
+      now is not some(file) or are_new_copies_apart(disks, was?.homes else [], file.homes)
     })
 
     kept_apart = tx.keeps_rule("a new copy has an enclosure to itself", is_apart)
@@ -185,6 +185,20 @@ pub State is saved_state.Stored {
 
     kept_unneeded = tx.keeps_rule("a copy stays while its file counts on it", is_unneeded)
     proved require kept_unneeded
+  }
+}
+
+// A move puts its new disk where the old one was in the list of homes.
+fn are_new_copies_matched(copies: Copies, id: Str, old_homes: [Text], file: StoredFile) -> Bool {
+  every i in 0..file.homes.size {
+    old_homes.get(i) == file.homes[i]
+      or copies.get((id, file.homes[i]))?.stage == :kept(file.sha256)
+  }
+}
+
+fn are_new_copies_apart(disks: Disks, old_homes: [Text], homes: [Text]) -> Bool {
+  every i in 0..homes.size {
+    old_homes.get(i) == homes[i] or is_alone_in_enclosure(disks, homes, i)
   }
 }
 
@@ -246,7 +260,7 @@ fn State.candidates(self, online: Set<Text>) -> List<Candidate> {
 }
 
 // Whether none of the other disks in the list shares an enclosure with the one at this position.
-fn is_alone_in_enclosure(disks: store.Table<Text, StoredDisk>, homes: [Text], at: Size) -> Bool {
+fn is_alone_in_enclosure(disks: Disks, homes: [Text], at: Size) -> Bool {
   require at < homes.size
 
   // The rules and the code both call this, so only this claim would notice a mistake in it.
@@ -425,10 +439,12 @@ pub fn State.plan(self, online: Set<Text>) -> Plan {
   planner.plan(disks, files)
 }
 
-// Reserves room for the new copy. Returns false if the move is no longer possible.
+// Reserves room for the new copy. Returns false if the move isn't possible now.
 pub fn State.begin_move(edit self, move: Move) -> Bool {
   file = @after_move(move) else return false
-  @reserve(move.file_id, move.to, file.size)
+  is_reserved = @reserve(move.file_id, move.to, file.size)
+  if not is_reserved { @record_fault(move.file_id, :target_busy) }
+  is_reserved
 }
 
 // Has the file count on its new copy in place of the old one, which may then be erased. Returns
@@ -437,8 +453,14 @@ pub fn State.finish_move(edit self, move: Move, found: ReadBack) -> Bool {
   file = @after_move(move) else return false
   @keep_copy(move.file_id, file, move.to, found)
   @discard_copy(move.file_id, move.from)
-  @files.put(move.file_id, file)
+  @files.put(move.file_id, StoredFile { ..file, fault: none })
   true
+}
+
+// It does nothing if the file has been deleted meanwhile.
+pub fn State.record_fault(edit self, id: Str, fault: Fault) {
+  file = @files.get(id) else return
+  @files.put(id, StoredFile { ..file, fault })
 }
 
 // The file as this move would leave it. It's none if the file has been deleted or moved since the
