@@ -1,0 +1,138 @@
+#!/usr/bin/env python3
+"""Drains a disk with the built server, on real directories, killing it partway.
+
+FILES and LARGE_MIB set the number of small files and the size of the large one. The largest file
+that the server takes has 4096.
+"""
+import hashlib
+import http.client
+import json
+import os
+import subprocess
+import time
+from concurrent.futures import ThreadPoolExecutor
+
+FILES = int(os.environ.get("FILES", 300))
+LARGE_MIB = int(os.environ.get("LARGE_MIB", 128))
+MIB = 1 << 20
+SMALL_BYTES = 1000
+# Each disk has room for one copy of everything, and not a byte more.
+CAPACITY = LARGE_MIB * MIB + FILES * SMALL_BYTES
+
+
+def start():
+    settings = dict(
+        os.environ,
+        OPERATOR_NAME="olga",
+        OPERATOR_PASSWORD="olga's password",
+        MORE_DISKS=os.path.abspath("mounted"),
+        BATCH_MOVES=str(FILES // 5),
+    )
+    server = subprocess.Popen(
+        [os.environ["PROGRAM"]], env=settings, stdout=subprocess.PIPE, stderr=open("log", "a")
+    )
+    assert server.stdout.readline(), open("log").read()
+    return server
+
+
+def send(method, path, token="", body=None, headers={}):
+    connection = http.client.HTTPConnection("127.0.0.1", int(os.environ["PORT"]), timeout=300)
+    login = {"authorization": f"Bearer {token}"} if token else {}
+    connection.request(method, path, body, {**login, **headers})
+    response = connection.getresponse()
+    assert response.status < 300, (method, path, response.status, response.read())
+    return response
+
+
+def call(method, path, token="", **fields):
+    body = json.dumps(fields) if fields else None
+    return json.load(send(method, path, token, body, {"content-type": "application/json"}))
+
+
+def upload(token, name, block, times=1):
+    """Returns the file's id and the hash of what was sent."""
+    digest = hashlib.sha256()
+    for _ in range(times):
+        digest.update(block)
+    length = {"content-length": str(len(block) * times)}
+    response = send("POST", f"/files?name={name}", token, iter([block] * times), length)
+    return json.load(response)["id"], digest.hexdigest()
+
+
+def downloaded_hash(token, file_id):
+    response, digest = send("GET", f"/files/{file_id}/content", token), hashlib.sha256()
+    while chunk := response.read(MIB):
+        digest.update(chunk)
+    return digest.hexdigest()
+
+
+def bytes_on(disk):
+    total = 0
+    for entry in os.scandir(f"disks/{disk}/copies-of-{disk}"):
+        try:
+            total += entry.stat().st_size
+        except FileNotFoundError:
+            pass  # It has just been erased.
+    return total
+
+
+def wait_for(condition):
+    deadline = time.monotonic() + 300 + FILES / 10
+    while not condition():
+        assert time.monotonic() < deadline, open("log").read()[-2000:]
+        time.sleep(0.01 + FILES / 100_000)
+
+
+def timed(label, work):
+    began = time.monotonic()
+    result = work()
+    print(f"{label}: {time.monotonic() - began:.2f} s", flush=True)
+    return result
+
+
+def main():
+    for folder in ["disks/a1", "disks/b1", "mounted"]:
+        os.makedirs(folder)
+    os.symlink(os.path.abspath("mounted"), "disks/a2")
+
+    server = start()
+    try:
+        olga = call("POST", "/login", name="olga", password="olga's password")["token"]
+        ann = call("POST", "/join", name="ann", password="ann's password")["token"]
+        for disk in ["a1", "b1"]:
+            call("POST", "/disks", olga, name=disk, enclosure=disk[0], capacity=CAPACITY)
+
+        files = [timed("large upload", lambda: upload(ann, "large", os.urandom(MIB), LARGE_MIB))]
+        with ThreadPoolExecutor(8) as pool:
+            uploads = pool.map(lambda i: upload(ann, i, os.urandom(SMALL_BYTES)), range(FILES))
+            files += timed("small uploads", lambda: list(uploads))
+
+        call("POST", "/disks/a1/retire", olga)
+        assert timed("plan", lambda: call("GET", "/plan", olga))["stuck_count"] == len(files)
+
+        # The large file moves first, so this kill comes in the middle of its move, or soon after.
+        call("POST", "/disks", olga, name="a2", enclosure="a", capacity=CAPACITY)
+        wait_for(lambda: bytes_on("a2") > 0)
+        server.kill()
+        server.wait()
+        server = timed("restart", start)
+
+        def is_drained():
+            assert bytes_on("a2") <= CAPACITY
+            return call("GET", "/disks", olga)["disks"][0]["used"] == 0
+
+        timed("drain", lambda: wait_for(is_drained))
+        assert [bytes_on(disk) for disk in ["a1", "a2", "b1"]] == [0, CAPACITY, CAPACITY]
+
+        # With the other enclosure gone, every download has to come from a moved copy.
+        os.rename("disks/b1", "unplugged")
+        for file_id, digest in files:
+            assert downloaded_hash(ann, file_id) == digest
+
+        server.terminate()
+        assert server.wait(30) == 0
+    finally:
+        server.kill()
+
+
+main()
