@@ -8,7 +8,11 @@ import ./state { Fault, State, database }
 import ./volumes
 
 pub fn add_routes(edit router: http.Router<Text>) {
-  router.read("GET /plan", show)
+  // A plan looks at every file.
+  router.with(
+    http.Options { time_limit: 5m, memory: 4 << 30 },
+    group => group.read("GET /plan", show),
+  )
   router.write(
     "POST /plan/pause",
     (by: Staff<Text>, request: Request) => set_paused(by, request, true),

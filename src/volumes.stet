@@ -2,9 +2,11 @@
 //
 // That folder is made only when the disk is declared. So it's missing if the disk is unmounted or
 // another has been mounted in its place, and nothing is then written to the wrong drive.
+import cores
 import error
 import io
 import sha256
+import tasks
 import ./options
 
 const folder_prefix = "copies-of-"
@@ -117,7 +119,12 @@ pub check Erased { pub readonly disk: Text, pub readonly file_id: Text }
 
 // Fails if the disk is offline, since the copy would come back with it.
 pub fn erase(disk: Str, file_id: Str) -> Erased {
-  folder = io.Folder.open_to_edit(folder_of(disk))
-  folder.remove(file_id)
+  // Removing gigabytes takes long enough to stall other requests. It isn't abandoned at a cancel,
+  // since it might then land on a later copy of the same file.
+  folder = folder_of(disk)
+  tasks.uncanceled(
+    forever,
+    () => cores.without_blocking(() => io.Folder.open_to_edit(folder).remove(file_id)),
+  )
   Erased { disk, file_id }
 }
