@@ -3,9 +3,10 @@ import error
 import logging
 import tasks
 import server/rules
+import server/saved_state
 import server/slots
 import ./readers { Readers }
-import ./state { database }
+import ./state { State, database }
 import ./volumes
 
 const one_at_a_time = slots.Limit { name: "file", max_per_key: 1 }
@@ -58,6 +59,17 @@ fn sweep(disk: Str) {
 // Erases those of a file's leftovers that are online and not being read, and returns false if
 // something failed. The rest stay on the record for a later sweep. The caller has the file's turn.
 fn clear(file_id: Str) -> Bool {
+  // Bytes are erased only once a saved change has shown their copy to be outgoing.
+  claim before volumes.erase(disk, erased_id) {
+    erased_id == file_id
+      and any saved_state.Database<State>.change<List<Text>>(_, _) returned saved {
+        saved.has(disk)
+          and any State.discard_incoming(_, id) returned listed {
+            id == file_id and listed == saved
+          }
+      }
+  }
+
   outgoing = database.change(rules.no_caller(), (state, tx) => {
     tx.allow_when_full()
     state.discard_incoming(file_id)

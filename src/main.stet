@@ -18,6 +18,10 @@ import ./options
 import ./reports
 import ./state { database, operator_role }
 import ./uploads
+import ./volumes
+
+// The claim on `clear` says when a copy may be erased, and there's no other way to erase one.
+claim never uses volumes.erase except [leftovers.clear]
 
 fn add_routes(edit router: http.Router<Text>) {
   accounts.add_routes(edit router)

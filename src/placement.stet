@@ -59,23 +59,19 @@ pub fn choose(ranked: [Candidate], size: Int, wanted: Size) -> List<Candidate> {
 // How many failures of an enclosure it takes to lose a file whose copies are in these.
 pub fn protection(enclosures: [Text]) -> Size {
   claim result <= enclosures.size
-  claim if result == enclosures.size {
-    every i in 0..enclosures.size {
-      every j in 0..i { enclosures[i] != enclosures[j] }
-    }
-  }
+  claim (result == enclosures.size) == are_all_different(enclosures)
 
   var count = 0
   for i, enclosure in enclosures {
     invariant count <= i
-    invariant if count == i {
-      every a in 0..i {
-        every b in 0..a { enclosures[a] != enclosures[b] }
-      }
-    }
+    invariant (count == i) == are_all_different(enclosures[..i])
 
     if not enclosures[..i].has(enclosure) { count += 1 }
   }
 
   count
+}
+
+spec fn are_all_different(enclosures: [Text]) -> Bool {
+  every i in 0..enclosures.size { not enclosures[..i].has(enclosures[i]) }
 }

@@ -153,6 +153,8 @@ pub fn batch_size(moves: [Move], limits: BatchLimits) -> Size {
   require not moves.is_empty()
   claim 1 <= result <= min(moves.size, limits.moves)
   claim result == 1 or moves[..result].sum(move => move.size) <= limits.bytes
+  claim result == min(moves.size, limits.moves)
+    or moves[..result + 1].sum(move => move.size) > limits.bytes
 
   var count: Size = 1, room: Int = limits.bytes - moves[0].size
   while count < min(moves.size, limits.moves) and moves[count].size <= room {

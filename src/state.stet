@@ -323,8 +323,12 @@ pub fn State.reserve_upload(
 // Gives up a file's incoming copies, and returns the disks that have an outgoing one. Nothing may
 // be writing to them.
 pub fn State.discard_incoming(edit self, file_id: Str) -> List<Text> {
+  claim every disk in result { @copies.row((file_id, disk))?.stage == :outgoing }
+
   var outgoing = List<Text>()
   for key in @copies.all().under(file_id).keys() {
+    invariant every disk in outgoing { @copies.row((file_id, disk))?.stage == :outgoing }
+
     var stored = @copies.get(key) else panic("the walk has just found it")
     if stored.stage is :kept(_) { continue }
     stored.stage = :outgoing

@@ -66,6 +66,7 @@ pub fn Writer.add(edit self, chunk: [u8]) {
   // Whatever the source sends, a copy never outgrows its reservation.
   claim before io.File.add(_, bytes) { bytes == chunk and chunk.size <= old @room }
   claim io.File.add.calls.size <= 1
+  claim if succeeds { io.File.add returned _ }
   claim if io.File.add called { @room == old @room - chunk.size } else { @room == old @room }
 
   if chunk.size > @room { fail @file.error(:too_large) }
