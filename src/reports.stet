@@ -1,6 +1,7 @@
 // The routes by which operators see what's left to move and what can't be, and pause the mover.
 import json { Json }
 import server/http { Request, Staff }
+import server/members { Members }
 import server/verbs { Verbs }
 import ./options
 import ./planner { BatchLimits, Cause, Obstacle, Plan }
@@ -72,11 +73,17 @@ fn Window.of<T>(self, items: [T]) -> [T] { items[min(@offset, items.size)..].fir
 // The plan is worked out from the records at each request, so it's never out of date.
 fn show(_: Staff<Text>, request: Request, window: Window) -> PlanView {
   online = volumes.online_among(database.state().disks.all().keys())
-  limits = options.current().batch
-  database.read(request, state => view(state, state.plan(online), limits, window))
+  (limits, people) = (options.current().batch, database.members())
+  database.read(request, state => view(state, people, state.plan(online), limits, window))
 }
 
-fn view(state: State, plan: Plan, limits: BatchLimits, window: Window) -> PlanView {
+fn view(
+  state: State,
+  people: Members,
+  plan: Plan,
+  limits: BatchLimits,
+  window: Window,
+) -> PlanView {
   moves = in_batches(state, plan, limits)
   failing = moves.filter(move => move.fault is not none)
   stuck = window.of(plan.stuck).map(each => {
@@ -84,7 +91,7 @@ fn view(state: State, plan: Plan, limits: BatchLimits, window: Window) -> PlanVi
     StuckView {
       file: each.file_id,
       name: file.name,
-      owner: file.owner,
+      owner: people.get(file.owner)?.name else panic("members are never removed"),
       size: file.size,
       disk: each.disk,
       cause: each.cause,

@@ -26,6 +26,7 @@ test "a retirement's plan has its moves in batches, and the files with nowhere t
     expect plan.text_at("moves.0.from") == "a1" and plan.text_at("moves.0.to") == "a2"
     expect plan.int_at("stuck_count") == 1 and plan.text_at("stuck.0.file") == large
     expect plan.text_at("stuck.0.name") == "large" and plan.text_at("stuck.0.obstacle") == "no_room"
+    expect plan.text_at("stuck.0.owner") == "ann"
     expect ann.get("/plan").status() == 403
   })
 }
