@@ -4,9 +4,14 @@
 - **How many copies does a file have?** The spec doesn't say. It's two, unless the operator sets
   COPIES. An upload that can't have them all, each in its own enclosure, is refused.
 - **Who may become a member?** Anyone who can reach the server may sign up, so it belongs on the
-  company's own network.
+  company's own network. Nothing removes a member.
 - **What counts toward a capacity?** The bytes of the copies, and not the file system's overhead.
   So declare a little less than a disk really holds.
+- **Should copies at rest be checked?** The spec only asks for a check of a replacement. So
+  `protection` counts copies that matched when they were written, even if one has since decayed or
+  gone offline, and a download checks only a copy's size. Retiring a bad disk replaces its copies.
+- **Must a read-back come from the drive itself?** The copy is synced and then opened afresh, but
+  the operating system may answer from its cache, and the toolchain has no call to prevent that.
 
 ## Rules that must always hold
 1. Two copies of my file in one enclosure never count as two, and no copy is put in an enclosure
@@ -16,3 +21,25 @@
 4. Once my upload is acknowledged, my file keeps all of its copies until I delete it.
 5. When I retire a disk, each file on it is either moved or reported to me.
 6. No other member can read or delete my files, and only an operator can change the disks.
+
+## Other rules
+- A disk's or an enclosure's name is 1 to 64 of a-z, 0-9, - and _. A disk's name is never reused.
+- A disk's directory has to exist, and to hold no other disk's folder and no old copies.
+- A disk is offline while its folder `copies-of-NAME` can't be found. It then takes no copies, and
+  nothing leaves it for that reason alone. A mount that hangs can stall the server, so unmount it.
+- A capacity can't be lowered below what the disk holds.
+- An upload needs a Content-Length. A member may have 16 under way, and an upload or a download may
+  last two hours.
+- A member uses a file name once, so an upload that's sent again gets 409. A name has 1 to 255 bytes.
+- An upload gets 409 if its disks are declared to share an enclosure before it ends. One whose disk
+  is retired meanwhile is accepted, and then moved.
+- A copy that's been given up keeps its room until it's erased, which waits for its downloads to
+  end and its disk to be online. So a retired disk that's dead still shows some use.
+- Copies on retiring disks, or in an enclosure with another, move before any others, largest first.
+  No file is moved just to make room for a stuck one.
+- A move reads from any intact copy, so a dead disk can be retired. One that fails is tried again,
+  to the same disk, so retire a disk that keeps refusing writes.
+- The mover plans again at once when an operator changes something, and otherwise every minute.
+- A pause outlasts a restart.
+- A change to COPIES applies only to later uploads.
+- Operators see the name and owner of a stuck file, but can't download it.

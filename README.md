@@ -2,3 +2,83 @@
 
 An HTTP file store that spreads copies across unequal disks in separate enclosures, and moves them
 in small steps when a disk is added or retired.
+
+## Running it
+Build it with `stet build`. Each disk is a directory in disks/, usually a mount point.
+
+    mkdir -p disks/a1 disks/b1 disks/c1
+    OPERATOR_NAME=olga OPERATOR_PASSWORD='a long password' tmp/main
+
+In another terminal, declare two disks, store a file, and then replace one of the disks:
+
+    token() { curl -s 127.0.0.1:8080/$1 -d name=$2 -d 'password=a long password' | sed 's/.*"token":"\([^"]*\)".*/\1/'; }
+    OLGA=$(token login olga); ANN=$(token join ann)
+    olga() { curl -s --oauth2-bearer $OLGA 127.0.0.1:8080"$@"; echo; }
+    ann() { curl -s --oauth2-bearer $ANN 127.0.0.1:8080"$@"; echo; }
+
+    olga /disks --json '{"name": "a1", "enclosure": "shelf-a", "capacity": 4000000}'
+    olga /disks --json '{"name": "b1", "enclosure": "shelf-b", "capacity": 1000000}'
+    ann '/files?name=spec.md' -X POST -T SPEC.md
+    olga /disks/a1/retire -X POST
+    olga /plan     # The file has nowhere to go.
+    olga /disks --json '{"name": "c1", "enclosure": "shelf-c", "capacity": 2000000}'
+    sleep 1; ann /files     # It's now on b1 and c1.
+
+| Setting | Default | |
+|-|-|-|
+| `OPERATOR_NAME`, `OPERATOR_PASSWORD` | | Adds an operator at the start, once for each name |
+| `HOST`, `PORT` | 127.0.0.1, 8080 | Where it listens |
+| `DATA` | data | The records of members, files and copies. **Back this up:** the disks can't rebuild it |
+| `DISKS` | disks | Has a directory for each disk. If some are links, list their targets in `MORE_DISKS`, with commas between |
+| `COPIES` | 2 | Copies of each new file, from 1 to 8 |
+| `BATCH_MOVES`, `BATCH_BYTES` | 100, 256 MiB | The most in one batch. A second's rest follows each |
+| `QUOTA_FILES`, `QUOTA_BYTES` | 100,000, 1 TiB | The most that one member may store |
+
+## Routes
+Sizes are in bytes, here and in the settings. `POST /join` and `POST /login` take a `name` and a
+`password` and return a bearer `token`, which `POST /logout` ends.
+
+| For members | |
+|-|-|
+| `POST /files?name=NAME` | Stores the body, of up to 4 GiB. It gets 507 unless every copy has room in an enclosure of its own |
+| `GET /files?from=&limit=` | Lists your files by name. Pass `next` as `from` for the next page |
+| `GET /files/:id` | Its size, `sha256`, `copies`, and `protection`, which is the number of enclosures that they're in |
+| `GET /files/:id/content` | Downloads it, or a range of it |
+| `DELETE /files/:id` | Deletes it |
+
+| For operators | |
+|-|-|
+| `POST /disks` | Declares a disk by its `name`, `enclosure` and `capacity`. Files then move to it for its share |
+| `GET /disks` | Each disk's use, and its `status`: `active`, `draining`, or `retired` and safe to unplug |
+| `PATCH /disks/:name` | Corrects its `enclosure` or `capacity` |
+| `POST /disks/:name/retire`, `…/reinstate` | Starts draining it, or takes it back into use |
+| `GET /plan?offset=&limit=` | The `moves` that are left, by batch, those that are `failing`, and the `stuck` files |
+| `POST /plan/pause`, `…/resume` | Stops the mover after its current move, or starts it. Pause first to preview a change's plan |
+
+A stuck file's `obstacle` is `no_separate_enclosure`, `no_room` or `disk_offline`. A failing move's
+`fault` is `no_good_copy`, `copy_failed`, `mismatch`, or `target_busy` if its room is taken for now.
+
+## What's proved, and what's tested
+**Proved of every change to the records,** taking the store library's word for how it saves them:
+- A disk's recorded use is the size of its copies, including those being written or waiting to be
+  erased, and is never over its capacity. A retiring disk takes no new copy.
+- A file never counts on a new copy that shares an enclosure with another of its copies, or whose
+  recorded hash isn't the file's.
+- A file keeps its number of copies, and none is given up while the file counts on it.
+- Only a file's owner adds or deletes it.
+
+**Proved of single functions.** What's passed to them is only tested.
+- The one that records a copy's hash refuses unless what was read back matches the file.
+- The one that erases a copy is called only after a saved change has shown that it's been given up.
+- A copy's writer never writes more than the size that it was given.
+- The disks that are chosen for an upload have room and are in different enclosures, and too few are
+  chosen only if no other enclosure has a candidate with room.
+- Protection is less than the number of copies exactly when two share an enclosure.
+- A batch is as long as its limits allow, and only a single larger file goes past them.
+
+**Checked at every change:** only an operator changes the disks.
+
+**Only tested:** that the bytes on the disks stay within the records, through crashes, power
+failures and full disks; reading back and hashing; the weighting; that each file on a retiring disk
+is moved or reported; and that members can't read each other's files. test/drain.py runs the built
+server, and has been run by hand with 100,000 files, one of them of 4 GiB.
