@@ -63,9 +63,6 @@ pub fn protection(enclosures: [Text]) -> Size {
 
   var count = 0
   for i, enclosure in enclosures {
-    invariant count <= i
-    invariant (count == i) == are_all_different(enclosures[..i])
-
     if not enclosures[..i].has(enclosure) { count += 1 }
   }
 

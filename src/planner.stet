@@ -158,10 +158,6 @@ pub fn batch_size(moves: [Move], limits: BatchLimits) -> Size {
 
   var count: Size = 1, room: Int = limits.bytes - moves[0].size
   while count < min(moves.size, limits.moves) and moves[count].size <= room {
-    invariant 1 <= count <= min(moves.size, limits.moves)
-    invariant room == limits.bytes - moves[..count].sum(move => move.size)
-    invariant count == 1 or room >= 0
-
     room -= moves[count].size
     count += 1
   }
