@@ -133,7 +133,7 @@ pub State is saved_state.Stored {
       (none, some(added)) => added.stage is :incoming and added.disk == disk
       (some(removed), none) => removed.stage is :outgoing
       (some(first), some(then)) =>
-        first.disk == then.disk and first.size == then.size and then.stage is not :incoming
+        first.disk == then.disk and first.size == then.size and may_become(first.stage, then.stage)
       (none, none) => true
     })
 
@@ -185,6 +185,15 @@ pub State is saved_state.Stored {
 
     kept_unneeded = tx.keeps_rule("a copy stays while its file counts on it", is_unneeded)
     proved require kept_unneeded
+  }
+}
+
+// Erasing relies on an outgoing copy staying so, since it goes on after the change that showed it.
+fn may_become(was: Stage, now: Stage) -> Bool {
+  match was {
+    :incoming => true
+    :kept(_) => now == was or now is :outgoing
+    :outgoing => now is :outgoing
   }
 }
 

@@ -38,8 +38,9 @@ fn sample() -> State {
 }
 
 // Returns the name of the rule that this edit by Ann breaks, or "" if it breaks none.
-fn broken_rule(make_edit: fn(edit State)) -> Text {
-  before = sample()
+fn broken_rule(make_edit: fn(edit State)) -> Text { broken_rule_from(sample(), make_edit) }
+
+fn broken_rule_from(before: State, make_edit: fn(edit State)) -> Text {
   var after = copy before, tx = saved_state.fake_tx("ann", Moment.epoch())
   make_edit(edit after)
   saved_state.run_rules(before, after, edit tx)
@@ -79,6 +80,19 @@ test "a copy goes through its stages in order" {
 
   misfiled = StoredCopy { disk: "b2", size: 0, stage: :incoming }
   expect broken_rule(state => state.copies.put(("new", "b1"), misfiled)) == rule
+}
+
+test "a copy never goes back a stage, and a kept one keeps its hash" {
+  (was, now) = each(
+    (Stage.outgoing, Stage.kept(digest)),
+    (Stage.outgoing, Stage.incoming),
+    (Stage.kept(digest), Stage.incoming),
+    (Stage.kept([8; 32]), Stage.kept(digest)),
+  )
+  var before = sample()
+  before.set_stage("f", "b2", was)
+  expect broken_rule_from(before, state => state.set_stage("f", "b2", now))
+    == "a copy goes through its stages in order"
 }
 
 test "a copy takes up room from its reservation until its release" {
