@@ -165,6 +165,12 @@ pub State is saved_state.Stored {
     kept_whole = tx.keeps_rule("a file keeps its contents and its number of copies", is_whole)
     proved require kept_whole
 
+    has_homes =
+      files.all_changes(before.files, (_, was, now) => { was is not none or now?.homes.size != 0 })
+
+    kept_homes = tx.keeps_rule("a new file has a copy", has_homes)
+    proved require kept_homes
+
     is_matched = files.all_changes(before.files, (id, was, now) => {
       now is not some(file) or are_new_copies_matched(copies, id, was?.homes else [], file)
     })
@@ -180,13 +186,31 @@ pub State is saved_state.Stored {
     proved require kept_apart
 
     is_unneeded = copies.all_changes(before.copies, ((id, disk), was, _) => {
-      was?.stage is not some(:kept(_)) or not (files.get(id)?.homes.has(disk) else false)
+      not is_kept(was) or not after.counts_on(id, disk)
     })
 
     kept_unneeded = tx.keeps_rule("a copy stays while its file counts on it", is_unneeded)
     proved require kept_unneeded
+
+    // Nothing sweeps a kept copy, so one without a file would hold its room for ever. It could come
+    // of a change to either table.
+    is_needed = copies.all_changes(before.copies, ((id, disk), _, now) => {
+      not is_kept(now) or after.counts_on(id, disk)
+    })
+      and files.all_changes(before.files, (id, was, _) => {
+        was is not some(file) or file.homes.all(home => {
+          not is_kept(copies.get((id, home))) or after.counts_on(id, home)
+        })
+      })
+
+    kept_needed = tx.keeps_rule("a copy is kept only while its file counts on it", is_needed)
+    proved require kept_needed
   }
 }
+
+fn is_kept(stored: StoredCopy?) -> Bool { stored?.stage is some(:kept(_)) }
+
+fn State.counts_on(self, id: Str, disk: Str) -> Bool { @files.get(id)?.homes.has(disk) else false }
 
 // Erasing relies on an outgoing copy staying so, since it goes on after the change that showed it.
 fn may_become(was: Stage, now: Stage) -> Bool {
@@ -392,7 +416,7 @@ pub fn State.admit_upload(self, owner: Str, name: Str, size: Size, quota: Quota)
 
 // Records an upload, given what was read back from each of its homes, in the same order.
 pub fn State.add_file(edit self, tx: Tx, id: Str, take file: StoredFile, found: [ReadBack]) {
-  require file.owner == tx.user_id and found.size == file.homes.size
+  require file.owner == tx.user_id and found.size == file.homes.size >= 1
 
   for i, home in file.homes {
     invariant every j in 0..i {

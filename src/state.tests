@@ -121,6 +121,11 @@ test "only its owner adds or deletes a file" {
   expect broken_rule(state => state.files.put("f", file_on(["a1", "b1"], owner: "bo"))) == rule
 }
 
+test "a new file has a copy" {
+  expect broken_rule(state => state.files.put("g", StoredFile { ..file_on([]), name: "y" }))
+    == "a new file has a copy"
+}
+
 test "a file keeps its contents and its number of copies" {
   rule = "a file keeps its contents and its number of copies"
   changed = StoredFile { ..file_on(["a1", "b1"]), sha256: [8; 32] }
@@ -150,6 +155,21 @@ test "a new copy has an enclosure to itself" {
 test "a copy stays while its file counts on it" {
   expect broken_rule(state => state.set_stage("f", "b1", :outgoing))
     == "a copy stays while its file counts on it"
+}
+
+test "a copy is kept only while its file counts on it" {
+  rule = "a copy is kept only while its file counts on it"
+  expect broken_rule(state => state.delete_file(saved_state.fake_tx("ann", Moment.epoch()), "f"))
+    == ""
+  expect broken_rule(state => state.files.remove("f")) == rule
+  expect broken_rule(state => state.set_stage("f", "b2", :kept(digest))) == rule
+  expect broken_rule(state => state.set_stage("new", "a1", :kept(digest))) == rule
+
+  // This is a move that forgets to give up the old copy.
+  expect broken_rule(state => {
+    state.set_stage("f", "b2", :kept(digest))
+    state.files.put("f", file_on(["a1", "b2"]))
+  }) == rule
 }
 
 test "a file is added only if every copy reads back as it was sent" {
