@@ -205,8 +205,39 @@ pub State is saved_state.Stored {
 
     kept_needed = tx.keeps_rule("a copy is kept only while its file counts on it", is_needed)
     proved require kept_needed
+
+    // Each rule above looks only at the rows that changed. This says what they add up to.
+    if not tx.skips_proof {
+      proved require if before.is_valid() { after.is_valid() }
+    }
   }
 }
+
+// What's true of all of the records, from a new server's first start on.
+pub spec fn State.is_valid(self) -> Bool {
+  (every id: Text {
+    if @files.row(id) is some(file) { has_its_copies(@copies, id, file) }
+  })
+    and every id: Text {
+      every disk: Text {
+        if @copies.row((id, disk)) is some(stored) {
+          stored.disk == disk
+            and (stored.stage is not :kept(_) or @files.row(id)?.homes.has(disk) == true)
+        }
+      }
+    }
+}
+
+// It has at least one home, and each is a different disk with a kept copy of its size and hash.
+spec fn has_its_copies(copies: Copies, id: Str, file: StoredFile) -> Bool {
+  not file.homes.is_empty() and file.homes.all_distinct(home => home) and every home in file.homes {
+    copies.row((id, home)) is some(stored)
+      and stored.size == file.size
+      and stored.stage == :kept(file.sha256)
+  }
+}
+
+pub proof fn new_state_is_valid() { claim State {}.is_valid() }
 
 fn is_kept(stored: StoredCopy?) -> Bool { stored?.stage is some(:kept(_)) }
 
@@ -225,7 +256,9 @@ fn may_become(was: Stage, now: Stage) -> Bool {
 fn are_new_copies_matched(copies: Copies, id: Str, old_homes: [Text], file: StoredFile) -> Bool {
   every i in 0..file.homes.size {
     old_homes.get(i) == file.homes[i]
-      or copies.get((id, file.homes[i]))?.stage == :kept(file.sha256)
+      or (copies.get((id, file.homes[i])) is some(stored)
+        and stored.size == file.size
+        and stored.stage == :kept(file.sha256))
   }
 }
 
@@ -417,10 +450,22 @@ pub fn State.admit_upload(self, owner: Str, name: Str, size: Size, quota: Quota)
 // Records an upload, given what was read back from each of its homes, in the same order.
 pub fn State.add_file(edit self, tx: Tx, id: Str, take file: StoredFile, found: [ReadBack]) {
   require file.owner == tx.user_id and found.size == file.homes.size >= 1
+  claim if succeeds and (old self).is_valid() { @is_valid() }
 
   for i, home in file.homes {
     invariant every j in 0..i {
-      @copies.row((id, file.homes[j]))?.stage == :kept(file.sha256)
+      @copies.row((id, file.homes[j])) is some(stored)
+        and stored.size == file.size
+        and stored.stage == :kept(file.sha256)
+    }
+
+    invariant every other: Text {
+      every disk: Text {
+        @copies.row((other, disk)) == (old @copies).row((other, disk))
+          or (other == id
+            and file.homes.has(disk)
+            and @copies.row((other, disk))?.disk == (old @copies).row((other, disk))?.disk)
+      }
     }
 
     @keep_copy(id, file, home, found[i])
@@ -456,6 +501,7 @@ fn State.keep_copy(edit self, id: Str, file: StoredFile, disk: Str, found: ReadB
 
   var stored = @copies.get((id, disk)) else panic("a copy is reserved before it's written")
   if stored.stage is not :incoming { panic("a copy isn't given up while it's being written") }
+  if stored.size != file.size { panic("a copy is reserved with its file's size") }
   stored.stage = :kept(found.sha256)
   @copies.put((id, disk), stored)
 }

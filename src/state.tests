@@ -145,6 +145,12 @@ test "a new copy has been read back and matched" {
   expect broken_rule(state => state.replace_b1("b2", :kept(digest))) == ""
   expect broken_rule(state => state.replace_b1("b2", :incoming)) == rule
   expect broken_rule(state => state.replace_b1("b2", :kept([8; 32]))) == rule
+
+  // This file is larger than the room that its copy has.
+  expect broken_rule(state => {
+    state.set_stage("new", "a1", :kept(digest))
+    state.files.put("new", StoredFile { ..file_on(["a1"]), name: "y", size: 11 })
+  }) == rule
 }
 
 test "a new copy has an enclosure to itself" {
