@@ -1,6 +1,7 @@
 // The routes by which operators declare, correct and retire disks.
 import json { Json }
 import server/http { Created, Reply, Request, Response, Staff }
+import server/saved_state
 import server/verbs { Verbs }
 import ./state { Capacity, Name, State, database }
 import ./volumes
@@ -27,6 +28,12 @@ data DiskView is Json {
 }
 
 fn view(state: State, name: Str, is_online: Bool) -> DiskView {
+  claim result.name == name
+  claim (result.status is :active) == (state.disks.row(name)?.is_retiring == false)
+  claim if state.is_valid() and result.status is not :active {
+    (result.status is :retired) == is_safe_to_unplug(state, name)
+  }
+
   disk = state.disks.get(name) else panic("disks are never removed")
   copies = state.count_at(name, :kept)
   is_needed = copies > 0 or state.count_at(name, :incoming) > 0
@@ -49,9 +56,23 @@ fn view(state: State, name: Str, is_online: Bool) -> DiskView {
   }
 }
 
+spec fn is_safe_to_unplug(state: State, disk: Str) -> Bool {
+  every id: Text {
+    state.files.row(id)?.homes.has(disk) != true
+      and state.copies.row((id, disk))?.stage != :incoming
+  }
+}
+
 data DiskList is Json { disks: List<DiskView> }
 
 fn list(_: Staff<Text>) -> DiskList {
+  // The list goes by the saved records.
+  claim any saved_state.Database<State>.state() returned saved {
+    every shown in result.disks {
+      if saved.is_valid() and shown.status is :retired { is_safe_to_unplug(saved, shown.name) }
+    }
+  }
+
   state = database.state()
   DiskList {
     disks: state.disks.all().keys().map(name => view(state, name, volumes.is_online(name))),

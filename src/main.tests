@@ -3,7 +3,7 @@ import json
 import tasks
 import server/access_test { Customer }
 import server/request_search
-import server/scenarios { becomes_true, power_loss, read_file, start, wait }
+import server/scenarios { TestClient, becomes_true, power_loss, read_file, start, wait }
 import ./scenes {
   bytes_on, copy_path, declare_disk, disks_with, is_accounted_for, log_in, send_file, sign_up,
   with_disks, with_server,
@@ -67,6 +67,14 @@ test "downloads go on throughout a move" {
   })
 }
 
+fn retired_disks(operator: TestClient) -> List<Text> {
+  listed = operator.get("/disks")
+  List
+    .filled_by(Size(listed.int_at("disks.size")), i => "disks.{i}")
+    .filter(disk => listed.text_at("{disk}.status") == "retired")
+    .map(disk => listed.text_at("{disk}.name"))
+}
+
 type Step = upload(u8) | delete(u8) | retire(u8) | reinstate(u8) | resize(u8, u8) | idle(u8) | crash
 
 test "after any run of steps, each file is whole and protected, and moved or reported" (
@@ -99,6 +107,12 @@ test "after any run of steps, each file is whole and protected, and moved or rep
           power_loss()
           start([])
         }
+      }
+
+      // A disk that's shown as retired could be unplugged at this very moment.
+      retired = retired_disks(olga)
+      for (id, contents) in stored {
+        expect disks_with(id, contents).count(disk => not retired.has(disk)) >= 2
       }
     }
 
