@@ -6,7 +6,7 @@ import logging
 import server/http { Request, Response, SignedIn }
 import server/verbs { Verbs }
 import ./readers { Readers }
-import ./state { State, StoredFile, database }
+import ./state { State, database }
 import ./volumes
 import ./leftovers
 import ./placement
@@ -25,7 +25,8 @@ pub fn add_routes(edit router: http.Router<Text>) {
 
 data CopyView { disk: Text, enclosure: Text }
 
-pub data FileView is Json {
+// Its fields are private, so that no other module works out a protection of its own.
+pub type FileView {
   id: Text,
   name: Text,
   size: Int,
@@ -35,7 +36,14 @@ pub data FileView is Json {
   protection: Int,
 }
 
-pub fn view(state: State, id: Str, file: StoredFile) -> FileView {
+pub FileView is Json
+
+// It looks the file up itself, so that what it shows is what's on record.
+pub fn view(state: State, member: Str, id: Str) -> FileView {
+  claim succeeds == (state.files.row(id)?.owner == member)
+  claim if succeeds { result.id == id and shows_its_protection(state, result) }
+
+  file = state.file_of(member, id)
   copies = file.homes.sorted().map(disk => CopyView { disk, enclosure: state.enclosure_of(disk) })
   FileView {
     id,
@@ -43,9 +51,19 @@ pub fn view(state: State, id: Str, file: StoredFile) -> FileView {
     size: file.size,
     sha256: codec.hex(file.sha256),
     uploaded_at: file.uploaded_at,
-    protection: placement.protection(copies.map(each => each.enclosure)),
+    protection: placement.protection(file.homes.map(home => state.enclosure_of(home))),
     copies,
   }
+}
+
+// The number that a member sees is how many enclosures, as they're declared now, have to fail to
+// take all of the file's homes with them.
+spec fn shows_its_protection(state: State, shown: FileView) -> Bool {
+  state.files.row(shown.id) is some(file)
+    and placement.is_failures_to_lose(
+      shown.protection,
+      file.homes.map(home => state.disks.row(home)?.enclosure else ""),
+    )
 }
 
 type PageSize = Int where 1 <= it <= 1_000
@@ -57,15 +75,12 @@ FileList is Json { writes_null = true }
 fn list(caller: SignedIn<Text>, request: Request, wanted: Wanted) -> FileList {
   database.read(request, state => {
     rows = state.files.all_by(it => it.owner_and_name).under(caller.id)
-    page = rows.page(wanted.from, wanted.limit, (id, file) => view(state, id, file))
+    page = rows.page(wanted.from, wanted.limit, (id, _) => view(state, caller.id, id))
     FileList { files: page.items, next: page.next }
   })
 }
 
-fn show(caller: SignedIn<Text>, id: Str) -> FileView {
-  state = database.state()
-  view(state, id, state.file_of(caller.id, id))
-}
+fn show(caller: SignedIn<Text>, id: Str) -> FileView { view(database.state(), caller.id, id) }
 
 fn download(caller: SignedIn<Text>, edit out: http.Stream, request: Request, id: Str) {
   var tried = List<Text>()

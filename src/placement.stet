@@ -60,15 +60,40 @@ pub fn choose(ranked: [Candidate], size: Int, wanted: Size) -> List<Candidate> {
 pub fn protection(enclosures: [Text]) -> Size {
   claim result <= enclosures.size
   claim (result == enclosures.size) == are_all_different(enclosures)
+  claim is_failures_to_lose(result, enclosures)
 
-  var count = 0
-  for i, enclosure in enclosures {
-    if not enclosures[..i].has(enclosure) { count += 1 }
+  var seen = List<Text>()
+  for done, enclosure in enclosures {
+    invariant seen.all_distinct(each => each)
+    invariant every each in seen { enclosures[..done].has(each) }
+    invariant every i in 0..done { seen.has(enclosures[i]) }
+    invariant seen.size <= done and (seen.size == done) == are_all_different(enclosures[..done])
+
+    seen.push_unique(enclosure)
   }
 
-  count
+  prove every failed: List<Text> {
+    if loses_all(failed, enclosures) { failed.size >= seen.size }
+  } by {
+    pigeonhole(seen, each => each, failed)
+  }
+
+  prove loses_all(seen, enclosures)
+  seen.size
 }
 
 spec fn are_all_different(enclosures: [Text]) -> Bool {
   every i in 0..enclosures.size { not enclosures[..i].has(enclosures[i]) }
+}
+
+// Copies in these enclosures can all be lost when this many fail, and can't when fewer do.
+pub spec fn is_failures_to_lose(count: Int, enclosures: [Text]) -> Bool {
+  (any failed: List<Text> { failed.size == count and loses_all(failed, enclosures) })
+    and every failed: List<Text> {
+      if loses_all(failed, enclosures) { failed.size >= count }
+    }
+}
+
+spec fn loses_all(failed: [Text], enclosures: [Text]) -> Bool {
+  every enclosure in enclosures { failed.has(enclosure) }
 }

@@ -36,3 +36,7 @@ test "protection is the number of different enclosures" (numbers: List<u8>) {
   enclosures = numbers.map(number => "{number % 4}")
   expect protection(enclosures) == Set.of(enclosures).size
 }
+
+test "three copies in one enclosure count as one" {
+  expect protection(["a", "a", "a"]) == 1 and protection(["a", "b", "a"]) == 2
+}

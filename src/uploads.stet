@@ -67,7 +67,7 @@ fn store(
     state.admit_upload(tx.user_id, name, size, quota)  // Other uploads may have ended meanwhile.
     file = StoredFile { owner: tx.user_id, name, size, sha256: digest, uploaded_at: tx.now, homes }
     state.add_file(tx, id, file, found)
-    files.view(state, id, file)
+    files.view(state, tx.user_id, id)
   })
 
   Created(added).respond()
