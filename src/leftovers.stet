@@ -4,12 +4,11 @@ import logging
 import tasks
 import server/rules
 import server/saved_state
-import server/slots
 import ./readers { Readers }
 import ./state { State, database }
+import ./turns { Turn }
 import ./volumes
 
-const one_at_a_time = slots.Limit { name: "file", max_per_key: 1 }
 const sweep_interval = 10s
 
 // A disk that has gone read-only would otherwise flood the log at every sweep.
@@ -17,26 +16,21 @@ const max_failures_per_sweep = 10
 
 // Runs `work`, which may reserve and write copies of this file, and then clears its leftovers.
 // Returns none at once if another task is working on the file.
-//
-// Every write to a disk happens inside this. So whoever has the turn knows that an incoming copy
-// has been abandoned, and that nothing will add to it once its room has been given back.
-pub fn with_turn<R: Owned>(file_id: Str, work: fn() -> R fails error.Error) -> R?
+pub fn with_turn<R: Owned>(file_id: Str, work: fn(Turn) -> R fails error.Error) -> R?
     fails error.Error {
-  slots.try_run(one_at_a_time, file_id, () => {
-    outcome = work() catch failure {
-      _ = clear(file_id)
+  turns.try_take(file_id, turn => {
+    outcome = work(turn) catch failure {
+      _ = clear(turn)
       fail failure
     }
 
-    _ = clear(file_id)
+    _ = clear(turn)
     outcome
   })
 }
 
 // Clears a file's leftovers without waiting for a sweep, unless another task has its turn.
-pub fn clear_if_idle(file_id: Str) {
-  _ = slots.try_run(one_at_a_time, file_id, () => clear(file_id))
-}
+pub fn clear_if_idle(file_id: Str) { _ = turns.try_take(file_id, turn => clear(turn)) }
 
 // Clears what a crash, a panic or a disk's fault has left, for as long as the server runs.
 pub fn keep_sweeping() {
@@ -51,28 +45,36 @@ fn sweep(disk: Str) {
   if volumes.is_online(disk) { file_ids += database.state().files_at(disk, :outgoing) }
 
   for file_id in file_ids {
-    if slots.try_run(one_at_a_time, file_id, () => clear(file_id)) == false { failures += 1 }
+    if turns.try_take(file_id, turn => clear(turn)) == false { failures += 1 }
     if failures == max_failures_per_sweep or tasks.is_canceled() { return }
   }
 }
 
 // Erases those of a file's leftovers that are online and not being read, and returns false if
-// something failed. The rest stay on the record for a later sweep. The caller has the file's turn.
-fn clear(file_id: Str) -> Bool {
+// something failed. The rest stay on the record for a later sweep.
+//
+// Writing a copy takes the file's turn too. So a copy that's incoming now has been abandoned.
+fn clear(turn: Turn) -> Bool {
   // Bytes are erased only once a saved change has shown their copy to be outgoing.
-  claim before volumes.erase(disk, erased_id) {
-    erased_id == file_id
+  claim before volumes.erase(held, disk) {
+    held.file_id == turn.file_id
       and any saved_state.Database<State>.change<List<Text>>(_, _) returned saved {
         saved.has(disk)
-          and any State.discard_incoming(_, id) returned listed {
-            id == file_id and listed == saved
+          and any State.discard_incoming(_, given) returned listed {
+            given.file_id == turn.file_id and listed == saved
           }
       }
   }
 
+  // A copy that's erased while it's open would go on taking up the room that's given back.
+  claim before volumes.erase(_, disk) {
+    last Readers.is_being_read(disk, turn.file_id) returned false
+  }
+
+  file_id = turn.file_id
   outgoing = database.change(rules.no_caller(), (state, tx) => {
     tx.allow_when_full()
-    state.discard_incoming(file_id)
+    state.discard_incoming(turn)
   }) catch failure {
     logging.warn("can't discard a copy", [("file", "{file_id}"), ("why", "{failure}")])
     return false
@@ -81,7 +83,7 @@ fn clear(file_id: Str) -> Bool {
   var has_failed = false
   for disk in outgoing {
     if not volumes.is_online(disk) or Readers.is_being_read(disk, file_id) { continue }
-    erase(disk, file_id) catch failure {
+    erase(turn, disk) catch failure {
       logging.warn("can't erase a copy", [("file", "{file_id}"), ("why", "{failure}")])
       has_failed = true
     }
@@ -90,8 +92,8 @@ fn clear(file_id: Str) -> Bool {
   not has_failed
 }
 
-fn erase(disk: Str, file_id: Str) {
-  erased = volumes.erase(disk, file_id)
+fn erase(turn: Turn, disk: Str) {
+  erased = volumes.erase(turn, disk)
   database.change(rules.no_caller(), (state, tx) => {
     tx.allow_when_full()
     state.release(erased)

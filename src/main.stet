@@ -23,6 +23,20 @@ import ./volumes
 // The claim on `clear` says when a copy may be erased, and there's no other way to erase one.
 claim never uses volumes.erase except [leftovers.clear]
 
+// Apart from the store's own files and a new disk's folder, only these change what's on a disk.
+// Each needs the file's turn.
+claim never uses files except [
+  files.read,
+  saved_state.Store,
+  saved_state.Database.open,
+  saved_state.Database.attend,
+  volumes.prepare,
+  volumes.create,
+  volumes.Writer.add,
+  volumes.Writer.finish,
+  volumes.erase,
+]
+
 fn add_routes(edit router: http.Router<Text>) {
   accounts.add_routes(edit router)
   disks.add_routes(edit router)

@@ -8,6 +8,7 @@ import ./leftovers
 import ./options
 import ./planner { Move }
 import ./state { Fault, StoredFile, database }
+import ./turns { Turn }
 import ./volumes { ReadBack }
 
 // This leaves the disks to members for a while.
@@ -54,7 +55,7 @@ fn plan_moves() -> List<Move> {
 
 // A move that fails leaves the file as it was, for the next plan.
 fn try_move(move: Move) -> Bool {
-  moved = leftovers.with_turn(move.file_id, () => make_move(move)) catch failure {
+  moved = leftovers.with_turn(move.file_id, turn => make_move(turn, move)) catch failure {
     logging.warn("can't move a copy", [("file", "{move.file_id}"), ("why", "{failure}")])
     return false
   }
@@ -63,14 +64,14 @@ fn try_move(move: Move) -> Bool {
 }
 
 // Returns whether the copy moved. If so, the old one is left outgoing.
-fn make_move(move: Move) -> Bool {
+fn make_move(turn: Turn, move: Move) -> Bool {
   file = database.state().files.get(move.file_id) else return false
   source = good_source(move.file_id, file) else return give_up(move, :no_good_copy)
 
   is_reserved = database.change(rules.no_caller(), (state, _) => state.begin_move(move))
   if not is_reserved { return false }
 
-  found = write_copy(move, source, file.size) catch failure {
+  found = write_copy(turn, move, source, file.size) catch failure {
     logging.warn("can't write a copy", [("file", "{move.file_id}"), ("why", "{failure}")])
     return give_up(move, :copy_failed)
   }
@@ -79,8 +80,8 @@ fn make_move(move: Move) -> Bool {
   database.change(rules.no_caller(), (state, _) => state.finish_move(move, found))
 }
 
-fn write_copy(move: Move, source: Str, size: Size) -> ReadBack {
-  volumes.copy_between(source, move.to, move.file_id, size)
+fn write_copy(turn: Turn, move: Move, source: Str, size: Size) -> ReadBack {
+  volumes.copy_between(turn, source, move.to, size)
   volumes.read_back(move.to, move.file_id)
 }
 

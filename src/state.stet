@@ -7,6 +7,7 @@ import server/store
 import ./options { Quota }
 import ./placement { Candidate }
 import ./planner { Move, Plan, PlanDisk, PlanFile }
+import ./turns { Turn }
 import ./volumes { Digest, Erased, ReadBack }
 
 pub const operator_role = 1
@@ -386,11 +387,11 @@ pub fn State.reserve_upload(
   chosen.map(disk => disk.name)
 }
 
-// Gives up a file's incoming copies, and returns the disks that have an outgoing one. Nothing may
-// be writing to them.
-pub fn State.discard_incoming(edit self, file_id: Str) -> List<Text> {
-  claim every disk in result { @copies.row((file_id, disk))?.stage == :outgoing }
+// Gives up a file's incoming copies, and returns the disks that have an outgoing one.
+pub fn State.discard_incoming(edit self, turn: Turn) -> List<Text> {
+  claim every disk in result { @copies.row((turn.file_id, disk))?.stage == :outgoing }
 
+  file_id = turn.file_id
   var outgoing = List<Text>()
   for key in @copies.all().under(file_id).keys() {
     invariant every disk in outgoing { @copies.row((file_id, disk))?.stage == :outgoing }

@@ -5,6 +5,7 @@ import io
 import settings
 import sha256
 import system { FakeDisk }
+import ./helpers { in_turn }
 import ./options
 
 with Fs, Disk, FileInfo, FileControl = FakeDisk.new(),
@@ -101,11 +102,14 @@ test "a copy takes up room from its reservation until its release" {
   expect not state.reserve("big", "a1", 91)
   expect state.reserve("big", "a1", 90)
 
-  expect state.discard_incoming("new") == ["a1"]
+  in_turn("new", turn => { expect state.discard_incoming(turn) == ["a1"] })
   expect not state.reserve("small", "a1", 1)
 
   io.make_folders("disks/a1/copies-of-a1")
-  for _ in 0..2 { state.release(volumes.erase("a1", "new")) }
+  for _ in 0..2 {
+    in_turn("new", turn => state.release(volumes.erase(turn, "a1")))
+  }
+
   expect state.disks.get("a1")?.used == 90
 }
 

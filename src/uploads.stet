@@ -10,6 +10,7 @@ import ./files
 import ./leftovers
 import ./options
 import ./state { StoredFile, database }
+import ./turns { Turn }
 import ./volumes { Digest }
 
 const max_file_bytes = 4 << 30
@@ -29,7 +30,7 @@ fn upload(caller: SignedIn<Text>, edit out: http.Stream, request: Request, namin
   size = declared_size(request)
   id = "{uuid.v4(Random.bytes(16))}"
   response = slots.try_run(uploads_at_once, caller.id, () => {
-    leftovers.with_turn(id, () => store(caller, edit out, request, id, naming.name, size))
+    leftovers.with_turn(id, turn => store(caller, edit out, request, turn, naming.name, size))
       else panic("nobody else knows a new id")
   })
 
@@ -49,10 +50,11 @@ fn store(
   caller: SignedIn<Text>,
   edit out: http.Stream,
   request: Request,
-  id: Str,
+  turn: Turn,
   name: Str,
   size: Size,
 ) -> Response {
+  id = turn.file_id
   online = volumes.online_among(database.state().disks.all().keys())
   (wanted, quota) = (options.current().copies, options.current().quota)
   homes = database.change(caller, (state, tx) => {
@@ -60,7 +62,7 @@ fn store(
     state.reserve_upload(id, size, wanted, online)
   })
 
-  digest = write_copies(edit out, request, id, size, homes) catch io.Error(e) { fail e.error() }
+  digest = write_copies(edit out, request, turn, size, homes) catch io.Error(e) { fail e.error() }
   found = homes.map(disk => volumes.read_back(disk, id)) catch e { fail e.error() }
 
   added = database.change(caller, (state, tx) => {
@@ -77,11 +79,11 @@ fn store(
 fn write_copies(
   edit out: http.Stream,
   request: Request,
-  id: Str,
+  turn: Turn,
   size: Size,
   homes: [Text],
 ) -> Digest {
-  var writers = homes.map(disk => volumes.create(disk, id, size)), hash = sha256.Sha256.new()
+  var writers = homes.map(disk => volumes.create(turn, disk, size)), hash = sha256.Sha256.new()
   out.each_chunk(request, chunk => {
     hash.add(chunk)
     for edit writer in writers { writer.add(chunk) }

@@ -8,6 +8,7 @@ import io
 import sha256
 import tasks
 import ./options
+import ./turns { Turn }
 
 const folder_prefix = "copies-of-"
 
@@ -52,14 +53,15 @@ fn is_folder(path: Path) -> Bool { io.stat(path)?.kind == :folder }
 
 // ## Writing a copy
 
-// A copy that's being written. `room` is what's left of the bytes that were reserved for it.
-pub type Writer { file: io.File, path: Path, room: Size }
+// A copy that's being written. `room` is what's left of the bytes that were reserved for it. It
+// holds the file's turn, so it can't be used once that has ended.
+pub type Writer { turn: Turn, file: io.File, path: Path, room: Size }
 
-pub fn create(disk: Str, file_id: Str, reserved: Size) -> Writer {
+pub fn create(turn: Turn, disk: Str, reserved: Size) -> Writer {
   claim if succeeds { result.room == reserved }
 
-  path = path_of(disk, file_id)
-  Writer { file: io.create_new(path, replacing: none), path, room: reserved }
+  path = path_of(disk, turn.file_id)
+  Writer { turn, file: io.create_new(path, replacing: none), path, room: reserved }
 }
 
 pub fn Writer.add(edit self, chunk: [u8]) {
@@ -80,9 +82,9 @@ pub fn Writer.finish(self) {
   io.sync_parent(@path)
 }
 
-pub fn copy_between(source: Str, target: Str, file_id: Str, size: Size) {
-  original = open_copy(source, file_id, size)
-  var writer = create(target, file_id, size), at: Size = 0
+pub fn copy_between(turn: Turn, source: Str, target: Str, size: Size) {
+  original = open_copy(source, turn.file_id, size)
+  var writer = create(turn, target, size), at: Size = 0
   while original.next_at(edit at) is some(chunk) { writer.add(chunk) }
   writer.finish()
 }
@@ -119,10 +121,10 @@ pub fn read_back(disk: Str, file_id: Str) -> ReadBack {
 pub check Erased { pub readonly disk: Text, pub readonly file_id: Text }
 
 // Fails if the disk is offline, since the copy would come back with it.
-pub fn erase(disk: Str, file_id: Str) -> Erased {
+pub fn erase(turn: Turn, disk: Str) -> Erased {
   // Removing gigabytes takes long enough to stall other requests. It isn't abandoned at a cancel,
   // since it might then land on a later copy of the same file.
-  folder = folder_of(disk)
+  (folder, file_id) = (folder_of(disk), turn.file_id)
   tasks.uncanceled(
     forever,
     () => cores.without_blocking(() => io.Folder.open_to_edit(folder).remove(file_id)),

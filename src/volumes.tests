@@ -1,5 +1,6 @@
 import settings
 import system { FakeDisk }
+import ./helpers { in_turn }
 
 with Fs, Disk, FileInfo, FileControl = FakeDisk.new(),
   settings.Given = settings.give(options.Options { disks_folder: "disks" })
@@ -7,11 +8,13 @@ with Fs, Disk, FileInfo, FileControl = FakeDisk.new(),
 fn write_hello() {
   io.make_folders("disks/a1")
   prepare("a1")
-  var writer = create("a1", "f", 5)
-  writer.add("hel")
-  expect writer.add("lo!") fails io.Error { reason: :too_large, .. }
-  writer.add("lo")
-  writer.finish()
+  in_turn("f", turn => {
+    var writer = create(turn, "a1", 5)
+    writer.add("hel")
+    expect writer.add("lo!") fails io.Error { reason: :too_large, .. }
+    writer.add("lo")
+    writer.finish()
+  })
 }
 
 test "a finished copy outlasts a power failure, and reads back" {
@@ -23,7 +26,10 @@ test "a finished copy outlasts a power failure, and reads back" {
 
 test "an erased copy stays erased" {
   write_hello()
-  for _ in 0..2 { _ = erase("a1", "f") }
+  for _ in 0..2 {
+    in_turn("f", turn => { _ = erase(turn, "a1") })
+  }
+
   Disk.restart(each(0..10))
   expect read_back("a1", "f") fails io.Error { reason: :missing, .. }
 }
@@ -31,6 +37,11 @@ test "an erased copy stays erased" {
 test "nothing is written to an unmounted disk, or taken for erased there" {
   write_hello()
   io.rename("disks/a1/copies-of-a1", "elsewhere")
-  expect create("a1", "g", 5) fails io.Error { reason: :missing, .. }
-  expect erase("a1", "f") fails io.Error { reason: :missing, .. }
+  in_turn("g", turn => {
+    expect create(turn, "a1", 5) fails io.Error { reason: :missing, .. }
+  })
+
+  in_turn("f", turn => {
+    expect erase(turn, "a1") fails io.Error { reason: :missing, .. }
+  })
 }
