@@ -16,7 +16,8 @@ import ./leftovers
 import ./mover
 import ./options
 import ./reports
-import ./state { database, operator_role }
+import ./state { Reservation, State, database, operator_role }
+import ./turns
 import ./uploads
 import ./volumes
 
@@ -36,6 +37,23 @@ claim never uses files except [
   volumes.Writer.finish,
   volumes.erase,
 ]
+
+// A copy is begun only in room that a change in the same turn has saved for it: for that file, on
+// that disk, and of that size.
+claim before volumes.create(turn, disk, size) inside turns.try_take {
+  (any saved_state.Database<State>.change<List<Reservation>>(_, _) returned rooms {
+    any room in rooms {
+      room.file_id == turn.file_id and room.disk == disk and room.size == size
+    }
+  })
+    or any saved_state.Database<State>.change<Reservation?>(_, _) returned some(room) {
+      room.file_id == turn.file_id and room.disk == disk and room.size == size
+    }
+}
+
+// Nothing is written once the turn has given that room up.
+claim before volumes.create inside turns.try_take { State.discard_incoming never called }
+claim before volumes.Writer.add inside turns.try_take { State.discard_incoming never called }
 
 fn add_routes(edit router: http.Router<Text>) {
   accounts.add_routes(edit router)

@@ -7,7 +7,7 @@ import server/rules
 import ./leftovers
 import ./options
 import ./planner { Move }
-import ./state { Fault, StoredFile, database }
+import ./state { Fault, Reservation, StoredFile, database }
 import ./turns { Turn }
 import ./volumes { ReadBack }
 
@@ -65,13 +65,14 @@ fn try_move(move: Move) -> Bool {
 
 // Returns whether the copy moved. If so, the old one is left outgoing.
 fn make_move(turn: Turn, move: Move) -> Bool {
+  require turn.file_id == move.file_id
+
   file = database.state().files.get(move.file_id) else return false
   source = good_source(move.file_id, file) else return give_up(move, :no_good_copy)
 
-  is_reserved = database.change(rules.no_caller(), (state, _) => state.begin_move(move))
-  if not is_reserved { return false }
+  room = database.change(rules.no_caller(), (state, _) => state.begin_move(move)) else return false
 
-  found = write_copy(turn, move, source, file.size) catch failure {
+  found = write_copy(turn, source, room) catch failure {
     logging.warn("can't write a copy", [("file", "{move.file_id}"), ("why", "{failure}")])
     return give_up(move, :copy_failed)
   }
@@ -80,9 +81,9 @@ fn make_move(turn: Turn, move: Move) -> Bool {
   database.change(rules.no_caller(), (state, _) => state.finish_move(move, found))
 }
 
-fn write_copy(turn: Turn, move: Move, source: Str, size: Size) -> ReadBack {
-  volumes.copy_between(turn, source, move.to, size)
-  volumes.read_back(move.to, move.file_id)
+fn write_copy(turn: Turn, source: Str, room: Reservation) -> ReadBack {
+  volumes.copy_between(turn, source, room.disk, room.size)
+  volumes.read_back(room.disk, room.file_id)
 }
 
 // Records the fault for the operators' report, and returns false. Work that a shutdown has cut

@@ -351,40 +351,72 @@ pub fn State.count_at(self, disk: Str, stage: StageKind) -> Int {
   @copies.count_by(it => it.disk_and_stage, (disk, stage.name))
 }
 
-// Sets room aside for an incoming copy. Returns false, and changes nothing, if the disk is
-// retiring, hasn't the room, or still has another copy of this file.
-pub fn State.reserve(edit self, file_id: Str, disk_name: Str, size: Size) -> Bool {
+// Room for an incoming copy, which counts once its change is saved. Only `reserve` makes one.
+pub type Reservation {
+  pub readonly file_id: Text,
+  pub readonly disk: Text,
+  pub readonly size: Size,
+}
+
+spec fn State.has_reserved(self, room: Reservation) -> Bool {
+  @copies.row((room.file_id, room.disk)) is some(stored)
+    and stored.stage is :incoming
+    and stored.size == room.size
+}
+
+// Returns none, and changes nothing, if the disk is retiring, hasn't the room, or still has another
+// copy of this file.
+pub fn State.reserve(edit self, file_id: Str, disk_name: Str, size: Size) -> Reservation? {
+  claim (result is not none)
+    == ((old @disks).row(disk_name) is some(disk)
+      and not disk.is_retiring
+      and disk.used + size <= disk.capacity
+      and (old @copies).row((file_id, disk_name)) is none)
+  claim if result is some(room) {
+    room == Reservation { file_id, disk: disk_name, size } and @has_reserved(room)
+  }
+
   var disk = @disks.get(disk_name) else panic("disks are never removed")
   if disk.is_retiring or size > disk.capacity - disk.used or @copies.has((file_id, disk_name)) {
-    return false
+    return none
   }
 
   disk.used += size
   @disks.put(disk_name, disk)
   @copies.insert((file_id, disk_name), StoredCopy { disk: disk_name, size, stage: :incoming })
-  true
+  Reservation { file_id, disk: disk_name, size }
 }
 
-// Reserves room for each copy of a new file, on disks that are `online`, and returns those disks.
+// Reserves room for each copy of a new file, on disks that are `online`.
 pub fn State.reserve_upload(
   edit self,
   id: Str,
   size: Size,
   wanted: Size,
   online: Set<Text>,
-) -> List<Text> {
-  claim if succeeds { result.size == wanted }
+) -> List<Reservation> {
+  claim if succeeds {
+    result.size == wanted and every room in result {
+      room.file_id == id and room.size == size and @has_reserved(room)
+    }
+  }
 
   chosen = placement.choose(placement.rank(id, @candidates(online)), size, wanted)
   if chosen.size < wanted {
     fail error.new(507, "too few enclosures have room for this file", code: "no_room")
   }
 
-  for disk in chosen {
-    if not @reserve(id, disk.name, size) { panic("a chosen disk has room") }
+  var rooms = List<Reservation>()
+  for done, disk in chosen {
+    invariant rooms.size == done
+    invariant every room in rooms {
+      room.file_id == id and room.size == size and @has_reserved(room)
+    }
+
+    rooms.push(@reserve(id, disk.name, size) else panic("a chosen disk has room"))
   }
 
-  chosen.map(disk => disk.name)
+  rooms
 }
 
 // Gives up a file's incoming copies, and returns the disks that have an outgoing one.
@@ -523,12 +555,16 @@ pub fn State.plan(self, online: Set<Text>) -> Plan {
   planner.plan(disks, files)
 }
 
-// Reserves room for the new copy. Returns false if the move isn't possible now.
-pub fn State.begin_move(edit self, move: Move) -> Bool {
-  file = @after_move(move) else return false
-  is_reserved = @reserve(move.file_id, move.to, file.size)
-  if not is_reserved { @record_fault(move.file_id, :target_busy) }
-  is_reserved
+// Reserves room for the new copy. Returns none if the move isn't possible now.
+pub fn State.begin_move(edit self, move: Move) -> Reservation? {
+  claim if result is some(room) {
+    room.file_id == move.file_id and room.disk == move.to and @has_reserved(room)
+  }
+
+  file = try @after_move(move)
+  room = @reserve(move.file_id, move.to, file.size)
+  if room is none { @record_fault(move.file_id, :target_busy) }
+  room
 }
 
 // Has the file count on its new copy in place of the old one, which may then be erased. Returns

@@ -27,12 +27,12 @@ fn sample() -> State {
   var state = State {}
   for name in ["a1", "a2", "b1", "b2"] {
     state.add_disk(name, name[..1], 100)
-    expect state.reserve("f", name, 0)
+    expect state.reserve("f", name, 0) is not none
   }
 
   for name in ["a1", "b1"] { state.set_stage("f", name, :kept(digest)) }
   state.files.put("f", file_on(["a1", "b1"]))
-  expect state.reserve("new", "a1", 10)
+  expect state.reserve("new", "a1", 10) is not none
   state.add_disk("old", "d", 100)
   state.set_retiring("old", true)
   state
@@ -98,12 +98,12 @@ test "a copy never goes back a stage, and a kept one keeps its hash" {
 
 test "a copy takes up room from its reservation until its release" {
   var state = sample()
-  expect not state.reserve("new", "a1", 1)
-  expect not state.reserve("big", "a1", 91)
-  expect state.reserve("big", "a1", 90)
+  expect state.reserve("new", "a1", 1) is none
+  expect state.reserve("big", "a1", 91) is none
+  expect state.reserve("big", "a1", 90) is not none
 
   in_turn("new", turn => { expect state.discard_incoming(turn) == ["a1"] })
-  expect not state.reserve("small", "a1", 1)
+  expect state.reserve("small", "a1", 1) is none
 
   io.make_folders("disks/a1/copies-of-a1")
   for _ in 0..2 {
@@ -186,7 +186,7 @@ test "a file is added only if every copy reads back as it was sent" {
   second = each("hello", "hellp", "hell", "hello!")
   var state = sample(), found = List<ReadBack>()
   for (disk, contents) in [("a1", "hello"), ("b1", second)] {
-    expect state.reserve("g", disk, 5)
+    expect state.reserve("g", disk, 5) is not none
     folder = "copies-of-{disk}"
     io.make_folders("disks/{disk}/{folder}")
     io.save("disks/{disk}/{folder}/g", contents)

@@ -9,7 +9,7 @@ import server/verbs { Verbs }
 import ./files
 import ./leftovers
 import ./options
-import ./state { StoredFile, database }
+import ./state { Reservation, StoredFile, database }
 import ./turns { Turn }
 import ./volumes { Digest }
 
@@ -57,12 +57,13 @@ fn store(
   id = turn.file_id
   online = volumes.online_among(database.state().disks.all().keys())
   (wanted, quota) = (options.current().copies, options.current().quota)
-  homes = database.change(caller, (state, tx) => {
+  rooms = database.change(caller, (state, tx) => {
     state.admit_upload(tx.user_id, name, size, quota)
     state.reserve_upload(id, size, wanted, online)
   })
 
-  digest = write_copies(edit out, request, turn, size, homes) catch io.Error(e) { fail e.error() }
+  homes = rooms.map(room => room.disk)
+  digest = write_copies(edit out, request, turn, rooms) catch io.Error(e) { fail e.error() }
   found = homes.map(disk => volumes.read_back(disk, id)) catch e { fail e.error() }
 
   added = database.change(caller, (state, tx) => {
@@ -75,15 +76,15 @@ fn store(
   Created(added).respond()
 }
 
-// Writes the body to each of these disks, and returns its hash.
+// Writes the body to each of these places, and returns its hash.
 fn write_copies(
   edit out: http.Stream,
   request: Request,
   turn: Turn,
-  size: Size,
-  homes: [Text],
+  rooms: [Reservation],
 ) -> Digest {
-  var writers = homes.map(disk => volumes.create(turn, disk, size)), hash = sha256.Sha256.new()
+  var writers = rooms.map(room => volumes.create(turn, room.disk, room.size))
+  var hash = sha256.Sha256.new()
   out.each_chunk(request, chunk => {
     hash.add(chunk)
     for edit writer in writers { writer.add(chunk) }
