@@ -55,6 +55,11 @@ claim before volumes.create(turn, disk, size) inside turns.try_take {
 claim before volumes.create inside turns.try_take { State.discard_incoming never called }
 claim before volumes.Writer.add inside turns.try_take { State.discard_incoming never called }
 
+// A copy is kept only on the evidence of a writer that this turn has synced and read back.
+claim before State.keep_copy(_, _, _, _, found) inside turns.try_take {
+  any volumes.Writer.finish(_) returned read_back { read_back == found }
+}
+
 fn add_routes(edit router: http.Router<Text>) {
   accounts.add_routes(edit router)
   disks.add_routes(edit router)

@@ -7,9 +7,9 @@ import server/rules
 import ./leftovers
 import ./options
 import ./planner { Move }
-import ./state { Fault, Reservation, StoredFile, database }
+import ./state { Fault, StoredFile, database }
 import ./turns { Turn }
-import ./volumes { ReadBack }
+import ./volumes
 
 // This leaves the disks to members for a while.
 const rest_between_batches = 1s
@@ -72,18 +72,13 @@ fn make_move(turn: Turn, move: Move) -> Bool {
 
   room = database.change(rules.no_caller(), (state, _) => state.begin_move(move)) else return false
 
-  found = write_copy(turn, source, room) catch failure {
+  found = volumes.copy_between(turn, source, room.disk, room.size) catch failure {
     logging.warn("can't write a copy", [("file", "{move.file_id}"), ("why", "{failure}")])
     return give_up(move, :copy_failed)
   }
 
   if found.sha256 != file.sha256 { return give_up(move, :mismatch) }
   database.change(rules.no_caller(), (state, _) => state.finish_move(move, found))
-}
-
-fn write_copy(turn: Turn, source: Str, room: Reservation) -> ReadBack {
-  volumes.copy_between(turn, source, room.disk, room.size)
-  volumes.read_back(room.disk, room.file_id)
 }
 
 // Records the fault for the operators' report, and returns false. Work that a shutdown has cut
@@ -99,7 +94,7 @@ fn give_up(move: Move, fault: Fault) -> Bool {
 // Any intact copy will do, so a disk that's dead or damaged can still be retired.
 fn good_source(id: Str, file: StoredFile) -> Text? {
   for home in file.homes {
-    found = volumes.read_back(home, id) catch _ { continue }
+    found = volumes.examine(home, id) catch _ { continue }
     if found.sha256 == file.sha256 { return home }
     logging.warn("a copy is damaged", [("file", "{id}"), ("disk", "{home}")])
   }

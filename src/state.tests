@@ -5,7 +5,7 @@ import io
 import settings
 import sha256
 import system { FakeDisk }
-import ./helpers { in_turn }
+import ./helpers { in_turn, write_copy }
 import ./options
 
 with Fs, Disk, FileInfo, FileControl = FakeDisk.new(),
@@ -184,17 +184,15 @@ test "a copy is kept only while its file counts on it" {
 
 test "a file is added only if every copy reads back as it was sent" {
   second = each("hello", "hellp", "hell", "hello!")
-  var state = sample(), found = List<ReadBack>()
-  for (disk, contents) in [("a1", "hello"), ("b1", second)] {
-    expect state.reserve("g", disk, 5) is not none
-    folder = "copies-of-{disk}"
-    io.make_folders("disks/{disk}/{folder}")
-    io.save("disks/{disk}/{folder}/g", contents)
-    found.push(volumes.read_back(disk, "g"))
-  }
+  var state = sample()
+  for disk in ["a1", "b1"] { expect state.reserve("g", disk, 5) is not none }
 
   tx = saved_state.fake_tx("ann", Moment.epoch())
   file = StoredFile { ..file_on(["a1", "b1"]), name: "y", size: 5, sha256: sha256.sha256("hello") }
-  state.add_file(tx, "g", file, found) catch e { expect e.status == 503 }
+  in_turn("g", turn => {
+    found = [write_copy(turn, "a1", "hello"), write_copy(turn, "b1", second)]
+    state.add_file(tx, "g", file, found) catch e { expect e.status == 503 }
+  })
+
   expect state.files.has("g") == (second == "hello")
 }

@@ -11,7 +11,7 @@ import ./leftovers
 import ./options
 import ./state { Reservation, StoredFile, database }
 import ./turns { Turn }
-import ./volumes { Digest }
+import ./volumes { Digest, ReadBack }
 
 const max_file_bytes = 4 << 30
 
@@ -63,8 +63,9 @@ fn store(
   })
 
   homes = rooms.map(room => room.disk)
-  digest = write_copies(edit out, request, turn, rooms) catch io.Error(e) { fail e.error() }
-  found = homes.map(disk => volumes.read_back(disk, id)) catch e { fail e.error() }
+  (digest, found) = write_copies(edit out, request, turn, rooms) catch io.Error(e) {
+    fail e.error()
+  }
 
   added = database.change(caller, (state, tx) => {
     state.admit_upload(tx.user_id, name, size, quota)  // Other uploads may have ended meanwhile.
@@ -76,13 +77,19 @@ fn store(
   Created(added).respond()
 }
 
-// Writes the body to each of these places, and returns its hash.
+// Writes the body to each of these places, and returns its hash and what each copy read back as.
 fn write_copies(
   edit out: http.Stream,
   request: Request,
   turn: Turn,
   rooms: [Reservation],
-) -> Digest {
+) -> (Digest, List<ReadBack>) {
+  claim if succeeds {
+    every each in result.1 {
+      any volumes.Writer.finish(_) returned read_back { read_back == each }
+    }
+  }
+
   var writers = rooms.map(room => volumes.create(turn, room.disk, room.size))
   var hash = sha256.Sha256.new()
   out.each_chunk(request, chunk => {
@@ -90,6 +97,14 @@ fn write_copies(
     for edit writer in writers { writer.add(chunk) }
   })
 
-  for writer in writers { writer.finish() }
-  hash.digest()
+  var found = List<ReadBack>()
+  for writer in take writers {
+    invariant every each in found {
+      any volumes.Writer.finish(_) returned read_back { read_back == each }
+    }
+
+    found.push(writer.finish())
+  }
+
+  (hash.digest(), found)
 }

@@ -55,13 +55,20 @@ fn is_folder(path: Path) -> Bool { io.stat(path)?.kind == :folder }
 
 // A copy that's being written. `room` is what's left of the bytes that were reserved for it. It
 // holds the file's turn, so it can't be used once that has ended.
-pub type Writer { turn: Turn, file: io.File, path: Path, room: Size }
+pub type Writer { turn: Turn, disk: Text, file: io.File, path: Path, room: Size }
 
 pub fn create(turn: Turn, disk: Str, reserved: Size) -> Writer {
-  claim if succeeds { result.room == reserved }
+  claim if succeeds {
+    result.room == reserved and result.disk == disk and result.turn.file_id == turn.file_id
+  }
+
+  // It's a new file, so two writers can't share a reservation, at the path that downloads use.
+  claim if succeeds {
+    path_of(disk, turn.file_id) returned result.path and io.create_new(result.path, _) returned _
+  }
 
   path = path_of(disk, turn.file_id)
-  Writer { turn, file: io.create_new(path, replacing: none), path, room: reserved }
+  Writer { turn, disk, file: io.create_new(path, replacing: none), path, room: reserved }
 }
 
 pub fn Writer.add(edit self, chunk: [u8]) {
@@ -76,13 +83,36 @@ pub fn Writer.add(edit self, chunk: [u8]) {
   @file.add(chunk)
 }
 
-// Makes the copy and its name survive a power failure.
-pub fn Writer.finish(self) {
-  @file.sync()
-  io.sync_parent(@path)
+// What a new copy was found to hold, once it was safely on its disk. Only `finish` makes one.
+pub check ReadBack {
+  pub readonly disk: Text,
+  pub readonly file_id: Text,
+  pub readonly size: Size,
+  pub readonly sha256: Digest,
 }
 
-pub fn copy_between(turn: Turn, source: Str, target: Str, size: Size) {
+// Makes the copy and its name survive a power failure, and then reads it back. It uses up the
+// writer, so nothing can be added afterward.
+pub fn Writer.finish(take self) -> ReadBack {
+  claim before io.open(path) {
+    path == @path and io.File.sync(@file) returned _ and io.sync_parent(@path) returned _
+  }
+
+  claim if succeeds {
+    result.disk == @disk
+      and result.file_id == @turn.file_id
+      and any examine_path(_) returned found {
+        found.size == result.size and found.sha256 == result.sha256
+      }
+  }
+
+  @file.sync()
+  io.sync_parent(@path)
+  found = examine_path(@path)
+  ReadBack { disk: @disk, file_id: @turn.file_id, size: found.size, sha256: found.sha256 }
+}
+
+pub fn copy_between(turn: Turn, source: Str, target: Str, size: Size) -> ReadBack {
   original = open_copy(source, turn.file_id, size)
   var writer = create(turn, target, size), at: Size = 0
   while original.next_at(edit at) is some(chunk) { writer.add(chunk) }
@@ -100,19 +130,20 @@ pub fn open_copy(disk: Str, file_id: Str, size: Size) -> io.File {
 
 pub type Digest = [u8; 32]
 
-// What a disk was found to hold. Only `read_back` makes one.
-pub check ReadBack {
-  pub readonly disk: Text,
-  pub readonly file_id: Text,
-  pub readonly size: Size,
-  pub readonly sha256: Digest,
-}
+pub data Contents { size: Size, sha256: Digest }
 
-pub fn read_back(disk: Str, file_id: Str) -> ReadBack {
-  file = io.open(path_of(disk, file_id))
+// Reads the whole of a copy.
+pub fn examine(disk: Str, file_id: Str) -> Contents { examine_path(path_of(disk, file_id)) }
+
+fn examine_path(path: Path) -> Contents {
+  claim if succeeds {
+    io.open(path) returned _ and last io.File.next_at returned none
+  }
+
+  file = io.open(path)
   var hash = sha256.Sha256.new(), size: Size = 0
   while file.next_at(edit size) is some(chunk) { hash.add(chunk) }
-  ReadBack { disk, file_id, size, sha256: hash.digest() }
+  Contents { size, sha256: hash.digest() }
 }
 
 // ## Erasing one

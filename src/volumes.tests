@@ -13,15 +13,28 @@ fn write_hello() {
     writer.add("hel")
     expect writer.add("lo!") fails io.Error { reason: :too_large, .. }
     writer.add("lo")
-    writer.finish()
+    found = writer.finish()
+    expect found.disk == "a1" and found.file_id == "f"
+    expect found.size == 5 and found.sha256 == sha256.sha256("hello")
   })
 }
 
 test "a finished copy outlasts a power failure, and reads back" {
   write_hello()
   Disk.restart(each(0..10))
-  found = read_back("a1", "f")
+  found = examine("a1", "f")
   expect found.size == 5 and found.sha256 == sha256.sha256("hello")
+}
+
+test "what's read back comes from the disk, and not from what was sent to it" {
+  io.make_folders("disks/a1/copies-of-a1")
+  in_turn("f", turn => {
+    var writer = create(turn, "a1", 5)
+    writer.add("hello")
+    io.open_to_write("disks/a1/copies-of-a1/f").add("!")
+    found = writer.finish()
+    expect found.size == 6 and found.sha256 == sha256.sha256("hello!")
+  })
 }
 
 test "an erased copy stays erased" {
@@ -31,7 +44,7 @@ test "an erased copy stays erased" {
   }
 
   Disk.restart(each(0..10))
-  expect read_back("a1", "f") fails io.Error { reason: :missing, .. }
+  expect examine("a1", "f") fails io.Error { reason: :missing, .. }
 }
 
 test "nothing is written to an unmounted disk, or taken for erased there" {
