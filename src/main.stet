@@ -16,6 +16,7 @@ import ./leftovers
 import ./mover
 import ./options
 import ./reports
+import ./stages { StoredCopy }
 import ./state { Reservation, State, database, operator_role }
 import ./turns
 import ./uploads
@@ -52,10 +53,13 @@ claim before volumes.create(turn, disk, size) inside turns.try_take {
 }
 
 // Nothing is written once the turn has given that room up.
+claim never uses StoredCopy.abandon except [State.discard_incoming]
 claim before volumes.create inside turns.try_take { State.discard_incoming never called }
 claim before volumes.Writer.add inside turns.try_take { State.discard_incoming never called }
 
 // A copy is kept only on the evidence of a writer that this turn has synced and read back.
+claim never uses StoredCopy.keep except [State.keep_copy]
+
 claim before State.keep_copy(_, _, _, _, found) inside turns.try_take {
   any volumes.Writer.finish(_) returned read_back { read_back == found }
 }

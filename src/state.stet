@@ -7,6 +7,7 @@ import server/store
 import ./options { Quota }
 import ./placement { Candidate }
 import ./planner { Move, Plan, PlanDisk, PlanFile }
+import ./stages { Stage, StageKind, StoredCopy }
 import ./turns { Turn }
 import ./volumes { Digest, Erased, ReadBack }
 
@@ -32,25 +33,6 @@ pub data StoredDisk {
   used: Size = 0,
   is_retiring: Bool = false,
 } where used <= capacity
-
-// A copy's row is saved before its first byte is written, and removed after its last is gone, so
-// the rows cover whatever a crash leaves on a disk. Bytes are written only to an incoming copy, and
-// erased only from an outgoing one. A kept one has the hash of what was read back from it.
-pub type Stage = incoming | kept(Digest) | outgoing
-
-// `disk` repeats a part of the key, because the rule on totals is given only the row.
-pub data StoredCopy { disk: Text, size: Size, stage: Stage }
-
-// A stage without what it holds.
-pub type StageKind = incoming | kept | outgoing
-
-fn Stage.kind(self) -> StageKind {
-  match self {
-    :incoming => :incoming
-    :kept(_) => :kept
-    :outgoing => :outgoing
-  }
-}
 
 pub data CopyIndexes { disk_and_stage: store.Index<(Text, Text)> }
 
@@ -383,7 +365,7 @@ pub fn State.reserve(edit self, file_id: Str, disk_name: Str, size: Size) -> Res
 
   disk.used += size
   @disks.put(disk_name, disk)
-  @copies.insert((file_id, disk_name), StoredCopy { disk: disk_name, size, stage: :incoming })
+  @copies.insert((file_id, disk_name), StoredCopy(disk_name, size))
   Reservation { file_id, disk: disk_name, size }
 }
 
@@ -430,7 +412,7 @@ pub fn State.discard_incoming(edit self, turn: Turn) -> List<Text> {
 
     var stored = @copies.get(key) else panic("the walk has just found it")
     if stored.stage is :kept(_) { continue }
-    stored.stage = :outgoing
+    stored.abandon(turn)
     @copies.put(key, stored)
     outgoing.push(key.1)
   }
@@ -439,7 +421,7 @@ pub fn State.discard_incoming(edit self, turn: Turn) -> List<Text> {
 }
 
 fn State.discard_copy(edit self, file_id: Str, disk: Str) {
-  was_found = @copies.update((file_id, disk), stored => { stored.stage = :outgoing })
+  was_found = @copies.update((file_id, disk), stored => stored.discard())
   if not was_found { panic("each of a file's homes has a copy") }
 }
 
@@ -508,6 +490,14 @@ pub fn State.add_file(edit self, tx: Tx, id: Str, take file: StoredFile, found: 
     fail error.conflict("the disks changed during the upload", code: "disks_changed")
   }
 
+  // These steps keep the proof quick.
+  prove every i in 0..file.homes.size {
+    every j in 0..i { file.homes[i] != file.homes[j] }
+  } by {
+    prove is_alone_in_enclosure(@disks, file.homes, i)
+  }
+
+  prove has_its_copies(@copies, id, file)
   @files.insert(id, file)
 }
 
@@ -533,9 +523,7 @@ fn State.keep_copy(edit self, id: Str, file: StoredFile, disk: Str, found: ReadB
   }
 
   var stored = @copies.get((id, disk)) else panic("a copy is reserved before it's written")
-  if stored.stage is not :incoming { panic("a copy isn't given up while it's being written") }
-  if stored.size != file.size { panic("a copy is reserved with its file's size") }
-  stored.stage = :kept(found.sha256)
+  stored.keep(found)
   @copies.put((id, disk), stored)
 }
 

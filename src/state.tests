@@ -7,6 +7,7 @@ import sha256
 import system { FakeDisk }
 import ./helpers { in_turn, write_copy }
 import ./options
+import ./stages { forged_copy }
 
 with Fs, Disk, FileInfo, FileControl = FakeDisk.new(),
   settings.Given = settings.give(options.Options { disks_folder: "disks" })
@@ -18,7 +19,9 @@ fn file_on(take homes: List<Text>, owner: Str = "ann") -> StoredFile {
 }
 
 fn State.set_stage(edit self, file_id: Str, disk: Str, stage: Stage) {
-  expect @copies.update((file_id, disk), stored => { stored.stage = stage })
+  expect @copies.update((file_id, disk), stored => {
+    stored = forged_copy(disk, stored.size, stage)
+  })
 }
 
 // Ann's file "f" is kept on a1 and b1, and has incoming copies on a2 and b2. The upload "new" has
@@ -67,7 +70,7 @@ test "only an operator can change the disks" {
 
 test "a disk's use is the size of its copies" {
   rule = "a disk's use is the size of its copies"
-  unpaid = StoredCopy { disk: "b1", size: 5, stage: :incoming }
+  unpaid = forged_copy("b1", 5, :incoming)
   expect broken_rule(state => state.set_used("a1", 9)) == rule
   expect broken_rule(state => state.copies.put(("new", "b1"), unpaid)) == rule
 }
@@ -79,7 +82,7 @@ test "a copy goes through its stages in order" {
     state.set_used("a1", 0)
   }) == rule
 
-  misfiled = StoredCopy { disk: "b2", size: 0, stage: :incoming }
+  misfiled = forged_copy("b2", 0, :incoming)
   expect broken_rule(state => state.copies.put(("new", "b1"), misfiled)) == rule
 }
 
@@ -114,7 +117,7 @@ test "a copy takes up room from its reservation until its release" {
 }
 
 test "a retiring disk takes no new copy" {
-  late = StoredCopy { disk: "old", size: 0, stage: :incoming }
+  late = forged_copy("old", 0, :incoming)
   expect broken_rule(state => state.copies.put(("f", "old"), late))
     == "a retiring disk takes no new copy"
 }
