@@ -16,6 +16,9 @@ pub fn score(file_id: Str, disk: Str, capacity: Int) -> F64 {
 
 // Returns the disks in the order that this file prefers them.
 pub fn rank(file_id: Str, disks: [Candidate]) -> List<Candidate> {
+  claim every disk in result { disks.has(disk) }
+  claim every disk in disks { result.has(disk) }
+
   var scored = disks.map(disk => (score(file_id, disk.name, disk.capacity), disk))
   scored.sort_by(((points, _)) => -points)
   scored.map(((_, disk)) => disk)

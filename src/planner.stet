@@ -20,23 +20,73 @@ pub data Stuck { file_id: Text, disk: Text, cause: Cause, obstacle: Obstacle }
 pub data Plan { moves: List<Move>, stuck: List<Stuck> }
 
 pub fn plan(disks: [PlanDisk], take files: List<PlanFile>) -> Plan {
+  // Each copy on a retiring disk has a move, or else its file is reported.
+  claim every file in files {
+    every home in file.homes {
+      not is_retiring(disks, home) or result.moves_or_reports(file.id, home)
+    }
+  }
+
+  claim every move in result.moves { not is_retiring(disks, move.to) }
+
   // The largest are the hardest to place, so they choose first.
   files.sort_by_int(file => -file.size)
 
+  spec start = files
   var board = Board.new(disks, files)
   board.move_misplaced(edit files)
-  for edit file in files { board.rebalance(edit file) }
+  board.rebalance_all(edit files)
   board.move_misplaced(edit files)  // Rebalancing may have made room.
+  prove are_tracked(start, files, board.moves)
 
   stuck = files.filter_map(file => board.explain(file))
+  prove every file in files {
+    every home in file.homes {
+      not is_retiring(disks, home) or any report in stuck { report.file_id == file.id }
+    }
+  }
+
   Plan { moves: take board.moves, stuck }
+}
+
+// Nothing of this name may take a copy.
+pub spec fn is_retiring(disks: [PlanDisk], name: Str) -> Bool {
+  every disk in disks { disk.name != name or disk.is_retiring }
+}
+
+pub spec fn Plan.moves_or_reports(self, file_id: Str, disk: Str) -> Bool {
+  has_move(@moves, file_id, disk) or any report in @stuck { report.file_id == file_id }
+}
+
+spec fn has_move(moves: [Move], file_id: Str, disk: Str) -> Bool {
+  any move in moves { move.file_id == file_id and move.from == disk }
+}
+
+// The planner works on its own list of files, and no copy leaves a disk there without a move.
+spec fn is_tracked(was: PlanFile, now: PlanFile, moves: [Move]) -> Bool {
+  now.id == was.id
+    and every home in was.homes { now.homes.has(home) or has_move(moves, was.id, home) }
+}
+
+spec fn are_tracked(was: [PlanFile], now: [PlanFile], moves: [Move]) -> Bool {
+  now.size == was.size and every i in 0..was.size { is_tracked(was[i], now[i], moves) }
+}
+
+spec fn keeps_moves(was: [Move], now: [Move]) -> Bool {
+  every move in was { now.has(move) }
 }
 
 // The disks as they would be after the moves so far. Only kept copies take up room here, since the
 // others are about to be kept or erased.
 type Board { disks: Map<Text, PlanDisk>, free: Map<Text, Int>, moves: List<Move> = [] }
+  claim every move in @moves { @disks.get(move.to)?.is_retiring == false }
+  claim every method {
+    identical(@disks, old @disks) and keeps_moves(old @moves, @moves)
+  }
 
 fn Board.new(disks: [PlanDisk], files: [PlanFile]) -> Board {
+  claim every name, disk in result.disks { disk.name == name and disks.has(disk) }
+
   var board = Board {
     disks: Map.of(disks, disk => (disk.name, disk)),
     free: Map.of(disks, disk => (disk.name, disk.capacity)),
@@ -80,6 +130,8 @@ fn Board.cause_for(self, file: PlanFile, home: Str) -> Cause {
 
 // The disk that this file likes best among those that could take the copy at `home`.
 fn Board.best_for(self, file: PlanFile, home: Str) -> Candidate? {
+  claim if result is some(best) { @disks.get(best.name)?.is_retiring == false }
+
   candidates = @disks.filter_map((name, disk) => {
     if disk.is_retiring or not disk.is_online { return none }
     Candidate { name, enclosure: disk.enclosure, capacity: disk.capacity, free: @room_on(name) }
@@ -93,6 +145,9 @@ fn Board.best_for(self, file: PlanFile, home: Str) -> Candidate? {
 }
 
 fn Board.add_move(edit self, edit file: PlanFile, from: Str, to: Str) {
+  proved require @disks.get(to)?.is_retiring == false
+  claim is_tracked(old file, file, @moves)
+
   @moves.push(Move { file_id: file.id, size: file.size, from, to, cause: @cause_for(file, from) })
   @add_room(from, file.size)
   @add_room(to, -file.size)
@@ -101,23 +156,51 @@ fn Board.add_move(edit self, edit file: PlanFile, from: Str, to: Str) {
 
 // Moves misplaced copies until none can move. That ends, since each move leaves one fewer.
 fn Board.move_misplaced(edit self, edit files: [PlanFile]) {
+  claim are_tracked(old files, files, @moves)
+
   loop {
+    invariant are_tracked(old files, files, @moves) and keeps_moves(old @moves, @moves)
+
     moves_before = @moves.size
     for edit file in files {
-      for home in @misplaced(file) {
-        if @cause_for(file, home) is :rebalance { continue }  // The copy beside it has just left.
-        if @best_for(file, home) is some(target) { @add_move(edit file, home, target.name) }
-      }
+      invariant are_tracked(old files, files, @moves) and keeps_moves(old @moves, @moves)
+
+      @move_misplaced_of(edit file)
     }
 
     if @moves.size == moves_before { return }
   }
 }
 
+fn Board.move_misplaced_of(edit self, edit file: PlanFile) {
+  claim is_tracked(old file, file, @moves)
+
+  for home in @misplaced(file) {
+    invariant is_tracked(old file, file, @moves) and keeps_moves(old @moves, @moves)
+
+    if @cause_for(file, home) is :rebalance { continue }  // The copy beside it has just left.
+    if @best_for(file, home) is some(target) { @add_move(edit file, home, target.name) }
+  }
+}
+
+fn Board.rebalance_all(edit self, edit files: [PlanFile]) {
+  claim are_tracked(old files, files, @moves)
+
+  for edit file in files {
+    invariant are_tracked(old files, files, @moves) and keeps_moves(old @moves, @moves)
+
+    @rebalance(edit file)
+  }
+}
+
 // Moves each copy that has a better disk to go to. Starting with the worst placed takes the fewest
 // moves. A copy only ever goes to a disk with a higher score, so it can't go back and forth.
 fn Board.rebalance(edit self, edit file: PlanFile) {
+  claim is_tracked(old file, file, @moves)
+
   for home in file.homes.sorted_by(home => @score(file, home)) {
+    invariant is_tracked(old file, file, @moves) and keeps_moves(old @moves, @moves)
+
     if @cause_for(file, home) is not :rebalance { continue }
 
     target = @best_for(file, home) else continue
@@ -131,6 +214,12 @@ fn Board.score(self, file: PlanFile, disk: Str) -> F64 {
 
 // Returns none unless the file still has a misplaced copy.
 fn Board.explain(self, file: PlanFile) -> Stuck? {
+  claim if result is some(report) {
+    report.file_id == file.id
+  } else {
+    every home in file.homes { @disks.get(home)?.is_retiring == false }
+  }
+
   home = try @misplaced(file).first()
   avoid = @enclosures_beside(file, home)
   separate = @disks.values().filter(disk => not disk.is_retiring and not avoid.has(disk.enclosure))

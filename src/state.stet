@@ -530,6 +530,9 @@ fn State.keep_copy(edit self, id: Str, file: StoredFile, disk: Str, found: ReadB
 // ## Moves
 
 pub fn State.plan(self, online: Set<Text>) -> Plan {
+  claim @is_covered_by(result)
+  claim every move in result.moves { @disks.row(move.to)?.is_retiring == false }
+
   disks = @disks.all().to_list().map(((name, disk)) => PlanDisk {
     name,
     enclosure: disk.enclosure,
@@ -540,7 +543,28 @@ pub fn State.plan(self, online: Set<Text>) -> Plan {
 
   files = @files.all()
     .map(row => PlanFile { id: row.key(), size: row.value().size, homes: row.value().homes })
+  prove every id: Text {
+    if @files.row(id) is some(file) {
+      files.has(PlanFile { id, size: file.size, homes: file.homes })
+    }
+  }
+
+  prove every name: Text {
+    if @disks.row(name)?.is_retiring == true { planner.is_retiring(disks, name) }
+  }
+
   planner.plan(disks, files)
+}
+
+// Each file that counts on a retiring disk has a move off it, or is reported.
+pub spec fn State.is_covered_by(self, plan: Plan) -> Bool {
+  every id: Text {
+    if @files.row(id) is some(file) {
+      every home in file.homes {
+        @disks.row(home)?.is_retiring != true or plan.moves_or_reports(id, home)
+      }
+    }
+  }
 }
 
 // Reserves room for the new copy. Returns none if the move isn't possible now.
