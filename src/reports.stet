@@ -4,7 +4,7 @@ import server/http { Request, Staff }
 import server/members { Members }
 import server/verbs { Verbs }
 import ./options
-import ./planner { BatchLimits, Cause, Obstacle, Plan }
+import ./planner { BatchLimits, Cause, Move, Obstacle, Plan }
 import ./state { Fault, State, database }
 import ./volumes
 
@@ -42,6 +42,10 @@ data MoveView {
   fault: Fault?,
 }
 
+spec fn MoveView.shows(self, move: Move) -> Bool {
+  @file == move.file_id and @from == move.from and @to == move.to
+}
+
 data StuckView {
   file: Text,
   name: Text,
@@ -70,6 +74,9 @@ data Window is http.Query { offset: Size = 0, limit: PageSize = 100 }
 
 fn Window.of<T>(self, items: [T]) -> [T] { items[min(@offset, items.size)..].first_items(@limit) }
 
+// Whether the item at this position is asked for.
+spec fn Window.has(self, at: Int) -> Bool { @offset <= at < @offset + @limit }
+
 // The plan is worked out from the records at each request, so it's never out of date.
 fn show(_: Staff<Text>, request: Request, window: Window) -> PlanView {
   online = volumes.online_among(database.state().disks.all().keys())
@@ -84,6 +91,18 @@ fn view(
   limits: BatchLimits,
   window: Window,
 ) -> PlanView {
+  // The plan that's shown leaves out no file on a retiring disk, and nor does its report.
+  proved require state.is_covered_by(plan)
+  claim result.move_count == plan.moves.size and result.stuck_count == plan.stuck.size
+  claim every at, move in plan.moves {
+    not window.has(at)
+      or (result.moves.get(at - window.offset) is some(shown) and shown.shows(move))
+  }
+
+  claim every at, report in plan.stuck {
+    not window.has(at) or result.stuck.get(at - window.offset)?.file == report.file_id
+  }
+
   moves = in_batches(state, plan, limits)
   failing = moves.filter(move => move.fault is not none)
   stuck = window.of(plan.stuck).map(each => {
@@ -113,11 +132,20 @@ fn view(
 }
 
 fn in_batches(state: State, plan: Plan, limits: BatchLimits) -> List<MoveView> {
+  claim result.size == plan.moves.size and every at, shown in result { shown.shows(plan.moves[at]) }
+
   var views = List<MoveView>(), batch = 0
   while views.size < plan.moves.size {
+    invariant views.size <= plan.moves.size
+    invariant every at, shown in views { shown.shows(plan.moves[at]) }
+
+    spec start = views.size
     rest = plan.moves[views.size..]
     batch += 1
-    for move in rest[..planner.batch_size(rest, limits)] {
+    for done, move in rest[..planner.batch_size(rest, limits)] {
+      invariant views.size == start + done
+      invariant every at, shown in views { shown.shows(plan.moves[at]) }
+
       views.push(MoveView {
         batch,
         file: move.file_id,

@@ -30,3 +30,24 @@ test "a retirement's plan has its moves in batches, and the files with nowhere t
     expect ann.get("/plan").status() == 403
   })
 }
+
+test "paging through a plan shows each file on a retiring disk once" {
+  with_server(() => {
+    olga = with_disks([("a1", 100), ("b1", 100)])
+    expect olga.post("/plan/pause", "").status() == 204
+    ann = sign_up("ann")
+    ids = List.filled_by(7, i => send_file(ann, "{i}", "12").text_at("id"))
+    expect olga.post("/disks/a1/retire", "").status() == 200
+    expect declare_disk(olga, "a2", "a", 8).status() == 201
+
+    var shown = List<Text>()
+    for offset in [0, 3] {
+      page = olga.get("/plan?offset={offset}&limit=3")
+      for list in ["moves", "stuck"] {
+        for i in 0..page.int_at("{list}.size") { shown.push(page.text_at("{list}.{i}.file")) }
+      }
+    }
+
+    expect shown.sorted() == ids.sorted()
+  })
+}

@@ -582,6 +582,12 @@ pub fn State.begin_move(edit self, move: Move) -> Reservation? {
 // Has the file count on its new copy in place of the old one, which may then be erased. Returns
 // false if the move is no longer possible, and fails unless what was read back is the file.
 pub fn State.finish_move(edit self, move: Move, found: ReadBack) -> Bool {
+  claim if succeeds and result {
+    @files.row(move.file_id) is some(file)
+      and file.homes.has(move.to)
+      and not file.homes.has(move.from)
+  }
+
   file = @after_move(move) else return false
   @keep_copy(move.file_id, file, move.to, found)
   @discard_copy(move.file_id, move.from)
