@@ -465,6 +465,7 @@ pub fn State.admit_upload(self, owner: Str, name: Str, size: Size, quota: Quota)
 // Records an upload, given what was read back from each of its homes, in the same order.
 pub fn State.add_file(edit self, tx: Tx, id: Str, take file: StoredFile, found: [ReadBack]) {
   require file.owner == tx.user_id and found.size == file.homes.size >= 1
+  claim if succeeds { @files.row(id) == file }
   claim if succeeds and (old self).is_valid() { @is_valid() }
 
   for i, home in file.homes {

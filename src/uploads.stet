@@ -4,12 +4,13 @@ import io
 import sha256
 import uuid
 import server/http { Created, Reply, Request, Response, SignedIn }
+import server/saved_state
 import server/slots
 import server/verbs { Verbs }
-import ./files
+import ./files { FileView }
 import ./leftovers
 import ./options
-import ./state { Reservation, StoredFile, database }
+import ./state { Reservation, State, StoredFile, database }
 import ./turns { Turn }
 import ./volumes { Digest, ReadBack }
 
@@ -54,6 +55,19 @@ fn store(
   name: Str,
   size: Size,
 ) -> Response {
+  // An upload is acknowledged only once a change that recorded it has been saved.
+  claim if succeeds {
+    saved_state.Database<State>.change<FileView> returned _
+      and any State.add_file(_, _, added_id, file, _) returned _ {
+        added_id == turn.file_id and file.name == name and file.size == size
+      }
+  }
+
+  // It has as many copies as the operator asked for.
+  claim before State.add_file(_, _, _, file, _) {
+    any options.current() returned chosen { file.homes.size == chosen.copies }
+  }
+
   id = turn.file_id
   online = volumes.online_among(database.state().disks.all().keys())
   (wanted, quota) = (options.current().copies, options.current().quota)
