@@ -6,7 +6,7 @@ import logging
 import server/http { Request, Response, SignedIn }
 import server/verbs { Verbs }
 import ./readers { Readers }
-import ./state { State, database }
+import ./state { State, StoredFile, database }
 import ./volumes
 import ./leftovers
 import ./placement
@@ -44,15 +44,23 @@ pub fn view(state: State, member: Str, id: Str) -> FileView {
   claim if succeeds { result.id == id and shows_its_protection(state, result) }
 
   file = state.file_of(member, id)
-  copies = file.homes.sorted().map(disk => CopyView { disk, enclosure: state.enclosure_of(disk) })
+  describe(id, file, state.enclosures_of(file.homes))
+}
+
+// It isn't given the State, so it has nothing of anyone else's to give away.
+fn describe(id: Str, file: StoredFile, enclosures: [Text]) -> FileView {
+  require enclosures.size == file.homes.size
+
+  copies =
+    List.filled_by(file.homes.size, i => CopyView { disk: file.homes[i], enclosure: enclosures[i] })
   FileView {
     id,
     name: file.name,
     size: file.size,
     sha256: codec.hex(file.sha256),
     uploaded_at: file.uploaded_at,
-    protection: placement.protection(file.homes.map(home => state.enclosure_of(home))),
-    copies,
+    protection: placement.protection(enclosures),
+    copies: copies.sorted_by(each => each.disk[..]),
   }
 }
 
@@ -73,16 +81,42 @@ data FileList { files: List<FileView>, next: Text? }
 FileList is Json { writes_null = true }
 
 fn list(caller: SignedIn<Text>, request: Request, wanted: Wanted) -> FileList {
-  database.read(request, state => {
-    rows = state.files.all_by(it => it.owner_and_name).under(caller.id)
-    page = rows.page(wanted.from, wanted.limit, (id, _) => view(state, caller.id, id))
-    FileList { files: page.items, next: page.next }
-  })
+  claim before page_of(_, member, _) { member == caller.id }
+
+  database.read(request, state => page_of(state, caller.id, wanted))
 }
 
-fn show(caller: SignedIn<Text>, id: Str) -> FileView { view(database.state(), caller.id, id) }
+fn page_of(state: State, member: Str, wanted: Wanted) -> FileList {
+  claim if succeeds {
+    every shown in result.files {
+      state.files.row(shown.id)?.owner == member and shows_its_protection(state, shown)
+    }
+  }
+
+  rows = state.files.all_by(it => it.owner_and_name).under(member)
+  page = rows.page(wanted.from, wanted.limit, (id, _) => copy id)
+  var files = List<FileView>()
+  for id in page.items { files.push(view(state, member, id)) }
+  FileList { files, next: page.next }
+}
+
+fn show(caller: SignedIn<Text>, id: Str) -> FileView {
+  claim before view(_, member, asked) { member == caller.id and asked == id }
+
+  view(database.state(), caller.id, id)
+}
 
 fn download(caller: SignedIn<Text>, edit out: http.Stream, request: Request, id: Str) {
+  // It opens only a copy of the caller's own file, and only once the download has been counted.
+  claim before volumes.open_copy(disk, opened_id, _) {
+    opened_id == id
+      and last Readers.begin(disk, id) returned _
+      and last State.file_of(_, caller.id, id) returned file
+      and file.homes.has(disk)
+  }
+
+  claim never uses files except [volumes.open_copy, http.Stream.send_file]
+
   var tried = List<Text>()
   loop {
     file = database.state().file_of(caller.id, id)

@@ -15,6 +15,7 @@ import ./files
 import ./leftovers
 import ./mover
 import ./options
+import ./privacy
 import ./reports
 import ./stages { StoredCopy }
 import ./state { Reservation, State, database, operator_role }
@@ -63,6 +64,9 @@ claim never uses StoredCopy.keep except [State.keep_copy]
 claim before State.keep_copy(_, _, _, _, found) inside turns.try_take {
   any volumes.Writer.finish(_) returned read_back { read_back == found }
 }
+
+// Only a download and a move open a stored copy.
+claim never uses volumes.open_copy except [files.download, volumes.copy_between]
 
 fn add_routes(edit router: http.Router<Text>) {
   accounts.add_routes(edit router)

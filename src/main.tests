@@ -3,7 +3,8 @@ import json
 import tasks
 import server/access_test { Customer }
 import server/request_search
-import server/scenarios { TestClient, becomes_true, power_loss, read_file, start, wait }
+import server/scenarios { TestClient, anonymous, becomes_true, power_loss, read_file, start, wait }
+import server/two_worlds
 import ./scenes {
   bytes_on, copy_path, declare_disk, disks_with, is_accounted_for, log_in, send_file, sign_up,
   with_disks, with_server,
@@ -155,6 +156,25 @@ fn set_up_customer(name: Str) -> Customer {
 test "each route keeps members apart" {
   set_time_limit(5m)
   access_test.run(with_two_disks, set_up_customer)
+}
+
+// This fails if an outsider gets any different reply, from any route, for Ann's having the file.
+test "nobody else can tell that a member has a file" {
+  set_time_limit(5m)
+  two_worlds.run(with_two_disks, worlds => {
+    start(["QUOTA_FILES=2", "QUOTA_BYTES=12"])
+    (ann, bo) = (sign_up("ann"), sign_up("bo"))
+    expect send_file(bo, "alpha", "first").status() == 201
+    _ = worlds.secretly(
+      owner: ann,
+      outsiders: [bo, anonymous()],
+      () => send_file(ann, "salaries", "secret"),
+    )
+
+    // Neither her file's name nor its size counts against Bo.
+    expect send_file(bo, "salaries", "second").status() == 201
+    worlds.also_get(["/files?limit=1", "/files?limit=2"])
+  })
 }
 
 // This fails if a generated request breaks a rule in state.stet, causes a panic or gets a 500.

@@ -289,10 +289,11 @@ pub fn State.set_paused(edit self, is_paused: Bool) {
   @orders_version += 1
 }
 
-pub fn State.enclosure_of(self, disk: Str) -> Text {
-  claim @disks.row(disk)?.enclosure == result
+pub fn State.enclosures_of(self, disks: [Text]) -> List<Text> {
+  claim result.size == disks.size
+  claim every i in 0..disks.size { @disks.row(disks[i])?.enclosure == result[i] }
 
-  @disks.get(disk)?.enclosure else panic("disks are never removed")
+  disks.map(disk => @disks.get(disk)?.enclosure else panic("disks are never removed"))
 }
 
 // The disks that may take new copies.
