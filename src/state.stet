@@ -96,10 +96,13 @@ pub State is saved_state.Stored {
         and was?.is_retiring == now?.is_retiring
     })
 
-    tx.guard_rule(
-      "only an operator can change the disks",
-      tx.role >= operator_role or (is_as_declared and is_paused == before.is_paused),
-    )
+    is_allowed = tx.role >= operator_role or (is_as_declared and is_paused == before.is_paused)
+    kept_allowed = tx.keeps_rule("only an operator can change the disks", is_allowed)
+    proved require kept_allowed
+
+    is_listed = disks.all_changes(before.disks, (_, _, now) => now is not none)
+    kept_listed = tx.keeps_rule("a disk is never removed", is_listed)
+    proved require kept_listed
 
     adds_up = copies.totals_match(
       before.copies,

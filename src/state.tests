@@ -68,6 +68,14 @@ test "only an operator can change the disks" {
   }) == rule
 }
 
+test "a disk is never removed, even an empty one by an operator" {
+  before = sample()
+  var after = copy before, tx = saved_state.fake_tx("olga", Moment.epoch(), role: operator_role)
+  after.disks.remove("old")
+  saved_state.run_rules(before, after, edit tx)
+  expect tx.broken_rule?.text() == "a disk is never removed"
+}
+
 test "a disk's use is the size of its copies" {
   rule = "a disk's use is the size of its copies"
   unpaid = forged_copy("b1", 5, :incoming)
