@@ -431,6 +431,9 @@ fn State.discard_copy(edit self, file_id: Str, disk: Str) {
 
 // Gives a disk back the room of an outgoing copy whose bytes are gone.
 pub fn State.release(edit self, erased: Erased) {
+  claim @copies.differs_only_at(old @copies, (erased.file_id, erased.disk))
+  claim @copies.row((erased.file_id, erased.disk)) is none
+
   key = (erased.file_id, erased.disk)
   stored = @copies.get(key) else return  // An earlier try was saved after all.
   if stored.stage is not :outgoing { panic("only an outgoing copy is erased") }

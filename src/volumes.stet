@@ -58,6 +58,7 @@ fn is_folder(path: Path) -> Bool { io.stat(path)?.kind == :folder }
 pub type Writer { turn: Turn, disk: Text, file: io.File, path: Path, room: Size }
 
 pub fn create(turn: Turn, disk: Str, reserved: Size) -> Writer {
+  claim never uses files except [io.create_new]
   claim if succeeds {
     result.room == reserved and result.disk == disk and result.turn.file_id == turn.file_id
   }
@@ -72,6 +73,8 @@ pub fn create(turn: Turn, disk: Str, reserved: Size) -> Writer {
 }
 
 pub fn Writer.add(edit self, chunk: [u8]) {
+  claim never uses files except [io.File.add]
+
   // Whatever the source sends, a copy never outgrows its reservation.
   claim before io.File.add(_, bytes) { bytes == chunk and chunk.size <= old @room }
   claim io.File.add.calls.size <= 1
@@ -94,6 +97,7 @@ pub check ReadBack {
 // Makes the copy and its name survive a power failure, and then reads it back. It uses up the
 // writer, so nothing can be added afterward.
 pub fn Writer.finish(take self) -> ReadBack {
+  claim never uses files except [files.read, io.File.sync, io.sync_parent]
   claim before io.open(path) {
     path == @path and io.File.sync(@file) returned _ and io.sync_parent(@path) returned _
   }
@@ -153,6 +157,13 @@ pub check Erased { pub readonly disk: Text, pub readonly file_id: Text }
 
 // Fails if the disk is offline, since the copy would come back with it.
 pub fn erase(turn: Turn, disk: Str) -> Erased {
+  claim never uses files except [io.Folder.open_to_edit, io.Folder.remove]
+  claim before io.Folder.open_to_edit(path) { folder_of(disk) returned path }
+  claim before io.Folder.remove(_, name, is_durable) { name == turn.file_id and is_durable }
+  claim if succeeds {
+    io.Folder.remove returned _ and result.disk == disk and result.file_id == turn.file_id
+  }
+
   // Removing gigabytes takes long enough to stall other requests. It isn't abandoned at a cancel,
   // since it might then land on a later copy of the same file.
   (folder, file_id) = (folder_of(disk), turn.file_id)
