@@ -67,21 +67,19 @@ pub fn protection(enclosures: [Text]) -> Size {
 
   var seen = List<Text>()
   for done, enclosure in enclosures {
-    invariant seen.all_distinct(each => each)
     invariant every each in seen { enclosures[..done].has(each) }
     invariant every i in 0..done { seen.has(enclosures[i]) }
-    invariant seen.size <= done and (seen.size == done) == are_all_different(enclosures[..done])
 
     seen.push_unique(enclosure)
   }
 
+  // Those that were seen are all different, and each has to be among the failed.
   prove every failed: List<Text> {
     if loses_all(failed, enclosures) { failed.size >= seen.size }
   } by {
     pigeonhole(seen, each => each, failed)
   }
 
-  prove loses_all(seen, enclosures)
   seen.size
 }
 

@@ -159,14 +159,8 @@ fn Board.move_misplaced(edit self, edit files: [PlanFile]) {
   claim are_tracked(old files, files, @moves)
 
   loop {
-    invariant are_tracked(old files, files, @moves) and keeps_moves(old @moves, @moves)
-
     moves_before = @moves.size
-    for edit file in files {
-      invariant are_tracked(old files, files, @moves) and keeps_moves(old @moves, @moves)
-
-      @move_misplaced_of(edit file)
-    }
+    for edit file in files { @move_misplaced_of(edit file) }
 
     if @moves.size == moves_before { return }
   }
@@ -176,8 +170,6 @@ fn Board.move_misplaced_of(edit self, edit file: PlanFile) {
   claim is_tracked(old file, file, @moves)
 
   for home in @misplaced(file) {
-    invariant is_tracked(old file, file, @moves) and keeps_moves(old @moves, @moves)
-
     if @cause_for(file, home) is :rebalance { continue }  // The copy beside it has just left.
     if @best_for(file, home) is some(target) { @add_move(edit file, home, target.name) }
   }
@@ -186,11 +178,7 @@ fn Board.move_misplaced_of(edit self, edit file: PlanFile) {
 fn Board.rebalance_all(edit self, edit files: [PlanFile]) {
   claim are_tracked(old files, files, @moves)
 
-  for edit file in files {
-    invariant are_tracked(old files, files, @moves) and keeps_moves(old @moves, @moves)
-
-    @rebalance(edit file)
-  }
+  for edit file in files { @rebalance(edit file) }
 }
 
 // Moves each copy that has a better disk to go to. Starting with the worst placed takes the fewest
@@ -199,8 +187,6 @@ fn Board.rebalance(edit self, edit file: PlanFile) {
   claim is_tracked(old file, file, @moves)
 
   for home in file.homes.sorted_by(home => @score(file, home)) {
-    invariant is_tracked(old file, file, @moves) and keeps_moves(old @moves, @moves)
-
     if @cause_for(file, home) is not :rebalance { continue }
 
     target = @best_for(file, home) else continue

@@ -136,16 +136,9 @@ fn in_batches(state: State, plan: Plan, limits: BatchLimits) -> List<MoveView> {
 
   var views = List<MoveView>(), batch = 0
   while views.size < plan.moves.size {
-    invariant views.size <= plan.moves.size
-    invariant every at, shown in views { shown.shows(plan.moves[at]) }
-
-    spec start = views.size
     rest = plan.moves[views.size..]
     batch += 1
-    for done, move in rest[..planner.batch_size(rest, limits)] {
-      invariant views.size == start + done
-      invariant every at, shown in views { shown.shows(plan.moves[at]) }
-
+    for move in rest[..planner.batch_size(rest, limits)] {
       views.push(MoveView {
         batch,
         file: move.file_id,

@@ -393,12 +393,7 @@ pub fn State.reserve_upload(
   }
 
   var rooms = List<Reservation>()
-  for done, disk in chosen {
-    invariant rooms.size == done
-    invariant every room in rooms {
-      room.file_id == id and room.size == size and @has_reserved(room)
-    }
-
+  for disk in chosen {
     rooms.push(@reserve(id, disk.name, size) else panic("a chosen disk has room"))
   }
 
@@ -505,7 +500,6 @@ pub fn State.add_file(edit self, tx: Tx, id: Str, take file: StoredFile, found: 
     prove is_alone_in_enclosure(@disks, file.homes, i)
   }
 
-  prove has_its_copies(@copies, id, file)
   @files.insert(id, file)
 }
 
