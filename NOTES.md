@@ -12,6 +12,8 @@
   gone offline, and a download checks only a copy's size. Retiring a bad disk replaces its copies.
 - **Must a read-back come from the drive itself?** The copy is synced and then opened afresh, but
   the operating system may answer from its cache, and the toolchain has no call to prevent that.
+- **May a member learn how full the disks are?** Room is shared, so a 507, or the disks that an
+  upload lands on, can show roughly how much the others store, though not who or what.
 
 ## Rules that must always hold
 1. Two copies of my file in one enclosure never count as two, and no copy is put in an enclosure
@@ -35,6 +37,8 @@
   is retired meanwhile is accepted, and then moved.
 - A copy that's been given up keeps its room until it's erased, which waits for its downloads to
   end and its disk to be online. So a retired disk that's dead still shows some use.
+- A disk is shown as `retired` even while a download that began before the move still reads from it.
+  Wait until its use is 0 if that download mustn't be cut off.
 - Copies on retiring disks, or in an enclosure with another, move before any others, largest first.
   No file is moved just to make room for a stuck one.
 - A move reads from any intact copy, so a dead disk can be retired. One that fails is tried again,

@@ -59,26 +59,59 @@ A stuck file's `obstacle` is `no_separate_enclosure`, `no_room` or `disk_offline
 `fault` is `no_good_copy`, `copy_failed`, `mismatch`, or `target_busy` if its room is taken for now.
 
 ## What's proved, and what's tested
-**Proved of every change to the records,** taking the store library's word for how it saves them:
+The proofs take the libraries' word for how they save records, write files, sign members in and let
+one task at a time hold a lock.
+
+**The records.** These are proved of every change, and checked again as it's made:
 - A disk's recorded use is the size of its copies, including those being written or waiting to be
   erased, and is never over its capacity. A retiring disk takes no new copy.
+- A copy goes from being written, to kept, to given up, and never back.
 - A file never counts on a new copy that shares an enclosure with another of its copies, or whose
-  recorded hash isn't the file's.
-- A file keeps its number of copies, and none is given up while the file counts on it.
-- Only a file's owner adds or deletes it.
+  recorded size or hash isn't the file's.
+- A file starts with at least one copy and keeps their number. None is given up while the file
+  counts on it, and none stays kept afterward.
+- Only a file's owner adds or deletes it. Only an operator changes the disks, and none is removed.
 
-**Proved of single functions.** What's passed to them is only tested.
-- The one that records a copy's hash refuses unless what was read back matches the file.
-- The one that erases a copy is called only after a saved change has shown that it's been given up.
-- A copy's writer never writes more than the size that it was given.
-- The disks that are chosen for an upload have room and are in different enclosures, and too few are
-  chosen only if no other enclosure has a candidate with room.
-- Protection is less than the number of copies exactly when two share an enclosure.
+So each file's homes are always different disks with a matching kept copy, and there are no other
+kept copies. That's proved from a new server's first start, and isn't checked of loaded records.
+
+**The bytes.** These are proved of the whole program, or checked by the compiler:
+- A copy is written or erased only during its file's turn, and no two turns overlap.
+- A copy is begun only in room that this turn has saved for that file, on that disk, with that size.
+  It never outgrows that, and isn't written once the room has been given up.
+- A copy is recorded as kept only after it has been synced and then read to its end, and what was
+  read is compared with the file's size and hash on every call. The proof stops at the row, so code
+  could still put one file's kept row in place of an identical file's on the same disk.
+- A copy is erased only after a saved change has shown that it's been given up, and it has been
+  found to have no download.
+- An upload is acknowledged only after it's been recorded, with as many copies as COPIES asks for.
+
+Only tested: that the hash is of the bytes that were read, that a disk's name leads to its folder,
+the counting of downloads, that room is given back only after an erase, and that all of this holds
+through crashes, power failures and full disks.
+
+**What operators see.** These are proved:
+- A retiring disk is shown as `retired` exactly when no file counts on it and no copy is on its way.
+- In every plan, each copy on a retiring disk has a move, or its file is reported as stuck. No move
+  goes to a retiring disk, and the report counts and pages through all of the moves and stuck files.
 - A batch is as long as its limits allow, and only a single larger file goes past them.
 
-**Checked at every change:** only an operator changes the disks.
+Only tested: that a file is called stuck only if it has nowhere to go, that a planned move fits, and
+that the mover makes each move or reports its fault.
 
-**Only tested:** that the bytes on the disks stay within the records, through crashes, power
-failures and full disks; reading back and hashing; the weighting; that each file on a retiring disk
-is moved or reported; and that members can't read each other's files. test/drain.py runs the built
-server, and has been run by hand with 100,000 files, one of them of 4 GiB.
+**What members see.** These are proved:
+- A file's `protection` is exactly how many enclosures have to fail to lose all of its recorded
+  copies.
+- A list has only the caller's files, and a download opens only a copy of the caller's file.
+- Looking a file up by its id, as showing, downloading and deleting do, gives the same answer or
+  refusal whatever files other members have. That says nothing of timing.
+
+Only tested: that no other reply, such as a list's paging or a quota's refusal, depends on another
+member's files. Free room is shared, and does (NOTES.md).
+
+**Placement.** It's proved that the disks chosen for an upload have room and are in different
+enclosures, and that too few are chosen only if no other enclosure has a candidate with room.
+Finding the candidates and weighting them are only tested.
+
+test/drain.py runs the built server, and has been run by hand with 100,000 files, one of them of
+4 GiB.
