@@ -138,6 +138,22 @@ test "large files are placed before small ones can break up the room" {
   expect plan(disks, files).stuck.is_empty()
 }
 
+test "room that rebalancing frees goes to a stuck file first" {
+  disks = [
+    disk("a1", 1_000, is_retiring: true),
+    disk("b1", 1 << 40),
+    disk("c1", 1_000),
+    disk("d1", 1),
+  ]
+  files = [
+    file("waiting", 1_000, ["a1", "b1"]),
+    file("leaving c1", 1_000, ["c1"]),
+    file("prefers c1", 1, ["d1", "b1"]),
+  ]
+
+  expect plan(disks, files).stuck.is_empty()
+}
+
 test "a batch takes as many moves as its limits allow" {
   moves = [4, 6, 1, 11, 0, 0, 0, 0].map(size => {
     Move { file_id: "f", size, from: "a1", to: "b1", cause: :retiring }
