@@ -40,6 +40,13 @@ fn can_take(disks: [PlanDisk], files: [PlanFile], moved: PlanFile, from: Str, to
     and not shares_enclosure(disks, moved, from, to)
 }
 
+// The homes that this file's copies have to leave.
+fn bad_homes_of(disks: [PlanDisk], checked: PlanFile) -> List<Text> {
+  checked.homes.filter(home => {
+    named(disks, home).is_retiring or shares_enclosure(disks, checked, home, home)
+  })
+}
+
 // Any disks and any files that fit on them, including files with copies in one enclosure.
 fn random_store(seed: u64) -> (List<PlanDisk>, List<PlanFile>) {
   var rng = random.new(seed), disks = List<PlanDisk>(), files = List<PlanFile>()
@@ -68,16 +75,29 @@ test "every move is safe, and just the files with nowhere to go are reported" (s
   replay(disks, edit files, planned.moves)
 
   for each_file in files {
-    bad_homes = each_file.homes.filter(home => {
-      named(disks, home).is_retiring or shares_enclosure(disks, each_file, home, home)
-    })
-
+    bad_homes = bad_homes_of(disks, each_file)
     reports = planned.stuck.filter(stuck => stuck.file_id == each_file.id)
     expect reports.size == min(bad_homes.size, 1)
       and reports.all(stuck => bad_homes.has(stuck.disk))
     for home in bad_homes {
       expect not disks.any(target => can_take(disks, files, each_file, home, target.name))
     }
+  }
+}
+
+test "no copy is rebalanced onto a disk that could take one that has to move" (seed: u64) {
+  (disks, start) = random_store(seed)
+  var files = copy start
+  for move in plan(disks, files).moves {
+    if move.cause is :rebalance {
+      for waiting in files {
+        for home in bad_homes_of(disks, waiting) {
+          expect not can_take(disks, files, waiting, home, move.to)
+        }
+      }
+    }
+
+    replay(disks, edit files, [move])
   }
 }
 
