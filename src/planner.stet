@@ -178,18 +178,38 @@ fn Board.move_misplaced_of(edit self, edit file: PlanFile) {
 fn Board.rebalance_all(edit self, edit files: [PlanFile]) {
   claim are_tracked(old files, files, @moves)
 
-  for edit file in files { @rebalance(edit file) }
+  waiting = @smallest_waiting(files)
+  for edit file in files { @rebalance(edit file, waiting) }
+}
+
+// For each disk, the size of the smallest misplaced copy that would go there if it had room.
+fn Board.smallest_waiting(self, files: [PlanFile]) -> Map<Text, Size> {
+  var smallest = Map<Text, Size>()
+  for file in files {
+    for home in @misplaced(file) {
+      avoid = @enclosures_beside(file, home)
+      for name, disk in @disks {
+        if avoid.has(disk.enclosure) { continue }
+        smallest[name] = min(file.size, smallest.get(name) else file.size)
+      }
+    }
+  }
+
+  smallest
 }
 
 // Moves each copy that has a better disk to go to. Starting with the worst placed takes the fewest
 // moves. A copy only ever goes to a disk with a higher score, so it can't go back and forth.
-fn Board.rebalance(edit self, edit file: PlanFile) {
+fn Board.rebalance(edit self, edit file: PlanFile, waiting: Map<Text, Size>) {
   claim is_tracked(old file, file, @moves)
 
   for home in file.homes.sorted_by(home => @score(file, home)) {
     if @cause_for(file, home) is not :rebalance { continue }
 
     target = @best_for(file, home) else continue
+
+    // Misplaced copies have the first pick of room that's been freed. A later plan uses the rest.
+    if waiting.get(target.name) is some(size) and size <= target.free { continue }
     if @score(file, target.name) > @score(file, home) { @add_move(edit file, home, target.name) }
   }
 }
