@@ -161,6 +161,23 @@ test "a file with no good copy is reported, and left until it has one" {
   })
 }
 
+fn damage(id: Str, size: Size) {
+  for disk in ["a1", "b1"] { write_file(copy_path(disk, id), "?".repeat(size)) }
+}
+
+test "a file with no good copy doesn't keep a sound one from the room" {
+  with_server(() => {
+    olga = with_disks([("a1", 100), ("b1", 100)])
+    ann = sign_up("ann")
+    damage(send_file(ann, "lost", "123456").text_at("id"), 6)
+    sound = send_file(ann, "sound", "hello").text_at("id")
+    retire(olga, "a1")
+    expect declare_disk(olga, "a2", "a", 10).status() == 201
+    wait(65s)
+    expect disks_with(sound, "hello") == ["a2", "b1"]
+  })
+}
+
 test "the old copy stays if the new one reads back wrong" {
   with_planned_move((olga, _, id) => {
     _ = tasks.all(
