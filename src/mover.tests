@@ -1,3 +1,4 @@
+import random
 import sim
 import server/scenarios { TestClient, becomes_true, read_file, start, wait, write_file }
 import ./scenes {
@@ -175,6 +176,29 @@ test "a file with no good copy doesn't keep a sound one from the room" {
     expect declare_disk(olga, "a2", "a", 10).status() == 201
     wait(65s)
     expect disks_with(sound, "hello") == ["a2", "b1"]
+  })
+}
+
+test "whichever files are lost, a sound one is left behind only if it doesn't fit" (seed: u64) {
+  set_time_limit(5m)
+  with_server(() => {
+    olga = with_disks([("a1", 100), ("b1", 100)])
+    ann = sign_up("ann")
+    var rng = random.new(seed), sound = List<(Text, Text)>()
+    for i in 0..6 {
+      contents = "x".repeat(1 + rng.below(10))
+      id = send_file(ann, "{i}", contents).text_at("id")
+      if rng.below(2) == 0 { damage(id, contents.size) } else { sound.push((id, contents)) }
+    }
+
+    capacity = 5 + rng.below(20)
+    retire(olga, "a1")
+    expect declare_disk(olga, "a2", "a", capacity).status() == 201
+    wait(6m)  // Each plan may find just one more that's lost.
+
+    for (id, contents) in sound {
+      expect disks_with(id, contents) == ["a2", "b1"] or bytes_on("a2") + contents.size > capacity
+    }
   })
 }
 
