@@ -3,7 +3,9 @@
 import ./placement { Candidate }
 
 pub data PlanDisk { name: Text, enclosure: Text, capacity: Int, is_retiring: Bool, is_online: Bool }
-pub data PlanFile { id: Text, size: Size, homes: List<Text> }
+
+// A file is lost if the last try at moving it found no good copy.
+pub data PlanFile { id: Text, size: Size, homes: List<Text>, is_lost: Bool = false }
 
 // Why a copy should leave its disk.
 pub type Cause = retiring | shared_enclosure | rebalance
@@ -29,8 +31,9 @@ pub fn plan(disks: [PlanDisk], take files: List<PlanFile>) -> Plan {
 
   claim every move in result.moves { not is_retiring(disks, move.to) }
 
-  // The largest are the hardest to place, so they choose first.
-  files.sort_by_int(file => -file.size)
+  // The largest are the hardest to place, so they choose first. Lost files choose last, since they
+  // may never use the room that they're given.
+  files.sort_by(file => (file.is_lost, -file.size))
 
   spec start = files
   var board = Board.new(disks, files)

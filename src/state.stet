@@ -543,12 +543,9 @@ pub fn State.plan(self, online: Set<Text>) -> Plan {
     is_online: online.has(name),
   })
 
-  files = @files.all()
-    .map(row => PlanFile { id: row.key(), size: row.value().size, homes: row.value().homes })
+  files = @files.all().map(row => plan_file(row.key(), row.value()))
   prove every id: Text {
-    if @files.row(id) is some(file) {
-      files.has(PlanFile { id, size: file.size, homes: file.homes })
-    }
+    if @files.row(id) is some(file) { files.has(plan_file(id, file)) }
   }
 
   prove every name: Text {
@@ -556,6 +553,10 @@ pub fn State.plan(self, online: Set<Text>) -> Plan {
   }
 
   planner.plan(disks, files)
+}
+
+fn plan_file(id: Str, file: StoredFile) -> PlanFile {
+  PlanFile { id, size: file.size, homes: file.homes, is_lost: file.fault == :no_good_copy }
 }
 
 // Each file that counts on a retiring disk has a move off it, or is reported.
