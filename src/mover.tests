@@ -110,6 +110,37 @@ test "an upload that ends on a retiring disk is moved too" {
   })
 }
 
+// Runs a scene in which the mover is paused, with 100 s of rebalancing to do from b1 to b2. The
+// only other room is on a1, for one byte.
+fn with_long_rebalancing(scene: fn(TestClient, TestClient)) {
+  with_server(() => {
+    olga = with_disks([("b1", 1_000), ("c1", 500)])
+    start(["BATCH_MOVES=1"])
+    expect olga.post("/plan/pause", "").status() == 204
+    ann = sign_up("ann")
+    _ = send_files(ann, 100)
+    _ = with_disks([("a1", 1), ("b2", 1 << 40)])
+    scene(olga, ann)
+  })
+}
+
+test "an upload that ends on a retiring disk doesn't wait for rebalancing to finish" {
+  with_long_rebalancing((olga, ann) => {
+    (reply, _) = tasks.all(
+      () => send_file(ann.with_slow_body(5s), "late", "x"),
+      () => {
+        wait(1s)
+        retire(olga, "a1")
+        expect declare_disk(olga, "a2", "a", 1).status() == 201
+        resume(olga)
+      },
+    )
+
+    wait(65s)
+    expect disks_with(reply.text_at("id"), "x") == ["a2", "b2"]
+  })
+}
+
 // Runs a scene in which Ann's one file is on a1 and b1, and is planned to go from a1 to a2 as soon
 // as the operator resumes the mover.
 fn with_planned_move(scene: fn(TestClient, TestClient, Str)) {
