@@ -141,6 +141,53 @@ test "an upload that ends on a retiring disk doesn't wait for rebalancing to fin
   })
 }
 
+type Holdup = no_room | target_offline | no_good_copy | write_fails
+
+test "whatever held up a move off a retiring disk, rebalancing delays it by a minute at most" {
+  holdup = each(Holdup.all)
+  with_long_rebalancing((olga, ann) => {
+    id = send_file(ann, "urgent", "x").text_at("id")
+    retire(olga, "a1")
+    expect declare_disk(olga, "a2", "a", 1).status() == 201
+    filler = send_file(ann, "filler", if holdup is :no_room { "y" } else { "" }).text_at("id")
+    match holdup {
+      :no_room => {}
+      :target_offline => unmount("a2")
+      :no_good_copy => for disk in ["a1", "b2"] { write_file(copy_path(disk, id), "?") }
+      :write_fails => write_file(copy_path("a2", id), "")  // The failed move clears this away.
+    }
+
+    resume(olga)
+    wait(5s)
+    expect bytes_on("a1") == 1
+    match holdup {
+      :no_room => expect ann.delete("/files/{filler}").status() == 204
+      :target_offline => mount("a2")
+      :no_good_copy => write_file(copy_path("b2", id), "x")
+      :write_fails => {}
+    }
+
+    wait(60s)
+    expect disks_with(id, "x") == ["a2", "b2"] and bytes_on("b1") > 0
+  })
+}
+
+test "moves that keep failing, for over a minute a try, don't hold up rebalancing for ever" {
+  with_long_rebalancing((olga, ann) => {
+    expect olga.patch("/disks/a1", `{"capacity":70}`).status() == 200
+    for i in 0..70 {
+      id = send_file(ann, "lost {i}", "x").text_at("id")
+      for disk in ["a1", "b2"] { write_file(copy_path(disk, id), "?") }
+    }
+
+    retire(olga, "a1")
+    expect declare_disk(olga, "a2", "a", 70).status() == 201
+    resume(olga)
+    wait(5m)
+    expect bytes_on("b1") == 0 and olga.get("/plan").int_at("failing_count") == 70
+  })
+}
+
 // Runs a scene in which Ann's one file is on a1 and b1, and is planned to go from a1 to a2 as soon
 // as the operator resumes the mover.
 fn with_planned_move(scene: fn(TestClient, TestClient, Str)) {
