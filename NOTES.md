@@ -44,7 +44,8 @@
 - A file whose last move found no good copy is given room after the other files that have to move.
 - A move reads from any intact copy, so a dead disk can be retired. One that fails is tried again,
   to the same disk, so retire a disk that keeps refusing writes.
-- The mover plans again at once when an operator changes something, and otherwise every minute.
+- The mover plans again at once when an operator changes something, and every minute when it's idle.
+  After each minute of rebalancing, it breaks off to move any copy that has to move and now can.
 - A pause outlasts a restart.
 - A change to COPIES applies only to later uploads.
 - Operators see the name and owner of a stuck file, but can't download it.

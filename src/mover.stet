@@ -30,20 +30,36 @@ pub fn keep_moving() {
 
 // Makes a plan and follows it, until an operator's orders change. Returns whether a copy moved.
 fn run_plan(version: Int) -> Bool {
-  moves = plan_moves()
-  var done = 0, has_moved = false
+  var moves = plan_moves(), done = 0, has_moved = false
+  var next_look = Clock.monotonic() + replan_interval
   while done < moves.size {
     batch = moves[done..][..planner.batch_size(moves[done..], options.current().batch)]
     for move in batch {
       if database.state().orders_version != version or tasks.is_canceled() { return has_moved }
       if try_move(move) { has_moved = true }
+      if move.cause is not :rebalance { next_look = Clock.monotonic() + replan_interval }
     }
 
     done += batch.size
     if tasks.sleep(rest_between_batches) is not :woke { break }
+
+    // Rebalancing can take days, so it gives way after each minute. It then goes on from where it
+    // was, so that moves that keep failing can't starve those behind them.
+    if Clock.monotonic() >= next_look {
+      moves = urgent_moves() + moves[done..]
+      done = 0
+      next_look = Clock.monotonic() + replan_interval
+    }
   }
 
   has_moved
+}
+
+// The moves that a new plan would make before it rebalances anything.
+fn urgent_moves() -> List<Move> {
+  var moves = plan_moves()
+  moves.truncate(moves.find_where(move => move.cause is :rebalance) else moves.size)
+  moves
 }
 
 // It's empty if the server is stopping.
