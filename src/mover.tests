@@ -298,6 +298,21 @@ test "the old copy stays if the new one reads back wrong" {
   })
 }
 
+test "a healthy disk isn't blamed for a move that failed on another" {
+  with_planned_move((olga, _, id) => {
+    write_file(copy_path("a2", id), "")  // The copy can't be created.
+    resume(olga)
+    wait(5s)
+    expect olga.get("/plan").text_at("failing.0.fault") == "copy_failed"
+
+    expect olga.post("/plan/pause", "").status() == 204
+    retire(olga, "a2")
+    expect declare_disk(olga, "c1", "c", 100).status() == 201
+    plan = olga.get("/plan")
+    expect plan.text_at("moves.0.to") == "c1" and plan.int_at("failing_count") == 0
+  })
+}
+
 // Returns once the mover has written this copy, and before it has synced it and read it back.
 fn await_copy(disk: Str, id: Str) {
   while read_file(copy_path(disk, id)) != "hello" { _ = tasks.sleep(100us) }
