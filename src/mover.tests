@@ -1,9 +1,11 @@
 import random
 import sim
-import server/scenarios { TestClient, becomes_true, read_file, start, wait, write_file }
+import server/scenarios {
+  TestClient, becomes_true, close, read_file, start, wait, write, write_file,
+}
 import ./scenes {
-  bytes_on, copy_path, mount, unmount, declare_disk, disks_with, is_accounted_for, send_file,
-  sign_up, with_disks, with_server,
+  bytes_on, copy_path, mount, unmount, declare_disk, disks_with, headers_of, is_accounted_for,
+  send_file, sign_up, with_disks, with_server,
 }
 
 with scenarios
@@ -310,6 +312,40 @@ test "a healthy disk isn't blamed for a move that failed on another" {
     expect declare_disk(olga, "c1", "c", 100).status() == 201
     plan = olga.get("/plan")
     expect plan.text_at("moves.0.to") == "c1" and plan.int_at("failing_count") == 0
+  })
+}
+
+test "once a move has a new target, it's shown as failing only if its source is at fault" {
+  fault = each(Fault.all)
+  with_planned_move((olga, _, id) => {
+    _ = tasks.all(
+      () => match fault {
+        :no_good_copy => damage(id, 5)
+        :target_busy => {
+          head = "POST /files?name=cut HTTP/1.1\r\n{headers_of("ann")}content-length: 5\r\n\r\n"
+          _ = write("cut", head, 3s)
+          close("cut")
+        }
+        :copy_failed => write_file(copy_path("a2", id), "")
+        :mismatch => {
+          await_copy("a2", id)
+          write_file(copy_path("a2", id), "jello")
+        }
+      },
+      () => {
+        wait(1s)
+        resume(olga)
+      },
+    )
+
+    wait(15s)
+    expect olga.post("/plan/pause", "").status() == 204
+    expect olga.get("/plan").text_at("failing.0.fault") == fault.name
+
+    expect declare_disk(olga, "c1", "c", 1 << 40).status() == 201
+    plan = olga.get("/plan")
+    expect plan.text_at("moves.0.to") == "c1"
+    expect (plan.int_at("failing_count") > 0) == (fault is :no_good_copy)
   })
 }
 
