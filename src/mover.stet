@@ -101,7 +101,7 @@ fn make_move(turn: Turn, move: Move) -> Bool {
 // short isn't at fault.
 fn give_up(move: Move, fault: Fault) -> Bool {
   if not tasks.is_canceled() {
-    database.change(rules.no_caller(), (state, _) => state.record_fault(move.file_id, fault))
+    database.change(rules.no_caller(), (state, _) => state.record_fault(move, fault))
   }
 
   false

@@ -31,7 +31,7 @@ fn set_paused(operator: Staff<Text>, request: Request, is_paused: Bool) -> http.
   })
 }
 
-// `fault` is why the last try at moving this file failed, if it did.
+// `fault` is why the last try at moving this file failed, unless that was another disk's doing.
 data MoveView {
   batch: Int,
   file: Text,
@@ -146,7 +146,7 @@ fn in_batches(state: State, plan: Plan, limits: BatchLimits) -> List<MoveView> {
         from: move.from,
         to: move.to,
         cause: move.cause,
-        fault: state.files.get(move.file_id)?.fault,
+        fault: state.files.get(move.file_id)?.fault_toward(move.to),
       })
     }
   }

@@ -53,7 +53,13 @@ pub data StoredFile {
   sha256: Digest,
   uploaded_at: Moment,
   homes: List<Text>,
-  fault: Fault? = none,  // of its latest move
+  fault: Fault? = none,        // of its latest move
+  fault_target: Text? = none,  // where that move was going
+}
+
+// Why a move to this disk is expected to fail. Only the lack of a good copy holds for any disk.
+pub fn StoredFile.fault_toward(self, disk: Str) -> Fault? {
+  if @fault == :no_good_copy or @fault_target == disk { @fault } else { none }
 }
 
 pub data FileIndexes { owner: store.Index<Text>, owner_and_name: store.Index<(Text, Text)> }
@@ -578,7 +584,7 @@ pub fn State.begin_move(edit self, move: Move) -> Reservation? {
 
   file = try @after_move(move)
   room = @reserve(move.file_id, move.to, file.size)
-  if room is none { @record_fault(move.file_id, :target_busy) }
+  if room is none { @record_fault(move, :target_busy) }
   room
 }
 
@@ -594,14 +600,14 @@ pub fn State.finish_move(edit self, move: Move, found: ReadBack) -> Bool {
   file = @after_move(move) else return false
   @keep_copy(move.file_id, file, move.to, found)
   @discard_copy(move.file_id, move.from)
-  @files.put(move.file_id, StoredFile { ..file, fault: none })
+  @files.put(move.file_id, StoredFile { ..file, fault: none, fault_target: none })
   true
 }
 
 // It does nothing if the file has been deleted meanwhile.
-pub fn State.record_fault(edit self, id: Str, fault: Fault) {
-  file = @files.get(id) else return
-  @files.put(id, StoredFile { ..file, fault })
+pub fn State.record_fault(edit self, move: Move, fault: Fault) {
+  file = @files.get(move.file_id) else return
+  @files.put(move.file_id, StoredFile { ..file, fault, fault_target: move.to })
 }
 
 // The file as this move would leave it. It's none if the file has been deleted or moved since the
