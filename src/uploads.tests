@@ -1,6 +1,6 @@
 import codec
 import tasks
-import server/scenarios { becomes_true, close, start, write }
+import server/scenarios { becomes_true, close, set_disk_fault, start, wait, write }
 import ./scenes {
   bytes_on, disks_with, headers_of, is_accounted_for, log_in, send_file, sign_up, unmount,
   with_disks, with_server,
@@ -69,6 +69,25 @@ test "an upload that's cut off, or has no length, leaves nothing behind" {
     chunked = write("chunked", "{head}transfer-encoding: chunked\r\n\r\n1\r\nx\r\n0\r\n\r\n", 1s)
     expect chunked[0].status() == 411
     expect write("huge", "{head}content-length: {(4 << 30) + 1}\r\n\r\n", 1s)[0].status() == 413
+  })
+}
+
+test "an upload that a full drive cuts short gets 507, and can be sent again" {
+  with_server(() => {
+    _ = with_disks([("a1", 8), ("b1", 8)])
+    ann = sign_up("ann")
+    (reply, _) = tasks.all(
+      () => send_file(ann.with_slow_body(4s), "x", "12345678"),
+      () => {
+        wait(1s)
+        set_disk_fault(:full)
+      },
+    )
+
+    expect reply.status() == 507
+    set_disk_fault(:ok)
+    wait(1m)
+    expect send_file(ann, "x", "12345678").status() == 201
   })
 }
 
