@@ -78,7 +78,7 @@ fn store(
 
   homes = rooms.map(room => room.disk)
   (digest, found) = write_copies(edit out, request, turn, rooms) catch io.Error(e) {
-    fail e.error()
+    fail e.no_effect_error()  // The file isn't on record yet, and its copies will be erased.
   }
 
   added = database.change(caller, (state, tx) => {
