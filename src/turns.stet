@@ -9,5 +9,8 @@ pub check Turn { pub readonly file_id: Text }
 
 // Runs `work` in the file's turn. Returns none at once if another task has it.
 pub fn try_take<R: Owned, E>(file_id: Str, work: fn(Turn) -> R fails E) -> R? fails E {
+  // The library lets in as many as it's asked to, so this says that it's one for each file.
+  claim before slots.try_run(limit, key, _) { limit.max_per_key == 1 and key == file_id }
+
   slots.try_run(one_at_a_time, file_id, () => work(Turn { file_id }))
 }
