@@ -282,6 +282,23 @@ test "whichever files are lost, a sound one is left behind only if it doesn't fi
   })
 }
 
+test "a file that was only out of reach doesn't wait for ever behind one that's lost" {
+  with_server(() => {
+    olga = with_disks([("a1", 100), ("b1", 100)])
+    ann = sign_up("ann")
+    damage(send_file(ann, "lost", "123456").text_at("id"), 6)
+    sound = send_file(ann, "sound", "hello").text_at("id")
+    for disk in ["a1", "b1"] { unmount(disk) }
+    retire(olga, "a1")
+    expect declare_disk(olga, "a2", "a", 10).status() == 201
+    wait(65s)
+
+    mount("b1")
+    wait(2m)
+    expect disks_with(sound, "hello") == ["a2", "b1"]
+  })
+}
+
 test "the old copy stays if the new one reads back wrong" {
   with_planned_move((olga, _, id) => {
     _ = tasks.all(
