@@ -299,6 +299,31 @@ test "a file that was only out of reach doesn't wait for ever behind one that's 
   })
 }
 
+type Fate = sound | lost | lost_for_a_while
+
+test "whichever files are or were lost, room for one goes to a file that can use it" {
+  fates = [each(Fate.all), each(Fate.all), each(Fate.all)]
+  with_server(() => {
+    olga = with_disks([("a1", 100), ("b1", 100)])
+    ann = sign_up("ann")
+    contents = ["123456", "12345", "1234"]
+    ids = contents.map(text => send_file(ann, text, text).text_at("id"))
+    for i, id in ids {
+      if fates[i] is not :sound { damage(id, contents[i].size) }
+    }
+
+    retire(olga, "a1")
+    expect declare_disk(olga, "a2", "a", 6).status() == 201
+    wait(10m)
+    for i, id in ids {
+      if fates[i] is :lost_for_a_while { write_file(copy_path("b1", id), contents[i]) }
+    }
+
+    wait(4m)  // Each plan tries just one of them.
+    expect (bytes_on("a2") > 0) == fates.any(fate => fate is not :lost)
+  })
+}
+
 test "the old copy stays if the new one reads back wrong" {
   with_planned_move((olga, _, id) => {
     _ = tasks.all(
