@@ -42,6 +42,7 @@
 - Copies on retiring disks, or in an enclosure with another, move before any others, largest first.
   No file is moved just to make room for a stuck one, but it has the first pick of any that's freed.
 - A file whose last move found no good copy is given room after the other files that have to move.
+  Among such files, the one that's been tried least goes first, in case its copy has come back.
 - A move reads from any intact copy, so a dead disk can be retired. One that fails is tried again,
   to the same disk, so retire a disk that keeps refusing writes.
 - The mover plans again at once when an operator changes something, and every minute when it's idle.

@@ -4,8 +4,8 @@ import ./placement { Candidate }
 
 pub data PlanDisk { name: Text, enclosure: Text, capacity: Int, is_retiring: Bool, is_online: Bool }
 
-// A file is lost if the last try at moving it found no good copy.
-pub data PlanFile { id: Text, size: Size, homes: List<Text>, is_lost: Bool = false }
+// `misses` is how many tries in a row at moving it have found no good copy.
+pub data PlanFile { id: Text, size: Size, homes: List<Text>, misses: Int = 0 }
 
 // Why a copy should leave its disk.
 pub type Cause = retiring | shared_enclosure | rebalance
@@ -32,8 +32,8 @@ pub fn plan(disks: [PlanDisk], take files: List<PlanFile>) -> Plan {
   claim every move in result.moves { not is_retiring(disks, move.to) }
 
   // The largest are the hardest to place, so they choose first. Lost files choose last, since they
-  // may never use the room that they're given.
-  files.sort_by(file => (file.is_lost, -file.size))
+  // may never use the room that they're given, and by turns, since any of them may have come back.
+  files.sort_by(file => (file.misses, -file.size))
 
   spec start = files
   var board = Board.new(disks, files)

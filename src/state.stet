@@ -55,6 +55,7 @@ pub data StoredFile {
   homes: List<Text>,
   fault: Fault? = none,        // of its latest move
   fault_target: Text? = none,  // where that move was going
+  misses: Int = 0,             // how many moves in a row have found no good copy
 }
 
 // Why a move to this disk is expected to fail. Only the lack of a good copy holds for any disk.
@@ -562,7 +563,7 @@ pub fn State.plan(self, online: Set<Text>) -> Plan {
 }
 
 fn plan_file(id: Str, file: StoredFile) -> PlanFile {
-  PlanFile { id, size: file.size, homes: file.homes, is_lost: file.fault == :no_good_copy }
+  PlanFile { id, size: file.size, homes: file.homes, misses: file.misses }
 }
 
 // Each file that counts on a retiring disk has a move off it, or is reported.
@@ -600,13 +601,14 @@ pub fn State.finish_move(edit self, move: Move, found: ReadBack) -> Bool {
   file = @after_move(move) else return false
   @keep_copy(move.file_id, file, move.to, found)
   @discard_copy(move.file_id, move.from)
-  @files.put(move.file_id, StoredFile { ..file, fault: none, fault_target: none })
+  @files.put(move.file_id, StoredFile { ..file, fault: none, fault_target: none, misses: 0 })
   true
 }
 
 // It does nothing if the file has been deleted meanwhile.
 pub fn State.record_fault(edit self, move: Move, fault: Fault) {
-  file = @files.get(move.file_id) else return
+  var file = @files.get(move.file_id) else return
+  if fault is :no_good_copy { file.misses += 1 } else { file.misses = 0 }
   @files.put(move.file_id, StoredFile { ..file, fault, fault_target: move.to })
 }
 
