@@ -112,6 +112,20 @@ test "an upload that ends on a retiring disk is moved too" {
   })
 }
 
+test "a disk that goes offline during a drain isn't charged for the rest of the plan" {
+  with_server(() => {
+    olga = with_disks([("a1", 100), ("b1", 100)])
+    start(["BATCH_MOVES=1"])
+    _ = send_files(sign_up("ann"), 4)
+    retire(olga, "a1")
+    expect declare_disk(olga, "a2", "a", 100).status() == 201
+    wait(500ms)
+    unmount("a2")
+    wait(10s)
+    expect olga.get("/disks").int_at("disks.1.used") == 5
+  })
+}
+
 // Runs a scene in which the mover is paused, with 100 s of rebalancing to do from b1 to b2. The
 // only other room is on a1, for one byte.
 fn with_long_rebalancing(scene: fn(TestClient, TestClient)) {
