@@ -126,6 +126,31 @@ test "a disk that goes offline during a drain isn't charged for the rest of the 
   })
 }
 
+test "whenever a disk goes offline, no kind of move takes room on it until it's back" {
+  (cause, delay) = (each(planner.Cause.all), each(0ms, 10ms, 30ms, 500ms))
+  with_server(() => {
+    olga = with_disks([("a1", 100), ("b1", 100)])
+    start(["BATCH_MOVES=3"])
+    _ = send_files(sign_up("ann"), 6)
+    match cause {
+      :retiring => retire(olga, "a1")
+      :shared_enclosure => expect olga.patch("/disks/b1", `{"enclosure":"a"}`).status() == 200
+      :rebalance => {}
+    }
+
+    expect declare_disk(olga, "c1", "c", 1 << 40).status() == 201
+    wait(delay)
+    held = bytes_on("c1")
+    unmount("c1")
+    wait(10s)
+    expect olga.get("/disks").int_at("disks.2.used") <= held + 5  // One move may be under way.
+
+    mount("c1")
+    wait(65s)
+    expect bytes_on("c1") == 30 and is_settled(olga)
+  })
+}
+
 // Runs a scene in which the mover is paused, with 100 s of rebalancing to do from b1 to b2. The
 // only other room is on a1, for one byte.
 fn with_long_rebalancing(scene: fn(TestClient, TestClient)) {
