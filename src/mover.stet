@@ -28,7 +28,8 @@ pub fn keep_moving() {
   }
 }
 
-// Makes a plan and follows it, until an operator's orders change. Returns whether a copy moved.
+// Makes a plan and follows it, until an operator's orders change or a disk that it needs goes
+// offline. Returns whether a copy moved.
 fn run_plan(version: Int) -> Bool {
   var moves = plan_moves(), done = 0, has_moved = false
   var next_look = Clock.monotonic() + replan_interval
@@ -36,6 +37,7 @@ fn run_plan(version: Int) -> Bool {
     batch = moves[done..][..planner.batch_size(moves[done..], options.current().batch)]
     for move in batch {
       if database.state().orders_version != version or tasks.is_canceled() { return has_moved }
+      if not volumes.is_online(move.to) { return has_moved }
       if try_move(move) { has_moved = true }
       if move.cause is not :rebalance { next_look = Clock.monotonic() + replan_interval }
     }
