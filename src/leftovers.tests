@@ -1,6 +1,7 @@
-import server/scenarios { becomes_true, kill, start, wait }
+import io
+import server/scenarios { becomes_true, kill, start, wait, write_file }
 import ./scenes {
-  bytes_on, disks_with, is_accounted_for, mount, send_file, sign_up, unmount, with_disks,
+  bytes_on, copy_path, disks_with, is_accounted_for, mount, send_file, sign_up, unmount, with_disks,
   with_server,
 }
 
@@ -27,6 +28,31 @@ test "the room of an upload that a crash cut off comes back, once its disk is on
 
     mount("b1")
     expect becomes_true(15s, () => bytes_on("b1") == 0 and is_accounted_for(olga))
+  })
+}
+
+// Deletes files of one byte while a1 is offline, and returns its use a minute after it's back.
+// `are_jammed` says which of its copies can't be erased, in the order of their ids.
+fn use_after_sweeping(are_jammed: [Bool]) -> Int {
+  olga = with_disks([("a1", 100), ("b1", 100)])
+  ann = sign_up("ann")
+  ids = List.filled_by(are_jammed.size, i => send_file(ann, "{i}", "x").text_at("id")).sorted()
+  for i, id in ids {
+    if not are_jammed[i] { continue }
+    io.remove("disks/a1/copies-of-a1/{id}")
+    write_file("{copy_path("a1", id)}/in-the-way", "")
+  }
+
+  unmount("a1")
+  for id in ids { expect ann.delete("/files/{id}").status() == 204 }
+  mount("a1")
+  wait(1m)
+  olga.get("/disks").int_at("disks.0.used")
+}
+
+test "ten copies that can't be erased don't keep the next from being swept" {
+  with_server(() => {
+    expect use_after_sweeping(List.filled(10, true) + [false]) == 10
   })
 }
 
