@@ -1,4 +1,5 @@
 import io
+import random
 import server/scenarios { becomes_true, kill, start, wait, write_file }
 import ./scenes {
   bytes_on, copy_path, disks_with, is_accounted_for, mount, send_file, sign_up, unmount, with_disks,
@@ -53,6 +54,15 @@ fn use_after_sweeping(are_jammed: [Bool]) -> Int {
 test "ten copies that can't be erased don't keep the next from being swept" {
   with_server(() => {
     expect use_after_sweeping(List.filled(10, true) + [false]) == 10
+  })
+}
+
+test "whichever copies can't be erased, the room of all the others comes back" (seed: u64) {
+  set_time_limit(5m)
+  var rng = random.new(seed)
+  are_jammed = List.filled_by(32, _ => rng.below(2) == 0)
+  with_server(() => {
+    expect use_after_sweeping(are_jammed) == are_jammed.count(is_jammed => is_jammed)
   })
 }
 
