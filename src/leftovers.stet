@@ -34,17 +34,26 @@ pub fn clear_if_idle(file_id: Str) { _ = turns.try_take(file_id, turn => clear(t
 
 // Clears what a crash, a panic or a disk's fault has left, for as long as the server runs.
 pub fn keep_sweeping() {
+  var backlogs = Map<Text, List<Text>>()
   loop {
-    for disk in database.state().disks.all().keys() { sweep(disk) }
+    for disk in database.state().disks.all().keys() {
+      sweep(disk, edit backlogs.get_or_insert(disk, []))
+    }
+
     if tasks.sleep(sweep_interval) is not :woke { return }
   }
 }
 
-fn sweep(disk: Str) {
-  var file_ids = database.state().files_at(disk, :incoming), failures = 0
-  if volumes.is_online(disk) { file_ids += database.state().files_at(disk, :outgoing) }
+// `backlog` has the files that this disk's last sweep didn't reach. It goes on with those, so that
+// copies that can never be erased don't hide the rest.
+fn sweep(disk: Str, edit backlog: List<Text>) {
+  if backlog.is_empty() {
+    if volumes.is_online(disk) { backlog += database.state().files_at(disk, :outgoing) }
+    backlog += database.state().files_at(disk, :incoming)
+  }
 
-  for file_id in file_ids {
+  var failures = 0
+  while backlog.pop() is some(file_id) {
     if turns.try_take(file_id, turn => clear(turn)) == false { failures += 1 }
     if failures == max_failures_per_sweep or tasks.is_canceled() { return }
   }
