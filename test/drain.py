@@ -5,12 +5,11 @@ FILES and LARGE_MIB set the number of small files and the size of the large one.
 that the server takes has 4096.
 """
 import hashlib
-import http.client
-import json
 import os
-import subprocess
 import time
 from concurrent.futures import ThreadPoolExecutor
+
+from support.server import call, send, start_server, upload
 
 FILES = int(os.environ.get("FILES", 300))
 LARGE_MIB = int(os.environ.get("LARGE_MIB", 128))
@@ -21,42 +20,7 @@ CAPACITY = LARGE_MIB * MIB + FILES * SMALL_BYTES
 
 
 def start():
-    settings = dict(
-        os.environ,
-        OPERATOR_NAME="olga",
-        OPERATOR_PASSWORD="olga's password",
-        MORE_DISKS=os.path.abspath("mounted"),
-        BATCH_MOVES=str(FILES // 5),
-    )
-    server = subprocess.Popen(
-        [os.environ["PROGRAM"]], env=settings, stdout=subprocess.PIPE, stderr=open("log", "a")
-    )
-    assert server.stdout.readline(), open("log").read()
-    return server
-
-
-def send(method, path, token="", body=None, headers={}):
-    connection = http.client.HTTPConnection("127.0.0.1", int(os.environ["PORT"]), timeout=300)
-    login = {"authorization": f"Bearer {token}"} if token else {}
-    connection.request(method, path, body, {**login, **headers})
-    response = connection.getresponse()
-    assert response.status < 300, (method, path, response.status, response.read())
-    return response
-
-
-def call(method, path, token="", **fields):
-    body = json.dumps(fields) if fields else None
-    return json.load(send(method, path, token, body, {"content-type": "application/json"}))
-
-
-def upload(token, name, block, times=1):
-    """Returns the file's id and the hash of what was sent."""
-    digest = hashlib.sha256()
-    for _ in range(times):
-        digest.update(block)
-    length = {"content-length": str(len(block) * times)}
-    response = send("POST", f"/files?name={name}", token, iter([block] * times), length)
-    return json.load(response)["id"], digest.hexdigest()
+    return start_server(MORE_DISKS=os.path.abspath("mounted"), BATCH_MOVES=str(FILES // 5))
 
 
 def downloaded_hash(token, file_id):
