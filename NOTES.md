@@ -30,8 +30,8 @@
 - A disk is offline while its folder `copies-of-NAME` can't be found. It then takes no copies, and
   nothing leaves it for that reason alone. A mount that hangs can stall the server, so unmount it.
 - A capacity can't be lowered below what the disk holds.
-- An upload needs a Content-Length. A member may have 16 under way, and an upload or a download may
-  last two hours.
+- An upload needs a Content-Length. An upload or a download may last two hours.
+- A member may have 64 requests under way, of which 16 may be uploads. Any more get 429.
 - A member uses a file name once, so an upload that's sent again gets 409. A name has 1 to 255 bytes.
 - An upload gets 409 if its disks are declared to share an enclosure before it ends. One whose disk
   is retired meanwhile is accepted, and then moved.

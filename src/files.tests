@@ -77,19 +77,43 @@ test "deleting a file frees its room and its name" {
   })
 }
 
+// Begins a download on a connection of this name, and stops reading after the first bytes.
+fn stall_download(connection: Str, headers: Str, id: Str) {
+  _ = write_bytes_until(
+    connection,
+    "GET /files/{id}/content HTTP/1.1\r\n{headers}\r\n",
+    0s,
+    _ => true,
+  )
+}
+
+test "a member may have 64 requests under way, and holds up nobody else by having more" {
+  with_server(() => {
+    _ = with_disks([("a1", 1 << 21), ("b1", 1 << 21)])
+    (ann, bo) = (sign_up("ann"), sign_up("bo"))
+    id = send_file(ann, "x", "x".repeat(1 << 20)).text_at("id")
+    headers = headers_of("ann")
+    for i in 0..48 { stall_download("slow {i}", headers, id) }
+
+    (statuses, _) = tasks.all(
+      () => tasks.map_index(16, i => send_file(ann.with_slow_body(4s), "{i}", "1234").status()),
+      () => {
+        wait(2s)
+        expect ann.get("/files/{id}/content").status() == 429
+        expect send_file(bo, "x", "hello").status() == 201
+      },
+    )
+
+    expect statuses == List.filled(16, 201) and ann.get("/files/{id}/content").status() == 200
+  })
+}
+
 test "a copy keeps its room until its download ends" {
   with_server(() => {
     olga = with_disks([("a1", 1 << 20), ("b1", 1 << 20)])
     ann = sign_up("ann")
     id = send_file(ann, "x", "x".repeat(1 << 20)).text_at("id")
-
-    // This client stops reading after the first bytes.
-    _ = write_bytes_until(
-      "slow",
-      "GET /files/{id}/content HTTP/1.1\r\n{headers_of("ann")}\r\n",
-      0s,
-      _ => true,
-    )
+    stall_download("slow", headers_of("ann"), id)
     wait(1s)
     expect ann.delete("/files/{id}").status() == 204
     wait(15s)

@@ -90,6 +90,7 @@ fn main() {
   chosen = options.from_settings()
   http_config = http.Config {
     max_body: 65_536,
+    calls_per_tenant: 64,  // Otherwise one member's slow downloads could hold every connection.
     staff_role: operator_role,
     logged_params: ["id", "name"],
   }
