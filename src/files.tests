@@ -123,3 +123,23 @@ test "a copy keeps its room until its download ends" {
     expect becomes_true(15s, () => bytes_on("a1") + bytes_on("b1") == 0)
   })
 }
+
+test "a copy keeps its room until the last of several downloads ends" {
+  with_server(() => {
+    _ = with_disks([("a1", 1 << 20), ("b1", 1 << 20)])
+    ann = sign_up("ann")
+    id = send_file(ann, "x", "x".repeat(1 << 20)).text_at("id")
+    headers = headers_of("ann")
+    for i in 0..3 { stall_download("slow {i}", headers, id) }
+    wait(1s)
+    expect ann.delete("/files/{id}").status() == 204
+
+    for i in 0..3 {
+      wait(15s)
+      expect bytes_on("a1") + bytes_on("b1") == 1 << 20
+      close("slow {i}")
+    }
+
+    expect becomes_true(15s, () => bytes_on("a1") + bytes_on("b1") == 0)
+  })
+}

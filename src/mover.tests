@@ -49,6 +49,21 @@ test "a retired disk is drained in batches, which an operator can pause" {
   })
 }
 
+test "the mover keeps to the limit on a batch's bytes" {
+  with_server(() => {
+    olga = with_disks([("a1", 100), ("b1", 100)])
+    start(["BATCH_BYTES=14"])
+    _ = send_files(sign_up("ann"), 5)
+    retire(olga, "a1")
+    expect declare_disk(olga, "a2", "a", 100).status() == 201
+    wait(500ms)
+    for moved in [10, 20, 25] {
+      expect bytes_on("a2") == moved
+      wait(1s)
+    }
+  })
+}
+
 test "a new disk takes its share, and no more than fits" {
   with_server(() => {
     olga = with_disks([("a1", 100), ("b1", 100)])

@@ -22,6 +22,16 @@ test "each upload has a copy in two enclosures" {
   })
 }
 
+test "uploads go by the same weights as the plan, so none has to move" {
+  with_server(() => {
+    olga = with_disks([("a1", 1_000), ("a2", 9_000), ("b1", 300), ("c1", 3_000)])
+    expect olga.post("/plan/pause", "").status() == 204
+    ann = sign_up("ann")
+    for i in 0..30 { expect send_file(ann, "{i}", "12345").status() == 201 }
+    expect bytes_on("a2") > 2 * bytes_on("a1") and olga.get("/plan").int_at("move_count") == 0
+  })
+}
+
 test "an upload is refused unless separate enclosures have room for every copy" {
   with_server(() => {
     ann = sign_up("ann")
