@@ -115,6 +115,11 @@ fn download(caller: SignedIn<Text>, edit out: http.Stream, request: Request, id:
       and file.homes.has(disk)
   }
 
+  // It looks the file up again once it's counted, since the copy may have been given up meanwhile.
+  claim before volumes.open_copy {
+    after Readers.begin returned _ { State.file_of returned _ }
+  }
+
   claim never uses files except [volumes.open_copy, http.Stream.send_file]
 
   var tried = List<Text>()

@@ -127,6 +127,9 @@ pub fn copy_between(turn: Turn, source: Str, target: Str, size: Size) -> ReadBac
 
 // Fails if the copy is missing or has the wrong size.
 pub fn open_copy(disk: Str, file_id: Str, size: Size) -> io.File {
+  claim never uses files except [io.open, io.File.size]
+  claim before io.open(path) { path_of(disk, file_id) returned path }
+
   file = io.open(path_of(disk, file_id))
   if file.size() != size { fail file.error(:changed) }
   file
