@@ -1,15 +1,27 @@
 # Notes
 
 ## Open questions
+- **Should the store recover from an older backup of DATA?** It doesn't look at the disks to see
+  what has changed since. A file whose copies have all moved gets 503, the disks that have them can
+  show as empty or `retired`, and bytes that the backup doesn't know of aren't counted toward a
+  capacity. So back up after each drain or rebalancing. The alternative is a scan of the disks.
 - **How many copies does a file have?** The spec doesn't say. It's two, unless the operator sets
   COPIES. An upload that can't have them all, each in its own enclosure, is refused.
 - **Who may become a member?** Anyone who can reach the server may sign up, so it belongs on the
-  company's own network. Nothing removes a member.
+  company's own network. Nothing removes a member, and each new account gets limits of its own.
 - **What counts toward a capacity?** The bytes of the copies, and not the file system's overhead.
   So declare a little less than a disk really holds.
 - **Should copies at rest be checked?** The spec only asks for a check of a replacement. So
   `protection` counts copies that matched when they were written, even if one has since decayed or
-  gone offline, and a download checks only a copy's size. Retiring a bad disk replaces its copies.
+  gone offline. A download checks only a copy's size, so it can send damaged bytes though another
+  copy is good, and only the file's `sha256` shows that. Retiring a bad disk replaces its copies.
+  The alternatives are to hash a copy before each download, or all of them in the background.
+- **How hard should a plan look for room?** Each copy takes its best disk that has room, and no file
+  is moved just to make room for another. So files of 5, 4, 3 and 3 bytes may leave one stuck on
+  their way to disks of 9 and 6. Packing them tighter would mean departing from the hashing.
+- **Should room that's held for a member count toward their quota?** Only finished files do. An
+  upload holds all of its room before it sends a byte, so 16 can hold 16 times the quota while
+  others get 507. A deleted file that's still being downloaded doesn't count either.
 - **Must a read-back come from the drive itself?** The copy is synced and then opened afresh, but
   the operating system may answer from its cache, and the toolchain has no call to prevent that.
 - **May a member learn how full the disks are?** Room is shared, so a 507, or the disks that an
@@ -33,6 +45,8 @@
 - An upload needs a Content-Length. An upload or a download may last two hours.
 - A member may have 64 requests under way, of which 16 may be uploads. Any more get 429.
 - A member uses a file name once, so an upload that's sent again gets 409. A name has 1 to 255 bytes.
+- An upload that a disk's fault cuts short gets 507 if the drive is full, and otherwise a 5xx with
+  the code `unsure`. It's safe to send again.
 - An upload gets 409 if its disks are declared to share an enclosure before it ends. One whose disk
   is retired meanwhile is accepted, and then moved.
 - A copy that's been given up keeps its room until it's erased, which waits for its downloads to
@@ -40,7 +54,7 @@
 - A disk is shown as `retired` even while a download that began before the move still reads from it.
   Wait until its use is 0 if that download mustn't be cut off.
 - Copies on retiring disks, or in an enclosure with another, move before any others, largest first.
-  No file is moved just to make room for a stuck one, but it has the first pick of any that's freed.
+  A stuck file has the first pick of any room that rebalancing frees.
 - A file whose last move found no good copy is given room after the other files that have to move.
   Among such files, the one that's been tried least goes first, in case its copy has come back.
 - A move reads from any intact copy, so a dead disk can be retired. One that fails is tried again,

@@ -28,7 +28,7 @@ In another terminal, declare two disks, store a file, and then replace one of th
 |-|-|-|
 | `OPERATOR_NAME`, `OPERATOR_PASSWORD` | | Adds an operator at the start, once for each name |
 | `HOST`, `PORT` | 127.0.0.1, 8080 | Where it listens |
-| `DATA` | data | The records of members, files and copies. **Back this up:** the disks can't rebuild it |
+| `DATA` | data | The records of members, files and copies. **Back this up,** and again after files move: the disks can't rebuild it (NOTES.md) |
 | `DISKS` | disks | Has a directory for each disk. If some are links, list their targets in `MORE_DISKS`, with commas between |
 | `COPIES` | 2 | Copies of each new file, from 1 to 8 |
 | `BATCH_MOVES`, `BATCH_BYTES` | 100, 256 MiB | The most in one batch. A second's rest follows each |
@@ -86,18 +86,20 @@ kept copies. That's proved from a new server's first start, and isn't checked of
   found to have no download.
 - An upload is acknowledged only after it's been recorded, with as many copies as COPIES asks for.
 
-Only tested: that the hash is of the bytes that were read, that a disk's name leads to its folder,
-the counting of downloads, that room is given back only after an erase, and that all of this holds
-through crashes, power failures and full disks.
+Only tested: that the hash is of the bytes that were read, that a disk's name and a file's id lead
+to the right path, the counting of downloads, that room is given back only after an erase, and that
+all of this holds through crashes, power failures and full disks.
 
 **What operators see.** These are proved:
 - A retiring disk is shown as `retired` exactly when no file counts on it and no copy is on its way.
 - In every plan, each copy on a retiring disk has a move, or its file is reported as stuck. No move
   goes to a retiring disk, and the report counts and pages through all of the moves and stuck files.
-- A batch is as long as its limits allow, and only a single larger file goes past them.
+- The length that's worked out for a batch is as long as its limits allow, and only a single larger
+  file goes past them.
 
-Only tested: that a file is called stuck only if it has nowhere to go, that a planned move fits, and
-that the mover makes each move or reports its fault.
+Only tested: that the report and the mover keep to that length, that a file is called stuck only if
+no disk can take it after the plan's moves, that a planned move fits, and that the mover makes each
+move or reports its fault.
 
 **What members see.** These are proved:
 - A file's `protection` is exactly how many enclosures have to fail to lose all of its recorded
@@ -114,4 +116,4 @@ enclosures, and that too few are chosen only if no other enclosure has a candida
 Finding the candidates and weighting them are only tested.
 
 test/drain.py runs the built server, and has been run by hand with 100,000 files, one of them of
-4 GiB.
+4 GiB. test/crowd.py checks that one member's stalled downloads don't lock the others out.
