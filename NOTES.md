@@ -5,27 +5,14 @@
   what has changed since. A file whose copies have all moved gets 503, the disks that have them can
   show as empty or `retired`, and bytes that the backup doesn't know of aren't counted toward a
   capacity. So back up after each drain or rebalancing. The alternative is a scan of the disks.
-- **How many copies does a file have?** The spec doesn't say. It's two, unless the operator sets
-  COPIES. An upload that can't have them all, each in its own enclosure, is refused.
-- **Who may become a member?** Anyone who can reach the server may sign up, so it belongs on the
-  company's own network. Nothing removes a member, and each new account gets limits of its own.
-- **What counts toward a capacity?** The bytes of the copies, and not the file system's overhead.
-  So declare a little less than a disk really holds.
 - **Should copies at rest be checked?** The spec only asks for a check of a replacement. So
   `protection` counts copies that matched when they were written, even if one has since decayed or
   gone offline. A download checks only a copy's size, so it can send damaged bytes though another
   copy is good, and only the file's `sha256` shows that. Retiring a bad disk replaces its copies.
   The alternatives are to hash a copy before each download, or all of them in the background.
-- **How hard should a plan look for room?** Each copy takes its best disk that has room, and no file
-  is moved just to make room for another. So files of 5, 4, 3 and 3 bytes may leave one stuck on
-  their way to disks of 9 and 6. Packing them tighter would mean departing from the hashing.
 - **Should room that's held for a member count toward their quota?** Only finished files do. An
   upload holds all of its room before it sends a byte, so 16 can hold 16 times the quota while
   others get 507. A deleted file that's still being downloaded doesn't count either.
-- **Must a read-back come from the drive itself?** The copy is synced and then opened afresh, but
-  the operating system may answer from its cache, and the toolchain has no call to prevent that.
-- **May a member learn how full the disks are?** Room is shared, so a 507, or the disks that an
-  upload lands on, can show roughly how much the others store, though not who or what.
 
 ## Rules that must always hold
 1. Two copies of my file in one enclosure never count as two, and no copy is put in an enclosure
@@ -37,6 +24,17 @@
 6. No other member can read or delete my files, and only an operator can change the disks.
 
 ## Other rules
+- A file has two copies, unless the operator sets COPIES. An upload that can't have them all, each
+  in its own enclosure, is refused.
+- Anyone who can reach the server may sign up, so it belongs on the company's own network. Nothing
+  removes a member, and each new account gets limits of its own.
+- A capacity counts files' contents, and not the file system's overhead. So declare a little less
+  than a disk really holds.
+- Each copy takes its best disk that has room, and no file is moved just to make room for another.
+  So files of 5, 4, 3 and 3 bytes may leave one stuck on their way to disks of 9 and 6.
+- A new copy is synced and then opened afresh, but its read-back may come from the system's cache.
+- Room is shared, so a 507, or the disks that an upload lands on, can show a member roughly how much
+  the others store, though not who or what.
 - A disk's or an enclosure's name is 1 to 64 of a-z, 0-9, - and _. A disk's name is never reused.
 - A disk's directory has to exist, and to hold no other disk's folder and no old copies.
 - A disk is offline while its folder `copies-of-NAME` can't be found. It then takes no copies, and
