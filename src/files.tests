@@ -3,8 +3,8 @@ import server/scenarios {
   becomes_true, close, power_loss, start, wait, write_bytes_until, write_file,
 }
 import ./scenes {
-  bytes_on, copy_path, headers_of, is_accounted_for, send_file, sign_up, unmount, with_disks,
-  with_server,
+  bytes_on, copy_path, disks_with, headers_of, is_accounted_for, send_file, sign_up, unmount,
+  with_disks, with_server,
 }
 
 with scenarios
@@ -41,6 +41,27 @@ test "a download uses another copy if one is offline or cut short" {
 
     unmount(second)
     expect ann.get("/files/{id}/content").status() == 503
+  })
+}
+
+test "a download passes over a damaged copy, and a range doesn't" {
+  with_server(() => {
+    _ = with_disks([("a1", 100), ("b1", 100)])
+    ann = sign_up("ann")
+    id = send_file(ann, "x", "hello").text_at("id")
+    (first, second) = each(("a1", "b1"), ("b1", "a1"))
+    url = "/files/{id}/content"
+
+    write_file(copy_path(first, id), "jello")
+    expect ann.get(url).body == "hello"
+
+    write_file(copy_path(second, id), "jello")
+    (whole, part) = (ann.get(url), ann.with_header("range", "bytes=1-4").get(url))
+    expect whole.status() == 503 and whole.text_at("error") == "unreadable"
+    expect part.status() == 206 and part.body == "ello"
+
+    write_file(copy_path(first, id), "hello")
+    expect ann.get(url).body == "hello" and disks_with(id, "jello") == [second]
   })
 }
 
