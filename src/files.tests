@@ -1,6 +1,9 @@
+import file_details
+import io
 import tasks
 import server/scenarios {
-  becomes_true, close, power_loss, start, wait, write_bytes_until, write_file,
+  becomes_true, close, power_loss, read_file, remove_file, start, wait, write_bytes_until,
+  write_file,
 }
 import ./scenes {
   bytes_on, copy_path, disks_with, headers_of, is_accounted_for, send_file, sign_up, unmount,
@@ -65,6 +68,71 @@ test "a download passes over a damaged copy, and a range doesn't" {
   })
 }
 
+type Condition = sound | changed | cut_short | missing
+
+test "whatever its copies and its headers, a download's 200 has the file, from any sound copy" {
+  conditions = [each(Condition.all), each(Condition.all), each(Condition.all)]
+  with_server(() => {
+    disks = ["a1", "b1", "c1"]
+    _ = with_disks([("a1", 100), ("b1", 100), ("c1", 100)])
+    start(["COPIES=3"])
+    ann = sign_up("ann")
+    id = send_file(ann, "x", "hello").text_at("id")
+    for i, disk in disks {
+      match conditions[i] {
+        :sound => {}
+        :changed => write_file(copy_path(disk, id), "hell{i}")
+        :cut_short => write_file(copy_path(disk, id), "hell")
+        :missing => remove_file(copy_path(disk, id))
+      }
+    }
+
+    // A range that can't be honored is answered with the whole file.
+    before = disks.map(disk => read_file(copy_path(disk, id)))
+    for client in [
+      ann,
+      ann.with_header("range", "bytes=0-1,3-4"),
+      ann.with_header("range", "lines=1-2"),
+      ann.with_header("range", "bytes=1-2").with_header("if-range", `"another"`),
+      ann.with_header("if-none-match", `"another"`),
+    ] {
+      reply = client.get("/files/{id}/content")
+      if conditions.has(:sound) {
+        expect reply.status() == 200 and reply.body == "hello"
+      } else {
+        expect reply.status() == 503 and reply.text_at("error") == "unreadable"
+      }
+    }
+
+    wait(15s)
+    expect disks.map(disk => read_file(copy_path(disk, id))) == before
+  })
+}
+
+test "wherever a copy decays during a download, the download has the file or doesn't complete" {
+  size = 1 << 20
+  at = each(0, size / 2, size - 1)
+  with_server(() => {
+    _ = with_disks([("a1", size), ("b1", size)])
+    ann = sign_up("ann")
+    id = send_file(ann, "x", "#".repeat(size)).text_at("id")
+    stall_download("slow", headers_of("ann"), id)
+    wait(1s)
+
+    // Decay leaves a file's time as it was.
+    for disk in ["a1", "b1"] {
+      folder = "copies-of-{disk}"
+      path: Path = "disks/{disk}/{folder}/{id}"
+      modified = io.stat(path)?.modified else panic("the copy is there")
+      io.open_to_write(path).write_at(at, "?")
+      file_details.set_times(path, modified, modified)
+    }
+
+    body = rest_of_download("slow")
+    expect body == "#".repeat(size) or body.size < size
+  })
+}
+
 test "a member sees only their own files, in pages by name" {
   with_server(() => {
     olga = with_disks([("a1", 100), ("b1", 100)])
@@ -106,6 +174,13 @@ fn stall_download(connection: Str, headers: Str, id: Str) {
     0s,
     _ => true,
   )
+}
+
+// Reads on until the server has no more to send, and returns the body.
+fn rest_of_download(connection: Str) -> Text {
+  reply = write_bytes_until(connection, "", 5s, _ => false)
+  expect reply.body.starts_with("HTTP/1.1 20")
+  reply.body.cut_text("\r\n\r\n").1 else panic("the headers have come")
 }
 
 test "a member may have 64 requests under way, and holds up nobody else by having more" {
