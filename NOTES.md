@@ -5,11 +5,6 @@
   what has changed since. A file whose copies have all moved gets 503, the disks that have them can
   show as empty or `retired`, and bytes that the backup doesn't know of aren't counted toward a
   capacity. So back up after each drain or rebalancing. The alternative is a scan of the disks.
-- **Should copies at rest be checked?** The spec only asks for a check of a replacement. So
-  `protection` counts copies that matched when they were written, even if one has since decayed or
-  gone offline. A download checks only a copy's size, so it can send damaged bytes though another
-  copy is good, and only the file's `sha256` shows that. Retiring a bad disk replaces its copies.
-  The alternatives are to hash a copy before each download, or all of them in the background.
 - **Should room that's held for a member count toward their quota?** Only finished files do. An
   upload holds all of its room before it sends a byte, so 16 can hold 16 times the quota while
   others get 507. A deleted file that's still being downloaded doesn't count either.
@@ -22,6 +17,7 @@
 4. Once my upload is acknowledged, my file keeps all of its copies until I delete it.
 5. When I retire a disk, each file on it is either moved or reported to me.
 6. No other member can read or delete my files, and only an operator can change the disks.
+7. A download that completes with 200 gives me exactly what I uploaded.
 
 ## Other rules
 - A file has two copies, unless the operator sets COPIES. An upload that can't have them all, each
@@ -41,6 +37,10 @@
   nothing leaves it for that reason alone. A mount that hangs can stall the server, so unmount it.
 - A capacity can't be lowered below what the disk holds.
 - An upload needs a Content-Length. An upload or a download may last two hours.
+- `protection` counts copies that matched when they were written, even if one has since decayed or
+  gone offline. A download logs a damaged copy, and retiring a bad disk replaces its copies.
+- A download whose copy decays after it was checked is cut off, or gets a 5xx if nothing was sent yet.
+- A HEAD, or a request that's answered 304, checks only a copy's size, as a range does.
 - A member may have 64 requests under way, of which 16 may be uploads. Any more get 429.
 - A member uses a file name once, so an upload that's sent again gets 409. A name has 1 to 255 bytes.
 - An upload that a disk's fault cuts short gets 507 if the drive is full, and otherwise a 5xx with

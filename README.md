@@ -43,8 +43,12 @@ Sizes are in bytes, here and in the settings. `POST /join` and `POST /login` tak
 | `POST /files?name=NAME` | Stores the body, of up to 4 GiB. It gets 507 unless every copy has room in an enclosure of its own |
 | `GET /files?from=&limit=` | Lists your files by name. Pass `next` as `from` for the next page |
 | `GET /files/:id` | Its size, `sha256`, `copies`, and `protection`, which is the number of enclosures that they're in |
-| `GET /files/:id/content` | Downloads it, or a range of it |
+| `GET /files/:id/content` | Downloads it, or a range of it. See below |
 | `DELETE /files/:id` | Deletes it |
+
+A whole download begins once a copy has been read through and found to match the file's `sha256`,
+and gets 503 `unreadable` if none does. It repairs and erases nothing. **A range that's answered 206
+isn't checked,** so check the `sha256` of a file that you put together from ranges.
 
 | For operators | |
 |-|-|
@@ -105,11 +109,14 @@ move or reports its fault.
 - A file's `protection` is exactly how many enclosures have to fail to lose all of its recorded
   copies.
 - A list has only the caller's files, and a download opens only a copy of the caller's file.
+- A download checks a copy only against its own file's hash, and sends it unchecked only if the
+  request was found not to be for the whole file.
 - Looking a file up by its id, as showing, downloading and deleting do, gives the same answer or
   refusal whatever files other members have. That says nothing of timing.
 
-Only tested: that no other reply, such as a list's paging or a quota's refusal, depends on another
-member's files. Free room is shared, and does (NOTES.md).
+Only tested: the check itself, which is made before a whole download and again as it's sent, and
+which requests are for the whole file. So is that no other reply, such as a list's paging or a
+quota's refusal, depends on another member's files. Free room is shared, and does (NOTES.md).
 
 **Placement.** It's proved that the disks chosen for an upload have room and are in different
 enclosures, and that too few are chosen only if no other enclosure has a candidate with room.
@@ -117,3 +124,4 @@ Finding the candidates and weighting them are only tested.
 
 test/drain.py runs the built server, and has been run by hand with 100,000 files, one of them of
 4 GiB. test/crowd.py checks that one member's stalled downloads don't lock the others out.
+test/damage.py downloads past a damaged copy, and has been run by hand with 4 GiB.

@@ -1,8 +1,10 @@
 // The routes by which members list, download and delete their files.
 import codec
 import error
+import io
 import json { Json }
 import logging
+import tasks
 import server/http { Request, Response, SignedIn }
 import server/verbs { Verbs }
 import ./readers { Readers }
@@ -16,9 +18,10 @@ pub fn add_routes(edit router: http.Router<Text>) {
   router.read("GET /files/:id", show)
   router.write("DELETE /files/:id", delete)
 
-  // A download holds up the erasing of its copy, so it mustn't last forever.
+  // A download holds up the erasing of its copy, so it mustn't last forever. It may hash every
+  // copy before it sends a byte.
   router.with(
-    http.Options { time_limit: 2h },
+    http.Options { time_limit: 2h, cpu: 60s },
     group => group.stream("GET /files/:id/content", download),
   )
 }
@@ -120,7 +123,14 @@ fn download(caller: SignedIn<Text>, edit out: http.Stream, request: Request, id:
     after Readers.begin returned _ { State.file_of returned _ }
   }
 
-  claim never uses files except [volumes.open_copy, http.Stream.send_file]
+  claim never uses files except [volumes.open_copy, volumes.read_checked, http.Stream.send_file]
+
+  // A copy is checked against its own file's hash, and is sent unchecked only in part.
+  claim before volumes.read_checked(_, expected, _) {
+    any State.file_of(_, _, asked) returned file { asked == id and expected == file.sha256 }
+  }
+
+  claim before http.Stream.send_file { last wants_whole returned false }
 
   var tried = List<Text>()
   loop {
@@ -133,14 +143,38 @@ fn download(caller: SignedIn<Text>, edit out: http.Stream, request: Request, id:
     if not database.state().file_of(caller.id, id).homes.has(disk) { continue }
 
     tried.push(disk)
-    opened = volumes.open_copy(disk, id, file.size) catch failure {
-      logging.warn("can't open a copy", [("file", "{id}"), ("why", "{failure}")])
+    version = http.Version { tag: codec.hex(file.sha256), size: file.size }
+    is_whole = wants_whole(request, version)
+    opened = open_to_send(disk, id, file, is_whole) catch failure {
+      if tasks.is_canceled() { fail failure }
+      logging.warn("can't read a copy", [("file", "{id}"), ("why", "{failure}")])
       continue
     }
 
-    head = http.download(file.name, []).header("etag", "\"{codec.hex(file.sha256)}\"")
-    return out.send_file(request, opened, head)
+    head = http.download(file.name, []).header("etag", version.etag())
+    if not is_whole { return out.send_file(request, opened, head) }
+
+    // The copy may decay while it's being sent. The last byte is held back until this check ends.
+    return out.send_with(head.header("accept-ranges", "bytes"), to => {
+      to.set_length(file.size)
+      volumes.read_checked(opened, file.sha256, chunk => to.add(chunk))
+    })
   }
+}
+
+// Whether the reply has all of the file. So does the reply to a range that can't be honored.
+fn wants_whole(request: Request, version: http.Version) -> Bool {
+  request.method != "HEAD" and request.check_preconditions(version) is :full
+}
+
+// A copy that's to be sent whole is checked first, while another can still be sent in its place.
+fn open_to_send(disk: Str, id: Str, file: StoredFile, is_whole: Bool) -> io.File {
+  opened = volumes.open_copy(disk, id, file.size)
+  if is_whole {
+    volumes.read_checked(opened, file.sha256, _ => {})
+  }
+
+  opened
 }
 
 fn delete(caller: SignedIn<Text>, request: Request, id: Str) -> Response {

@@ -137,6 +137,20 @@ pub fn open_copy(disk: Str, file_id: Str, size: Size) -> io.File {
 
 pub type Digest = [u8; 32]
 
+// Passes each chunk of an open copy to `add`, and fails at the end unless they had this hash.
+pub fn read_checked<E>(file: io.File, expected: Digest, add: fn([u8]) fails E | io.Error)
+    fails E | io.Error {
+  claim if succeeds { last io.File.next_at returned none }
+
+  var hash = sha256.Sha256.new(), at: Size = 0
+  while file.next_at(edit at) is some(chunk) {
+    hash.add(chunk)
+    add(chunk)
+  }
+
+  if hash.digest() != expected { fail file.error(:changed) }
+}
+
 pub data Contents { size: Size, sha256: Digest }
 
 // Reads the whole of a copy.

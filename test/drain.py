@@ -4,12 +4,11 @@
 FILES and LARGE_MIB set the number of small files and the size of the large one. The largest file
 that the server takes has 4096.
 """
-import hashlib
 import os
 import time
 from concurrent.futures import ThreadPoolExecutor
 
-from support.server import call, send, start_server, upload
+from support.server import call, downloaded_hash, start_server, upload
 
 FILES = int(os.environ.get("FILES", 300))
 LARGE_MIB = int(os.environ.get("LARGE_MIB", 128))
@@ -21,13 +20,6 @@ CAPACITY = LARGE_MIB * MIB + FILES * SMALL_BYTES
 
 def start():
     return start_server(MORE_DISKS=os.path.abspath("mounted"), BATCH_MOVES=str(FILES // 5))
-
-
-def downloaded_hash(token, file_id):
-    response, digest = send("GET", f"/files/{file_id}/content", token), hashlib.sha256()
-    while chunk := response.read(MIB):
-        digest.update(chunk)
-    return digest.hexdigest()
 
 
 def bytes_on(disk):

@@ -31,6 +31,13 @@ def call(method, path, token="", **fields):
     return json.load(send(method, path, token, body, {"content-type": "application/json"}))
 
 
+def downloaded_hash(token, file_id):
+    response, digest = send("GET", f"/files/{file_id}/content", token), hashlib.sha256()
+    while chunk := response.read(1 << 20):
+        digest.update(chunk)
+    return digest.hexdigest()
+
+
 def upload(token, name, block, times=1):
     """Returns the file's id and the hash of what was sent."""
     digest = hashlib.sha256()

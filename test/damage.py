@@ -1,0 +1,61 @@
+#!/usr/bin/env python3
+"""Downloads a large file from the built server, past a copy whose last byte is damaged.
+
+LARGE_MIB sets its size. The largest file that the server takes has 4096.
+"""
+import os
+import time
+from concurrent.futures import ThreadPoolExecutor
+
+from support.server import call, downloaded_hash, send, start_server, upload
+
+LARGE_MIB = int(os.environ.get("LARGE_MIB", 1024))
+MIB = 1 << 20
+
+
+def flip_last_byte(disk, file_id):
+    with open(f"disks/{disk}/copies-of-{disk}/{file_id}", "r+b") as copy:
+        copy.seek(-1, os.SEEK_END)
+        last = copy.read(1)[0]
+        copy.seek(-1, os.SEEK_END)
+        copy.write(bytes([last ^ 1]))
+
+
+def main():
+    for folder in ["disks/a1", "disks/b1"]:
+        os.makedirs(folder)
+
+    # On one core, Bo's requests can't get around a download that doesn't give way.
+    server = start_server(STET_CORES="1")
+    try:
+        olga = call("POST", "/login", name="olga", password="olga's password")["token"]
+        ann = call("POST", "/join", name="ann", password="ann's password")["token"]
+        bo = call("POST", "/join", name="bo", password="bo's password")["token"]
+        for disk in ["a1", "b1"]:
+            call("POST", "/disks", olga, name=disk, enclosure=disk[0], capacity=1 << 40)
+
+        large, digest = upload(ann, "large", os.urandom(MIB), LARGE_MIB)
+        small, _ = upload(bo, "small", b"Bo's")
+
+        # Either copy may be the one that's read first.
+        for disk in ["a1", "b1"]:
+            flip_last_byte(disk, large)
+            began, longest = time.monotonic(), 0
+            with ThreadPoolExecutor(1) as pool:
+                download = pool.submit(downloaded_hash, ann, large)
+                while not download.done():
+                    asked = time.monotonic()
+                    assert send("GET", f"/files/{small}/content", bo).read() == b"Bo's"
+                    longest = max(longest, time.monotonic() - asked)
+                    time.sleep(0.01)
+
+            took = time.monotonic() - began
+            print(f"{disk} damaged: {took:.2f} s, and Bo waited up to {longest:.3f} s")
+            assert download.result() == digest
+            assert longest < max(took / 4, 1)
+            flip_last_byte(disk, large)
+    finally:
+        server.kill()
+
+
+main()
