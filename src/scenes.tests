@@ -1,7 +1,7 @@
 // Helpers for the tests that run the real server on a simulated network, disk and clock.
 import io
 import json
-import server/scenarios { Reply, TestClient, anonymous, as_user, read_file }
+import server/scenarios { Reply, TestClient, anonymous, as_user, read_file, write }
 import ./main
 
 // Runs a scene on a machine that has directories for five disks, none of them declared yet.
@@ -55,6 +55,13 @@ pub fn with_disks(disks: [(Str, Int)]) -> TestClient {
 
 pub fn send_file(member: TestClient, name: Str, contents: Str) -> Reply {
   member.post("/files?name={name.percent_encode()}", contents, :bytes)
+}
+
+// Sends an upload's headers on a connection of this name. The reply's `end` is `:gave_up` if the
+// upload was let in, and is waiting for its body.
+pub fn begin_upload(connection: Str, headers: Str, size: Int) -> Reply {
+  head = "POST /files?name={connection} HTTP/1.1\r\n{headers}content-length: {size}\r\n\r\n"
+  write(connection, head, 500ms)[0]
 }
 
 const all_disks: List<Text> = ["a1", "a2", "b1", "b2", "c1"]

@@ -1,9 +1,11 @@
 import codec
 import tasks
-import server/scenarios { becomes_true, close, set_disk_fault, start, wait, write }
+import server/scenarios {
+  becomes_true, close, kill, set_disk_fault, start, wait, write, write_bytes,
+}
 import ./scenes {
-  bytes_on, disks_with, headers_of, is_accounted_for, log_in, send_file, sign_up, unmount,
-  with_disks, with_server,
+  begin_upload, bytes_on, disks_with, headers_of, is_accounted_for, log_in, send_file, sign_up,
+  unmount, with_disks, with_server,
 }
 
 with scenarios
@@ -123,6 +125,50 @@ test "a member can't pass their quota, even by uploads at the same time" {
     expect send_file(ann, "rest", "56").status() == 201
     expect send_file(log_in("ann"), "third", "").text_at("error") == "over_quota"
     expect send_file(sign_up("bo"), "x", "123456").status() == 201
+  })
+}
+
+test "an upload counts toward its member's bytes from its start" {
+  with_server(() => {
+    _ = with_disks([("a1", 1_000), ("b1", 1_000)])
+    start(["QUOTA_BYTES=100"])
+    (ann, bob) = (sign_up("ann"), sign_up("bob"))
+    expect begin_upload("first", headers_of("ann"), 60).end is :gave_up
+
+    refused = send_file(ann, "second", "x".repeat(41))
+    expect refused.status() == 409 and refused.text_at("error") == "over_quota"
+    expect send_file(ann, "second", "x".repeat(40)).status() == 201
+    expect send_file(bob, "first", "x".repeat(100)).status() == 201
+    expect write("first", "x".repeat(60), 1s)[0].status() == 201
+  })
+}
+
+type Ending = hang_up | silence | log_out | crash
+
+test "an upload counts toward its member's files until it's cut off" {
+  ending = each(Ending.all)
+  with_server(() => {
+    _ = with_disks([("a1", 1_000), ("b1", 1_000)])
+    start(["QUOTA_FILES=1"])
+    ann = sign_up("ann")
+    headers = headers_of("ann")
+    expect begin_upload("first", headers, 60).end is :gave_up
+    expect send_file(ann, "empty", "").end is :status(409)
+
+    match ending {
+      :hang_up => close("first")
+      :silence => expect write_bytes("first", "", 2m).status() == 408
+      :log_out => {
+        expect write("other", "POST /logout HTTP/1.1\r\n{headers}\r\n", 1s)[0].status() == 204
+        _ = write_bytes("first", "", 45s)
+      }
+      :crash => {
+        kill()
+        start([])
+      }
+    }
+
+    expect send_file(ann, "empty", "").status() == 201
   })
 }
 
