@@ -172,6 +172,81 @@ test "an upload counts toward its member's files until it's cut off" {
   })
 }
 
+type Step = begin(u8, u8) | finish(u8) | hang_up(u8) | delete(u8) | crash
+
+// What a member has been let in for. It has an `id` once it's stored.
+data Holding { name: Text, member: Size, size: Size, id: Text? = none }
+
+test "after any run of steps, a member is let in for just what their quotas have left" (
+  steps: [Step; 24],
+) {
+  set_time_limit(5m)
+  with_server(() => {
+    olga = with_disks([("a1", 1_000), ("b1", 1_000)])
+    start(["QUOTA_FILES=3", "QUOTA_BYTES=10"])
+    members = [sign_up("ann"), sign_up("bo")]
+    headers = [headers_of("ann"), headers_of("bo")]
+    var under_way = List<Holding>(), stored = List<Holding>()
+    for i, step in steps {
+      match step {
+        :begin(who, amount) => for part in 0..2 {
+          new = Holding { name: "{i}.{part}", member: who % 2, size: 1 + amount % 6 }
+          held = (under_way + stored).filter(each => each.member == new.member)
+          reply = begin_upload(new.name, headers[new.member], new.size)
+          if held.size < 3 and held.sum(each => each.size) + new.size <= 10 {
+            expect reply.end is :gave_up
+            under_way.push(new)
+          } else {
+            expect reply.end is :status(409) and reply.text_at("error") == "over_quota"
+          }
+        }
+        :finish(at) => if not under_way.is_empty() {
+          done = under_way.remove(Int(at) % under_way.size)
+          reply = write(done.name, "x".repeat(done.size), 500ms)[0]
+          stored.push(Holding { ..done, id: reply.text_at("id") })
+        }
+        :hang_up(at) => if not under_way.is_empty() {
+          close(under_way.remove(Int(at) % under_way.size).name)
+        }
+        :delete(at) => if not stored.is_empty() {
+          gone = stored.remove(Int(at) % stored.size)
+          expect members[gone.member].delete("/files/{gone.id else ""}").status() == 204
+        }
+        :crash => {
+          kill()
+          start([])
+          under_way.clear()
+        }
+      }
+
+      // Nothing else holds room on a disk.
+      wait(500ms)
+      expect olga.get("/disks").int_at("disks.0.used")
+        == (under_way + stored).sum(each => each.size)
+    }
+  })
+}
+
+test "uploads that begin at the same time hold no more room than their member's quota" {
+  with_server(() => {
+    _ = with_disks([("a1", 400), ("b1", 400)])
+    start(["QUOTA_BYTES=100"])
+    (ann, bo) = (sign_up("ann").with_slow_body(4s), sign_up("bo"))
+    (statuses, other) = simulate(
+      only: [],
+      () => tasks.all(
+        () => tasks.map_index(4, i => send_file(ann, "{i}", "x".repeat(100)).status()),
+        () => {
+          wait(2s)
+          send_file(bo, "x", "x").status()
+        },
+      ),
+    )
+
+    expect other == 201 and statuses.sorted() == [201, 409, 409, 409]
+  })
+}
+
 test "a member has at most 16 uploads under way" {
   with_server(() => {
     _ = with_disks([("a1", 100), ("b1", 100)])
