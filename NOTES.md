@@ -5,9 +5,6 @@
   what has changed since. A file whose copies have all moved gets 503, the disks that have them can
   show as empty or `retired`, and bytes that the backup doesn't know of aren't counted toward a
   capacity. So back up after each drain or rebalancing. The alternative is a scan of the disks.
-- **Should room that's held for a member count toward their quota?** Only finished files do. An
-  upload holds all of its room before it sends a byte, so 16 can hold 16 times the quota while
-  others get 507. A deleted file that's still being downloaded doesn't count either.
 
 ## Rules that must always hold
 1. Two copies of my file in one enclosure never count as two, and no copy is put in an enclosure
@@ -42,6 +39,10 @@
 - A download whose copy decays after it was checked is cut off, or gets a 5xx if nothing was sent yet.
 - A HEAD, or a request that's answered 304, checks only a copy's size, as a range does.
 - A member may have 64 requests under way, of which 16 may be uploads. Any more get 429.
+- An upload counts once toward both of its member's quotas, at its declared size, from when it's let
+  in. One that would pass either gets 409 `over_quota` at once, and holds no room. It stops counting
+  when it fails, is cut off or the server restarts. If DATA can't be written just then, that waits
+  for the next sweep. A deleted file stops counting at once, even while it's being downloaded.
 - A member uses a file name once, so an upload that's sent again gets 409. A name has 1 to 255 bytes.
 - An upload that a disk's fault cuts short gets 507 if the drive is full, and otherwise a 5xx with
   the code `unsure`. It's safe to send again.

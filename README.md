@@ -32,7 +32,7 @@ In another terminal, declare two disks, store a file, and then replace one of th
 | `DISKS` | disks | Has a directory for each disk. If some are links, list their targets in `MORE_DISKS`, with commas between |
 | `COPIES` | 2 | Copies of each new file, from 1 to 8 |
 | `BATCH_MOVES`, `BATCH_BYTES` | 100, 256 MiB | The most in one batch. A second's rest follows each |
-| `QUOTA_FILES`, `QUOTA_BYTES` | 100,000, 1 TiB | The most that one member may store |
+| `QUOTA_FILES`, `QUOTA_BYTES` | 100,000, 1 TiB | The most that one member may store, counting uploads under way |
 
 ## Routes
 Sizes are in bytes, here and in the settings. `POST /join` and `POST /login` take a `name` and a
@@ -90,9 +90,9 @@ kept copies. That's proved from a new server's first start, and isn't checked of
   found to have no download.
 - An upload is acknowledged only after it's been recorded, with as many copies as COPIES asks for.
 
-Only tested: that the hash is of the bytes that were read, that a disk's name and a file's id lead
-to the right path, the counting of downloads, that room is given back only after an erase, and that
-all of this holds through crashes, power failures and full disks.
+Only tested: the quotas, that the hash is of the bytes that were read, that a disk's name and a
+file's id lead to the right path, the counting of downloads, that room is given back only after an
+erase, and that all of this holds through crashes, power failures and full disks.
 
 **What operators see.** These are proved:
 - A retiring disk is shown as `retired` exactly when no file counts on it and no copy is on its way.

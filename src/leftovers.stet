@@ -20,7 +20,7 @@ pub fn with_turn<R: Owned>(file_id: Str, work: fn(Turn) -> R fails error.Error) 
     fails error.Error {
   turns.try_take(file_id, turn => {
     outcome = work(turn) catch failure {
-      _ = clear(turn)
+      _ = as_cleanup(() => clear(turn))  // An upload that's canceled stops counting at once too.
       fail failure
     }
 

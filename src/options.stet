@@ -4,7 +4,7 @@ import ./planner { BatchLimits }
 
 const max_setting = 1 << 50
 
-// The most that one member may store, counting each file once.
+// The most that one member may store or be uploading, counting each file once.
 pub data Quota { files: Size = 100_000, bytes: Size = 1 << 40 }
 
 pub data Options {

@@ -72,6 +72,18 @@ pub FileIndexes is store.Indexes<Text, StoredFile> {
   }
 }
 
+// An upload that's been let in, and has neither become a file nor been given up.
+pub data Upload { owner: Text, size: Size }
+
+pub data UploadIndexes { owner: store.Index<Text> }
+
+pub UploadIndexes is store.Indexes<Text, Upload> {
+  fn add_keys(edit self, _id: Text, upload: Upload) { @owner.add_amount(upload.owner, upload.size) }
+}
+
+// No upload outlasts a restart, so these aren't saved.
+pub type Uploads = store.Table<Text, Upload, store.Unsaved, UploadIndexes>
+
 pub type Disks = store.Table<Text, StoredDisk>
 
 // Its keys are a file's id and a disk's name.
@@ -81,6 +93,7 @@ pub type State {
   pub readonly files: store.Table<Text, StoredFile, store.InMemory, FileIndexes> = store.Table(),
   pub readonly disks: Disks = store.Table(),
   pub readonly copies: Copies = store.Table(),
+  pub readonly uploads: Uploads = store.Table(),
   pub readonly is_paused: Bool = false,
   // This goes up whenever an operator changes what the mover should do.
   pub readonly orders_version: Int = 0,
@@ -95,7 +108,7 @@ pub State is saved_state.Stored {
 
   fn rules(before: State, after: State, edit tx: Tx) {
     // A new table won't compile until it's listed here.
-    State { files, disks, copies, is_paused, orders_version: _ } = after
+    State { files, disks, copies, uploads: _, is_paused, orders_version: _ } = after
 
     is_as_declared = disks.all_changes(before.disks, (_, was, now) => {
       was?.enclosure == now?.enclosure
@@ -407,11 +420,13 @@ pub fn State.reserve_upload(
   rooms
 }
 
-// Gives up a file's incoming copies, and returns the disks that have an outgoing one.
+// Gives up a file's incoming copies and any upload that they're for, and returns the disks that
+// have an outgoing copy.
 pub fn State.discard_incoming(edit self, turn: Turn) -> List<Text> {
   claim every disk in result { @copies.row((turn.file_id, disk))?.stage == :outgoing }
 
   file_id = turn.file_id
+  @uploads.remove(file_id)
   var outgoing = List<Text>()
   for key in @copies.all().under(file_id).keys() {
     invariant every disk in outgoing { @copies.row((file_id, disk))?.stage == :outgoing }
@@ -458,17 +473,22 @@ pub fn State.file_of(self, member: Str, id: Str) -> StoredFile {
   file
 }
 
-// Fails unless this member may add such a file. Since a name is used only once, an upload whose
-// reply was lost is safe to send again.
-pub fn State.admit_upload(self, owner: Str, name: Str, size: Size, quota: Quota) {
+// Since a name is used only once, an upload whose reply was lost is safe to send again.
+pub fn State.check_name_is_free(self, owner: Str, name: Str) {
   if @files.count_by(it => it.owner_and_name, (owner, name)) > 0 {
     fail error.conflict("you already have a file of that name", code: "taken")
   }
+}
 
-  if @files.count_by(it => it.owner, owner) >= quota.files
-      or size > quota.bytes - @files.sum_by(it => it.owner, owner) {
+// Counts an upload toward its member's quotas, and fails if it would pass either.
+pub fn State.admit_upload(edit self, id: Str, owner: Str, size: Size, quota: Quota) {
+  count = @files.count_by(it => it.owner, owner) + @uploads.count_by(it => it.owner, owner)
+  bytes = @files.sum_by(it => it.owner, owner) + @uploads.sum_by(it => it.owner, owner)
+  if count >= quota.files or size > quota.bytes - bytes {
     fail error.conflict("this file would take you past your quota", code: "over_quota")
   }
+
+  @uploads.insert(id, Upload { owner, size })
 }
 
 // Records an upload, given what was read back from each of its homes, in the same order.
@@ -507,6 +527,7 @@ pub fn State.add_file(edit self, tx: Tx, id: Str, take file: StoredFile, found: 
     prove is_alone_in_enclosure(@disks, file.homes, i)
   }
 
+  @uploads.remove(id)
   @files.insert(id, file)
 }
 

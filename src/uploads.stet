@@ -16,7 +16,6 @@ import ./volumes { Digest, ReadBack }
 
 const max_file_bytes = 4 << 30
 
-// An upload holds its room from its start, before it counts toward a quota.
 const uploads_at_once = slots.Limit { name: "uploads", max_per_key: 16 }
 
 pub fn add_routes(edit router: http.Router<Text>) {
@@ -72,7 +71,8 @@ fn store(
   online = volumes.online_among(database.state().disks.all().keys())
   (wanted, quota) = (options.current().copies, options.current().quota)
   rooms = database.change(caller, (state, tx) => {
-    state.admit_upload(tx.user_id, name, size, quota)
+    state.check_name_is_free(tx.user_id, name)
+    state.admit_upload(id, tx.user_id, size, quota)
     state.reserve_upload(id, size, wanted, online)
   })
 
@@ -82,7 +82,7 @@ fn store(
   }
 
   added = database.change(caller, (state, tx) => {
-    state.admit_upload(tx.user_id, name, size, quota)  // Other uploads may have ended meanwhile.
+    state.check_name_is_free(tx.user_id, name)  // Other uploads may have ended meanwhile.
     file = StoredFile { owner: tx.user_id, name, size, sha256: digest, uploaded_at: tx.now, homes }
     state.add_file(tx, id, file, found)
     files.view(state, tx.user_id, id)

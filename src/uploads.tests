@@ -157,7 +157,7 @@ test "an upload counts toward its member's files until it's cut off" {
 
     match ending {
       :hang_up => close("first")
-      :silence => expect write_bytes("first", "", 2m).status() == 408
+      :silence => expect write_bytes("first", "", 2m).body.starts_with("HTTP/1.1 408")
       :log_out => {
         expect write("other", "POST /logout HTTP/1.1\r\n{headers}\r\n", 1s)[0].status() == 204
         _ = write_bytes("first", "", 45s)
