@@ -1,7 +1,8 @@
 import tasks
-import server/scenarios { anonymous, kill, start, wait, write_file }
+import server/scenarios { TestClient, anonymous, kill, start, wait, write_file }
 import ./scenes {
-  declare_disk, log_in, mount, send_file, sign_up, unmount, with_disks, with_server,
+  bytes_on, declare_disk, headers_of, log_in, mount, rest_of_download, send_file, sign_up,
+  stall_download, unmount, with_disks, with_server,
 }
 
 with scenarios
@@ -106,5 +107,42 @@ test "copies count as one once their disks are found to share an enclosure" {
 
     expect during.text_at("error") == "disks_changed"
     expect ann.get("/files/{id}").int_at("protection") == 1
+  })
+}
+
+// The status of each disk, in the order of their names.
+fn statuses(operator: TestClient) -> List<Text> {
+  listed = operator.get("/disks")
+  List.filled_by(Size(listed.int_at("disks.size")), i => listed.text_at("disks.{i}.status"))
+}
+
+// It's too large for a connection's buffers, so its download can be stalled.
+const large_size = 1 << 18
+
+test "a disk is draining until its download ends, even once the file is deleted" {
+  with_server(() => {
+    olga = with_disks([("a1", large_size), ("b1", large_size)])
+    ann = sign_up("ann")
+    id = send_file(ann, "x", "x".repeat(large_size)).text_at("id")
+    stall_download("slow", headers_of("ann"), id)
+    _ = with_disks([("b2", large_size), ("c1", large_size)])
+    for disk in ["a1", "b1"] { expect olga.post("/disks/{disk}/retire", "").status() == 200 }
+    wait(15s)
+
+    // The copy that's being read is the one that hasn't been erased.
+    being_read = if bytes_on("a1") > 0 { "a1" } else { "b1" }
+    expected: List<Text> = if being_read == "a1" {
+      ["draining", "retired", "active", "active"]
+    } else {
+      ["retired", "draining", "active", "active"]
+    }
+
+    expect statuses(olga) == expected
+    expect olga.post("/disks/{being_read}/retire", "").text_at("status") == "draining"
+    expect ann.delete("/files/{id}").status() == 204
+    expect statuses(olga) == expected
+
+    expect rest_of_download("slow") == "x".repeat(large_size)
+    expect statuses(olga) == ["retired", "retired", "active", "active"]
   })
 }

@@ -2,12 +2,11 @@ import file_details
 import io
 import tasks
 import server/scenarios {
-  becomes_true, close, power_loss, read_file, remove_file, start, wait, write_bytes_until,
-  write_file,
+  becomes_true, close, power_loss, read_file, remove_file, start, wait, write_file,
 }
 import ./scenes {
-  bytes_on, copy_path, disks_with, headers_of, is_accounted_for, send_file, sign_up, unmount,
-  with_disks, with_server,
+  bytes_on, copy_path, disks_with, headers_of, is_accounted_for, rest_of_download, send_file,
+  sign_up, stall_download, unmount, with_disks, with_server,
 }
 
 with scenarios
@@ -164,23 +163,6 @@ test "deleting a file frees its room and its name" {
     expect bytes_on("a1") == 0 and is_accounted_for(olga)
     expect send_file(ann, "x", "again").status() == 201
   })
-}
-
-// Begins a download on a connection of this name, and stops reading after the first bytes.
-fn stall_download(connection: Str, headers: Str, id: Str) {
-  _ = write_bytes_until(
-    connection,
-    "GET /files/{id}/content HTTP/1.1\r\n{headers}\r\n",
-    0s,
-    _ => true,
-  )
-}
-
-// Reads on until the server has no more to send, and returns the body.
-fn rest_of_download(connection: Str) -> Text {
-  reply = write_bytes_until(connection, "", 5s, _ => false)
-  expect reply.body.starts_with("HTTP/1.1 20")
-  reply.body.cut_text("\r\n\r\n").1 else panic("the headers have come")
 }
 
 test "a member may have 64 requests under way, and holds up nobody else by having more" {

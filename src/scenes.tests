@@ -1,7 +1,9 @@
 // Helpers for the tests that run the real server on a simulated network, disk and clock.
 import io
 import json
-import server/scenarios { Reply, TestClient, anonymous, as_user, read_file, write }
+import server/scenarios {
+  Reply, TestClient, anonymous, as_user, read_file, write, write_bytes_until,
+}
 import ./main
 
 // Runs a scene on a machine that has directories for five disks, none of them declared yet.
@@ -62,6 +64,23 @@ pub fn send_file(member: TestClient, name: Str, contents: Str) -> Reply {
 pub fn begin_upload(connection: Str, headers: Str, size: Int) -> Reply {
   head = "POST /files?name={connection} HTTP/1.1\r\n{headers}content-length: {size}\r\n\r\n"
   write(connection, head, 500ms)[0]
+}
+
+// Begins a download on a connection of this name, and stops reading after the first bytes.
+pub fn stall_download(connection: Str, headers: Str, id: Str) {
+  _ = write_bytes_until(
+    connection,
+    "GET /files/{id}/content HTTP/1.1\r\n{headers}\r\n",
+    0s,
+    _ => true,
+  )
+}
+
+// Reads on until the server has no more to send, and returns the body.
+pub fn rest_of_download(connection: Str) -> Text {
+  reply = write_bytes_until(connection, "", 5s, _ => false)
+  expect reply.body.starts_with("HTTP/1.1 20")
+  reply.body.cut_text("\r\n\r\n").1 else panic("the headers have come")
 }
 
 const all_disks: List<Text> = ["a1", "a2", "b1", "b2", "c1"]
