@@ -1,5 +1,6 @@
+import sim
 import tasks
-import server/scenarios { TestClient, anonymous, kill, start, wait, write_file }
+import server/scenarios { TestClient, anonymous, close, kill, start, wait, write_file }
 import ./scenes {
   bytes_on, declare_disk, headers_of, log_in, mount, rest_of_download, send_file, sign_up,
   stall_download, unmount, with_disks, with_server,
@@ -144,5 +145,73 @@ test "a disk is draining until its download ends, even once the file is deleted"
 
     expect rest_of_download("slow") == "x".repeat(large_size)
     expect statuses(olga) == ["retired", "retired", "active", "active"]
+  })
+}
+
+// A disk's status in each kind of reply that shows it, including the repeat of an earlier request.
+fn statuses_of_a1(operator: TestClient) -> List<Text> {
+  repeater = operator.with_header("idempotency-key", "the-same-key-each-time")
+  [
+    statuses(operator)[0],
+    operator.post("/disks/a1/retire", "").text_at("status"),
+    operator.patch("/disks/a1", `{"enclosure":"a"}`).text_at("status"),
+    repeater.post("/disks/a1/retire", "").text_at("status"),
+  ]
+}
+
+// Runs a scene in which Ann's large file has its one copy on a1, which is retiring. An earlier
+// request to retire a1 was answered while it was empty.
+fn with_file_on_a1(scene: fn(TestClient, TestClient, Str)) {
+  with_server(() => {
+    olga = with_disks([("a1", large_size)])
+    start(["COPIES=1"])
+    expect statuses_of_a1(olga)[1..] == ["retired", "retired", "retired"]
+    expect olga.post("/disks/a1/reinstate", "").status() == 200
+    ann = sign_up("ann")
+    id = send_file(ann, "x", "x".repeat(large_size)).text_at("id")
+    expect olga.post("/disks/a1/retire", "").status() == 200
+    scene(olga, ann, id)
+  })
+}
+
+test "however a copy is given up, every reply says draining until its last download ends" {
+  (is_moved, is_deleted) = each((true, false), (false, true), (true, true))
+  (range, downloads) = (each("", "range: bytes=1-\r\n"), each(1, 2))
+  with_file_on_a1((olga, ann, id) => {
+    for i in 0..downloads { stall_download("slow {i}", headers_of("ann") + range, id) }
+    if is_moved { _ = with_disks([("b1", large_size)]) }
+    wait(5s)
+    if is_deleted { expect ann.delete("/files/{id}").status() == 204 }
+
+    for i in 0..downloads {
+      expect statuses_of_a1(olga).all(status => status == "draining")
+      close("slow {i}")
+      wait(1s)
+    }
+
+    expect statuses_of_a1(olga).all(status => status == "retired")
+  })
+}
+
+test "whenever a download begins during a move, its disk is never shown as retired" {
+  set_time_limit(5m)
+  with_file_on_a1((olga, _, id) => {
+    headers = headers_of("ann")
+    (_, _, shown) = simulate(
+      only: [],
+      () => tasks.all(
+        () => with_disks([("b1", large_size)]),
+        () => {
+          _ = tasks.sleep(5ms * Sim.below(30))
+          stall_download("slow", headers, id)
+        },
+        () => List.filled_by(8, _ => statuses_of_a1(olga)),
+      ),
+    )
+
+    // The old copy is still there only if it's the one that the download is reading.
+    wait(15s)
+    expect bytes_on("b1") == large_size
+    expect bytes_on("a1") == 0 or not shown.any(each => each.has("retired"))
   })
 }
