@@ -15,6 +15,7 @@
 5. When I retire a disk, each file on it is either moved or reported to me.
 6. No other member can read or delete my files, and only an operator can change the disks.
 7. A download that completes with 200 gives me exactly what I uploaded.
+8. No file or download depends on a disk that's shown as `retired`.
 
 ## Other rules
 - A file has two copies, unless the operator sets COPIES. An upload that can't have them all, each
@@ -50,8 +51,10 @@
   is retired meanwhile is accepted, and then moved.
 - A copy that's been given up keeps its room until it's erased, which waits for its downloads to
   end and its disk to be online. So a retired disk that's dead still shows some use.
-- A disk is shown as `retired` even while a download that began before the move still reads from it.
-  Wait until its use is 0 if that download mustn't be cut off.
+- A retiring disk stays `draining` while any download reads from it, even of a file since deleted.
+  A copy that's only waiting to be erased doesn't hold it up.
+- A change to a disk that's repeated with its idempotency key isn't made again, but its reply shows
+  the disk as it is now.
 - Copies on retiring disks, or in an enclosure with another, move before any others, largest first.
   A stuck file has the first pick of any room that rebalancing frees.
 - A file whose last move found no good copy is given room after the other files that have to move.

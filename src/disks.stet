@@ -1,8 +1,9 @@
 // The routes by which operators declare, correct and retire disks.
 import json { Json }
-import server/http { Created, Reply, Request, Response, Staff }
+import server/http { Request, Response, Staff }
 import server/saved_state
 import server/verbs { Verbs }
+import ./readers { Readers }
 import ./state { Capacity, Name, State, database }
 import ./volumes
 
@@ -14,7 +15,7 @@ pub fn add_routes(edit router: http.Router<Text>) {
   router.write("POST /disks/:name/reinstate", reinstate)
 }
 
-// No file counts on a retired disk, or is about to, so it can be unplugged.
+// No file or download counts on a retired disk, or is about to, so it can be unplugged.
 type Status = active | draining | retired
 
 data DiskView is Json {
@@ -27,16 +28,16 @@ data DiskView is Json {
   is_online: Bool,
 }
 
-fn view(state: State, name: Str, is_online: Bool) -> DiskView {
+fn view(state: State, name: Str, is_online: Bool, is_being_read: Bool) -> DiskView {
   claim result.name == name
   claim (result.status is :active) == (state.disks.row(name)?.is_retiring == false)
   claim if state.is_valid() and result.status is not :active {
-    (result.status is :retired) == is_safe_to_unplug(state, name)
+    (result.status is :retired) == (is_safe_to_unplug(state, name) and not is_being_read)
   }
 
   disk = state.disks.get(name) else panic("disks are never removed")
   copies = state.count_at(name, :kept)
-  is_needed = copies > 0 or state.count_at(name, :incoming) > 0
+  is_needed = copies > 0 or state.count_at(name, :incoming) > 0 or is_being_read
   status: Status = if not disk.is_retiring {
     :active
   } else if is_needed {
@@ -63,20 +64,40 @@ spec fn is_safe_to_unplug(state: State, disk: Str) -> Bool {
   }
 }
 
-data DiskList is Json { disks: List<DiskView> }
+fn show(names: [Text]) -> List<DiskView> {
+  claim result.size == names.size
 
-fn list(_: Staff<Text>) -> DiskList {
-  // The list goes by the saved records.
+  // It goes by the saved records.
   claim any saved_state.Database<State>.state() returned saved {
-    every shown in result.disks {
+    every shown in result {
       if saved.is_valid() and shown.status is :retired { is_safe_to_unplug(saved, shown.name) }
     }
   }
 
-  state = database.state()
-  DiskList {
-    disks: state.disks.all().keys().map(name => view(state, name, volumes.is_online(name))),
+  // The downloads are looked at after the records. One that begins later checks the records once
+  // it's counted, so it can't open a copy that had been given up by then.
+  claim before view(_, name, _, is_being_read) {
+    last Readers.is_reading_from(name) returned is_being_read
   }
+
+  claim before saved_state.Database<State>.state { Readers.is_reading_from never called }
+
+  state = database.state()
+  names.map(name => view(state, name, volumes.is_online(name), Readers.is_reading_from(name)))
+}
+
+// Adds the disk, as it is now, to the reply to a change. The change can't do that itself, since it
+// can't look at the downloads, and a repeat of the request would be sent an old status.
+fn with_disk(saved: Response, name: Str) -> Response {
+  if saved.status >= 400 { return saved }
+  reply = http.json_of(saved.status, show([name])[0])
+  if saved.is_repeat { reply.as_repeat() } else { reply }
+}
+
+data DiskList is Json { disks: List<DiskView> }
+
+fn list(_: Staff<Text>) -> DiskList {
+  DiskList { disks: show(database.state().disks.all().keys()) }
 }
 
 data NewDisk is Json { name: Name, enclosure: Name, capacity: Capacity }
@@ -85,10 +106,12 @@ fn add(operator: Staff<Text>, request: Request, new: NewDisk) -> Response {
   // A disk that has lost its folder must stay offline, so a repeat doesn't make the folder again.
   if not database.state().disks.has(new.name) { volumes.prepare(new.name) }
 
-  database.write(request, operator, (state, _) => {
+  saved = database.write(request, operator, (state, _) => {
     state.add_disk(new.name, new.enclosure, new.capacity)
-    Created(view(state, new.name, is_online: true)).respond()
+    http.empty(201)
   })
+
+  with_disk(saved, new.name)
 }
 
 data Corrections is Json { enclosure: Name? = none, capacity: Capacity? = none }
@@ -99,11 +122,12 @@ fn redeclare(
   name: Name,
   changes: Corrections,
 ) -> Response {
-  is_online = volumes.is_online(name)
-  database.write(request, operator, (state, _) => {
+  saved = database.write(request, operator, (state, _) => {
     state.redeclare_disk(name, changes.enclosure, changes.capacity)
-    http.json_of(200, view(state, name, is_online))
+    http.empty(200)
   })
+
+  with_disk(saved, name)
 }
 
 fn retire(operator: Staff<Text>, request: Request, name: Name) -> Response {
@@ -120,9 +144,10 @@ fn set_retiring(
   name: Name,
   is_retiring: Bool,
 ) -> Response {
-  is_online = volumes.is_online(name)
-  database.write(request, operator, (state, _) => {
+  saved = database.write(request, operator, (state, _) => {
     state.set_retiring(name, is_retiring)
-    http.json_of(200, view(state, name, is_online))
+    http.empty(200)
   })
+
+  with_disk(saved, name)
 }

@@ -68,6 +68,9 @@ claim before State.keep_copy(_, _, _, _, found) inside turns.try_take {
 // Only a download and a move open a stored copy.
 claim never uses volumes.open_copy except [files.download, volumes.copy_between]
 
+// Every reply gets a disk's status from `show`, whose claims say what that goes by.
+claim never uses disks.view except [disks.show]
+
 fn add_routes(edit router: http.Router<Text>) {
   accounts.add_routes(edit router)
   disks.add_routes(edit router)

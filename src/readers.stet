@@ -1,7 +1,7 @@
 // Counts the downloads of each copy. A file that's removed while it's open still takes up its room,
 // so a copy isn't erased until they have ended, or its disk could be filled past its capacity.
 
-pub locked port Readers = Counts { begin, end, is_being_read }
+pub locked port Readers = Counts { begin, end, is_being_read, is_reading_from }
 default Readers = Counts {}
 
 // One download of a copy, which ends when this is dropped.
@@ -24,3 +24,5 @@ fn Counts.end(edit self, disk: Str, file_id: Str) {
 }
 
 fn Counts.is_being_read(self, disk: Str, file_id: Str) -> Bool { @by_copy.has((disk, file_id)) }
+
+fn Counts.is_reading_from(self, disk: Str) -> Bool { @by_copy.any((key, _) => key.0 == disk) }
