@@ -2,7 +2,8 @@
 import io
 import json
 import server/scenarios {
-  Reply, TestClient, anonymous, as_user, read_file, write, write_bytes_until,
+  Reply, TestClient, anonymous, as_user, read_file, send_sigterm, start, write, write_bytes_until,
+  write_file,
 }
 import ./main
 
@@ -10,7 +11,7 @@ import ./main
 pub fn with_server(scene: fn()) {
   scenarios.run(
     main.main,
-    settings: ["OPERATOR_NAME=olga", "OPERATOR_PASSWORD=olga password"],
+    settings: ["OPERATOR_NAME=olga", "OPERATOR_PASSWORD=olga password", "DATA=data"],
     files: [
       ("disks/a1/label", ""),
       ("disks/a2/label", ""),
@@ -44,6 +45,24 @@ pub fn unmount(disk: Str) {
 pub fn mount(disk: Str) {
   io.rename("disks/unmounted-{disk}", "disks/{disk}/copies-of-{disk}")
 }
+
+fn while_stopped(work: fn()) {
+  send_sigterm()
+  work()
+  start([])
+}
+
+fn copy_folder(from: Path, to: Path) {
+  if io.exists(to) { io.remove_tree(to) }
+  io.make_folders(to)
+  for entry in io.walk(from, _ => true) {
+    if entry.stat.kind is :file { write_file("{to}/{entry.name}", io.read(entry.path)) }
+  }
+}
+
+pub fn back_up() { while_stopped(() => copy_folder("data", "backup")) }
+
+pub fn restore() { while_stopped(() => copy_folder("backup", "data")) }
 
 // Declares disks, each in the enclosure that its name begins with, and returns the operator.
 pub fn with_disks(disks: [(Str, Int)]) -> TestClient {
