@@ -1,5 +1,8 @@
+import io
+import json
+import tasks
 import server/scenarios {
-  TestClient, becomes_true, checkpoint, consistently, start, wait, write_file,
+  TestClient, becomes_true, checkpoint, consistently, start, stored_rows, wait, write_file,
 }
 import ./scenes {
   back_up, bytes_on, copy_path, disks_with, mount, restore, send_file, sign_up, unmount, with_disks,
@@ -53,5 +56,115 @@ test "a disk that comes back with a stray takes no copy that doesn't fit beside 
     expect figures(olga, 2) == [0, 1, 60]
     plan = olga.get("/plan")
     expect plan.text_at("stuck.0.file") == id and plan.text_at("stuck.0.obstacle") == "no_room"
+  })
+}
+
+const names: List<Text> = ["a1", "b1", "c1"]
+
+// The size of each file in a disk's folder, by its name. It's empty if the disk is offline.
+fn contents_of(disk: Str) -> Map<Text, Int> {
+  folder = "copies-of-{disk}"
+  if not io.exists("disks/{disk}/{folder}") { return Map() }
+  Map.of(io.list("disks/{disk}/{folder}"), entry => (entry.name, entry.stat.size))
+}
+
+// Those of them that the saved records don't list for that disk.
+fn strays_on(disk: Str) -> Map<Text, Int> {
+  rows = stored_rows("copies")
+  var found = contents_of(disk)
+  found.retain((name, _) => not rows.any(row => row.key == json.encode([name, disk])))
+  found
+}
+
+type Step =
+  | upload(u8)
+  | delete
+  | retire(u8)
+  | reinstate(u8)
+  | resize(u8, u8)
+  | lend(u8, u8)  // A disk goes away, and comes back with something on it.
+  | back_up
+  | restore
+
+fn take_step(step: Step, label: Str, olga: TestClient, ann: TestClient) {
+  match step {
+    :upload(size) => expect send_file(ann, label, "x".repeat(size % 16)).status() is 201 | 507
+    :delete => {
+      listed = ann.get("/files")
+      if listed.int_at("files.size") > 0 {
+        expect ann.delete("/files/{listed.text_at("files.0.id")}").status() == 204
+      }
+    }
+    :retire(at) => order(olga, "/disks/{names[at % 3]}/retire")
+    :reinstate(at) => order(olga, "/disks/{names[at % 3]}/reinstate")
+    :resize(at, amount) => {
+      (disk, capacity) = (names[at % 3], 1 + Int(amount) % 40)
+      was = olga.get("/disks")
+      held = was.int_at("disks.{at % 3}.used") + strays_on(disk).values().sum()
+      is_too_small = capacity < held and capacity < was.int_at("disks.{at % 3}.capacity")
+      reply = olga.patch("/disks/{disk}", json.object().put("capacity", capacity).finish())
+      expect reply.status() == if is_too_small { 409 } else { 200 }
+    }
+    :lend(at, size) => {
+      disk = names[at % 3]
+      unmount(disk)
+      expect olga.get("/disks").json_at("disks.{at % 3}.is_online") == "false"
+      write_file("disks/unmounted-{disk}/junk-{label}", "?".repeat(size % 24))
+      mount(disk)
+    }
+    :back_up => back_up()
+    :restore => restore()
+  }
+}
+
+test "after any run of steps, no disk has been given a copy that doesn't fit beside its strays" (
+  steps: [Step; 24],
+) {
+  set_time_limit(5m)
+  with_server(() => {
+    olga = with_disks(names.map(name => (name[..], 30)))
+    ann = sign_up("ann")
+    back_up()
+    for i, step in steps {
+      before = names.map(disk => contents_of(disk))
+      take_step(step, "{i}", olga, ann)
+      wait(3s)
+
+      listed = olga.get("/disks")
+      for at, disk in names {
+        (now, strays) = (contents_of(disk), strays_on(disk))
+        if now.any((name, _) => not before[at].has(name) and not strays.has(name)) {
+          expect now.values().sum() <= listed.int_at("disks.{at}.capacity")
+        }
+      }
+    }
+  })
+}
+
+test "a copy that's under way isn't written past the strays that its disk comes back with" {
+  (is_move, junk) = (each(false, true), each(0, 1))
+  size = 1 << 20
+  with_server(() => {
+    olga = with_disks([("a1", size), ("b1", size)])
+    ann = sign_up("ann")
+    if is_move { expect send_file(ann, "x", "x".repeat(size)).status() == 201 }
+    order(olga, "/disks/a1/retire")
+    _ = tasks.all(
+      () => {
+        _ = with_disks([("c1", size)])
+        if not is_move { _ = send_file(ann.with_slow_body(4s), "x", "x".repeat(size)) }
+      },
+      () => {
+        while contents_of("c1").is_empty() { _ = tasks.sleep(100us) }
+        write_file(copy_path("c1", "junk"), "?".repeat(junk))
+        unmount("c1")
+        _ = olga.get("/disks")
+        mount("c1")
+        _ = olga.get("/disks")
+      },
+    )
+
+    expect consistently(70s, () => bytes_on("c1") <= size)
+    expect bytes_on("c1") == if junk == 0 { size } else { junk }
   })
 }
