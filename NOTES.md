@@ -1,16 +1,14 @@
 # Notes
 
 ## Open questions
-- **Should the store recover from an older backup of DATA?** It doesn't look at the disks to see
-  what has changed since. A file whose copies have all moved gets 503, the disks that have them can
-  show as empty or `retired`, and bytes that the backup doesn't know of aren't counted toward a
-  capacity. So back up after each drain or rebalancing. The alternative is a scan of the disks.
+None.
 
 ## Rules that must always hold
 1. Two copies of my file in one enclosure never count as two, and no copy is put in an enclosure
    where another will stay.
 2. An old copy of my file is removed only after its replacement has been read back and matched.
-3. No disk ever holds more than its capacity, even in the middle of a move or after a crash.
+3. The store never writes a disk past its capacity, counting the strays that it found there, even
+   in the middle of a move or after a crash.
 4. Once my upload is acknowledged, my file keeps all of its copies until I delete it.
 5. When I retire a disk, each file on it is either moved or reported to me.
 6. No other member can read or delete my files, and only an operator can change the disks.
@@ -33,7 +31,16 @@
 - A disk's directory has to exist, and to hold no other disk's folder and no old copies.
 - A disk is offline while its folder `copies-of-NAME` can't be found. It then takes no copies, and
   nothing leaves it for that reason alone. A mount that hangs can stall the server, so unmount it.
-- A capacity can't be lowered below what the disk holds.
+- A stray is a file in a disk's folder of copies, at any depth, that the records don't list for that
+  disk. Strays are counted, and each is logged, at each start and when a disk comes back online. An
+  offline disk has none. Lost records aren't rebuilt from them.
+- The server looks at each disk every 10 s, and before it uses or shows it. An absence between two
+  looks is noticed only if the disk's folder or directory has been replaced or renamed.
+- Stray bytes take up room for uploads, for moves and in the plan. A disk that they have overfilled
+  takes no copy, and one that's being written there is cut short, with 507 for an upload.
+- A disk whose folder can't be read through takes no copy until it can. The log says why, and the
+  plan treats it as offline.
+- A capacity can't be lowered below what the disk holds, counting its strays.
 - An upload needs a Content-Length. An upload or a download may last two hours.
 - `protection` counts copies that matched when they were written, even if one has since decayed or
   gone offline. A download logs a damaged copy, and retiring a bad disk replaces its copies.

@@ -28,7 +28,7 @@ In another terminal, declare two disks, store a file, and then replace one of th
 |-|-|-|
 | `OPERATOR_NAME`, `OPERATOR_PASSWORD` | | Adds an operator at the start, once for each name |
 | `HOST`, `PORT` | 127.0.0.1, 8080 | Where it listens |
-| `DATA` | data | The records of members, files and copies. **Back this up,** and again after files move: the disks can't rebuild it (NOTES.md) |
+| `DATA` | data | The records of members, files and copies. **Back this up,** and again after files move: the disks can't rebuild it |
 | `DISKS` | disks | Has a directory for each disk. If some are links, list their targets in `MORE_DISKS`, with commas between |
 | `COPIES` | 2 | Copies of each new file, from 1 to 8 |
 | `BATCH_MOVES`, `BATCH_BYTES` | 100, 256 MiB | The most in one batch. A second's rest follows each |
@@ -53,7 +53,7 @@ isn't checked,** so check the `sha256` of a file that you put together from rang
 | For operators | |
 |-|-|
 | `POST /disks` | Declares a disk by its `name`, `enclosure` and `capacity`. Files then move to it for its share |
-| `GET /disks` | Each disk's use, and its `status`: `active`, `draining`, or `retired` and safe to unplug |
+| `GET /disks` | Each disk's `used` bytes, its `strays` and `stray_bytes`, and its `status`: `active`, `draining`, or `retired` and safe to unplug |
 | `PATCH /disks/:name` | Corrects its `enclosure` or `capacity` |
 | `POST /disks/:name/retire`, `…/reinstate` | Starts draining it, or takes it back into use |
 | `GET /plan?offset=&limit=` | The `moves` that are left, by batch, those that are `failing`, and the `stuck` files |

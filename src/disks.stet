@@ -5,6 +5,7 @@ import server/saved_state
 import server/verbs { Verbs }
 import ./readers { Readers }
 import ./state { Capacity, Name, State, database }
+import ./strays { Presence }
 import ./volumes
 
 pub fn add_routes(edit router: http.Router<Text>) {
@@ -24,11 +25,13 @@ data DiskView is Json {
   capacity: Int,
   used: Int,
   copies: Int,
+  strays: Int,
+  stray_bytes: Int,
   status: Status,
   is_online: Bool,
 }
 
-fn view(state: State, name: Str, is_online: Bool, is_being_read: Bool) -> DiskView {
+fn view(state: State, name: Str, presence: Presence, is_being_read: Bool) -> DiskView {
   claim result.name == name
   claim (result.status is :active) == (state.disks.row(name)?.is_retiring == false)
   claim if state.is_valid() and result.status is not :active {
@@ -52,8 +55,10 @@ fn view(state: State, name: Str, is_online: Bool, is_being_read: Bool) -> DiskVi
     capacity: disk.capacity,
     used: disk.used,
     copies,
+    strays: presence.tally().count,
+    stray_bytes: presence.tally().bytes,
     status,
-    is_online,
+    is_online: presence is not :offline,
   }
 }
 
@@ -82,8 +87,12 @@ fn show(names: [Text]) -> List<DiskView> {
 
   claim before saved_state.Database<State>.state { Readers.is_reading_from never called }
 
+  presences = names.map(name => strays.look_at(name))  // This comes first, since it may wait.
   state = database.state()
-  names.map(name => view(state, name, volumes.is_online(name), Readers.is_reading_from(name)))
+  List.filled_by(
+    names.size,
+    i => view(state, names[i], presences[i], Readers.is_reading_from(names[i])),
+  )
 }
 
 // Adds the disk, as it is now, to the reply to a change. The change can't do that itself, since it
@@ -122,8 +131,9 @@ fn redeclare(
   name: Name,
   changes: Corrections,
 ) -> Response {
+  survey = strays.survey(database.state().disks.all().keys())
   saved = database.write(request, operator, (state, _) => {
-    state.redeclare_disk(name, changes.enclosure, changes.capacity)
+    state.redeclare_disk(name, changes.enclosure, changes.capacity, survey)
     http.empty(200)
   })
 

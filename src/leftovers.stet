@@ -6,6 +6,7 @@ import server/rules
 import server/saved_state
 import ./readers { Readers }
 import ./state { State, database }
+import ./strays
 import ./turns { Turn }
 import ./volumes
 
@@ -47,8 +48,10 @@ pub fn keep_sweeping() {
 // `backlog` has the files that this disk's last sweep didn't reach. It goes on with those, so that
 // copies that can never be erased don't hide the rest.
 fn sweep(disk: Str, edit backlog: List<Text>) {
+  // This also counts the disk's strays, at a start and when it's back, if no request has yet.
+  is_online = strays.look_at(disk) is not :offline
   if backlog.is_empty() {
-    if volumes.is_online(disk) { backlog += database.state().files_at(disk, :outgoing) }
+    if is_online { backlog += database.state().files_at(disk, :outgoing) }
     backlog += database.state().files_at(disk, :incoming)
   }
 

@@ -8,6 +8,7 @@ import ./leftovers
 import ./options
 import ./planner { Move }
 import ./state { Fault, StoredFile, database }
+import ./strays
 import ./turns { Turn }
 import ./volumes
 
@@ -66,9 +67,9 @@ fn urgent_moves() -> List<Move> {
 
 // It's empty if the server is stopping.
 fn plan_moves() -> List<Move> {
+  survey = strays.survey(database.state().disks.all().keys())
   state = database.state()
-  online = volumes.online_among(state.disks.all().keys())
-  cores.compute(() => state.plan(online).moves) else []
+  cores.compute(() => state.plan(survey).moves) else []
 }
 
 // A move that fails leaves the file as it was, for the next plan.
@@ -88,9 +89,18 @@ fn make_move(turn: Turn, move: Move) -> Bool {
   file = database.state().files.get(move.file_id) else return false
   source = good_source(move.file_id, file) else return give_up(move, :no_good_copy)
 
-  room = database.change(rules.no_caller(), (state, _) => state.begin_move(move)) else return false
+  survey = strays.survey([move.to])
+  if survey.stray_bytes.is_empty() { return false }  // The disk has gone offline.
+  room = database.change(rules.no_caller(), (state, _) => state.begin_move(move, survey))
+    else return false
 
-  found = volumes.copy_between(turn, source, room.disk, room.size) catch failure {
+  found = volumes.copy_between(
+    turn,
+    source,
+    room.disk,
+    room.size,
+    () => strays.check_room(room.disk),
+  ) catch failure {
     logging.warn("can't write a copy", [("file", "{move.file_id}"), ("why", "{failure}")])
     return give_up(move, :copy_failed)
   }

@@ -2,7 +2,14 @@
 // move is checked again as it's made, against the disks as they are then.
 import ./placement { Candidate }
 
-pub data PlanDisk { name: Text, enclosure: Text, capacity: Int, is_retiring: Bool, is_online: Bool }
+pub data PlanDisk {
+  name: Text,
+  enclosure: Text,
+  capacity: Int,
+  is_retiring: Bool,
+  is_online: Bool,
+  stray_bytes: Size = 0,
+}
 
 // `misses` is how many tries in a row at moving it have found no good copy.
 pub data PlanFile { id: Text, size: Size, homes: List<Text>, misses: Int = 0 }
@@ -79,8 +86,8 @@ spec fn keeps_moves(was: [Move], now: [Move]) -> Bool {
   every move in was { now.has(move) }
 }
 
-// The disks as they would be after the moves so far. Only kept copies take up room here, since the
-// others are about to be kept or erased.
+// The disks as they would be after the moves so far. Only strays and kept copies take up room here,
+// since other copies are about to be kept or erased.
 type Board { disks: Map<Text, PlanDisk>, free: Map<Text, Int>, moves: List<Move> = [] }
   claim every move in @moves { @disks.get(move.to)?.is_retiring == false }
   claim every method {
@@ -92,7 +99,7 @@ fn Board.new(disks: [PlanDisk], files: [PlanFile]) -> Board {
 
   var board = Board {
     disks: Map.of(disks, disk => (disk.name, disk)),
-    free: Map.of(disks, disk => (disk.name, disk.capacity)),
+    free: Map.of(disks, disk => (disk.name, disk.capacity - disk.stray_bytes)),
   }
 
   for file in files {

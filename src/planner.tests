@@ -36,7 +36,7 @@ fn can_take(disks: [PlanDisk], files: [PlanFile], moved: PlanFile, from: Str, to
   target = named(disks, to)
   target.is_online
     and not target.is_retiring
-    and load_on(files, to) + moved.size <= target.capacity
+    and load_on(files, to) + target.stray_bytes + moved.size <= target.capacity
     and not shares_enclosure(disks, moved, from, to)
 }
 
@@ -47,7 +47,8 @@ fn bad_homes_of(disks: [PlanDisk], checked: PlanFile) -> List<Text> {
   })
 }
 
-// Any disks and any files that fit on them, including files with copies in one enclosure.
+// Any disks and any files that fit on them, including files with copies in one enclosure. Some
+// disks also have strays, which may overfill them.
 fn random_store(seed: u64) -> (List<PlanDisk>, List<PlanFile>) {
   var rng = random.new(seed), disks = List<PlanDisk>(), files = List<PlanFile>()
   for i in 0..1 + rng.below(7) {
@@ -63,6 +64,10 @@ fn random_store(seed: u64) -> (List<PlanDisk>, List<PlanFile>) {
     rng.shuffle(edit roomy)
     homes = roomy.first_items(1 + rng.below(3)).map(each => each.name)
     if not homes.is_empty() { files.push(file("file {i}", size, homes)) }
+  }
+
+  for edit each in disks {
+    if rng.below(3) == 0 { each.stray_bytes = Size(rng.below(20)) }
   }
 
   (disks, files)

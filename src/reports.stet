@@ -6,7 +6,7 @@ import server/verbs { Verbs }
 import ./options
 import ./planner { BatchLimits, Cause, Move, Obstacle, Plan }
 import ./state { Fault, State, database }
-import ./volumes
+import ./strays
 
 pub fn add_routes(edit router: http.Router<Text>) {
   // A plan looks at every file.
@@ -79,9 +79,9 @@ spec fn Window.has(self, at: Int) -> Bool { @offset <= at < @offset + @limit }
 
 // The plan is worked out from the records at each request, so it's never out of date.
 fn show(_: Staff<Text>, request: Request, window: Window) -> PlanView {
-  online = volumes.online_among(database.state().disks.all().keys())
+  survey = strays.survey(database.state().disks.all().keys())
   (limits, people) = (options.current().batch, database.members())
-  database.read(request, state => view(state, people, state.plan(online), limits, window))
+  database.read(request, state => view(state, people, state.plan(survey), limits, window))
 }
 
 fn view(

@@ -8,6 +8,7 @@ import ./options { Quota }
 import ./placement { Candidate }
 import ./planner { Move, Plan, PlanDisk, PlanFile }
 import ./stages { Stage, StageKind, StoredCopy }
+import ./strays { Survey }
 import ./turns { Turn }
 import ./volumes { Digest, Erased, ReadBack }
 
@@ -286,10 +287,18 @@ pub fn State.add_disk(edit self, name: Str, enclosure: Str, capacity: Capacity) 
 }
 
 // Corrects what was declared about a disk. Its copies stay until they're moved.
-pub fn State.redeclare_disk(edit self, name: Str, enclosure: Name?, capacity: Capacity?) {
+// A disk that strays have overfilled may keep its capacity, or be given more.
+pub fn State.redeclare_disk(
+  edit self,
+  name: Str,
+  enclosure: Name?,
+  capacity: Capacity?,
+  survey: Survey,
+) {
   disk = error.found(@disks.get(name))
   new_capacity = capacity else disk.capacity
-  if new_capacity < disk.used {
+  held = disk.used + (survey.stray_bytes.get(name) else 0)
+  if new_capacity < disk.capacity and new_capacity < held {
     fail error.conflict("the disk already holds more than that", code: "too_small")
   }
 
@@ -320,14 +329,15 @@ pub fn State.enclosures_of(self, disks: [Text]) -> List<Text> {
 }
 
 // The disks that may take new copies.
-fn State.candidates(self, online: Set<Text>) -> List<Candidate> {
+fn State.candidates(self, survey: Survey) -> List<Candidate> {
   @disks.all().to_list().filter_map(((name, disk)) => {
-    if disk.is_retiring or not online.has(name) { return none }
+    if disk.is_retiring { return none }
+    stray_bytes = try survey.stray_bytes.get(name)
     Candidate {
       name,
       enclosure: disk.enclosure,
       capacity: disk.capacity,
-      free: disk.capacity - disk.used,
+      free: disk.capacity - disk.used - stray_bytes,
     }
   })
 }
@@ -370,22 +380,28 @@ spec fn State.has_reserved(self, room: Reservation) -> Bool {
     and stored.size == room.size
 }
 
-// Returns none, and changes nothing, if the disk is retiring, hasn't the room, or still has another
-// copy of this file.
-pub fn State.reserve(edit self, file_id: Str, disk_name: Str, size: Size) -> Reservation? {
+// Returns none, and changes nothing, if the disk is retiring, isn't in the survey, hasn't the room,
+// or still has another copy of this file.
+pub fn State.reserve(
+  edit self,
+  file_id: Str,
+  disk_name: Str,
+  size: Size,
+  survey: Survey,
+) -> Reservation? {
   claim (result is not none)
     == ((old @disks).row(disk_name) is some(disk)
       and not disk.is_retiring
-      and disk.used + size <= disk.capacity
+      and survey.stray_bytes.get(disk_name) is some(stray_bytes)
+      and disk.used + stray_bytes + size <= disk.capacity
       and (old @copies).row((file_id, disk_name)) is none)
   claim if result is some(room) {
     room == Reservation { file_id, disk: disk_name, size } and @has_reserved(room)
   }
 
   var disk = @disks.get(disk_name) else panic("disks are never removed")
-  if disk.is_retiring or size > disk.capacity - disk.used or @copies.has((file_id, disk_name)) {
-    return none
-  }
+  free = disk.capacity - disk.used - (try survey.stray_bytes.get(disk_name))
+  if disk.is_retiring or size > free or @copies.has((file_id, disk_name)) { return none }
 
   disk.used += size
   @disks.put(disk_name, disk)
@@ -393,13 +409,13 @@ pub fn State.reserve(edit self, file_id: Str, disk_name: Str, size: Size) -> Res
   Reservation { file_id, disk: disk_name, size }
 }
 
-// Reserves room for each copy of a new file, on disks that are `online`.
+// Reserves room for each copy of a new file, on disks that are in the survey.
 pub fn State.reserve_upload(
   edit self,
   id: Str,
   size: Size,
   wanted: Size,
-  online: Set<Text>,
+  survey: Survey,
 ) -> List<Reservation> {
   claim if succeeds {
     result.size == wanted and every room in result {
@@ -407,14 +423,14 @@ pub fn State.reserve_upload(
     }
   }
 
-  chosen = placement.choose(placement.rank(id, @candidates(online)), size, wanted)
+  chosen = placement.choose(placement.rank(id, @candidates(survey)), size, wanted)
   if chosen.size < wanted {
     fail error.new(507, "too few enclosures have room for this file", code: "no_room")
   }
 
   var rooms = List<Reservation>()
   for disk in chosen {
-    rooms.push(@reserve(id, disk.name, size) else panic("a chosen disk has room"))
+    rooms.push(@reserve(id, disk.name, size, survey) else panic("a chosen disk has room"))
   }
 
   rooms
@@ -559,7 +575,7 @@ fn State.keep_copy(edit self, id: Str, file: StoredFile, disk: Str, found: ReadB
 
 // ## Moves
 
-pub fn State.plan(self, online: Set<Text>) -> Plan {
+pub fn State.plan(self, survey: Survey) -> Plan {
   claim @is_covered_by(result)
   claim every move in result.moves { @disks.row(move.to)?.is_retiring == false }
 
@@ -568,7 +584,8 @@ pub fn State.plan(self, online: Set<Text>) -> Plan {
     enclosure: disk.enclosure,
     capacity: disk.capacity,
     is_retiring: disk.is_retiring,
-    is_online: online.has(name),
+    is_online: survey.stray_bytes.has(name),
+    stray_bytes: survey.stray_bytes.get(name) else 0,
   })
 
   files = @files.all().map(row => plan_file(row.key(), row.value()))
@@ -599,13 +616,13 @@ pub spec fn State.is_covered_by(self, plan: Plan) -> Bool {
 }
 
 // Reserves room for the new copy. Returns none if the move isn't possible now.
-pub fn State.begin_move(edit self, move: Move) -> Reservation? {
+pub fn State.begin_move(edit self, move: Move, survey: Survey) -> Reservation? {
   claim if result is some(room) {
     room.file_id == move.file_id and room.disk == move.to and @has_reserved(room)
   }
 
   file = try @after_move(move)
-  room = @reserve(move.file_id, move.to, file.size)
+  room = @reserve(move.file_id, move.to, file.size, survey)
   if room is none { @record_fault(move, :target_busy) }
   room
 }

@@ -8,11 +8,16 @@ import system { FakeDisk }
 import ./helpers { in_turn, write_copy }
 import ./options
 import ./stages { forged_copy }
+import ./strays { forged_survey }
 
 with Fs, Disk, FileInfo, FileControl = FakeDisk.new(),
   settings.Given = settings.give(options.Options { disks_folder: "disks" })
 
 const digest: Digest = [7; 32]
+
+fn no_strays() -> Survey {
+  forged_survey(Map.of(["a1", "a2", "b1", "b2"], disk => (copy disk, 0)))
+}
 
 fn file_on(take homes: List<Text>, owner: Str = "ann") -> StoredFile {
   StoredFile { owner, name: "x", size: 0, sha256: digest, uploaded_at: Moment.epoch(), homes }
@@ -30,12 +35,12 @@ fn sample() -> State {
   var state = State {}
   for name in ["a1", "a2", "b1", "b2"] {
     state.add_disk(name, name[..1], 100)
-    expect state.reserve("f", name, 0) is not none
+    expect state.reserve("f", name, 0, no_strays()) is not none
   }
 
   for name in ["a1", "b1"] { state.set_stage("f", name, :kept(digest)) }
   state.files.put("f", file_on(["a1", "b1"]))
-  expect state.reserve("new", "a1", 10) is not none
+  expect state.reserve("new", "a1", 10, no_strays()) is not none
   state.add_disk("old", "d", 100)
   state.set_retiring("old", true)
   state
@@ -57,12 +62,12 @@ fn State.set_used(edit self, name: Str, used: Size) {
 
 test "only an operator can change the disks" {
   rule = "only an operator can change the disks"
-  expect broken_rule(state => { _ = state.reserve("other", "b1", 5) }) == ""
+  expect broken_rule(state => { _ = state.reserve("other", "b1", 5, no_strays()) }) == ""
   expect broken_rule(state => state.add_disk("c1", "c", 100)) == rule
   expect broken_rule(state => state.disks.remove("b1")) == rule
   expect broken_rule(state => state.set_paused(true)) == rule
   expect broken_rule(state => state.set_retiring("b1", true)) == rule
-  expect broken_rule(state => state.redeclare_disk("b1", "c", none)) == rule
+  expect broken_rule(state => state.redeclare_disk("b1", "c", none, no_strays())) == rule
   expect broken_rule(state => {
     _ = state.disks.update("b1", disk => { disk.capacity = 7 })
   }) == rule
@@ -109,12 +114,12 @@ test "a copy never goes back a stage, and a kept one keeps its hash" {
 
 test "a copy takes up room from its reservation until its release" {
   var state = sample()
-  expect state.reserve("new", "a1", 1) is none
-  expect state.reserve("big", "a1", 91) is none
-  expect state.reserve("big", "a1", 90) is not none
+  expect state.reserve("new", "a1", 1, no_strays()) is none
+  expect state.reserve("big", "a1", 91, no_strays()) is none
+  expect state.reserve("big", "a1", 90, no_strays()) is not none
 
   in_turn("new", turn => { expect state.discard_incoming(turn) == ["a1"] })
-  expect state.reserve("small", "a1", 1) is none
+  expect state.reserve("small", "a1", 1, no_strays()) is none
 
   io.make_folders("disks/a1/copies-of-a1")
   for _ in 0..2 {
@@ -196,7 +201,7 @@ test "a copy is kept only while its file counts on it" {
 test "a file is added only if every copy reads back as it was sent" {
   second = each("hello", "hellp", "hell", "hello!")
   var state = sample()
-  for disk in ["a1", "b1"] { expect state.reserve("g", disk, 5) is not none }
+  for disk in ["a1", "b1"] { expect state.reserve("g", disk, 5, no_strays()) is not none }
 
   tx = saved_state.fake_tx("ann", Moment.epoch())
   file = StoredFile { ..file_on(["a1", "b1"]), name: "y", size: 5, sha256: sha256.sha256("hello") }

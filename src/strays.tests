@@ -1,3 +1,4 @@
+import file_details
 import io
 import json
 import tasks
@@ -10,6 +11,8 @@ import ./scenes {
 }
 
 with scenarios
+
+pub fn forged_survey(take stray_bytes: Map<Text, Size>) -> Survey { Survey { stray_bytes } }
 
 // The `used`, `strays` and `stray_bytes` of the disk at this place in the list.
 fn figures(operator: TestClient, at: Int) -> List<Int> {
@@ -59,6 +62,58 @@ test "a disk that comes back with a stray takes no copy that doesn't fit beside 
   })
 }
 
+test "a disk that was away unnoticed is counted once, subfolders and all, by whoever needs it" {
+  with_server(() => {
+    olga = with_disks([("a1", 100), ("b1", 100)])
+    ann = sign_up("ann")
+    since = checkpoint()
+    unmount("a1")
+    write_file("disks/unmounted-a1/old/photos/junk", "?".repeat(90))
+    mount("a1")
+
+    statuses =
+      simulate(only: [], () => tasks.map_index(4, i => send_file(ann, "{i}", "1234").status()))
+    expect statuses.sorted() == [201, 201, 507, 507] and figures(olga, 0) == [8, 1, 90]
+    expect since.log_lines().count(line => line.contains("old/photos/junk")) == 1
+
+    unmount("a1")
+    expect figures(olga, 0) == [8, 0, 0]
+  })
+}
+
+test "a disk that strays have overfilled takes not even an empty copy, but can be corrected" {
+  with_server(() => {
+    olga = with_disks([("a1", 100), ("b1", 100)])
+    ann = sign_up("ann")
+    write_file(copy_path("a1", "junk"), "?".repeat(120))
+    start([])
+    expect send_file(ann, "empty", "").status() == 507
+    for change in [
+      `{"enclosure":"z"}`,
+      `{"capacity":100}`,
+      `{"capacity":110}`,
+      `{"capacity":120}`,
+    ] {
+      expect olga.patch("/disks/a1", change).status() == 200
+    }
+
+    expect send_file(ann, "empty", "").status() == 201
+  })
+}
+
+test "a disk takes no copy until its strays can be counted" {
+  with_server(() => {
+    _ = with_disks([("a1", 100), ("b1", 100)])
+    ann = sign_up("ann")
+    file_details.chmod("disks/a1/copies-of-a1", 0o300)
+    start([])
+    expect send_file(ann, "x", "hello").status() == 507
+
+    file_details.chmod("disks/a1/copies-of-a1", 0o700)
+    expect send_file(ann, "x", "hello").status() == 201
+  })
+}
+
 const names: List<Text> = ["a1", "b1", "c1"]
 
 // The size of each file in a disk's folder, by its name. It's empty if the disk is offline.
@@ -72,7 +127,7 @@ fn contents_of(disk: Str) -> Map<Text, Int> {
 fn strays_on(disk: Str) -> Map<Text, Int> {
   rows = stored_rows("copies")
   var found = contents_of(disk)
-  found.retain((name, _) => not rows.any(row => row.key == json.encode([name, disk])))
+  found.retain((name, _) => not rows.any(row => row.key == "\"{name}\", \"{disk}\""))
   found
 }
 
@@ -133,6 +188,7 @@ test "after any run of steps, no disk has been given a copy that doesn't fit bes
       listed = olga.get("/disks")
       for at, disk in names {
         (now, strays) = (contents_of(disk), strays_on(disk))
+        expect figures(olga, at)[1..] == [strays.size, strays.values().sum()]
         if now.any((name, _) => not before[at].has(name) and not strays.has(name)) {
           expect now.values().sum() <= listed.int_at("disks.{at}.capacity")
         }
@@ -143,7 +199,7 @@ test "after any run of steps, no disk has been given a copy that doesn't fit bes
 
 test "a copy that's under way isn't written past the strays that its disk comes back with" {
   (is_move, junk) = (each(false, true), each(0, 1))
-  size = 1 << 20
+  size = 8 << 20
   with_server(() => {
     olga = with_disks([("a1", size), ("b1", size)])
     ann = sign_up("ann")
@@ -160,7 +216,7 @@ test "a copy that's under way isn't written past the strays that its disk comes 
         unmount("c1")
         _ = olga.get("/disks")
         mount("c1")
-        _ = olga.get("/disks")
+        expect figures(olga, 2)[2] == junk and bytes_on("c1") < size
       },
     )
 

@@ -11,6 +11,7 @@ import ./files { FileView }
 import ./leftovers
 import ./options
 import ./state { Reservation, State, StoredFile, database }
+import ./strays
 import ./turns { Turn }
 import ./volumes { Digest, ReadBack }
 
@@ -68,12 +69,12 @@ fn store(
   }
 
   id = turn.file_id
-  online = volumes.online_among(database.state().disks.all().keys())
+  survey = strays.survey(database.state().disks.all().keys())
   (wanted, quota) = (options.current().copies, options.current().quota)
   rooms = database.change(caller, (state, tx) => {
     state.check_name_is_free(tx.user_id, name)
     state.admit_upload(id, tx.user_id, size, quota)
-    state.reserve_upload(id, size, wanted, online)
+    state.reserve_upload(id, size, wanted, survey)
   })
 
   homes = rooms.map(room => room.disk)
@@ -108,6 +109,7 @@ fn write_copies(
   var hash = sha256.Sha256.new()
   out.each_chunk(request, chunk => {
     hash.add(chunk)
+    for room in rooms { strays.check_room(room.disk) }
     for edit writer in writers { writer.add(chunk) }
   })
 

@@ -4,8 +4,10 @@
 // another has been mounted in its place, and nothing is then written to the wrong drive.
 import cores
 import error
+import file_details
 import io
 import sha256
+import system
 import tasks
 import ./options
 import ./turns { Turn }
@@ -42,12 +44,42 @@ pub fn prepare(disk: Str) {
   io.make_folders(folder_of(disk))
 }
 
-// A disk that can't even be looked at, as after a hardware fault, is offline too.
-pub fn is_online(disk: Str) -> Bool {
-  is_folder(folder_of(disk)) catch _ { false }
+// Stays the same while a disk stays in place, whatever is written to its folder. A new one shows
+// that the disk has been away, even if nobody looked meanwhile.
+pub type Mount { device: Int, inode: Int, directory_changed: system.FileTime }
+
+// It's none if the disk is offline. So is one that can't even be looked at, as after a hardware
+// fault.
+pub fn mount_of(disk: Str) -> Mount? {
+  folder = try (io.stat(folder_of(disk)) catch _ { none })
+  if folder.kind is not :folder { return none }
+  directory = try (file_details.metadata(directory_of(disk), follow: true) catch _ { none })
+  Mount { device: folder.device, inode: folder.inode, directory_changed: directory.changed }
 }
 
-pub fn online_among(disks: [Text]) -> Set<Text> { Set.of(disks.filter(disk => is_online(disk))) }
+pub fn is_online(disk: Str) -> Bool { mount_of(disk) is not none }
+
+// The size of each file in a disk's folder, at any depth, by its path from there.
+pub fn sizes_on(disk: Str, except: fn(Str) -> Bool) -> Map<Text, Size> {
+  var sizes = Map<Text, Size>()
+  for name in io.list_names(folder_of(disk)) {
+    path = path_of(disk, name)
+    if not tasks.yield_now() { fail io.error(path, :canceled) }
+    if except(name) { continue }
+
+    stat = io.stat_no_follow(path) else continue  // It has just been erased.
+    if stat.kind is not :folder {
+      sizes[name] = Size(stat.size)
+      continue
+    }
+
+    for entry in io.walk(path, enter: _ => true) {
+      if entry.stat.kind is not :folder { sizes["{name}/{entry.name}"] = Size(entry.stat.size) }
+    }
+  }
+
+  sizes
+}
 
 fn is_folder(path: Path) -> Bool { io.stat(path)?.kind == :folder }
 
@@ -116,10 +148,21 @@ pub fn Writer.finish(take self) -> ReadBack {
   ReadBack { disk: @disk, file_id: @turn.file_id, size: found.size, sha256: found.sha256 }
 }
 
-pub fn copy_between(turn: Turn, source: Str, target: Str, size: Size) -> ReadBack {
+// `check_room` is called before each write, and fails to stop it.
+pub fn copy_between(
+  turn: Turn,
+  source: Str,
+  target: Str,
+  size: Size,
+  check_room: fn() fails error.Error,
+) -> ReadBack {
   original = open_copy(source, turn.file_id, size)
   var writer = create(turn, target, size), at: Size = 0
-  while original.next_at(edit at) is some(chunk) { writer.add(chunk) }
+  while original.next_at(edit at) is some(chunk) {
+    check_room()
+    writer.add(chunk)
+  }
+
   writer.finish()
 }
 

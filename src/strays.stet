@@ -1,0 +1,100 @@
+// Counts the strays: the files in a disk's folder that the records don't list for that disk, as
+// after an older backup of them is restored. No count is saved, so each start makes new ones.
+import error
+import logging
+import tasks
+import server/slots
+import ./state { database }
+import ./volumes { Mount }
+
+pub data Tally { count: Size = 0, bytes: Size = 0 }
+
+// A disk is uncounted if its folder is there, but couldn't be read through.
+pub type Presence = offline | uncounted | counted(Tally)
+
+// The strays that are known of. An offline disk has none.
+pub fn Presence.tally(self) -> Tally {
+  if self is :counted(tally) { tally } else { Tally {} }
+}
+
+// Counts a disk's strays first, unless that's been done since it came online.
+pub fn look_at(disk: Str) -> Presence {
+  if known(disk) is some(presence) { return presence }
+
+  // Whoever else needs the count waits for it, and doesn't make another.
+  slots.run_when_free("strays of {disk}", () => 1, forever, () => known(disk) else count(disk))
+    else :uncounted
+}
+
+// The stray bytes on each disk that's online and counted. No other may take a copy. Only `survey`
+// makes one, so no room can be handed out without a look at the disk.
+pub type Survey { pub readonly stray_bytes: Map<Text, Size> }
+
+pub fn survey(disks: [Text]) -> Survey {
+  var stray_bytes = Map<Text, Size>()
+  for disk in disks {
+    if look_at(disk) is :counted(tally) { stray_bytes[disk] = tally.bytes }
+  }
+
+  Survey { stray_bytes }
+}
+
+// Fails if strays that were found after a copy was begun have taken its room.
+pub fn check_room(disk: Str) {
+  stored = database.state().disks.get(disk) else panic("disks are never removed")
+  if stored.used + Counts.bytes_on(disk) > stored.capacity {
+    fail error.new(507, "a disk turned out to have too little room", code: "no_room")
+  }
+}
+
+// Returns none if the disk needs counting.
+fn known(disk: Str) -> Presence? {
+  mount = volumes.mount_of(disk) else {
+    Counts.forget_disk(disk)
+    return :offline
+  }
+
+  :counted(try Counts.tally_of(disk, mount))
+}
+
+fn count(disk: Str) -> Presence {
+  mount = volumes.mount_of(disk) else return :offline
+
+  // A copy's row is saved before its first byte and outlasts its last. So the records are asked
+  // about each name after it's been listed, and before it's measured.
+  sizes = volumes.sizes_on(
+    disk,
+    except: name => database.state().copies.has((name, disk)),
+  ) catch e {
+    logging.warn("can't count a disk's strays", [("disk", "{disk}"), ("why", "{e}")])
+    return :uncounted
+  }
+
+  if volumes.mount_of(disk) != mount { return :uncounted }  // It may have missed some.
+  for name, size in sizes {
+    logging.warn("found a stray", [("disk", "{disk}"), ("file", "{name}"), ("bytes", "{size}")])
+    if not tasks.yield_now() { return :uncounted }
+  }
+
+  tally = Tally { count: sizes.size, bytes: sizes.values().sum() }
+  Counts.put(disk, Count { mount, tally })
+  :counted(tally)
+}
+
+data Count { mount: Mount, tally: Tally }
+
+locked port Counts = CountsByDisk { put, forget_disk, tally_of, bytes_on }
+default Counts = CountsByDisk {}
+
+type CountsByDisk { by_disk: Map<Text, Count> = Map() }
+
+fn CountsByDisk.put(edit self, disk: Str, take found: Count) { @by_disk[disk] = found }
+
+fn CountsByDisk.forget_disk(edit self, disk: Str) { @by_disk.swap_remove(disk) }
+
+fn CountsByDisk.tally_of(self, disk: Str, mount: Mount) -> Tally? {
+  found = try @by_disk.get(disk)
+  if found.mount == mount { found.tally } else { none }
+}
+
+fn CountsByDisk.bytes_on(self, disk: Str) -> Size { @by_disk.get(disk)?.tally.bytes else 0 }
