@@ -3,7 +3,8 @@ import io
 import json
 import tasks
 import server/scenarios {
-  TestClient, becomes_true, checkpoint, consistently, start, stored_rows, wait, write_file,
+  TestClient, becomes_true, checkpoint, consistently, remove_file, start, stored_rows, wait,
+  write_file,
 }
 import ./scenes {
   back_up, bytes_on, copy_path, disks_with, mount, restore, send_file, sign_up, unmount, with_disks,
@@ -13,6 +14,8 @@ import ./scenes {
 with scenarios
 
 pub fn forged_survey(take stray_bytes: Map<Text, Size>) -> Survey { Survey { stray_bytes } }
+
+const sixty = "x".repeat(60)
 
 // The `used`, `strays` and `stray_bytes` of the disk at this place in the list.
 fn figures(operator: TestClient, at: Int) -> List<Int> {
@@ -27,7 +30,7 @@ test "copies that a restored backup doesn't know of take up room, and are left a
     olga = with_disks([("a1", 100), ("b1", 100)])
     ann = sign_up("ann")
     back_up()
-    lost = send_file(ann, "lost", "x".repeat(60)).text_at("id")
+    lost = send_file(ann, "lost", sixty).text_at("id")
     since = checkpoint()
     restore()
 
@@ -37,7 +40,7 @@ test "copies that a restored backup doesn't know of take up room, and are left a
     expect olga.patch("/disks/a1", `{"capacity":99}`).status() == 409
 
     wait(1m)
-    expect disks_with(lost, "x".repeat(60)) == ["a1", "b1"]
+    expect disks_with(lost, sixty) == ["a1", "b1"]
     expect since.log_lines().count(line => line.contains("stray") and line.contains(lost)) == 2
   })
 }
@@ -111,6 +114,40 @@ test "a disk takes no copy until its strays can be counted" {
 
     file_details.chmod("disks/a1/copies-of-a1", 0o700)
     expect send_file(ann, "x", "hello").status() == 201
+  })
+}
+
+// Runs a scene in which the restored records have Ann's file on a1 and b1, and the mover paused,
+// though the file has since moved off the disks that are `drained`.
+fn with_forgotten_moves(drained: [Str], scene: fn(TestClient, TestClient, Str)) {
+  with_server(() => {
+    olga = with_disks([("a1", 200), ("b1", 200)])
+    ann = sign_up("ann")
+    id = send_file(ann, "x", sixty).text_at("id")
+    order(olga, "/plan/pause")
+    _ = with_disks([("a2", 200), ("b2", 200)])
+    back_up()
+    for disk in drained { order(olga, "/disks/{disk}/retire") }
+    order(olga, "/plan/resume")
+    wait(5s)
+    restore()
+    scene(olga, ann, id)
+  })
+}
+
+test "a disk with a file's only bytes isn't retired until they've been taken off by hand" {
+  with_forgotten_moves(["a1", "b1"], (olga, ann, id) => {
+    expect disks_with(id, sixty) == ["a2", "b2"] and ann.get("/files/{id}/content").status() == 503
+    reply = olga.post("/disks/a2/retire", "")
+    expect reply.text_at("status") == "draining" and reply.int_at("strays") == 1
+
+    // This is how README.md says to put a copy back.
+    write_file(copy_path("a1", id), sixty)
+    remove_file(copy_path("a2", id))
+    start([])
+    listed = olga.get("/disks")
+    expect listed.text_at("disks.1.status") == "retired" and listed.int_at("disks.1.strays") == 0
+    expect ann.get("/files/{id}/content").body == sixty
   })
 }
 
