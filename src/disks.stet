@@ -35,7 +35,7 @@ fn view(state: State, name: Str, presence: Presence, is_being_read: Bool) -> Dis
   claim result.name == name
   claim (result.status is :active) == (state.disks.row(name)?.is_retiring == false)
   claim if state.is_valid() and result.status is not :active {
-    (result.status is :retired) == (is_safe_to_unplug(state, name) and not is_being_read)
+    (result.status is :retired) == (is_safe_to_unplug(state, name) and not is_being_read and has_no_stray(presence))
   }
 
   disk = state.disks.get(name) else panic("disks are never removed")
@@ -66,6 +66,14 @@ spec fn is_safe_to_unplug(state: State, disk: Str) -> Bool {
   every id: Text {
     state.files.row(id)?.homes.has(disk) != true
       and state.copies.row((id, disk))?.stage != :incoming
+  }
+}
+
+spec fn has_no_stray(presence: Presence) -> Bool {
+  match presence {
+    :offline => true
+    :uncounted => false
+    :counted(tally) => tally.count == 0
   }
 }
 

@@ -104,15 +104,18 @@ test "a disk that strays have overfilled takes not even an empty copy, but can b
   })
 }
 
-test "a disk takes no copy until its strays can be counted" {
+test "a disk takes no copy, and isn't retired, until its strays can be counted" {
   with_server(() => {
-    _ = with_disks([("a1", 100), ("b1", 100)])
+    olga = with_disks([("a1", 100), ("b1", 100)])
     ann = sign_up("ann")
     file_details.chmod("disks/a1/copies-of-a1", 0o300)
     start([])
     expect send_file(ann, "x", "hello").status() == 507
+    expect olga.post("/disks/a1/retire", "").text_at("status") == "draining"
 
     file_details.chmod("disks/a1/copies-of-a1", 0o700)
+    expect olga.get("/disks").text_at("disks.0.status") == "retired"
+    order(olga, "/disks/a1/reinstate")
     expect send_file(ann, "x", "hello").status() == 201
   })
 }
@@ -148,6 +151,17 @@ test "a disk with a file's only bytes isn't retired until they've been taken off
     listed = olga.get("/disks")
     expect listed.text_at("disks.1.status") == "retired" and listed.int_at("disks.1.strays") == 0
     expect ann.get("/files/{id}/content").body == sixty
+  })
+}
+
+test "even an empty stray keeps a disk draining, except while it's offline" {
+  with_server(() => {
+    olga = with_disks([("a1", 100)])
+    unmount("a1")
+    write_file("disks/unmounted-a1/junk", "")
+    expect olga.post("/disks/a1/retire", "").text_at("status") == "retired"
+    mount("a1")
+    expect olga.get("/disks").text_at("disks.0.status") == "draining"
   })
 }
 
@@ -209,7 +223,7 @@ fn take_step(step: Step, label: Str, olga: TestClient, ann: TestClient) {
   }
 }
 
-test "after any run of steps, no disk has been given a copy that doesn't fit beside its strays" (
+test "after any run of steps, each stray is shown, keeps its room and keeps its disk from retiring" (
   steps: [Step; 24],
 ) {
   set_time_limit(5m)
@@ -226,6 +240,7 @@ test "after any run of steps, no disk has been given a copy that doesn't fit bes
       for at, disk in names {
         (now, strays) = (contents_of(disk), strays_on(disk))
         expect figures(olga, at)[1..] == [strays.size, strays.values().sum()]
+        expect strays.is_empty() or listed.text_at("disks.{at}.status") != "retired"
         if now.any((name, _) => not before[at].has(name) and not strays.has(name)) {
           expect now.values().sum() <= listed.int_at("disks.{at}.capacity")
         }
