@@ -13,7 +13,7 @@ None.
 5. When I retire a disk, each file on it is either moved or reported to me.
 6. No other member can read or delete my files, and only an operator can change the disks.
 7. A download that completes with 200 gives me exactly what I uploaded.
-8. No file or download depends on a disk that's shown as `retired`.
+8. No file or download depends on a disk that's shown as `retired`, and it has no known stray.
 
 ## Other rules
 - A file has two copies, unless the operator sets COPIES. An upload that can't have them all, each
@@ -38,8 +38,8 @@ None.
   looks is noticed only if the disk's folder or directory has been replaced or renamed.
 - Stray bytes take up room for uploads, for moves and in the plan. A disk that they have overfilled
   takes no copy, and one that's being written there is cut short, with 507 for an upload.
-- A disk whose folder can't be read through takes no copy until it can. The log says why, and the
-  plan treats it as offline.
+- A disk whose folder can't be read through takes no copy, and isn't `retired`, until it can or
+  it's unmounted. The log says why, and the plan treats it as offline.
 - A capacity can't be lowered below what the disk holds, counting its strays.
 - An upload needs a Content-Length. An upload or a download may last two hours.
 - `protection` counts copies that matched when they were written, even if one has since decayed or
@@ -58,8 +58,8 @@ None.
   is retired meanwhile is accepted, and then moved.
 - A copy that's been given up keeps its room until it's erased, which waits for its downloads to
   end and its disk to be online. So a retired disk that's dead still shows some use.
-- A retiring disk stays `draining` while any download reads from it, even of a file since deleted.
-  A copy that's only waiting to be erased doesn't hold it up.
+- A retiring disk stays `draining` while it has any stray, or any download reads from it, even of a
+  file since deleted. A copy that's only waiting to be erased doesn't hold it up.
 - A change to a disk that's repeated with its idempotency key isn't made again, but its reply shows
   the disk as it is now.
 - Copies on retiring disks, or in an enclosure with another, move before any others, largest first.

@@ -95,8 +95,8 @@ file's id lead to the right path, the counting of downloads, that room is given 
 erase, and that all of this holds through crashes, power failures and full disks.
 
 **What operators see.** These are proved:
-- A retiring disk is shown as `retired` exactly when no file counts on it, no copy is on its way
-  and, after that was seen, it was found to have no download.
+- A retiring disk is shown as `retired` exactly when no file counts on it, no copy is on its way,
+  it was found to be offline or to have no stray, and it was then found to have no download.
 - In every plan, each copy on a retiring disk has a move, or its file is reported as stuck. No move
   goes to a retiring disk, and the report counts and pages through all of the moves and stuck files.
 - The length that's worked out for a batch is as long as its limits allow, and only a single larger

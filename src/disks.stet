@@ -16,7 +16,8 @@ pub fn add_routes(edit router: http.Router<Text>) {
   router.write("POST /disks/:name/reinstate", reinstate)
 }
 
-// No file or download counts on a retired disk, or is about to, so it can be unplugged.
+// No file or download counts on a retired disk, or is about to, and it has no known stray. So it
+// can be unplugged.
 type Status = active | draining | retired
 
 data DiskView is Json {
@@ -35,15 +36,17 @@ fn view(state: State, name: Str, presence: Presence, is_being_read: Bool) -> Dis
   claim result.name == name
   claim (result.status is :active) == (state.disks.row(name)?.is_retiring == false)
   claim if state.is_valid() and result.status is not :active {
-    (result.status is :retired) == (is_safe_to_unplug(state, name) and not is_being_read and has_no_stray(presence))
+    (result.status is :retired)
+      == (is_safe_to_unplug(state, name) and not is_being_read and has_no_stray(presence))
   }
 
   disk = state.disks.get(name) else panic("disks are never removed")
   copies = state.count_at(name, :kept)
   is_needed = copies > 0 or state.count_at(name, :incoming) > 0 or is_being_read
+  may_have_strays = presence is :uncounted or presence.tally().count > 0
   status: Status = if not disk.is_retiring {
     :active
-  } else if is_needed {
+  } else if is_needed or may_have_strays {
     :draining
   } else {
     :retired
@@ -87,6 +90,11 @@ fn show(names: [Text]) -> List<DiskView> {
     }
   }
 
+  // It goes by a look at that same disk.
+  claim before view(_, name, presence, _) {
+    any strays.look_at(seen) returned found { seen == name and found == presence }
+  }
+
   // The downloads are looked at after the records. One that begins later checks the records once
   // it's counted, so it can't open a copy that had been given up by then.
   claim before view(_, name, _, is_being_read) {
@@ -97,10 +105,16 @@ fn show(names: [Text]) -> List<DiskView> {
 
   presences = names.map(name => strays.look_at(name))  // This comes first, since it may wait.
   state = database.state()
-  List.filled_by(
-    names.size,
-    i => view(state, names[i], presences[i], Readers.is_reading_from(names[i])),
-  )
+  var views = List<DiskView>()
+  for i, name in names {
+    invariant every shown in views {
+      if state.is_valid() and shown.status is :retired { is_safe_to_unplug(state, shown.name) }
+    }
+
+    views.push(view(state, name, presences[i], Readers.is_reading_from(name)))
+  }
+
+  views
 }
 
 // Adds the disk, as it is now, to the reply to a change. The change can't do that itself, since it
