@@ -128,7 +128,7 @@ fn with_forgotten_moves(drained: [Str], scene: fn(TestClient, TestClient, Str)) 
     ann = sign_up("ann")
     id = send_file(ann, "x", sixty).text_at("id")
     order(olga, "/plan/pause")
-    _ = with_disks([("a2", 200), ("b2", 200)])
+    for disk in drained { _ = with_disks([("{disk[..1]}2", 200)]) }
     back_up()
     for disk in drained { order(olga, "/disks/{disk}/retire") }
     order(olga, "/plan/resume")
@@ -151,6 +151,16 @@ test "a disk with a file's only bytes isn't retired until they've been taken off
     listed = olga.get("/disks")
     expect listed.text_at("disks.1.status") == "retired" and listed.int_at("disks.1.strays") == 0
     expect ann.get("/files/{id}/content").body == sixty
+  })
+}
+
+test "a move replaces the stray that it finds under its file's id" {
+  with_forgotten_moves(["a1"], (olga, _, id) => {
+    expect figures(olga, 1) == [0, 1, 60]
+    order(olga, "/disks/a1/retire")
+    order(olga, "/plan/resume")
+    wait(5s)
+    expect disks_with(id, sixty).has("a2") and figures(olga, 1) == [60, 0, 0]
   })
 }
 
