@@ -164,6 +164,31 @@ test "a move replaces the stray that it finds under its file's id" {
   })
 }
 
+test "whatever a stray of the same file holds, it goes only if a good copy takes its place" {
+  contents = each("hello", "jello", "", "hello, and more")
+  (is_counted, has_source) = (each(false, true), each(false, true))
+  with_server(() => {
+    olga = with_disks([("a1", 100), ("b1", 100)])
+    id = send_file(sign_up("ann"), "x", "hello").text_at("id")
+    order(olga, "/plan/pause")
+    order(olga, "/disks/a1/retire")
+    _ = with_disks([("a2", 100)])
+    write_file(copy_path("a2", id), contents)
+    if is_counted { start([]) }
+    if not has_source {
+      for disk in ["a1", "b1"] { write_file(copy_path(disk, id), "?????") }
+    }
+
+    order(olga, "/plan/resume")
+    wait(5s)
+    if has_source {
+      expect disks_with(id, "hello") == ["a2", "b1"] and figures(olga, 1) == [5, 0, 0]
+    } else {
+      expect consistently(70s, () => disks_with(id, contents) == ["a2"])
+    }
+  })
+}
+
 test "even an empty stray keeps a disk draining, except while it's offline" {
   with_server(() => {
     olga = with_disks([("a1", 100)])
@@ -243,6 +268,7 @@ test "after any run of steps, each stray is shown, keeps its room and keeps its 
     back_up()
     for i, step in steps {
       before = names.map(disk => contents_of(disk))
+      strays_before = names.map(disk => strays_on(disk))
       take_step(step, "{i}", olga, ann)
       wait(3s)
 
@@ -251,6 +277,10 @@ test "after any run of steps, each stray is shown, keeps its room and keeps its 
         (now, strays) = (contents_of(disk), strays_on(disk))
         expect figures(olga, at)[1..] == [strays.size, strays.values().sum()]
         expect strays.is_empty() or listed.text_at("disks.{at}.status") != "retired"
+        for name, size in strays_before[at] {
+          expect now.get(name) == size or ann.get("/files/{name}/content").status() == 200
+        }
+
         if now.any((name, _) => not before[at].has(name) and not strays.has(name)) {
           expect now.values().sum() <= listed.int_at("disks.{at}.capacity")
         }
