@@ -38,6 +38,9 @@ None.
   looks is noticed only if the disk's folder or directory has been replaced or renamed.
 - Stray bytes take up room for uploads, for moves and in the plan. A disk that they have overfilled
   takes no copy, and one that's being written there is cut short, with 507 for an upload.
+- The store erases no stray, unless a move is replacing it with a good copy of the same file. That
+  move needs room for both, and erases the stray before it writes, so the stray is gone even if the
+  move then fails and is tried again. An operator removes any others by hand and restarts.
 - A disk whose folder can't be read through takes no copy, and isn't `retired`, until it can or
   it's unmounted. The log says why, and the plan treats it as offline.
 - A capacity can't be lowered below what the disk holds, counting its strays.

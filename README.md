@@ -87,7 +87,8 @@ kept copies. That's proved from a new server's first start, and isn't checked of
   read is compared with the file's size and hash on every call. The proof stops at the row, so code
   could still put one file's kept row in place of an identical file's on the same disk.
 - A copy is erased only after a saved change has shown that it's been given up, and it has been
-  found to have no download.
+  found to have no download. All else that's erased is a stray in the way of a move, under the id of
+  the file that's moving, once that move has found a good source and saved its room.
 - An upload is acknowledged only after it's been recorded, with as many copies as COPIES asks for.
 
 Only tested: the quotas, that the hash is of the bytes that were read, that a disk's name and a

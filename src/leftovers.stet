@@ -106,6 +106,7 @@ fn clear(turn: Turn) -> Bool {
 
 fn erase(turn: Turn, disk: Str) {
   erased = volumes.erase(turn, disk)
+  strays.forget(erased)  // A move may have failed before it could replace one.
   database.change(rules.no_caller(), (state, tx) => {
     tx.allow_when_full()
     state.release(erased)

@@ -4,13 +4,14 @@ import cores
 import logging
 import tasks
 import server/rules
+import server/saved_state
 import ./leftovers
 import ./options
 import ./planner { Move }
-import ./state { Fault, StoredFile, database }
+import ./state { Fault, Reservation, State, StoredFile, database }
 import ./strays
 import ./turns { Turn }
-import ./volumes
+import ./volumes { ReadBack }
 
 // This leaves the disks to members for a while.
 const rest_between_batches = 1s
@@ -86,6 +87,16 @@ fn try_move(move: Move) -> Bool {
 fn make_move(turn: Turn, move: Move) -> Bool {
   require turn.file_id == move.file_id
 
+  // All that it erases is a stray in the way of its new copy, once it has a good source and the
+  // room. Room is reserved only on a disk where the records have no copy of the file.
+  claim before volumes.erase(held, disk) {
+    held.file_id == move.file_id
+      and good_source(id: move.file_id) returned some(_)
+      and any saved_state.Database<State>.change<Reservation?>(_, _) returned some(room) {
+        room.file_id == move.file_id and room.disk == disk
+      }
+  }
+
   file = database.state().files.get(move.file_id) else return false
   source = good_source(move.file_id, file) else return give_up(move, :no_good_copy)
 
@@ -94,19 +105,18 @@ fn make_move(turn: Turn, move: Move) -> Bool {
   room = database.change(rules.no_caller(), (state, _) => state.begin_move(move, survey))
     else return false
 
-  found = volumes.copy_between(
-    turn,
-    source,
-    room.disk,
-    room.size,
-    () => strays.check_room(room.disk),
-  ) catch failure {
+  found = write_copy(turn, source, room) catch failure {
     logging.warn("can't write a copy", [("file", "{move.file_id}"), ("why", "{failure}")])
     return give_up(move, :copy_failed)
   }
 
   if found.sha256 != file.sha256 { return give_up(move, :mismatch) }
   database.change(rules.no_caller(), (state, _) => state.finish_move(move, found))
+}
+
+fn write_copy(turn: Turn, source: Str, room: Reservation) -> ReadBack {
+  if volumes.has_file(room.disk, turn.file_id) { strays.forget(volumes.erase(turn, room.disk)) }
+  volumes.copy_between(turn, source, room.disk, room.size, () => strays.check_room(room.disk))
 }
 
 // Records the fault for the operators' report, and returns false. Work that a shutdown has cut
@@ -121,6 +131,12 @@ fn give_up(move: Move, fault: Fault) -> Bool {
 
 // Any intact copy will do, so a disk that's dead or damaged can still be retired.
 fn good_source(id: Str, file: StoredFile) -> Text? {
+  claim if result is some(source) {
+    any volumes.examine(disk, examined) returned found {
+      disk == source and examined == id and found.sha256 == file.sha256
+    }
+  }
+
   for home in file.homes {
     found = volumes.examine(home, id) catch _ { continue }
     if found.sha256 == file.sha256 { return home }

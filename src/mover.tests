@@ -1,3 +1,4 @@
+import io
 import random
 import sim
 import server/scenarios {
@@ -197,6 +198,12 @@ test "an upload that ends on a retiring disk doesn't wait for rebalancing to fin
   })
 }
 
+// Makes the next move of this file to this disk fail to create its copy. It then clears this away.
+fn obstruct(disk: Str, id: Str) {
+  folder = "copies-of-{disk}"
+  io.make_folders("disks/{disk}/{folder}/{id}")
+}
+
 type Holdup = no_room | target_offline | no_good_copy | write_fails
 
 test "whatever held up a move off a retiring disk, rebalancing delays it by a minute at most" {
@@ -210,7 +217,7 @@ test "whatever held up a move off a retiring disk, rebalancing delays it by a mi
       :no_room => {}
       :target_offline => unmount("a2")
       :no_good_copy => for disk in ["a1", "b2"] { write_file(copy_path(disk, id), "?") }
-      :write_fails => write_file(copy_path("a2", id), "")  // The failed move clears this away.
+      :write_fails => obstruct("a2", id)
     }
 
     resume(olga)
@@ -398,7 +405,7 @@ test "the old copy stays if the new one reads back wrong" {
 
 test "a healthy disk isn't blamed for a move that failed on another" {
   with_planned_move((olga, _, id) => {
-    write_file(copy_path("a2", id), "")  // The copy can't be created.
+    obstruct("a2", id)
     resume(olga)
     wait(5s)
     expect olga.get("/plan").text_at("failing.0.fault") == "copy_failed"
@@ -422,7 +429,7 @@ test "once a move has a new target, it's shown as failing only if its source is 
           _ = write("cut", head, 3s)
           close("cut")
         }
-        :copy_failed => write_file(copy_path("a2", id), "")
+        :copy_failed => obstruct("a2", id)
         :mismatch => {
           await_copy("a2", id)
           write_file(copy_path("a2", id), "jello")

@@ -5,7 +5,7 @@ import logging
 import tasks
 import server/slots
 import ./state { database }
-import ./volumes { Mount }
+import ./volumes { Erased, Mount }
 
 pub data Tally { count: Size = 0, bytes: Size = 0 }
 
@@ -47,6 +47,9 @@ pub fn check_room(disk: Str) {
   }
 }
 
+// Stops counting what's been erased, if it was a stray.
+pub fn forget(erased: Erased) { Counts.forget_file(erased.disk, erased.file_id) }
+
 // Returns none if the disk needs counting.
 fn known(disk: Str) -> Presence? {
   mount = volumes.mount_of(disk) else {
@@ -77,13 +80,14 @@ fn count(disk: Str) -> Presence {
   }
 
   tally = Tally { count: sizes.size, bytes: sizes.values().sum() }
-  Counts.put(disk, Count { mount, tally })
+  Counts.put(disk, Count { mount, sizes, bytes: tally.bytes })
   :counted(tally)
 }
 
-data Count { mount: Mount, tally: Tally }
+// `bytes` is the sum of the `sizes`.
+data Count { mount: Mount, sizes: Map<Text, Size>, bytes: Size }
 
-locked port Counts = CountsByDisk { put, forget_disk, tally_of, bytes_on }
+locked port Counts = CountsByDisk { put, forget_disk, forget_file, tally_of, bytes_on }
 default Counts = CountsByDisk {}
 
 type CountsByDisk { by_disk: Map<Text, Count> = Map() }
@@ -92,9 +96,14 @@ fn CountsByDisk.put(edit self, disk: Str, take found: Count) { @by_disk[disk] = 
 
 fn CountsByDisk.forget_disk(edit self, disk: Str) { @by_disk.swap_remove(disk) }
 
-fn CountsByDisk.tally_of(self, disk: Str, mount: Mount) -> Tally? {
-  found = try @by_disk.get(disk)
-  if found.mount == mount { found.tally } else { none }
+fn CountsByDisk.forget_file(edit self, disk: Str, name: Str) {
+  edit found = @by_disk.get(disk) else return
+  if found.sizes.swap_remove(name) is some(size) { found.bytes -= size }
 }
 
-fn CountsByDisk.bytes_on(self, disk: Str) -> Size { @by_disk.get(disk)?.tally.bytes else 0 }
+fn CountsByDisk.tally_of(self, disk: Str, mount: Mount) -> Tally? {
+  found = try @by_disk.get(disk)
+  if found.mount == mount { Tally { count: found.sizes.size, bytes: found.bytes } } else { none }
+}
+
+fn CountsByDisk.bytes_on(self, disk: Str) -> Size { @by_disk.get(disk)?.bytes else 0 }

@@ -215,6 +215,11 @@ fn examine_path(path: Path) -> Contents {
 // Evidence that a copy's bytes have left its disk. Only `erase` makes one.
 pub check Erased { pub readonly disk: Text, pub readonly file_id: Text }
 
+// Whether anything but a folder has this copy's name.
+pub fn has_file(disk: Str, file_id: Str) -> Bool {
+  io.stat_no_follow(path_of(disk, file_id)) is some(stat) and stat.kind is not :folder
+}
+
 // Fails if the disk is offline, since the copy would come back with it.
 pub fn erase(turn: Turn, disk: Str) -> Erased {
   claim never uses files except [io.Folder.open_to_edit, io.Folder.remove]
