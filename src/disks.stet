@@ -120,7 +120,6 @@ fn show(names: [Text]) -> List<DiskView> {
 // Adds the disk, as it is now, to the reply to a change. The change can't do that itself, since it
 // can't look at the downloads, and a repeat of the request would be sent an old status.
 fn with_disk(saved: Response, name: Str) -> Response {
-  if saved.status >= 400 { return saved }
   reply = http.json_of(saved.status, show([name])[0])
   if saved.is_repeat { reply.as_repeat() } else { reply }
 }

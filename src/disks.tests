@@ -215,3 +215,16 @@ test "whenever a download begins during a move, its disk is never shown as retir
     expect bytes_on("a1") == 0 or not shown.any(each => each.has("retired"))
   })
 }
+
+test "a repeated request isn't carried out again, and its key can't be used for another" {
+  with_server(() => {
+    olga = with_disks([("a1", 100)])
+    repeater = olga.with_header("idempotency-key", "the-same-key-each-time")
+    expect repeater.post("/disks/a1/retire", "").text_at("status") == "retired"
+    expect olga.post("/disks/a1/reinstate", "").status() == 200
+
+    repeat = repeater.post("/disks/a1/retire", "")
+    expect repeat.header("x-already-done") == "1" and repeat.text_at("status") == "active"
+    expect repeater.post("/disks/z9/retire", "").text_at("error") == "key_reused"
+  })
+}
