@@ -47,7 +47,8 @@ None.
 - An upload needs a Content-Length. An upload or a download may last two hours.
 - `protection` counts copies that matched when they were written, even if one has since decayed or
   gone offline. A download logs a damaged copy, and retiring a bad disk replaces its copies.
-- A download whose copy decays after it was checked is cut off, or gets a 5xx if nothing was sent yet.
+- A download whose copy decays after it was checked is cut off, or gets 503 `unreadable` if nothing
+  has been sent yet. The next one uses another copy.
 - A HEAD, or a request that's answered 304, checks only a copy's size, as a range does.
 - A member may have 64 requests under way, of which 16 may be uploads. Any more get 429.
 - An upload counts once toward both of its member's quotas, at its declared size, from when it's let

@@ -135,8 +135,7 @@ fn download(caller: SignedIn<Text>, edit out: http.Stream, request: Request, id:
   var tried = List<Text>()
   loop {
     file = database.state().file_of(caller.id, id)
-    disk = file.homes.first_where(home => not tried.has(home))
-      else fail error.unavailable("no copy can be read", code: "unreadable")
+    disk = file.homes.first_where(home => not tried.has(home)) else fail unreadable()
 
     // A copy that's still kept once the reading has begun can't be erased until it ends.
     _reading = Readers.begin(disk, id)
@@ -147,7 +146,7 @@ fn download(caller: SignedIn<Text>, edit out: http.Stream, request: Request, id:
     is_whole = wants_whole(request, version)
     opened = open_to_send(disk, id, file, is_whole) catch failure {
       if tasks.is_canceled() { fail failure }
-      logging.warn("can't read a copy", [("file", "{id}"), ("why", "{failure}")])
+      log_unreadable(id, failure)
       continue
     }
 
@@ -157,9 +156,18 @@ fn download(caller: SignedIn<Text>, edit out: http.Stream, request: Request, id:
     // The copy may decay while it's being sent. The last byte is held back until this check ends.
     return out.send_with(head.header("accept-ranges", "bytes"), to => {
       to.set_length(file.size)
-      volumes.read_checked(opened, file.sha256, chunk => to.add(chunk))
+      volumes.read_checked(opened, file.sha256, chunk => to.add(chunk)) catch io.Error(failure) {
+        log_unreadable(id, failure)
+        fail unreadable()
+      }
     })
   }
+}
+
+fn unreadable() -> error.Error { error.unavailable("no copy can be read", code: "unreadable") }
+
+fn log_unreadable(id: Str, failure: io.Error) {
+  logging.warn("can't read a copy", [("file", "{id}"), ("why", "{failure}")])
 }
 
 // Whether the reply has all of the file. So does the reply to a range that can't be honored.

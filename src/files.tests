@@ -108,6 +108,39 @@ test "whatever its copies and its headers, a download's 200 has the file, from a
   })
 }
 
+// Changes a byte in each of a file's copies, and leaves their times as they were.
+fn decay(id: Str, at: Size) {
+  for disk in ["a1", "b1"] {
+    folder = "copies-of-{disk}"
+    path: Path = "disks/{disk}/{folder}/{id}"
+    modified = io.stat(path)?.modified else panic("the copy is there")
+    io.open_to_write(path).write_at(at, "?")
+    file_details.set_times(path, modified, modified)
+  }
+}
+
+test "whenever a small file's copies decay, its download has the file or is unreadable" {
+  delay = 1ms * each(0..20)
+  with_server(() => {
+    _ = with_disks([("a1", 100), ("b1", 100)])
+    ann = sign_up("ann")
+    id = send_file(ann, "x", "hello").text_at("id")
+    (reply, _) = tasks.all(
+      () => ann.get("/files/{id}/content"),
+      () => {
+        _ = tasks.sleep(delay)
+        decay(id, 0)
+      },
+    )
+
+    if reply.status() == 200 {
+      expect reply.body == "hello"
+    } else {
+      expect reply.status() == 503 and reply.text_at("error") == "unreadable"
+    }
+  })
+}
+
 test "wherever a copy decays during a download, the download has the file or doesn't complete" {
   size = 1 << 20
   at = each(0, size / 2, size - 1)
@@ -118,15 +151,7 @@ test "wherever a copy decays during a download, the download has the file or doe
     stall_download("slow", headers_of("ann"), id)
     wait(1s)
 
-    // Decay leaves a file's time as it was.
-    for disk in ["a1", "b1"] {
-      folder = "copies-of-{disk}"
-      path: Path = "disks/{disk}/{folder}/{id}"
-      modified = io.stat(path)?.modified else panic("the copy is there")
-      io.open_to_write(path).write_at(at, "?")
-      file_details.set_times(path, modified, modified)
-    }
-
+    decay(id, at)
     body = rest_of_download("slow")
     expect body == "#".repeat(size) or body.size < size
   })
