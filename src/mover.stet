@@ -91,6 +91,7 @@ fn make_move(turn: Turn, move: Move) -> Bool {
   // room. Room is reserved only on a disk where the records have no copy of the file.
   claim before volumes.erase(held, disk) {
     held.file_id == move.file_id
+      and volumes.create never called
       and good_source(id: move.file_id) returned some(_)
       and any saved_state.Database<State>.change<Reservation?>(_, _) returned some(room) {
         room.file_id == move.file_id and room.disk == disk

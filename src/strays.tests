@@ -300,7 +300,10 @@ test "a copy that's under way isn't written past the strays that its disk comes 
     _ = tasks.all(
       () => {
         _ = with_disks([("c1", size)])
-        if not is_move { _ = send_file(ann.with_slow_body(4s), "x", "x".repeat(size)) }
+        if not is_move {
+          reply = send_file(ann.with_slow_body(4s), "x", "x".repeat(size))
+          expect reply.status() == if junk == 0 { 201 } else { 507 }
+        }
       },
       () => {
         while contents_of("c1").is_empty() { _ = tasks.sleep(100us) }
