@@ -28,7 +28,7 @@ In another terminal, declare two disks, store a file, and then replace one of th
 |-|-|-|
 | `OPERATOR_NAME`, `OPERATOR_PASSWORD` | | Adds an operator at the start, once for each name |
 | `HOST`, `PORT` | 127.0.0.1, 8080 | Where it listens |
-| `DATA` | data | The records of members, files and copies. **Back this up,** and again after files move: the disks can't rebuild it |
+| `DATA` | data | The records of members, files and copies. **Back this up,** and again after files move: the disks can't rebuild it (Restoring a backup, below) |
 | `DISKS` | disks | Has a directory for each disk. If some are links, list their targets in `MORE_DISKS`, with commas between |
 | `COPIES` | 2 | Copies of each new file, from 1 to 8 |
 | `BATCH_MOVES`, `BATCH_BYTES` | 100, 256 MiB | The most in one batch. A second's rest follows each |
@@ -62,6 +62,30 @@ isn't checked,** so check the `sha256` of a file that you put together from rang
 A stuck file's `obstacle` is `no_separate_enclosure`, `no_room` or `disk_offline`. A failing move's
 `fault` is `no_good_copy`, `copy_failed`, `mismatch`, or `target_busy` if its room is taken for now.
 
+## Restoring a backup
+Back up and restore DATA with the server stopped. A file in a disk's folder, `copies-of-NAME`, that
+the records don't list for that disk is a *stray*. Strays are counted, and the log names each, at a
+start and when a disk comes back online. They take up room, and keep a retiring disk `draining`.
+Remove them by hand, and restart.
+
+No record is rebuilt, so a restore still loses whatever happened after the backup:
+- Later uploads are gone from their members' lists, and their copies are strays.
+- A file that was deleted later is listed again, and gets 503 until it's deleted again.
+- A copy that moved later is looked for where it was, and is a stray where it is. Its `protection`
+  still counts it, and the file gets 503 if all of its copies moved.
+- A copy that the backup shows as being written or given up is erased, even if it was later kept.
+  So before you start on a backup that was made in the middle of a move, save the disks' folders.
+- Later members, pauses and changes to the disks are forgotten. A disk that was declared later isn't
+  looked at, and can't be declared again until its folder has been emptied.
+
+To put a moved file's copy back:
+1. Find its id, which is the stray's name. Its owner's `GET /files/:id` has its `sha256`, and the
+   `copies` that the records expect. A download that can't find one logs its path.
+2. Stop the server, and check the stray with `sha256sum`.
+3. Copy it to `DISKS/NAME/copies-of-NAME/ID` on each of those disks that lacks it. `used` already
+   counts it there, but that disk's own strays may have taken the room, so clear those off first.
+4. Check the new copies, remove the stray, and start the server.
+
 ## What's proved, and what's tested
 The proofs take the libraries' word for how they save records, write files, sign members in and let
 one task at a time hold a lock.
@@ -83,17 +107,20 @@ kept copies. That's proved from a new server's first start, and isn't checked of
 - A copy is written or erased only during its file's turn, and no two turns overlap.
 - A copy is begun only in room that this turn has saved for that file, on that disk, with that size.
   It never outgrows that, and isn't written once the room has been given up.
+- Room is reserved only if it fits beside the stray bytes that a look at that disk reported.
 - A copy is recorded as kept only after it has been synced and then read to its end, and what was
   read is compared with the file's size and hash on every call. The proof stops at the row, so code
   could still put one file's kept row in place of an identical file's on the same disk.
 - A copy is erased only after a saved change has shown that it's been given up, and it has been
-  found to have no download. All else that's erased is a stray in the way of a move, under the id of
-  the file that's moving, once that move has found a good source and saved its room.
+  found to have no download. All else that's erased is what a move finds in the place of its new
+  copy, once it has found a good source and saved its room, and before it writes.
 - An upload is acknowledged only after it's been recorded, with as many copies as COPIES asks for.
 
 Only tested: the quotas, that the hash is of the bytes that were read, that a disk's name and a
 file's id lead to the right path, the counting of downloads, that room is given back only after an
-erase, and that all of this holds through crashes, power failures and full disks.
+erase, and that all of this holds through crashes, power failures and full disks. So are finding
+strays, counting them again when a disk is back, and allowing for them in the plan, in a lowered
+capacity and in a copy that's under way.
 
 **What operators see.** These are proved:
 - A retiring disk is shown as `retired` exactly when no file counts on it, no copy is on its way,
@@ -111,14 +138,15 @@ move or reports its fault.
 - A file's `protection` is exactly how many enclosures have to fail to lose all of its recorded
   copies.
 - A list has only the caller's files, and a download opens only a copy of the caller's file.
-- A download checks a copy only against its own file's hash, and sends it unchecked only if the
-  request was found not to be for the whole file.
+- A download's check is given its own file's hash, and the unchecked way of sending is used only if
+  the request was found not to be for the whole file.
 - Looking a file up by its id, as showing, downloading and deleting do, gives the same answer or
   refusal whatever files other members have. That says nothing of timing.
 
-Only tested: the check itself, which is made before a whole download and again as it's sent, and
-which requests are for the whole file. So is that no other reply, such as a list's paging or a
-quota's refusal, depends on another member's files. Free room is shared, and does (NOTES.md).
+Only tested: the check itself, that it's made before a whole download and again as it's sent, that a
+failed one stops the download, and which requests are for the whole file. So is that no other reply,
+such as a list's paging or a quota's refusal, depends on another member's files. Free room is
+shared, and does (NOTES.md).
 
 **Placement.** It's proved that the disks chosen for an upload have room and are in different
 enclosures, and that too few are chosen only if no other enclosure has a candidate with room.
@@ -126,4 +154,5 @@ Finding the candidates and weighting them are only tested.
 
 test/drain.py runs the built server, and has been run by hand with 100,000 files, one of them of
 4 GiB. test/crowd.py checks that one member's stalled downloads don't lock the others out.
-test/damage.py downloads past a damaged copy, and has been run by hand with 4 GiB.
+test/damage.py downloads past a damaged copy, and has been run by hand with 4 GiB. So has a
+restore that left 100,000 strays on each of two disks, which took 2 s to count.
