@@ -127,6 +127,13 @@ fn with_disk(saved: Response, name: Str) -> Response {
 data DiskList is Json { disks: List<DiskView> }
 
 fn list(_: Staff<Text>) -> DiskList {
+  // The list goes by the saved records.
+  claim any saved_state.Database<State>.state() returned saved {
+    every shown in result.disks {
+      if saved.is_valid() and shown.status is :retired { is_safe_to_unplug(saved, shown.name) }
+    }
+  }
+
   DiskList { disks: show(database.state().disks.all().keys()) }
 }
 
