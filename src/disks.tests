@@ -1,4 +1,3 @@
-import sim
 import tasks
 import server/scenarios { TestClient, anonymous, close, kill, start, wait, write_file }
 import ./scenes {
@@ -195,6 +194,7 @@ test "however a copy is given up, every reply says draining until its last downl
 
 test "whenever a download begins during a move, its disk is never shown as retired" {
   set_time_limit(5m)
+  delay = 5ms * each(0..30)
   with_file_on_a1((olga, _, id) => {
     headers = headers_of("ann")
     (_, _, shown) = simulate(
@@ -202,7 +202,7 @@ test "whenever a download begins during a move, its disk is never shown as retir
       () => tasks.all(
         () => with_disks([("b1", large_size)]),
         () => {
-          _ = tasks.sleep(5ms * Sim.below(30))
+          _ = tasks.sleep(delay)
           stall_download("slow", headers, id)
         },
         () => List.filled_by(8, _ => statuses_of_a1(olga)),
