@@ -1,19 +1,26 @@
 # Notes
 
 ## Open questions
-None.
+- Should the repair of a file whose last move found no good copy keep its place among the largest
+  first? For now it goes after the other repairs, and is given room last, so that a lost file can't
+  hold up one that can be saved.
+- Is a stray with a file's id a copy of that file under rule 2? For now it isn't, so a move still
+  erases one that's in its way before it writes (below).
 
 ## Rules that must always hold
 1. Two copies of my file in one enclosure never count as two, and no copy is put in an enclosure
    where another will stay.
-2. An old copy of my file is removed only after its replacement has been read back and matched.
+2. No copy of my file, even a damaged one, is erased or overwritten until its replacement has been
+   read back and matched.
 3. The store never writes a disk past its capacity, counting the strays that it found there, even
-   in the middle of a move or after a crash.
+   in the middle of a move or of a repair on that same disk, or after a crash in one.
 4. Once my upload is acknowledged, my file keeps all of its copies until I delete it.
 5. When I retire a disk, each file on it is either moved or reported to me.
 6. No other member can read or delete my files, and only an operator can change the disks.
 7. A download that completes with 200 gives me exactly what I uploaded.
 8. No file or download depends on a disk that's shown as `retired`, and it has no known stray.
+9. `protection` never counts a copy that's known to be damaged or offline, and every file that falls
+   short is in my list of risks.
 
 ## Other rules
 - A file has two copies, unless the operator sets COPIES. An upload that can't have them all, each
@@ -45,11 +52,16 @@ None.
   it's unmounted. The log says why, and the plan treats it as offline.
 - A capacity can't be lowered below what the disk holds, counting its strays.
 - An upload needs a Content-Length. An upload or a download may last two hours.
-- `protection` counts copies that matched when they were written, even if one has since decayed or
-  gone offline. A download logs a damaged copy, and retiring a bad disk replaces its copies.
+- A copy counts as `good` until something finds otherwise. A download or a move stops at the first
+  intact copy, trying marked ones last, so only a scrub is sure to read them all.
+- A copy isn't marked for a failure that's the server's own, such as too many open files. A scrub
+  counts it as `skipped`, like one that was moved, replaced or went offline as it failed.
+- A damaged copy that has grown takes up room at the size that it was found with, though `used`
+  shows its file's size.
 - A download whose copy decays after it was checked is cut off, or gets 503 `unreadable` if nothing
   has been sent yet. The next one uses another copy.
-- A HEAD, or a request that's answered 304, checks only a copy's size, as a range does.
+- A HEAD, or a request that's answered 304, checks only a copy's size, as a range does. Each marks
+  a copy that's missing or of the wrong size, and none uses a marked copy or clears a mark.
 - A member may have 64 requests under way, of which 16 may be uploads. Any more get 429.
 - An upload counts once toward both of its member's quotas, at its declared size, from when it's let
   in. One that would pass either gets 409 `over_quota` at once, and holds no room. It stops counting
@@ -66,8 +78,13 @@ None.
   file since deleted. A copy that's only waiting to be erased doesn't hold it up.
 - A change to a disk that's repeated with its idempotency key isn't made again, but its reply shows
   the disk as it is now.
-- Copies on retiring disks, or in an enclosure with another, move before any others, largest first.
-  A stuck file has the first pick of any room that rebalancing frees.
+- Repairs move first, and then copies on retiring disks or in an enclosure with another, each
+  largest first. A stuck file has the first pick of any room that other moves free, and its move
+  then follows those, even if it's a repair.
+- A busy mover finishes its batch before it takes up a new repair.
+- A marked copy is repaired even if its disk is offline, as long as another disk can take it.
+- A repair on the copy's own disk needs room for two even if the old copy is missing, and keeps that
+  room until the downloads of the old copy have ended.
 - A file whose last move found no good copy is given room after the other files that have to move.
   Among such files, the one that's been tried least goes first, in case its copy has come back.
 - A move reads from any intact copy, so a dead disk can be retired. One that fails is tried again,
@@ -76,4 +93,11 @@ None.
   After each minute of rebalancing, it breaks off to move any copy that has to move and now can.
 - A pause outlasts a restart.
 - A change to COPIES applies only to later uploads.
-- Operators see the name and owner of a stuck file, but can't download it.
+- A scrub's `checked` includes the copies that it found `damaged`, and those include any that were
+  marked already. Its counts go up a batch at a time. Skipped copies count toward a batch's limits.
+- A scrub leaves out files that were uploaded after it began, or deleted before it reached them. A
+  copy that has moved is checked where it is now. Its reads may come from the system's cache.
+- A stopped scrub keeps its counts as they were. Stopping when none is running changes nothing.
+- A file whose copies share an enclosure is a risk too. A risk's `copies` are listed as its owner
+  sees them.
+- Operators see the name and owner of a file that's stuck or at risk, but can't download it.
