@@ -8,7 +8,7 @@ import tasks
 import server/http { Request, Response, SignedIn }
 import server/verbs { Verbs }
 import ./readers { Readers }
-import ./state { State, StoredFile, database }
+import ./state { CopyState, State, StoredFile, database }
 import ./volumes
 import ./leftovers
 import ./placement
@@ -26,7 +26,7 @@ pub fn add_routes(edit router: http.Router<Text>) {
   )
 }
 
-data CopyView { disk: Text, enclosure: Text }
+data CopyView { disk: Text, enclosure: Text, state: CopyState }
 
 // Its fields are private, so that no other module works out a protection of its own.
 pub type FileView {
@@ -42,38 +42,52 @@ pub type FileView {
 pub FileView is Json
 
 // It looks the file up itself, so that what it shows is what's on record.
-pub fn view(state: State, member: Str, id: Str) -> FileView {
+pub fn view(state: State, member: Str, id: Str, offline: [Text]) -> FileView {
   claim succeeds == (state.files.row(id)?.owner == member)
-  claim if succeeds { result.id == id and shows_its_protection(state, result) }
+  claim if succeeds {
+    result.id == id and shows_its_protection(state, result, offline)
+  }
 
   file = state.file_of(member, id)
-  describe(id, file, state.enclosures_of(file.homes))
+  describe(id, file, state.enclosures_of(file.homes), state.protection(file, offline), offline)
 }
 
 // It isn't given the State, so it has nothing of anyone else's to give away.
-fn describe(id: Str, file: StoredFile, enclosures: [Text]) -> FileView {
+fn describe(
+  id: Str,
+  file: StoredFile,
+  enclosures: [Text],
+  protection: Size,
+  offline: [Text],
+) -> FileView {
   require enclosures.size == file.homes.size
 
-  copies =
-    List.filled_by(file.homes.size, i => CopyView { disk: file.homes[i], enclosure: enclosures[i] })
+  copies = List.filled_by(file.homes.size, i => CopyView {
+    disk: file.homes[i],
+    enclosure: enclosures[i],
+    state: file.state_at(file.homes[i], offline),
+  })
+
   FileView {
     id,
     name: file.name,
     size: file.size,
     sha256: codec.hex(file.sha256),
     uploaded_at: file.uploaded_at,
-    protection: placement.protection(enclosures),
+    protection,
     copies: copies.sorted_by(each => each.disk[..]),
   }
 }
 
 // The number that a member sees is how many enclosures, as they're declared now, have to fail to
-// take all of the file's homes with them.
-spec fn shows_its_protection(state: State, shown: FileView) -> Bool {
+// take all of the file's copies with them, apart from those that are offline already.
+spec fn shows_its_protection(state: State, shown: FileView, offline: [Text]) -> Bool {
   state.files.row(shown.id) is some(file)
     and placement.is_failures_to_lose(
       shown.protection,
-      file.homes.map(home => state.disks.row(home)?.enclosure else ""),
+      file.homes
+        .filter(home => not offline.has(home))
+        .map(home => state.disks.row(home)?.enclosure else ""),
     )
 }
 
@@ -84,29 +98,31 @@ data FileList { files: List<FileView>, next: Text? }
 FileList is Json { writes_null = true }
 
 fn list(caller: SignedIn<Text>, request: Request, wanted: Wanted) -> FileList {
-  claim before page_of(_, member, _) { member == caller.id }
+  claim before page_of(_, member, _, _) { member == caller.id }
 
-  database.read(request, state => page_of(state, caller.id, wanted))
+  offline = volumes.offline_among(database.state().disks.all().keys())
+  database.read(request, state => page_of(state, caller.id, wanted, offline))
 }
 
-fn page_of(state: State, member: Str, wanted: Wanted) -> FileList {
+fn page_of(state: State, member: Str, wanted: Wanted, offline: [Text]) -> FileList {
   claim if succeeds {
     every shown in result.files {
-      state.files.row(shown.id)?.owner == member and shows_its_protection(state, shown)
+      state.files.row(shown.id)?.owner == member and shows_its_protection(state, shown, offline)
     }
   }
 
   rows = state.files.all_by(it => it.owner_and_name).under(member)
   page = rows.page(wanted.from, wanted.limit, (id, _) => copy id)
   var files = List<FileView>()
-  for id in page.items { files.push(view(state, member, id)) }
+  for id in page.items { files.push(view(state, member, id, offline)) }
   FileList { files, next: page.next }
 }
 
 fn show(caller: SignedIn<Text>, id: Str) -> FileView {
-  claim before view(_, member, asked) { member == caller.id and asked == id }
+  claim before view(_, member, asked, _) { member == caller.id and asked == id }
 
-  view(database.state(), caller.id, id)
+  state = database.state()
+  view(state, caller.id, id, volumes.offline_among(state.file_of(caller.id, id).homes))
 }
 
 fn download(caller: SignedIn<Text>, edit out: http.Stream, request: Request, id: Str) {

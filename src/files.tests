@@ -5,8 +5,8 @@ import server/scenarios {
   becomes_true, close, power_loss, read_file, remove_file, start, wait, write_file,
 }
 import ./scenes {
-  bytes_on, copy_path, disks_with, headers_of, is_accounted_for, rest_of_download, send_file,
-  sign_up, stall_download, unmount, with_disks, with_server,
+  bytes_on, copy_path, disks_with, headers_of, health, is_accounted_for, mount, rest_of_download,
+  send_file, sign_up, stall_download, unmount, with_disks, with_server,
 }
 
 with scenarios
@@ -26,8 +26,24 @@ test "a member gets back what they sent, even after a power failure" {
     shown = ann.get("/files/{id}")
     expect shown.text_at("name") == "../bytes" and shown.int_at("size") == 256
     expect shown.json_at("copies")
-      == `[{"disk":"a1","enclosure":"a"},{"disk":"b1","enclosure":"b"}]`
+      == `[{"disk":"a1","enclosure":"a","state":"good"},{"disk":"b1","enclosure":"b","state":"good"}]`
     expect shown.int_at("protection") == 2
+  })
+}
+
+test "a copy is no protection while its disk is offline" {
+  with_server(() => {
+    _ = with_disks([("a1", 100), ("b1", 100)])
+    ann = sign_up("ann")
+    id = send_file(ann, "x", "hello").text_at("id")
+    unmount("b1")
+    expect health(ann, id) == "good offline 1"
+    expect ann.get("/files").json_at("files.0") == ann.get("/files/{id}").body
+
+    unmount("a1")
+    expect health(ann, id) == "offline offline 0"
+    for disk in ["a1", "b1"] { mount(disk) }
+    expect health(ann, id) == "good good 2"
   })
 }
 

@@ -7,8 +7,8 @@ import ./state { State, StoredFile }
 type Outcome<T> = replied(T) | refused(error.Error)
 
 // What GET /files/:id answers.
-fn shown(state: State, member: Str, id: Str) -> Outcome<FileView> {
-  :replied(files.view(state, member, id) catch refusal { return :refused(refusal) })
+fn shown(state: State, member: Str, id: Str, offline: [Text]) -> Outcome<FileView> {
+  :replied(files.view(state, member, id, offline) catch refusal { return :refused(refusal) })
 }
 
 // What a download or a deletion goes by.
@@ -27,11 +27,16 @@ spec fn look_alike(a: State, b: State, member: Str, id: Str) -> Bool {
     and every disk: Text { a.disks.row(disk)?.enclosure == b.disks.row(disk)?.enclosure }
 }
 
-pub fn hides_others_files(a: State, b: State, member: Str, id: Str) -> ProofOnly<Bool>
-    fails nothing {
+pub fn hides_others_files(
+  a: State,
+  b: State,
+  member: Str,
+  id: Str,
+  offline: [Text],
+) -> ProofOnly<Bool> fails nothing {
   claim result
 
-  from_a = (found(a, member, id), shown(a, member, id))
-  from_b = (found(b, member, id), shown(b, member, id))
+  from_a = (found(a, member, id), shown(a, member, id, offline))
+  from_b = (found(b, member, id), shown(b, member, id, offline))
   proof_only(not look_alike(a, b, member, id) or identical(from_a, from_b))
 }

@@ -78,6 +78,13 @@ pub fn send_file(member: TestClient, name: Str, contents: Str) -> Reply {
   member.post("/files?name={name.percent_encode()}", contents, :bytes)
 }
 
+// The state of each of a file's copies, in the order of their disks, and then its protection.
+pub fn health(owner: TestClient, id: Str) -> Text {
+  shown = owner.get("/files/{id}")
+  states = List.filled_by(Size(shown.int_at("copies.size")), i => shown.text_at("copies.{i}.state"))
+  "{states.join(" ")} {shown.int_at("protection")}"
+}
+
 // Sends an upload's headers on a connection of this name. The reply's `end` is `:gave_up` if the
 // upload was let in, and is waiting for its body.
 pub fn begin_upload(connection: Str, headers: Str, size: Int) -> Reply {

@@ -64,6 +64,13 @@ pub fn StoredFile.fault_toward(self, disk: Str) -> Fault? {
   if @fault == :no_good_copy or @fault_target == disk { @fault } else { none }
 }
 
+pub type CopyState = good | offline
+
+// `offline` lists the disks that were found to be so.
+pub fn StoredFile.state_at(self, home: Str, offline: [Text]) -> CopyState {
+  if offline.has(home) { :offline } else { :good }
+}
+
 pub data FileIndexes { owner: store.Index<Text>, owner_and_name: store.Index<(Text, Text)> }
 
 pub FileIndexes is store.Indexes<Text, StoredFile> {
@@ -326,6 +333,12 @@ pub fn State.enclosures_of(self, disks: [Text]) -> List<Text> {
   claim every i in 0..disks.size { @disks.row(disks[i])?.enclosure == result[i] }
 
   disks.map(disk => @disks.get(disk)?.enclosure else panic("disks are never removed"))
+}
+
+// The number of enclosures that have a good copy of this file.
+pub fn State.protection(self, file: StoredFile, offline: [Text]) -> Size {
+  good = file.homes.filter(home => file.state_at(home, offline) is :good)
+  placement.protection(@enclosures_of(good))
 }
 
 // The disks that may take new copies.

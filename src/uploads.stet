@@ -82,11 +82,12 @@ fn store(
     fail e.no_effect_error()  // The file isn't on record yet, and its copies will be erased.
   }
 
+  offline = volumes.offline_among(homes)
   added = database.change(caller, (state, tx) => {
     state.check_name_is_free(tx.user_id, name)  // Other uploads may have ended meanwhile.
     file = StoredFile { owner: tx.user_id, name, size, sha256: digest, uploaded_at: tx.now, homes }
     state.add_file(tx, id, file, found)
-    files.view(state, tx.user_id, id)
+    files.view(state, tx.user_id, id, offline)
   })
 
   Created(added).respond()

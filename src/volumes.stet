@@ -59,6 +59,8 @@ pub fn mount_of(disk: Str) -> Mount? {
 
 pub fn is_online(disk: Str) -> Bool { mount_of(disk) is not none }
 
+pub fn offline_among(disks: [Text]) -> List<Text> { disks.filter(disk => not is_online(disk)) }
+
 // The size of each file in a disk's folder, at any depth, by its path from there.
 pub fn sizes_on(disk: Str, except: fn(Str) -> Bool) -> Map<Text, Size> {
   var sizes = Map<Text, Size>()
