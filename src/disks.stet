@@ -28,6 +28,7 @@ data DiskView is Json {
   copies: Int,
   strays: Int,
   stray_bytes: Int,
+  damage_found: Int,
   status: Status,
   is_online: Bool,
 }
@@ -60,6 +61,7 @@ fn view(state: State, name: Str, presence: Presence, is_being_read: Bool) -> Dis
     copies,
     strays: presence.tally().count,
     stray_bytes: presence.tally().bytes,
+    damage_found: disk.damage_found,
     status,
     is_online: presence is not :offline,
   }

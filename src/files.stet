@@ -3,10 +3,10 @@ import codec
 import error
 import io
 import json { Json }
-import logging
 import tasks
 import server/http { Request, Response, SignedIn }
 import server/verbs { Verbs }
+import ./damage { Inspection }
 import ./readers { Readers }
 import ./state { CopyState, State, StoredFile, database }
 import ./volumes
@@ -80,13 +80,13 @@ fn describe(
 }
 
 // The number that a member sees is how many enclosures, as they're declared now, have to fail to
-// take all of the file's copies with them, apart from those that are offline already.
+// take all of the file's copies with them, apart from those that are marked or offline already.
 spec fn shows_its_protection(state: State, shown: FileView, offline: [Text]) -> Bool {
   state.files.row(shown.id) is some(file)
     and placement.is_failures_to_lose(
       shown.protection,
       file.homes
-        .filter(home => not offline.has(home))
+        .filter(home => not file.damaged.has(home) and not offline.has(home))
         .map(home => state.disks.row(home)?.enclosure else ""),
     )
 }
@@ -139,7 +139,12 @@ fn download(caller: SignedIn<Text>, edit out: http.Stream, request: Request, id:
     after Readers.begin returned _ { State.file_of returned _ }
   }
 
-  claim never uses files except [volumes.open_copy, volumes.read_checked, http.Stream.send_file]
+  claim never uses files except [
+    volumes.mount_of,
+    volumes.open_copy,
+    volumes.read_checked,
+    http.Stream.send_file,
+  ]
 
   // A copy is checked against its own file's hash, and is sent unchecked only in part.
   claim before volumes.read_checked(_, expected, _) {
@@ -151,18 +156,21 @@ fn download(caller: SignedIn<Text>, edit out: http.Stream, request: Request, id:
   var tried = List<Text>()
   loop {
     file = database.state().file_of(caller.id, id)
-    disk = file.homes.first_where(home => not tried.has(home)) else fail unreadable()
+    version = http.Version { tag: codec.hex(file.sha256), size: file.size }
+    is_whole = wants_whole(request, version)
+    order = file.marked_last()
+    disk = order.first_where(home => not tried.has(home)) else fail unreadable()
+    if not is_whole and file.damaged.has(disk) { fail unreadable() }
 
     // A copy that's still kept once the reading has begun can't be erased until it ends.
     _reading = Readers.begin(disk, id)
     if not database.state().file_of(caller.id, id).homes.has(disk) { continue }
 
     tried.push(disk)
-    version = http.Version { tag: codec.hex(file.sha256), size: file.size }
-    is_whole = wants_whole(request, version)
-    opened = open_to_send(disk, id, file, is_whole) catch failure {
+    inspection = Inspection(id, file, disk)
+    opened = open_to_send(inspection, file, is_whole) catch failure {
+      inspection.report(failure)
       if tasks.is_canceled() { fail failure }
-      log_unreadable(id, failure)
       continue
     }
 
@@ -173,7 +181,7 @@ fn download(caller: SignedIn<Text>, edit out: http.Stream, request: Request, id:
     return out.send_with(head.header("accept-ranges", "bytes"), to => {
       to.set_length(file.size)
       volumes.read_checked(opened, file.sha256, chunk => to.add(chunk)) catch io.Error(failure) {
-        log_unreadable(id, failure)
+        inspection.report(failure)
         fail unreadable()
       }
     })
@@ -182,22 +190,15 @@ fn download(caller: SignedIn<Text>, edit out: http.Stream, request: Request, id:
 
 fn unreadable() -> error.Error { error.unavailable("no copy can be read", code: "unreadable") }
 
-fn log_unreadable(id: Str, failure: io.Error) {
-  logging.warn("can't read a copy", [("file", "{id}"), ("why", "{failure}")])
-}
-
 // Whether the reply has all of the file. So does the reply to a range that can't be honored.
 fn wants_whole(request: Request, version: http.Version) -> Bool {
   request.method != "HEAD" and request.check_preconditions(version) is :full
 }
 
 // A copy that's to be sent whole is checked first, while another can still be sent in its place.
-fn open_to_send(disk: Str, id: Str, file: StoredFile, is_whole: Bool) -> io.File {
-  opened = volumes.open_copy(disk, id, file.size)
-  if is_whole {
-    volumes.read_checked(opened, file.sha256, _ => {})
-  }
-
+fn open_to_send(inspection: Inspection, file: StoredFile, is_whole: Bool) -> io.File {
+  opened = volumes.open_copy(inspection.disk, inspection.file_id, file.size)
+  if is_whole { inspection.read_through(opened, file.sha256) }
   opened
 }
 

@@ -62,7 +62,7 @@ test "a download uses another copy if one is offline or cut short" {
   })
 }
 
-test "a download passes over a damaged copy, and a range doesn't" {
+test "a download passes over a damaged copy, and a range does once it's marked" {
   with_server(() => {
     _ = with_disks([("a1", 100), ("b1", 100)])
     ann = sign_up("ann")
@@ -74,9 +74,12 @@ test "a download passes over a damaged copy, and a range doesn't" {
     expect ann.get(url).body == "hello"
 
     write_file(copy_path(second, id), "jello")
-    (whole, part) = (ann.get(url), ann.with_header("range", "bytes=1-4").get(url))
-    expect whole.status() == 503 and whole.text_at("error") == "unreadable"
+    ranger = ann.with_header("range", "bytes=1-4")
+    part = ranger.get(url)
     expect part.status() == 206 and part.body == "ello"
+    for reply in [ann.get(url), ranger.get(url)] {
+      expect reply.status() == 503 and reply.text_at("error") == "unreadable"
+    }
 
     write_file(copy_path(first, id), "hello")
     expect ann.get(url).body == "hello" and disks_with(id, "jello") == [second]

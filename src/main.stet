@@ -10,6 +10,7 @@ import server/http
 import server/members
 import server/saved_state
 import ./accounts
+import ./damage
 import ./disks
 import ./files
 import ./leftovers
@@ -77,6 +78,7 @@ fn add_routes(edit router: http.Router<Text>) {
   files.add_routes(edit router)
   reports.add_routes(edit router)
   uploads.add_routes(edit router)
+  router.background(() => damage.keep_recording())
   router.background(() => leftovers.keep_sweeping())
   router.background(() => mover.keep_moving())
   router.health("/healthz", () => true)
@@ -100,7 +102,9 @@ fn main() {
 
   // Check the settings first, since opening the data may upgrade it, and that can't be undone.
   http_config.validate(host)
-  with settings.Given = settings.give(chosen), saved_state.Store = database.open() {
+  with settings.Given = settings.give(chosen),
+      saved_state.Store = database.open(),
+      damage.Findings = damage.new_queue() {
     members.add_admin_from_env("OPERATOR_NAME", "OPERATOR_PASSWORD", database, operator_role)
     cores.each(config.core_count(port), _ => {
       http.serve(

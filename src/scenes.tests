@@ -2,8 +2,8 @@
 import io
 import json
 import server/scenarios {
-  Reply, TestClient, anonymous, as_user, read_file, send_sigterm, start, write, write_bytes_until,
-  write_file,
+  Reply, TestClient, anonymous, as_user, read_file, remove_file, send_sigterm, start, write,
+  write_bytes_until, write_file,
 }
 import ./main
 
@@ -83,6 +83,45 @@ pub fn health(owner: TestClient, id: Str) -> Text {
   shown = owner.get("/files/{id}")
   states = List.filled_by(Size(shown.int_at("copies.size")), i => shown.text_at("copies.{i}.state"))
   "{states.join(" ")} {shown.int_at("protection")}"
+}
+
+pub fn order(operator: TestClient, path: Str) {
+  expect operator.post(path, "").status() is 200 | 204
+}
+
+// Runs a scene in which Ann's file "hello" is on a1 and b1, of 100 bytes each, and the mover is
+// paused. The scene is given Olga, Ann and the file's id.
+pub fn with_hello(scene: fn(TestClient, TestClient, Str)) {
+  with_server(() => {
+    olga = with_disks([("a1", 100), ("b1", 100)])
+    order(olga, "/plan/pause")
+    ann = sign_up("ann")
+    scene(olga, ann, send_file(ann, "hello", "hello").text_at("id"))
+  })
+}
+
+// One figure of each disk, in the order of their names.
+pub fn of_each_disk(operator: TestClient, field: Str) -> List<Int> {
+  listed = operator.get("/disks")
+  List.filled_by(Size(listed.int_at("disks.size")), i => listed.int_at("disks.{i}.{field}"))
+}
+
+pub type Harm = changed | cut_short | grown | missing | unreadable
+
+// Damages a copy of "hello".
+pub fn harm(disk: Str, id: Str, how: Harm) {
+  path = copy_path(disk, id)
+  match how {
+    :changed => write_file(path, "jello")
+    :cut_short => write_file(path, "hel")
+    :grown => write_file(path, "hello!!!")
+    :missing => remove_file(path)
+    :unreadable => {
+      remove_file(path)
+      folder = "copies-of-{disk}"
+      io.make_folders("disks/{disk}/{folder}/{id}")
+    }
+  }
 }
 
 // Sends an upload's headers on a connection of this name. The reply's `end` is `:gave_up` if the

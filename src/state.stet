@@ -33,6 +33,7 @@ pub data StoredDisk {
   capacity: Capacity,
   used: Size = 0,
   is_retiring: Bool = false,
+  damage_found: Int = 0,  // how often a copy here has become marked
 } where used <= capacity
 
 pub data CopyIndexes { disk_and_stage: store.Index<(Text, Text)> }
@@ -57,6 +58,7 @@ pub data StoredFile {
   fault: Fault? = none,        // of its latest move
   fault_target: Text? = none,  // where that move was going
   misses: Int = 0,             // how many moves in a row have found no good copy
+  damaged: List<Text> = [],    // the homes whose copies are marked
 }
 
 // Why a move to this disk is expected to fail. Only the lack of a good copy holds for any disk.
@@ -64,12 +66,21 @@ pub fn StoredFile.fault_toward(self, disk: Str) -> Fault? {
   if @fault == :no_good_copy or @fault_target == disk { @fault } else { none }
 }
 
-pub type CopyState = good | offline
+fn StoredFile.clear_fault(edit self) {
+  @fault = none
+  @fault_target = none
+  @misses = 0
+}
+
+pub type CopyState = good | damaged | offline
 
 // `offline` lists the disks that were found to be so.
 pub fn StoredFile.state_at(self, home: Str, offline: [Text]) -> CopyState {
-  if offline.has(home) { :offline } else { :good }
+  if @damaged.has(home) { :damaged } else if offline.has(home) { :offline } else { :good }
 }
+
+// The order in which to try its copies.
+pub fn StoredFile.marked_last(self) -> List<Text> { @homes.sorted_by(home => @damaged.has(home)) }
 
 pub data FileIndexes { owner: store.Index<Text>, owner_and_name: store.Index<(Text, Text)> }
 
@@ -586,6 +597,28 @@ fn State.keep_copy(edit self, id: Str, file: StoredFile, disk: Str, found: ReadB
   @copies.put((id, disk), stored)
 }
 
+// ## Damage
+
+// It does nothing if the copy has been moved or deleted meanwhile.
+pub fn State.mark_damaged(edit self, id: Str, disk: Str) {
+  var file = @files.get(id) else return
+  if not file.homes.has(disk) or file.damaged.has(disk) { return }
+
+  file.damaged.push(disk)
+  @files.put(id, file)
+  _ = @disks.update(disk, stored => { stored.damage_found += 1 })
+}
+
+// Records that a copy has been read through and matched, so its file isn't lost.
+pub fn State.clear_mark(edit self, id: Str, disk: Str) {
+  var file = @files.get(id) else return
+  if not file.damaged.has(disk) { return }
+
+  file.damaged.retain(home => home != disk)
+  if file.fault == :no_good_copy { file.clear_fault() }
+  @files.put(id, file)
+}
+
 // ## Moves
 
 pub fn State.plan(self, survey: Survey) -> Plan {
@@ -649,10 +682,11 @@ pub fn State.finish_move(edit self, move: Move, found: ReadBack) -> Bool {
       and not file.homes.has(move.from)
   }
 
-  file = @after_move(move) else return false
+  var file = @after_move(move) else return false
   @keep_copy(move.file_id, file, move.to, found)
   @discard_copy(move.file_id, move.from)
-  @files.put(move.file_id, StoredFile { ..file, fault: none, fault_target: none, misses: 0 })
+  file.clear_fault()
+  @files.put(move.file_id, file)
   true
 }
 
@@ -669,6 +703,7 @@ fn State.after_move(self, move: Move) -> StoredFile? {
   var file = try @files.get(move.file_id)
   at = try file.homes.find(move.from)
   file.homes[at] = move.to
+  file.damaged.retain(home => home != move.from)
   if file.homes.has(move.from) or not is_alone_in_enclosure(@disks, file.homes, at) { return none }
   file
 }

@@ -7,8 +7,8 @@ import server/scenarios {
   write_file,
 }
 import ./scenes {
-  back_up, bytes_on, copy_path, disks_with, mount, restore, send_file, sign_up, unmount, with_disks,
-  with_server,
+  back_up, bytes_on, copy_path, disks_with, mount, order, restore, send_file, sign_up, unmount,
+  with_disks, with_server,
 }
 
 with scenarios
@@ -22,8 +22,6 @@ fn figures(operator: TestClient, at: Int) -> List<Int> {
   listed = operator.get("/disks")
   ["used", "strays", "stray_bytes"].map(field => listed.int_at("disks.{at}.{field}"))
 }
-
-fn order(operator: TestClient, path: Str) { expect operator.post(path, "").status() is 200 | 204 }
 
 test "copies that a restored backup doesn't know of take up room, and are left alone" {
   with_server(() => {

@@ -1,0 +1,102 @@
+import tasks
+import server/scenarios { TestClient, kill, start, wait, write_file }
+import ./scenes {
+  Harm, copy_path, harm, headers_of, health, mount, of_each_disk, order, rest_of_download,
+  send_file, sign_up, stall_download, unmount, with_disks, with_hello, with_server,
+}
+
+with scenarios
+
+// The statuses of a download, a range and a HEAD.
+fn statuses(member: TestClient, id: Str) -> List<Int> {
+  url = "/files/{id}/content"
+  ranger = member.with_header("range", "bytes=0-0")
+  [member.get(url).status(), ranger.get(url).status(), member.call("HEAD", url, "").status()]
+}
+
+test "a download marks a damaged copy once, and the mark stays until the copy matches" {
+  how = each(Harm.all)
+  with_hello((olga, ann, id) => {
+    harm("b1", id, how)
+    unmount("a1")
+    expect health(ann, id) == "offline good 1"
+    expect statuses(ann, id) == [503, 503, 503] and health(ann, id) == "offline damaged 0"
+
+    kill()
+    start([])
+    expect statuses(ann, id) == [503, 503, 503] and of_each_disk(olga, "damage_found") == [0, 1]
+    mount("a1")
+    unmount("b1")
+    expect statuses(ann, id) == [200, 206, 200] and health(ann, id) == "good damaged 1"
+  })
+}
+
+test "a marked copy is tried last, and only a whole download clears its mark" {
+  (first, second) = each(("a1", "b1"), ("b1", "a1"))
+  with_hello((olga, ann, id) => {
+    harm(first, id, :changed)
+    unmount(second)
+    expect statuses(ann, id) == [503, 503, 503]
+    mount(second)
+    expect ann.with_header("range", "bytes=0-0").get("/files/{id}/content").body == "h"
+
+    write_file(copy_path(first, id), "hello")
+    expect statuses(ann, id) == [200, 206, 200] and health(ann, id).contains("damaged")
+
+    unmount(second)
+    expect ann.call("HEAD", "/files/{id}/content", "").status() == 503
+    expect statuses(ann, id) == [200, 206, 200] and not health(ann, id).contains("damaged")
+
+    harm(first, id, :changed)
+    expect statuses(ann, id) == [503, 503, 503] and of_each_disk(olga, "damage_found").sum() == 2
+  })
+}
+
+test "a range marks a copy that's missing or of the wrong size" {
+  with_hello((_, ann, id) => {
+    harm("a1", id, :missing)
+    harm("b1", id, :cut_short)
+    expect ann.with_header("range", "bytes=0-0").get("/files/{id}/content").status() == 503
+    expect health(ann, id) == "damaged damaged 0"
+  })
+}
+
+test "downloads that find the same damage at once count it once" {
+  with_hello((olga, ann, id) => {
+    for disk in ["a1", "b1"] { harm(disk, id, :changed) }
+    url = "/files/{id}/content"
+    expect simulate(only: [], () => tasks.map_index(3, _ => ann.get(url).status())) == [503; 3]
+    expect of_each_disk(olga, "damage_found") == [1, 1]
+  })
+}
+
+type Meanwhile = nothing_else | moved | deleted | offline | offline_and_back
+
+test "a copy that decays as it's sent is marked, unless it has left or gone offline meanwhile" {
+  (meanwhile, size) = (each(Meanwhile.all), 1 << 20)
+  with_server(() => {
+    olga = with_disks([("a1", size), ("b1", size)])
+    ann = sign_up("ann")
+    id = send_file(ann, "x", "#".repeat(size)).text_at("id")
+    unmount("b1")
+    stall_download("slow", headers_of("ann"), id)
+    wait(1s)
+    mount("b1")
+    match meanwhile {
+      :nothing_else => {}
+      :moved => {
+        order(olga, "/disks/a1/retire")
+        _ = with_disks([("a2", size)])
+        wait(5s)
+      }
+      :deleted => expect ann.delete("/files/{id}").status() == 204
+      :offline | :offline_and_back => {}
+    }
+
+    io.open_to_write("disks/a1/copies-of-a1/{id}").write_at(size - 1, "?")
+    if meanwhile is :offline | :offline_and_back { unmount("a1") }
+    if meanwhile is :offline_and_back { mount("a1") }
+    expect rest_of_download("slow").size < size
+    expect of_each_disk(olga, "damage_found")[0] == if meanwhile is :nothing_else { 1 } else { 0 }
+  })
+}
