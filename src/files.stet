@@ -26,17 +26,17 @@ pub fn add_routes(edit router: http.Router<Text>) {
   )
 }
 
-data CopyView { disk: Text, enclosure: Text, state: CopyState }
+pub data CopyView { disk: Text, enclosure: Text, state: CopyState }
 
-// Its fields are private, so that no other module works out a protection of its own.
+// No other module can make one, so none works out a protection of its own.
 pub type FileView {
   id: Text,
   name: Text,
   size: Int,
   sha256: Text,
   uploaded_at: Moment,
-  copies: List<CopyView>,
-  protection: Int,
+  pub readonly copies: List<CopyView>,
+  pub readonly protection: Int,
 }
 
 pub FileView is Json

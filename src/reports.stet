@@ -1,19 +1,23 @@
-// The routes by which operators see what's left to move and what can't be, and pause the mover.
+// The routes by which operators see what's left to move, what can't be and what's at risk, and
+// pause the mover.
 import json { Json }
 import server/http { Request, Staff }
 import server/members { Members }
 import server/verbs { Verbs }
+import ./files { CopyView }
 import ./options
 import ./planner { BatchLimits, Cause, Move, Obstacle, Plan }
 import ./state { Fault, State, database }
 import ./strays
+import ./volumes
 
 pub fn add_routes(edit router: http.Router<Text>) {
-  // A plan looks at every file.
-  router.with(
-    http.Options { time_limit: 5m, memory: 4 << 30 },
-    group => group.read("GET /plan", show),
-  )
+  // These look at every file.
+  router.with(http.Options { time_limit: 5m, memory: 4 << 30 }, group => {
+    group.read("GET /plan", show)
+    group.read("GET /risks", show_risks)
+  })
+
   router.write(
     "POST /plan/pause",
     (by: Staff<Text>, request: Request) => set_paused(by, request, true),
@@ -110,7 +114,7 @@ fn view(
     StuckView {
       file: each.file_id,
       name: file.name,
-      owner: people.get(file.owner)?.name else panic("members are never removed"),
+      owner: name_of(people, file.owner),
       size: file.size,
       disk: each.disk,
       cause: each.cause,
@@ -152,4 +156,63 @@ fn in_batches(state: State, plan: Plan, limits: BatchLimits) -> List<MoveView> {
   }
 
   views
+}
+
+fn name_of(people: Members, member: Str) -> Text {
+  people.get(member)?.name else panic("members are never removed")
+}
+
+// ## Files at risk
+
+data RiskView {
+  file: Text,
+  name: Text,
+  owner: Text,
+  size: Int,
+  protection: Int,
+  copies: List<CopyView>,
+}
+
+// The counts are of all of the files at risk, and the list is the part that was asked for.
+data RiskList is Json { count: Int, unreadable_count: Int, files: List<RiskView> }
+
+fn show_risks(_: Staff<Text>, request: Request, window: Window) -> RiskList {
+  (offline, people) =
+    (volumes.offline_among(database.state().disks.all().keys()), database.members())
+  database.read(request, state => list_risks(state, people, offline, window))
+}
+
+fn list_risks(state: State, people: Members, offline: [Text], window: Window) -> RiskList {
+  risks = risks_in(state, offline)
+  RiskList {
+    count: risks.size,
+    unreadable_count: risks.count(risk => risk.protection == 0),
+    files: window.of(risks).map(risk => {
+      file = state.files.get(risk.file_id) else panic("the risks are of these files")
+      shown = files.view(state, file.owner, risk.file_id, offline)
+      RiskView {
+        file: risk.file_id,
+        name: file.name,
+        owner: name_of(people, file.owner),
+        size: file.size,
+        protection: shown.protection,
+        copies: shown.copies,
+      }
+    }),
+  }
+}
+
+data Risk { protection: Size, file_id: Text }
+
+// The files whose protection is below their number of copies, lowest first and then by id.
+fn risks_in(state: State, offline: [Text]) -> List<Risk> {
+  var risks = List<Risk>()
+  for row in state.files.all() {
+    file = row.value()
+    protection = state.protection(file, offline)
+    if protection < file.homes.size { risks.push(Risk { protection, file_id: row.key() }) }
+  }
+
+  risks.sort_by(risk => risk.protection)  // It's stable, and the rows come in order of id.
+  risks
 }

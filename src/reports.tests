@@ -1,5 +1,7 @@
 import server/scenarios { start }
-import ./scenes { declare_disk, send_file, sign_up, with_disks, with_server }
+import ./scenes {
+  declare_disk, harm, mount, send_file, sign_up, unmount, with_disks, with_hello, with_server,
+}
 
 with scenarios
 
@@ -49,5 +51,50 @@ test "paging through a plan shows each file on a retiring disk once" {
     }
 
     expect shown.sorted() == ids.sorted()
+  })
+}
+
+test "files are at risk while a disk of theirs is offline, and are paged in order of id" {
+  with_server(() => {
+    olga = with_disks([("a1", 100), ("b1", 100)])
+    ann = sign_up("ann")
+    ids = ["x", "y", "z"].map(name => send_file(ann, name, "hello").text_at("id")).sorted()
+    unmount("b1")
+    risks = olga.get("/risks")
+    expect risks.int_at("count") == 3 and risks.int_at("unreadable_count") == 0
+    expect List.filled_by(3, i => risks.text_at("files.{i}.file")) == ids
+
+    (last, shown) = (olga.get("/risks?offset=2&limit=1"), ann.get("/files/{ids[2]}"))
+    expect last.int_at("count") == 3 and last.int_at("files.size") == 1
+    expect last.text_at("files.0.file") == ids[2] and last.text_at("files.0.owner") == "ann"
+    for field in ["name", "size", "protection", "copies"] {
+      expect last.json_at("files.0.{field}") == shown.json_at(field)
+    }
+
+    mount("b1")
+    expect olga.get("/risks").body == `{"count":0,"unreadable_count":0,"files":[]}`
+    expect ann.get("/risks").status() == 403
+  })
+}
+
+test "the files with the least protection are listed first" {
+  with_hello((olga, ann, hello) => {
+    ids = [copy hello, send_file(ann, "world", "world").text_at("id")]
+    (lost, other) = each((ids[0], ids[1]), (ids[1], ids[0]))
+    harm("b1", lost, :changed)
+    unmount("a1")
+    expect ann.get("/files/{lost}/content").status() == 503
+
+    risks = olga.get("/risks")
+    expect risks.int_at("count") == 2 and risks.int_at("unreadable_count") == 1
+    expect risks.text_at("files.0.file") == lost and risks.int_at("files.0.protection") == 0
+    expect risks.text_at("files.1.file") == other and risks.int_at("files.1.protection") == 1
+  })
+}
+
+test "a file whose copies share an enclosure is at risk" {
+  with_hello((olga, _, id) => {
+    expect olga.patch("/disks/b1", `{"enclosure":"a"}`).status() == 200
+    expect olga.get("/risks").text_at("files.0.file") == id
   })
 }
