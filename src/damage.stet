@@ -25,15 +25,37 @@ pub fn Inspection.read_through(self, opened: io.File, expected: Digest) {
   volumes.read_checked(opened, expected, _ => {})
 
   // A mark that was made meanwhile stays, since it may be for a part that had already been read.
-  if @was_marked { @submit(:intact) }
+  if @was_marked {
+    _ = @submit(:intact) catch _ { false }
+  }
 }
 
-// Marks the copy, unless the failure may not be its fault.
-pub fn Inspection.report(self, failure: io.Error) {
-  if failure.reason is :canceled { return }
+// Marks the copy, unless the failure may not be its fault, and returns whether it did. Fails if the
+// mark can't be saved.
+pub fn Inspection.report(self, failure: io.Error) -> Bool {
+  if failure.reason is :canceled { return false }
   logging.warn("can't read a copy", [("file", "{@file_id}"), ("why", "{failure}")])
-  if failure.reason.is_transient() or @mount is none or volumes.mount_of(@disk) != @mount { return }
-  @submit(:damaged)
+
+  was_online = @mount is not none and volumes.mount_of(@disk) == @mount
+  was_online and not failure.reason.is_transient() and @submit(:damaged)
+}
+
+// Reads a copy through, and records what it finds. Returns none if that says nothing of the copy.
+pub fn examine(inspection: Inspection, file: StoredFile) -> Verdict? {
+  claim if succeeds and result == :intact {
+    volumes.open_copy(inspection.disk, inspection.file_id, file.size) returned _
+      and volumes.read_checked(_, file.sha256, _) returned _
+  }
+
+  if inspection.mount is none { return none }
+  {
+    opened = volumes.open_copy(inspection.disk, inspection.file_id, file.size)
+    inspection.read_through(opened, file.sha256)
+  } catch failure {
+    return if inspection.report(failure) { :damaged } else { none }
+  }
+
+  :intact
 }
 
 pub type Verdict = intact | damaged
@@ -42,26 +64,31 @@ pub data Finding { file_id: Text, disk: Text, verdict: Verdict }
 
 // A download is a route that only reads, so another task saves what it finds. The queue needs no
 // limit, since whoever adds to it waits.
-pub locked port Findings = work_queue.Queue<Finding, ()>
+pub locked port Findings = work_queue.Queue<Finding, Bool>
 
-pub fn new_queue() -> work_queue.Queue<Finding, ()> { work_queue.new(system.no_limit) }
+pub fn new_queue() -> work_queue.Queue<Finding, Bool> { work_queue.new(system.no_limit) }
 
 // What a download has found counts even if its client hangs up now.
-fn Inspection.submit(self, verdict: Verdict) {
+fn Inspection.submit(self, verdict: Verdict) -> Bool {
   finding = Finding { file_id: @file_id, disk: @disk, verdict }
   as_cleanup(() => work_queue.call(Findings, finding)) catch failure {
     logging.warn("can't save a copy's state", [("file", "{@file_id}"), ("why", "{failure}")])
+    fail failure
   }
 }
 
 pub fn keep_recording() { work_queue.worker(Findings, record) }
 
-fn record(finding: Finding) {
+// Returns false if the copy has been moved or deleted meanwhile.
+fn record(finding: Finding) -> Bool {
   database.change(rules.no_caller(), (state, tx) => {
     tx.allow_when_full()
+    if not state.counts_on(finding.file_id, finding.disk) { return false }
     match finding.verdict {
       :intact => state.clear_mark(finding.file_id, finding.disk)
       :damaged => state.mark_damaged(finding.file_id, finding.disk)
     }
+
+    true
   })
 }

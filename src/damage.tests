@@ -100,3 +100,40 @@ test "a copy that decays as it's sent is marked, unless it has left or gone offl
     expect of_each_disk(olga, "damage_found")[0] == if meanwhile is :nothing_else { 1 } else { 0 }
   })
 }
+
+test "a range marks a copy that fails as it's sent, and not one whose client is at fault" {
+  (is_cut, size) = (each(false, true), 1 << 20)
+  with_server(() => {
+    olga = with_disks([("a1", size), ("b1", size)])
+    ann = sign_up("ann")
+    id = send_file(ann, "x", "#".repeat(size)).text_at("id")
+    unmount("b1")
+    expect ann.with_header("range", "bytes={size}-").get("/files/{id}/content").status() == 416
+    stall_download("slow", headers_of("ann") + "range: bytes=1-\r\n", id)
+    wait(1s)
+    if is_cut {
+      write_file(copy_path("a1", id), "#")
+      expect rest_of_download("slow").size < size - 1
+    }
+
+    wait(2m)
+    expect of_each_disk(olga, "damage_found") == [if is_cut { 1 } else { 0 }, 0]
+  })
+}
+
+test "a move marks the damage that it finds, and the mark goes with the copy" {
+  how = each(Harm.all)
+  with_hello((olga, ann, id) => {
+    harm("a1", id, how)
+    unmount("b1")
+    order(olga, "/disks/a1/retire")
+    _ = with_disks([("a2", 100)])
+    order(olga, "/plan/resume")
+    wait(5s)
+    expect health(ann, id) == "damaged offline 0"
+
+    mount("b1")
+    wait(65s)
+    expect health(ann, id) == "good good 2" and of_each_disk(olga, "damage_found") == [1, 0, 0]
+  })
+}

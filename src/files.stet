@@ -169,19 +169,21 @@ fn download(caller: SignedIn<Text>, edit out: http.Stream, request: Request, id:
     tried.push(disk)
     inspection = Inspection(id, file, disk)
     opened = open_to_send(inspection, file, is_whole) catch failure {
-      inspection.report(failure)
+      report(inspection, failure)
       if tasks.is_canceled() { fail failure }
       continue
     }
 
     head = http.download(file.name, []).header("etag", version.etag())
-    if not is_whole { return out.send_file(request, opened, head) }
+    if not is_whole {
+      return send_part(edit out, request, inspection, file, opened, head)
+    }
 
     // The copy may decay while it's being sent. The last byte is held back until this check ends.
     return out.send_with(head.header("accept-ranges", "bytes"), to => {
       to.set_length(file.size)
       volumes.read_checked(opened, file.sha256, chunk => to.add(chunk)) catch io.Error(failure) {
-        inspection.report(failure)
+        report(inspection, failure)
         fail unreadable()
       }
     })
@@ -189,6 +191,29 @@ fn download(caller: SignedIn<Text>, edit out: http.Stream, request: Request, id:
 }
 
 fn unreadable() -> error.Error { error.unavailable("no copy can be read", code: "unreadable") }
+
+// A download goes on even if its mark can't be saved, which is logged.
+fn report(inspection: Inspection, failure: io.Error) {
+  _ = inspection.report(failure) catch _ { false }
+}
+
+// A range that fails may be the fault of the copy or of the client, and only a read can tell which.
+fn send_part(
+  edit out: http.Stream,
+  request: Request,
+  inspection: Inspection,
+  file: StoredFile,
+  opened: io.File,
+  head: Response,
+) {
+  out.send_file(request, opened, head) catch failure {
+    if failure.status >= 500 and not tasks.is_canceled() {
+      _ = damage.examine(inspection, file) catch _ { none }
+    }
+
+    fail failure
+  }
+}
 
 // Whether the reply has all of the file. So does the reply to a range that can't be honored.
 fn wants_whole(request: Request, version: http.Version) -> Bool {

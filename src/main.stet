@@ -66,8 +66,8 @@ claim before State.keep_copy(_, _, _, _, found) inside turns.try_take {
   any volumes.Writer.finish(_) returned read_back { read_back == found }
 }
 
-// Only a download and a move open a stored copy.
-claim never uses volumes.open_copy except [files.download, volumes.copy_between]
+// Only a download, a move and a check for damage open a stored copy.
+claim never uses volumes.open_copy except [files.download, damage.examine, volumes.copy_between]
 
 // Every reply gets a disk's status from `show`, whose claims say what that goes by.
 claim never uses disks.view except [disks.show]

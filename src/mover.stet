@@ -5,6 +5,7 @@ import logging
 import tasks
 import server/rules
 import server/saved_state
+import ./damage { Inspection }
 import ./leftovers
 import ./options
 import ./planner { Move }
@@ -132,16 +133,14 @@ fn give_up(move: Move, fault: Fault) -> Bool {
 
 // Any intact copy will do, so a disk that's dead or damaged can still be retired.
 fn good_source(id: Str, file: StoredFile) -> Text? {
-  claim if result is some(source) {
-    any volumes.examine(disk, examined) returned found {
-      disk == source and examined == id and found.sha256 == file.sha256
+  claim if succeeds and result is some(source) {
+    any damage.examine(inspection, expected) returned some(:intact) {
+      inspection.disk == source and inspection.file_id == id and expected == file
     }
   }
 
-  for home in file.homes {
-    found = volumes.examine(home, id) catch _ { continue }
-    if found.sha256 == file.sha256 { return home }
-    logging.warn("a copy is damaged", [("file", "{id}"), ("disk", "{home}")])
+  for home in file.marked_last() {
+    if damage.examine(Inspection(id, file, home), file) == :intact { return home }
   }
 
   none

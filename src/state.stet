@@ -266,7 +266,9 @@ pub proof fn new_state_is_valid() { claim State {}.is_valid() }
 
 fn is_kept(stored: StoredCopy?) -> Bool { stored?.stage is some(:kept(_)) }
 
-fn State.counts_on(self, id: Str, disk: Str) -> Bool { @files.get(id)?.homes.has(disk) else false }
+pub fn State.counts_on(self, id: Str, disk: Str) -> Bool {
+  @files.get(id)?.homes.has(disk) else false
+}
 
 // Erasing relies on an outgoing copy staying so, since it goes on after the change that showed it.
 fn may_become(was: Stage, now: Stage) -> Bool {

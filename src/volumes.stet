@@ -196,10 +196,7 @@ pub fn read_checked<E>(file: io.File, expected: Digest, add: fn([u8]) fails E | 
   if hash.digest() != expected { fail file.error(:changed) }
 }
 
-pub data Contents { size: Size, sha256: Digest }
-
-// Reads the whole of a copy.
-pub fn examine(disk: Str, file_id: Str) -> Contents { examine_path(path_of(disk, file_id)) }
+data Contents { size: Size, sha256: Digest }
 
 fn examine_path(path: Path) -> Contents {
   claim if succeeds {

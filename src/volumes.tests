@@ -22,7 +22,7 @@ fn write_hello() {
 test "a finished copy outlasts a power failure, and reads back" {
   write_hello()
   Disk.restart(each(0..10))
-  found = examine("a1", "f")
+  found = examine_path(path_of("a1", "f"))
   expect found.size == 5 and found.sha256 == sha256.sha256("hello")
 }
 
@@ -44,7 +44,7 @@ test "an erased copy stays erased" {
   }
 
   Disk.restart(each(0..10))
-  expect examine("a1", "f") fails io.Error { reason: :missing, .. }
+  expect examine_path(path_of("a1", "f")) fails io.Error { reason: :missing, .. }
 }
 
 test "nothing is written to an unmounted disk, or taken for erased there" {
