@@ -5,19 +5,27 @@ import logging
 import system
 import server/rules
 import server/work_queue
-import ./state { StoredFile, database }
+import ./state { State, StoredFile, database }
 import ./volumes { Digest, Mount }
 
 // How a copy stood just before it was opened.
 pub type Inspection {
   pub readonly file_id: Text,
   pub readonly disk: Text,
+  pub readonly edition: Int,
   was_marked: Bool,
   mount: Mount?,
 }
 
-pub fn Inspection.new(file_id: Str, file: StoredFile, disk: Str) -> Inspection {
-  Inspection { file_id, disk, was_marked: file.damaged.has(disk), mount: volumes.mount_of(disk) }
+pub fn Inspection.new(state: State, file_id: Str, disk: Str) -> Inspection {
+  was_marked = state.files.get(file_id)?.damaged.has(disk) == true
+  Inspection {
+    file_id,
+    disk,
+    edition: state.edition_of(file_id, disk),
+    was_marked,
+    mount: volumes.mount_of(disk),
+  }
 }
 
 // Reads the copy through, and fails unless it's the file.
@@ -60,7 +68,7 @@ pub fn examine(inspection: Inspection, file: StoredFile) -> Verdict? {
 
 pub type Verdict = intact | damaged
 
-pub data Finding { file_id: Text, disk: Text, verdict: Verdict }
+pub data Finding { file_id: Text, disk: Text, edition: Int, verdict: Verdict }
 
 // A download is a route that only reads, so another task saves what it finds. The queue needs no
 // limit, since whoever adds to it waits.
@@ -70,7 +78,7 @@ pub fn new_queue() -> work_queue.Queue<Finding, Bool> { work_queue.new(system.no
 
 // What a download has found counts even if its client hangs up now.
 fn Inspection.submit(self, verdict: Verdict) -> Bool {
-  finding = Finding { file_id: @file_id, disk: @disk, verdict }
+  finding = Finding { file_id: @file_id, disk: @disk, edition: @edition, verdict }
   as_cleanup(() => work_queue.call(Findings, finding)) catch failure {
     logging.warn("can't save a copy's state", [("file", "{@file_id}"), ("why", "{failure}")])
     fail failure
@@ -79,11 +87,12 @@ fn Inspection.submit(self, verdict: Verdict) -> Bool {
 
 pub fn keep_recording() { work_queue.worker(Findings, record) }
 
-// Returns false if the copy has been moved or deleted meanwhile.
+// Returns false if the copy has been moved, replaced or deleted meanwhile.
 fn record(finding: Finding) -> Bool {
   database.change(rules.no_caller(), (state, tx) => {
     tx.allow_when_full()
     if not state.counts_on(finding.file_id, finding.disk) { return false }
+    if state.edition_of(finding.file_id, finding.disk) != finding.edition { return false }
     match finding.verdict {
       :intact => state.clear_mark(finding.file_id, finding.disk)
       :damaged => state.mark_damaged(finding.file_id, finding.disk)

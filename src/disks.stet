@@ -71,6 +71,7 @@ spec fn is_safe_to_unplug(state: State, disk: Str) -> Bool {
   every id: Text {
     state.files.row(id)?.homes.has(disk) != true
       and state.copies.row((id, disk))?.stage != :incoming
+      and state.copies.row((id, disk))?.spare != :incoming
   }
 }
 

@@ -129,7 +129,7 @@ fn download(caller: SignedIn<Text>, edit out: http.Stream, request: Request, id:
   // It opens only a copy of the caller's own file, and only once the download has been counted.
   claim before volumes.open_copy(disk, opened_id, _) {
     opened_id == id
-      and last Readers.begin(disk, id) returned _
+      and last Readers.begin(disk, id, _) returned _
       and last State.file_of(_, caller.id, id) returned file
       and file.homes.has(disk)
   }
@@ -155,7 +155,8 @@ fn download(caller: SignedIn<Text>, edit out: http.Stream, request: Request, id:
 
   var tried = List<Text>()
   loop {
-    file = database.state().file_of(caller.id, id)
+    state = database.state()
+    file = state.file_of(caller.id, id)
     version = http.Version { tag: codec.hex(file.sha256), size: file.size }
     is_whole = wants_whole(request, version)
     order = file.marked_last()
@@ -163,11 +164,11 @@ fn download(caller: SignedIn<Text>, edit out: http.Stream, request: Request, id:
     if not is_whole and file.damaged.has(disk) { fail unreadable() }
 
     // A copy that's still kept once the reading has begun can't be erased until it ends.
-    _reading = Readers.begin(disk, id)
+    inspection = Inspection(state, id, disk)
+    _reading = Readers.begin(disk, id, inspection.edition)
     if not database.state().file_of(caller.id, id).homes.has(disk) { continue }
 
     tried.push(disk)
-    inspection = Inspection(id, file, disk)
     opened = open_to_send(inspection, file, is_whole) catch failure {
       report(inspection, failure)
       if tasks.is_canceled() { fail failure }

@@ -1,7 +1,7 @@
 // Helpers for the tests that work on copies without a server.
 import io
 import ./turns { Turn }
-import ./volumes { ReadBack }
+import ./volumes { Place, ReadBack }
 
 pub fn in_turn<E>(file_id: Str, work: fn(Turn) fails E) fails E {
   has_run = turns.try_take(file_id, turn => {
@@ -12,10 +12,10 @@ pub fn in_turn<E>(file_id: Str, work: fn(Turn) fails E) fails E {
   expect has_run == true
 }
 
-pub fn write_copy(turn: Turn, disk: Str, contents: Str) -> ReadBack {
+pub fn write_copy(turn: Turn, disk: Str, contents: Str, place: Place = :own) -> ReadBack {
   folder = "copies-of-{disk}"
   io.make_folders("disks/{disk}/{folder}")
-  var writer = volumes.create(turn, disk, contents.size)
+  var writer = volumes.create(turn, disk, contents.size, place)
   writer.add(contents)
   writer.finish()
 }

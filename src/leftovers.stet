@@ -5,7 +5,7 @@ import tasks
 import server/rules
 import server/saved_state
 import ./readers { Readers }
-import ./state { State, database }
+import ./state { Leftover, State, database }
 import ./strays
 import ./turns { Turn }
 import ./volumes
@@ -68,10 +68,10 @@ fn sweep(disk: Str, edit backlog: List<Text>) {
 // Writing a copy takes the file's turn too. So a copy that's incoming now has been abandoned.
 fn clear(turn: Turn) -> Bool {
   // Bytes are erased only once a saved change has shown their copy to be outgoing.
-  claim before volumes.erase(held, disk) {
+  claim before volumes.erase(held, disk, place) {
     held.file_id == turn.file_id
-      and any saved_state.Database<State>.change<List<Text>>(_, _) returned saved {
-        saved.has(disk)
+      and any saved_state.Database<State>.change<List<Leftover>>(_, _) returned saved {
+        (any leftover in saved { leftover.disk == disk and leftover.place == place })
           and any State.discard_incoming(_, given) returned listed {
             given.file_id == turn.file_id and listed == saved
           }
@@ -79,8 +79,12 @@ fn clear(turn: Turn) -> Bool {
   }
 
   // A copy that's erased while it's open would go on taking up the room that's given back.
-  claim before volumes.erase(_, disk) {
-    last Readers.is_being_read(disk, turn.file_id) returned false
+  claim before volumes.erase(_, disk, place) {
+    if place is :own {
+      last Readers.is_being_read(disk, turn.file_id) returned false
+    } else {
+      last Readers.is_older_being_read(disk, turn.file_id, _) returned false
+    }
   }
 
   file_id = turn.file_id
@@ -93,9 +97,9 @@ fn clear(turn: Turn) -> Bool {
   }
 
   var has_failed = false
-  for disk in outgoing {
-    if not volumes.is_online(disk) or Readers.is_being_read(disk, file_id) { continue }
-    erase(turn, disk) catch failure {
+  for leftover in outgoing {
+    if not volumes.is_online(leftover.disk) or is_being_read(file_id, leftover) { continue }
+    erase(turn, leftover) catch failure {
       logging.warn("can't erase a copy", [("file", "{file_id}"), ("why", "{failure}")])
       has_failed = true
     }
@@ -104,8 +108,15 @@ fn clear(turn: Turn) -> Bool {
   not has_failed
 }
 
-fn erase(turn: Turn, disk: Str) {
-  erased = volumes.erase(turn, disk)
+fn is_being_read(file_id: Str, leftover: Leftover) -> Bool {
+  match leftover.place {
+    :own => Readers.is_being_read(leftover.disk, file_id)
+    :spare => Readers.is_older_being_read(leftover.disk, file_id, leftover.edition)
+  }
+}
+
+fn erase(turn: Turn, leftover: Leftover) {
+  erased = volumes.erase(turn, leftover.disk, leftover.place)
   strays.forget(erased)  // A move may have failed before it could replace one.
   database.change(rules.no_caller(), (state, tx) => {
     tx.allow_when_full()

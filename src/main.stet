@@ -38,24 +38,32 @@ claim never uses files except [
   volumes.create,
   volumes.Writer.add,
   volumes.Writer.finish,
+  volumes.replace,
   volumes.erase,
 ]
 
 // A copy is begun only in room that a change in the same turn has saved for it: for that file, on
-// that disk, and of that size.
-claim before volumes.create(turn, disk, size) inside turns.try_take {
+// that disk, of that size and in that place.
+claim before volumes.create(turn, disk, size, place) inside turns.try_take {
   (any saved_state.Database<State>.change<List<Reservation>>(_, _) returned rooms {
     any room in rooms {
-      room.file_id == turn.file_id and room.disk == disk and room.size == size
+      room.file_id == turn.file_id
+        and room.disk == disk
+        and room.size == size
+        and room.place == place
     }
   })
     or any saved_state.Database<State>.change<Reservation?>(_, _) returned some(room) {
-      room.file_id == turn.file_id and room.disk == disk and room.size == size
+      room.file_id == turn.file_id
+        and room.disk == disk
+        and room.size == size
+        and room.place == place
     }
 }
 
 // Nothing is written once the turn has given that room up.
 claim never uses StoredCopy.abandon except [State.discard_incoming]
+claim never uses StoredCopy.abandon_spare except [State.discard_incoming]
 claim before volumes.create inside turns.try_take { State.discard_incoming never called }
 claim before volumes.Writer.add inside turns.try_take { State.discard_incoming never called }
 

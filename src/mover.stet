@@ -89,13 +89,13 @@ fn make_move(turn: Turn, move: Move) -> Bool {
   require turn.file_id == move.file_id
 
   // All that it erases is a stray in the way of its new copy, once it has a good source and the
-  // room. Room is reserved only on a disk where the records have no copy of the file.
-  claim before volumes.erase(held, disk) {
+  // room. Room is reserved only in a place where the records have no copy of the file.
+  claim before volumes.erase(held, disk, place) {
     held.file_id == move.file_id
       and volumes.create never called
       and good_source(id: move.file_id) returned some(_)
       and any saved_state.Database<State>.change<Reservation?>(_, _) returned some(room) {
-        room.file_id == move.file_id and room.disk == disk
+        room.file_id == move.file_id and room.disk == disk and room.place == place
       }
   }
 
@@ -117,8 +117,18 @@ fn make_move(turn: Turn, move: Move) -> Bool {
 }
 
 fn write_copy(turn: Turn, source: Str, room: Reservation) -> ReadBack {
-  if volumes.has_file(room.disk, turn.file_id) { strays.forget(volumes.erase(turn, room.disk)) }
-  volumes.copy_between(turn, source, room.disk, room.size, () => strays.check_room(room.disk))
+  if volumes.has_file(room.disk, turn.file_id, room.place) {
+    strays.forget(volumes.erase(turn, room.disk, room.place))
+  }
+
+  volumes.copy_between(
+    turn,
+    source,
+    room.disk,
+    room.size,
+    room.place,
+    () => strays.check_room(room.disk),
+  )
 }
 
 // Records the fault for the operators' report, and returns false. Work that a shutdown has cut
@@ -140,7 +150,9 @@ fn good_source(id: Str, file: StoredFile) -> Text? {
   }
 
   for home in file.marked_last() {
-    if damage.examine(Inspection(id, file, home), file) == :intact { return home }
+    state = database.state()
+    if not state.counts_on(id, home) { break }  // The file has been deleted.
+    if damage.examine(Inspection(state, id, home), file) == :intact { return home }
   }
 
   none

@@ -10,7 +10,7 @@ import ./planner { Move, Plan, PlanDisk, PlanFile }
 import ./stages { Stage, StageKind, StoredCopy }
 import ./strays { Survey }
 import ./turns { Turn }
-import ./volumes { Digest, Erased, ReadBack }
+import ./volumes { Digest, Erased, Place, ReadBack, Replaced }
 
 pub const operator_role = 1
 
@@ -27,7 +27,7 @@ fn is_name(text: Str) -> Bool {
 // In bytes, up to a pebibyte.
 pub type Capacity = Int where 1 <= it <= 1 << 50
 
-// `used` is the size of all of its copies, at any stage.
+// `used` is the size of all of its copies, at any stage, and of the spares that their repairs hold.
 pub data StoredDisk {
   enclosure: Text,
   capacity: Capacity,
@@ -41,6 +41,7 @@ pub data CopyIndexes { disk_and_stage: store.Index<(Text, Text)> }
 pub CopyIndexes is store.Indexes<(Text, Text), StoredCopy> {
   fn add_keys(edit self, _key: (Text, Text), stored: StoredCopy) {
     @disk_and_stage.add((stored.disk, stored.stage.kind().name))
+    if stored.spare is not :unused { @disk_and_stage.add((stored.disk, stored.spare.name)) }
   }
 }
 
@@ -146,7 +147,7 @@ pub State is saved_state.Stored {
     adds_up = copies.totals_match(
       before.copies,
       key: stored => stored.disk,
-      amount: stored => stored.size,
+      amount: stored => stored.room(),
       totals: disks,
       totals_before: before.disks,
       total: disk => disk.used,
@@ -156,7 +157,7 @@ pub State is saved_state.Stored {
 
     is_in_order = copies.all_changes(before.copies, ((_, disk), was, now) => match (was, now) {
       (none, some(added)) => added.stage is :incoming and added.disk == disk
-      (some(removed), none) => removed.stage is :outgoing
+      (some(removed), none) => removed.stage is :outgoing and removed.spare is :unused
       (some(first), some(then)) =>
         first.disk == then.disk and first.size == then.size and may_become(first.stage, then.stage)
       (none, none) => true
@@ -165,8 +166,9 @@ pub State is saved_state.Stored {
     kept_in_order = tx.keeps_rule("a copy goes through its stages in order", is_in_order)
     proved require kept_in_order
 
-    is_open = copies.all_changes(before.copies, ((_, disk), was, _) => {
-      was is not none or disks.get(disk)?.is_retiring == false
+    is_open = copies.all_changes(before.copies, ((_, disk), was, now) => {
+      is_begun = was is none or (was?.spare != :incoming and now?.spare == :incoming)
+      not is_begun or disks.get(disk)?.is_retiring == false
     })
 
     kept_open = tx.keeps_rule("a retiring disk takes no new copy", is_open)
@@ -210,8 +212,8 @@ pub State is saved_state.Stored {
     kept_apart = tx.keeps_rule("a new copy has an enclosure to itself", is_apart)
     proved require kept_apart
 
-    is_unneeded = copies.all_changes(before.copies, ((id, disk), was, _) => {
-      not is_kept(was) or not after.counts_on(id, disk)
+    is_unneeded = copies.all_changes(before.copies, ((id, disk), was, now) => {
+      not is_kept(was) or is_kept(now) or not after.counts_on(id, disk)
     })
 
     kept_unneeded = tx.keeps_rule("a copy stays while its file counts on it", is_unneeded)
@@ -265,6 +267,10 @@ spec fn has_its_copies(copies: Copies, id: Str, file: StoredFile) -> Bool {
 pub proof fn new_state_is_valid() { claim State {}.is_valid() }
 
 fn is_kept(stored: StoredCopy?) -> Bool { stored?.stage is some(:kept(_)) }
+
+pub fn State.edition_of(self, id: Str, home: Str) -> Int {
+  @copies.get((id, home))?.edition else panic("each of a file's homes has a copy")
+}
 
 pub fn State.counts_on(self, id: Str, disk: Str) -> Bool {
   @files.get(id)?.homes.has(disk) else false
@@ -384,7 +390,7 @@ fn is_alone_in_enclosure(disks: Disks, homes: [Text], at: Size) -> Bool {
 
 // ## Room for copies
 
-// The ids of the files that have a copy at this stage on this disk.
+// The ids of the files that have a copy, or a spare, at this stage on this disk.
 pub fn State.files_at(self, disk: Str, stage: StageKind) -> List<Text> {
   @copies.all_with_key(it => it.disk_and_stage, (disk, stage.name)).map(row => copy row.key().0)
 }
@@ -393,16 +399,17 @@ pub fn State.count_at(self, disk: Str, stage: StageKind) -> Int {
   @copies.count_by(it => it.disk_and_stage, (disk, stage.name))
 }
 
-// Room for an incoming copy, which counts once its change is saved. Only `reserve` makes one.
+// Room for an incoming copy, which counts once its change is saved. Only this module makes one.
 pub type Reservation {
   pub readonly file_id: Text,
   pub readonly disk: Text,
   pub readonly size: Size,
+  pub readonly place: Place,
 }
 
 spec fn State.has_reserved(self, room: Reservation) -> Bool {
   @copies.row((room.file_id, room.disk)) is some(stored)
-    and stored.stage is :incoming
+    and (if room.place is :own { stored.stage is :incoming } else { stored.spare is :incoming })
     and stored.size == room.size
 }
 
@@ -422,17 +429,41 @@ pub fn State.reserve(
       and disk.used + stray_bytes + size <= disk.capacity
       and (old @copies).row((file_id, disk_name)) is none)
   claim if result is some(room) {
-    room == Reservation { file_id, disk: disk_name, size } and @has_reserved(room)
+    room == Reservation { file_id, disk: disk_name, size, place: :own } and @has_reserved(room)
   }
 
+  if @copies.has((file_id, disk_name)) or not @take_room(disk_name, size, survey) { return none }
+  @copies.insert((file_id, disk_name), StoredCopy(disk_name, size))
+  Reservation { file_id, disk: disk_name, size, place: :own }
+}
+
+// The same for a new copy beside a kept one, which is to replace it.
+fn State.reserve_spare(edit self, file_id: Str, disk_name: Str, survey: Survey) -> Reservation? {
+  claim if result is some(room) {
+    room.file_id == file_id
+      and room.disk == disk_name
+      and room.place is :spare
+      and @has_reserved(room)
+      and (old @disks).row(disk_name) is some(disk)
+      and survey.stray_bytes.get(disk_name) is some(stray_bytes)
+      and disk.used + stray_bytes + room.size <= disk.capacity
+  }
+
+  var stored = @copies.get((file_id, disk_name)) else panic("each of a file's homes has a copy")
+  if stored.spare is not :unused or not @take_room(disk_name, stored.size, survey) { return none }
+  stored.reserve_spare()
+  @copies.put((file_id, disk_name), stored)
+  Reservation { file_id, disk: disk_name, size: stored.size, place: :spare }
+}
+
+fn State.take_room(edit self, disk_name: Str, size: Size, survey: Survey) -> Bool {
   var disk = @disks.get(disk_name) else panic("disks are never removed")
-  free = disk.capacity - disk.used - (try survey.stray_bytes.get(disk_name))
-  if disk.is_retiring or size > free or @copies.has((file_id, disk_name)) { return none }
+  stray_bytes = survey.stray_bytes.get(disk_name) else return false
+  if disk.is_retiring or size > disk.capacity - disk.used - stray_bytes { return false }
 
   disk.used += size
   @disks.put(disk_name, disk)
-  @copies.insert((file_id, disk_name), StoredCopy(disk_name, size))
-  Reservation { file_id, disk: disk_name, size }
+  true
 }
 
 // Reserves room for each copy of a new file, on disks that are in the survey.
@@ -445,7 +476,7 @@ pub fn State.reserve_upload(
 ) -> List<Reservation> {
   claim if succeeds {
     result.size == wanted and every room in result {
-      room.file_id == id and room.size == size and @has_reserved(room)
+      room.file_id == id and room.size == size and room.place is :own and @has_reserved(room)
     }
   }
 
@@ -462,22 +493,36 @@ pub fn State.reserve_upload(
   rooms
 }
 
-// Gives up a file's incoming copies and any upload that they're for, and returns the disks that
-// have an outgoing copy.
-pub fn State.discard_incoming(edit self, turn: Turn) -> List<Text> {
-  claim every disk in result { @copies.row((turn.file_id, disk))?.stage == :outgoing }
+// A place whose bytes are waiting to be erased. `edition` is that of the copy's row.
+pub data Leftover { disk: Text, place: Place, edition: Int }
+
+spec fn is_outgoing(copies: Copies, file_id: Str, leftover: Leftover) -> Bool {
+  copies.row((file_id, leftover.disk)) is some(stored)
+    and stored.edition == leftover.edition
+    and (if leftover.place is :own { stored.stage is :outgoing } else { stored.spare is :outgoing })
+}
+
+// Gives up a file's incoming copies and any upload that they're for, and returns what's outgoing.
+// A copy that has a spare waits until that's gone, since they share a row.
+pub fn State.discard_incoming(edit self, turn: Turn) -> List<Leftover> {
+  claim every leftover in result { is_outgoing(@copies, turn.file_id, leftover) }
 
   file_id = turn.file_id
   @uploads.remove(file_id)
-  var outgoing = List<Text>()
+  var outgoing = List<Leftover>()
   for key in @copies.all().under(file_id).keys() {
-    invariant every disk in outgoing { @copies.row((file_id, disk))?.stage == :outgoing }
+    invariant every leftover in outgoing { is_outgoing(@copies, file_id, leftover) }
 
     var stored = @copies.get(key) else panic("the walk has just found it")
-    if stored.stage is :kept(_) { continue }
-    stored.abandon(turn)
+    place: Place = if stored.spare is :unused { :own } else { :spare }
+    match place {
+      :own if stored.stage is :kept(_) => continue
+      :own => stored.abandon(turn)
+      :spare => stored.abandon_spare(turn)
+    }
+
     @copies.put(key, stored)
-    outgoing.push(key.1)
+    outgoing.push(Leftover { disk: key.1, place, edition: stored.edition })
   }
 
   outgoing
@@ -488,19 +533,29 @@ fn State.discard_copy(edit self, file_id: Str, disk: Str) {
   if not was_found { panic("each of a file's homes has a copy") }
 }
 
-// Gives a disk back the room of an outgoing copy whose bytes are gone.
+// Gives a disk back the room of an outgoing copy or spare whose bytes are gone.
 pub fn State.release(edit self, erased: Erased) {
   claim @copies.differs_only_at(old @copies, (erased.file_id, erased.disk))
-  claim @copies.row((erased.file_id, erased.disk)) is none
+  claim if erased.place is :own { @copies.row((erased.file_id, erased.disk)) is none }
 
   key = (erased.file_id, erased.disk)
-  stored = @copies.get(key) else return  // An earlier try was saved after all.
-  if stored.stage is not :outgoing { panic("only an outgoing copy is erased") }
+  var stored = @copies.get(key) else return  // An earlier try was saved after all.
+  match erased.place {
+    :own => {
+      if stored.stage is not :outgoing { panic("only an outgoing copy is erased") }
+      if stored.spare is not :unused { panic("its spare is erased first") }
+      @copies.remove(key)
+    }
+    :spare => {
+      if stored.spare is :unused { return }
+      stored.release_spare()
+      @copies.put(key, stored)
+    }
+  }
 
   var disk = @disks.get(stored.disk) else panic("disks are never removed")
   disk.used = Size.of(disk.used - stored.size) else panic("its use includes this copy")
   @disks.put(stored.disk, disk)
-  @copies.remove(key)
 }
 
 // ## Files
@@ -670,7 +725,12 @@ pub fn State.begin_move(edit self, move: Move, survey: Survey) -> Reservation? {
   }
 
   file = try @after_move(move)
-  room = @reserve(move.file_id, move.to, file.size, survey)
+  room = if move.to == move.from {
+    @reserve_spare(move.file_id, move.to, survey)
+  } else {
+    @reserve(move.file_id, move.to, file.size, survey)
+  }
+
   if room is none { @record_fault(move, :target_busy) }
   room
 }
@@ -692,6 +752,17 @@ pub fn State.finish_move(edit self, move: Move, found: ReadBack) -> Bool {
   true
 }
 
+// Records that a copy has been replaced on its own disk. Returns false if the file has been deleted
+// meanwhile.
+pub fn State.finish_repair(edit self, replaced: Replaced) -> Bool {
+  var file = @files.get(replaced.file_id) else return false
+  _ = @copies.update((replaced.file_id, replaced.disk), stored => stored.replace(replaced))
+  file.damaged.retain(home => home != replaced.disk)
+  file.clear_fault()
+  @files.put(replaced.file_id, file)
+  true
+}
+
 // It does nothing if the file has been deleted meanwhile.
 pub fn State.record_fault(edit self, move: Move, fault: Fault) {
   var file = @files.get(move.file_id) else return
@@ -706,6 +777,7 @@ fn State.after_move(self, move: Move) -> StoredFile? {
   at = try file.homes.find(move.from)
   file.homes[at] = move.to
   file.damaged.retain(home => home != move.from)
-  if file.homes.has(move.from) or not is_alone_in_enclosure(@disks, file.homes, at) { return none }
+  if move.to != move.from and file.homes.has(move.from) { return none }
+  if not is_alone_in_enclosure(@disks, file.homes, at) { return none }
   file
 }

@@ -118,12 +118,15 @@ test "a copy takes up room from its reservation until its release" {
   expect state.reserve("big", "a1", 91, no_strays()) is none
   expect state.reserve("big", "a1", 90, no_strays()) is not none
 
-  in_turn("new", turn => { expect state.discard_incoming(turn) == ["a1"] })
+  in_turn("new", turn => {
+    expect state.discard_incoming(turn) == [Leftover { disk: "a1", place: :own, edition: 0 }]
+  })
+
   expect state.reserve("small", "a1", 1, no_strays()) is none
 
   io.make_folders("disks/a1/copies-of-a1")
   for _ in 0..2 {
-    in_turn("new", turn => state.release(volumes.erase(turn, "a1")))
+    in_turn("new", turn => state.release(volumes.erase(turn, "a1", :own)))
   }
 
   expect state.disks.get("a1")?.used == 90
@@ -133,6 +136,12 @@ test "a retiring disk takes no new copy" {
   late = forged_copy("old", 0, :incoming)
   expect broken_rule(state => state.copies.put(("f", "old"), late))
     == "a retiring disk takes no new copy"
+
+  var before = sample()
+  before.set_retiring("a1", true)
+  expect broken_rule_from(before, state => {
+    _ = state.copies.update(("f", "a1"), stored => stored.reserve_spare())
+  }) == "a retiring disk takes no new copy"
 }
 
 test "only its owner adds or deletes a file" {
@@ -211,4 +220,29 @@ test "a file is added only if every copy reads back as it was sent" {
   })
 
   expect state.files.has("g") == (second == "hello")
+}
+
+test "a repair on a copy's own disk takes room for two, until the old bytes are gone" {
+  (capacity, is_finished) = (each(9, 10), each(false, true))
+  var state = State {}
+  state.add_disk("a1", "a", capacity)
+  expect state.reserve("f", "a1", 5, no_strays()) is not none
+  state.set_stage("f", "a1", :kept(digest))
+  state.files.put("f", StoredFile { ..file_on(["a1"]), size: 5, damaged: ["a1"] })
+
+  repair = Move { file_id: "f", size: 5, from: "a1", to: "a1", cause: :retiring }
+  room = state.begin_move(repair, no_strays())
+  expect room?.place == if capacity == 10 { some(:spare) } else { none }
+  if room is none { return }
+
+  in_turn("f", turn => {
+    found = write_copy(turn, "a1", "hello", :spare)
+    if is_finished { expect state.finish_repair(volumes.replace(turn, found)) }
+    expect state.discard_incoming(turn) == [Leftover { disk: "a1", place: :spare, edition: 1 }]
+    expect state.disks.get("a1")?.used == 10
+    for _ in 0..2 { state.release(volumes.erase(turn, "a1", :spare)) }
+  })
+
+  expect state.disks.get("a1")?.used == 5
+    and state.files.get("f")?.damaged.is_empty() == is_finished
 }

@@ -48,7 +48,9 @@ pub fn check_room(disk: Str) {
 }
 
 // Stops counting what's been erased, if it was a stray.
-pub fn forget(erased: Erased) { Counts.forget_file(erased.disk, erased.file_id) }
+pub fn forget(erased: Erased) {
+  Counts.forget_file(erased.disk, volumes.name_at(erased.file_id, erased.place))
+}
 
 // Returns none if the disk needs counting.
 fn known(disk: Str) -> Presence? {
@@ -65,10 +67,7 @@ fn count(disk: Str) -> Presence {
 
   // A copy's row is saved before its first byte and outlasts its last. So the records are asked
   // about each name after it's been listed, and before it's measured.
-  sizes = volumes.sizes_on(
-    disk,
-    except: name => database.state().copies.has((name, disk)),
-  ) catch e {
+  sizes = volumes.sizes_on(disk, except: name => is_listed(disk, name)) catch e {
     logging.warn("can't count a disk's strays", [("disk", "{disk}"), ("why", "{e}")])
     return :uncounted
   }
@@ -82,6 +81,12 @@ fn count(disk: Str) -> Presence {
   tally = Tally { count: sizes.size, bytes: sizes.values().sum() }
   Counts.put(disk, Count { mount, sizes, bytes: tally.bytes })
   :counted(tally)
+}
+
+fn is_listed(disk: Str, name: Str) -> Bool {
+  state = database.state()
+  file_id = name.strip_suffix(volumes.spare_suffix) else return state.copies.has((name, disk))
+  state.copies.get((file_id, disk)) is some(stored) and stored.spare is not :unused
 }
 
 // `bytes` is the sum of the `sizes`.

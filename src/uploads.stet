@@ -106,7 +106,7 @@ fn write_copies(
     }
   }
 
-  var writers = rooms.map(room => volumes.create(turn, room.disk, room.size))
+  var writers = rooms.map(room => volumes.create(turn, room.disk, room.size, room.place))
   var hash = sha256.Sha256.new()
   out.each_chunk(request, chunk => {
     hash.add(chunk)

@@ -21,7 +21,20 @@ fn folder_of(disk: Str) -> Path {
   "{directory_of(disk)}/{folder_name}"
 }
 
-fn path_of(disk: Str, file_id: Str) -> Path { "{folder_of(disk)}/{file_id}" }
+fn path_of(disk: Str, name: Str) -> Path { "{folder_of(disk)}/{name}" }
+
+// A copy's own place is under its file's id. One that's to replace it on the same disk is written
+// to a spare place beside it.
+pub type Place = own | spare
+
+pub const spare_suffix = ".new"
+
+pub fn name_at(file_id: Str, place: Place) -> Text {
+  match place {
+    :own => file_id
+    :spare => "{file_id}{spare_suffix}"
+  }
+}
 
 // ## Disks
 
@@ -89,21 +102,25 @@ fn is_folder(path: Path) -> Bool { io.stat(path)?.kind == :folder }
 
 // A copy that's being written. `room` is what's left of the bytes that were reserved for it. It
 // holds the file's turn, so it can't be used once that has ended.
-pub type Writer { turn: Turn, disk: Text, file: io.File, path: Path, room: Size }
+pub type Writer { turn: Turn, disk: Text, place: Place, file: io.File, path: Path, room: Size }
 
-pub fn create(turn: Turn, disk: Str, reserved: Size) -> Writer {
+pub fn create(turn: Turn, disk: Str, reserved: Size, place: Place) -> Writer {
   claim never uses files except [io.create_new]
   claim if succeeds {
-    result.room == reserved and result.disk == disk and result.turn.file_id == turn.file_id
+    result.room == reserved
+      and result.disk == disk
+      and result.place == place
+      and result.turn.file_id == turn.file_id
   }
 
-  // It's a new file, so two writers can't share a reservation, at the path that downloads use.
+  // It's a new file, so two writers can't share a reservation, and no old copy is overwritten.
   claim if succeeds {
-    path_of(disk, turn.file_id) returned result.path and io.create_new(result.path, _) returned _
+    path_of(disk, name_at(turn.file_id, place)) returned result.path
+      and io.create_new(result.path, _) returned _
   }
 
-  path = path_of(disk, turn.file_id)
-  Writer { turn, disk, file: io.create_new(path, replacing: none), path, room: reserved }
+  path = path_of(disk, name_at(turn.file_id, place))
+  Writer { turn, disk, place, file: io.create_new(path, replacing: none), path, room: reserved }
 }
 
 pub fn Writer.add(edit self, chunk: [u8]) {
@@ -124,6 +141,7 @@ pub fn Writer.add(edit self, chunk: [u8]) {
 pub check ReadBack {
   pub readonly disk: Text,
   pub readonly file_id: Text,
+  pub readonly place: Place,
   pub readonly size: Size,
   pub readonly sha256: Digest,
 }
@@ -138,6 +156,7 @@ pub fn Writer.finish(take self) -> ReadBack {
 
   claim if succeeds {
     result.disk == @disk
+      and result.place == @place
       and result.file_id == @turn.file_id
       and any examine_path(_) returned found {
         found.size == result.size and found.sha256 == result.sha256
@@ -147,7 +166,13 @@ pub fn Writer.finish(take self) -> ReadBack {
   @file.sync()
   io.sync_parent(@path)
   found = examine_path(@path)
-  ReadBack { disk: @disk, file_id: @turn.file_id, size: found.size, sha256: found.sha256 }
+  ReadBack {
+    disk: @disk,
+    file_id: @turn.file_id,
+    place: @place,
+    size: found.size,
+    sha256: found.sha256,
+  }
 }
 
 // `check_room` is called before each write, and fails to stop it.
@@ -156,16 +181,49 @@ pub fn copy_between(
   source: Str,
   target: Str,
   size: Size,
+  place: Place,
   check_room: fn() fails error.Error,
 ) -> ReadBack {
   original = open_copy(source, turn.file_id, size)
-  var writer = create(turn, target, size), at: Size = 0
+  var writer = create(turn, target, size, place), at: Size = 0
   while original.next_at(edit at) is some(chunk) {
     check_room()
     writer.add(chunk)
   }
 
   writer.finish()
+}
+
+// Evidence that a new copy has taken the place of an old one. Only `replace` makes one.
+pub check Replaced { pub readonly disk: Text, pub readonly file_id: Text }
+
+// Renames a spare copy over the old one, so that a crash leaves one or the other there, whole.
+pub fn replace(turn: Turn, found: ReadBack) -> Replaced {
+  require found.file_id == turn.file_id and found.place is :spare
+  claim never uses files except [
+    files.read,
+    io.Folder.open_to_edit,
+    io.Folder.remove_folder_if_empty,
+    io.Folder.rename,
+  ]
+  claim before io.Folder.open_to_edit(path) { folder_of(found.disk) returned path }
+  claim before io.Folder.rename(_, from, to, is_durable, _) {
+    from == name_at(turn.file_id, :spare) and to == turn.file_id and is_durable
+  }
+
+  claim if succeeds {
+    io.Folder.rename returned _ and result.disk == found.disk and result.file_id == turn.file_id
+  }
+
+  // This removes the old copy's bytes, so it takes the same care as `erase`.
+  (path, file_id) = (folder_of(found.disk), turn.file_id)
+  tasks.uncanceled(forever, () => cores.without_blocking(() => {
+    folder = io.Folder.open_to_edit(path)
+    if folder.stat(file_id)?.kind == :folder { _ = folder.remove_folder_if_empty(file_id) }
+    folder.rename(name_at(file_id, :spare), file_id)
+  }))
+
+  Replaced { disk: found.disk, file_id }
 }
 
 // ## Reading one
@@ -212,28 +270,35 @@ fn examine_path(path: Path) -> Contents {
 // ## Erasing one
 
 // Evidence that a copy's bytes have left its disk. Only `erase` makes one.
-pub check Erased { pub readonly disk: Text, pub readonly file_id: Text }
+pub check Erased { pub readonly disk: Text, pub readonly file_id: Text, pub readonly place: Place }
 
 // Whether anything but a folder has this copy's name.
-pub fn has_file(disk: Str, file_id: Str) -> Bool {
-  io.stat_no_follow(path_of(disk, file_id)) is some(stat) and stat.kind is not :folder
+pub fn has_file(disk: Str, file_id: Str, place: Place) -> Bool {
+  io.stat_no_follow(path_of(disk, name_at(file_id, place))) is some(stat)
+    and stat.kind is not :folder
 }
 
 // Fails if the disk is offline, since the copy would come back with it.
-pub fn erase(turn: Turn, disk: Str) -> Erased {
+pub fn erase(turn: Turn, disk: Str, place: Place) -> Erased {
   claim never uses files except [io.Folder.open_to_edit, io.Folder.remove]
   claim before io.Folder.open_to_edit(path) { folder_of(disk) returned path }
-  claim before io.Folder.remove(_, name, is_durable) { name == turn.file_id and is_durable }
+  claim before io.Folder.remove(_, name, is_durable) {
+    name == name_at(turn.file_id, place) and is_durable
+  }
+
   claim if succeeds {
-    io.Folder.remove returned _ and result.disk == disk and result.file_id == turn.file_id
+    io.Folder.remove returned _
+      and result.disk == disk
+      and result.file_id == turn.file_id
+      and result.place == place
   }
 
   // Removing gigabytes takes long enough to stall other requests. It isn't abandoned at a cancel,
   // since it might then land on a later copy of the same file.
-  (folder, file_id) = (folder_of(disk), turn.file_id)
+  (folder, name) = (folder_of(disk), name_at(turn.file_id, place))
   tasks.uncanceled(
     forever,
-    () => cores.without_blocking(() => io.Folder.open_to_edit(folder).remove(file_id)),
+    () => cores.without_blocking(() => io.Folder.open_to_edit(folder).remove(name)),
   )
-  Erased { disk, file_id }
+  Erased { disk, file_id: turn.file_id, place }
 }

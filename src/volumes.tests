@@ -1,6 +1,6 @@
 import settings
 import system { FakeDisk }
-import ./helpers { in_turn }
+import ./helpers { in_turn, write_copy }
 
 with Fs, Disk, FileInfo, FileControl = FakeDisk.new(),
   settings.Given = settings.give(options.Options { disks_folder: "disks" })
@@ -9,7 +9,7 @@ fn write_hello() {
   io.make_folders("disks/a1")
   prepare("a1")
   in_turn("f", turn => {
-    var writer = create(turn, "a1", 5)
+    var writer = create(turn, "a1", 5, :own)
     writer.add("hel")
     expect writer.add("lo!") fails io.Error { reason: :too_large, .. }
     writer.add("lo")
@@ -29,7 +29,7 @@ test "a finished copy outlasts a power failure, and reads back" {
 test "what's read back comes from the disk, and not from what was sent to it" {
   io.make_folders("disks/a1/copies-of-a1")
   in_turn("f", turn => {
-    var writer = create(turn, "a1", 5)
+    var writer = create(turn, "a1", 5, :own)
     writer.add("hello")
     io.open_to_write("disks/a1/copies-of-a1/f").add("!")
     found = writer.finish()
@@ -37,10 +37,22 @@ test "what's read back comes from the disk, and not from what was sent to it" {
   })
 }
 
+test "an old copy is whole until a spare one replaces it, which outlasts a power failure" {
+  write_hello()
+  in_turn("f", turn => {
+    found = write_copy(turn, "a1", "world", :spare)
+    expect io.read_text(path_of("a1", "f")) == "hello"
+    _ = replace(turn, found)
+  })
+
+  Disk.restart(each(0..10))
+  expect io.read_text(path_of("a1", "f")) == "world" and io.list_names(folder_of("a1")) == ["f"]
+}
+
 test "an erased copy stays erased" {
   write_hello()
   for _ in 0..2 {
-    in_turn("f", turn => { _ = erase(turn, "a1") })
+    in_turn("f", turn => { _ = erase(turn, "a1", :own) })
   }
 
   Disk.restart(each(0..10))
@@ -51,10 +63,10 @@ test "nothing is written to an unmounted disk, or taken for erased there" {
   write_hello()
   io.rename("disks/a1/copies-of-a1", "elsewhere")
   in_turn("g", turn => {
-    expect create(turn, "a1", 5) fails io.Error { reason: :missing, .. }
+    expect create(turn, "a1", 5, :own) fails io.Error { reason: :missing, .. }
   })
 
   in_turn("f", turn => {
-    expect erase(turn, "a1") fails io.Error { reason: :missing, .. }
+    expect erase(turn, "a1", :own) fails io.Error { reason: :missing, .. }
   })
 }
