@@ -5,8 +5,8 @@ import server/scenarios {
   becomes_true, close, power_loss, read_file, remove_file, start, wait, write_file,
 }
 import ./scenes {
-  bytes_on, copy_path, disks_with, headers_of, health, is_accounted_for, mount, rest_of_download,
-  send_file, sign_up, stall_download, unmount, with_disks, with_server,
+  bytes_on, copy_path, disks_with, headers_of, health, is_accounted_for, mount, order,
+  rest_of_download, send_file, sign_up, stall_download, unmount, with_disks, with_server,
 }
 
 with scenarios
@@ -92,7 +92,9 @@ test "whatever its copies and its headers, a download's 200 has the file, from a
   conditions = [each(Condition.all), each(Condition.all), each(Condition.all)]
   with_server(() => {
     disks = ["a1", "b1", "c1"]
-    _ = with_disks([("a1", 100), ("b1", 100), ("c1", 100)])
+
+    // It would repair them.
+    order(with_disks([("a1", 100), ("b1", 100), ("c1", 100)]), "/plan/pause")
     start(["COPIES=3"])
     ann = sign_up("ann")
     id = send_file(ann, "x", "hello").text_at("id")

@@ -24,8 +24,10 @@ import ./turns
 import ./uploads
 import ./volumes
 
-// The claims on these two say when a copy or a stray may be erased, and there's no other way to.
+// The claims on these two say when a copy or a stray may be erased or overwritten, and
+// there's no other way to.
 claim never uses volumes.erase except [leftovers.clear, mover.make_move]
+claim never uses volumes.replace except [mover.make_move]
 
 // Apart from the store's own files and a new disk's folder, only these change what's on a disk.
 // Each needs the file's turn.

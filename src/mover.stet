@@ -20,12 +20,15 @@ const rest_between_batches = 1s
 // A deleted file or a disk that's back online can give a stuck file somewhere to go.
 const replan_interval = 1m
 
+const turn_poll_interval = 50ms
+
 pub fn keep_moving() {
   while not tasks.is_canceled() {
-    version = database.state().orders_version
+    (version, marks) = (database.state().orders_version, database.state().marks_version)
     has_moved = not database.state().is_paused and run_plan(version)
     if not has_moved {
-      news = database.watch(state => state.orders_version != version)
+      news =
+        database.watch(state => state.orders_version != version or state.marks_version != marks)
       _ = news.key.wait_until(replan_interval, () => news.is_due())
     }
   }
@@ -76,15 +79,21 @@ fn plan_moves() -> List<Move> {
 
 // A move that fails leaves the file as it was, for the next plan.
 fn try_move(move: Move) -> Bool {
-  moved = leftovers.with_turn(move.file_id, turn => make_move(turn, move)) catch failure {
-    logging.warn("can't move a copy", [("file", "{move.file_id}"), ("why", "{failure}")])
-    return false
-  }
+  // After a crash, a repair would otherwise lose a minute to its own leftovers or to their sweep.
+  is_repair = move.cause is :damaged
+  if is_repair { leftovers.clear_if_idle(move.file_id) }
+  loop {
+    moved = leftovers.with_turn(move.file_id, turn => make_move(turn, move)) catch failure {
+      logging.warn("can't move a copy", [("file", "{move.file_id}"), ("why", "{failure}")])
+      return false
+    }
 
-  moved == true
+    if moved is not none or not is_repair { return moved == true }
+    if tasks.sleep(turn_poll_interval) is not :woke { return false }
+  }
 }
 
-// Returns whether the copy moved. If so, the old one is left outgoing.
+// Returns whether the copy moved. If so, the old one, or its spare room, is left outgoing.
 fn make_move(turn: Turn, move: Move) -> Bool {
   require turn.file_id == move.file_id
 
@@ -96,6 +105,14 @@ fn make_move(turn: Turn, move: Move) -> Bool {
       and good_source(id: move.file_id) returned some(_)
       and any saved_state.Database<State>.change<Reservation?>(_, _) returned some(room) {
         room.file_id == move.file_id and room.disk == disk and room.place == place
+      }
+  }
+
+  // An old copy is overwritten only by one that this move has read back, and found to be the file.
+  claim before volumes.replace(_, found) {
+    (any volumes.Writer.finish(_) returned read_back { read_back == found })
+      and any saved_state.Database<State>.state() returned saved {
+        saved.files.row(found.file_id)?.sha256 == found.sha256
       }
   }
 
@@ -113,7 +130,16 @@ fn make_move(turn: Turn, move: Move) -> Bool {
   }
 
   if found.sha256 != file.sha256 { return give_up(move, :mismatch) }
-  database.change(rules.no_caller(), (state, _) => state.finish_move(move, found))
+  if found.place is :own {
+    return database.change(rules.no_caller(), (state, _) => state.finish_move(move, found))
+  }
+
+  replaced = volumes.replace(turn, found) catch failure {
+    logging.warn("can't replace a copy", [("file", "{move.file_id}"), ("why", "{failure}")])
+    return give_up(move, :copy_failed)
+  }
+
+  database.change(rules.no_caller(), (state, _) => state.finish_repair(replaced))
 }
 
 fn write_copy(turn: Turn, source: Str, room: Reservation) -> ReadBack {

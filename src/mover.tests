@@ -5,7 +5,7 @@ import server/scenarios {
   TestClient, becomes_true, close, read_file, start, wait, write, write_file,
 }
 import ./scenes {
-  bytes_on, copy_path, mount, unmount, declare_disk, disks_with, headers_of, is_accounted_for,
+  bytes_on, copy_path, mark, mount, unmount, declare_disk, disks_with, headers_of, is_accounted_for,
   send_file, sign_up, with_disks, with_server,
 }
 
@@ -147,8 +147,13 @@ test "whenever a disk goes offline, no kind of move takes room on it until it's 
   with_server(() => {
     olga = with_disks([("a1", 100), ("b1", 100)])
     start(["BATCH_MOVES=3"])
-    _ = send_files(sign_up("ann"), 6)
+    ann = sign_up("ann")
+    ids = send_files(ann, 6)
     match cause {
+      :damaged => {
+        expect olga.patch("/disks/a1", `{"capacity":30}`).status() == 200
+        for id in ids { mark(ann, "a1", id) }
+      }
       :retiring => retire(olga, "a1")
       :shared_enclosure => expect olga.patch("/disks/b1", `{"enclosure":"a"}`).status() == 200
       :rebalance => {}
@@ -237,8 +242,9 @@ test "whatever held up a move off a retiring disk, rebalancing delays it by a mi
 
 test "moves that keep failing, for over a minute a try, don't hold up rebalancing for ever" {
   with_long_rebalancing((olga, ann) => {
+    // Each of these has two damaged copies, and so two moves.
     expect olga.patch("/disks/a1", `{"capacity":70}`).status() == 200
-    for i in 0..70 {
+    for i in 0..35 {
       id = send_file(ann, "lost {i}", "x").text_at("id")
       for disk in ["a1", "b2"] { write_file(copy_path(disk, id), "?") }
     }

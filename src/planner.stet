@@ -11,11 +11,18 @@ pub data PlanDisk {
   stray_bytes: Size = 0,
 }
 
+// `damaged` are the homes whose copies are marked.
 // `misses` is how many tries in a row at moving it have found no good copy.
-pub data PlanFile { id: Text, size: Size, homes: List<Text>, misses: Int = 0 }
+pub data PlanFile {
+  id: Text,
+  size: Size,
+  homes: List<Text>,
+  damaged: List<Text> = [],
+  misses: Int = 0,
+}
 
-// Why a copy should leave its disk.
-pub type Cause = retiring | shared_enclosure | rebalance
+// Why a copy should move. Only a repair, of a damaged one, may go to the disk that it's on.
+pub type Cause = damaged | retiring | shared_enclosure | rebalance
 
 // Why it can't.
 pub type Obstacle = no_separate_enclosure | no_room | disk_offline
@@ -29,10 +36,10 @@ pub data Stuck { file_id: Text, disk: Text, cause: Cause, obstacle: Obstacle }
 pub data Plan { moves: List<Move>, stuck: List<Stuck> }
 
 pub fn plan(disks: [PlanDisk], take files: List<PlanFile>) -> Plan {
-  // Each copy on a retiring disk has a move, or else its file is reported.
+  // Each copy that's marked or on a retiring disk has a move, or else its file is reported.
   claim every file in files {
     every home in file.homes {
-      not is_retiring(disks, home) or result.moves_or_reports(file.id, home)
+      not has_to_move(disks, file, home) or result.moves_or_reports(file.id, home)
     }
   }
 
@@ -44,15 +51,17 @@ pub fn plan(disks: [PlanDisk], take files: List<PlanFile>) -> Plan {
 
   spec start = files
   var board = Board.new(disks, files)
-  board.move_misplaced(edit files)
+  board.move_misplaced(edit files, :repairs)
+  board.move_misplaced(edit files, :all)
   board.rebalance_all(edit files)
-  board.move_misplaced(edit files)  // Rebalancing may have made room.
+  board.move_misplaced(edit files, :repairs)  // Rebalancing may have made room.
+  board.move_misplaced(edit files, :all)
   prove are_tracked(start, files, board.moves)
 
   stuck = files.filter_map(file => board.explain(file))
   prove every file in files {
     every home in file.homes {
-      not is_retiring(disks, home) or any report in stuck { report.file_id == file.id }
+      not has_to_move(disks, file, home) or any report in stuck { report.file_id == file.id }
     }
   }
 
@@ -64,6 +73,10 @@ pub spec fn is_retiring(disks: [PlanDisk], name: Str) -> Bool {
   every disk in disks { disk.name != name or disk.is_retiring }
 }
 
+pub spec fn has_to_move(disks: [PlanDisk], file: PlanFile, home: Str) -> Bool {
+  file.damaged.has(home) or is_retiring(disks, home)
+}
+
 pub spec fn Plan.moves_or_reports(self, file_id: Str, disk: Str) -> Bool {
   has_move(@moves, file_id, disk) or any report in @stuck { report.file_id == file_id }
 }
@@ -72,10 +85,12 @@ spec fn has_move(moves: [Move], file_id: Str, disk: Str) -> Bool {
   any move in moves { move.file_id == file_id and move.from == disk }
 }
 
-// The planner works on its own list of files, and no copy leaves a disk there without a move.
+// The planner works on its own list of files, and no copy leaves a disk or loses its mark there
+// without a move.
 spec fn is_tracked(was: PlanFile, now: PlanFile, moves: [Move]) -> Bool {
   now.id == was.id
     and every home in was.homes { now.homes.has(home) or has_move(moves, was.id, home) }
+    and every home in was.damaged { now.damaged.has(home) or has_move(moves, was.id, home) }
 }
 
 spec fn are_tracked(was: [PlanFile], now: [PlanFile], moves: [Move]) -> Bool {
@@ -122,15 +137,17 @@ fn Board.enclosures_beside(self, file: PlanFile, home: Str) -> List<Text> {
   file.homes.filter(other => other != home).map(other => @disk(other).enclosure)
 }
 
-// The copies that have to leave their disks. Those on retiring disks come first, since moving one
-// may also part it from another in its enclosure.
+// The copies that have to move. Those that are damaged or on retiring disks come first, since
+// moving one may also part it from another in its enclosure.
 fn Board.misplaced(self, file: PlanFile) -> List<Text> {
   file.homes
     .filter(home => @cause_for(file, home) is not :rebalance)
-    .sorted_by(home => not @disk(home).is_retiring)
+    .sorted_by(home => Int(@cause_for(file, home)))
 }
 
 fn Board.cause_for(self, file: PlanFile, home: Str) -> Cause {
+  if file.damaged.has(home) { return :damaged }
+
   disk = @disk(home)
   if disk.is_retiring { return :retiring }
 
@@ -162,24 +179,30 @@ fn Board.add_move(edit self, edit file: PlanFile, from: Str, to: Str) {
   @add_room(from, file.size)
   @add_room(to, -file.size)
   file.homes[file.homes.find(from) else panic("a copy moves from one of its homes")] = to
+  file.damaged.retain(home => home != from)
 }
 
+// A round of repairs leaves out the lost files.
+type Round = repairs | all
+
 // Moves misplaced copies until none can move. That ends, since each move leaves one fewer.
-fn Board.move_misplaced(edit self, edit files: [PlanFile]) {
+fn Board.move_misplaced(edit self, edit files: [PlanFile], round: Round) {
   claim are_tracked(old files, files, @moves)
 
   loop {
     moves_before = @moves.size
-    for edit file in files { @move_misplaced_of(edit file) }
+    for edit file in files { @move_misplaced_of(edit file, round) }
 
     if @moves.size == moves_before { return }
   }
 }
 
-fn Board.move_misplaced_of(edit self, edit file: PlanFile) {
+fn Board.move_misplaced_of(edit self, edit file: PlanFile, round: Round) {
   claim is_tracked(old file, file, @moves)
 
+  if round is :repairs and (file.damaged.is_empty() or file.misses > 0) { return }
   for home in @misplaced(file) {
+    if round is :repairs and not file.damaged.has(home) { continue }
     if @cause_for(file, home) is :rebalance { continue }  // The copy beside it has just left.
     if @best_for(file, home) is some(target) { @add_move(edit file, home, target.name) }
   }
@@ -233,7 +256,9 @@ fn Board.explain(self, file: PlanFile) -> Stuck? {
   claim if result is some(report) {
     report.file_id == file.id
   } else {
-    every home in file.homes { @disks.get(home)?.is_retiring == false }
+    every home in file.homes {
+      @disks.get(home)?.is_retiring == false and not file.damaged.has(home)
+    }
   }
 
   home = try @misplaced(file).first()

@@ -12,7 +12,10 @@ fn replay(disks: [PlanDisk], edit files: List<PlanFile>, moves: [Move]) {
   for move in moves {
     at = files.find_where(each => each.id == move.file_id) else panic("it moves a known file")
     expect can_take(disks, files, files[at], move.from, move.to)
-    expect files[at].homes.has(move.from) and not files[at].homes.has(move.to)
+    expect files[at].homes.has(move.from)
+    expect (move.cause is :damaged) == files[at].damaged.has(move.from)
+    expect not files[at].homes.has(move.to) or (move.cause is :damaged and move.to == move.from)
+    files[at].damaged.retain(home => home != move.from)
     files[at].homes =
       files[at].homes.map(home => if home == move.from { copy move.to } else { copy home })
   }
@@ -40,15 +43,17 @@ fn can_take(disks: [PlanDisk], files: [PlanFile], moved: PlanFile, from: Str, to
     and not shares_enclosure(disks, moved, from, to)
 }
 
-// The homes that this file's copies have to leave.
+// The homes of this file's copies that have to move.
 fn bad_homes_of(disks: [PlanDisk], checked: PlanFile) -> List<Text> {
   checked.homes.filter(home => {
-    named(disks, home).is_retiring or shares_enclosure(disks, checked, home, home)
+    checked.damaged.has(home)
+      or named(disks, home).is_retiring
+      or shares_enclosure(disks, checked, home, home)
   })
 }
 
 // Any disks and any files that fit on them, including files with copies in one enclosure. Some
-// disks also have strays, which may overfill them.
+// disks also have strays, which may overfill them, and some files are damaged or lost.
 fn random_store(seed: u64) -> (List<PlanDisk>, List<PlanFile>) {
   var rng = random.new(seed), disks = List<PlanDisk>(), files = List<PlanFile>()
   for i in 0..1 + rng.below(7) {
@@ -68,6 +73,11 @@ fn random_store(seed: u64) -> (List<PlanDisk>, List<PlanFile>) {
 
   for edit each in disks {
     if rng.below(3) == 0 { each.stray_bytes = Size(rng.below(20)) }
+  }
+
+  for edit each in files {
+    each.damaged = each.homes.filter(_ => rng.below(5) == 0)
+    if rng.below(8) == 0 { each.misses = 1 + rng.below(2) }
   }
 
   (disks, files)
@@ -155,6 +165,18 @@ test "a report says what's in the way" {
   disks = [disk("a1", 10, is_retiring: true), disk("b1", 1 << 40), spare]
   expect plan(disks, [file("f", 10, ["a1", "b1"])]).stuck
     == [Stuck { file_id: "f", disk: "a1", cause: :retiring, obstacle }]
+}
+
+test "repairs go first, largest first, to the best disk that has room for one more copy" {
+  disks = [disk("a1", 1 << 40), disk("b1", 100, is_retiring: true), disk("c1", 100), disk("a2", 9)]
+  files = [
+    file("sound", 30, ["a1", "b1"]),
+    PlanFile { ..file("small", 1, ["a1", "c1"]), damaged: ["a1"] },
+    PlanFile { ..file("large", 20, ["a1", "b1"]), damaged: ["b1"] },
+  ]
+
+  expect plan(disks, files).moves.map(move => "{move.file_id} {move.from} {move.to} {move.cause}")
+    == ["large b1 c1 damaged", "small a1 a1 damaged", "sound b1 c1 retiring"]
 }
 
 test "large files are placed before small ones can break up the room" {

@@ -95,7 +95,7 @@ fn view(
   limits: BatchLimits,
   window: Window,
 ) -> PlanView {
-  // The plan that's shown leaves out no file on a retiring disk, and nor does its report.
+  // The plan that's shown leaves out no file that has to move, and nor does its report.
   proved require state.is_covered_by(plan)
   claim result.move_count == plan.moves.size and result.stuck_count == plan.stuck.size
   claim every at, move in plan.moves {

@@ -124,6 +124,19 @@ pub fn harm(disk: Str, id: Str, how: Harm) {
   }
 }
 
+// Removes a file's copy on a1 or b1, and has a download find that, while the other is out of reach.
+pub fn mark(owner: TestClient, disk: Str, id: Str) {
+  harm(disk, id, :missing)
+  find_damage(owner, disk, id)
+}
+
+pub fn find_damage(owner: TestClient, disk: Str, id: Str) {
+  other = if disk == "a1" { "b1" } else { "a1" }
+  unmount(other)
+  expect owner.get("/files/{id}/content").status() == 503
+  mount(other)
+}
+
 // Sends an upload's headers on a connection of this name. The reply's `end` is `:gave_up` if the
 // upload was let in, and is waiting for its body.
 pub fn begin_upload(connection: Str, headers: Str, size: Int) -> Reply {

@@ -117,6 +117,8 @@ pub type State {
   pub readonly is_paused: Bool = false,
   // This goes up whenever an operator changes what the mover should do.
   pub readonly orders_version: Int = 0,
+  // This goes up whenever a read marks a copy or clears its mark.
+  pub readonly marks_version: Int = 0,
 }
 
 pub State is store.Tables
@@ -128,7 +130,8 @@ pub State is saved_state.Stored {
 
   fn rules(before: State, after: State, edit tx: Tx) {
     // A new table won't compile until it's listed here.
-    State { files, disks, copies, uploads: _, is_paused, orders_version: _ } = after
+    State { files, disks, copies, uploads: _, is_paused, orders_version: _, marks_version: _ } =
+      after
 
     is_as_declared = disks.all_changes(before.disks, (_, was, now) => {
       was?.enclosure == now?.enclosure
@@ -664,6 +667,7 @@ pub fn State.mark_damaged(edit self, id: Str, disk: Str) {
   file.damaged.push(disk)
   @files.put(id, file)
   _ = @disks.update(disk, stored => { stored.damage_found += 1 })
+  @marks_version += 1
 }
 
 // Records that a copy has been read through and matched, so its file isn't lost.
@@ -674,6 +678,7 @@ pub fn State.clear_mark(edit self, id: Str, disk: Str) {
   file.damaged.retain(home => home != disk)
   if file.fault == :no_good_copy { file.clear_fault() }
   @files.put(id, file)
+  @marks_version += 1
 }
 
 // ## Moves
@@ -704,24 +709,29 @@ pub fn State.plan(self, survey: Survey) -> Plan {
 }
 
 fn plan_file(id: Str, file: StoredFile) -> PlanFile {
-  PlanFile { id, size: file.size, homes: file.homes, misses: file.misses }
+  PlanFile { id, size: file.size, homes: file.homes, damaged: file.damaged, misses: file.misses }
 }
 
-// Each file that counts on a retiring disk has a move off it, or is reported.
+// Each copy that's marked or on a retiring disk has a move, or its file is reported.
 pub spec fn State.is_covered_by(self, plan: Plan) -> Bool {
   every id: Text {
     if @files.row(id) is some(file) {
       every home in file.homes {
-        @disks.row(home)?.is_retiring != true or plan.moves_or_reports(id, home)
+        (@disks.row(home)?.is_retiring != true and not file.damaged.has(home))
+          or plan.moves_or_reports(id, home)
       }
     }
   }
 }
 
-// Reserves room for the new copy. Returns none if the move isn't possible now.
+// Reserves room for the new copy. Returns none if the move isn't possible or needed now.
 pub fn State.begin_move(edit self, move: Move, survey: Survey) -> Reservation? {
   claim if result is some(room) {
     room.file_id == move.file_id and room.disk == move.to and @has_reserved(room)
+  }
+
+  if move.cause is :damaged and @files.get(move.file_id)?.damaged.has(move.from) != true {
+    return none
   }
 
   file = try @after_move(move)

@@ -230,7 +230,7 @@ test "a repair on a copy's own disk takes room for two, until the old bytes are 
   state.set_stage("f", "a1", :kept(digest))
   state.files.put("f", StoredFile { ..file_on(["a1"]), size: 5, damaged: ["a1"] })
 
-  repair = Move { file_id: "f", size: 5, from: "a1", to: "a1", cause: :retiring }
+  repair = Move { file_id: "f", size: 5, from: "a1", to: "a1", cause: :damaged }
   room = state.begin_move(repair, no_strays())
   expect room?.place == if capacity == 10 { some(:spare) } else { none }
   if room is none { return }
