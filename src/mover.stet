@@ -37,19 +37,36 @@ pub fn keep_moving() {
 // Makes a plan and follows it, until an operator's orders change or a disk that it needs goes
 // offline. Returns whether a copy moved.
 fn run_plan(version: Int) -> Bool {
+  var marks = database.state().marks_version
   var moves = plan_moves(), done = 0, has_moved = false
   var next_look = Clock.monotonic() + replan_interval
+  var failed = Map<Move, List<Text>>(), last_failure = Clock.monotonic()
   while done < moves.size {
     batch = moves[done..][..planner.batch_size(moves[done..], options.current().batch)]
     for move in batch {
       if database.state().orders_version != version or tasks.is_canceled() { return has_moved }
       if not volumes.is_online(move.to) { return has_moved }
-      if try_move(move) { has_moved = true }
+      if try_move(move) {
+        has_moved = true
+      } else {
+        failed[move] = marks_of(move)
+        last_failure = Clock.monotonic()
+      }
+
       if move.cause is not :rebalance { next_look = Clock.monotonic() + replan_interval }
     }
 
     done += batch.size
     if tasks.sleep(rest_between_batches) is not :woke { break }
+
+    // New marks may come during every batch, so their repairs go first without starting over on
+    // the moves that have just failed, unless their own files' marks have changed.
+    if database.state().marks_version != marks {
+      marks = database.state().marks_version
+      if Clock.monotonic() >= last_failure + replan_interval { failed.clear() }
+      moves = plan_moves().filter(move => failed.get(move) != marks_of(move))
+      done = 0
+    }
 
     // Rebalancing can take days, so it gives way after each minute. It then goes on from where it
     // was, so that moves that keep failing can't starve those behind them.
@@ -62,6 +79,8 @@ fn run_plan(version: Int) -> Bool {
 
   has_moved
 }
+
+fn marks_of(move: Move) -> List<Text> { database.state().files.get(move.file_id)?.damaged else [] }
 
 // The moves that a new plan would make before it rebalances anything.
 fn urgent_moves() -> List<Move> {

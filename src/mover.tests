@@ -203,6 +203,44 @@ test "an upload that ends on a retiring disk doesn't wait for rebalancing to fin
   })
 }
 
+test "a repair waits for no more than the batch that's under way" {
+  is_draining = each(false, true)
+  with_long_rebalancing((olga, ann) => {
+    id = send_file(ann, "urgent", "x").text_at("id")
+    expect olga.patch("/disks/a1", `{"capacity":2}`).status() == 200
+    if is_draining { retire(olga, "b1") }
+    resume(olga)
+    wait(5s)
+
+    write_file(copy_path("b2", id), "?")
+    unmount("a1")
+    expect ann.get("/files/{id}/content").status() == 503
+    mount("a1")
+    wait(2s)
+    expect disks_with(id, "x") == ["a1", "b2"] and bytes_on("b1") > 0
+  })
+}
+
+test "while marks keep coming, a repair that keeps failing doesn't hold up the others" {
+  with_server(() => {
+    olga = with_disks([("a1", 1 << 40), ("b1", 1_000)])  // So a1's copies are tried first.
+    start(["BATCH_MOVES=1"])
+    ann = sign_up("ann")
+    (jammed, ids) = (send_file(ann, "jammed", "123456").text_at("id"), send_files(ann, 40))
+    io.remove("disks/a1/copies-of-a1/{jammed}")
+    write_file("{copy_path("a1", jammed)}/in-the-way", "")
+    expect ann.get("/files/{jammed}/content").status() == 200
+    for id in ids {
+      write_file(copy_path("a1", id), "jello")
+      expect ann.get("/files/{id}/content").status() == 200
+      wait(500ms)
+    }
+
+    expect ids.count(id => disks_with(id, "hello") == ["a1", "b1"]) >= 10
+    expect olga.get("/plan").text_at("failing.0.fault") == "copy_failed"
+  })
+}
+
 // Makes the next move of this file to this disk fail to create its copy. It then clears this away.
 fn obstruct(disk: Str, id: Str) {
   folder = "copies-of-{disk}"

@@ -52,6 +52,7 @@ pub fn plan(disks: [PlanDisk], take files: List<PlanFile>) -> Plan {
   spec start = files
   var board = Board.new(disks, files)
   board.move_misplaced(edit files, :repairs)
+  (repair_count, room_left) = (board.moves.size, copy board.free)
   board.move_misplaced(edit files, :all)
   board.rebalance_all(edit files)
   board.move_misplaced(edit files, :repairs)  // Rebalancing may have made room.
@@ -65,7 +66,27 @@ pub fn plan(disks: [PlanDisk], take files: List<PlanFile>) -> Plan {
     }
   }
 
-  Plan { moves: take board.moves, stuck }
+  Plan { moves: repairs_first(board.moves, repair_count, room_left), stuck }
+}
+
+// Brings forward the repairs that were given room late, as a lost file's are, unless they need an
+// earlier move to be made. `room` is what the disks have after the moves before `start`.
+fn repairs_first(moves: [Move], start: Size, take room: Map<Text, Int>) -> List<Move> {
+  claim keeps_moves(moves, result) and keeps_moves(result, moves)
+
+  var first = List<Move>(), rest = List<Move>(), waiting = Set<Text>()
+  for at, move in moves {
+    if at >= start { room.get_or_insert(move.to, 0) -= move.size }
+    is_free = room.get(move.to) is some(left) and left >= 0 and not waiting.has(move.file_id)
+    if at < start or (move.cause is :damaged and is_free) {
+      first.push(move)
+    } else {
+      rest.push(move)
+      waiting.add(move.file_id)
+    }
+  }
+
+  first + rest
 }
 
 // Nothing of this name may take a copy.

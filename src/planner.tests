@@ -179,6 +179,27 @@ test "repairs go first, largest first, to the best disk that has room for one mo
     == ["large b1 c1 damaged", "small a1 a1 damaged", "sound b1 c1 retiring"]
 }
 
+test "a lost file's repair goes before other moves, but gets room after them" {
+  capacity = each(10, 11)
+  disks = [disk("a1", 100, is_retiring: true), disk("b1", capacity)]
+  files = [
+    PlanFile { ..file("lost", 6, ["a1"]), damaged: ["a1"], misses: 1 },
+    file("sound", 5, ["a1"]),
+  ]
+  expected: List<Text> = if capacity == 11 { ["lost", "sound"] } else { ["sound"] }
+  expect plan(disks, files).moves.map(move => move.file_id) == expected
+}
+
+test "where room is plentiful, every repair that can be made at once goes first" (seed: u64) {
+  var (disks, files) = random_store(seed)
+  for edit each in disks { each.capacity += 1_000 }
+  var others = List<Text>()  // the files that have had another kind of move
+  for move in plan(disks, files).moves {
+    if move.cause is not :damaged { others.push(move.file_id) }
+    expect others.is_empty() or others.has(move.file_id)
+  }
+}
+
 test "large files are placed before small ones can break up the room" {
   disks = [disk("a1", 12, is_retiring: true), disk("b1", 8), disk("c1", 4)]
   files = List.filled_by(4, i => file("{i}", 1, ["a1"])) + [file("large", 8, ["a1"])]
