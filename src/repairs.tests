@@ -1,10 +1,14 @@
 // Tests of how the whole server repairs marked copies.
+import io
+import tasks
 import server/scenarios {
-  TestClient, becomes_true, consistently, kill, read_file, start, wait, write_file,
+  close, power_loss, TestClient, becomes_true, consistently, kill, read_file, start, wait,
+  write_file,
 }
 import ./scenes {
-  Harm, bytes_on, copy_path, disks_with, find_damage, harm, health, is_accounted_for, mark, mount,
-  of_each_disk, order, send_file, unmount, with_disks, with_hello,
+  headers_of, rest_of_download, sign_up, stall_download, with_server, Harm, bytes_on, copy_path,
+  disks_with, find_damage, harm, health, is_accounted_for, mark, mount, of_each_disk, order,
+  send_file, unmount, with_disks, with_hello,
 }
 
 with scenarios
@@ -115,5 +119,118 @@ test "a repair goes before a larger move off the same retiring disk" {
     expect olga.get("/disks").text_at("disks.0.status") == "retired"
     expect disks_with(id, "hello") == ["b1", "c1"]
       and disks_with(other, "x".repeat(20)) == ["b1", "c1"]
+  })
+}
+
+test "whatever fails during a repair, the disk has the old copy or the new, and isn't overfilled" {
+  set_time_limit(5m)
+  with_hello((olga, ann, id) => {
+    set_capacity(olga, "a1", 10)
+    harm("a1", id, :changed)
+    find_damage(ann, "a1", id)
+    simulate(() => {
+      _ = tasks.all(
+        () => olga.post("/plan/resume", ""),
+        () => for _ in 0..75 {
+          expect is_whole_and_within(id, 10)
+          _ = tasks.sleep(2ms)  // This is as long as one operation of the simulated disk.
+        },
+      )
+    })
+
+    power_loss()
+    expect is_whole_and_within(id, 10)
+    start([])
+    order(olga, "/plan/resume")
+    expect becomes_true(5s, () => health(ann, id) == "good good 2" and bytes_on("a1") == 5)
+    wait(1s)
+    expect disks_with(id, "hello") == ["a1", "b1"] and is_accounted_for(olga)
+    expect of_each_disk(olga, "strays") == [0, 0]
+  })
+}
+
+fn is_whole_and_within(id: Str, capacity: Int) -> Bool {
+  old_or_new = read_file(copy_path("a1", id)) else return false
+  spare = read_file(copy_path("a1", "{id}.new")) else ""
+  old_or_new is "hello" | "jello" and old_or_new.size + spare.size <= capacity
+}
+
+test "a repair that's killed at any point is finished as soon as the server is back" {
+  set_time_limit(5m)
+  delay = 3ms * each(0..25)
+  with_hello((olga, ann, id) => {
+    set_capacity(olga, "a1", 10)
+    harm("a1", id, :changed)
+    find_damage(ann, "a1", id)
+    order(olga, "/plan/resume")
+    _ = tasks.sleep(delay)
+    kill()
+    expect is_whole_and_within(id, 10)
+
+    start([])
+    wait(2s)
+    expect health(ann, id) == "good good 2" and disks_with(id, "hello") == ["a1", "b1"]
+    expect of_each_disk(olga, "used") == [5, 5] and is_accounted_for(olga)
+    expect of_each_disk(olga, "strays") == [0, 0] and of_each_disk(olga, "damage_found") == [1, 0]
+  })
+}
+
+test "the old copy stays if its replacement reads back wrong" {
+  with_hello((olga, ann, id) => {
+    harm("a1", id, :changed)
+    find_damage(ann, "a1", id)
+    spare = copy_path("a1", "{id}.new")
+    _ = tasks.all(
+      () => order(olga, "/plan/resume"),
+      () => {
+        while read_file(spare) != "hello" { _ = tasks.sleep(100us) }
+        write_file(spare, "hellp")
+      },
+    )
+
+    wait(5s)
+    expect olga.get("/plan").text_at("failing.0.fault") == "mismatch"
+    expect disks_with(id, "jello") == ["a1"] and bytes_on("a1") == 5 and is_accounted_for(olga)
+  })
+}
+
+test "a file that's deleted in the middle of its repair leaves nothing behind" {
+  set_time_limit(5m)
+  delay = 4ms * each(0..15)
+  with_hello((olga, ann, id) => {
+    mark(ann, "a1", id)
+    order(olga, "/plan/resume")
+    _ = tasks.sleep(delay)
+    expect ann.delete("/files/{id}").status() == 204
+    wait(25s)
+    expect of_each_disk(olga, "used") == [0, 0] and is_accounted_for(olga)
+  })
+}
+
+test "a replaced copy keeps its room until its own downloads end, and they don't mark the new one" {
+  size = 1 << 20
+  with_server(() => {
+    olga = with_disks([("a1", 2 * size), ("b1", size)])
+    ann = sign_up("ann")
+    id = send_file(ann, "x", "#".repeat(size)).text_at("id")
+    headers = headers_of("ann")
+    order(olga, "/plan/pause")
+    unmount("b1")
+    stall_download("old", headers, id)
+    wait(1s)
+    mount("b1")
+
+    io.open_to_write("disks/a1/copies-of-a1/{id}").write_at(size - 1, "?")
+    find_damage(ann, "a1", id)
+    order(olga, "/plan/resume")
+    wait(15s)
+    expect health(ann, id) == "good good 2" and of_each_disk(olga, "used") == [2 * size, size]
+
+    unmount("b1")
+    stall_download("new", headers, id)
+    expect rest_of_download("old").size < size
+    wait(15s)
+    expect health(ann, id) == "good offline 1" and of_each_disk(olga, "used") == [size, size]
+    expect rest_of_download("new") == "#".repeat(size)
   })
 }
