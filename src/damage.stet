@@ -68,7 +68,7 @@ pub fn examine(inspection: Inspection, file: StoredFile) -> Verdict? {
 
 pub type Verdict = intact | damaged
 
-pub data Finding { file_id: Text, disk: Text, edition: Int, verdict: Verdict }
+pub data Finding { file_id: Text, disk: Text, edition: Int, verdict: Verdict, size_found: Size? }
 
 // A download is a route that only reads, so another task saves what it finds. The queue needs no
 // limit, since whoever adds to it waits.
@@ -78,7 +78,8 @@ pub fn new_queue() -> work_queue.Queue<Finding, Bool> { work_queue.new(system.no
 
 // What a download has found counts even if its client hangs up now.
 fn Inspection.submit(self, verdict: Verdict) -> Bool {
-  finding = Finding { file_id: @file_id, disk: @disk, edition: @edition, verdict }
+  size_found = volumes.size_of(@disk, @file_id)
+  finding = Finding { file_id: @file_id, disk: @disk, edition: @edition, verdict, size_found }
   as_cleanup(() => work_queue.call(Findings, finding)) catch failure {
     logging.warn("can't save a copy's state", [("file", "{@file_id}"), ("why", "{failure}")])
     fail failure
@@ -95,7 +96,7 @@ fn record(finding: Finding) -> Bool {
     if state.edition_of(finding.file_id, finding.disk) != finding.edition { return false }
     match finding.verdict {
       :intact => state.clear_mark(finding.file_id, finding.disk)
-      :damaged => state.mark_damaged(finding.file_id, finding.disk)
+      :damaged => state.mark_damaged(finding.file_id, finding.disk, finding.size_found)
     }
 
     true

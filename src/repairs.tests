@@ -234,3 +234,20 @@ test "a replaced copy keeps its room until its own downloads end, and they don't
     expect rest_of_download("new") == "#".repeat(size)
   })
 }
+
+test "a copy that has grown takes up its real size, until it's replaced" {
+  with_hello((olga, ann, id) => {
+    set_capacity(olga, "a1", 12)
+    harm("a1", id, :grown)
+    find_damage(ann, "a1", id)
+    start([])
+    order(olga, "/plan/resume")
+    expect send_file(ann, "other", "12345").status() == 507
+    expect olga.get("/plan").text_at("stuck.0.obstacle") == "no_room"
+    expect consistently(70s, () => bytes_on("a1") == 8)
+
+    set_capacity(olga, "a1", 13)
+    wait(1s)
+    expect health(ann, id) == "good good 2" and send_file(ann, "other", "12345678").status() == 201
+  })
+}

@@ -28,12 +28,14 @@ pub type Spare = unused | incoming | outgoing
 
 // `disk` repeats a part of the key, because the rule on totals is given only the row.
 // `edition` goes up after each repair that may have put other bytes in the copy's place.
+// `excess` is how much a damaged copy was found to have grown by.
 pub type StoredCopy {
   pub readonly disk: Text,
   pub readonly size: Size,
   pub readonly stage: Stage,
   pub readonly spare: Spare = :unused,
   pub readonly edition: Int = 0,
+  pub readonly excess: Size = 0,
 }
   // A hash is recorded only from a read-back.
   claim every method except [keep] { @stage is not :kept(_) or @stage == old @stage }
@@ -103,3 +105,5 @@ pub fn StoredCopy.release_spare(edit self) {
   if @spare is not :outgoing { panic("only an outgoing spare is erased") }
   @spare = :unused
 }
+
+pub fn StoredCopy.set_excess(edit self, excess: Size) { @excess = excess }

@@ -36,12 +36,13 @@ pub data StoredDisk {
   damage_found: Int = 0,  // how often a copy here has become marked
 } where used <= capacity
 
-pub data CopyIndexes { disk_and_stage: store.Index<(Text, Text)> }
+pub data CopyIndexes { disk_and_stage: store.Index<(Text, Text)>, excess: store.Index<Text> }
 
 pub CopyIndexes is store.Indexes<(Text, Text), StoredCopy> {
   fn add_keys(edit self, _key: (Text, Text), stored: StoredCopy) {
     @disk_and_stage.add((stored.disk, stored.stage.kind().name))
     if stored.spare is not :unused { @disk_and_stage.add((stored.disk, stored.spare.name)) }
+    if stored.excess > 0 { @excess.add_amount(stored.disk, stored.excess) }
   }
 }
 
@@ -402,6 +403,9 @@ pub fn State.count_at(self, disk: Str, stage: StageKind) -> Int {
   @copies.count_by(it => it.disk_and_stage, (disk, stage.name))
 }
 
+// The bytes that this disk's damaged copies have beyond their files' sizes.
+pub fn State.excess_on(self, disk: Str) -> Size { @copies.sum_by(it => it.excess, disk) }
+
 // Room for an incoming copy, which counts once its change is saved. Only this module makes one.
 pub type Reservation {
   pub readonly file_id: Text,
@@ -552,6 +556,7 @@ pub fn State.release(edit self, erased: Erased) {
     :spare => {
       if stored.spare is :unused { return }
       stored.release_spare()
+      if @is_unmarked(erased.file_id, erased.disk) { stored.set_excess(0) }  // It was replaced.
       @copies.put(key, stored)
     }
   }
@@ -659,10 +664,21 @@ fn State.keep_copy(edit self, id: Str, file: StoredFile, disk: Str, found: ReadB
 
 // ## Damage
 
+fn State.is_unmarked(self, id: Str, disk: Str) -> Bool {
+  @files.get(id) is some(file) and file.homes.has(disk) and not file.damaged.has(disk)
+}
+
+fn State.set_excess(edit self, id: Str, disk: Str, excess: Size) {
+  if @copies.get((id, disk))?.excess == excess { return }
+  _ = @copies.update((id, disk), stored => stored.set_excess(excess))
+}
+
 // It does nothing if the copy has been moved or deleted meanwhile.
-pub fn State.mark_damaged(edit self, id: Str, disk: Str) {
+pub fn State.mark_damaged(edit self, id: Str, disk: Str, size_found: Size?) {
   var file = @files.get(id) else return
-  if not file.homes.has(disk) or file.damaged.has(disk) { return }
+  if not file.homes.has(disk) { return }
+  @set_excess(id, disk, if size_found is some(size) { max(size - file.size, 0) } else { 0 })
+  if file.damaged.has(disk) { return }
 
   file.damaged.push(disk)
   @files.put(id, file)
@@ -675,6 +691,7 @@ pub fn State.clear_mark(edit self, id: Str, disk: Str) {
   var file = @files.get(id) else return
   if not file.damaged.has(disk) { return }
 
+  @set_excess(id, disk, 0)
   file.damaged.retain(home => home != disk)
   if file.fault == :no_good_copy { file.clear_fault() }
   @files.put(id, file)

@@ -27,13 +27,16 @@ pub fn look_at(disk: Str) -> Presence {
 }
 
 // The stray bytes on each disk that's online and counted. No other may take a copy. Only `survey`
-// makes one, so no room can be handed out without a look at the disk.
+// makes one, so no room can be handed out without a look at the disk. What a damaged copy has grown
+// by is included, since `used` doesn't count that either.
 pub type Survey { pub readonly stray_bytes: Map<Text, Size> }
 
 pub fn survey(disks: [Text]) -> Survey {
   var stray_bytes = Map<Text, Size>()
   for disk in disks {
-    if look_at(disk) is :counted(tally) { stray_bytes[disk] = tally.bytes }
+    if look_at(disk) is :counted(tally) {
+      stray_bytes[disk] = tally.bytes + database.state().excess_on(disk)
+    }
   }
 
   Survey { stray_bytes }
@@ -41,8 +44,9 @@ pub fn survey(disks: [Text]) -> Survey {
 
 // Fails if strays that were found after a copy was begun have taken its room.
 pub fn check_room(disk: Str) {
-  stored = database.state().disks.get(disk) else panic("disks are never removed")
-  if stored.used + Counts.bytes_on(disk) > stored.capacity {
+  state = database.state()
+  stored = state.disks.get(disk) else panic("disks are never removed")
+  if stored.used + Counts.bytes_on(disk) + state.excess_on(disk) > stored.capacity {
     fail error.new(507, "a disk turned out to have too little room", code: "no_room")
   }
 }

@@ -238,6 +238,12 @@ pub fn open_copy(disk: Str, file_id: Str, size: Size) -> io.File {
   file
 }
 
+// How many bytes are in a copy's place. It's none if there's no file there that can be measured.
+pub fn size_of(disk: Str, file_id: Str) -> Size? {
+  stat = try (io.stat(path_of(disk, file_id)) catch _ { none })
+  if stat.kind is :file { Size(stat.size) } else { none }
+}
+
 pub type Digest = [u8; 32]
 
 // Passes each chunk of an open copy to `add`, and fails at the end unless they had this hash.
