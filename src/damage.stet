@@ -5,7 +5,7 @@ import logging
 import system
 import server/rules
 import server/work_queue
-import ./state { State, StoredFile, database }
+import ./state { StoredFile, database }
 import ./volumes { Digest, Mount }
 
 // How a copy stood just before it was opened.
@@ -13,17 +13,22 @@ pub type Inspection {
   pub readonly file_id: Text,
   pub readonly disk: Text,
   pub readonly edition: Int,
-  was_marked: Bool,
+  pub readonly was_marked: Bool,
   mount: Mount?,
 }
 
-pub fn Inspection.new(state: State, file_id: Str, disk: Str) -> Inspection {
-  was_marked = state.files.get(file_id)?.damaged.has(disk) == true
+// Returns none if the file no longer counts on this copy.
+pub fn inspect(file_id: Str, disk: Str) -> Inspection? {
+  claim if result is some(inspection) { inspection.file_id == file_id and inspection.disk == disk }
+
+  state = database.state()
+  file = try state.files.get(file_id)
+  if not file.homes.has(disk) { return none }
   Inspection {
     file_id,
     disk,
     edition: state.edition_of(file_id, disk),
-    was_marked,
+    was_marked: file.damaged.has(disk),
     mount: volumes.mount_of(disk),
   }
 }

@@ -156,16 +156,15 @@ fn download(caller: SignedIn<Text>, edit out: http.Stream, request: Request, id:
 
   var tried = List<Text>()
   loop {
-    state = database.state()
-    file = state.file_of(caller.id, id)
+    file = database.state().file_of(caller.id, id)
     version = http.Version { tag: codec.hex(file.sha256), size: file.size }
     is_whole = wants_whole(request, version)
     order = file.marked_last()
     disk = order.first_where(home => not tried.has(home)) else fail unreadable()
-    if not is_whole and file.damaged.has(disk) { fail unreadable() }
+    inspection = damage.inspect(id, disk) else continue
+    if inspection.was_marked and not is_whole { fail unreadable() }
 
     // A copy that's still kept once the reading has begun can't be erased until it ends.
-    inspection = Inspection(state, id, disk)
     _reading = Readers.begin(disk, id, inspection.edition)
     if not database.state().file_of(caller.id, id).homes.has(disk) { continue }
 

@@ -5,7 +5,7 @@ import logging
 import tasks
 import server/rules
 import server/saved_state
-import ./damage { Inspection }
+import ./damage
 import ./leftovers
 import ./options
 import ./planner { Move }
@@ -195,9 +195,8 @@ fn good_source(id: Str, file: StoredFile) -> Text? {
   }
 
   for home in file.marked_last() {
-    state = database.state()
-    if not state.counts_on(id, home) { break }  // The file has been deleted.
-    if damage.examine(Inspection(state, id, home), file) == :intact { return home }
+    inspection = damage.inspect(id, home) else break  // The file has been deleted.
+    if damage.examine(inspection, file) == :intact { return home }
   }
 
   none
