@@ -18,6 +18,7 @@ import ./mover
 import ./options
 import ./privacy
 import ./reports
+import ./scrubs
 import ./stages { StoredCopy }
 import ./state { Reservation, State, database, operator_role }
 import ./turns
@@ -87,10 +88,12 @@ fn add_routes(edit router: http.Router<Text>) {
   disks.add_routes(edit router)
   files.add_routes(edit router)
   reports.add_routes(edit router)
+  scrubs.add_routes(edit router)
   uploads.add_routes(edit router)
   router.background(() => damage.keep_recording())
   router.background(() => leftovers.keep_sweeping())
   router.background(() => mover.keep_moving())
+  router.background(() => scrubs.keep_scrubbing())
   router.health("/healthz", () => true)
 }
 

@@ -148,7 +148,7 @@ fn set_up_customer(name: Str) -> Customer {
     people: [member],
     leavers: [(spare, spare.new_request("POST", "/logout", ""))],
     staff: [log_in("olga")],
-    staff_only: ["/disks/*", "/plan/*", "/risks"],
+    staff_only: ["/disks/*", "/plan/*", "/risks", "/scrub/*"],
   }
 }
 

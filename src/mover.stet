@@ -15,7 +15,7 @@ import ./turns { Turn }
 import ./volumes { ReadBack }
 
 // This leaves the disks to members for a while.
-const rest_between_batches = 1s
+pub const rest_between_batches = 1s
 
 // A deleted file or a disk that's back online can give a stuck file somewhere to go.
 const replan_interval = 1m
@@ -26,12 +26,23 @@ pub fn keep_moving() {
   while not tasks.is_canceled() {
     (version, marks) = (database.state().orders_version, database.state().marks_version)
     has_moved = not database.state().is_paused and run_plan(version)
-    if not has_moved {
-      news =
-        database.watch(state => state.orders_version != version or state.marks_version != marks)
-      _ = news.key.wait_until(replan_interval, () => news.is_due())
-    }
+    if not has_moved { wait_for_news(version, marks) }
   }
+}
+
+// Returns once the orders or the marks have changed, or it's time to plan again anyway.
+fn wait_for_news(version: Int, marks: Int) {
+  deadline = Clock.monotonic() + replan_interval
+
+  // A scrub's progress wakes a watch too.
+  while not has_news(database.state(), version, marks) and not tasks.is_canceled() {
+    news = database.watch(state => has_news(state, version, marks))
+    if not news.key.wait_until(deadline - Clock.monotonic(), () => news.is_due()) { return }
+  }
+}
+
+fn has_news(state: State, version: Int, marks: Int) -> Bool {
+  state.orders_version != version or state.marks_version != marks
 }
 
 // Makes a plan and follows it, until an operator's orders change or a disk that it needs goes

@@ -1,4 +1,5 @@
-// Counts the downloads of each copy. A file that's removed while it's open still takes up its room,
+// Counts the downloads of each copy, among which a scrub's read counts as one.
+// A file that's removed while it's open still takes up its room,
 // so a copy isn't erased until they have ended, or its disk could be filled past its capacity.
 
 pub locked port Readers = Counts { begin, end, is_being_read, is_older_being_read, is_reading_from }

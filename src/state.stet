@@ -61,6 +61,7 @@ pub data StoredFile {
   fault_target: Text? = none,  // where that move was going
   misses: Int = 0,             // how many moves in a row have found no good copy
   damaged: List<Text> = [],    // the homes whose copies are marked
+  scrubs_before: Int = 0,      // how many scrubs had started when it was uploaded
 }
 
 // Why a move to this disk is expected to fail. Only the lack of a good copy holds for any disk.
@@ -105,6 +106,26 @@ pub UploadIndexes is store.Indexes<Text, Upload> {
 // No upload outlasts a restart, so these aren't saved.
 pub type Uploads = store.Table<Text, Upload, store.Unsaved, UploadIndexes>
 
+// One of a file's copies, by its place in the list of homes, which a move doesn't change.
+pub data Position { file_id: Text = "", home: Size = 0 }
+
+// What a scrub has found. The copies that were `checked` include those that were `damaged`.
+pub data Totals { checked: Int = 0, damaged: Int = 0, skipped: Int = 0 }
+
+// The current or latest scrub. It takes the files in order of id, and has done all before `next`.
+pub data Scrub {
+  number: Int = 0,
+  is_running: Bool = false,
+  started_at: Moment? = none,
+  finished_at: Moment? = none,
+  next: Position = Position {},
+  files_left: Int = 0,
+  totals: Totals = Totals {},
+}
+
+// Whether the file existed when this scrub started.
+pub fn Scrub.covers(self, file: StoredFile) -> Bool { file.scrubs_before < @number }
+
 pub type Disks = store.Table<Text, StoredDisk>
 
 // Its keys are a file's id and a disk's name.
@@ -120,6 +141,7 @@ pub type State {
   pub readonly orders_version: Int = 0,
   // This goes up whenever a read marks a copy or clears its mark.
   pub readonly marks_version: Int = 0,
+  pub readonly scrub: Scrub = Scrub {},
 }
 
 pub State is store.Tables
@@ -131,8 +153,16 @@ pub State is saved_state.Stored {
 
   fn rules(before: State, after: State, edit tx: Tx) {
     // A new table won't compile until it's listed here.
-    State { files, disks, copies, uploads: _, is_paused, orders_version: _, marks_version: _ } =
-      after
+    State {
+      files,
+      disks,
+      copies,
+      uploads: _,
+      is_paused,
+      orders_version: _,
+      marks_version: _,
+      scrub: _,
+    } = after
 
     is_as_declared = disks.all_changes(before.disks, (_, was, now) => {
       was?.enclosure == now?.enclosure
@@ -640,6 +670,10 @@ pub fn State.add_file(edit self, tx: Tx, id: Str, take file: StoredFile, found: 
 pub fn State.delete_file(edit self, tx: Tx, id: Str) {
   file = @file_of(tx.user_id, id)
   @files.remove(id)
+  if @scrub.is_running and @scrub.covers(file) and id >= @scrub.next.file_id {
+    @scrub.files_left -= 1
+  }
+
   for home in file.homes { @discard_copy(id, home) }
 }
 
@@ -696,6 +730,46 @@ pub fn State.clear_mark(edit self, id: Str, disk: Str) {
   if file.fault == :no_good_copy { file.clear_fault() }
   @files.put(id, file)
   @marks_version += 1
+}
+
+// ## Scrubs
+
+// It does nothing if one is running.
+pub fn State.start_scrub(edit self, now: Moment) {
+  if @scrub.is_running { return }
+  @scrub = Scrub {
+    number: @scrub.number + 1,
+    is_running: true,
+    started_at: now,
+    files_left: @files.size(),
+  }
+}
+
+pub fn State.stop_scrub(edit self) { @scrub.is_running = false }
+
+pub fn State.is_scrubbing(self, number: Int) -> Bool {
+  @scrub.is_running and @scrub.number == number
+}
+
+// Adds a batch to the scrub of this number, unless that's been stopped. `next` is none after its
+// last batch.
+pub fn State.advance_scrub(edit self, number: Int, found: Totals, next: Position?, now: Moment) {
+  if not @is_scrubbing(number) { return }
+  @scrub.totals.checked += found.checked
+  @scrub.totals.damaged += found.damaged
+  @scrub.totals.skipped += found.skipped
+
+  for row in @files.all().from(@scrub.next.file_id) {
+    if next is some(position) and row.key() >= position.file_id { break }
+    if @scrub.covers(row.value()) { @scrub.files_left -= 1 }
+  }
+
+  if next is some(position) {
+    @scrub.next = position
+  } else {
+    @scrub.is_running = false
+    @scrub.finished_at = now
+  }
 }
 
 // ## Moves

@@ -85,7 +85,16 @@ fn store(
   offline = volumes.offline_among(homes)
   added = database.change(caller, (state, tx) => {
     state.check_name_is_free(tx.user_id, name)  // Other uploads may have ended meanwhile.
-    file = StoredFile { owner: tx.user_id, name, size, sha256: digest, uploaded_at: tx.now, homes }
+    file = StoredFile {
+      owner: tx.user_id,
+      name,
+      size,
+      sha256: digest,
+      uploaded_at: tx.now,
+      homes,
+      scrubs_before: state.scrub.number,
+    }
+
     state.add_file(tx, id, file, found)
     files.view(state, tx.user_id, id, offline)
   })

@@ -1,0 +1,174 @@
+import server/scenarios { TestClient, becomes_true, checkpoint, kill, start, wait, write_file }
+import ./scenes {
+  Harm, copy_path, disks_with, harm, health, mount, of_each_disk, order, send_file, sign_up,
+  unmount, with_disks, with_hello, with_server,
+}
+
+with scenarios
+
+fn begin(operator: TestClient) { expect operator.post("/scrub", "").status() == 202 }
+
+fn is_running(operator: TestClient) -> Bool {
+  operator.get("/scrub").json_at("is_running") == "true"
+}
+
+// How many copies were checked, damaged and skipped, and how many files are left.
+fn figures(operator: TestClient) -> List<Int> {
+  shown = operator.get("/scrub")
+  ["checked", "damaged", "skipped", "files_left"].map(field => shown.int_at(field))
+}
+
+fn await_end(operator: TestClient) -> List<Int> {
+  expect becomes_true(2m, () => not is_running(operator))
+  expect operator.get("/scrub").json_at("finished_at") != "null"
+  figures(operator)
+}
+
+fn scrub(operator: TestClient) -> List<Int> {
+  begin(operator)
+  await_end(operator)
+}
+
+// Runs a scene in which the mover is paused, and Ann has files of one byte on a1 and b1. The scene
+// is given their ids in order.
+fn with_files(count: Size, setting: Str, scene: fn(TestClient, TestClient, [Text])) {
+  with_server(() => {
+    olga = with_disks([("a1", 100), ("b1", 100)])
+    start([setting])
+    order(olga, "/plan/pause")
+    ann = sign_up("ann")
+    scene(olga, ann, List.filled_by(count, i => send_file(ann, "{i}", "x").text_at("id")).sorted())
+  })
+}
+
+test "before the first scrub there's nothing to show or stop, and only an operator may ask" {
+  with_files(0, "BATCH_MOVES=1", (olga, ann, _) => {
+    order(olga, "/scrub/stop")
+    expect olga.get("/scrub").body
+      == `{"is_running":false,"started_at":null,"finished_at":null,"files_left":0,"checked":0,"damaged":0,"skipped":0}`
+    for reply in [ann.get("/scrub"), ann.post("/scrub", ""), ann.post("/scrub/stop", "")] {
+      expect reply.status() == 403
+    }
+
+    expect scrub(olga) == [0, 0, 0, 0]
+    order(olga, "/scrub/stop")
+    expect olga.get("/scrub").json_at("finished_at") != "null"
+  })
+}
+
+test "a scrub finds any kind of damage, which is counted once and then repaired" {
+  how = each(Harm.all)
+  with_hello((olga, ann, id) => {
+    harm("a1", id, how)
+    expect health(ann, id) == "good good 2"
+    for _ in 0..2 {
+      expect scrub(olga) == [2, 1, 0, 0]
+      kill()
+      start([])
+      expect figures(olga) == [2, 1, 0, 0] and health(ann, id) == "damaged good 1"
+      expect olga.get("/risks").int_at("count") == 1 and olga.get("/plan").int_at("move_count") == 1
+      expect ann.with_header("range", "bytes=0-0").get("/files/{id}/content").body == "h"
+    }
+
+    order(olga, "/plan/resume")
+    wait(1s)
+    expect scrub(olga) == [2, 0, 0, 0] and disks_with(id, "hello") == ["a1", "b1"]
+    expect of_each_disk(olga, "damage_found") == [1, 0]
+  })
+}
+
+test "a scrub marks every copy of a lost file, and clears the mark of one that's been put right" {
+  with_hello((olga, ann, id) => {
+    for disk in ["a1", "b1"] { harm(disk, id, :changed) }
+    expect scrub(olga) == [2, 2, 0, 0] and olga.get("/risks").int_at("unreadable_count") == 1
+    write_file(copy_path("b1", id), "hello")
+    expect scrub(olga) == [2, 1, 0, 0] and health(ann, id) == "damaged good 1"
+  })
+}
+
+test "a scrub skips offline copies, and nothing is marked or moved for that" {
+  with_files(3, "BATCH_MOVES=100", (olga, _, _) => {
+    unmount("b1")
+    expect scrub(olga) == [3, 0, 3, 0] and olga.get("/plan").int_at("move_count") == 0
+    mount("b1")
+    expect olga.get("/risks").int_at("count") == 0 and of_each_disk(olga, "damage_found") == [0, 0]
+  })
+}
+
+test "a scrub keeps to either limit on a batch, even if that parts a file's copies" {
+  with_files(4, each("BATCH_MOVES=3", "BATCH_BYTES=3"), (olga, _, _) => {
+    begin(olga)
+    wait(500ms)
+    for expected in [[3, 0, 0, 3], [6, 0, 0, 1], [8, 0, 0, 0]] {
+      expect figures(olga) == expected
+      wait(1s)
+    }
+  })
+}
+
+test "a scrub goes on after a kill, and stopping one keeps its marks" {
+  with_files(50, "BATCH_MOVES=10", (olga, _, ids) => {
+    for at in [0, 14, 15, 16, 49] { write_file(copy_path("a1", ids[at]), "?") }
+    begin(olga)
+    started_at = olga.get("/scrub").text_at("started_at")
+    wait(1s)
+    begin(olga)
+    expect becomes_true(10s, () => figures(olga)[0] >= 30)
+    wait(each(0ms, 1s))
+    kill()
+    start([])
+    expect await_end(olga) == [100, 5, 0, 0]
+      and olga.get("/scrub").text_at("started_at") == started_at
+
+    begin(olga)
+    wait(1.5s)
+    expect olga.post("/scrub/stop", "").status() == 204
+    stopped = olga.get("/scrub")
+    expect stopped.json_at("is_running") == "false" and stopped.json_at("finished_at") == "null"
+    start([])
+    wait(30s)
+    expect olga.get("/scrub").body == stopped.body and olga.get("/risks").int_at("count") == 5
+  })
+}
+
+test "a batch of a stopped scrub isn't added to the next one" {
+  delay = 10ms * each(0..8)
+  with_files(10, "BATCH_MOVES=100", (olga, _, _) => {
+    begin(olga)
+    wait(delay)
+    order(olga, "/scrub/stop")
+    expect scrub(olga) == [20, 0, 0, 0]
+  })
+}
+
+test "a scrub leaves out the files that come or go meanwhile, and follows those that move" {
+  with_files(10, "BATCH_MOVES=5", (olga, ann, ids) => {
+    begin(olga)
+    wait(500ms)
+    expect figures(olga) == [5, 0, 0, 8]
+    later = List.filled_by(3, i => send_file(ann, "later {i}", "y").text_at("id"))
+    for id in [ids[0], ids[2], ids[9], later[0]] {
+      expect ann.delete("/files/{id}").status() == 204
+    }
+
+    expect figures(olga) == [5, 0, 0, 6]
+
+    _ = with_disks([("a2", 100)])
+    order(olga, "/disks/a1/retire")
+    order(olga, "/plan/resume")
+    expect await_end(olga) == [17, 0, 0, 0] and of_each_disk(olga, "damage_found") == [0, 0, 0]
+  })
+}
+
+test "a scrub's progress doesn't have the mover try a failing move any sooner" {
+  with_files(10, "BATCH_MOVES=1", (olga, ann, ids) => {
+    for disk in ["a1", "b1"] { write_file(copy_path(disk, ids[9]), "?") }
+    expect ann.get("/files/{ids[9]}/content").status() == 503
+    order(olga, "/plan/resume")
+    wait(5s)
+    since = checkpoint()
+    begin(olga)
+    wait(15s)
+    expect not since.was_logged(ids[9])
+  })
+}
