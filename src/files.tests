@@ -141,13 +141,16 @@ fn decay(id: Str, at: Size) {
 }
 
 test "whenever a small file's copies decay, its download has the file or is unreadable" {
-  delay = 1ms * each(0..20)
+  (delay, download_delay) = (1ms * each(0..20), each(0ms, 5ms))
   with_server(() => {
     _ = with_disks([("a1", 100), ("b1", 100)])
     ann = sign_up("ann")
     id = send_file(ann, "x", "hello").text_at("id")
     (reply, _) = tasks.all(
-      () => ann.get("/files/{id}/content"),
+      () => {
+        _ = tasks.sleep(download_delay)
+        ann.get("/files/{id}/content")
+      },
       () => {
         _ = tasks.sleep(delay)
         decay(id, 0)

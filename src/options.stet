@@ -12,6 +12,7 @@ pub data Options {
   copies: Size = 2,    // of each new file
   quota: Quota = Quota {},
   batch: BatchLimits = BatchLimits {},
+  scrub_interval: Duration? = 720h,  // It's none if no scrub starts by itself.
 }
 
 pub fn from_settings() -> Options {
@@ -26,6 +27,11 @@ pub fn from_settings() -> Options {
     batch: BatchLimits {
       moves: settings.int("BATCH_MOVES", 1, max_setting) else usual.batch.moves,
       bytes: settings.int("BATCH_BYTES", 1, max_setting) else usual.batch.bytes,
+    },
+    scrub_interval: match settings.int("SCRUB_SECONDS", 0, max_setting) {
+      none => usual.scrub_interval
+      some(0) => none
+      some(seconds) => Duration.from_seconds(seconds)
     },
   }
 }

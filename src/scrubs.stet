@@ -51,8 +51,8 @@ fn start_by_hand(operator: Staff<Text>, request: Request) -> Response {
 }
 
 fn stop(operator: Staff<Text>, request: Request) -> Response {
-  database.write(request, operator, (state, _) => {
-    state.stop_scrub()
+  database.write(request, operator, (state, tx) => {
+    state.stop_scrub(tx.now)
     http.empty(204)
   })
 }
@@ -64,10 +64,27 @@ pub fn keep_scrubbing() {
       run_batch()
       _ = tasks.sleep(mover.rest_between_batches)
     } else {
-      news = database.watch(state => state.scrub.is_running)
-      _ = news.key.wait_until(forever, () => news.is_due())
+      keep_schedule()
     }
   }
+}
+
+// The schedule goes by the machine's clock, which may be set meanwhile.
+const longest_wait = 1m
+
+fn keep_schedule() {
+  interval = options.current().scrub_interval
+  left = database.state().scrub.wait_left(interval, Clock.now())
+  if left > 0s {
+    news = database.watch(state => state.scrub.is_running)
+    _ = news.key.wait_until(min(left, longest_wait), () => news.is_due())
+    return
+  }
+
+  database.change(rules.no_caller(), (state, tx) => {
+    tx.allow_when_full()
+    state.keep_scrub_schedule(interval, tx.now)
+  })
 }
 
 fn run_batch() {

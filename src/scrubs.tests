@@ -1,6 +1,8 @@
-import server/scenarios { TestClient, becomes_true, checkpoint, kill, start, wait, write_file }
+import server/scenarios {
+  TestClient, becomes_true, checkpoint, kill, move_clock, power_loss, start, wait, write_file,
+}
 import ./scenes {
-  Harm, copy_path, disks_with, harm, health, mount, of_each_disk, order, send_file, sign_up,
+  Harm, copy_path, disks_with, harm, health, log_in, mount, of_each_disk, order, send_file, sign_up,
   unmount, with_disks, with_hello, with_server,
 }
 
@@ -110,15 +112,14 @@ test "a scrub goes on after a kill, and stopping one keeps its marks" {
   with_files(50, "BATCH_MOVES=10", (olga, _, ids) => {
     for at in [0, 14, 15, 16, 49] { write_file(copy_path("a1", ids[at]), "?") }
     begin(olga)
-    started_at = olga.get("/scrub").text_at("started_at")
+    began = started_at(olga)
     wait(1s)
     begin(olga)
     expect becomes_true(10s, () => figures(olga)[0] >= 30)
     wait(each(0ms, 1s))
     kill()
     start([])
-    expect await_end(olga) == [100, 5, 0, 0]
-      and olga.get("/scrub").text_at("started_at") == started_at
+    expect await_end(olga) == [100, 5, 0, 0] and started_at(olga) == began
 
     begin(olga)
     wait(1.5s)
@@ -170,5 +171,66 @@ test "a scrub's progress doesn't have the mover try a failing move any sooner" {
     begin(olga)
     wait(15s)
     expect not since.was_logged(ids[9])
+  })
+}
+
+test "with no request made, damage is found and repaired" {
+  with_hello((olga, _, id) => {
+    order(olga, "/plan/resume")
+    start(["SCRUB_SECONDS=2"])
+    wait(5s)
+    harm("a1", id, :changed)
+    expect becomes_true(3s, () => disks_with(id, "hello") == ["a1", "b1"])
+  })
+}
+
+fn started_at(operator: TestClient) -> Text { operator.get("/scrub").json_at("started_at") }
+
+type Last = never_begun | finished | stopped
+
+test "a scrub starts by itself after the first start or the last scrub's end, despite restarts" {
+  last = each(Last.all)
+  with_files(2, "BATCH_MOVES=1", (olga, _, _) => {
+    if last is not :never_begun {
+      wait(50s)
+      begin(olga)
+      if last is :finished { _ = await_end(olga) } else { order(olga, "/scrub/stop") }
+    }
+
+    before = started_at(olga)
+    wait(50s)
+    order(olga, "/scrub/stop")
+    start(["SCRUB_SECONDS=100"])
+    wait(45s)
+    expect started_at(olga) == before
+    wait(6s)
+    expect started_at(olga) != before
+  })
+}
+
+test "the wait is 30 days unless it's set, and 0 means never" {
+  (setting, is_started) =
+    each(("COPIES=2", true), ("SCRUB_SECONDS=0", false), ("SCRUB_SECONDS={1 << 50}", false))
+  with_files(1, setting, (_, _, _) => {
+    move_clock(719h)
+    wait(2m)
+    expect started_at(log_in("olga")) == "null"
+    move_clock(1h)
+    wait(2m)
+    expect (started_at(log_in("olga")) != "null") == is_started
+  })
+}
+
+test "whatever fails during a scrub, it counts each copy once, and misses no damage" {
+  set_time_limit(5m)
+  with_files(2, "BATCH_MOVES=3", (olga, ann, ids) => {
+    write_file(copy_path("a1", ids[0]), "?")
+    begin(olga)
+    simulate(() => wait(100ms))
+    power_loss()
+    start([])
+    found = await_end(olga)
+    expect found[0] + found[2] == 4 and found[3] == 0
+    expect found[2] > 0 or health(ann, ids[0]).starts_with("damaged")
   })
 }

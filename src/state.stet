@@ -118,6 +118,7 @@ pub data Scrub {
   is_running: Bool = false,
   started_at: Moment? = none,
   finished_at: Moment? = none,
+  idle_since: Moment? = none,  // when it ended or was stopped, or before any, the first start
   next: Position = Position {},
   files_left: Int = 0,
   totals: Totals = Totals {},
@@ -125,6 +126,12 @@ pub data Scrub {
 
 // Whether the file existed when this scrub started.
 pub fn Scrub.covers(self, file: StoredFile) -> Bool { file.scrubs_before < @number }
+
+// How long it is until an idle scrub's schedule needs attention.
+pub fn Scrub.wait_left(self, interval: Duration?, now: Moment) -> Duration {
+  since = @idle_since else return 0s
+  if interval is some(length) { length - (now - since) } else { forever }
+}
 
 pub type Disks = store.Table<Text, StoredDisk>
 
@@ -745,7 +752,19 @@ pub fn State.start_scrub(edit self, now: Moment) {
   }
 }
 
-pub fn State.stop_scrub(edit self) { @scrub.is_running = false }
+// It does nothing unless one is running.
+pub fn State.stop_scrub(edit self, now: Moment) {
+  if not @scrub.is_running { return }
+  @scrub.is_running = false
+  @scrub.idle_since = now
+}
+
+// Begins the wait for the first scrub, or starts one that's due.
+pub fn State.keep_scrub_schedule(edit self, interval: Duration?, now: Moment) {
+  if @scrub.is_running { return }
+  if @scrub.idle_since is none { @scrub.idle_since = now }
+  if @scrub.wait_left(interval, now) <= 0s { @start_scrub(now) }
+}
 
 pub fn State.is_scrubbing(self, number: Int) -> Bool {
   @scrub.is_running and @scrub.number == number
@@ -767,7 +786,7 @@ pub fn State.advance_scrub(edit self, number: Int, found: Totals, next: Position
   if next is some(position) {
     @scrub.next = position
   } else {
-    @scrub.is_running = false
+    @stop_scrub(now)
     @scrub.finished_at = now
   }
 }
