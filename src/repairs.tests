@@ -251,3 +251,83 @@ test "a copy that has grown takes up its real size, until it's replaced" {
     expect health(ann, id) == "good good 2" and send_file(ann, "other", "12345678").status() == 201
   })
 }
+
+type Step = damage(u8, u8) | download(u8) | scrub | unplug(u8) | retire(u8) | idle(u8) | crash
+
+const names: List<Text> = ["a1", "a2", "b1", "c1"]
+
+// What the server shows has to agree with itself, and with what's plugged in.
+fn check_reports(olga: TestClient, ann: TestClient, unplugged: Text?) {
+  order(olga, "/plan/pause")
+  wait(500ms)
+  (listed, risks) = (ann.get("/files"), olga.get("/risks"))
+  for i in 0..listed.int_at("files.size") {
+    good = ["files.{i}.copies.0", "files.{i}.copies.1"].filter(
+      each => listed.text_at("{each}.state") == "good"
+    )
+    expect good.all(each => listed.text_at("{each}.disk") != unplugged)
+    expect listed.int_at("files.{i}.protection") == good.size
+    expect risks.contains(listed.text_at("files.{i}.id")) == (good.size < 2)
+  }
+
+  order(olga, "/plan/resume")
+}
+
+test "after any run of steps, a file that kept one intact copy has two, and no disk overfills" (
+  steps: [Step; 16],
+) {
+  set_time_limit(5m)
+  with_server(() => {
+    olga = with_disks(names.map(name => (name[..], 20)))
+    ann = sign_up("ann")
+    ids = ["x", "y", "z"].map(name => send_file(ann, name, "hello").text_at("id"))
+    var unplugged: Text? = none
+    for step in steps {
+      match step {
+        :damage(file, how) => {
+          // With the mover at rest, each intact copy is one that the file counts on.
+          order(olga, "/plan/pause")
+          wait(25s)
+          id = ids[file % 3]
+          intact = disks_with(id, "hello")
+          if intact.size == 2 and unplugged is none {
+            harm(intact[file / 3 % 2], id, [Harm.changed, Harm.cut_short, Harm.missing][how % 3])
+          }
+
+          order(olga, "/plan/resume")
+        }
+        :download(file) => {
+          reply = ann.get("/files/{ids[file % 3]}/content")
+          expect reply.body == "hello" or (reply.status() == 503 and unplugged is not none)
+        }
+        :scrub => expect olga.post("/scrub", "").status() == 202
+        :unplug(at) => if unplugged.take() is some(disk) {
+          mount(disk)
+        } else {
+          unmount(names[at % 4])
+          unplugged = names[at % 4]
+        }
+        :retire(at) => order(olga, "/disks/{names[at % 4]}/retire")
+        :idle(time) => wait(5ms * Int(time))
+        :crash => {
+          power_loss()
+          start([])
+        }
+      }
+
+      if step is :download(_) | :idle(_) { check_reports(olga, ann, unplugged) }
+      for name in names { expect name == unplugged or bytes_on(name) <= 20 }
+    }
+
+    if unplugged is some(disk) { mount(disk) }
+    for name in names { order(olga, "/disks/{name}/reinstate") }
+    wait(5s)
+    expect olga.post("/scrub", "").status() == 202
+    wait(75s)
+    for id in ids {
+      expect health(ann, id) == "good good 2" and disks_with(id, "hello").size == 2
+    }
+
+    expect is_accounted_for(olga) and of_each_disk(olga, "strays") == [0, 0, 0, 0]
+  })
+}
