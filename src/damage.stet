@@ -97,8 +97,7 @@ pub fn keep_recording() { work_queue.worker(Findings, record) }
 fn record(finding: Finding) -> Bool {
   database.change(rules.no_caller(), (state, tx) => {
     tx.allow_when_full()
-    if not state.counts_on(finding.file_id, finding.disk) { return false }
-    if state.edition_of(finding.file_id, finding.disk) != finding.edition { return false }
+    if not state.is_current(finding.file_id, finding.disk, finding.edition) { return false }
     match finding.verdict {
       :intact => state.clear_mark(finding.file_id, finding.disk)
       :damaged => state.mark_damaged(finding.file_id, finding.disk, finding.size_found)

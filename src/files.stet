@@ -129,7 +129,7 @@ fn download(caller: SignedIn<Text>, edit out: http.Stream, request: Request, id:
   // It opens only a copy of the caller's own file, and only once the download has been counted.
   claim before volumes.open_copy(disk, opened_id, _) {
     opened_id == id
-      and last Readers.begin(disk, id, _) returned _
+      and last Readers.begin(disk, id) returned _
       and last State.file_of(_, caller.id, id) returned file
       and file.homes.has(disk)
   }
@@ -165,7 +165,7 @@ fn download(caller: SignedIn<Text>, edit out: http.Stream, request: Request, id:
     if inspection.was_marked and not is_whole { fail unreadable() }
 
     // A copy that's still kept once the reading has begun can't be erased until it ends.
-    _reading = Readers.begin(disk, id, inspection.edition)
+    _reading = Readers.begin(disk, id)
     if not database.state().file_of(caller.id, id).homes.has(disk) { continue }
 
     tried.push(disk)

@@ -83,7 +83,7 @@ fn clear(turn: Turn) -> Bool {
     if place is :own {
       last Readers.is_being_read(disk, turn.file_id) returned false
     } else {
-      last Readers.is_older_being_read(disk, turn.file_id, _) returned false
+      last Readers.is_old_being_read(disk, turn.file_id) returned false
     }
   }
 
@@ -111,7 +111,7 @@ fn clear(turn: Turn) -> Bool {
 fn is_being_read(file_id: Str, leftover: Leftover) -> Bool {
   match leftover.place {
     :own => Readers.is_being_read(leftover.disk, file_id)
-    :spare => Readers.is_older_being_read(leftover.disk, file_id, leftover.edition)
+    :spare => Readers.is_old_being_read(leftover.disk, file_id)
   }
 }
 

@@ -9,10 +9,11 @@ import ./damage
 import ./leftovers
 import ./options
 import ./planner { Move }
+import ./readers { Readers }
 import ./state { Fault, Reservation, State, StoredFile, database }
 import ./strays
 import ./turns { Turn }
-import ./volumes { ReadBack }
+import ./volumes { ReadBack, Replaced }
 
 // This leaves the disks to members for a while.
 pub const rest_between_batches = 1s
@@ -164,12 +165,27 @@ fn make_move(turn: Turn, move: Move) -> Bool {
     return database.change(rules.no_caller(), (state, _) => state.finish_move(move, found))
   }
 
-  replaced = volumes.replace(turn, found) catch failure {
+  replaced = replace_copy(turn, found) catch failure {
     logging.warn("can't replace a copy", [("file", "{move.file_id}"), ("why", "{failure}")])
     return give_up(move, :copy_failed)
   }
 
   database.change(rules.no_caller(), (state, _) => state.finish_repair(replaced))
+}
+
+// The old bytes keep their room until the downloads that may have them end. Even a rename that
+// fails may have happened.
+fn replace_copy(turn: Turn, found: ReadBack) -> Replaced {
+  claim after volumes.replace returned _ { Readers.outdate(found.disk, found.file_id) called }
+  claim after volumes.replace failed _ { Readers.outdate(found.disk, found.file_id) called }
+
+  replaced = volumes.replace(turn, found) catch failure {
+    Readers.outdate(found.disk, found.file_id)
+    fail failure
+  }
+
+  Readers.outdate(found.disk, found.file_id)
+  replaced
 }
 
 fn write_copy(turn: Turn, source: Str, room: Reservation) -> ReadBack {

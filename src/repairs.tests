@@ -175,6 +175,26 @@ test "a repair that's killed at any point is finished as soon as the server is b
   })
 }
 
+test "a read of the old copy doesn't hold the room of a repair that a crash cut short" {
+  size = 4 << 20
+  with_server(() => {
+    olga = with_disks([("a1", 1 << 40), ("b1", size)])  // So a1's copy is read first.
+    id = send_file(sign_up("ann"), "x", "#".repeat(size)).text_at("id")
+    io.open_to_write("disks/a1/copies-of-a1/{id}").write_at(size - 1, "?")
+    expect olga.post("/scrub", "").status() == 202
+    while bytes_on("a1") == size { _ = tasks.sleep(1ms) }
+    order(olga, "/scrub/stop")
+    expect olga.post("/scrub", "").status() == 202
+    kill()
+    expect read_file(copy_path("a1", "{id}.new")) is not none
+
+    // The scrub opens the old copy as the server starts.
+    start([])
+    wait(5s)
+    expect disks_with(id, "#".repeat(size)) == ["a1", "b1"]
+  })
+}
+
 test "the old copy stays if its replacement reads back wrong" {
   with_hello((olga, ann, id) => {
     harm("a1", id, :changed)

@@ -7,6 +7,7 @@ import server/http { Request, Response, Staff }
 import server/rules
 import server/verbs { Verbs }
 import ./damage
+import ./leftovers
 import ./mover
 import ./options
 import ./planner { BatchLimits }
@@ -144,15 +145,17 @@ fn check_copy(position: Position, edit found: Totals) {
     file = database.state().files.get(id) else return
     disk = file.homes[position.home]
     inspection = damage.inspect(id, disk) else continue
+    verdict = {
+      // Like a download, this keeps the copy from being erased while it's open.
+      _reading = Readers.begin(disk, id)
+      if not database.state().counts_on(id, disk) { continue }
+      damage.examine(inspection, file)
+    }
 
-    // Like a download, this keeps the copy from being erased while it's open.
-    _reading = Readers.begin(disk, id, inspection.edition)
-    if not database.state().counts_on(id, disk) { continue }
-
-    verdict = damage.examine(inspection, file)
     if verdict is not none { found.checked += 1 }
     if verdict == :damaged { found.damaged += 1 }
     if verdict is none and database.state().files.has(id) { found.skipped += 1 }
+    if not database.state().is_current(id, disk, inspection.edition) { leftovers.clear_if_idle(id) }
     return
   }
 }

@@ -161,6 +161,19 @@ test "a scrub leaves out the files that come or go meanwhile, and follows those 
   })
 }
 
+test "a file that's deleted as a scrub reads it gives its room back when the read ends" {
+  size = 4 << 20
+  with_server(() => {
+    olga = with_disks([("a1", size), ("b1", size)])
+    ann = sign_up("ann")
+    id = send_file(ann, "x", "#".repeat(size)).text_at("id")
+    begin(olga)
+    wait(20ms)
+    expect ann.delete("/files/{id}").status() == 204 and of_each_disk(olga, "used").sum() == size
+    expect await_end(olga) == [1, 0, 0, 0] and of_each_disk(olga, "used") == [0, 0]
+  })
+}
+
 test "a scrub's progress doesn't have the mover try a failing move any sooner" {
   with_files(10, "BATCH_MOVES=1", (olga, ann, ids) => {
     for disk in ["a1", "b1"] { write_file(copy_path(disk, ids[9]), "?") }

@@ -27,7 +27,8 @@ pub fn Stage.kind(self) -> StageKind {
 pub type Spare = unused | incoming | outgoing
 
 // `disk` repeats a part of the key, because the rule on totals is given only the row.
-// `edition` goes up after each repair that may have put other bytes in the copy's place.
+// `edition` goes up with each repair, so that what was found of the old bytes isn't held against
+// the new.
 // `excess` is how much a damaged copy was found to have grown by.
 pub type StoredCopy {
   pub readonly disk: Text,
@@ -94,11 +95,9 @@ pub fn StoredCopy.replace(edit self, _replaced: Replaced) {
   @edition += 1
 }
 
-// Gives up a repair that wasn't recorded as done. It may have got as far as its rename.
+// Gives up a repair that wasn't recorded as done.
 pub fn StoredCopy.abandon_spare(edit self, _turn: Turn) {
-  if @spare is not :incoming { return }
-  @spare = :outgoing
-  @edition += 1
+  if @spare is :incoming { @spare = :outgoing }
 }
 
 pub fn StoredCopy.release_spare(edit self) {

@@ -313,6 +313,11 @@ pub fn State.edition_of(self, id: Str, home: Str) -> Int {
   @copies.get((id, home))?.edition else panic("each of a file's homes has a copy")
 }
 
+// Whether this edition of a copy has been neither moved, replaced nor deleted.
+pub fn State.is_current(self, id: Str, disk: Str, edition: Int) -> Bool {
+  @counts_on(id, disk) and @edition_of(id, disk) == edition
+}
+
 pub fn State.counts_on(self, id: Str, disk: Str) -> Bool {
   @files.get(id)?.homes.has(disk) else false
 }
@@ -537,12 +542,11 @@ pub fn State.reserve_upload(
   rooms
 }
 
-// A place whose bytes are waiting to be erased. `edition` is that of the copy's row.
-pub data Leftover { disk: Text, place: Place, edition: Int }
+// A place whose bytes are waiting to be erased.
+pub data Leftover { disk: Text, place: Place }
 
 spec fn is_outgoing(copies: Copies, file_id: Str, leftover: Leftover) -> Bool {
   copies.row((file_id, leftover.disk)) is some(stored)
-    and stored.edition == leftover.edition
     and (if leftover.place is :own { stored.stage is :outgoing } else { stored.spare is :outgoing })
 }
 
@@ -566,7 +570,7 @@ pub fn State.discard_incoming(edit self, turn: Turn) -> List<Leftover> {
     }
 
     @copies.put(key, stored)
-    outgoing.push(Leftover { disk: key.1, place, edition: stored.edition })
+    outgoing.push(Leftover { disk: key.1, place })
   }
 
   outgoing

@@ -119,7 +119,7 @@ test "a copy takes up room from its reservation until its release" {
   expect state.reserve("big", "a1", 90, no_strays()) is not none
 
   in_turn("new", turn => {
-    expect state.discard_incoming(turn) == [Leftover { disk: "a1", place: :own, edition: 0 }]
+    expect state.discard_incoming(turn) == [Leftover { disk: "a1", place: :own }]
   })
 
   expect state.reserve("small", "a1", 1, no_strays()) is none
@@ -238,7 +238,7 @@ test "a repair on a copy's own disk takes room for two, until the old bytes are 
   in_turn("f", turn => {
     found = write_copy(turn, "a1", "hello", :spare)
     if is_finished { expect state.finish_repair(volumes.replace(turn, found)) }
-    expect state.discard_incoming(turn) == [Leftover { disk: "a1", place: :spare, edition: 1 }]
+    expect state.discard_incoming(turn) == [Leftover { disk: "a1", place: :spare }]
     expect state.disks.get("a1")?.used == 10
     for _ in 0..2 { state.release(volumes.erase(turn, "a1", :spare)) }
   })
