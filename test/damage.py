@@ -7,18 +7,10 @@ import os
 import time
 from concurrent.futures import ThreadPoolExecutor
 
-from support.server import call, downloaded_hash, send, start_server, upload
+from support.server import call, downloaded_hash, flip_last_byte, send, start_server, upload
 
 LARGE_MIB = int(os.environ.get("LARGE_MIB", 1024))
 MIB = 1 << 20
-
-
-def flip_last_byte(disk, file_id):
-    with open(f"disks/{disk}/copies-of-{disk}/{file_id}", "r+b") as copy:
-        copy.seek(-1, os.SEEK_END)
-        last = copy.read(1)[0]
-        copy.seek(-1, os.SEEK_END)
-        copy.write(bytes([last ^ 1]))
 
 
 def main():
@@ -34,6 +26,8 @@ def main():
         for disk in ["a1", "b1"]:
             call("POST", "/disks", olga, name=disk, enclosure=disk[0], capacity=1 << 40)
 
+        # A repair would undo the damage before this script does.
+        send("POST", "/plan/pause", olga)
         large, digest = upload(ann, "large", os.urandom(MIB), LARGE_MIB)
         small, _ = upload(bo, "small", b"Bo's")
 

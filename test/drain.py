@@ -8,7 +8,7 @@ import os
 import time
 from concurrent.futures import ThreadPoolExecutor
 
-from support.server import call, downloaded_hash, start_server, upload
+from support.server import bytes_on, call, downloaded_hash, start_server, upload
 
 FILES = int(os.environ.get("FILES", 300))
 LARGE_MIB = int(os.environ.get("LARGE_MIB", 128))
@@ -20,16 +20,6 @@ CAPACITY = LARGE_MIB * MIB + FILES * SMALL_BYTES
 
 def start():
     return start_server(MORE_DISKS=os.path.abspath("mounted"), BATCH_MOVES=str(FILES // 5))
-
-
-def bytes_on(disk):
-    total = 0
-    for entry in os.scandir(f"disks/{disk}/copies-of-{disk}"):
-        try:
-            total += entry.stat().st_size
-        except FileNotFoundError:
-            pass  # It has just been erased.
-    return total
 
 
 def wait_for(condition):

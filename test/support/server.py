@@ -46,3 +46,21 @@ def upload(token, name, block, times=1):
     length = {"content-length": str(len(block) * times)}
     response = send("POST", f"/files?name={name}", token, iter([block] * times), length)
     return json.load(response)["id"], digest.hexdigest()
+
+
+def bytes_on(disk):
+    total = 0
+    for entry in os.scandir(f"disks/{disk}/copies-of-{disk}"):
+        try:
+            total += entry.stat().st_size
+        except FileNotFoundError:
+            pass  # It has just been erased.
+    return total
+
+
+def flip_last_byte(disk, file_id):
+    with open(f"disks/{disk}/copies-of-{disk}/{file_id}", "r+b") as copy:
+        copy.seek(-1, os.SEEK_END)
+        last = copy.read(1)[0]
+        copy.seek(-1, os.SEEK_END)
+        copy.write(bytes([last ^ 1]))
