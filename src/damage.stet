@@ -4,8 +4,9 @@ import io
 import logging
 import system
 import server/rules
+import server/saved_state
 import server/work_queue
-import ./state { StoredFile, database }
+import ./state { State, StoredFile, database }
 import ./volumes { Digest, Mount }
 
 // How a copy stood just before it was opened.
@@ -20,6 +21,11 @@ pub type Inspection {
 // Returns none if the file no longer counts on this copy.
 pub fn inspect(file_id: Str, disk: Str) -> Inspection? {
   claim if result is some(inspection) { inspection.file_id == file_id and inspection.disk == disk }
+  claim if result is some(inspection) {
+    any saved_state.Database<State>.state() returned saved {
+      saved.files.row(file_id)?.damaged.has(disk) == inspection.was_marked
+    }
+  }
 
   state = database.state()
   file = try state.files.get(file_id)

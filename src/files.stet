@@ -154,6 +154,11 @@ fn download(caller: SignedIn<Text>, edit out: http.Stream, request: Request, id:
 
   claim before http.Stream.send_file { last wants_whole returned false }
 
+  // Nor is a marked copy ever sent unchecked.
+  claim before http.Stream.send_file {
+    last damage.inspect(_, _) returned some(inspection) and not inspection.was_marked
+  }
+
   var tried = List<Text>()
   loop {
     file = database.state().file_of(caller.id, id)

@@ -206,13 +206,34 @@ data Risk { protection: Size, file_id: Text }
 
 // The files whose protection is below their number of copies, lowest first and then by id.
 fn risks_in(state: State, offline: [Text]) -> List<Risk> {
+  claim every id: Text {
+    if falls_short(state, id, offline) {
+      any risk in result { risk.file_id == id }
+    }
+  }
+
+  claim every risk in result { falls_short(state, risk.file_id, offline) }
+
+  ids = state.files.all().keys()
   var risks = List<Risk>()
-  for row in state.files.all() {
-    file = row.value()
+  for done, file_id in ids {
+    invariant every i in 0..done {
+      if falls_short(state, ids[i], offline) {
+        any risk in risks { risk.file_id == ids[i] }
+      }
+    }
+
+    invariant every risk in risks { falls_short(state, risk.file_id, offline) }
+
+    file = state.files.get(file_id) else panic("the walk has just found it")
     protection = state.protection(file, offline)
-    if protection < file.homes.size { risks.push(Risk { protection, file_id: row.key() }) }
+    if protection < file.homes.size { risks.push(Risk { protection, file_id }) }
   }
 
   risks.sort_by(risk => risk.protection)  // It's stable, and the rows come in order of id.
   risks
+}
+
+spec fn falls_short(state: State, id: Str, offline: [Text]) -> Bool {
+  state.files.row(id) is some(file) and not state.is_fully_protected(file, offline)
 }

@@ -262,8 +262,8 @@ pub State is saved_state.Stored {
 
     // Nothing sweeps a kept copy, so one without a file would hold its room for ever. It could come
     // of a change to either table.
-    is_needed = copies.all_changes(before.copies, ((id, disk), _, now) => {
-      not is_kept(now) or after.counts_on(id, disk)
+    is_needed = copies.all_changes(before.copies, ((id, disk), was, now) => {
+      not is_kept(now) or is_kept(was) or after.counts_on(id, disk)
     })
       and files.all_changes(before.files, (id, was, _) => {
         was is not some(file) or file.homes.all(home => {
@@ -402,8 +402,23 @@ pub fn State.enclosures_of(self, disks: [Text]) -> List<Text> {
 
 // The number of enclosures that have a good copy of this file.
 pub fn State.protection(self, file: StoredFile, offline: [Text]) -> Size {
+  // It never counts a copy that's marked or offline.
+  claim result <= file.homes.count(home => not file.damaged.has(home) and not offline.has(home))
+  claim (result >= file.homes.size) == @is_fully_protected(file, offline)
+
   good = file.homes.filter(home => file.state_at(home, offline) is :good)
+  prove if good.size == file.homes.size { good == file.homes }
   placement.protection(@enclosures_of(good))
+}
+
+// None of its copies is marked or offline, and no two share an enclosure.
+pub spec fn State.is_fully_protected(self, file: StoredFile, offline: [Text]) -> Bool {
+  (every home in file.homes { not file.damaged.has(home) and not offline.has(home) })
+    and every i in 0..file.homes.size {
+      every j in 0..i {
+        @disks.row(file.homes[i])?.enclosure != @disks.row(file.homes[j])?.enclosure
+      }
+    }
 }
 
 // The disks that may take new copies.
@@ -499,6 +514,7 @@ fn State.reserve_spare(edit self, file_id: Str, disk_name: Str, survey: Survey) 
   }
 
   var stored = @copies.get((file_id, disk_name)) else panic("each of a file's homes has a copy")
+  if stored.disk != disk_name { panic("a copy's row names the disk in its key") }
   if stored.spare is not :unused or not @take_room(disk_name, stored.size, survey) { return none }
   stored.reserve_spare()
   @copies.put((file_id, disk_name), stored)
@@ -720,6 +736,14 @@ fn State.set_excess(edit self, id: Str, disk: Str, excess: Size) {
 
 // It does nothing if the copy has been moved or deleted meanwhile.
 pub fn State.mark_damaged(edit self, id: Str, disk: Str, size_found: Size?) {
+  claim if (old self).counts_on(id, disk) { @files.row(id)?.damaged.has(disk) == true }
+
+  // A disk is charged once for each new mark, however often the damage is found.
+  claim if (old @disks).row(disk) is some(was) {
+    @disks.row(disk)?.damage_found
+      == was.damage_found + if (old self).is_unmarked(id, disk) { 1 } else { 0 }
+  }
+
   var file = @files.get(id) else return
   if not file.homes.has(disk) { return }
   @set_excess(id, disk, if size_found is some(size) { max(size - file.size, 0) } else { 0 })
@@ -749,7 +773,7 @@ pub fn State.clear_mark(edit self, id: Str, disk: Str) {
 pub fn State.start_scrub(edit self, now: Moment) {
   if @scrub.is_running { return }
   @scrub = Scrub {
-    number: @scrub.number + 1,
+    number: plus(@scrub.number, 1),
     is_running: true,
     started_at: now,
     files_left: @files.size(),
@@ -770,6 +794,10 @@ pub fn State.keep_scrub_schedule(edit self, interval: Duration?, now: Moment) {
   if @scrub.wait_left(interval, now) <= 0s { @start_scrub(now) }
 }
 
+fn plus(count: Int, more: Int) -> Int {
+  count.checked_add(more) else panic("no count gets that high")
+}
+
 pub fn State.is_scrubbing(self, number: Int) -> Bool {
   @scrub.is_running and @scrub.number == number
 }
@@ -778,9 +806,11 @@ pub fn State.is_scrubbing(self, number: Int) -> Bool {
 // last batch.
 pub fn State.advance_scrub(edit self, number: Int, found: Totals, next: Position?, now: Moment) {
   if not @is_scrubbing(number) { return }
-  @scrub.totals.checked += found.checked
-  @scrub.totals.damaged += found.damaged
-  @scrub.totals.skipped += found.skipped
+  @scrub.totals = Totals {
+    checked: plus(@scrub.totals.checked, found.checked),
+    damaged: plus(@scrub.totals.damaged, found.damaged),
+    skipped: plus(@scrub.totals.skipped, found.skipped),
+  }
 
   for row in @files.all().from(@scrub.next.file_id) {
     if next is some(position) and row.key() >= position.file_id { break }
@@ -868,6 +898,7 @@ pub fn State.finish_move(edit self, move: Move, found: ReadBack) -> Bool {
       and not file.homes.has(move.from)
   }
 
+  if move.to == move.from { panic("a repair on the same disk ends in finish_repair") }
   var file = @after_move(move) else return false
   @keep_copy(move.file_id, file, move.to, found)
   @discard_copy(move.file_id, move.from)
