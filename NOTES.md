@@ -56,18 +56,21 @@
   intact copy, trying marked ones last, so only a scrub is sure to read them all.
 - A copy isn't marked for a failure that's the server's own, such as too many open files. A scrub
   counts it as `skipped`, like one that was moved, replaced or went offline as it failed.
+- If DATA can't be written, a mark is logged but not made. A scrub or a move then tries again.
 - A damaged copy that has grown takes up room at the size that it was found with, though `used`
   shows its file's size.
 - A download whose copy decays after it was checked is cut off, or gets 503 `unreadable` if nothing
   has been sent yet. The next one uses another copy.
 - A HEAD, or a request that's answered 304, checks only a copy's size, as a range does. Each marks
-  a copy that's missing or of the wrong size, and none uses a marked copy or clears a mark.
+  a copy that's missing or of the wrong size, and none uses a marked copy or clears a mark. A range
+  whose read fails has its copy read through, to see whether it should be marked.
 - A member may have 64 requests under way, of which 16 may be uploads. Any more get 429.
 - An upload counts once toward both of its member's quotas, at its declared size, from when it's let
   in. One that would pass either gets 409 `over_quota` at once, and holds no room. It stops counting
   when it fails, is cut off or the server restarts. If DATA can't be written just then, that waits
   for the next sweep. A deleted file stops counting at once, even while it's being downloaded.
-- A member uses a file name once, so an upload that's sent again gets 409. A name has 1 to 255 bytes.
+- A member uses a file name once, so an upload that's sent again gets 409. A name has 1 to 255
+  bytes.
 - An upload that a disk's fault cuts short gets 507 if the drive is full, and otherwise a 5xx with
   the code `unsure`. It's safe to send again.
 - An upload gets 409 if its disks are declared to share an enclosure before it ends. One whose disk
@@ -81,7 +84,8 @@
 - Repairs move first, and then copies on retiring disks or in an enclosure with another, each
   largest first. A stuck file has the first pick of any room that other moves free, and its move
   then follows those, even if it's a repair.
-- A busy mover finishes its batch before it takes up a new repair.
+- A busy mover finishes its batch before it takes up a new repair. A file's repairs go before the
+  other moves even if it's lost, unless they need the room that those free.
 - A marked copy is repaired even if its disk is offline, as long as another disk can take it.
 - A repair on the copy's own disk needs room for two even if the old copy is missing, and keeps that
   room until the downloads of the old copy have ended.

@@ -1,7 +1,7 @@
 # Drain and Rebalance Disks
 
 An HTTP file store that spreads copies across unequal disks in separate enclosures, and moves them
-in small steps when a disk is added or retired.
+in small steps when a disk is added or retired. It also finds damaged copies, and repairs them.
 
 ## Running it
 Build it with `stet build`. Each disk is a directory in disks/, usually a mount point.
@@ -31,7 +31,8 @@ In another terminal, declare two disks, store a file, and then replace one of th
 | `DATA` | data | The records of members, files and copies. **Back this up,** and again after files move: the disks can't rebuild it (Restoring a backup, below) |
 | `DISKS` | disks | Has a directory for each disk. If some are links, list their targets in `MORE_DISKS`, with commas between |
 | `COPIES` | 2 | Copies of each new file, from 1 to 8 |
-| `BATCH_MOVES`, `BATCH_BYTES` | 100, 256 MiB | The most in one batch. A second's rest follows each |
+| `BATCH_MOVES`, `BATCH_BYTES` | 100, 256 MiB | The most in one batch of moves, or of a scrub's copies. A second's rest follows each |
+| `SCRUB_SECONDS` | 30 days | How long after the last scrub ended or was stopped, or else after the first start, the next starts by itself. 0 means never |
 | `QUOTA_FILES`, `QUOTA_BYTES` | 100,000, 1 TiB | The most that one member may store, counting uploads under way |
 
 ## Routes
@@ -42,25 +43,41 @@ Sizes are in bytes, here and in the settings. `POST /join` and `POST /login` tak
 |-|-|
 | `POST /files?name=NAME` | Stores the body, of up to 4 GiB. It gets 507 unless every copy has room in an enclosure of its own |
 | `GET /files?from=&limit=` | Lists your files by name. Pass `next` as `from` for the next page |
-| `GET /files/:id` | Its size, `sha256`, `copies`, and `protection`, which is the number of enclosures that they're in |
+| `GET /files/:id` | Its size, `sha256`, `copies` and `protection`. Each copy's `state` is `damaged`, `offline` or `good`, and `protection` is the number of enclosures with a good one |
 | `GET /files/:id/content` | Downloads it, or a range of it. See below |
 | `DELETE /files/:id` | Deletes it |
 
 A whole download begins once a copy has been read through and found to match the file's `sha256`,
-and gets 503 `unreadable` if none does. It repairs and erases nothing. **A range that's answered 206
-isn't checked,** so check the `sha256` of a file that you put together from ranges.
+and gets 503 `unreadable` if none does. It tries marked copies last, and a range or a HEAD never
+uses one. **A range that's answered 206 isn't checked,** so check the `sha256` of a file that you
+put together from ranges.
 
 | For operators | |
 |-|-|
 | `POST /disks` | Declares a disk by its `name`, `enclosure` and `capacity`. Files then move to it for its share |
-| `GET /disks` | Each disk's `used` bytes, its `strays` and `stray_bytes`, and its `status`: `active`, `draining`, or `retired` and safe to unplug |
+| `GET /disks` | Each disk's `used` bytes, its `strays` and `stray_bytes`, its `damage_found`, and its `status`: `active`, `draining`, or `retired` and safe to unplug |
 | `PATCH /disks/:name` | Corrects its `enclosure` or `capacity` |
 | `POST /disks/:name/retire`, `…/reinstate` | Starts draining it, or takes it back into use |
 | `GET /plan?offset=&limit=` | The `moves` that are left, by batch, those that are `failing`, and the `stuck` files |
 | `POST /plan/pause`, `…/resume` | Stops the mover after its current move, or starts it. Pause first to preview a change's plan |
+| `GET /risks?offset=&limit=` | The `files` whose `protection` is below their number of copies, lowest first and then by id, with their `count`, and the `unreadable_count` of those that have 0 |
+| `POST /scrub`, `POST /scrub/stop` | Starts a scrub unless one is running, or abandons it |
+| `GET /scrub` | The current or latest scrub: `is_running`, `started_at`, `finished_at`, `files_left`, and the copies that it `checked`, found `damaged` and `skipped` |
 
+A move's `cause` is `damaged`, `retiring`, `shared_enclosure` or `rebalance`.
 A stuck file's `obstacle` is `no_separate_enclosure`, `no_room` or `disk_offline`. A failing move's
 `fault` is `no_good_copy`, `copy_failed`, `mismatch`, or `target_busy` if its room is taken for now.
+
+## Damage and repairs
+A scrub reads each copy of each file once, and skips those that are offline. It goes on while the
+mover is paused, and after a restart. A scrub, a download or a move *marks* a copy that it finds
+missing, unreadable or not matching on an online disk, and that disk's `damage_found` goes up for
+good. The mark goes when the copy is replaced, or is read through and matches.
+
+The mover repairs marked copies first, from any intact copy, and obeys the pause. A repair goes to
+the file's best disk with room. If that's the copy's own disk, the new copy is written to `ID.new`,
+read back, and renamed over the old one, and `used` counts both meanwhile. Being offline moves
+nothing, so retire a dead disk yourself.
 
 ## Restoring a backup
 Back up and restore DATA with the server stopped. A file in a disk's folder, `copies-of-NAME`, that
@@ -72,11 +89,12 @@ No record is rebuilt, so a restore still loses whatever happened after the backu
 - Later uploads are gone from their members' lists, and their copies are strays.
 - A file that was deleted later is listed again, and gets 503 until it's deleted again.
 - A copy that moved later is looked for where it was, and is a stray where it is. Its `protection`
-  still counts it, and the file gets 503 if all of its copies moved.
+  counts it until it's marked, so start a scrub. It's then repaired from another copy, but never
+  from a stray, so the file gets 503 if all of its copies moved.
 - A copy that the backup shows as being written or given up is erased, even if it was later kept.
   So before you start on a backup that was made in the middle of a move, save the disks' folders.
-- Later members, pauses and changes to the disks are forgotten. A disk that was declared later isn't
-  looked at, and can't be declared again until its folder has been emptied.
+- Later members, pauses, marks and changes to the disks are forgotten. A disk that was declared
+  later isn't looked at, and can't be declared again until its folder has been emptied.
 
 To put a moved file's copy back:
 1. Find its id, which is the stray's name. Its owner's `GET /files/:id` has its `sha256`, and the
@@ -84,7 +102,7 @@ To put a moved file's copy back:
 2. Stop the server, and check the stray with `sha256sum`.
 3. Copy it to `DISKS/NAME/copies-of-NAME/ID` on each of those disks that lacks it. `used` already
    counts it there, but that disk's own strays may have taken the room, so clear those off first.
-4. Check the new copies, remove the stray, and start the server.
+4. Check the new copies, remove the stray, and start the server. A scrub clears their marks.
 
 ## What's proved, and what's tested
 The proofs take the libraries' word for how they save records, write files, sign members in and let
@@ -92,7 +110,8 @@ one task at a time hold a lock.
 
 **The records.** These are proved of every change, and checked again as it's made:
 - A disk's recorded use is the size of its copies, including those being written or waiting to be
-  erased, and is never over its capacity. A retiring disk takes no new copy.
+  erased, and both the old and the new in a repair on that disk. It's never over its capacity. A
+  retiring disk takes no new copy.
 - A copy goes from being written, to kept, to given up, and never back.
 - A file never counts on a new copy that shares an enclosure with another of its copies, or whose
   recorded size or hash isn't the file's.
@@ -111,39 +130,49 @@ kept copies. That's proved from a new server's first start, and isn't checked of
 - A copy is recorded as kept only after it has been synced and then read to its end, and what was
   read is compared with the file's size and hash on every call. The proof stops at the row, so code
   could still put one file's kept row in place of an identical file's on the same disk.
+- A copy is overwritten only by renaming over it a new one that this move has synced, read back and
+  found to have the hash in the file's record.
 - A copy is erased only after a saved change has shown that it's been given up, and it has been
-  found to have no download. All else that's erased is what a move finds in the place of its new
-  copy, once it has found a good source and saved its room, and before it writes.
+  found to have no download. So is what a repair leaves in its spare place, though only downloads of
+  the replaced bytes hold that up. All else that's erased is what a move finds in the place of its
+  new copy, once it has found a good source and saved its room, and before it writes.
 - An upload is acknowledged only after it's been recorded, with as many copies as COPIES asks for.
 
 Only tested: the quotas, that the hash is of the bytes that were read, that a disk's name and a
 file's id lead to the right path, the counting of downloads, that room is given back only after an
 erase, and that all of this holds through crashes, power failures and full disks. So are finding
 strays, counting them again when a disk is back, and allowing for them in the plan, in a lowered
-capacity and in a copy that's under way.
+capacity and in a copy that's under way. So is allowing for a damaged copy that has grown.
 
 **What operators see.** These are proved:
 - A retiring disk is shown as `retired` exactly when no file counts on it, no copy is on its way,
   it was found to be offline or to have no stray, and it was then found to have no download.
-- In every plan, each copy on a retiring disk has a move, or its file is reported as stuck. No move
-  goes to a retiring disk, and the report counts and pages through all of the moves and stuck files.
-- The length that's worked out for a batch is as long as its limits allow, and only a single larger
-  file goes past them.
+- In every plan, each copy that's marked or on a retiring disk has a move, or its file is reported
+  as stuck. No move goes to a retiring disk, and the report counts and pages through all of the
+  moves and stuck files.
+- The files that are found to be at risk are exactly those with a copy that's marked, on a disk that
+  was found to be offline, or in an enclosure with another.
+- Recording damage to a file's copy leaves it marked, and adds 1 to its disk's `damage_found`
+  exactly if it wasn't already.
+- The length that's worked out for a batch of moves is as long as its limits allow, and only a
+  single larger file goes past them.
 
 Only tested: that the report and the mover keep to that length, that a file is called stuck only if
 no disk can take it after the plan's moves, that a planned move fits, and that the mover makes each
-move or reports its fault.
+move or reports its fault. So are the order of repairs, the order, counts and paging of the risks,
+when a copy is marked or its mark cleared, and a scrub's coverage, counts, limits and schedule.
 
 **What members see.** These are proved:
 - A file's `protection` is exactly how many enclosures have to fail to lose all of its recorded
-  copies.
+  copies, leaving out those that are marked or were found to be offline.
 - A list has only the caller's files, and a download opens only a copy of the caller's file.
 - A download's check is given its own file's hash, and the unchecked way of sending is used only if
-  the request was found not to be for the whole file.
+  the request was found not to be for the whole file, and the copy was found to have no mark.
 - Looking a file up by its id, as showing, downloading and deleting do, gives the same answer or
   refusal whatever files other members have. That says nothing of timing.
 
-Only tested: the check itself, that it's made before a whole download and again as it's sent, that a
+Only tested: finding which disks are offline, and the `state` that a copy shows. So are the check
+itself, that it's made before a whole download and again as it's sent, that a
 failed one stops the download, and which requests are for the whole file. So is that no other reply,
 such as a list's paging or a quota's refusal, depends on another member's files. Free room is
 shared, and does (NOTES.md).
@@ -156,3 +185,5 @@ test/drain.py runs the built server, and has been run by hand with 100,000 files
 4 GiB. test/crowd.py checks that one member's stalled downloads don't lock the others out.
 test/damage.py downloads past a damaged copy, and has been run by hand with 4 GiB. So has a
 restore that left 100,000 strays on each of two disks, which took 2 s to count.
+test/repair.py kills the server in the middle of repairs, and has been run by hand with 4 GiB. So
+has a scrub of 100,000 files that found every copy on one disk missing.
