@@ -127,6 +127,11 @@ pub data Scrub {
 // Whether the file existed when this scrub started.
 pub fn Scrub.covers(self, file: StoredFile) -> Bool { file.scrubs_before < @number }
 
+// Stops counting a deleted file among those that are left.
+fn Scrub.leave_out(edit self, id: Str, file: StoredFile) {
+  if @is_running and @covers(file) and id >= @next.file_id { @files_left -= 1 }
+}
+
 // How long it is until an idle scrub's schedule needs attention.
 pub fn Scrub.wait_left(self, interval: Duration?, now: Moment) -> Duration {
   since = @idle_since else return 0s
@@ -695,13 +700,24 @@ pub fn State.add_file(edit self, tx: Tx, id: Str, take file: StoredFile, found: 
 
 // Its copies keep their room until they've been erased.
 pub fn State.delete_file(edit self, tx: Tx, id: Str) {
+  claim if succeeds and (old self).is_valid() { @is_valid() }
+
   file = @file_of(tx.user_id, id)
   @files.remove(id)
-  if @scrub.is_running and @scrub.covers(file) and id >= @scrub.next.file_id {
-    @scrub.files_left -= 1
-  }
+  @scrub.leave_out(id, file)
+  for done, home in file.homes {
+    invariant every i in 0..done { @copies.row((id, file.homes[i]))?.stage == :outgoing }
+    invariant every other: Text {
+      every disk: Text {
+        @copies.row((other, disk)) == (old @copies).row((other, disk))
+          or (other == id
+            and @copies.row((other, disk))?.stage == :outgoing
+            and @copies.row((other, disk))?.disk == (old @copies).row((other, disk))?.disk)
+      }
+    }
 
-  for home in file.homes { @discard_copy(id, home) }
+    @discard_copy(id, home)
+  }
 }
 
 // Makes an incoming copy a kept one, if what was read back from it is the file.
