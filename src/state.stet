@@ -412,7 +412,6 @@ pub fn State.protection(self, file: StoredFile, offline: [Text]) -> Size {
   claim (result >= file.homes.size) == @is_fully_protected(file, offline)
 
   good = file.homes.filter(home => file.state_at(home, offline) is :good)
-  prove if good.size == file.homes.size { good == file.homes }
   placement.protection(@enclosures_of(good))
 }
 
