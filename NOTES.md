@@ -82,8 +82,8 @@
 - A change to a disk that's repeated with its idempotency key isn't made again, but its reply shows
   the disk as it is now.
 - Repairs move first, and then copies on retiring disks or in an enclosure with another, each
-  largest first. A stuck file has the first pick of any room that other moves free, and its move
-  then follows those, even if it's a repair.
+  largest first. A stuck file has the first pick of any room that rebalancing frees, and its move
+  then follows that, even if it's a repair.
 - A busy mover finishes its batch before it takes up a new repair. A file's repairs go before the
   other moves even if it's lost, unless they need the room that those free.
 - A marked copy is repaired even if its disk is offline, as long as another disk can take it.
