@@ -1,11 +1,8 @@
 # Notes
 
 ## Open questions
-- Should the repair of a file whose last move found no good copy keep its place among the largest
-  first? For now it goes after the other repairs, and is given room last, so that a lost file can't
-  hold up one that can be saved.
-- Is a stray with a file's id a copy of that file under rule 2? For now it isn't, so a move still
-  erases one that's in its way before it writes (below).
+- Should a scrub take a stray that would put its disk's `used` over its capacity? For now it stays a
+  stray, since no disk may exceed its capacity. Raise the capacity, and scrub again.
 
 ## Rules that must always hold
 1. Two copies of my file in one enclosure never count as two, and no copy is put in an enclosure
@@ -21,6 +18,8 @@
 8. No file or download depends on a disk that's shown as `retired`, and it has no known stray.
 9. `protection` never counts a copy that's known to be damaged or offline, and every file that falls
    short is in my list of risks.
+10. A stray becomes a copy of my file only after it has been read through and matched.
+11. A scrub never changes or erases a stray, even if the server is killed while it takes one.
 
 ## Other rules
 - A file has two copies, unless the operator sets COPIES. An upload that can't have them all, each
@@ -45,9 +44,10 @@
   looks is noticed only if the disk's folder or directory has been replaced or renamed.
 - Stray bytes take up room for uploads, for moves and in the plan. A disk that they have overfilled
   takes no copy, and one that's being written there is cut short, with 507 for an upload.
-- The store erases no stray, unless a move is replacing it with a good copy of the same file. That
-  move needs room for both, and erases the stray before it writes, so the stray is gone even if the
-  move then fails and is tried again. An operator removes any others by hand and restarts.
+- A stray isn't a copy until it's taken. The store erases none, unless a move is replacing it with a
+  good copy of the same file. That move needs room for both, and erases the stray before it writes,
+  so the stray is gone even if the move then fails and is tried again. An operator removes any that
+  no scrub takes by hand, and restarts.
 - A disk whose folder can't be read through takes no copy, and isn't `retired`, until it can or
   it's unmounted. The log says why, and the plan treats it as offline.
 - A capacity can't be lowered below what the disk holds, counting its strays.
@@ -84,6 +84,7 @@
 - Repairs move first, and then copies on retiring disks or in an enclosure with another, each
   largest first. A stuck file has the first pick of any room that rebalancing frees, and its move
   then follows that, even if it's a repair.
+- The repair of a file whose last move found no good copy goes after the other repairs.
 - A busy mover finishes its batch before it takes up a new repair. A file's repairs go before the
   other moves even if it's lost, unless they need the room that those free.
 - A marked copy is repaired even if its disk is offline, as long as another disk can take it.
@@ -101,7 +102,16 @@
   marked already. Its counts go up a batch at a time. Skipped copies count toward a batch's limits.
 - A scrub leaves out files that were uploaded after it began, or deleted before it reached them. A
   copy that has moved is checked where it is now. Its reads may come from the system's cache.
-- A stopped scrub keeps its counts as they were. Stopping when none is running changes nothing.
+- A stopped scrub keeps its counts as they were, and takes no more strays. Stopping when none is
+  running changes nothing.
+- In place of a copy that it finds damaged, or offline on a retiring disk, a scrub takes a counted
+  stray with the file's id, size and hash, from the file's best active, online disk that has one.
+- By rule 1, a stray isn't taken in an enclosure where the file has another copy, even a marked or
+  offline one. Nor is a symbolic link, or a stray that changes or goes away while it's read. Other
+  strays that overfill its disk don't stop it.
+- A file that has a stray isn't moved while a scrub is at it, and the scrub waits for a move that's
+  under way. A mover that gets to the file first, or between two batches, repairs it as usual.
+- A stray that's taken just before a kill counts as an intact copy if its batch is done again.
 - A file whose copies share an enclosure is a risk too. A risk's `copies` are listed as its owner
   sees them.
 - Operators see the name and owner of a file that's stuck or at risk, but can't download it.
