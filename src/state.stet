@@ -6,7 +6,7 @@ import server/saved_state { Tx }
 import server/store
 import ./options { Quota }
 import ./placement { Candidate }
-import ./planner { Move, Plan, PlanDisk, PlanFile }
+import ./planner { Cause, Move, Plan, PlanDisk, PlanFile }
 import ./stages { Stage, StageKind, StoredCopy }
 import ./strays { Survey }
 import ./turns { Turn }
@@ -151,7 +151,7 @@ pub type State {
   pub readonly is_paused: Bool = false,
   // This goes up whenever an operator changes what the mover should do.
   pub readonly orders_version: Int = 0,
-  // This goes up whenever a read marks a copy or clears its mark.
+  // This goes up whenever a read marks a copy or clears its mark, or a stray is taken.
   pub readonly marks_version: Int = 0,
   pub readonly scrub: Scrub = Scrub {},
 }
@@ -202,7 +202,7 @@ pub State is saved_state.Stored {
     proved require kept_adds_up
 
     is_in_order = copies.all_changes(before.copies, ((_, disk), was, now) => match (was, now) {
-      (none, some(added)) => added.stage is :incoming and added.disk == disk
+      (none, some(added)) => added.stage is not :outgoing and added.disk == disk
       (some(removed), none) => removed.stage is :outgoing and removed.spare is :unused
       (some(first), some(then)) =>
         first.disk == then.disk and first.size == then.size and may_become(first.stage, then.stage)
@@ -211,6 +211,15 @@ pub State is saved_state.Stored {
 
     kept_in_order = tx.keeps_rule("a copy goes through its stages in order", is_in_order)
     proved require kept_in_order
+
+    // Only a stray that's taken is kept without having been incoming.
+    is_called_for = copies.all_changes(before.copies, ((id, disk), was, now) => {
+      was is not none or not is_kept(now) or stands_in(before, after, id, disk)
+    })
+
+    kept_called_for =
+      tx.keeps_rule("a stray replaces only a marked or retiring copy", is_called_for)
+    proved require kept_called_for
 
     is_open = copies.all_changes(before.copies, ((_, disk), was, now) => {
       is_begun = was is none or (was?.spare != :incoming and now?.spare == :incoming)
@@ -343,6 +352,16 @@ fn are_new_copies_matched(copies: Copies, id: Str, old_homes: [Text], file: Stor
       or (copies.get((id, file.homes[i])) is some(stored)
         and stored.size == file.size
         and stored.stage == :kept(file.sha256))
+  }
+}
+
+// Whether this disk has taken the place of one whose copy of the file was marked or retiring.
+fn stands_in(before: State, after: State, id: Str, disk: Str) -> Bool {
+  was = before.files.get(id) else return false
+  now = after.files.get(id) else return false
+  any i in 0..was.homes.size {
+    now.homes.get(i) == disk
+      and (was.damaged.has(was.homes[i]) or before.disks.get(was.homes[i])?.is_retiring == true)
   }
 }
 
@@ -950,4 +969,44 @@ fn State.after_move(self, move: Move) -> StoredFile? {
   if move.to != move.from and file.homes.has(move.from) { return none }
   if not is_alone_in_enclosure(@disks, file.homes, at) { return none }
   file
+}
+
+// ## Taking strays
+
+// The ways to replace this copy by a stray on one of the surveyed disks, the file's best first.
+// Each is a move whose bytes are already there.
+pub fn State.moves_to_strays(self, id: Str, from: Str, survey: Survey) -> List<Move> {
+  file = @files.get(id) else return []
+  cause: Cause = if file.damaged.has(from) { :damaged } else { :retiring }
+  placement.rank(id, @candidates(survey))
+    .map(disk => Move { file_id: id, size: file.size, from, to: disk.name, cause })
+    .filter(move => @may_take_stray(move))
+}
+
+// It needs no free room, since it writes nothing. But a disk's use can't pass its capacity.
+fn State.may_take_stray(self, move: Move) -> Bool {
+  file = @files.get(move.file_id) else return false
+  disk = @disks.get(move.to) else panic("disks are never removed")
+  (file.damaged.has(move.from) or @disks.get(move.from)?.is_retiring == true)
+    and not disk.is_retiring
+    and file.size <= disk.capacity - disk.used
+    and not @copies.has((move.file_id, move.to))
+    and @after_move(move) is not none
+}
+
+// Has the file count on a stray in place of its old copy, which may then be erased. Returns false
+// if that's no longer possible, and fails unless what was read is the file.
+//
+// It's all one change, because a stray that was saved as incoming would be erased after a crash.
+pub fn State.take_stray(edit self, move: Move, found: ReadBack) -> Bool {
+  if not @may_take_stray(move) { return false }
+
+  var disk = @disks.get(move.to) else panic("disks are never removed")
+  size = @files.get(move.file_id)?.size else panic("the file has just been found")
+  disk.used += size
+  @disks.put(move.to, disk)
+  @copies.insert((move.file_id, move.to), StoredCopy(move.to, size))
+  if not @finish_move(move, found) { panic("the move has just been found to be possible") }
+  @marks_version += 1  // A file that was lost can now be repaired.
+  true
 }

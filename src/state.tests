@@ -95,6 +95,9 @@ test "a copy goes through its stages in order" {
     state.set_used("a1", 0)
   }) == rule
 
+  given_up = forged_copy("b1", 0, :outgoing)
+  expect broken_rule(state => state.copies.put(("new", "b1"), given_up)) == rule
+
   misfiled = forged_copy("b2", 0, :incoming)
   expect broken_rule(state => state.copies.put(("new", "b1"), misfiled)) == rule
 }
@@ -245,4 +248,75 @@ test "a repair on a copy's own disk takes room for two, until the old bytes are 
 
   expect state.disks.get("a1")?.used == 5
     and state.files.get("f")?.damaged.is_empty() == is_finished
+}
+
+test "a stray replaces only a marked or retiring copy" {
+  (disk, is_marked) = (each("a1", "b1"), each(false, true))
+  var before = sample()
+  before.add_disk("c1", "c", 100)
+  if is_marked { before.mark_damaged("f", disk, none) } else { before.set_retiring(disk, true) }
+
+  rule = "a stray replaces only a marked or retiring copy"
+  stray = forged_copy("c1", 0, :kept(digest))
+  expect broken_rule_from(before, state => state.copies.put(("f", "c1"), stray)) == rule
+  expect broken_rule_from(before, state => state.copies.put(("new", "c1"), stray)) == rule
+  expect broken_rule_from(before, state => {
+    state.copies.put(("f", "c1"), stray)
+    state.replace_b1("c1", :kept(digest))
+  }) == if disk == "b1" { "" } else { rule }
+}
+
+// The file "f" is "hello", and is on a1, where it's marked, and b1. The disks have room for it
+// once.
+fn with_a_marked_copy() -> State {
+  var state = State {}
+  for name in ["a1", "a2", "b1", "b2"] { state.add_disk(name, name[..1], 5) }
+
+  file = StoredFile { ..file_on(["a1", "b1"]), size: 5, sha256: sha256.sha256("hello") }
+  for name in file.homes {
+    expect state.reserve("f", name, 5, no_strays()) is not none
+    state.set_stage("f", name, :kept(file.sha256))
+  }
+
+  state.files.put("f", StoredFile { ..file, damaged: ["a1"] })
+  state
+}
+
+const to_stray = Move { file_id: "f", size: 5, from: "a1", to: "a2", cause: :damaged }
+
+// Puts a stray on a2, reads it, and offers it in place of a1's copy.
+fn State.offer_stray(edit self, contents: Str) -> Bool {
+  io.make_folders("disks/a2/copies-of-a2")
+  io.save("disks/a2/copies-of-a2/f", contents)
+  turns.try_take("f", turn => @take_stray(to_stray, volumes.read_stray(turn, "a2", contents.size)))
+    == true
+}
+
+test "a stray is taken in one change, and only if it's the file" {
+  expect with_a_marked_copy().moves_to_strays("f", "a1", no_strays()) == [to_stray]
+  expect broken_rule_from(with_a_marked_copy(), state => {
+    expect state.offer_stray("hello")
+    expect state.files.get("f")?.homes == ["a2", "b1"] and state.files.get("f")?.damaged == []
+    expect state.disks.get("a2")?.used == 5 and state.copies.get(("f", "a1"))?.stage == :outgoing
+  }) == ""
+
+  var state = with_a_marked_copy()
+  expect state.offer_stray(each("hellp", "hell", "hello!")) fails error.Error { status: 503, .. }
+}
+
+type Meanwhile = deleted | unmarked | retired | regrouped | filled | reserved
+
+test "a stray isn't taken if the records have ruled that out since it was chosen" {
+  var state = with_a_marked_copy()
+  match each(Meanwhile.all) {
+    :deleted => state.delete_file(saved_state.fake_tx("ann", Moment.epoch()), "f")
+    :unmarked => state.clear_mark("f", "a1")
+    :retired => state.set_retiring("a2", true)
+    :regrouped => state.redeclare_disk("a2", "b", none, no_strays())
+    :filled => expect state.reserve("other", "a2", 1, no_strays()) is not none
+    :reserved => expect state.reserve("f", "a2", 0, no_strays()) is not none
+  }
+
+  expect state.moves_to_strays("f", "a1", no_strays()).is_empty()
+  expect not state.offer_stray("hello") and not state.counts_on("f", "a2")
 }

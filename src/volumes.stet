@@ -137,7 +137,8 @@ pub fn Writer.add(edit self, chunk: [u8]) {
   @file.add(chunk)
 }
 
-// What a new copy was found to hold, once it was safely on its disk. Only `finish` makes one.
+// What a new copy or a stray was found to hold, once it was safely on its disk. Only `finish` and
+// `read_stray` make one.
 pub check ReadBack {
   pub readonly disk: Text,
   pub readonly file_id: Text,
@@ -258,6 +259,21 @@ pub fn read_checked<E>(file: io.File, expected: Digest, add: fn([u8]) fails E | 
   }
 
   if hash.digest() != expected { fail file.error(:changed) }
+}
+
+// Makes the stray with this file's id survive a power failure, since it may have been put there by
+// hand, and reads it through. Fails if it has another size, or changes or goes away meanwhile.
+// A link is refused, since its bytes could be another disk's.
+pub fn read_stray(turn: Turn, disk: Str, size: Size) -> ReadBack {
+  path = path_of(disk, turn.file_id)
+  stat = io.stat_no_follow(path) else fail io.error(path, :missing)
+  if stat.kind is not :file or stat.size != size { fail io.error(path, :changed) }
+
+  io.open(path).sync()
+  io.sync_parent(path)
+  found = examine_path(path)
+  if io.stat_no_follow(path) != stat { fail io.error(path, :changed) }
+  ReadBack { disk, file_id: turn.file_id, place: :own, size: found.size, sha256: found.sha256 }
 }
 
 data Contents { size: Size, sha256: Digest }
