@@ -21,7 +21,7 @@ pub const rest_between_batches = 1s
 // A deleted file or a disk that's back online can give a stuck file somewhere to go.
 const replan_interval = 1m
 
-const turn_poll_interval = 50ms
+pub const turn_poll_interval = 50ms
 
 pub fn keep_moving() {
   while not tasks.is_canceled() {

@@ -7,7 +7,7 @@ import server/scenarios {
 }
 import ./main
 
-// Runs a scene on a machine that has directories for five disks, none of them declared yet.
+// Runs a scene on a machine that has directories for six disks, none of them declared yet.
 pub fn with_server(scene: fn()) {
   scenarios.run(
     main.main,
@@ -18,6 +18,7 @@ pub fn with_server(scene: fn()) {
       ("disks/b1/label", ""),
       ("disks/b2/label", ""),
       ("disks/c1/label", ""),
+      ("disks/d1/label", ""),
     ],
     scene,
   )
@@ -46,7 +47,7 @@ pub fn mount(disk: Str) {
   io.rename("disks/unmounted-{disk}", "disks/{disk}/copies-of-{disk}")
 }
 
-fn while_stopped(work: fn()) {
+pub fn while_stopped(work: fn()) {
   send_sigterm()
   work()
   start([])
@@ -161,7 +162,7 @@ pub fn rest_of_download(connection: Str) -> Text {
   reply.body.cut_text("\r\n\r\n").1 else panic("the headers have come")
 }
 
-const all_disks: List<Text> = ["a1", "a2", "b1", "b2", "c1"]
+const all_disks: List<Text> = ["a1", "a2", "b1", "b2", "c1", "d1"]
 
 pub fn copy_path(disk: Str, id: Str) -> Text { "disks/{disk}/copies-of-{disk}/{id}" }
 

@@ -1,18 +1,24 @@
-// Reads every copy in the background, a batch at a time, to find damage before it's needed. Also
-// has the routes by which operators start, stop and follow that.
+// Reads every copy in the background, a batch at a time, to find damage before it's needed, and
+// takes back the strays that can make up for it. Also has the routes by which operators start, stop
+// and follow that.
 import cores
+import error
 import json { Json }
+import logging
 import tasks
 import server/http { Request, Response, Staff }
 import server/rules
 import server/verbs { Verbs }
-import ./damage
+import ./damage { Inspection, Verdict }
 import ./leftovers
 import ./mover
 import ./options
 import ./planner { BatchLimits }
 import ./readers { Readers }
 import ./state { Position, Scrub, State, Totals, database }
+import ./strays
+import ./turns { Turn }
+import ./volumes
 
 pub fn add_routes(edit router: http.Router<Text>) {
   router.read("GET /scrub", (_: Staff<Text>) => view(database.state().scrub))
@@ -89,11 +95,11 @@ fn keep_schedule() {
 }
 
 fn run_batch() {
+  _ = strays.survey(database.state().disks.all().keys())  // After a start, none is counted yet.
   batch = plan_batch() else return
   var found = Totals {}
-  for position in batch.copies {
-    if not tasks.yield_now() or not database.state().is_scrubbing(batch.number) { return }
-    check_copy(position, edit found)
+  for copies in batch.copies.chunks_by(position => position.file_id[..]) {
+    if not check_file(batch.number, copies, edit found) { return }
   }
 
   if tasks.is_canceled() { return }  // The last copy wasn't really skipped.
@@ -138,11 +144,51 @@ fn next_batch(state: State, limits: BatchLimits) -> Batch {
   Batch { number: scrub.number, copies, next: none }
 }
 
+// Checks these copies of one file. Returns false if the scrub or the server is stopping.
+fn check_file(number: Int, copies: [Position], edit found: Totals) -> Bool {
+  id = copies[0].file_id
+  if strays.holders_of(id).is_empty() {
+    return check_copies(number, copies, edit found, (seen, _) => {
+      if not database.state().is_current(id, seen.disk, seen.edition) {
+        leftovers.clear_if_idle(id)
+      }
+    })
+  }
+
+  // The turn comes before any mark, or the mover would set about a repair ahead of the stray.
+  loop {
+    outcome = leftovers.with_turn(id, turn => {
+      check_copies(number, copies, edit found, (seen, verdict) => {
+        if calls_for_stray(seen.disk, verdict) { take_stray(turn, number, seen.disk) }
+      })
+    })
+
+    if outcome is some(is_done) { return is_done }
+    if tasks.sleep(mover.turn_poll_interval) is not :woke { return false }
+  }
+}
+
+// `follow_up` is called for each copy, once it's been checked or skipped.
+fn check_copies(
+  number: Int,
+  copies: [Position],
+  edit found: Totals,
+  follow_up: fn(Inspection, Verdict?) fails error.Error,
+) -> Bool {
+  for position in copies {
+    if not tasks.yield_now() or not database.state().is_scrubbing(number) { return false }
+    (inspection, verdict) = check_copy(position, edit found) else continue
+    follow_up(inspection, verdict)
+  }
+
+  true
+}
+
 // Checks the copy wherever it is now. One of a file that's been deleted isn't counted.
-fn check_copy(position: Position, edit found: Totals) {
+fn check_copy(position: Position, edit found: Totals) -> (Inspection, Verdict?)? {
   id = position.file_id
   loop {
-    file = database.state().files.get(id) else return
+    file = try database.state().files.get(id)
     disk = file.homes[position.home]
     inspection = damage.inspect(id, disk) else continue
     verdict = {
@@ -155,7 +201,42 @@ fn check_copy(position: Position, edit found: Totals) {
     if verdict is not none { found.checked += 1 }
     if verdict == :damaged { found.damaged += 1 }
     if verdict is none and database.state().files.has(id) { found.skipped += 1 }
-    if not database.state().is_current(id, disk, inspection.edition) { leftovers.clear_if_idle(id) }
-    return
+    return (inspection, verdict)
+  }
+}
+
+// Whether the copy on this disk was found damaged, or skipped for being offline on a retiring disk.
+fn calls_for_stray(disk: Str, verdict: Verdict?) -> Bool {
+  if verdict is not none { return verdict == :damaged }
+  database.state().disks.get(disk)?.is_retiring == true and not volumes.is_online(disk)
+}
+
+// Has the file count on its best stray that matches, if any, in place of its copy on `from`.
+fn take_stray(turn: Turn, number: Int, from: Str) {
+  id = turn.file_id
+  survey = strays.survey(database.state().disks.all().keys())
+  (holders, moves) = (strays.holders_of(id), database.state().moves_to_strays(id, from, survey))
+  for move in moves.filter(move => holders.has(move.to)) {
+    found = volumes.read_stray(turn, move.to, move.size) catch failure {
+      if tasks.is_canceled() { return }
+      logging.warn("can't take a stray", [("file", "{id}"), ("why", "{failure}")])
+      continue
+    }
+
+    if found.sha256 != database.state().files.get(id)?.sha256 {
+      logging.warn("a stray isn't its file", [("disk", "{move.to}"), ("file", "{id}")])
+      continue
+    }
+
+    strays.expect_taken(move.to, id)
+    is_taken = database.change(rules.no_caller(), (state, tx) => {
+      tx.allow_when_full()
+      state.is_scrubbing(number) and state.take_stray(move, found)
+    })
+
+    if is_taken {
+      logging.info("took a stray", [("disk", "{move.to}"), ("file", "{id}"), ("from", "{from}")])
+      return
+    }
   }
 }

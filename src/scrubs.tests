@@ -8,7 +8,7 @@ import ./scenes {
 
 with scenarios
 
-fn begin(operator: TestClient) { expect operator.post("/scrub", "").status() == 202 }
+pub fn begin(operator: TestClient) { expect operator.post("/scrub", "").status() == 202 }
 
 fn is_running(operator: TestClient) -> Bool {
   operator.get("/scrub").json_at("is_running") == "true"
@@ -20,13 +20,13 @@ fn figures(operator: TestClient) -> List<Int> {
   ["checked", "damaged", "skipped", "files_left"].map(field => shown.int_at(field))
 }
 
-fn await_end(operator: TestClient) -> List<Int> {
+pub fn await_end(operator: TestClient) -> List<Int> {
   expect becomes_true(2m, () => not is_running(operator))
   expect operator.get("/scrub").json_at("finished_at") != "null"
   figures(operator)
 }
 
-fn scrub(operator: TestClient) -> List<Int> {
+pub fn scrub(operator: TestClient) -> List<Int> {
   begin(operator)
   await_end(operator)
 }

@@ -4,7 +4,7 @@ import error
 import logging
 import tasks
 import server/slots
-import ./state { database }
+import ./state { State, database }
 import ./volumes { Erased, Mount }
 
 pub data Tally { count: Size = 0, bytes: Size = 0 }
@@ -46,6 +46,7 @@ pub fn survey(disks: [Text]) -> Survey {
 pub fn check_room(disk: Str) {
   state = database.state()
   stored = state.disks.get(disk) else panic("disks are never removed")
+  forget_taken(state, disk)
   if stored.used + Counts.bytes_on(disk) + state.excess_on(disk) > stored.capacity {
     fail error.new(507, "a disk turned out to have too little room", code: "no_room")
   }
@@ -56,6 +57,21 @@ pub fn forget(erased: Erased) {
   Counts.forget_file(erased.disk, volumes.name_at(erased.file_id, erased.place))
 }
 
+// The disks whose last count has a stray with exactly this name. It doesn't look at them.
+pub fn holders_of(file_id: Str) -> List<Text> { Counts.holders_of(file_id) }
+
+// Called before a change that may take this stray. It stops counting once the records show that,
+// so that its bytes are never left out, nor counted twice while that change's task catches up.
+pub fn expect_taken(disk: Str, file_id: Str) {
+  forget_taken(database.state(), disk)
+  Counts.set_offered(disk, file_id)
+}
+
+fn forget_taken(state: State, disk: Str) {
+  file_id = Counts.offered_on(disk) else return
+  if state.counts_on(file_id, disk) { Counts.forget_file(disk, file_id) }
+}
+
 // Returns none if the disk needs counting.
 fn known(disk: Str) -> Presence? {
   mount = volumes.mount_of(disk) else {
@@ -63,6 +79,7 @@ fn known(disk: Str) -> Presence? {
     return :offline
   }
 
+  forget_taken(database.state(), disk)
   :counted(try Counts.tally_of(disk, mount))
 }
 
@@ -96,10 +113,21 @@ fn is_listed(disk: Str, name: Str) -> Bool {
 // `bytes` is the sum of the `sizes`.
 data Count { mount: Mount, sizes: Map<Text, Size>, bytes: Size }
 
-locked port Counts = CountsByDisk { put, forget_disk, forget_file, tally_of, bytes_on }
+locked port Counts = CountsByDisk {
+  put,
+  forget_disk,
+  forget_file,
+  set_offered,
+  offered_on,
+  tally_of,
+  bytes_on,
+  holders_of,
+}
+
 default Counts = CountsByDisk {}
 
-type CountsByDisk { by_disk: Map<Text, Count> = Map() }
+// `offered` has the last stray on each disk that a scrub set about taking.
+type CountsByDisk { by_disk: Map<Text, Count> = Map(), offered: Map<Text, Text> = Map() }
 
 fn CountsByDisk.put(edit self, disk: Str, take found: Count) { @by_disk[disk] = found }
 
@@ -110,9 +138,17 @@ fn CountsByDisk.forget_file(edit self, disk: Str, name: Str) {
   if found.sizes.swap_remove(name) is some(size) { found.bytes -= size }
 }
 
+fn CountsByDisk.set_offered(edit self, disk: Str, name: Str) { @offered[disk] = name }
+
+fn CountsByDisk.offered_on(self, disk: Str) -> Text? { @offered.get(disk) }
+
 fn CountsByDisk.tally_of(self, disk: Str, mount: Mount) -> Tally? {
   found = try @by_disk.get(disk)
   if found.mount == mount { Tally { count: found.sizes.size, bytes: found.bytes } } else { none }
 }
 
 fn CountsByDisk.bytes_on(self, disk: Str) -> Size { @by_disk.get(disk)?.bytes else 0 }
+
+fn CountsByDisk.holders_of(self, name: Str) -> List<Text> {
+  @by_disk.filter_map((disk, found) => if found.sizes.has(name) { copy disk } else { none })
+}

@@ -137,8 +137,8 @@ pub fn Writer.add(edit self, chunk: [u8]) {
   @file.add(chunk)
 }
 
-// What a new copy or a stray was found to hold, once it was safely on its disk. Only `finish` and
-// `read_stray` make one.
+// What a new copy or a stray was found to hold, once it was safely on its disk. Only `finish` makes
+// one.
 pub check ReadBack {
   pub readonly disk: Text,
   pub readonly file_id: Text,
@@ -269,11 +269,10 @@ pub fn read_stray(turn: Turn, disk: Str, size: Size) -> ReadBack {
   stat = io.stat_no_follow(path) else fail io.error(path, :missing)
   if stat.kind is not :file or stat.size != size { fail io.error(path, :changed) }
 
-  io.open(path).sync()
-  io.sync_parent(path)
-  found = examine_path(path)
+  // It's finished like a new copy, by a writer that can add nothing.
+  found = Writer { turn, disk, place: :own, file: io.open(path), path, room: 0 }.finish()
   if io.stat_no_follow(path) != stat { fail io.error(path, :changed) }
-  ReadBack { disk, file_id: turn.file_id, place: :own, size: found.size, sha256: found.sha256 }
+  found
 }
 
 data Contents { size: Size, sha256: Digest }
