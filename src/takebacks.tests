@@ -1,12 +1,14 @@
 // Tests of how a scrub takes back a file's strays.
+import file_details
 import io
+import tasks
 import server/scenarios { TestClient, checkpoint, kill, remove_file, start, wait, write_file }
 import ./placement
 import ./scenes {
   back_up, copy_path, disks_with, harm, health, of_each_disk, order, restore, unmount,
-  while_stopped, with_disks, with_hello,
+  while_stopped, with_disks, with_hello, with_server, is_accounted_for, mount, send_file, sign_up,
 }
-import ./scrubs { scrub }
+import ./scrubs { begin, scrub }
 
 with scenarios
 
@@ -147,5 +149,128 @@ test "a stray isn't taken in place of an intact copy, or on a retiring disk" {
     order(olga, "/disks/c1/reinstate")
     expect scrub(olga) == [2, 1, 0, 0] and homes(ann, id) == ["b1", "c1"]
     expect of_each_disk(olga, "damage_found") == [1, 0, 0, 0]
+  })
+}
+
+test "a stray isn't taken in place of an intact copy that's online on a retiring disk" {
+  with_four_disks((olga, ann, id) => {
+    put_strays(id, [("c1", "hello")])
+    order(olga, "/disks/a1/retire")
+    expect scrub(olga) == [2, 0, 0, 0] and homes(ann, id) == ["a1", "b1"]
+  })
+}
+
+test "a stray is taken in the enclosure of the copy that it replaces, but not of one that stays" {
+  with_hello((olga, ann, id) => {
+    _ = with_disks([("a2", 5), ("b2", 1 << 40)])
+    harm("a1", id, :changed)
+    put_strays(id, [("b2", "hello")])
+    expect scrub(olga) == [2, 1, 0, 0] and homes(ann, id) == ["a1", "b1"]
+
+    put_strays(id, [("a2", "hello")])
+    expect scrub(olga) == [2, 1, 0, 0] and homes(ann, id) == ["a2", "b1"]
+    expect of_each_disk(olga, "strays") == [0, 0, 0, 1]
+  })
+}
+
+test "only a real file with exactly the file's id is taken" {
+  with_four_disks((olga, ann, id) => {
+    harm("a1", id, :changed)
+    write_file(copy_path("c1", "{id}.new"), "hello")
+    write_file(copy_path("c1", "old/{id}"), "hello")
+
+    // This link is as long as the file, too.
+    write_file(copy_path("d1", "other"), "hello")
+    file_details.make_symlink("other", "disks/d1/copies-of-d1/{id}")
+    start([])
+    expect scrub(olga) == [2, 1, 0, 0] and homes(ann, id) == ["a1", "b1"]
+    expect of_each_disk(olga, "strays") == [0, 0, 2, 2]
+  })
+}
+
+test "a stray is taken on a disk that others have overfilled, but not past its capacity" {
+  with_hello((olga, ann, id) => {
+    _ = with_disks([("c1", 4)])
+    harm("a1", id, :missing)
+    write_file(copy_path("c1", "junk"), "?".repeat(50))
+    put_strays(id, [("c1", "hello")])
+    expect scrub(olga) == [2, 1, 0, 0] and homes(ann, id) == ["a1", "b1"]
+
+    expect olga.patch("/disks/c1", `{"capacity":5}`).status() == 200
+    expect scrub(olga) == [2, 1, 0, 0] and homes(ann, id) == ["b1", "c1"]
+    expect of_each_disk(olga, "stray_bytes") == [0, 0, 50]
+  })
+}
+
+test "a running mover doesn't get ahead of the scrub, and repairs what has no stray" {
+  (is_marked, stray_count) = (each(false, true), each(1, 2))
+  with_hello((olga, ann, id) => {
+    // The mover would rather repair each copy where it is.
+    _ = with_disks([("c1", 5), ("d1", 5)])
+    for disk in ["a1", "b1"] {
+      expect olga.patch("/disks/{disk}", `{"capacity":1000000000000}`).status() == 200
+      harm(disk, id, :missing)
+    }
+
+    put_strays(id, [("c1", "hello"), ("d1", "hello")][..stray_count])
+    if is_marked { expect ann.get("/files/{id}/content").status() == 503 }
+    order(olga, "/plan/resume")
+    wait(5s)
+    since = checkpoint()
+    expect scrub(olga) == [2, 2, 0, 0]
+    wait(5s)
+    expect since.log_lines().count(line => line.contains("took a stray")) == stray_count
+    expect health(ann, id) == "good good 2" and is_accounted_for(olga)
+  })
+}
+
+const large = "#".repeat(4 << 20)
+
+type Upset = deleted | retired | unplugged | removed | stopped
+
+test "a stray isn't taken, nor the old copy erased, if something upsets that as it's read" {
+  upset = each(Upset.all)
+  with_server(() => {
+    olga = with_disks([("a1", large.size), ("b1", large.size)])
+    ann = sign_up("ann")
+    id = send_file(ann, "x", large).text_at("id")
+    order(olga, "/plan/pause")
+    _ = with_disks([("c1", large.size)])
+    for disk in ["a1", "b1"] { harm(disk, id, :cut_short) }
+    put_strays(id, [("c1", large)])
+
+    begin(olga)
+    while health(ann, id) == "good good 2" { _ = tasks.sleep(1ms) }
+    wait(15ms)
+    match upset {
+      :deleted => expect ann.delete("/files/{id}").status() == 204
+      :retired => order(olga, "/disks/c1/retire")
+      :unplugged => unmount("c1")
+      :removed => remove_file(copy_path("c1", id))
+      :stopped => order(olga, "/scrub/stop")
+    }
+
+    wait(15s)
+    if upset is :unplugged { mount("c1") }
+    expect of_each_disk(olga, "used")[2] == 0
+    expect disks_with(id, "hel") == if upset is :deleted { [] } else { ["a1", "b1"] }
+    expect upset is :removed or disks_with(id, large) == ["c1"]
+  })
+}
+
+test "an upload that just fits beside a stray isn't cut short as that's taken" {
+  with_hello((olga, ann, id) => {
+    _ = with_disks([("c1", large.size + 5), ("d1", large.size)])
+    harm("a1", id, :missing)
+    put_strays(id, [("c1", "hello")])
+    _ = tasks.all(
+      () => expect send_file(ann.with_slow_body(4s), "large", large).status() == 201,
+      () => {
+        _ = tasks.sleep(1s)
+        begin(olga)
+      },
+    )
+
+    expect homes(ann, id) == ["b1", "c1"] and is_accounted_for(olga)
   })
 }
