@@ -2,13 +2,15 @@
 import file_details
 import io
 import tasks
-import server/scenarios { TestClient, checkpoint, kill, remove_file, start, wait, write_file }
+import server/scenarios {
+  TestClient, checkpoint, kill, power_loss, remove_file, start, wait, write_file,
+}
 import ./placement
 import ./scenes {
   back_up, copy_path, disks_with, harm, health, of_each_disk, order, restore, unmount,
   while_stopped, with_disks, with_hello, with_server, is_accounted_for, mount, send_file, sign_up,
 }
-import ./scrubs { begin, scrub }
+import ./scrubs { await_end, begin, scrub }
 
 with scenarios
 
@@ -272,5 +274,108 @@ test "an upload that just fits beside a stray isn't cut short as that's taken" {
     )
 
     expect homes(ann, id) == ["b1", "c1"] and is_accounted_for(olga)
+  })
+}
+
+test "a scrub that's killed at any point leaves each stray as it was, and then takes it" {
+  set_time_limit(5m)
+  (delay, loses_power) = (4ms * each(0..22), each(false, true))
+  with_four_disks((olga, ann, id) => {
+    drain_after_backup(olga)
+    restore()
+    before = ["c1", "d1"].map(disk => stat_of(disk, id))
+    begin(olga)
+    _ = tasks.sleep(delay)
+    if loses_power { power_loss() } else { kill() }
+
+    start([])
+    _ = await_end(olga)
+    wait(15s)
+    expect homes(ann, id) == ["c1", "d1"] and health(ann, id) == "good good 2"
+    expect ["c1", "d1"].map(disk => stat_of(disk, id)) == before
+    expect of_each_disk(olga, "used") == [0, 0, 5, 5] and is_accounted_for(olga)
+    expect of_each_disk(olga, "damage_found") == [1, 1, 0, 0]
+    expect of_each_disk(olga, "strays") == [0, 0, 0, 0]
+  })
+}
+
+test "whatever fails as a stray is taken, it stays whole, and the old copy goes only if it's kept" {
+  set_time_limit(5m)
+  with_four_disks((olga, ann, id) => {
+    harm("a1", id, :changed)
+    put_strays(id, [("c1", "hello"), ("d1", "hellp")])
+    begin(olga)
+    simulate(() => wait(100ms))
+    power_loss()
+    start([])
+    _ = await_end(olga)
+    wait(15s)
+    expect disks_with(id, "hello") == ["b1", "c1"] and disks_with(id, "hellp") == ["d1"]
+    expect disks_with(id, "jello") == if homes(ann, id).has("c1") { [] } else { ["a1"] }
+
+    // A read that failed may have passed it over.
+    _ = scrub(olga)
+    expect homes(ann, id) == ["b1", "c1"] and health(ann, id) == "good good 2"
+    expect of_each_disk(olga, "used") == [0, 5, 5, 0]
+    expect of_each_disk(olga, "strays") == [0, 0, 0, 1]
+  })
+}
+
+test "a stray that was never synced is, before the file counts on it" {
+  with_four_disks((olga, ann, id) => {
+    harm("a1", id, :changed)
+    while_stopped(() => io.create_new("disks/c1/copies-of-c1/{id}", replacing: none).add("hello"))
+    expect scrub(olga) == [2, 1, 0, 0] and homes(ann, id) == ["b1", "c1"]
+    power_loss()
+    expect disks_with(id, "hello") == ["b1", "c1"]
+  })
+}
+
+// This is how README.md says to bring back a disk that was declared after the backup.
+test "a disk that the restored records don't know is declared again, and its strays are taken" {
+  with_hello((olga, ann, id) => {
+    back_up()
+    _ = with_disks([("c1", 100), ("d1", 100)])
+    for path in ["/disks/a1/retire", "/disks/b1/retire", "/plan/resume"] { order(olga, path) }
+    wait(5s)
+    restore()
+
+    for disk in ["c1", "d1"] { unmount(disk) }
+    _ = with_disks([("c1", 100), ("d1", 100)])
+    while_stopped(
+      () => for disk in ["c1", "d1"] {
+        folder = "copies-of-{disk}"
+        io.remove_tree("disks/{disk}/{folder}")
+        mount(disk)
+      }
+    )
+
+    expect scrub(olga) == [2, 2, 0, 0] and ann.get("/files/{id}/content").body == "hello"
+  })
+}
+
+const names: List<Text> = ["a1", "a2", "b1", "b2", "c1", "d1"]
+
+test "after any moves and a restore, one scrub puts each file back where it was, copying nothing" (
+  retired: [u8; 3],
+) {
+  set_time_limit(5m)
+  with_server(() => {
+    olga = with_disks([("a1", 100), ("b1", 100), ("c1", 100)])
+    start(["COPIES={2 + retired[0] / 6 % 2}", "BATCH_MOVES=5"])
+    ann = sign_up("ann")
+    ids = List.filled_by(6, i => send_file(ann, "{i}", "hello").text_at("id"))
+    order(olga, "/plan/pause")
+    _ = with_disks([("a2", 100), ("b2", 100), ("d1", 100)])
+    back_up()
+    for at in retired { order(olga, "/disks/{names[at % 6]}/retire") }
+    order(olga, "/plan/resume")
+    wait(30s)
+    moved = ids.map(id => homes(ann, id))
+    restore()
+
+    _ = scrub(olga)
+    expect ids.map(id => homes(ann, id)) == moved and olga.get("/risks").int_at("count") == 0
+    expect is_accounted_for(olga) and of_each_disk(olga, "strays").sum() == 0
   })
 }
