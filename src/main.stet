@@ -70,7 +70,8 @@ claim never uses StoredCopy.abandon_spare except [State.discard_incoming]
 claim before volumes.create inside turns.try_take { State.discard_incoming never called }
 claim before volumes.Writer.add inside turns.try_take { State.discard_incoming never called }
 
-// A copy is kept only on the evidence of a writer that this turn has synced and read back.
+// A copy is kept only on the evidence of a writer that this turn has synced and read back. A
+// stray's writer is one that has added nothing.
 claim never uses StoredCopy.keep except [State.keep_copy]
 
 claim before State.keep_copy(_, _, _, _, found) inside turns.try_take {

@@ -8,6 +8,7 @@ import logging
 import tasks
 import server/http { Request, Response, Staff }
 import server/rules
+import server/saved_state
 import server/verbs { Verbs }
 import ./damage { Inspection, Verdict }
 import ./leftovers
@@ -15,6 +16,7 @@ import ./mover
 import ./options
 import ./planner { BatchLimits }
 import ./readers { Readers }
+import ./stages { StoredCopy }
 import ./state { Position, Scrub, State, Totals, database }
 import ./strays
 import ./turns { Turn }
@@ -66,6 +68,13 @@ fn stop(operator: Staff<Text>, request: Request) -> Response {
 
 // If a mark or a batch can't be saved, this fails, and is started again to repeat that batch.
 pub fn keep_scrubbing() {
+  // It writes nothing to a disk, and erases only the copies that the records have given up.
+  claim never uses files except [files.read, saved_state.Store, volumes.read_stray, leftovers.clear]
+
+  // Nor does it reserve a stray's place, which would have that erased after a crash.
+  claim never uses StoredCopy.new except [State.take_stray]
+  claim never uses StoredCopy.reserve_spare
+
   while not tasks.is_canceled() {
     if database.state().scrub.is_running {
       run_batch()
@@ -213,6 +222,10 @@ fn calls_for_stray(disk: Str, verdict: Verdict?) -> Bool {
 
 // Has the file count on its best stray that matches, if any, in place of its copy on `from`.
 fn take_stray(turn: Turn, number: Int, from: Str) {
+  claim before State.take_stray(_, move, found) {
+    any volumes.read_stray(_, disk, _) returned read_back { disk == move.to and read_back == found }
+  }
+
   id = turn.file_id
   survey = strays.survey(database.state().disks.all().keys())
   (holders, moves) = (strays.holders_of(id), database.state().moves_to_strays(id, from, survey))

@@ -999,6 +999,27 @@ fn State.may_take_stray(self, move: Move) -> Bool {
 //
 // It's all one change, because a stray that was saved as incoming would be erased after a crash.
 pub fn State.take_stray(edit self, move: Move, found: ReadBack) -> Bool {
+  claim if succeeds and result {
+    @files.row(move.file_id) is some(file)
+      and file.homes.has(move.to)
+      and not file.homes.has(move.from)
+      and found.file_id == move.file_id
+      and found.disk == move.to
+      and found.size == file.size
+      and found.sha256 == file.sha256
+  }
+
+  // Only an incoming or an outgoing copy is ever swept away, and no stray becomes either.
+  claim if succeeds {
+    every id: Text {
+      every disk: Text {
+        if (old @copies).row((id, disk)) is none and @copies.row((id, disk)) is some(stored) {
+          stored.stage is :kept(_)
+        }
+      }
+    }
+  }
+
   if not @may_take_stray(move) { return false }
 
   var disk = @disks.get(move.to) else panic("disks are never removed")

@@ -265,6 +265,10 @@ pub fn read_checked<E>(file: io.File, expected: Digest, add: fn([u8]) fails E | 
 // hand, and reads it through. Fails if it has another size, or changes or goes away meanwhile.
 // A link is refused, since its bytes could be another disk's.
 pub fn read_stray(turn: Turn, disk: Str, size: Size) -> ReadBack {
+  claim never uses files except [files.read, Writer.finish]
+  claim before io.open(path) { path_of(disk, turn.file_id) returned path }
+  claim if succeeds { result.disk == disk and result.file_id == turn.file_id }
+
   path = path_of(disk, turn.file_id)
   stat = io.stat_no_follow(path) else fail io.error(path, :missing)
   if stat.kind is not :file or stat.size != size { fail io.error(path, :changed) }
