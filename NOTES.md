@@ -104,8 +104,6 @@
   copy that has moved is checked where it is now. Its reads may come from the system's cache.
 - A stopped scrub keeps its counts as they were, and takes no more strays. Stopping when none is
   running changes nothing.
-- In place of a copy that it finds damaged, or offline on a retiring disk, a scrub takes a counted
-  stray with the file's id, size and hash, from the file's best active, online disk that has one.
 - By rule 1, a stray isn't taken in an enclosure where the file has another copy, even a marked or
   offline one. Nor is a symbolic link, or a stray that changes or goes away while it's read. Other
   strays that overfill its disk don't stop it.

@@ -79,30 +79,38 @@ the file's best disk with room. If that's the copy's own disk, the new copy is w
 read back, and renamed over the old one, and `used` counts both meanwhile. Being offline moves
 nothing, so retire a dead disk yourself.
 
+When a scrub finds a copy damaged, or skips one that's offline on a retiring disk, it looks on the
+active, online disks for a stray (below) that's named by the file's id. If one is read through and
+has the file's size and `sha256`, it becomes the file's copy where it lies, even while the mover is
+paused, and the old copy is erased. Of several, the file takes the one on its best disk, but none in
+an enclosure with another of its copies. The log names each that's taken. The scrub's counts, and
+`damage_found`, go by the old copies.
+
 ## Restoring a backup
 Back up and restore DATA with the server stopped. A file in a disk's folder, `copies-of-NAME`, that
 the records don't list for that disk is a *stray*. Strays are counted, and the log names each, at a
 start and when a disk comes back online. They take up room, and keep a retiring disk `draining`.
-Remove them by hand, and restart.
+A scrub takes back those that their files need. Remove the rest by hand, and restart.
 
 No record is rebuilt, so a restore still loses whatever happened after the backup:
 - Later uploads are gone from their members' lists, and their copies are strays.
 - A file that was deleted later is listed again, and gets 503 until it's deleted again.
 - A copy that moved later is looked for where it was, and is a stray where it is. Its `protection`
-  counts it until it's marked, so start a scrub. It's then repaired from another copy, but never
-  from a stray, so the file gets 503 if all of its copies moved.
+  counts it until it's marked. If all of its copies moved, the file gets 503 until a scrub.
 - A copy that the backup shows as being written or given up is erased, even if it was later kept.
   So before you start on a backup that was made in the middle of a move, save the disks' folders.
 - Later members, pauses, marks and changes to the disks are forgotten. A disk that was declared
   later isn't looked at, and can't be declared again until its folder has been emptied.
 
-To put a moved file's copy back:
-1. Find its id, which is the stray's name. Its owner's `GET /files/:id` has its `sha256`, and the
-   `copies` that the records expect. A download that can't find one logs its path.
-2. Stop the server, and check the stray with `sha256sum`.
-3. Copy it to `DISKS/NAME/copies-of-NAME/ID` on each of those disks that lacks it. `used` already
-   counts it there, but that disk's own strays may have taken the room, so clear those off first.
-4. Check the new copies, remove the stray, and start the server. A scrub clears their marks.
+**To recover from a restore, scrub.** The files that had moved are taken back where they lie.
+1. Pause the mover, which would otherwise copy some of them again.
+2. Retire each disk that's gone for good, since an offline copy gives way to a stray only then.
+   Reinstate any that's retiring and has strays that you want.
+3. If a disk was declared after the backup, rename its folder `copies-of-NAME` to `aside`, and
+   declare it again. Stop the server, move the files from `aside` to the new folder, and start it.
+4. `POST /scrub`, or stop and start one if it was already running. Once it ends, resume the mover.
+5. Look at `GET /risks` before you remove the strays that are left. A stray isn't taken if that
+   would put its disk's `used` over its capacity, so raise that, or scrub again if `used` has fallen.
 
 ## What's proved, and what's tested
 The proofs take the libraries' word for how they save records, write files, sign members in and let
@@ -112,7 +120,8 @@ one task at a time hold a lock.
 - A disk's recorded use is the size of its copies, including those being written or waiting to be
   erased, and both the old and the new in a repair on that disk. It's never over its capacity. A
   retiring disk takes no new copy.
-- A copy goes from being written, to kept, to given up, and never back.
+- A copy goes from being written, to kept, to given up, and never back. One that begins as kept, as
+  a stray does, takes the place of a copy that was marked or on a retiring disk.
 - A file never counts on a new copy that shares an enclosure with another of its copies, or whose
   recorded size or hash isn't the file's.
 - A file starts with at least one copy and keeps their number. None is given up while the file
@@ -136,13 +145,19 @@ kept copies. That's proved from a new server's first start, and isn't checked of
   found to have no download. So is what a repair leaves in its spare place, though only downloads of
   the replaced bytes hold that up. All else that's erased is what a move finds in the place of its
   new copy, once it has found a good source and saved its room, and before it writes.
+- A stray is taken only on those same terms: the file of that id on that disk has been synced and
+  read to its end, and what was read is compared with the file's size and hash on every call.
+- A scrub writes no bytes to a disk, and erases only copies that have been given up. It never
+  records a stray as being written or given up, so a crash can't have one swept away.
 - An upload is acknowledged only after it's been recorded, with as many copies as COPIES asks for.
 
 Only tested: the quotas, that the hash is of the bytes that were read, that a disk's name and a
 file's id lead to the right path, the counting of downloads, that room is given back only after an
 erase, and that all of this holds through crashes, power failures and full disks. So are finding
 strays, counting them again when a disk is back, and allowing for them in the plan, in a lowered
-capacity and in a copy that's under way. So is allowing for a damaged copy that has grown.
+capacity and in a copy that's under way. So is allowing for a damaged copy that has grown. So are
+that a scrub takes a stray whenever it should, which one it takes, and that it then stops counting
+as a stray.
 
 **What operators see.** These are proved:
 - A retiring disk is shown as `retired` exactly when no file counts on it, no copy is on its way,
@@ -187,3 +202,5 @@ test/damage.py downloads past a damaged copy, and has been run by hand with 4 Gi
 restore that left 100,000 strays on each of two disks, which took 2 s to count.
 test/repair.py kills the server in the middle of repairs, and has been run by hand with 4 GiB. So
 has a scrub of 100,000 files that found every copy on one disk missing.
+test/restore.py kills it as a scrub takes back strays, and has been run by hand with 4 GiB. Each
+stray is synced and saved by itself, which took about 4 ms with 200,000 small ones waiting.

@@ -142,7 +142,7 @@ test "a disk with a file's only bytes isn't retired until they've been taken off
     reply = olga.post("/disks/a2/retire", "")
     expect reply.text_at("status") == "draining" and reply.int_at("strays") == 1
 
-    // This is how README.md says to put a copy back.
+    // No scrub takes a stray from a retiring disk.
     write_file(copy_path("a1", id), sixty)
     remove_file(copy_path("a2", id))
     start([])
