@@ -345,8 +345,8 @@ test "a disk that the restored records don't know is declared again, and its str
     while_stopped(
       () => for disk in ["c1", "d1"] {
         folder = "copies-of-{disk}"
-        io.remove_tree("disks/{disk}/{folder}")
-        mount(disk)
+        aside = "unmounted-{disk}"
+        io.rename("disks/{aside}/{id}", "disks/{disk}/{folder}/{id}")
       }
     )
 
