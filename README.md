@@ -113,84 +113,94 @@ No record is rebuilt, so a restore still loses whatever happened after the backu
    would put its disk's `used` over its capacity, so raise that, or scrub again if `used` has fallen.
 
 ## What's proved, and what's tested
-The proofs take the libraries' word for how they save records, write files, sign members in and let
-one task at a time hold a lock.
+These limits apply to all of the proofs:
+- They take the libraries' word for how they save records, write files, sign members in and let one
+  task at a time hold a lock.
+- Most say what can't happen. That an upload, a move or a scrub goes ahead when it should is only
+  tested, and so is getting through crashes, power failures and full disks.
+- They go by the records, which they follow from a new server's first start. Records that are loaded
+  aren't checked. After a restore, a copy that they show as given up may be a file's last, and it's
+  still erased.
+- Finding which disks are offline, finding and counting strays, and counting downloads are only
+  tested. The proofs go by what was found.
 
-**The records.** These are proved of every change, and checked again as it's made:
-- A disk's recorded use is the size of its copies, including those being written or waiting to be
-  erased, and both the old and the new in a repair on that disk. It's never over its capacity. A
-  retiring disk takes no new copy.
-- A copy goes from being written, to kept, to given up, and never back. One that begins as kept, as
-  a stray does, takes the place of a copy that was marked or on a retiring disk.
-- A file never counts on a new copy that shares an enclosure with another of its copies, or whose
-  recorded size or hash isn't the file's.
-- A file starts with at least one copy and keeps their number. None is given up while the file
-  counts on it, and none stays kept afterward.
+**The records.** They show each copy as *being written*, *kept* or *given up*. These are proved of
+every change, and checked again as it's made:
+- A disk's `used` is the recorded size of all its copies, counting both the old and the new in a
+  repair on that disk. It's never over the disk's capacity.
+- A retiring disk takes no new copy.
+- A copy goes from being written, to kept, to given up, and never back. A stray that's taken begins
+  as kept, and only in place of a copy that was marked or on a retiring disk.
+- A file starts with at least one copy, and keeps their number. So it gives up a copy only as it
+  gets another, or is deleted. No copy is kept that its file doesn't count on.
+- A file gets a copy on a new disk only if that has the file's recorded size and hash, and none of
+  its other copies is in that enclosure. Correcting a disk's enclosure can still put two in one.
 - Only a file's owner adds or deletes it. Only an operator changes the disks, and none is removed.
 
-So each file's homes are always different disks with a matching kept copy, and there are no other
-kept copies. That's proved from a new server's first start, and isn't checked of loaded records.
+It follows, and is proved, that a file's copies are on different disks, each recorded as matching.
 
 **The bytes.** These are proved of the whole program, or checked by the compiler:
-- A copy is written or erased only during its file's turn, and no two turns overlap.
-- A copy is begun only in room that this turn has saved for that file, on that disk, with that size.
-  It never outgrows that, and isn't written once the room has been given up.
-- Room is reserved only if it fits beside the stray bytes that a look at that disk reported.
-- A copy is recorded as kept only after it has been synced and then read to its end, and what was
-  read is compared with the file's size and hash on every call. The proof stops at the row, so code
-  could still put one file's kept row in place of an identical file's on the same disk.
-- A copy is overwritten only by renaming over it a new one that this move has synced, read back and
-  found to have the hash in the file's record.
-- A copy is erased only after a saved change has shown that it's been given up, and it has been
-  found to have no download. So is what a repair leaves in its spare place, though only downloads of
-  the replaced bytes hold that up. All else that's erased is what a move finds in the place of its
-  new copy, once it has found a good source and saved its room, and before it writes.
-- A stray is taken only on those same terms: the file of that id on that disk has been synced and
-  read to its end, and what was read is compared with the file's size and hash on every call.
+- Only one task at a time writes or erases a file's copies.
+- A copy is written only into room that's been saved for it on that disk, and never outgrows that.
+  Room is saved only if it fits beside the stray bytes that were counted there.
+- A new copy or a stray is recorded as kept only after it has been synced and read to its end. Its
+  size and hash are checked against the file's on every call. This covers how a copy's record is
+  made, and wouldn't catch code that reused it for an identical file on the same disk.
+- A copy is overwritten only by a new one that has been synced, read back and found to have the
+  file's hash.
+- A copy is erased only once the saved records show it as given up, and no download of it is found.
+  So is what a repair leaves in `ID.new`, though only downloads of the old bytes hold that up.
+- The only other thing that's erased is a stray in the way of a move's new copy. The move has
+  checked a source and saved its room by then, but hasn't yet written anything.
 - A scrub writes no bytes to a disk, and erases only copies that have been given up. It never
-  records a stray as being written or given up, so a crash can't have one swept away.
+  records a stray as being written or given up, which would have it erased after a crash.
 - An upload is acknowledged only after it's been recorded, with as many copies as COPIES asks for.
 
-Only tested: the quotas, that the hash is of the bytes that were read, that a disk's name and a
-file's id lead to the right path, the counting of downloads, that room is given back only after an
-erase, and that all of this holds through crashes, power failures and full disks. So are finding
-strays, counting them again when a disk is back, and allowing for them in the plan, in a lowered
-capacity and in a copy that's under way. So is allowing for a damaged copy that has grown. So are
-that a scrub takes a stray whenever it should, which one it takes, and that it then stops counting
-as a stray.
+Only tested:
+- That a hash is of the bytes that were uploaded or read, and that the check of a stored copy, by a
+  download, a scrub or a move, fails if the hash is wrong.
+- That a disk's name and a file's id lead to the right path.
+- The quotas, and that room is given back only after an erase.
+- Leaving room for strays in the plan, in a lowered capacity and in a copy that's under way, and for
+  a damaged copy that has grown.
+- Which stray a scrub takes, and that it then stops counting as a stray.
 
 **What operators see.** These are proved:
-- A retiring disk is shown as `retired` exactly when no file counts on it, no copy is on its way,
-  it was found to be offline or to have no stray, and it was then found to have no download.
+- A retiring disk is shown as `retired` exactly when no file counts on it, no copy is on its way to
+  it, no download is reading from it, and it's offline or has no stray.
 - In every plan, each copy that's marked or on a retiring disk has a move, or its file is reported
-  as stuck. No move goes to a retiring disk, and the report counts and pages through all of the
-  moves and stuck files.
-- The files that are found to be at risk are exactly those with a copy that's marked, on a disk that
-  was found to be offline, or in an enclosure with another.
-- Recording damage to a file's copy leaves it marked, and adds 1 to its disk's `damage_found`
-  exactly if it wasn't already.
-- The length that's worked out for a batch of moves is as long as its limits allow, and only a
-  single larger file goes past them.
+  as stuck. No move goes to a retiring disk. The report's counts and pages leave out no move or
+  stuck file.
+- The files that are found to be at risk are exactly those with a copy that's marked, offline, or in
+  an enclosure with another.
+- Recording damage leaves the copy marked, and adds 1 to its disk's `damage_found` unless it was
+  marked already.
+- A batch of moves is worked out to be as long as its limits allow. Only a single large file goes
+  past them.
 
-Only tested: that the report and the mover keep to that length, that a file is called stuck only if
-no disk can take it after the plan's moves, that a planned move fits, and that the mover makes each
-move or reports its fault. So are the order of repairs, the order, counts and paging of the risks,
-when a copy is marked or its mark cleared, and a scrub's coverage, counts, limits and schedule.
+Only tested:
+- That a file is called stuck only if no disk can take it, and that a planned move fits.
+- That the mover and the report keep to the batches, and that repairs go first.
+- That the mover makes each move or reports its fault, and which moves are shown as `failing`.
+- That `GET /risks` counts, sorts and pages all of the files that were found to be at risk.
+- When a copy is marked or its mark cleared, and a scrub's coverage, counts, limits and schedule.
 
 **What members see.** These are proved:
-- A file's `protection` is exactly how many enclosures have to fail to lose all of its recorded
-  copies, leaving out those that are marked or were found to be offline.
+- A file's `protection` is exactly how many enclosures have to fail to lose all of its copies that
+  are neither marked nor offline. So it counts a copy whose damage hasn't been found yet.
 - A list has only the caller's files, and a download opens only a copy of the caller's file.
-- A download's check is given its own file's hash, and the unchecked way of sending is used only if
-  the request was found not to be for the whole file, and the copy was found to have no mark.
+- When a download checks a copy, it's against that file's own hash. It sends a copy unchecked only
+  after finding that the request isn't for the whole file, and looking for a mark and finding none.
 - Looking a file up by its id, as showing, downloading and deleting do, gives the same answer or
   refusal whatever files other members have. That says nothing of timing.
 
-Only tested: finding which disks are offline, and the `state` that a copy shows. So are the check
-itself, that it's made before a whole download and again as it's sent, that a
-failed one stops the download, and which requests are for the whole file. So is that no other reply,
-such as a list's paging or a quota's refusal, depends on another member's files. Free room is
-shared, and does (NOTES.md).
+Only tested:
+- That a whole download has the bytes that were uploaded: telling which requests are for the whole
+  file, checking the copy before and as it's sent, and stopping if a check fails.
+- That the copy that's sent unchecked is the one that had no mark.
+- The `state` that a copy shows.
+- That nothing else in a reply, such as a list's paging or a quota's refusal, depends on another
+  member's files. Free room is shared, and does (NOTES.md).
 
 **Placement.** It's proved that the disks chosen for an upload have room and are in different
 enclosures, and that too few are chosen only if no other enclosure has a candidate with room.
