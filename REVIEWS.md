@@ -72,3 +72,82 @@ README.md or NOTES.md names each of these, and each was tried.
   would, and then erases the copies of the upload that it was cut in.
 
 Not tried: real power failures, full drives and mounts that hang.
+
+## 2027-01-07, of 4dd2c22
+A second look at the same code, where the review above didn't go. Three more bugs, each seen in the
+built server, with the same defaults as above. The two above are still open.
+
+### Bugs
+**1. Plugging a retired disk back in erases a lost file's last intact copy.** It takes no restore.
+1. Declare a1 and b1, and upload `hello`.
+2. Take a1 offline, retire it, declare c1, and wait for the move. a1 is `retired`, and still has
+   its copy.
+3. Change a byte of the copies on b1 and c1, and scrub. Both are marked, a download gets 503, and
+   `GET /risks` has `unreadable_count` 1.
+4. Bring a1 back, as an operator would to rescue the file.
+
+*Right:* a1's `hello` survives, since the server knows that the file has no good copy. The spec's
+letter is kept, as a replacement did once match. But no owner would want a lost file's only intact
+bytes erased, and README.md warns of that only after a restore.
+
+*Seen:* a1's folder was empty at the next sweep, within 10 s, and a download still gets 503. It
+goes the same way if b1 and c1 are offline in step 3. The log says nothing of the erasing.
+
+**2. A damaged copy stays `good` while anything else makes files in its disk's directory.**
+1. Declare a1 and b1 with 10 GB each, upload 2 GiB, and change byte 5 of a1's copy.
+2. Once a second, create and remove `disks/a1/.probe`, as a check that a mount is writable would.
+   That's beside `copies-of-a1`, which isn't touched, and a1 stays online.
+3. Scrub.
+
+*Right:* `checked` 2 and `damaged` 1, and then a repair. README.md says that a copy that's found not
+to match on an online disk is marked, and nothing asks that the directory be left alone.
+
+*Seen:* three scrubs in a row ended with `checked` 1, `damaged` 0 and `skipped` 1. Each read the
+copy through and logged "can't read a copy". It stayed `good`, with `protection` 2, no risks and
+`damage_found` 0. A whole download found the damage and didn't mark it either, and `bytes=0-7` then
+got the wrong bytes. With the probe stopped, the next scrub marked it. One change during the read is
+enough, so the larger the file and the slower the disk, the rarer the probe can be.
+
+**3. The server blames the disks for its own shortages** (minor).
+1. Start it with `ulimit -n 1024`, as the hard limit too. Declare a1 and b1 with 1 GB each, and
+   upload `hello`. Give c1 a stray and retire it, so that it's `draining`.
+2. Have 24 members each begin 16 uploads and stall, and open three more connections.
+3. On a connection that's already open, ask for `GET /disks` and `GET /risks`.
+
+*Right:* an error, or the disks as they are. Each folder is in place, and by rule 8 in NOTES.md a
+disk with a known stray isn't `retired`.
+
+*Seen:* 200, with every disk offline, c1 `retired` with `strays` 0, and `unreadable_count` 1. It came
+right once the uploads were dropped. Likewise, when strace failed some opens with ENOMEM, intact
+copies were marked and `damage_found` rose by 86 for good, though NOTES.md says that no copy is
+marked for a failure that's the server's own.
+
+### Gaps that can hurt, for the owner to decide
+Each was tried. README.md or NOTES.md names the first three.
+- **One disk that refuses writes holds up repairs and uploads.** With a1 dead and retired, and c1's
+  folder unwritable, 19 of 40 files stayed on one copy though d1 had room. The plan did show their
+  moves as failing. 41 of 60 uploads got 500, while c1 was shown as `active` and online.
+- **A mount that hangs stalls members even once its disk is `retired` and empty.** With each look at
+  it delayed by 15 s, an upload to other disks took 30 s, and a list 15 s.
+- **An operator's password can't be changed.** After a restart with a new `OPERATOR_PASSWORD`, the
+  old one still worked and the new one got 401. No route shuts out an operator whose password leaks.
+- **A drain doesn't prefer a dead disk's copy to a live one.** Put 40 files on a1 and b1, take a1
+  offline, retire both, and declare only c1. For 24 files the mover moved b1's copy and erased it,
+  which left `protection` 1. The other 16 had a1's replaced, and have 2. All were reported as stuck.
+- **Records that fill the memory stop a drain.** With STET_MEMORY=96M, uploads got 507 from 50,413
+  files on. `GET /plan` then got 503, and in 40 s nothing had left a retiring disk.
+
+### Also tried, with nothing else found
+- Twelve runs of 25 s, each with three clients, drains and scrubs, while strace failed writes, syncs,
+  reads, opens or erases on the disks and in DATA, as a full, failing or read-only drive would. No
+  file was lost or came back, no download was wrong, and `used` added up afterward.
+- 300 random stores with 1 to 3 copies and tight disks, each through three rounds of retiring,
+  damage, and changes of enclosure and capacity. Each round settled, no `protection` fell, the
+  preview named just the files that ended up stuck, and no disk could have taken one of those.
+- DATA from three earlier releases, each killed during a drain, and then opened by this one.
+- 4 GiB with COPIES=8, uploads that arrive a packet at a time, HTTP/1.0, gzip and form bodies, empty
+  files, and an upload that's repeated with its idempotency key.
+- Paging through odd names, ranges of `.html` and `.svg` files, huge offsets, the largest
+  `SCRUB_SECONDS`, strays whose names aren't UTF-8, and that the log names each of 30,000 strays.
+
+Not tried: real power failures. Full drives and mounts that hang were only imitated.
