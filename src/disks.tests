@@ -1,7 +1,7 @@
 import tasks
 import server/scenarios { TestClient, anonymous, close, kill, start, wait, write_file }
 import ./scenes {
-  bytes_on, declare_disk, headers_of, log_in, mount, rest_of_download, send_file, sign_up,
+  bytes_on, declare_disk, headers_of, log_in, mount, rest_of_download, send_file, sign_up, statuses,
   stall_download, unmount, with_disks, with_server,
 }
 
@@ -108,12 +108,6 @@ test "copies count as one once their disks are found to share an enclosure" {
     expect during.text_at("error") == "disks_changed"
     expect ann.get("/files/{id}").int_at("protection") == 1
   })
-}
-
-// The status of each disk, in the order of their names.
-fn statuses(operator: TestClient) -> List<Text> {
-  listed = operator.get("/disks")
-  List.filled_by(Size(listed.int_at("disks.size")), i => listed.text_at("disks.{i}.status"))
 }
 
 // It's too large for a connection's buffers, so its download can be stalled.

@@ -6,7 +6,7 @@ import server/scenarios {
 }
 import ./scenes {
   bytes_on, copy_path, mark, mount, unmount, declare_disk, disks_with, headers_of, is_accounted_for,
-  send_file, sign_up, with_disks, with_server,
+  health, send_file, sign_up, statuses, with_disks, with_server,
 }
 
 with scenarios
@@ -328,6 +328,37 @@ test "a dead disk is drained from the other copies" {
     expect disks_with(id, "hello") == ["a2", "b1"]
     disks = olga.get("/disks")
     expect disks.text_at("disks.0.status") == "retired" and disks.int_at("disks.0.used") == 5
+  })
+}
+
+test "with room for one of a file's two retiring copies, the dead one is replaced" {
+  with_server(() => {
+    olga = with_disks([("a1", 1_000), ("b1", 1_000)])
+    ann = sign_up("ann")
+    ids = send_files(ann, 40)
+    expect olga.post("/plan/pause", "").status() == 204
+    unmount("a1")
+    for disk in ["a1", "b1"] { retire(olga, disk) }
+    _ = with_disks([("c1", 1_000)])
+
+    plan = olga.get("/plan")
+    expect plan.int_at("move_count") == 40 and plan.int_at("stuck_count") == 40
+    for i in 0..40 {
+      expect plan.text_at("moves.{i}.from") == "a1" and plan.text_at("moves.{i}.to") == "c1"
+      expect plan.text_at("stuck.{i}.disk") == "b1"
+      expect plan.text_at("stuck.{i}.obstacle") == "no_separate_enclosure"
+    }
+
+    resume(olga)
+    wait(10s)
+    for id in ids {
+      expect disks_with(id, "hello") == ["b1", "c1"] and health(ann, id) == "good good 2"
+    }
+
+    expect statuses(olga) == ["retired", "draining", "active"]
+    _ = with_disks([("d1", 1_000)])
+    wait(10s)
+    for id in ids { expect disks_with(id, "hello") == ["c1", "d1"] }
   })
 }
 

@@ -107,6 +107,12 @@ pub fn of_each_disk(operator: TestClient, field: Str) -> List<Int> {
   List.filled_by(Size(listed.int_at("disks.size")), i => listed.int_at("disks.{i}.{field}"))
 }
 
+// The status of each disk, in the order of their names.
+pub fn statuses(operator: TestClient) -> List<Text> {
+  listed = operator.get("/disks")
+  List.filled_by(Size(listed.int_at("disks.size")), i => listed.text_at("disks.{i}.status"))
+}
+
 pub type Harm = changed | cut_short | grown | missing | unreadable
 
 // Damages a copy of "hello".

@@ -9,6 +9,7 @@ import ./placement
 import ./scenes {
   back_up, copy_path, disks_with, harm, health, of_each_disk, order, restore, unmount,
   while_stopped, with_disks, with_hello, with_server, is_accounted_for, mount, send_file, sign_up,
+  statuses,
 }
 import ./scrubs { await_end, begin, scrub }
 
@@ -29,11 +30,6 @@ fn put_strays(id: Str, strays: [(Str, Str)]) {
 fn homes(owner: TestClient, id: Str) -> List<Text> {
   shown = owner.get("/files/{id}")
   List.filled_by(Size(shown.int_at("copies.size")), i => shown.text_at("copies.{i}.disk"))
-}
-
-fn statuses(operator: TestClient) -> List<Text> {
-  listed = operator.get("/disks")
-  List.filled_by(Size(listed.int_at("disks.size")), i => listed.text_at("disks.{i}.status"))
 }
 
 fn stat_of(disk: Str, id: Str) -> io.Stat? {
