@@ -362,6 +362,26 @@ test "with room for one of a file's two retiring copies, the dead one is replace
   })
 }
 
+test "whenever a disk dies in a drain, each file that hasn't moved yet ends up fully protected" {
+  (dead, delay) = (each("a1", "b1"), each(0ms, 500ms, 2.5s))
+  with_server(() => {
+    olga = with_disks([("a1", 100), ("b1", 100)])
+    start(["BATCH_MOVES=2"])
+    ann = sign_up("ann")
+    ids = send_files(ann, 14)
+    for disk in ["a1", "b1"] { retire(olga, disk) }
+    if delay == 0ms { unmount(dead) }
+    _ = with_disks([("c1", 100)])
+    wait(delay)
+
+    waiting = ids.filter(id => not disks_with(id, "hello").has("c1"))
+    if delay > 0ms { unmount(dead) }
+    wait(10s)
+    expect waiting.size >= 8
+    for id in waiting { expect health(ann, id) == "good good 2" }
+  })
+}
+
 test "a file with no good copy is reported, and left until it has one" {
   with_planned_move((olga, _, id) => {
     write_file(copy_path("a1", id), "jello")

@@ -116,6 +116,24 @@ test "no copy is rebalanced onto a disk that could take one that has to move" (s
   }
 }
 
+test "no good copy moves while a dead one of its file has to, and has somewhere to go" (seed: u64) {
+  var (disks, files) = random_store(seed)
+  for i, edit each in disks { each.is_online = (seed >> i) % 4 > 0 }
+  for move in plan(disks, files).moves {
+    moved = files.first_where(each => each.id == move.file_id) else panic("it moves a known file")
+    if move.cause is :retiring | :shared_enclosure and named(disks, move.from).is_online {
+      for home in bad_homes_of(disks, moved) {
+        // One that only shares an enclosure waits for those on retiring disks, which may part them.
+        if move.cause is :retiring and not named(disks, home).is_retiring { continue }
+        expect named(disks, home).is_online
+          or not disks.any(target => can_take(disks, files, moved, home, target.name))
+      }
+    }
+
+    replay(disks, edit files, [move])
+  }
+}
+
 test "planning again and again comes to rest" (seed: u64) {
   (disks, start) = random_store(seed)
   var files = copy start
