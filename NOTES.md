@@ -84,6 +84,8 @@
 - Repairs move first, and then copies on retiring disks or in an enclosure with another, each
   largest first. A stuck file has the first pick of any room that rebalancing frees, and its move
   then follows that, even if it's a repair.
+- Of a file's copies that have to move for the same cause, an offline one goes first, and has the
+  first pick of the disks. The mover plans again if one's disk goes or comes back during a drain.
 - The repair of a file whose last move found no good copy goes after the other repairs.
 - A busy mover finishes its batch before it takes up a new repair. A file's repairs go before the
   other moves even if it's lost, unless they need the room that those free.

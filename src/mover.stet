@@ -26,8 +26,8 @@ pub const turn_poll_interval = 50ms
 pub fn keep_moving() {
   while not tasks.is_canceled() {
     (version, marks) = (database.state().orders_version, database.state().marks_version)
-    has_moved = not database.state().is_paused and run_plan(version)
-    if not has_moved { wait_for_news(version, marks) }
+    may_have_more = not database.state().is_paused and run_plan(version)
+    if not may_have_more { wait_for_news(version, marks) }
   }
 }
 
@@ -47,8 +47,9 @@ fn has_news(state: State, version: Int, marks: Int) -> Bool {
 }
 
 // Makes a plan and follows it, until an operator's orders change or a disk that it needs goes
-// offline. Returns whether a copy moved.
+// offline. Returns whether to plan again at once, as it should if a copy moved.
 fn run_plan(version: Int) -> Bool {
+  offline = volumes.offline_among(database.state().disks.all().keys())
   var marks = database.state().marks_version
   var moves = plan_moves(), done = 0, has_moved = false
   var next_look = Clock.monotonic() + replan_interval
@@ -58,6 +59,7 @@ fn run_plan(version: Int) -> Bool {
     for move in batch {
       if database.state().orders_version != version or tasks.is_canceled() { return has_moved }
       if not volumes.is_online(move.to) { return has_moved }
+      if may_be_wrong_copy(move, offline) { return true }
       if try_move(move) {
         has_moved = true
       } else {
@@ -90,6 +92,13 @@ fn run_plan(version: Int) -> Bool {
   }
 
   has_moved
+}
+
+// Which of a file's copies leaves first goes by which were `offline` when the move was planned.
+fn may_be_wrong_copy(move: Move, offline: [Text]) -> Bool {
+  if move.cause is :damaged | :rebalance { return false }
+  file = database.state().files.get(move.file_id) else return false
+  volumes.offline_among(file.homes) != file.homes.filter(home => offline.has(home))
 }
 
 fn marks_of(move: Move) -> List<Text> { database.state().files.get(move.file_id)?.damaged else [] }

@@ -159,11 +159,12 @@ fn Board.enclosures_beside(self, file: PlanFile, home: Str) -> List<Text> {
 }
 
 // The copies that have to move. Those that are damaged or on retiring disks come first, since
-// moving one may also part it from another in its enclosure.
+// moving one may also part it from another in its enclosure. Of two with the same cause, an offline
+// one comes first, since there may be a disk for only one, and the other still protects its file.
 fn Board.misplaced(self, file: PlanFile) -> List<Text> {
   file.homes
     .filter(home => @cause_for(file, home) is not :rebalance)
-    .sorted_by(home => Int(@cause_for(file, home)))
+    .sorted_by(home => (Int(@cause_for(file, home)), @disk(home).is_online))
 }
 
 fn Board.cause_for(self, file: PlanFile, home: Str) -> Cause {
