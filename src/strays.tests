@@ -3,12 +3,12 @@ import io
 import json
 import tasks
 import server/scenarios {
-  TestClient, becomes_true, checkpoint, consistently, remove_file, start, stored_rows, wait,
-  write_file,
+  TestClient, becomes_true, checkpoint, consistently, read_file, remove_file, start, stored_rows,
+  wait, write_file,
 }
 import ./scenes {
-  back_up, bytes_on, copy_path, disks_with, mount, order, restore, send_file, sign_up, unmount,
-  with_disks, with_server,
+  back_up, bytes_on, copy_path, disks_with, mount, order, restore, send_file, sign_up, statuses,
+  unmount, while_stopped, with_disks, with_server,
 }
 
 with scenarios
@@ -195,6 +195,32 @@ test "even an empty stray keeps a disk draining, except while it's offline" {
     expect olga.post("/disks/a1/retire", "").text_at("status") == "retired"
     mount("a1")
     expect olga.get("/disks").text_at("disks.0.status") == "draining"
+  })
+}
+
+test "a file in a folder that has taken a copy's place is a stray, and is never erased" {
+  with_server(() => {
+    olga = with_disks([("a1", 100), ("b1", 100)])
+    id = send_file(sign_up("ann"), "x", "hello").text_at("id")
+    inside = "{copy_path("a1", id)}/note"
+    while_stopped(() => {
+      remove_file(copy_path("a1", id))
+      write_file(inside, "abc")
+    })
+
+    expect figures(olga, 0)[1..] == [1, 3]
+    _ = with_disks([("c1", 100)])
+    order(olga, "/disks/a1/retire")
+    for _ in 0..2 {
+      wait(70s)
+      expect disks_with(id, "hello") == ["b1", "c1"] and read_file(inside) == "abc"
+      expect statuses(olga)[0] == "draining" and figures(olga, 0)[1..] == [1, 3]
+      start([])
+    }
+
+    while_stopped(() => io.remove_tree("disks/a1/copies-of-a1/{id}"))
+    wait(1s)
+    expect statuses(olga)[0] == "retired" and figures(olga, 0) == [0, 0, 0]
   })
 }
 
