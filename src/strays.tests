@@ -8,7 +8,7 @@ import server/scenarios {
 }
 import ./scenes {
   back_up, bytes_on, copy_path, disks_with, mount, order, restore, send_file, sign_up, statuses,
-  unmount, while_stopped, with_disks, with_server,
+  unmount, while_stopped, with_disks, with_hello, with_server,
 }
 
 with scenarios
@@ -221,6 +221,34 @@ test "a file in a folder that has taken a copy's place is a stray, and is never 
     while_stopped(() => io.remove_tree("disks/a1/copies-of-a1/{id}"))
     wait(1s)
     expect statuses(olga)[0] == "retired" and figures(olga, 0) == [0, 0, 0]
+  })
+}
+
+type Noticed = at_start | on_return | by_nothing
+
+test "wherever and whenever a file is put among a disk's copies, it's counted before that retires" {
+  (place, noticed) = (each("ID/x", "ID/x/y", "ID.new", "ID.new/x", "x", "x/ID"), each(Noticed.all))
+  is_deleted = each(false, true)
+  with_hello((olga, ann, id) => {
+    path = copy_path("a1", place.replace("ID", id))
+    if place.starts_with("ID/") { remove_file(copy_path("a1", id)) }
+    write_file(path, "abc")
+    match noticed {
+      :at_start => start([])
+      :on_return => {
+        unmount("a1")
+        mount("a1")
+      }
+      :by_nothing => {}
+    }
+
+    expect noticed is :by_nothing or figures(olga, 0) == [5, 1, 3]
+    if is_deleted { expect ann.delete("/files/{id}").status() == 204 }
+    expect olga.post("/disks/a1/retire", "").text_at("status") == "draining"
+    _ = with_disks([("c1", 100)])
+    order(olga, "/plan/resume")
+    expect consistently(15s, () => statuses(olga)[0] == "draining")
+    expect figures(olga, 0)[1..] == [1, 3] and read_file(path) == "abc"
   })
 }
 
