@@ -38,8 +38,10 @@
 - A disk is offline while its folder `copies-of-NAME` can't be found. It then takes no copies, and
   nothing leaves it for that reason alone. A mount that hangs can stall the server, so unmount it.
 - A stray is a file in a disk's folder of copies, at any depth, that the records don't list for that
-  disk. Strays are counted, and each is logged, at each start and when a disk comes back online. An
-  offline disk has none. Lost records aren't rebuilt from them.
+  disk. So is one inside a folder that has taken a copy's place, and that copy's room stays in `used`
+  until the folder is removed by hand. Strays are counted, and each is logged, at each start, when a
+  disk comes back online, and before it's shown as `retired`. An offline disk has none. Lost records
+  aren't rebuilt from them.
 - The server looks at each disk every 10 s, and before it uses or shows it. An absence between two
   looks is noticed only if the disk's folder or directory has been replaced or renamed.
 - Stray bytes take up room for uploads, for moves and in the plan. A disk that they have overfilled

@@ -106,8 +106,8 @@ fn show(names: [Text]) -> List<DiskView> {
 
   claim before saved_state.Database<State>.state { Readers.is_reading_from never called }
 
-  presences = names.map(name => strays.look_at(name))  // This comes first, since it may wait.
   state = database.state()
+  presences = names.map(name => strays.look_at(name, is_drained(state, name)))
   var views = List<DiskView>()
   for i, name in names {
     invariant every shown in views {
@@ -118,6 +118,10 @@ fn show(names: [Text]) -> List<DiskView> {
   }
 
   views
+}
+
+fn is_drained(state: State, name: Str) -> Bool {
+  state.disks.get(name)?.is_retiring == true and state.count_at(name, :kept) == 0
 }
 
 // Adds the disk, as it is now, to the reply to a change. The change can't do that itself, since it

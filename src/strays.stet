@@ -17,13 +17,18 @@ pub fn Presence.tally(self) -> Tally {
   if self is :counted(tally) { tally } else { Tally {} }
 }
 
-// Counts a disk's strays first, unless that's been done since it came online.
-pub fn look_at(disk: Str) -> Presence {
-  if known(disk) is some(presence) { return presence }
+// Counts a disk's strays first, unless that's been done since it came online. One that `is_drained`
+// is called retired if it has none, so it's counted again in case any has been put there since.
+pub fn look_at(disk: Str, is_drained: Bool = false) -> Presence {
+  if known(disk, is_drained) is some(presence) { return presence }
 
   // Whoever else needs the count waits for it, and doesn't make another.
-  slots.run_when_free("strays of {disk}", () => 1, forever, () => known(disk) else count(disk))
-    else :uncounted
+  slots.run_when_free(
+    "strays of {disk}",
+    () => 1,
+    forever,
+    () => known(disk, is_drained) else count(disk),
+  ) else :uncounted
 }
 
 // The stray bytes on each disk that's online and counted. No other may take a copy. Only `survey`
@@ -73,14 +78,15 @@ fn forget_taken(state: State, disk: Str) {
 }
 
 // Returns none if the disk needs counting.
-fn known(disk: Str) -> Presence? {
+fn known(disk: Str, is_drained: Bool) -> Presence? {
   mount = volumes.mount_of(disk) else {
     Counts.forget_disk(disk)
     return :offline
   }
 
   forget_taken(database.state(), disk)
-  :counted(try Counts.tally_of(disk, mount))
+  tally = try Counts.tally_of(disk, mount)
+  if is_drained and tally.count == 0 { none } else { :counted(tally) }
 }
 
 fn count(disk: Str) -> Presence {

@@ -5,6 +5,7 @@
 import cores
 import error
 import file_details
+import file_trees
 import io
 import sha256
 import system
@@ -77,21 +78,18 @@ pub fn offline_among(disks: [Text]) -> List<Text> { disks.filter(disk => not is_
 // The size of each file in a disk's folder, at any depth, by its path from there.
 pub fn sizes_on(disk: Str, except: fn(Str) -> Bool) -> Map<Text, Size> {
   var sizes = Map<Text, Size>()
-  for name in io.list_names(folder_of(disk)) {
-    path = path_of(disk, name)
-    if not tasks.yield_now() { fail io.error(path, :canceled) }
-    if except(name) { continue }
+  file_trees.walk_in(io.Folder.open_to_read(folder_of(disk)), entry => {
+    if not tasks.yield_now() { fail file_trees.error_at(entry, :canceled) }
+    if entry.event is :failed(reason) { fail file_trees.error_at(entry, reason) }
 
-    stat = io.stat_no_follow(path) else continue  // It has just been erased.
-    if stat.kind is not :folder {
-      sizes[name] = Size(stat.size)
-      continue
+    name = system.decode_file_name(entry.relative_path)
+    if entry.event is :found(kind) and kind is not :folder and not except(name) {
+      // It's none if it has just been erased.
+      if file_trees.metadata_of(entry) is some(found) { sizes[name] = Size(found.size) }
     }
 
-    for entry in io.walk(path, enter: _ => true) {
-      if entry.stat.kind is not :folder { sizes["{name}/{entry.name}"] = Size(entry.stat.size) }
-    }
-  }
+    :enter
+  })
 
   sizes
 }
