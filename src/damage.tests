@@ -1,9 +1,11 @@
 import tasks
-import server/scenarios { TestClient, kill, start, wait, write_file }
+import server/scenarios { TestClient, kill, remove_file, start, wait, write_file }
 import ./scenes {
-  Harm, copy_path, harm, headers_of, health, mount, of_each_disk, order, rest_of_download,
-  send_file, sign_up, stall_download, unmount, with_disks, with_hello, with_server,
+  Harm, copy_path, disks_with, harm, headers_of, health, mount, of_each_disk, order,
+  rest_of_download, send_file, sign_up, stall_download, unmount, with_disks, with_hello,
+  with_server,
 }
+import ./scrubs { scrub }
 
 with scenarios
 
@@ -98,6 +100,39 @@ test "a copy that decays as it's sent is marked, unless it has left or gone offl
     if meanwhile is :offline_and_back { mount("a1") }
     expect rest_of_download("slow").size < size
     expect of_each_disk(olga, "damage_found")[0] == if meanwhile is :nothing_else { 1 } else { 0 }
+  })
+}
+
+// Runs `work` while a mount check keeps making and removing a file in a1's directory.
+fn with_probe(work: fn()) {
+  _ = tasks.race(
+    () => work(),
+    () => while tasks.sleep(1ms) is :woke {
+      write_file("disks/a1/.probe", "")
+      remove_file("disks/a1/.probe")
+    },
+  )
+}
+
+test "a scrub marks a changed copy, which is then repaired, while its disk's directory is busy" {
+  (is_changed, size) = (each(true, false), 4 << 20)
+  with_server(() => {
+    olga = with_disks([("a1", 2 * size), ("b1", 2 * size)])
+    ann = sign_up("ann")
+    id = send_file(ann, "x", "#".repeat(size)).text_at("id")
+    order(olga, "/plan/pause")
+    if is_changed {
+      io.open_to_write("disks/a1/copies-of-a1/{id}").write_at(5, "?")
+    }
+
+    with_probe(() => {
+      found = if is_changed { 1 } else { 0 }
+      expect scrub(olga) == [2, found, 0, 0] and of_each_disk(olga, "damage_found") == [found, 0]
+      expect health(ann, id) == if is_changed { "damaged good 1" } else { "good good 2" }
+      order(olga, "/plan/resume")
+      wait(2s)
+      expect health(ann, id) == "good good 2" and disks_with(id, "#".repeat(size)) == ["a1", "b1"]
+    })
   })
 }
 
