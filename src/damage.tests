@@ -136,6 +136,27 @@ test "a scrub marks a changed copy, which is then repaired, while its disk's dir
   })
 }
 
+type Finder = scrub | download | move
+
+test "whatever finds whatever damage, a busy directory doesn't keep it from being marked" {
+  (finder, how) = (each(Finder.all), each(Harm.all))
+  with_hello((olga, ann, id) => {
+    _ = with_disks([("a2", 100)])
+    unmount("b1")
+    harm("a1", id, how)
+    with_probe(() => match finder {
+      :scrub => expect scrub(olga) == [1, 1, 1, 0]
+      :download => expect ann.get("/files/{id}/content").status() == 503
+      :move => {
+        for path in ["/disks/a1/retire", "/plan/resume"] { order(olga, path) }
+        wait(100ms)
+      }
+    })
+
+    expect health(ann, id) == "damaged offline 0"
+  })
+}
+
 test "a range marks a copy that fails as it's sent, and not one whose client is at fault" {
   (is_cut, size) = (each(false, true), 1 << 20)
   with_server(() => {

@@ -7,7 +7,7 @@ import os
 import shutil
 import time
 
-from support.server import bytes_on, call, downloaded_hash, send, start_server, upload
+from support.server import bytes_on, call, downloaded_hash, send, start_server, stop, upload, wait_for
 
 LARGE_MIB = int(os.environ.get("LARGE_MIB", 50))
 MIB = 1 << 20
@@ -15,21 +15,9 @@ SIZE = LARGE_MIB * MIB
 DATA = os.environ.get("DATA", "data")
 
 
-def wait_for(condition):
-    deadline = time.monotonic() + 300
-    while not condition():
-        assert time.monotonic() < deadline, open("log").read()[-2000:]
-        time.sleep(0.002)
-
-
 def identity_of(disk, file_id):
     stat = os.stat(f"disks/{disk}/copies-of-{disk}/{file_id}")
     return stat.st_ino, stat.st_size, stat.st_mtime_ns
-
-
-def stop(server):
-    server.terminate()
-    assert server.wait(30) == 0
 
 
 def main():

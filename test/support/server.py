@@ -4,6 +4,7 @@ import http.client
 import json
 import os
 import subprocess
+import time
 
 
 def start_server(**more_settings):
@@ -15,6 +16,18 @@ def start_server(**more_settings):
     )
     assert server.stdout.readline(), open("log").read()
     return server
+
+
+def stop(server):
+    server.terminate()
+    assert server.wait(30) == 0
+
+
+def wait_for(condition):
+    deadline = time.monotonic() + 300
+    while not condition():
+        assert time.monotonic() < deadline, open("log").read()[-2000:]
+        time.sleep(0.002)
 
 
 def send(method, path, token="", body=None, headers={}):
