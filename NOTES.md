@@ -43,7 +43,8 @@
   disk comes back online, and before it's shown as `retired`. An offline disk has none. Lost records
   aren't rebuilt from them.
 - The server looks at each disk every 10 s, and before it uses or shows it. An absence between two
-  looks is noticed only if the disk's folder or directory has been replaced or renamed.
+  looks is noticed only if the disk's folder or directory has been replaced or renamed. A file that's
+  made or removed beside the folder looks the same, so the strays are then counted and logged again.
 - Stray bytes take up room for uploads, for moves and in the plan. A disk that they have overfilled
   takes no copy, and one that's being written there is cut short, with 507 for an upload.
 - A stray isn't a copy until it's taken. The store erases none, unless a move is replacing it with a
@@ -58,6 +59,8 @@
   intact copy, trying marked ones last, so only a scrub is sure to read them all.
 - A copy isn't marked for a failure that's the server's own, such as too many open files. A scrub
   counts it as `skipped`, like one that was moved, replaced or went offline as it failed.
+- A damaged copy is marked whatever else happens in its disk's directory, and even if the disk was
+  away for a while during the read. One that failed only because the disk was away isn't.
 - If DATA can't be written, a mark is logged but not made. A scrub or a move then tries again.
 - A damaged copy that has grown takes up room at the size that it was found with, though `used`
   shows its file's size.

@@ -55,8 +55,21 @@ pub fn Inspection.report(self, failure: io.Error) -> Bool {
   if failure.reason is :canceled { return false }
   logging.warn("can't read a copy", [("file", "{@file_id}"), ("why", "{failure}")])
 
-  was_online = @mount is not none and volumes.mount_of(@disk) == @mount
-  was_online and not failure.reason.is_transient() and @submit(:damaged)
+  @is_to_blame(failure) and @submit(:damaged)
+}
+
+// Wrong bytes are the copy's own fault. Any other failure could come of its disk's having been away
+// for a moment, so unless that's ruled out, the copy has to fail again.
+fn Inspection.is_to_blame(self, failure: io.Error) -> Bool {
+  mount = @mount else return false
+  if failure.reason.is_transient() { return false }
+  is_certain = match failure.reason {
+    :changed => true
+    :missing | :not_folder => false  // An absence may be too short to change the directory's time.
+    else => volumes.mount_of(@disk) == mount
+  }
+
+  (is_certain or volumes.fails_in_place(@disk, @file_id)) and volumes.has_same_folder(@disk, mount)
 }
 
 // Reads a copy through, and records what it finds. Returns none if that says nothing of the copy.

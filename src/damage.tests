@@ -74,7 +74,7 @@ test "downloads that find the same damage at once count it once" {
 
 type Meanwhile = nothing_else | moved | deleted | offline | offline_and_back
 
-test "a copy that decays as it's sent is marked, unless it has left or gone offline meanwhile" {
+test "a copy that decays as it's sent is marked, unless it has left or is offline by then" {
   (meanwhile, size) = (each(Meanwhile.all), 1 << 20)
   with_server(() => {
     olga = with_disks([("a1", size), ("b1", size)])
@@ -99,7 +99,8 @@ test "a copy that decays as it's sent is marked, unless it has left or gone offl
     if meanwhile is :offline | :offline_and_back { unmount("a1") }
     if meanwhile is :offline_and_back { mount("a1") }
     expect rest_of_download("slow").size < size
-    expect of_each_disk(olga, "damage_found")[0] == if meanwhile is :nothing_else { 1 } else { 0 }
+    is_there = meanwhile is :nothing_else | :offline_and_back
+    expect of_each_disk(olga, "damage_found")[0] == if is_there { 1 } else { 0 }
   })
 }
 

@@ -142,6 +142,7 @@ fn download(caller: SignedIn<Text>, edit out: http.Stream, request: Request, id:
   claim never uses files except [
     volumes.mount_of,
     volumes.size_of,
+    volumes.fails_in_place,
     volumes.open_copy,
     volumes.read_checked,
     http.Stream.send_file,

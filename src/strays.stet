@@ -99,7 +99,7 @@ fn count(disk: Str) -> Presence {
     return :uncounted
   }
 
-  if volumes.mount_of(disk) != mount { return :uncounted }  // It may have missed some.
+  if not volumes.has_same_folder(disk, mount) { return :uncounted }  // It may have missed some.
   for name, size in sizes {
     logging.warn("found a stray", [("disk", "{disk}"), ("file", "{name}"), ("bytes", "{size}")])
     if not tasks.yield_now() { return :uncounted }

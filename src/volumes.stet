@@ -58,8 +58,8 @@ pub fn prepare(disk: Str) {
   io.make_folders(folder_of(disk))
 }
 
-// Stays the same while a disk stays in place, whatever is written to its folder. A new one shows
-// that the disk has been away, even if nobody looked meanwhile.
+// If it's the same as before, the disk has stayed in place, whatever was written to its folder. If
+// not, the disk may have been away, or something may just have made a file beside its folder.
 pub type Mount { device: Int, inode: Int, directory_changed: system.FileTime }
 
 // It's none if the disk is offline. So is one that can't even be looked at, as after a hardware
@@ -71,11 +71,17 @@ pub fn mount_of(disk: Str) -> Mount? {
   Mount { device: folder.device, inode: folder.inode, directory_changed: directory.changed }
 }
 
+// Whether the disk has the folder that it had then, though it may have been away meanwhile.
+pub fn has_same_folder(disk: Str, then: Mount) -> Bool {
+  mount_of(disk) is some(now) and now.device == then.device and now.inode == then.inode
+}
+
 pub fn is_online(disk: Str) -> Bool { mount_of(disk) is not none }
 
 pub fn offline_among(disks: [Text]) -> List<Text> { disks.filter(disk => not is_online(disk)) }
 
-// The size of each file in a disk's folder, at any depth, by its path from there.
+// The size of each file in a disk's folder, at any depth, by its path from there. It holds the
+// folder open, so it misses nothing if that's renamed meanwhile.
 pub fn sizes_on(disk: Str, except: fn(Str) -> Bool) -> Map<Text, Size> {
   var sizes = Map<Text, Size>()
   file_trees.walk_in(io.Folder.open_to_read(folder_of(disk)), entry => {
@@ -235,6 +241,17 @@ pub fn open_copy(disk: Str, file_id: Str, size: Size) -> io.File {
   file = io.open(path_of(disk, file_id))
   if file.size() != size { fail file.error(:changed) }
   file
+}
+
+// Whether a copy can't be read to its end even with its folder held open, which no renaming of the
+// folder or its directory can cause.
+pub fn fails_in_place(disk: Str, file_id: Str) -> Bool {
+  folder = io.Folder.open_to_read(folder_of(disk)) catch e { return e.reason is :denied }
+  folder.open(file_id).read_with(_ => {}) catch e {
+    return e.reason is not :canceled and not e.reason.is_transient()
+  }
+
+  false
 }
 
 // How many bytes are in a copy's place. It's none if there's no file there that can be measured.
