@@ -118,6 +118,22 @@ test "a disk takes no copy, and isn't retired, until its strays can be counted" 
   })
 }
 
+test "a disk that's in place with a stray isn't retired, whatever keeps it from being looked at" {
+  (is_folder, is_restarted) = (each(false, true), each(false, true))
+  locked: Path = if is_folder { "disks/a1/copies-of-a1" } else { "disks/a1" }
+  with_server(() => {
+    olga = with_disks([("a1", 100)])
+    write_file(copy_path("a1", "junk"), "abc")
+    expect olga.post("/disks/a1/retire", "").int_at("strays") == 1
+    file_details.chmod(locked, 0)
+    if is_restarted { start([]) }
+    expect statuses(olga) == ["draining"]
+
+    file_details.chmod(locked, 0o700)
+    expect statuses(olga) == ["draining"] and figures(olga, 0) == [0, 1, 3]
+  })
+}
+
 // Runs a scene in which the restored records have Ann's file on a1 and b1, and the mover paused,
 // though the file has since moved off the disks that are `drained`.
 fn with_forgotten_moves(drained: [Str], scene: fn(TestClient, TestClient, Str)) {

@@ -1,5 +1,6 @@
 #!/usr/bin/env python3
 """Checks that the built server's replies are true, or else 503, while it's short of open files."""
+import contextlib
 import http.client
 import json
 import os
@@ -64,8 +65,75 @@ def check_under_stalled_uploads(server, olga):
     check(is_short=False)
 
 
+@contextlib.contextmanager
+def sparing(server, count):
+    """Lets the server open only this many more files."""
+    limit = sorted(set(range(OPEN_FILES)) - open_files(server))[count]
+    resource.prlimit(server.pid, resource.RLIMIT_NOFILE, (limit, OPEN_FILES))
+    yield
+    resource.prlimit(server.pid, resource.RLIMIT_NOFILE, (OPEN_FILES, OPEN_FILES))
+
+
+def check_every_route(server, olga, ann, hello):
+    send("POST", "/plan/pause", olga)
+    send("POST", "/disks/a1/retire", olga)
+    call("POST", "/disks", olga, name="d1", enclosure="d", capacity=10**9)
+    requests = [
+        (olga, "GET", "/disks"),
+        (olga, "POST", "/disks/c1/retire"),
+        (olga, "POST", "/disks/b1/reinstate"),
+        (olga, "PATCH", "/disks/c1", '{"enclosure": "c"}'),
+        (olga, "GET", "/plan"),
+        (olga, "GET", "/risks"),
+        (ann, "GET", "/files"),
+        (ann, "GET", f"/files/{hello}"),
+        (ann, "GET", f"/files/{hello}/content"),
+    ]
+
+    early = http.client.HTTPConnection(*ADDRESS, timeout=60)
+    truths = [ask(early, *request) for request in requests]
+    assert all(status == 200 for status, _ in truths), truths
+
+    def check_all():
+        for request, truth in zip(requests, truths):
+            reply = ask(early, *request)
+            assert reply == truth or reply[0] == 503, (request[1:], reply)
+
+    for count in range(4):
+        for needs_counting in [False, True]:
+            if needs_counting:
+                os.utime("disks/c1")
+                os.utime("disks/d1")
+
+            with sparing(server, count):
+                check_all()
+
+        # There's room, so this mustn't be 507.
+        with sparing(server, count):
+            status, body = ask(early, ann, "POST", "/files?name=more", "more")
+        assert status in [201, 503], (status, body)
+        if status == 201:
+            assert ask(early, ann, "DELETE", f"/files/{json.loads(body)['id']}")[0] == 204
+        wait_for(lambda: ask(early, *requests[0]) == truths[0])
+
+    assert [ask(early, *request) for request in requests] == truths
+
+    # Nor does a mover or a scrub that's short of files leave anything untrue on record.
+    for count in range(2):
+        with sparing(server, count):
+            for path in ["/scrub", "/plan/resume", "/plan/pause"]:
+                assert ask(early, olga, "POST", path)[0] < 300
+                time.sleep(0.3)
+
+        assert b"no_good_copy" not in ask(early, olga, "GET", "/plan")[1]
+        assert json.loads(ask(early, olga, "GET", "/risks")[1])["count"] == 0
+
+    send("POST", "/plan/resume", olga)
+    wait_for(lambda: call("GET", "/disks", olga)["disks"][0]["status"] == "retired")
+
+
 def main():
-    for disk in ["a1", "b1", "c1"]:
+    for disk in ["a1", "b1", "c1", "d1"]:
         os.makedirs(f"disks/{disk}")
 
     resource.setrlimit(resource.RLIMIT_NOFILE, (OPEN_FILES, OPEN_FILES))
@@ -79,8 +147,10 @@ def main():
         send("POST", "/disks/c1/retire", olga)
         open("disks/c1/copies-of-c1/stray", "w").close()
         os.utime("disks/c1")
-        upload(ann, "hello", b"hello")
+        hello, _ = upload(ann, "hello", b"hello")
         check_under_stalled_uploads(server, olga)
+        wait_for(lambda: call("GET", "/disks", olga)["disks"][0]["used"] == 5)
+        check_every_route(server, olga, ann, hello)
     finally:
         server.kill()
 
