@@ -52,7 +52,10 @@
   so the stray is gone even if the move then fails and is tried again. An operator removes any that
   no scrub takes by hand, and restarts.
 - A disk whose folder can't be read through takes no copy, and isn't `retired`, until it can or
-  it's unmounted. The log says why, and the plan treats it as offline.
+  it's unmounted. The log says why, and the plan treats it as offline. One whose folder can't even be
+  looked for, as after a hardware fault, is shown as offline, and isn't `retired` until then either.
+- While the server has too many open files to look at the disks, a request that needs to gets 503. The
+  code `not_shown` means that a change to a disk was made. A move then fails with `copy_failed`.
 - A capacity can't be lowered below what the disk holds, counting its strays.
 - An upload needs a Content-Length. An upload or a download may last two hours.
 - A copy counts as `good` until something finds otherwise. A download or a move stops at the first

@@ -9,7 +9,7 @@ import server/work_queue
 import ./state { State, StoredFile, database }
 import ./volumes { Digest, Mount }
 
-// How a copy stood just before it was opened.
+// How a copy stood just before it was opened. It has no `mount` unless its disk was seen in place.
 pub type Inspection {
   pub readonly file_id: Text,
   pub readonly disk: Text,
@@ -35,7 +35,7 @@ pub fn inspect(file_id: Str, disk: Str) -> Inspection? {
     disk,
     edition: state.edition_of(file_id, disk),
     was_marked: file.damaged.has(disk),
-    mount: volumes.mount_of(disk),
+    mount: volumes.mount_of(disk) catch _ { none },
   }
 }
 
@@ -55,7 +55,7 @@ pub fn Inspection.report(self, failure: io.Error) -> Bool {
   if failure.reason is :canceled { return false }
   logging.warn("can't read a copy", [("file", "{@file_id}"), ("why", "{failure}")])
 
-  @is_to_blame(failure) and @submit(:damaged)
+  (@is_to_blame(failure) catch _ { false }) and @submit(:damaged)
 }
 
 // Wrong bytes are the copy's own fault. Any other failure could come of its disk's having been away
@@ -91,6 +91,29 @@ pub fn examine(inspection: Inspection, file: StoredFile) -> Verdict? {
 }
 
 pub type Verdict = intact | damaged
+
+// `no_good_copy` means that each is damaged or offline, and `unsure` that some other reason, such
+// as too many open files, kept one from being checked.
+pub type Search = found(disk: Text) | no_good_copy | unsure
+
+// Reads the file's copies until one matches.
+pub fn find_intact(id: Str, file: StoredFile) -> Search {
+  claim if succeeds and result is :found(source) {
+    any examine(inspection, expected) returned some(:intact) {
+      inspection.disk == source and inspection.file_id == id and expected == file
+    }
+  }
+
+  var is_unsure = false
+  for home in file.marked_last() {
+    inspection = inspect(id, home) else break  // The file has been deleted.
+    verdict = examine(inspection, file)
+    if verdict == :intact { return :found(home) }
+    if verdict is none and (volumes.is_online(home) catch _ { true }) { is_unsure = true }
+  }
+
+  if is_unsure { :unsure } else { :no_good_copy }
+}
 
 pub data Finding { file_id: Text, disk: Text, edition: Int, verdict: Verdict, size_found: Size? }
 

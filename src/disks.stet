@@ -44,7 +44,7 @@ fn view(state: State, name: Str, presence: Presence, is_being_read: Bool) -> Dis
   disk = state.disks.get(name) else panic("disks are never removed")
   copies = state.count_at(name, :kept)
   is_needed = copies > 0 or state.count_at(name, :incoming) > 0 or is_being_read
-  may_have_strays = presence is :uncounted or presence.tally().count > 0
+  may_have_strays = presence is :unreachable | :uncounted or presence.tally().count > 0
   status: Status = if not disk.is_retiring {
     :active
   } else if is_needed or may_have_strays {
@@ -63,7 +63,7 @@ fn view(state: State, name: Str, presence: Presence, is_being_read: Bool) -> Dis
     stray_bytes: presence.tally().bytes,
     damage_found: disk.damage_found,
     status,
-    is_online: presence is not :offline,
+    is_online: presence.is_online(),
   }
 }
 
@@ -77,19 +77,21 @@ spec fn is_safe_to_unplug(state: State, disk: Str) -> Bool {
 
 spec fn has_no_stray(presence: Presence) -> Bool {
   match presence {
-    :offline => true
-    :uncounted => false
+    :absent => true
+    :unreachable | :uncounted => false
     :counted(tally) => tally.count == 0
   }
 }
 
 fn show(names: [Text]) -> List<DiskView> {
-  claim result.size == names.size
+  claim if succeeds { result.size == names.size }
 
   // It goes by the saved records.
-  claim any saved_state.Database<State>.state() returned saved {
-    every shown in result {
-      if saved.is_valid() and shown.status is :retired { is_safe_to_unplug(saved, shown.name) }
+  claim if succeeds {
+    any saved_state.Database<State>.state() returned saved {
+      every shown in result {
+        if saved.is_valid() and shown.status is :retired { is_safe_to_unplug(saved, shown.name) }
+      }
     }
   }
 
@@ -127,7 +129,11 @@ fn is_drained(state: State, name: Str) -> Bool {
 // Adds the disk, as it is now, to the reply to a change. The change can't do that itself, since it
 // can't look at the downloads, and a repeat of the request would be sent an old status.
 fn with_disk(saved: Response, name: Str) -> Response {
-  reply = http.json_of(saved.status, show([name])[0])
+  // To fail after a change would send 500, and say that it's not known whether that was made.
+  reply = http.json_of(saved.status, show([name])[0]) catch _ {
+    http.json(503, `{"error":"not_shown","message":"it was done, but the disk can't be shown now"}`)
+  }
+
   if saved.is_repeat { reply.as_repeat() } else { reply }
 }
 
@@ -135,9 +141,11 @@ data DiskList is Json { disks: List<DiskView> }
 
 fn list(_: Staff<Text>) -> DiskList {
   // The list goes by the saved records.
-  claim any saved_state.Database<State>.state() returned saved {
-    every shown in result.disks {
-      if saved.is_valid() and shown.status is :retired { is_safe_to_unplug(saved, shown.name) }
+  claim if succeeds {
+    any saved_state.Database<State>.state() returned saved {
+      every shown in result.disks {
+        if saved.is_valid() and shown.status is :retired { is_safe_to_unplug(saved, shown.name) }
+      }
     }
   }
 

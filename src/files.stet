@@ -178,6 +178,7 @@ fn download(caller: SignedIn<Text>, edit out: http.Stream, request: Request, id:
     opened = open_to_send(inspection, file, is_whole) catch failure {
       report(inspection, failure)
       if tasks.is_canceled() { fail failure }
+      volumes.fail_if_own(failure)
       continue
     }
 

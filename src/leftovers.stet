@@ -49,7 +49,7 @@ pub fn keep_sweeping() {
 // copies that can never be erased don't hide the rest.
 fn sweep(disk: Str, edit backlog: List<Text>) {
   // This also counts the disk's strays, at a start and when it's back, if no request has yet.
-  is_online = strays.look_at(disk) is not :offline
+  is_online = strays.look_at(disk).is_online() catch _ { false }
   if backlog.is_empty() {
     if is_online { backlog += database.state().files_at(disk, :outgoing) }
     backlog += database.state().files_at(disk, :incoming)
@@ -98,8 +98,10 @@ fn clear(turn: Turn) -> Bool {
 
   var has_failed = false
   for leftover in outgoing {
-    if not volumes.is_online(leftover.disk) or is_being_read(file_id, leftover) { continue }
-    erase(turn, leftover) catch failure {
+    {
+      if not volumes.is_online(leftover.disk) or is_being_read(file_id, leftover) { continue }
+      erase(turn, leftover)
+    } catch failure {
       logging.warn("can't erase a copy", [("file", "{file_id}"), ("why", "{failure}")])
       has_failed = true
     }

@@ -10,7 +10,7 @@ import ./leftovers
 import ./options
 import ./planner { Move }
 import ./readers { Readers }
-import ./state { Fault, Reservation, State, StoredFile, database }
+import ./state { Fault, Reservation, State, database }
 import ./strays
 import ./turns { Turn }
 import ./volumes { ReadBack, Replaced }
@@ -26,7 +26,11 @@ pub const turn_poll_interval = 50ms
 pub fn keep_moving() {
   while not tasks.is_canceled() {
     (version, marks) = (database.state().orders_version, database.state().marks_version)
-    may_have_more = not database.state().is_paused and run_plan(version)
+    may_have_more = (not database.state().is_paused and run_plan(version)) catch failure {
+      logging.warn("can't follow the plan", [("why", "{failure}")])
+      false
+    }
+
     if not may_have_more { wait_for_news(version, marks) }
   }
 }
@@ -142,7 +146,7 @@ fn make_move(turn: Turn, move: Move) -> Bool {
   claim before volumes.erase(held, disk, place) {
     held.file_id == move.file_id
       and volumes.create never called
-      and good_source(id: move.file_id) returned some(_)
+      and damage.find_intact(id: move.file_id) returned :found(_)
       and any saved_state.Database<State>.change<Reservation?>(_, _) returned some(room) {
         room.file_id == move.file_id and room.disk == disk and room.place == place
       }
@@ -157,7 +161,13 @@ fn make_move(turn: Turn, move: Move) -> Bool {
   }
 
   file = database.state().files.get(move.file_id) else return false
-  source = good_source(move.file_id, file) else return give_up(move, :no_good_copy)
+
+  // Any intact copy will do, so a disk that's dead or damaged can still be retired.
+  source = match damage.find_intact(move.file_id, file) {
+    :found(disk) => disk
+    :no_good_copy => return give_up(move, :no_good_copy)
+    :unsure => return give_up(move, :copy_failed)
+  }
 
   survey = strays.survey([move.to])
   if survey.stray_bytes.is_empty() { return false }  // The disk has gone offline.
@@ -220,20 +230,4 @@ fn give_up(move: Move, fault: Fault) -> Bool {
   }
 
   false
-}
-
-// Any intact copy will do, so a disk that's dead or damaged can still be retired.
-fn good_source(id: Str, file: StoredFile) -> Text? {
-  claim if succeeds and result is some(source) {
-    any damage.examine(inspection, expected) returned some(:intact) {
-      inspection.disk == source and inspection.file_id == id and expected == file
-    }
-  }
-
-  for home in file.marked_last() {
-    inspection = damage.inspect(id, home) else break  // The file has been deleted.
-    if damage.examine(inspection, file) == :intact { return home }
-  }
-
-  none
 }

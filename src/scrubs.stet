@@ -104,7 +104,8 @@ fn keep_schedule() {
 }
 
 fn run_batch() {
-  _ = strays.survey(database.state().disks.all().keys())  // After a start, none is counted yet.
+  // After a start, no stray is counted yet. If the server can't look, the copies will be skipped.
+  { _ = strays.survey(database.state().disks.all().keys()) } catch _ {}
   batch = plan_batch() else return
   var found = Totals {}
   for copies in batch.copies.chunks_by(position => position.file_id[..]) {

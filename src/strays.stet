@@ -9,8 +9,11 @@ import ./volumes { Erased, Mount }
 
 pub data Tally { count: Size = 0, bytes: Size = 0 }
 
-// A disk is uncounted if its folder is there, but couldn't be read through.
-pub type Presence = offline | uncounted | counted(Tally)
+// A disk is uncounted if its folder is there, but couldn't be read through. One that's unreachable
+// is offline too, but may be in place.
+pub type Presence = absent | unreachable | uncounted | counted(Tally)
+
+pub fn Presence.is_online(self) -> Bool { self is :uncounted | :counted(_) }
 
 // The strays that are known of. An offline disk has none.
 pub fn Presence.tally(self) -> Tally {
@@ -79,9 +82,10 @@ fn forget_taken(state: State, disk: Str) {
 
 // Returns none if the disk needs counting.
 fn known(disk: Str, is_drained: Bool) -> Presence? {
-  mount = volumes.mount_of(disk) else {
+  sighting = volumes.look_for(disk)
+  :present(mount) = sighting else {
     Counts.forget_disk(disk)
-    return :offline
+    return if sighting is :absent { :absent } else { :unreachable }
   }
 
   forget_taken(database.state(), disk)
@@ -90,11 +94,12 @@ fn known(disk: Str, is_drained: Bool) -> Presence? {
 }
 
 fn count(disk: Str) -> Presence {
-  mount = volumes.mount_of(disk) else return :offline
+  mount = volumes.mount_of(disk) else return :uncounted
 
   // A copy's row is saved before its first byte and outlasts its last. So the records are asked
   // about each name after it's been listed, and before it's measured.
   sizes = volumes.sizes_on(disk, except: name => is_listed(disk, name)) catch e {
+    volumes.fail_if_own(e)
     logging.warn("can't count a disk's strays", [("disk", "{disk}"), ("why", "{e}")])
     return :uncounted
   }

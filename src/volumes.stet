@@ -62,13 +62,36 @@ pub fn prepare(disk: Str) {
 // not, the disk may have been away, or something may just have made a file beside its folder.
 pub type Mount { device: Int, inode: Int, directory_changed: system.FileTime }
 
-// It's none if the disk is offline. So is one that can't even be looked at, as after a hardware
-// fault.
+// A disk is unreachable if the look for its folder failed, as after a hardware fault.
+pub type Sighting = present(Mount) | absent | unreachable
+
+// Fails, as do the functions below that ask whether a disk is there, if the server can't look.
+pub fn look_for(disk: Str) -> Sighting {
+  {
+    folder = io.stat(folder_of(disk)) else return :absent
+    if folder.kind is not :folder { return :absent }
+    directory = file_details.metadata(directory_of(disk), follow: true) else return :absent
+    :present(Mount {
+      device: folder.device,
+      inode: folder.inode,
+      directory_changed: directory.changed,
+    })
+  } catch failure {
+    fail_if_own(failure)
+    :unreachable
+  }
+}
+
+// Fails with 503 if this is the server's own failure, which says nothing of the disk.
+pub fn fail_if_own(failure: io.Error) {
+  if failure.reason is :too_many | :canceled {
+    fail error.unavailable("the server can't look at a disk just now")
+  }
+}
+
+// It's none if the disk is offline.
 pub fn mount_of(disk: Str) -> Mount? {
-  folder = try (io.stat(folder_of(disk)) catch _ { none })
-  if folder.kind is not :folder { return none }
-  directory = try (file_details.metadata(directory_of(disk), follow: true) catch _ { none })
-  Mount { device: folder.device, inode: folder.inode, directory_changed: directory.changed }
+  if look_for(disk) is :present(mount) { mount } else { none }
 }
 
 // Whether the disk has the folder that it had then, though it may have been away meanwhile.

@@ -98,6 +98,7 @@ def check_every_route(server, olga, ann, hello):
         for request, truth in zip(requests, truths):
             reply = ask(early, *request)
             assert reply == truth or reply[0] == 503, (request[1:], reply)
+            assert b'"unreadable"' not in reply[1]
 
     for count in range(4):
         for needs_counting in [False, True]:
@@ -108,10 +109,10 @@ def check_every_route(server, olga, ann, hello):
             with sparing(server, count):
                 check_all()
 
-        # There's room, so this mustn't be 507.
+        # There's room, so this mustn't be 507. It's "unsure" if it's cut short once it's begun.
         with sparing(server, count):
             status, body = ask(early, ann, "POST", "/files?name=more", "more")
-        assert status in [201, 503], (status, body)
+        assert status in [201, 503] or json.loads(body)["error"] == "unsure", (status, body)
         if status == 201:
             assert ask(early, ann, "DELETE", f"/files/{json.loads(body)['id']}")[0] == 204
         wait_for(lambda: ask(early, *requests[0]) == truths[0])
@@ -130,6 +131,13 @@ def check_every_route(server, olga, ann, hello):
 
     send("POST", "/plan/resume", olga)
     wait_for(lambda: call("GET", "/disks", olga)["disks"][0]["status"] == "retired")
+
+    for count in range(4):
+        os.makedirs(f"disks/e{count}")
+        disk = json.dumps({"name": f"e{count}", "enclosure": "e", "capacity": 1})
+        with sparing(server, count):
+            status, body = ask(early, olga, "POST", "/disks", disk)
+        assert status == 503 or json.loads(body).get("is_online"), (status, body)
 
 
 def main():
