@@ -53,7 +53,7 @@ pub fn while_stopped(work: fn()) {
   start([])
 }
 
-fn copy_folder(from: Path, to: Path) {
+pub fn copy_folder(from: Path, to: Path) {
   if io.exists(to) { io.remove_tree(to) }
   io.make_folders(to)
   for entry in io.walk(from, _ => true) {

@@ -1,0 +1,126 @@
+// Tests of what becomes of an old or unfinished copy that may be its file's last.
+import tasks
+import server/scenarios { TestClient, checkpoint, kill, start, wait }
+import ./scenes {
+  disks_with, harm, health, mount, of_each_disk, order, unmount, with_disks, with_hello, back_up,
+  restore, bytes_on, copy_folder, send_file, sign_up, with_server,
+}
+import ./scrubs { scrub }
+
+with scenarios
+
+// Takes a disk offline, and has its copies moved to a new one.
+fn replace_disk(operator: TestClient, disk: Str, by: Str) {
+  unmount(disk)
+  order(operator, "/disks/{disk}/retire")
+  _ = with_disks([(by, 100)])
+  order(operator, "/plan/resume")
+  wait(5s)
+}
+
+// The `status`, `used`, `strays` and `stray_bytes` of the disk at this place in the list.
+fn standing(operator: TestClient, at: Int) -> Text {
+  listed = operator.get("/disks")
+  figures = ["used", "strays", "stray_bytes"].map(field => listed.json_at("disks.{at}.{field}"))
+  "{listed.text_at("disks.{at}.status")} {figures.join(" ")}"
+}
+
+type Loss = marked | changed | offline
+
+test "a retired disk that comes back keeps a lost file's last copy, for a scrub to take back" {
+  loss = each(Loss.all)
+  with_hello((olga, ann, id) => {
+    replace_disk(olga, "a1", by: "c1")
+    for disk in ["b1", "c1"] {
+      if loss is :offline { unmount(disk) } else { harm(disk, id, :changed) }
+    }
+
+    if loss is :marked { expect scrub(olga) == [2, 2, 0, 0] }
+    since = checkpoint()
+    mount("a1")
+    wait(15s)
+    expect disks_with(id, "hello") == ["a1"] and standing(olga, 0) == "draining 0 1 5"
+    expect since.log_lines().count(line => line.contains("stray") and line.contains(id)) == 1
+    kill()
+    start([])
+    wait(15s)
+    expect disks_with(id, "hello") == ["a1"] and standing(olga, 0) == "draining 0 1 5"
+
+    order(olga, "/disks/a1/reinstate")
+    if loss is :offline { order(olga, "/disks/c1/retire") }
+    _ = scrub(olga)
+    expect ann.get("/files/{id}/content").body == "hello"
+    if loss is :offline { mount("b1") }
+    wait(5s)
+    expect health(ann, id) == "good good 2" and of_each_disk(olga, "strays") == [0, 0, 0]
+  })
+}
+
+type Needless = one_is_intact | deleted | cut_short
+
+test "an old copy that can't be its file's last is erased" {
+  why = each(Needless.all)
+  with_hello((olga, ann, id) => {
+    replace_disk(olga, "a1", by: "c1")
+    harm("c1", id, :changed)
+    if why is not :one_is_intact { harm("b1", id, :changed) }
+    if why is :deleted { expect ann.delete("/files/{id}").status() == 204 }
+    mount("a1")
+    if why is :cut_short { harm("a1", id, :cut_short) }
+    wait(15s)
+    expect bytes_on("a1") == 0 and standing(olga, 0) == "retired 0 0 0"
+  })
+}
+
+test "a backup that shows a file's last copies as given up doesn't have them erased" {
+  with_hello((olga, ann, id) => {
+    replace_disk(olga, "a1", by: "c1")
+    replace_disk(olga, "b1", by: "d1")
+    back_up()
+    for disk in ["a1", "b1"] { mount(disk) }
+    wait(15s)
+    expect of_each_disk(olga, "used") == [0, 0, 5, 5]
+    for disk in ["a1", "b1"] { order(olga, "/disks/{disk}/reinstate") }
+    for disk in ["c1", "d1"] { order(olga, "/disks/{disk}/retire") }
+    wait(15s)
+    expect of_each_disk(olga, "used") == [5, 5, 0, 0]
+
+    restore()
+    wait(15s)
+    expect disks_with(id, "hello") == ["a1", "b1"]
+    for at in 0..2 { expect standing(olga, at) == "draining 0 1 5" }
+
+    for path in ["/plan/pause", "/disks/a1/reinstate", "/disks/b1/reinstate"] { order(olga, path) }
+    expect scrub(olga) == [2, 2, 0, 0] and health(ann, id) == "good good 2"
+    expect of_each_disk(olga, "used") == [5, 5, 0, 0]
+    expect ann.get("/files/{id}/content").body == "hello"
+  })
+}
+
+const large = "#".repeat(4 << 20)
+
+test "a backup from the middle of a move doesn't have the finished copy erased" {
+  is_restored = each(true, false)
+  with_server(() => {
+    olga = with_disks([("a1", large.size)])
+    start(["COPIES=1"])
+    ann = sign_up("ann")
+    id = send_file(ann, "x", large).text_at("id")
+    order(olga, "/disks/a1/retire")
+    _ = with_disks([("b1", large.size)])
+    while bytes_on("b1") == 0 { _ = tasks.sleep(100us) }
+    kill()
+    copy_folder("data", "backup")
+    start([])
+    wait(70s)
+    expect disks_with(id, large) == ["b1"] and standing(olga, 1) == "active {large.size} 0 0"
+    if not is_restored { return }
+
+    restore()
+    wait(15s)
+    expect disks_with(id, large) == ["b1"] and standing(olga, 1) == "active 0 1 {large.size}"
+    _ = scrub(olga)
+    expect ann.get("/files/{id}/content").body == large
+    expect standing(olga, 1) == "active {large.size} 0 0"
+  })
+}
