@@ -1,11 +1,12 @@
 // Tests of what becomes of an old or unfinished copy that may be its file's last.
+import random
 import tasks
-import server/scenarios { TestClient, checkpoint, kill, start, wait }
+import server/scenarios { TestClient, checkpoint, kill, read_file, start, wait, write_file }
 import ./scenes {
   disks_with, harm, health, mount, of_each_disk, order, unmount, with_disks, with_hello, back_up,
   restore, bytes_on, copy_folder, send_file, sign_up, with_server,
 }
-import ./scrubs { scrub }
+import ./scrubs { begin, scrub }
 
 with scenarios
 
@@ -122,5 +123,66 @@ test "a backup from the middle of a move doesn't have the finished copy erased" 
     _ = scrub(olga)
     expect ann.get("/files/{id}/content").body == large
     expect standing(olga, 1) == "active {large.size} 0 0"
+  })
+}
+
+const names: List<Text> = ["a1", "b1", "c1", "d1"]
+
+type Step = unplug | plug_in | retire | reinstate | damage | scrub | crash_and_back_up | restore
+
+// Where a disk's copies are, whether it's plugged in or not.
+fn folder_of(disk: Str, unplugged: [Text]) -> Text {
+  if unplugged.has(disk) { "disks/unmounted-{disk}" } else { "disks/{disk}/copies-of-{disk}" }
+}
+
+fn intact_copies(id: Str, unplugged: [Text]) -> List<Text> {
+  names
+    .flat_map(disk => ["", ".new"].map(suffix => "{folder_of(disk, unplugged)}/{id}{suffix}"))
+    .filter(path => read_file(path) == "hello")
+}
+
+test "no run of restarts, restores and returning disks erases a file's last intact copy" (
+  seed: u64,
+) {
+  set_time_limit(5m)
+  with_hello((olga, ann, id) => {
+    replace_disk(olga, "a1", by: "c1")
+    _ = with_disks([("d1", 100)])
+    back_up()
+    var rng = random.new(seed), unplugged: List<Text> = ["a1"]
+    for _ in 0..30 {
+      disk = names[rng.below(4)]
+      match Step.all[rng.below(Step.all.size)] {
+        :unplug => if not unplugged.has(disk) {
+          unmount(disk)
+          unplugged.push(disk)
+        }
+        :plug_in => while unplugged.pop() is some(away) { mount(away) }
+        :retire => order(olga, "/disks/{disk}/retire")
+        :reinstate => order(olga, "/disks/{disk}/reinstate")
+        :damage => {
+          // It takes each copy that the file counts on, unless no other is intact.
+          shown = ann.get("/files/{id}")
+          kill()  // Otherwise a copy could decay between its check and the erasing of another.
+          for i in 0..2 {
+            path = "{folder_of(shown.text_at("copies.{i}.disk"), unplugged)}/{id}"
+            if intact_copies(id, unplugged) != [path] { write_file(path, "jello") }
+          }
+
+          start([])
+        }
+        :scrub => begin(olga)
+        :crash_and_back_up => {
+          wait(1ms * rng.below(60))
+          kill()
+          copy_folder("data", "backup")
+          start([])
+        }
+        :restore => restore()
+      }
+
+      if rng.below(2) == 0 { wait(12s) }
+      expect not intact_copies(id, unplugged).is_empty()
+    }
   })
 }
