@@ -1,8 +1,8 @@
 # Notes
 
 ## Open questions
-- Should a scrub take a stray that would put its disk's `used` over its capacity? For now it stays a
-  stray, since no disk may exceed its capacity. Raise the capacity, and scrub again.
+- Should a scrub take back a repair's `ID.new` that has become a stray? That would mean renaming it,
+  which rule 11 forbids. For now it stays untouched, and README.md says how to put it in by hand.
 
 ## Rules that must always hold
 1. Two copies of my file in one enclosure never count as two, and no copy is put in an enclosure
@@ -15,11 +15,14 @@
 5. When I retire a disk, each file on it is either moved or reported to me.
 6. No other member can read or delete my files, and only an operator can change the disks.
 7. A download that completes with 200 gives me exactly what I uploaded.
-8. No file or download depends on a disk that's shown as `retired`, and it has no known stray.
+8. No file or download depends on a disk that's shown as `retired`, and if it's in place, it has no
+   stray on it.
 9. `protection` never counts a copy that's known to be damaged or offline, and every file that falls
    short is in my list of risks.
 10. A stray becomes a copy of my file only after it has been read through and matched.
 11. A scrub never changes or erases a stray, even if the server is killed while it takes one.
+12. Restarting, restoring a backup or plugging a disk back in never erases the last intact copy of a
+    file that's in my list.
 
 ## Other rules
 - A file has two copies, unless the operator sets COPIES. An upload that can't have them all, each
@@ -85,6 +88,10 @@
   is retired meanwhile is accepted, and then moved.
 - A copy that's been given up keeps its room until it's erased, which waits for its downloads to
   end and its disk to be online. So a retired disk that's dead still shows some use.
+- An old or unfinished copy that has had to wait, even just for a download, is checked like one on a
+  disk that has come back (README.md), paused or not. That check marks the damage that it finds. If
+  the server is short of open files, the copy goes on waiting.
+- Each disk is swept every 10 s, and less often if it keeps refusing to erase large copies.
 - A retiring disk stays `draining` while it has any stray, or any download reads from it, even of a
   file since deleted. A copy that's only waiting to be erased doesn't hold it up.
 - A change to a disk that's repeated with its idempotency key isn't made again, but its reply shows
@@ -116,7 +123,8 @@
   running changes nothing.
 - By rule 1, a stray isn't taken in an enclosure where the file has another copy, even a marked or
   offline one. Nor is a symbolic link, or a stray that changes or goes away while it's read. Other
-  strays that overfill its disk don't stop it.
+  strays that overfill its disk don't stop it, but none is taken that would put `used` over the
+  capacity.
 - A file that has a stray isn't moved while a scrub is at it, and the scrub waits for a move that's
   under way. A mover that gets to the file first, or between two batches, repairs it as usual.
 - A stray that's taken just before a kill counts as an intact copy if its batch is done again.

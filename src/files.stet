@@ -241,6 +241,6 @@ fn delete(caller: SignedIn<Text>, request: Request, id: Str) -> Response {
     http.empty(204)
   })
 
-  leftovers.clear_if_idle(id)
+  _ = leftovers.clear_if_idle(id)
   response
 }

@@ -123,16 +123,17 @@ fn plan_moves() -> List<Move> {
 
 // A move that fails leaves the file as it was, for the next plan.
 fn try_move(move: Move) -> Bool {
-  // After a crash, a repair would otherwise lose a minute to its own leftovers or to their sweep.
-  is_repair = move.cause is :damaged
-  if is_repair { leftovers.clear_if_idle(move.file_id) }
+  // After a crash, a move would otherwise lose a minute to its own leftovers or to their sweep.
+  has_leftovers = not database.state().disks_with_leftovers(move.file_id).is_empty()
+  if has_leftovers { _ = leftovers.clear_if_idle(move.file_id) }
+  will_wait = has_leftovers or move.cause is :damaged
   loop {
     moved = leftovers.with_turn(move.file_id, turn => make_move(turn, move)) catch failure {
       logging.warn("can't move a copy", [("file", "{move.file_id}"), ("why", "{failure}")])
       return false
     }
 
-    if moved is not none or not is_repair { return moved == true }
+    if moved is not none or not will_wait { return moved == true }
     if tasks.sleep(turn_poll_interval) is not :woke { return false }
   }
 }

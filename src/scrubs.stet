@@ -160,7 +160,7 @@ fn check_file(number: Int, copies: [Position], edit found: Totals) -> Bool {
   if strays.holders_of(id).is_empty() {
     return check_copies(number, copies, edit found, (seen, _) => {
       if not database.state().is_current(id, seen.disk, seen.edition) {
-        leftovers.clear_if_idle(id)
+        _ = leftovers.clear_if_idle(id)
       }
     })
   }

@@ -6,9 +6,10 @@ import server/store
 import ./turns { Turn }
 import ./volumes { Digest, ReadBack, Replaced }
 
-// A copy's row is saved before its first byte is written, and removed after its last is gone, so
-// the rows cover whatever a crash leaves on a disk. Bytes are written only to an incoming copy, and
-// erased only from an outgoing one. A kept one has the hash of what was read back from it.
+// A copy's row is saved before its first byte is written, and removed after its last is gone or as
+// it becomes a stray, so the rows cover whatever a crash leaves on a disk. Bytes are written only
+// to an incoming copy, and erased only from an outgoing one. A kept one has the hash of what was
+// read back from it.
 pub type Stage = incoming | kept(Digest) | outgoing
 
 // A stage without what it holds.

@@ -589,6 +589,13 @@ spec fn is_outgoing(copies: Copies, file_id: Str, leftover: Leftover) -> Bool {
     and (if leftover.place is :own { stored.stage is :outgoing } else { stored.spare is :outgoing })
 }
 
+// The disks that have a copy or a spare of this file that it doesn't count on.
+pub fn State.disks_with_leftovers(self, file_id: Str) -> List<Text> {
+  @copies.all().under(file_id).to_list().filter_map(((key, stored)) => {
+    if stored.stage is :kept(_) and stored.spare is :unused { none } else { copy key.1 }
+  })
+}
+
 // Gives up a file's incoming copies and any upload that they're for, and returns what's outgoing.
 // A copy that has a spare waits until that's gone, since they share a row.
 pub fn State.discard_incoming(edit self, turn: Turn) -> List<Leftover> {
@@ -625,18 +632,28 @@ pub fn State.release(edit self, erased: Erased) {
   claim @copies.differs_only_at(old @copies, (erased.file_id, erased.disk))
   claim if erased.place is :own { @copies.row((erased.file_id, erased.disk)) is none }
 
-  key = (erased.file_id, erased.disk)
+  @remove_leftover(erased.file_id, Leftover { disk: erased.disk, place: erased.place })
+}
+
+// Stops listing an outgoing copy or spare whose bytes stay, which makes it a stray. It does nothing
+// if the file has been deleted meanwhile.
+pub fn State.set_aside(edit self, turn: Turn, leftover: Leftover) {
+  if @files.has(turn.file_id) { @remove_leftover(turn.file_id, leftover) }
+}
+
+fn State.remove_leftover(edit self, file_id: Str, leftover: Leftover) {
+  key: (Text, Text) = (file_id, leftover.disk)
   var stored = @copies.get(key) else return  // An earlier try was saved after all.
-  match erased.place {
+  match leftover.place {
     :own => {
-      if stored.stage is not :outgoing { panic("only an outgoing copy is erased") }
-      if stored.spare is not :unused { panic("its spare is erased first") }
+      if stored.stage is not :outgoing { panic("only an outgoing copy is dropped") }
+      if stored.spare is not :unused { panic("its spare is dropped first") }
       @copies.remove(key)
     }
     :spare => {
       if stored.spare is :unused { return }
       stored.release_spare()
-      if @is_unmarked(erased.file_id, erased.disk) { stored.set_excess(0) }  // It was replaced.
+      if @is_unmarked(file_id, leftover.disk) { stored.set_excess(0) }  // It was replaced.
       @copies.put(key, stored)
     }
   }

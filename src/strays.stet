@@ -26,12 +26,12 @@ pub fn look_at(disk: Str, is_drained: Bool = false) -> Presence {
   if known(disk, is_drained) is some(presence) { return presence }
 
   // Whoever else needs the count waits for it, and doesn't make another.
-  slots.run_when_free(
-    "strays of {disk}",
-    () => 1,
-    forever,
-    () => known(disk, is_drained) else count(disk),
-  ) else :uncounted
+  in_counting_slot(disk, () => known(disk, is_drained) else count(disk)) else :uncounted
+}
+
+// Returns none if the task is canceled first.
+fn in_counting_slot<R>(disk: Str, work: fn() -> R fails error.Error) -> R? fails error.Error {
+  slots.run_when_free("strays of {disk}", () => 1, forever, work)
 }
 
 // The stray bytes on each disk that's online and counted. No other may take a copy. Only `survey`
@@ -54,7 +54,7 @@ pub fn survey(disks: [Text]) -> Survey {
 pub fn check_room(disk: Str) {
   state = database.state()
   stored = state.disks.get(disk) else panic("disks are never removed")
-  forget_taken(state, disk)
+  catch_up(state, disk)
   if stored.used + Counts.bytes_on(disk) + state.excess_on(disk) > stored.capacity {
     fail error.new(507, "a disk turned out to have too little room", code: "no_room")
   }
@@ -71,13 +71,36 @@ pub fn holders_of(file_id: Str) -> List<Text> { Counts.holders_of(file_id) }
 // Called before a change that may take this stray. It stops counting once the records show that,
 // so that its bytes are never left out, nor counted twice while that change's task catches up.
 pub fn expect_taken(disk: Str, file_id: Str) {
-  forget_taken(database.state(), disk)
+  catch_up(database.state(), disk)
   Counts.set_offered(disk, file_id)
 }
 
-fn forget_taken(state: State, disk: Str) {
-  file_id = Counts.offered_on(disk) else return
-  if state.counts_on(file_id, disk) { Counts.forget_file(disk, file_id) }
+// Runs a change that may drop this name from the disk's records. In the same way, it counts as a
+// stray once they show that. No count runs meanwhile, since one could miss it.
+pub fn add(disk: Str, name: Str, size: Size, change: fn() fails error.Error) {
+  _ = in_counting_slot(disk, () => {
+    catch_up(database.state(), disk)
+    Counts.set_coming(disk, name, size)
+    change()
+    catch_up(database.state(), disk)
+    true
+  })
+}
+
+// Brings a disk's count into line with what the records show of those two kinds of change.
+fn catch_up(state: State, disk: Str) {
+  if Counts.offered_on(disk) is some(file_id) and state.counts_on(file_id, disk) {
+    Counts.forget_file(disk, file_id)
+  }
+
+  name = Counts.coming_to(disk) else return
+  if not is_listed(state, disk, name) and Counts.add_coming(disk, name) is some(size) {
+    log_stray(disk, name, size)
+  }
+}
+
+fn log_stray(disk: Str, name: Str, size: Size) {
+  logging.warn("found a stray", [("disk", "{disk}"), ("file", "{name}"), ("bytes", "{size}")])
 }
 
 // Returns none if the disk needs counting.
@@ -88,7 +111,7 @@ fn known(disk: Str, is_drained: Bool) -> Presence? {
     return if sighting is :absent { :absent } else { :unreachable }
   }
 
-  forget_taken(database.state(), disk)
+  catch_up(database.state(), disk)
   tally = try Counts.tally_of(disk, mount)
   if is_drained and tally.count == 0 { none } else { :counted(tally) }
 }
@@ -98,7 +121,7 @@ fn count(disk: Str) -> Presence {
 
   // A copy's row is saved before its first byte and outlasts its last. So the records are asked
   // about each name after it's been listed, and before it's measured.
-  sizes = volumes.sizes_on(disk, except: name => is_listed(disk, name)) catch e {
+  sizes = volumes.sizes_on(disk, except: name => is_listed(database.state(), disk, name)) catch e {
     volumes.fail_if_own(e)
     logging.warn("can't count a disk's strays", [("disk", "{disk}"), ("why", "{e}")])
     return :uncounted
@@ -106,7 +129,7 @@ fn count(disk: Str) -> Presence {
 
   if not volumes.has_same_folder(disk, mount) { return :uncounted }  // It may have missed some.
   for name, size in sizes {
-    logging.warn("found a stray", [("disk", "{disk}"), ("file", "{name}"), ("bytes", "{size}")])
+    log_stray(disk, name, size)
     if not tasks.yield_now() { return :uncounted }
   }
 
@@ -115,8 +138,7 @@ fn count(disk: Str) -> Presence {
   :counted(tally)
 }
 
-fn is_listed(disk: Str, name: Str) -> Bool {
-  state = database.state()
+fn is_listed(state: State, disk: Str, name: Str) -> Bool {
   file_id = name.strip_suffix(volumes.spare_suffix) else return state.copies.has((name, disk))
   state.copies.get((file_id, disk)) is some(stored) and stored.spare is not :unused
 }
@@ -130,6 +152,9 @@ locked port Counts = CountsByDisk {
   forget_file,
   set_offered,
   offered_on,
+  set_coming,
+  coming_to,
+  add_coming,
   tally_of,
   bytes_on,
   holders_of,
@@ -137,14 +162,20 @@ locked port Counts = CountsByDisk {
 
 default Counts = CountsByDisk {}
 
-// `offered` has the last stray on each disk that a scrub set about taking.
-type CountsByDisk { by_disk: Map<Text, Count> = Map(), offered: Map<Text, Text> = Map() }
+// `offered` has the last stray on each disk that a scrub set about taking, and `coming` the name
+// and size of a leftover that's about to become one.
+type CountsByDisk {
+  by_disk: Map<Text, Count> = Map(),
+  offered: Map<Text, Text> = Map(),
+  coming: Map<Text, (Text, Size)> = Map(),
+}
 
 fn CountsByDisk.put(edit self, disk: Str, take found: Count) { @by_disk[disk] = found }
 
 fn CountsByDisk.forget_disk(edit self, disk: Str) { @by_disk.swap_remove(disk) }
 
 fn CountsByDisk.forget_file(edit self, disk: Str, name: Str) {
+  if @coming_to(disk) == name { @coming.swap_remove(disk) }
   edit found = @by_disk.get(disk) else return
   if found.sizes.swap_remove(name) is some(size) { found.bytes -= size }
 }
@@ -152,6 +183,25 @@ fn CountsByDisk.forget_file(edit self, disk: Str, name: Str) {
 fn CountsByDisk.set_offered(edit self, disk: Str, name: Str) { @offered[disk] = name }
 
 fn CountsByDisk.offered_on(self, disk: Str) -> Text? { @offered.get(disk) }
+
+fn CountsByDisk.set_coming(edit self, disk: Str, name: Str, size: Size) {
+  @coming[disk] = (name, size)
+}
+
+fn CountsByDisk.coming_to(self, disk: Str) -> Text? { @coming.get(disk)?.0 }
+
+// Returns its size, unless another task has got here first.
+fn CountsByDisk.add_coming(edit self, disk: Str, name: Str) -> Size? {
+  (coming, size) = try @coming.get(disk)
+  if coming != name { return none }
+  @forget_file(disk, name)
+  if edit @by_disk.get(disk) is some(found) {
+    found.sizes[name] = size
+    found.bytes += size
+  }
+
+  size
+}
 
 fn CountsByDisk.tally_of(self, disk: Str, mount: Mount) -> Tally? {
   found = try @by_disk.get(disk)

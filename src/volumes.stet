@@ -341,6 +341,13 @@ pub fn has_file(disk: Str, file_id: Str, place: Place) -> Bool {
     and stat.kind is not :folder
 }
 
+// Whether there's a file of this size in that place. It fails if the disk is offline, even for a
+// moment, so that a copy is never taken to be missing for that.
+pub fn has_size(disk: Str, file_id: Str, place: Place, size: Size) -> Bool {
+  stat = io.Folder.open_to_read(folder_of(disk)).stat(name_at(file_id, place)) else return false
+  stat.kind is :file and stat.size == size
+}
+
 // Fails if the disk is offline, since the copy would come back with it.
 pub fn erase(turn: Turn, disk: Str, place: Place) -> Erased {
   claim never uses files except [io.Folder.open_to_edit, io.Folder.remove]
