@@ -1,10 +1,14 @@
 // Tests of what becomes of an old or unfinished copy that may be its file's last.
+import io
 import random
 import tasks
-import server/scenarios { TestClient, checkpoint, kill, read_file, start, wait, write_file }
+import server/scenarios {
+  TestClient, checkpoint, kill, power_loss, read_file, start, wait, write_file,
+}
 import ./scenes {
   disks_with, harm, health, mount, of_each_disk, order, unmount, with_disks, with_hello, back_up,
-  restore, bytes_on, copy_folder, send_file, sign_up, with_server,
+  restore, bytes_on, copy_folder, copy_path, is_accounted_for, mark, while_stopped, send_file,
+  sign_up, with_server,
 }
 import ./scrubs { begin, scrub }
 
@@ -123,6 +127,102 @@ test "a backup from the middle of a move doesn't have the finished copy erased" 
     _ = scrub(olga)
     expect ann.get("/files/{id}/content").body == large
     expect standing(olga, 1) == "active {large.size} 0 0"
+  })
+}
+
+// This is how README.md says to put in a repair's copy.
+test "a repair's new copy is kept if a restart finds that it's the last" {
+  is_last = each(true, false)
+  with_hello((olga, ann, id) => {
+    mark(ann, "a1", id)
+    spare = copy_path("a1", "{id}.new")
+    _ = tasks.all(
+      () => olga.post("/plan/resume", ""),
+      () => {
+        while read_file(spare) != "hello" { _ = tasks.sleep(100us) }
+        kill()
+      },
+    )
+
+    if is_last { harm("b1", id, :changed) }
+    start([])
+    wait(15s)
+    if is_last {
+      expect read_file(spare) == "hello" and standing(olga, 0) == "active 5 1 5"
+      while_stopped(() => io.rename("disks/a1/copies-of-a1/{id}.new", "disks/a1/copies-of-a1/{id}"))
+      _ = scrub(olga)
+      wait(5s)
+    }
+
+    expect health(ann, id) == "good good 2" and standing(olga, 0) == "active 5 0 0"
+  })
+}
+
+test "whatever fails as a last copy becomes a stray, it stays whole, and is counted once" {
+  set_time_limit(5m)
+  with_hello((olga, _, id) => {
+    replace_disk(olga, "a1", by: "c1")
+    for disk in ["b1", "c1"] { harm(disk, id, :changed) }
+    kill()
+    mount("a1")
+    simulate(() => {
+      start([])
+      wait(100ms)
+    })
+
+    wait(25s)
+    expect disks_with(id, "hello") == ["a1"] and standing(olga, 0) == "draining 0 1 5"
+    power_loss()
+    start([])
+    expect disks_with(id, "hello") == ["a1"] and standing(olga, 0) == "draining 0 1 5"
+  })
+}
+
+// Runs a scene in which a1 has just come back, with the last intact copy of Ann's large file, whose
+// other copies are being read. It has room for one more such file.
+fn with_check_under_way(scene: fn(TestClient, TestClient, Str)) {
+  with_server(() => {
+    olga = with_disks([("a1", 2 * large.size), ("b1", 2 * large.size)])
+    ann = sign_up("ann")
+    id = send_file(ann, "x", large).text_at("id")
+    unmount("a1")
+    order(olga, "/disks/a1/retire")
+    _ = with_disks([("c1", large.size)])
+    wait(5s)
+    order(olga, "/plan/pause")
+    while_stopped(() => {
+      for disk in ["b1", "c1"] { write_file(copy_path(disk, id), "?".repeat(large.size)) }
+      mount("a1")
+    })
+
+    expect standing(olga, 0) == "retired {large.size} 0 0"
+    scene(olga, ann, id)
+  })
+}
+
+test "as a copy becomes a stray, its bytes are counted just once, and other requests go on" {
+  with_check_under_way((olga, ann, _) => {
+    order(olga, "/disks/a1/reinstate")
+    _ = tasks.all(
+      () => expect send_file(ann.with_slow_body(500ms), "fits", large).status() == 201,
+      () => for _ in 0..250 {
+        listed = olga.get("/disks")
+        held = listed.int_at("disks.0.used") + listed.int_at("disks.0.stray_bytes")
+        expect held == large.size or held == 2 * large.size
+        _ = tasks.sleep(2ms)
+      },
+    )
+
+    expect standing(olga, 0) == "active {large.size} 1 {large.size}"
+  })
+}
+
+test "a file that's deleted as its old copy is checked leaves no stray" {
+  with_check_under_way((olga, ann, id) => {
+    expect ann.delete("/files/{id}").status() == 204 and bytes_on("a1") == large.size
+    wait(15s)
+    expect standing(olga, 0) == "retired 0 0 0" and is_accounted_for(olga)
+    expect of_each_disk(olga, "used") == [0, 0, 0]
   })
 }
 
