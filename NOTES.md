@@ -41,13 +41,14 @@
 - A disk is offline while its folder `copies-of-NAME` can't be found. It then takes no copies, and
   nothing leaves it for that reason alone. A mount that hangs can stall the server, so unmount it.
 - A stray is a file in a disk's folder of copies, at any depth, that the records don't list for that
-  disk. So is one inside a folder that has taken a copy's place, and that copy's room stays in `used`
-  until the folder is removed by hand. Strays are counted, and each is logged, at each start, when a
-  disk comes back online, and before it's shown as `retired`. An offline disk has none. Lost records
-  aren't rebuilt from them.
+  disk. So is one inside a folder that has taken a copy's place, and that copy's room stays in
+  `used` until the folder is removed by hand. Strays are counted, and each is logged, at each start,
+  when a disk comes back online, and before it's shown as `retired`. An offline disk has none. Lost
+  records aren't rebuilt from them.
 - The server looks at each disk every 10 s, and before it uses or shows it. An absence between two
-  looks is noticed only if the disk's folder or directory has been replaced or renamed. A file that's
-  made or removed beside the folder looks the same, so the strays are then counted and logged again.
+  looks is noticed only if the disk's folder or directory has been replaced or renamed. A file
+  that's made or removed beside the folder looks the same, so the strays are then counted and logged
+  again.
 - Stray bytes take up room for uploads, for moves and in the plan. A disk that they have overfilled
   takes no copy, and one that's being written there is cut short, with 507 for an upload.
 - A stray isn't a copy until it's taken. The store erases none, unless a move is replacing it with a
@@ -55,16 +56,17 @@
   so the stray is gone even if the move then fails and is tried again. An operator removes any that
   no scrub takes by hand, and restarts.
 - A disk whose folder can't be read through takes no copy, and isn't `retired`, until it can or
-  it's unmounted. The log says why, and the plan treats it as offline. One whose folder can't even be
-  looked for, as after a hardware fault, is shown as offline, and isn't `retired` until then either.
-- While the server has too many open files to look at the disks, a request that needs to gets 503. The
-  code `not_shown` means that a change to a disk was made. A move then fails with `copy_failed`.
+  it's unmounted. The log says why, and the plan treats it as offline. One whose folder can't even
+  be looked for, as after a hardware fault, is shown as offline, and isn't `retired` until then
+  either.
+- While the server has too many open files to look at the disks, a request that needs to gets 503.
+  The code `not_shown` means that a change to a disk was made. A move then fails with `copy_failed`.
 - A capacity can't be lowered below what the disk holds, counting its strays.
 - An upload needs a Content-Length. An upload or a download may last two hours.
 - A copy counts as `good` until something finds otherwise. A download or a move stops at the first
   intact copy, trying marked ones last, so only a scrub is sure to read them all.
-- A copy isn't marked for a failure that's the server's own, such as too many open files. A scrub
-  counts it as `skipped`, like one that was moved, replaced or went offline as it failed.
+- A copy isn't marked for a failure that's plainly the server's own, such as too many open files. A
+  scrub counts it as `skipped`, like one that was moved, replaced or went offline as it failed.
 - A damaged copy is marked whatever else happens in its disk's directory, and even if the disk was
   away for a while during the read. One that failed only because the disk was away isn't.
 - If DATA can't be written, a mark is logged but not made. A scrub or a move then tries again.

@@ -26,7 +26,7 @@ In another terminal, declare two disks, store a file, and then replace one of th
 
 | Setting | Default | |
 |-|-|-|
-| `OPERATOR_NAME`, `OPERATOR_PASSWORD` | | Adds an operator at the start, once for each name |
+| `OPERATOR_NAME`, `OPERATOR_PASSWORD` | | Adds an operator at the start, once for each name. A new `OPERATOR_PASSWORD` doesn't change an existing operator's password |
 | `HOST`, `PORT` | 127.0.0.1, 8080 | Where it listens |
 | `DATA` | data | The records of members, files and copies. **Back this up,** and again after files move: the disks can't rebuild it (Restoring a backup, below) |
 | `DISKS` | disks | Has a directory for each disk. If some are links, list their targets in `MORE_DISKS`, with commas between |
@@ -67,17 +67,24 @@ put together from ranges.
 A move's `cause` is `damaged`, `retiring`, `shared_enclosure` or `rebalance`.
 A stuck file's `obstacle` is `no_separate_enclosure`, `no_room` or `disk_offline`. A failing move's
 `fault` is `no_good_copy`, `copy_failed`, `mismatch`, or `target_busy` if its room is taken for now.
+A move may show the `fault` of its file's last move until it's tried.
+
+A server that has too many open files to look at the disks answers 503, and doesn't guess. Records
+that fill its memory stop the mover.
 
 ## Damage and repairs
 A scrub reads each copy of each file once, and skips those that are offline. It goes on while the
 mover is paused, and after a restart. A scrub, a download or a move *marks* a copy that it finds
 missing, unreadable or not matching on an online disk, and that disk's `damage_found` goes up for
-good. The mark goes when the copy is replaced, or is read through and matches.
+good. The mark goes when the copy is replaced, or is read through and matches. A failure that the
+server can't tell from a disk's, such as the system's running out of memory, may mark an intact
+copy.
 
 The mover repairs marked copies first, from any intact copy, and obeys the pause. A repair goes to
 the file's best disk with room. If that's the copy's own disk, the new copy is written to `ID.new`,
 read back, and renamed over the old one, and `used` counts both meanwhile. Being offline moves
-nothing, so retire a dead disk yourself.
+nothing, so retire a dead disk yourself. Of a file's copies on retiring disks, an offline one moves
+first, and has the first pick of the disks.
 
 When a scrub finds a copy damaged, or skips one that's offline on a retiring disk, it looks on the
 active, online disks for a stray (below) that's named by the file's id. If one is read through and
@@ -86,31 +93,56 @@ paused, and the old copy is erased. Of several, the file takes the one on its be
 an enclosure with another of its copies. The log names each that's taken. The scrub's counts, and
 `damage_found`, go by the old copies.
 
+## Rescuing a file from a retired disk
+A disk that was retired while it was offline still has its old copies. An old or unfinished copy
+that's found waiting at a start, or on a disk that has come back, is erased only once a current copy
+of its file has just been read through and matched. If none matches or none can be reached, it stays
+untouched and becomes a stray: counted, logged, and out of `used`. One of the wrong size, of a
+deleted file or of an unfinished upload is just erased.
+
+1. Plug in the disks that have the file's current copies, if you can, and then the retired disk.
+2. Wait until `GET /disks` shows that disk with `used` 0. The checks begin within 10 s, and read a
+   copy of each file that was on it, so they can take hours. It may be shown as `retired` meanwhile.
+   If it kept anything, it's now `draining`, and the log names each stray.
+3. Pause the mover, so that no other files move to the disk, and reinstate it.
+4. If a current copy is on a disk that's gone for good, retire that disk.
+5. `POST /scrub`, or stop and start one if it was already running. It takes the stray back.
+6. Once it ends, retire the disk again if you don't want it, and resume the mover, which makes the
+   file's other copies.
+
+No scrub takes a stray named `ID.new`, which is from a repair that was cut short. If it's all that's
+left of a file, stop the server, rename it to `ID` in the same folder, start the server and scrub.
+
 ## Restoring a backup
 Back up and restore DATA with the server stopped. A file in a disk's folder, `copies-of-NAME`, that
 the records don't list for that disk is a *stray*. Strays are counted, and the log names each, at a
-start and when a disk comes back online. They take up room, and keep a retiring disk `draining`.
-A scrub takes back those that their files need. Remove the rest by hand, and restart.
+start, when a disk comes back online, and before it's called `retired`. They take up room, and keep
+a retiring disk `draining`. A scrub takes back those that their files need. Remove the rest by hand,
+and restart.
 
 No record is rebuilt, so a restore still loses whatever happened after the backup:
-- Later uploads are gone from their members' lists, and their copies are strays.
+- Later uploads are gone from their members' lists, and their copies are strays. `GET /risks`
+  doesn't list them.
 - A file that was deleted later is listed again, and gets 503 until it's deleted again.
 - A copy that moved later is looked for where it was, and is a stray where it is. Its `protection`
   counts it until it's marked. If all of its copies moved, the file gets 503 until a scrub.
-- A copy that the backup shows as being written or given up is erased, even if it was later kept.
-  So before you start on a backup that was made in the middle of a move, save the disks' folders.
+- A copy that the backup shows as being written or given up is erased if another matches, even if
+  it was later kept. Otherwise it becomes a stray, as above.
+- A token that was logged out later works again.
 - Later members, pauses, marks and changes to the disks are forgotten. A disk that was declared
   later isn't looked at, and can't be declared again until its folder has been emptied.
 
 **To recover from a restore, scrub.** The files that had moved are taken back where they lie.
-1. Pause the mover, which would otherwise copy some of them again.
+1. Pause the mover, which would otherwise copy some of them again. Wait until `used` has stopped
+   falling, as the copies that the backup shows as waiting are checked.
 2. Retire each disk that's gone for good, since an offline copy gives way to a stray only then.
    Reinstate any that's retiring and has strays that you want.
 3. If a disk was declared after the backup, rename its folder `copies-of-NAME` to `aside`, and
    declare it again. Stop the server, move the files from `aside` to the new folder, and start it.
 4. `POST /scrub`, or stop and start one if it was already running. Once it ends, resume the mover.
 5. Look at `GET /risks` before you remove the strays that are left. A stray isn't taken if that
-   would put its disk's `used` over its capacity, so raise that, or scrub again if `used` has fallen.
+   would put its disk's `used` over its capacity, so raise that, or scrub again if `used` has
+   fallen.
 
 ## What's proved, and what's tested
 These limits apply to all of the proofs:
@@ -119,8 +151,7 @@ These limits apply to all of the proofs:
 - Most say what can't happen. That an upload, a move or a scrub goes ahead when it should is only
   tested, and so is getting through crashes, power failures and full disks.
 - They go by the records, which they follow from a new server's first start. Records that are loaded
-  aren't checked. After a restore, a copy that they show as given up may be a file's last, and it's
-  still erased.
+  aren't checked.
 - Finding which disks are offline, finding and counting strays, and counting downloads are only
   tested. The proofs go by what was found.
 
@@ -150,6 +181,9 @@ It follows, and is proved, that a file's copies are on different disks, each rec
   file's hash.
 - A copy is erased only once the saved records show it as given up, and no download of it is found.
   So is what a repair leaves in `ID.new`, though only downloads of the old bytes hold that up.
+- One that's found to have been waiting is erased only if its file isn't on record, it's found not
+  to be a file of that size, or one of the file's current copies has just passed a check of its
+  hash.
 - The only other thing that's erased is a stray in the way of a move's new copy. The move has
   checked a source and saved its room by then, but hasn't yet written anything.
 - A scrub writes no bytes to a disk, and erases only copies that have been given up. It never
@@ -160,14 +194,16 @@ Only tested:
 - That a hash is of the bytes that were uploaded or read, and that the check of a stored copy, by a
   download, a scrub or a move, fails if the hash is wrong.
 - That a disk's name and a file's id lead to the right path.
-- The quotas, and that room is given back only after an erase.
+- Finding which copies have been waiting, and that one that isn't erased becomes a counted stray. So
+  it's only tested that no restart, restore or returning disk erases a file's last intact copy.
+- The quotas, and that room is given back only after an erase, or as a copy becomes a stray.
 - Leaving room for strays in the plan, in a lowered capacity and in a copy that's under way, and for
   a damaged copy that has grown.
 - Which stray a scrub takes, and that it then stops counting as a stray.
 
 **What operators see.** These are proved:
 - A retiring disk is shown as `retired` exactly when no file counts on it, no copy is on its way to
-  it, no download is reading from it, and it's offline or has no stray.
+  it, no download is reading from it, and its folder is missing or has no stray.
 - In every plan, each copy that's marked or on a retiring disk has a move, or its file is reported
   as stuck. No move goes to a retiring disk. The report's counts and pages leave out no move or
   stuck file.
@@ -180,7 +216,9 @@ Only tested:
 
 Only tested:
 - That a file is called stuck only if no disk can take it, and that a planned move fits.
-- That the mover and the report keep to the batches, and that repairs go first.
+- That the mover and the report keep to the batches, that repairs go first, and that a file's
+  offline copy moves before its good one.
+- That a server that's short of open files gives true replies or 503.
 - That the mover makes each move or reports its fault, and which moves are shown as `failing`.
 - That `GET /risks` counts, sorts and pages all of the files that were found to be at risk.
 - When a copy is marked or its mark cleared, and a scrub's coverage, counts, limits and schedule.
@@ -214,3 +252,6 @@ test/repair.py kills the server in the middle of repairs, and has been run by ha
 has a scrub of 100,000 files that found every copy on one disk missing.
 test/restore.py kills it as a scrub takes back strays, and has been run by hand with 4 GiB. Each
 stray is synced and saved by itself, which took about 4 ms with 200,000 small ones waiting.
+test/rescue.py restores a backup from the middle of a move, and times other requests while an old
+copy is checked. test/probe.py scrubs and repairs beside a mount check. Both have been run by hand
+with 4 GiB. test/shortage.py runs the server out of open files.

@@ -99,7 +99,7 @@ pub type Search = found(disk: Text) | no_good_copy | unsure
 // Reads the file's copies until one matches.
 pub fn find_intact(id: Str, file: StoredFile) -> Search {
   claim if succeeds and result is :found(source) {
-    any examine(inspection, expected) returned some(:intact) {
+    file.homes.has(source) and any examine(inspection, expected) returned some(:intact) {
       inspection.disk == source and inspection.file_id == id and expected == file
     }
   }
