@@ -5,11 +5,11 @@
 import cores
 import error
 import file_details
-import file_trees
 import io
 import sha256
 import system
 import tasks
+import unix { FileInfo }
 import ./options
 import ./turns { Turn }
 
@@ -106,21 +106,40 @@ pub fn offline_among(disks: [Text]) -> List<Text> { disks.filter(disk => not is_
 // The size of each file in a disk's folder, at any depth, by its path from there. It holds the
 // folder open, so it misses nothing if that's renamed meanwhile.
 pub fn sizes_on(disk: Str, except: fn(Str) -> Bool) -> Map<Text, Size> {
+  folder = io.Folder.open_to_read(folder_of(disk))
   var sizes = Map<Text, Size>()
-  file_trees.walk_in(io.Folder.open_to_read(folder_of(disk)), entry => {
-    if not tasks.yield_now() { fail file_trees.error_at(entry, :canceled) }
-    if entry.event is :failed(reason) { fail file_trees.error_at(entry, reason) }
+  for entry in entries_of(folder) {
+    name = entry.text()
+    if not tasks.yield_now() { fail folder.error(name, :canceled) }
 
-    name = system.decode_file_name(entry.relative_path)
-    if entry.event is :found(kind) and kind is not :folder and not except(name) {
-      // It's none if it has just been erased.
-      if file_trees.metadata_of(entry) is some(found) { sizes[name] = Size(found.size) }
+    // A folder may have taken the place of a file that's to be left out.
+    is_left_out = except(name)
+    if is_left_out and entry.kind is :file { continue }
+
+    stat = folder.stat(name) else continue  // It has just been erased.
+    if stat.kind is :folder {
+      for below in folder.walk(name, enter: _ => true) {
+        if below.stat.kind is not :folder { sizes["{name}/{below.name}"] = Size(below.stat.size) }
+      }
+    } else if not is_left_out {
+      sizes[name] = Size(stat.size)
     }
-
-    :enter
-  })
+  }
 
   sizes
+}
+
+// std's listings lack the kinds or look up each name, and sort them all without giving way.
+fn entries_of(folder: io.Folder) -> List<unix.Entry> {
+  var entries = List<unix.Entry>()
+  while tasks.yield_now() {
+    match FileInfo.read_names(folder.handle, entries.is_empty()) {
+      :ok(batch) => if batch.is_empty() { return entries } else { entries += batch }
+      :failed(reason) => fail folder.error("", reason)
+    }
+  }
+
+  fail folder.error("", :canceled)
 }
 
 fn is_folder(path: Path) -> Bool { io.stat(path)?.kind == :folder }
