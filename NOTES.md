@@ -1,9 +1,5 @@
 # Notes
 
-## Open questions
-- Should a scrub take back a repair's `ID.new` that has become a stray? That would mean renaming it,
-  which rule 11 forbids. For now it stays untouched, and README.md says how to put it in by hand.
-
 ## Rules that must always hold
 1. Two copies of my file in one enclosure never count as two, and no copy is put in an enclosure
    where another will stay.
@@ -25,111 +21,122 @@
     file that's in my list.
 
 ## Other rules
-- A file has two copies, unless the operator sets COPIES. An upload that can't have them all, each
-  in its own enclosure, is refused.
+These are the ones that neither SPEC.md nor README.md gives. README.md explains the words.
+
+### Members
 - Anyone who can reach the server may sign up, so it belongs on the company's own network. Nothing
   removes a member, and each new account gets limits of its own.
-- A capacity counts files' contents, and not the file system's overhead. So declare a little less
-  than a disk really holds.
-- Each copy takes its best disk that has room, and no file is moved just to make room for another.
-  So files of 5, 4, 3 and 3 bytes may leave one stuck on their way to disks of 9 and 6.
-- A new copy is synced and then opened afresh, but its read-back may come from the system's cache.
+- A member may have 64 requests under way, of which 16 may be uploads. Any more get 429.
 - Room is shared, so a 507, or the disks that an upload lands on, can show a member roughly how much
   the others store, though not who or what.
-- A disk's or an enclosure's name is 1 to 64 of a-z, 0-9, - and _. A disk's name is never reused.
-- A disk's directory has to exist, and to hold no other disk's folder and no old copies.
-- A disk is offline while its folder `copies-of-NAME` can't be found. It then takes no copies, and
-  nothing leaves it for that reason alone. A mount that hangs can stall the server, so unmount it.
-- A stray is a file in a disk's folder of copies, at any depth, that the records don't list for that
-  disk. So is one inside a folder that has taken a copy's place, and that copy's room stays in
-  `used` until the folder is removed by hand. Strays are counted, and each is logged, at each start,
-  when a disk comes back online, and before it's shown as `retired`. An offline disk has none. Lost
-  records aren't rebuilt from them.
-- The server looks at each disk every 10 s, and before it uses or shows it. An absence between two
-  looks is noticed only if the disk's folder or directory has been replaced or renamed. A file
-  that's made or removed beside the folder looks the same, so the strays are then counted and logged
-  again.
-- Stray bytes take up room for uploads, for moves and in the plan. A disk that they have overfilled
-  takes no copy, and one that's being written there is cut short, with 507 for an upload.
-- A stray isn't a copy until it's taken. The store erases none, unless a move is replacing it with a
-  good copy of the same file. That move needs room for both, and erases the stray before it writes,
-  so the stray is gone even if the move then fails and is tried again. An operator removes any that
-  no scrub takes by hand, and restarts.
-- A disk whose folder can't be read through takes no copy, and isn't `retired`, until it can or
-  it's unmounted. The log says why, and the plan treats it as offline. One whose folder can't even
-  be looked for, as after a hardware fault, is shown as offline, and isn't `retired` until then
-  either.
-- While the server has too many open files to look at the disks, a request that needs to gets 503.
-  The code `not_shown` means that a change to a disk was made. A move then fails with `copy_failed`.
-- A capacity can't be lowered below what the disk holds, counting its strays.
+- Operators see the name and owner of a file that's stuck or at risk, and a risk's `copies` as its
+  owner sees them, but can't download it.
+
+### Uploads and downloads
 - An upload needs a Content-Length. An upload or a download may last two hours.
-- A copy counts as `good` until something finds otherwise. A download or a move stops at the first
-  intact copy, trying marked ones last, so only a scrub is sure to read them all.
-- A copy isn't marked for a failure that's plainly the server's own, such as too many open files. A
-  scrub counts it as `skipped`, like one that was moved, replaced or went offline as it failed.
-- A damaged copy is marked whatever else happens in its disk's directory, and even if the disk was
-  away for a while during the read. One that failed only because the disk was away isn't.
-- If DATA can't be written, a mark is logged but not made. A scrub or a move then tries again.
-- A damaged copy that has grown takes up room at the size that it was found with, though `used`
-  shows its file's size.
-- A download whose copy decays after it was checked is cut off, or gets 503 `unreadable` if nothing
-  has been sent yet. The next one uses another copy.
-- A HEAD, or a request that's answered 304, checks only a copy's size, as a range does. Each marks
-  a copy that's missing or of the wrong size, and none uses a marked copy or clears a mark. A range
-  whose read fails has its copy read through, to see whether it should be marked.
-- A member may have 64 requests under way, of which 16 may be uploads. Any more get 429.
+- A member uses a file name once, so an upload that's sent again gets 409. A name has 1 to 255
+  bytes.
 - An upload counts once toward both of its member's quotas, at its declared size, from when it's let
   in. One that would pass either gets 409 `over_quota` at once, and holds no room. It stops counting
   when it fails, is cut off or the server restarts. If DATA can't be written just then, that waits
   for the next sweep. A deleted file stops counting at once, even while it's being downloaded.
-- A member uses a file name once, so an upload that's sent again gets 409. A name has 1 to 255
-  bytes.
 - An upload that a disk's fault cuts short gets 507 if the drive is full, and otherwise a 5xx with
   the code `unsure`. It's safe to send again.
 - An upload gets 409 if its disks are declared to share an enclosure before it ends. One whose disk
   is retired meanwhile is accepted, and then moved.
+- A download whose copy decays after it was checked is cut off, or gets 503 `unreadable` if nothing
+  has been sent yet. The next one uses another copy.
+
+### Disks
+- A disk's or an enclosure's name is 1 to 64 of a-z, 0-9, - and _. A disk's name is never reused.
+  Its directory has to exist, and to hold no other disk's folder and no old copies.
+- The server looks at each disk every 10 s, and before it uses or shows it. An absence between two
+  looks is noticed only if the disk's folder or directory has been replaced or renamed. A file
+  that's made or removed beside the folder looks the same, so the strays are then counted and logged
+  again.
+- A mount that hangs can stall the server, so unmount it.
+- A disk whose folder can't be read through takes no copy, and isn't `retired`, until it can or
+  it's unmounted. The log says why, and the plan treats it as offline. One whose folder can't even
+  be looked for, as after a hardware fault, is shown as offline, and isn't `retired` until then
+  either.
+- A download keeps a retiring disk `draining`, even if its file has since been deleted. A copy
+  that's only waiting to be erased doesn't.
+- A change to a disk that's repeated with its idempotency key isn't made again, but its reply shows
+  the disk as it is now. A 503 with the code `not_shown` means that the change was made.
+
+### Room
+- A capacity counts files' contents, and not the file system's overhead. So declare a little less
+  than a disk really holds.
+- Strays, and whatever a damaged copy was found to have grown by, aren't in `used`. But they take up
+  room for uploads, for moves and in the plan, and a capacity can't be lowered below what the disk
+  holds with them. A disk that they have overfilled takes no copy, and one that's being written
+  there is cut short, with 507 for an upload.
+- Each copy takes its best disk that has room, and no file is moved just to make room for another.
+  So files of 5, 4, 3 and 3 bytes may leave one stuck on their way to disks of 9 and 6.
+- A repair on the copy's own disk needs room for two even if the old copy is missing, and keeps that
+  room until the downloads of the old copy have ended.
+
+### Old copies
 - A copy that's been given up keeps its room until it's erased, which waits for its downloads to
   end and its disk to be online. So a retired disk that's dead still shows some use.
 - An old or unfinished copy that has had to wait, even just for a download, is checked like one on a
   disk that has come back (README.md), paused or not. That check marks the damage that it finds. If
   the server is short of open files, the copy goes on waiting.
-- Each disk is swept every 10 s, and less often if it keeps refusing to erase large copies.
-- A retiring disk stays `draining` while it has any stray, or any download reads from it, even of a
-  file since deleted. A copy that's only waiting to be erased doesn't hold it up.
-- A change to a disk that's repeated with its idempotency key isn't made again, but its reply shows
-  the disk as it is now.
-- Repairs move first, and then copies on retiring disks or in an enclosure with another, each
-  largest first. A stuck file has the first pick of any room that rebalancing frees, and its move
-  then follows that, even if it's a repair.
-- Of a file's copies that have to move for the same cause, an offline one goes first, and has the
-  first pick of the disks. The mover plans again if one's disk goes or comes back during a drain.
-- The repair of a file whose last move found no good copy goes after the other repairs.
-- A busy mover finishes its batch before it takes up a new repair. A file's repairs go before the
-  other moves even if it's lost, unless they need the room that those free.
-- A marked copy is repaired even if its disk is offline, as long as another disk can take it.
-- A repair on the copy's own disk needs room for two even if the old copy is missing, and keeps that
-  room until the downloads of the old copy have ended.
-- A file whose last move found no good copy is given room after the other files that have to move.
-  Among such files, the one that's been tried least goes first, in case its copy has come back.
-- A move reads from any intact copy, so a dead disk can be retired. One that fails is tried again,
-  to the same disk, so retire a disk that keeps refusing writes.
-- The mover plans again at once when an operator changes something, and every minute when it's idle.
-  After each minute of rebalancing, it breaks off to move any copy that has to move and now can.
-- A pause outlasts a restart.
-- A change to COPIES applies only to later uploads.
-- A scrub's `checked` includes the copies that it found `damaged`, and those include any that were
-  marked already. Its counts go up a batch at a time. Skipped copies count toward a batch's limits.
-- A scrub leaves out files that were uploaded after it began, or deleted before it reached them. A
-  copy that has moved is checked where it is now. Its reads may come from the system's cache.
-- A stopped scrub keeps its counts as they were, and takes no more strays. Stopping when none is
-  running changes nothing.
-- By rule 1, a stray isn't taken in an enclosure where the file has another copy, even a marked or
-  offline one. Nor is a symbolic link, or a stray that changes or goes away while it's read. Other
-  strays that overfill its disk don't stop it, but none is taken that would put `used` over the
-  capacity.
+- Each disk is swept for such copies every 10 s, and less often if it keeps refusing to erase large
+  ones.
+
+### Strays
+- A stray may be at any depth in a disk's folder, even inside a folder that has taken a copy's
+  place. That copy's room stays in `used` until the folder is removed by hand. An offline disk has
+  no strays.
+- The store erases a stray only if a move is replacing it with a good copy of the same file. That
+  move needs room for both, and erases the stray before it writes, so the stray is gone even if the
+  move then fails and is tried again.
+- A scrub doesn't take a symbolic link, a stray that changes or goes away while it's read, or one in
+  an enclosure where the file has another copy, even a marked or offline one. Other strays that
+  overfill the disk don't stop it.
 - A file that has a stray isn't moved while a scrub is at it, and the scrub waits for a move that's
-  under way. A mover that gets to the file first, or between two batches, repairs it as usual.
-- A stray that's taken just before a kill counts as an intact copy if its batch is done again.
-- A file whose copies share an enclosure is a risk too. A risk's `copies` are listed as its owner
-  sees them.
-- Operators see the name and owner of a file that's stuck or at risk, but can't download it.
+  under way. But the mover may get to the file first, or between two batches.
+
+### Marks
+- A copy counts as `good` until something finds otherwise. A download or a move stops at the first
+  intact copy, trying marked ones last, so only a scrub is sure to read them all.
+- A HEAD, a range or a request that's answered 304 checks only a copy's size. Each marks a copy
+  that's missing or of the wrong size, and none uses a marked copy or clears a mark. A range whose
+  read fails has its copy read through, to see whether it should be marked.
+- A damaged copy is marked whatever else happens in its disk's directory, and even if the disk was
+  away for a while during the read. A copy isn't marked if it failed only because the disk was away,
+  or for a reason that's plainly the server's own, such as too many open files.
+- If DATA can't be written, a mark is logged but not made. A scrub or a move then tries again.
+- Any read may come from the system's cache, even a scrub's, or that of a new copy that has been
+  synced and opened afresh.
+
+### Scrubs
+- A scrub leaves out files that were uploaded after it began, or deleted before it reached them. A
+  copy that has moved is checked where it is now.
+- `checked` includes the copies that were found `damaged`, and those include any that were marked
+  already. A copy is `skipped` if it failed for the server's own reasons, or was moved, replaced or
+  went offline as it failed. Skipped copies count toward a batch's limits.
+- The counts go up a batch at a time. If a batch is done again after a kill, a stray that it had
+  taken counts as an intact copy.
+- A stopped scrub keeps its counts, and takes no more strays.
+
+### Moves
+- Repairs move first, and then copies on retiring disks or in an enclosure with another, each
+  largest first. Of a file's copies that have to move for the same cause, an offline one goes first,
+  and has the first pick of the disks.
+- A file whose last move found no good copy is given room after the other files that have to move.
+  Among such files, the one that's been tried least goes first, in case its copy has come back. Its
+  repairs go after the other repairs but before the other moves, unless they need the room that
+  those free.
+- A stuck file has the first pick of any room that rebalancing frees, and its move then follows
+  that, even if it's a repair.
+- The mover plans again at once when an operator changes something, or when one of a file's disks
+  goes or comes back during its drain, and every minute when it's idle. A busy mover finishes its
+  batch before it takes up a new repair. After each minute of rebalancing, it breaks off to move any
+  copy that has to move and now can.
+- A move reads from any intact copy, so a dead disk can be retired, and a marked copy on an offline
+  disk is repaired if another disk can take it.
+- A move that fails is tried again, to the same disk, so retire a disk that keeps refusing writes.
+  Its fault is `copy_failed` if the server was short of open files.
+- A pause outlasts a restart.

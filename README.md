@@ -30,7 +30,7 @@ In another terminal, declare two disks, store a file, and then replace one of th
 | `HOST`, `PORT` | 127.0.0.1, 8080 | Where it listens |
 | `DATA` | data | The records of members, files and copies. **Back this up,** and again after files move: the disks can't rebuild it (Restoring a backup, below) |
 | `DISKS` | disks | Has a directory for each disk. If some are links, list their targets in `MORE_DISKS`, with commas between |
-| `COPIES` | 2 | Copies of each new file, from 1 to 8 |
+| `COPIES` | 2 | Copies of each new file, from 1 to 8. A change applies only to later uploads |
 | `BATCH_MOVES`, `BATCH_BYTES` | 100, 256 MiB | The most in one batch of moves, or of a scrub's copies. A second's rest follows each |
 | `SCRUB_SECONDS` | 30 days | How long after the last scrub ended or was stopped, or else after the first start, the next starts by itself. 0 means never |
 | `QUOTA_FILES`, `QUOTA_BYTES` | 100,000, 1 TiB | The most that one member may store, counting uploads under way |
@@ -82,9 +82,9 @@ copy.
 
 The mover repairs marked copies first, from any intact copy, and obeys the pause. A repair goes to
 the file's best disk with room. If that's the copy's own disk, the new copy is written to `ID.new`,
-read back, and renamed over the old one, and `used` counts both meanwhile. Being offline moves
-nothing, so retire a dead disk yourself. Of a file's copies on retiring disks, an offline one moves
-first, and has the first pick of the disks.
+read back, and renamed over the old one, and `used` counts both meanwhile. A disk is offline
+while its folder `copies-of-NAME` can't be found. It then takes no copies, but nothing leaves it, so
+retire a dead disk yourself.
 
 When a scrub finds a copy damaged, or skips one that's offline on a retiring disk, it looks on the
 active, online disks for a stray (below) that's named by the file's id. If one is read through and
