@@ -194,3 +194,18 @@ test "a move marks the damage that it finds, and the mark goes with the copy" {
     expect health(ann, id) == "good good 2" and of_each_disk(olga, "damage_found") == [1, 0, 0]
   })
 }
+
+test "a request that's answered 304 checks only a copy's size" {
+  with_hello((_, ann, id) => {
+    url = "/files/{id}/content"
+    cacher = ann.with_header("if-none-match", ann.get(url).header("etag"))
+    unchanged = cacher.get(url)
+    expect unchanged.status() == 304 and unchanged.body == ""
+
+    for disk in ["a1", "b1"] { harm(disk, id, :changed) }
+    expect cacher.get(url).status() == 304 and health(ann, id) == "good good 2"
+
+    for disk in ["a1", "b1"] { harm(disk, id, :cut_short) }
+    expect cacher.get(url).status() == 503 and health(ann, id) == "damaged damaged 0"
+  })
+}

@@ -6,7 +6,8 @@ import server/scenarios {
 }
 import ./scenes {
   bytes_on, copy_path, disks_with, headers_of, health, is_accounted_for, mount, order,
-  rest_of_download, send_file, sign_up, stall_download, unmount, with_disks, with_server,
+  rest_of_download, send_file, sign_up, stall_download, unmount, with_disks, with_hello,
+  with_server,
 }
 
 with scenarios
@@ -268,5 +269,12 @@ test "a copy keeps its room until the last of several downloads ends" {
     }
 
     expect becomes_true(15s, () => bytes_on("a1") + bytes_on("b1") == 0)
+  })
+}
+
+test "a page of files has a limit of 1 to 1,000" {
+  with_hello((_, ann, _) => {
+    expect [0, 1_000, 1_001].map(limit => ann.get("/files?limit={limit}").status())
+      == [400, 200, 400]
   })
 }

@@ -98,3 +98,12 @@ test "a file whose copies share an enclosure is at risk" {
     expect olga.get("/risks").text_at("files.0.file") == id
   })
 }
+
+test "a page of the plan or the risks has a limit of 1 to 10,000" {
+  with_hello((olga, _, _) => {
+    for path in ["/plan", "/risks"] {
+      expect [0, 10_000, 10_001].map(limit => olga.get("{path}?limit={limit}").status())
+        == [400, 200, 400]
+    }
+  })
+}

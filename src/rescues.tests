@@ -8,7 +8,7 @@ import server/scenarios {
 import ./scenes {
   disks_with, harm, health, mount, of_each_disk, order, unmount, with_disks, with_hello, back_up,
   restore, bytes_on, copy_folder, copy_path, is_accounted_for, mark, while_stopped, send_file,
-  sign_up, with_server,
+  sign_up, with_server, headers_of, rest_of_download, stall_download,
 }
 import ./scrubs { begin, scrub }
 
@@ -58,6 +58,28 @@ test "a retired disk that comes back keeps a lost file's last copy, for a scrub 
     if loss is :offline { mount("b1") }
     wait(5s)
     expect health(ann, id) == "good good 2" and of_each_disk(olga, "strays") == [0, 0, 0]
+  })
+}
+
+test "a disk that's reinstated while it's away keeps its old copy only if that's the last" {
+  is_last = each(false, true)
+  with_hello((olga, ann, id) => {
+    replace_disk(olga, "a1", by: "c1")
+    for path in ["/plan/pause", "/disks/a1/reinstate"] { order(olga, path) }
+    expect standing(olga, 0) == "active 5 0 0"
+    if is_last {
+      for disk in ["b1", "c1"] { harm(disk, id, :changed) }
+    }
+
+    mount("a1")
+    wait(15s)
+    if is_last {
+      expect standing(olga, 0) == "active 0 1 5" and health(ann, id) == "damaged damaged 0"
+      _ = scrub(olga)
+      expect ann.get("/files/{id}/content").body == "hello"
+    } else {
+      expect standing(olga, 0) == "active 0 0 0" and bytes_on("a1") == 0
+    }
   })
 }
 
@@ -127,6 +149,26 @@ test "a backup from the middle of a move doesn't have the finished copy erased" 
     _ = scrub(olga)
     expect ann.get("/files/{id}/content").body == large
     expect standing(olga, 1) == "active {large.size} 0 0"
+  })
+}
+
+test "an old copy that waited for a download is kept if its replacement has decayed meanwhile" {
+  with_server(() => {
+    start(["COPIES=1"])
+    olga = with_disks([("a1", 1_000_000_000)])
+    ann = sign_up("ann")
+    id = send_file(ann, "x", large).text_at("id")
+    stall_download("slow", headers_of("ann"), id)
+    order(olga, "/disks/a1/retire")
+    _ = with_disks([("b1", 1_000_000_000)])
+    wait(5s)
+    expect disks_with(id, large) == ["a1", "b1"] and of_each_disk(olga, "copies") == [0, 1]
+
+    io.open_to_write("disks/b1/copies-of-b1/{id}").write_at(0, "?")
+    expect rest_of_download("slow") == large
+    wait(15s)
+    expect disks_with(id, large) == ["a1"] and standing(olga, 0) == "draining 0 1 {large.size}"
+    expect health(ann, id) == "damaged 0"
   })
 }
 

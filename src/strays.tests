@@ -387,3 +387,17 @@ test "a copy that's under way isn't written past the strays that its disk comes 
     expect bytes_on("c1") == if junk == 0 { size } else { junk }
   })
 }
+
+test "a restore revives a token, and a later upload is left as strays that aren't a risk" {
+  with_server(() => {
+    olga = with_disks([("a1", 100), ("b1", 100)])
+    ann = sign_up("ann")
+    back_up()
+    expect send_file(ann, "x", "hello").status() == 201
+    expect ann.post("/logout", "").status() == 204 and ann.get("/files").status() == 401
+
+    restore()
+    expect ann.get("/files").int_at("files.size") == 0 and olga.get("/risks").int_at("count") == 0
+    expect figures(olga, 0) == [0, 1, 5] and figures(olga, 1) == [0, 1, 5]
+  })
+}

@@ -4,8 +4,8 @@ import server/scenarios {
   becomes_true, close, kill, set_disk_fault, start, wait, write, write_bytes,
 }
 import ./scenes {
-  begin_upload, bytes_on, disks_with, headers_of, is_accounted_for, log_in, send_file, sign_up,
-  unmount, with_disks, with_server,
+  begin_upload, bytes_on, disks_with, headers_of, is_accounted_for, log_in, of_each_disk, send_file,
+  sign_up, unmount, with_disks, with_server,
 }
 
 with scenarios
@@ -253,5 +253,18 @@ test "a member has at most 16 uploads under way" {
     ann = sign_up("ann").with_slow_body(1s)
     statuses = tasks.map_index(17, i => send_file(ann, "{i}", "1234").status())
     expect statuses.sorted() == List.filled(16, 201) + [429]
+  })
+}
+
+test "a file's name has 1 to 255 bytes" {
+  with_server(() => {
+    olga = with_disks([("a1", 100), ("b1", 100)])
+    ann = sign_up("ann")
+    expect send_file(ann, "n".repeat(255), "hello").status() == 201
+    for name in ["n".repeat(256), "é".repeat(128), ""] {
+      expect send_file(ann, name, "hello").status() == 400
+    }
+
+    expect of_each_disk(olga, "used") == [5, 5]
   })
 }
