@@ -20,6 +20,8 @@ const max_failures_per_sweep = 10
 // took.
 const rest_per_failure = 10
 
+const turn_poll_interval = 50ms
+
 // Runs `work`, which may reserve and write copies of this file, and then clears its leftovers.
 // Returns none at once if another task is working on the file.
 pub fn with_turn<R: Owned>(file_id: Str, work: fn(Turn) -> R fails error.Error) -> R?
@@ -35,6 +37,15 @@ pub fn with_turn<R: Owned>(file_id: Str, work: fn(Turn) -> R fails error.Error) 
     _ = clear(turn, earlier)
     outcome
   })
+}
+
+// Like `with_turn`, but waits for the turn. Returns none if the task is canceled first.
+pub fn with_turn_when_free<R: Owned>(file_id: Str, work: fn(Turn) -> R fails error.Error) -> R?
+    fails error.Error {
+  loop {
+    if with_turn(file_id, work) is some(outcome) { return outcome }
+    if tasks.sleep(turn_poll_interval) is not :woke { return none }
+  }
 }
 
 // Clears a file's leftovers without waiting for a sweep, and returns false if something failed.

@@ -8,20 +8,15 @@ import server/saved_state
 import ./damage
 import ./leftovers
 import ./options
-import ./planner { Move }
+import ./planner { Move, rest_between_batches }
 import ./readers { Readers }
 import ./state { Fault, Reservation, State, database }
 import ./strays
 import ./turns { Turn }
 import ./volumes { ReadBack, Replaced }
 
-// This leaves the disks to members for a while.
-pub const rest_between_batches = 1s
-
 // A deleted file or a disk that's back online can give a stuck file somewhere to go.
 const replan_interval = 1m
-
-pub const turn_poll_interval = 50ms
 
 pub fn keep_moving() {
   while not tasks.is_canceled() {
@@ -126,16 +121,18 @@ fn try_move(move: Move) -> Bool {
   // After a crash, a move would otherwise lose a minute to its own leftovers or to their sweep.
   has_leftovers = not database.state().disks_with_leftovers(move.file_id).is_empty()
   if has_leftovers { _ = leftovers.clear_if_idle(move.file_id) }
-  will_wait = has_leftovers or move.cause is :damaged
-  loop {
-    moved = leftovers.with_turn(move.file_id, turn => make_move(turn, move)) catch failure {
-      logging.warn("can't move a copy", [("file", "{move.file_id}"), ("why", "{failure}")])
-      return false
+  moved = {
+    if has_leftovers or move.cause is :damaged {
+      leftovers.with_turn_when_free(move.file_id, turn => make_move(turn, move))
+    } else {
+      leftovers.with_turn(move.file_id, turn => make_move(turn, move))
     }
-
-    if moved is not none or not will_wait { return moved == true }
-    if tasks.sleep(turn_poll_interval) is not :woke { return false }
+  } catch failure {
+    logging.warn("can't move a copy", [("file", "{move.file_id}"), ("why", "{failure}")])
+    return false
   }
+
+  moved == true
 }
 
 // Returns whether the copy moved. If so, the old one, or its spare room, is left outgoing.

@@ -299,6 +299,9 @@ fn Board.explain(self, file: PlanFile) -> Stuck? {
 
 pub data BatchLimits { moves: Size = 100, bytes: Size = 256 << 20 } where moves >= 1
 
+// This leaves the disks to members for a while.
+pub const rest_between_batches = 1s
+
 // How many of these moves, from the first, make the next batch. A file that's over the limit on
 // bytes goes in a batch by itself.
 pub fn batch_size(moves: [Move], limits: BatchLimits) -> Size {

@@ -12,9 +12,8 @@ import server/saved_state
 import server/verbs { Verbs }
 import ./damage { Inspection, Verdict }
 import ./leftovers
-import ./mover
 import ./options
-import ./planner { BatchLimits }
+import ./planner { BatchLimits, rest_between_batches }
 import ./readers { Readers }
 import ./stages { StoredCopy }
 import ./state { Position, Scrub, State, Totals, database }
@@ -78,7 +77,7 @@ pub fn keep_scrubbing() {
   while not tasks.is_canceled() {
     if database.state().scrub.is_running {
       run_batch()
-      _ = tasks.sleep(mover.rest_between_batches)
+      _ = tasks.sleep(rest_between_batches)
     } else {
       keep_schedule()
     }
@@ -166,16 +165,11 @@ fn check_file(number: Int, copies: [Position], edit found: Totals) -> Bool {
   }
 
   // The turn comes before any mark, or the mover would set about a repair ahead of the stray.
-  loop {
-    outcome = leftovers.with_turn(id, turn => {
-      check_copies(number, copies, edit found, (seen, verdict) => {
-        if calls_for_stray(seen.disk, verdict) { take_stray(turn, number, seen.disk) }
-      })
+  leftovers.with_turn_when_free(id, turn => {
+    check_copies(number, copies, edit found, (seen, verdict) => {
+      if calls_for_stray(seen.disk, verdict) { take_stray(turn, number, seen.disk) }
     })
-
-    if outcome is some(is_done) { return is_done }
-    if tasks.sleep(mover.turn_poll_interval) is not :woke { return false }
-  }
+  }) else false
 }
 
 // `follow_up` is called for each copy, once it's been checked or skipped.
