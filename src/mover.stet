@@ -18,6 +18,8 @@ import ./volumes { ReadBack, Replaced }
 // A deleted file or a disk that's back online can give a stuck file somewhere to go.
 const replan_interval = 1m
 
+fn next_replan() -> MonotonicTime { Clock.monotonic() + replan_interval }
+
 pub fn keep_moving() {
   while not tasks.is_canceled() {
     (version, marks) = (database.state().orders_version, database.state().marks_version)
@@ -32,7 +34,7 @@ pub fn keep_moving() {
 
 // Returns once the orders or the marks have changed, or it's time to plan again anyway.
 fn wait_for_news(version: Int, marks: Int) {
-  deadline = Clock.monotonic() + replan_interval
+  deadline = next_replan()
 
   // A scrub's progress wakes a watch too.
   while not has_news(database.state(), version, marks) and not tasks.is_canceled() {
@@ -45,52 +47,64 @@ fn has_news(state: State, version: Int, marks: Int) -> Bool {
   state.orders_version != version or state.marks_version != marks
 }
 
-// Makes a plan and follows it, until an operator's orders change or a disk that it needs goes
-// offline. Returns whether to plan again at once, as it should if a copy moved.
-fn run_plan(version: Int) -> Bool {
-  offline = volumes.offline_among(database.state().disks.all().keys())
-  var marks = database.state().marks_version
-  var moves = plan_moves(), done = 0, has_moved = false
-  var next_look = Clock.monotonic() + replan_interval
-  var failed = Map<Move, List<Text>>(), last_failure = Clock.monotonic()
-  while done < moves.size {
-    batch = moves[done..][..planner.batch_size(moves[done..], options.current().batch)]
+// ## Following a plan
+
+// Makes a plan and follows it, until it's done or has to be dropped. Returns whether to plan again
+// at once, as it should if a copy moved.
+fn run_plan(orders_version: Int) -> Bool {
+  var run = Run.new(orders_version)
+  while run.next_batch() is some(batch) {
     for move in batch {
-      if database.state().orders_version != version or tasks.is_canceled() { return has_moved }
-      if not volumes.is_online(move.to) { return has_moved }
-      if may_be_wrong_copy(move, offline) { return true }
-      if try_move(move) {
-        has_moved = true
-      } else {
-        failed[move] = marks_of(move)
-        last_failure = Clock.monotonic()
+      match run.reason_to_drop(move) {
+        none => run.attempt(move)
+        some(:stopping | :new_orders | :target_offline) => return run.has_moved
+        some(:wrong_copy) => return true
       }
-
-      if move.cause is not :rebalance { next_look = Clock.monotonic() + replan_interval }
     }
 
-    done += batch.size
     if tasks.sleep(rest_between_batches) is not :woke { break }
-
-    // New marks may come during every batch, so their repairs go first without starting over on
-    // the moves that have just failed, unless their own files' marks have changed.
-    if database.state().marks_version != marks {
-      marks = database.state().marks_version
-      if Clock.monotonic() >= last_failure + replan_interval { failed.clear() }
-      moves = plan_moves().filter(move => failed.get(move) != marks_of(move))
-      done = 0
-    }
-
-    // Rebalancing can take days, so it gives way after each minute. It then goes on from where it
-    // was, so that moves that keep failing can't starve those behind them.
-    if Clock.monotonic() >= next_look {
-      moves = urgent_moves() + moves[done..]
-      done = 0
-      next_look = Clock.monotonic() + replan_interval
-    }
+    run.take_up_repairs()
+    run.give_way_if_due()
   }
 
-  has_moved
+  run.has_moved
+}
+
+// A plan that's being followed, with what it was made from.
+type Run {
+  orders_version: Int,
+  marks_version: Int,
+  offline: List<Text>,
+  moves: List<Move>,
+  taken: Size = 0,  // how many of the moves have been handed out in batches
+  setbacks: Setbacks = Setbacks {},
+  gives_way_at: MonotonicTime,
+  has_moved: Bool = false,
+} where taken <= moves.size
+
+fn Run.new(orders_version: Int) -> Run {
+  offline = volumes.offline_among(database.state().disks.all().keys())
+  marks_version = database.state().marks_version
+  moves = plan_moves()
+  Run { orders_version, marks_version, offline, moves, gives_way_at: next_replan() }
+}
+
+fn Run.next_batch(edit self) -> List<Move>? {
+  left = @moves[@taken..]
+  if left.is_empty() { return none }
+  batch = copy left[..planner.batch_size(left, options.current().batch)]
+  @taken += batch.size
+  batch
+}
+
+// Why the rest of a plan is dropped. These are looked for before each move.
+type DropReason = stopping | new_orders | target_offline | wrong_copy
+
+fn Run.reason_to_drop(self, move: Move) -> DropReason? {
+  if database.state().orders_version != @orders_version { return :new_orders }
+  if tasks.is_canceled() { return :stopping }
+  if not volumes.is_online(move.to) { return :target_offline }
+  if may_be_wrong_copy(move, @offline) { :wrong_copy } else { none }
 }
 
 // Which of a file's copies leaves first goes by which were `offline` when the move was planned.
@@ -98,6 +112,50 @@ fn may_be_wrong_copy(move: Move, offline: [Text]) -> Bool {
   if move.cause is :damaged | :rebalance { return false }
   file = database.state().files.get(move.file_id) else return false
   volumes.offline_among(file.homes) != file.homes.filter(home => offline.has(home))
+}
+
+fn Run.attempt(edit self, move: Move) {
+  if try_move(move) { @has_moved = true } else { @setbacks.add(move) }
+  if move.cause is not :rebalance { @gives_way_at = next_replan() }
+}
+
+// Plans again if the marks have changed, so that their repairs go first. That may happen after
+// every batch, so it doesn't start over on the moves that have just failed.
+fn Run.take_up_repairs(edit self) {
+  if database.state().marks_version == @marks_version { return }
+  @marks_version = database.state().marks_version
+  @setbacks.forget_if_stale()
+  @follow(plan_moves().filter(move => not @setbacks.would_recur(move)))
+}
+
+// Rebalancing can take days, so it gives way after each minute. It then goes on from where it was,
+// so that moves that keep failing can't starve those behind them.
+fn Run.give_way_if_due(edit self) {
+  if Clock.monotonic() < @gives_way_at { return }
+  @follow(urgent_moves() + @moves[@taken..])
+  @gives_way_at = next_replan()
+}
+
+fn Run.follow(edit self, take moves: List<Move>) {
+  @taken = 0
+  @moves = moves
+}
+
+// The moves that have failed, each with the marks that its file had just afterward. If those have
+// changed, one of its copies has since been found damaged or intact, or been replaced, so the move
+// is worth another try.
+type Setbacks { marks_then: Map<Move, List<Text>> = Map(), stale_at: MonotonicTime? = none }
+
+fn Setbacks.add(edit self, move: Move) {
+  @marks_then[move] = marks_of(move)
+  @stale_at = next_replan()
+}
+
+fn Setbacks.would_recur(self, move: Move) -> Bool { @marks_then.get(move) == marks_of(move) }
+
+// They all get another try once none has failed for a minute.
+fn Setbacks.forget_if_stale(edit self) {
+  if @stale_at is some(time) and Clock.monotonic() >= time { @marks_then.clear() }
 }
 
 fn marks_of(move: Move) -> List<Text> { database.state().files.get(move.file_id)?.damaged else [] }
@@ -115,6 +173,8 @@ fn plan_moves() -> List<Move> {
   state = database.state()
   cores.compute(() => state.plan(survey).moves) else []
 }
+
+// ## Making a move
 
 // A move that fails leaves the file as it was, for the next plan.
 fn try_move(move: Move) -> Bool {
