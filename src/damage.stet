@@ -62,7 +62,7 @@ pub fn Inspection.report(self, failure: io.Error) -> Bool {
 // for a moment, so unless that's ruled out, the copy has to fail again.
 fn Inspection.is_to_blame(self, failure: io.Error) -> Bool {
   mount = @mount else return false
-  if failure.reason.is_transient() { return false }
+  if volumes.blame_for(failure) is not :disk_or_copy { return false }
   is_certain = match failure.reason {
     :changed => true
     :missing | :not_folder => false  // An absence may be too short to change the directory's time.

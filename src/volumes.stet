@@ -37,6 +37,26 @@ pub fn name_at(file_id: Str, place: Place) -> Text {
   }
 }
 
+// ## Failures
+
+// What a failed call can be put down to.
+// - `server`: its own shortage or stopping. That says nothing of the disk, so a look gets 503.
+// - `busy_disk`: the disk can't serve the call for now. It's passed over like any that fails, since
+//   another may do, but that says nothing of a copy's bytes, so none is marked.
+// - `disk_or_copy`: anything else. Only this can have a copy marked.
+pub type Blame = server | busy_disk | disk_or_copy
+
+pub fn blame_for(failure: io.Error) -> Blame {
+  if failure.reason is :too_many | :canceled { return :server }
+  if failure.reason.is_transient() { :busy_disk } else { :disk_or_copy }
+}
+
+pub fn fail_if_own(failure: io.Error) {
+  if blame_for(failure) is :server {
+    fail error.unavailable("the server can't look at a disk just now")
+  }
+}
+
 // ## Disks
 
 // Makes a new disk's folder. It refuses a directory that's already another disk, since one drive
@@ -79,13 +99,6 @@ pub fn look_for(disk: Str) -> Sighting {
   } catch failure {
     fail_if_own(failure)
     :unreachable
-  }
-}
-
-// Fails with 503 if this is the server's own failure, which says nothing of the disk.
-pub fn fail_if_own(failure: io.Error) {
-  if failure.reason is :too_many | :canceled {
-    fail error.unavailable("the server can't look at a disk just now")
   }
 }
 
@@ -289,10 +302,7 @@ pub fn open_copy(disk: Str, file_id: Str, size: Size) -> io.File {
 // folder or its directory can cause.
 pub fn fails_in_place(disk: Str, file_id: Str) -> Bool {
   folder = io.Folder.open_to_read(folder_of(disk)) catch e { return e.reason is :denied }
-  folder.open(file_id).read_with(_ => {}) catch e {
-    return e.reason is not :canceled and not e.reason.is_transient()
-  }
-
+  folder.open(file_id).read_with(_ => {}) catch e { return blame_for(e) is :disk_or_copy }
   false
 }
 

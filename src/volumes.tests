@@ -70,3 +70,8 @@ test "nothing is written to an unmounted disk, or taken for erased there" {
     expect erase(turn, "a1", :own) fails io.Error { reason: :missing, .. }
   })
 }
+
+test "a busy disk is told from the server's own failures, and from those that may be a copy's" {
+  blamed = system.FsError.all.group_by(reason => blame_for(io.error("f", reason)))
+  expect blamed[:server] == [:too_many, :canceled] and blamed[:busy_disk] == [:busy, :full]
+}
