@@ -7,15 +7,15 @@ import server/rules
 import server/saved_state
 import server/work_queue
 import ./state { State, StoredFile, database }
-import ./volumes { Digest, Mount }
+import ./volumes { Digest, Presence }
 
-// How a copy stood just before it was opened. It has no `mount` unless its disk was seen in place.
+// How a copy stood just before it was opened. Its `presence` is none if the server couldn't look.
 pub type Inspection {
   pub readonly file_id: Text,
   pub readonly disk: Text,
   pub readonly edition: Int,
   pub readonly was_marked: Bool,
-  mount: Mount?,
+  presence: Presence?,
 }
 
 // Returns none if the file no longer counts on this copy.
@@ -35,7 +35,7 @@ pub fn inspect(file_id: Str, disk: Str) -> Inspection? {
     disk,
     edition: state.edition_of(file_id, disk),
     was_marked: file.damaged.has(disk),
-    mount: volumes.mount_of(disk) catch _ { none },
+    presence: volumes.look_for(disk) catch _ { none },
   }
 }
 
@@ -61,12 +61,12 @@ pub fn Inspection.report(self, failure: io.Error) -> Bool {
 // Wrong bytes are the copy's own fault. Any other failure could come of its disk's having been away
 // for a moment, so unless that's ruled out, the copy has to fail again.
 fn Inspection.is_to_blame(self, failure: io.Error) -> Bool {
-  mount = @mount else return false
+  some(:online(mount)) = @presence else return false
   if volumes.blame_for(failure) is not :disk_or_copy { return false }
   is_certain = match failure.reason {
     :changed => true
     :missing | :not_folder => false  // An absence may be too short to change the directory's time.
-    else => volumes.mount_of(@disk) == mount
+    else => volumes.look_for(@disk) == :online(mount)
   }
 
   (is_certain or volumes.fails_in_place(@disk, @file_id)) and volumes.has_same_folder(@disk, mount)
@@ -79,7 +79,7 @@ pub fn examine(inspection: Inspection, file: StoredFile) -> Verdict? {
       and volumes.read_checked(_, file.sha256, _) returned _
   }
 
-  if inspection.mount is none { return none }
+  if inspection.presence is not some(:online(_)) { return none }
   {
     opened = volumes.open_copy(inspection.disk, inspection.file_id, file.size)
     inspection.read_through(opened, file.sha256)

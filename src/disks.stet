@@ -5,7 +5,7 @@ import server/saved_state
 import server/verbs { Verbs }
 import ./readers { Readers }
 import ./state { Capacity, Name, State, database }
-import ./strays { Presence }
+import ./strays { Census, Tally }
 import ./volumes
 
 pub fn add_routes(edit router: http.Router<Text>) {
@@ -33,18 +33,24 @@ data DiskView is Json {
   is_online: Bool,
 }
 
-fn view(state: State, name: Str, presence: Presence, is_being_read: Bool) -> DiskView {
+fn view(state: State, name: Str, census: Census, is_being_read: Bool) -> DiskView {
   claim result.name == name
   claim (result.status is :active) == (state.disks.row(name)?.is_retiring == false)
   claim if state.is_valid() and result.status is not :active {
     (result.status is :retired)
-      == (is_safe_to_unplug(state, name) and not is_being_read and has_no_stray(presence))
+      == (is_safe_to_unplug(state, name) and not is_being_read and has_no_stray(census))
   }
 
   disk = state.disks.get(name) else panic("disks are never removed")
   copies = state.count_at(name, :kept)
   is_needed = copies > 0 or state.count_at(name, :incoming) > 0 or is_being_read
-  may_have_strays = presence is :unreachable | :uncounted or presence.tally().count > 0
+  known = census.strays else Tally {}
+  may_have_strays = match census.presence {
+    :online(_) => census.strays is none or known.count > 0
+    :absent => false
+    :unreachable => true
+  }
+
   status: Status = if not disk.is_retiring {
     :active
   } else if is_needed or may_have_strays {
@@ -59,11 +65,11 @@ fn view(state: State, name: Str, presence: Presence, is_being_read: Bool) -> Dis
     capacity: disk.capacity,
     used: disk.used,
     copies,
-    strays: presence.tally().count,
-    stray_bytes: presence.tally().bytes,
+    strays: known.count,
+    stray_bytes: known.bytes,
     damage_found: disk.damage_found,
     status,
-    is_online: presence.is_online(),
+    is_online: census.presence.is_online(),
   }
 }
 
@@ -75,12 +81,8 @@ spec fn is_safe_to_unplug(state: State, disk: Str) -> Bool {
   }
 }
 
-spec fn has_no_stray(presence: Presence) -> Bool {
-  match presence {
-    :absent => true
-    :unreachable | :uncounted => false
-    :counted(tally) => tally.count == 0
-  }
+spec fn has_no_stray(census: Census) -> Bool {
+  census.presence is :absent or (census.presence is :online(_) and census.strays?.count == 0)
 }
 
 fn show(names: [Text]) -> List<DiskView> {
@@ -96,8 +98,8 @@ fn show(names: [Text]) -> List<DiskView> {
   }
 
   // It goes by a look at that same disk.
-  claim before view(_, name, presence, _) {
-    any strays.look_at(seen) returned found { seen == name and found == presence }
+  claim before view(_, name, census, _) {
+    any strays.look_at(seen) returned found { seen == name and found == census }
   }
 
   // The downloads are looked at after the records. One that begins later checks the records once
@@ -109,14 +111,16 @@ fn show(names: [Text]) -> List<DiskView> {
   claim before saved_state.Database<State>.state { Readers.is_reading_from never called }
 
   state = database.state()
-  presences = names.map(name => strays.look_at(name, is_drained(state, name)))
+
+  // A drained disk is called retired if it has no strays, so that has to be up to date.
+  censuses = names.map(name => strays.look_at(name, recount_if_none: is_drained(state, name)))
   var views = List<DiskView>()
   for i, name in names {
     invariant every shown in views {
       if state.is_valid() and shown.status is :retired { is_safe_to_unplug(state, shown.name) }
     }
 
-    views.push(view(state, name, presences[i], Readers.is_reading_from(name)))
+    views.push(view(state, name, censuses[i], Readers.is_reading_from(name)))
   }
 
   views

@@ -140,7 +140,7 @@ fn download(caller: SignedIn<Text>, edit out: http.Stream, request: Request, id:
   }
 
   claim never uses files except [
-    volumes.mount_of,
+    volumes.look_for,
     volumes.size_of,
     volumes.fails_in_place,
     volumes.open_copy,

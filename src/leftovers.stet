@@ -85,7 +85,7 @@ fn keep_sweeping_disk(disk: Str) {
 // copies that can never be erased don't hide the rest. Returns how long it spent on failures.
 fn sweep(disk: Str, edit backlog: List<Text>) -> Duration {
   // This also counts the disk's strays, at a start and when it's back, if no request has yet.
-  is_online = strays.look_at(disk).is_online() catch _ { false }
+  is_online = strays.look_at(disk).presence.is_online() catch _ { false }
   if backlog.is_empty() {
     if is_online { backlog += database.state().files_at(disk, :outgoing) }
     backlog += database.state().files_at(disk, :incoming)

@@ -5,28 +5,33 @@ import logging
 import tasks
 import server/slots
 import ./state { State, database }
-import ./volumes { Erased, Mount }
+import ./volumes { Erased, Mount, Presence }
 
 pub data Tally { count: Size = 0, bytes: Size = 0 }
 
-// A disk is uncounted if its folder is there, but couldn't be read through. One that's unreachable
-// is offline too, but may be in place.
-pub type Presence = absent | unreachable | uncounted | counted(Tally)
+// What a look at a disk found. Its `strays` are none if it's offline, or if its folder couldn't be
+// read through.
+pub data Census { presence: Presence, strays: Tally? = none }
 
-pub fn Presence.is_online(self) -> Bool { self is :uncounted | :counted(_) }
-
-// The strays that are known of. An offline disk has none.
-pub fn Presence.tally(self) -> Tally {
-  if self is :counted(tally) { tally } else { Tally {} }
-}
-
-// Counts a disk's strays first, unless that's been done since it came online. One that `is_drained`
-// is called retired if it has none, so it's counted again in case any has been put there since.
-pub fn look_at(disk: Str, is_drained: Bool = false) -> Presence {
-  if known(disk, is_drained) is some(presence) { return presence }
+// Counts a disk's strays first, unless that's been done since it came online. A count doesn't see
+// what's put there later, so `recount_if_none` has one that found no strays made again.
+pub fn look_at(disk: Str, recount_if_none: Bool = false) -> Census {
+  first = look_without_counting(disk)
+  if not first.needs_count(recount_if_none) { return first }
 
   // Whoever else needs the count waits for it, and doesn't make another.
-  in_counting_slot(disk, () => known(disk, is_drained) else count(disk)) else :uncounted
+  in_counting_slot(disk, () => {
+    latest = look_without_counting(disk)
+    if latest.needs_count(recount_if_none) {
+      Census { ..latest, strays: count(disk) }
+    } else {
+      latest
+    }
+  }) else Census { presence: first.presence }
+}
+
+fn Census.needs_count(self, recount_if_none: Bool) -> Bool {
+  @presence.is_online() and (@strays is none or (recount_if_none and @strays?.count == 0))
 }
 
 // Returns none if the task is canceled first.
@@ -42,7 +47,7 @@ pub type Survey { pub readonly stray_bytes: Map<Text, Size> }
 pub fn survey(disks: [Text]) -> Survey {
   var stray_bytes = Map<Text, Size>()
   for disk in disks {
-    if look_at(disk) is :counted(tally) {
+    if look_at(disk).strays is some(tally) {
       stray_bytes[disk] = tally.bytes + database.state().excess_on(disk)
     }
   }
@@ -103,39 +108,38 @@ fn log_stray(disk: Str, name: Str, size: Size) {
   logging.warn("found a stray", [("disk", "{disk}"), ("file", "{name}"), ("bytes", "{size}")])
 }
 
-// Returns none if the disk needs counting.
-fn known(disk: Str, is_drained: Bool) -> Presence? {
-  sighting = volumes.look_for(disk)
-  :present(mount) = sighting else {
+fn look_without_counting(disk: Str) -> Census {
+  presence = volumes.look_for(disk)
+  :online(mount) = presence else {
     Counts.forget_disk(disk)
-    return if sighting is :absent { :absent } else { :unreachable }
+    return Census { presence }
   }
 
   catch_up(database.state(), disk)
-  tally = try Counts.tally_of(disk, mount)
-  if is_drained and tally.count == 0 { none } else { :counted(tally) }
+  Census { presence, strays: Counts.tally_of(disk, mount) }
 }
 
-fn count(disk: Str) -> Presence {
-  mount = volumes.mount_of(disk) else return :uncounted
+// Returns none if the folder can't be read through.
+fn count(disk: Str) -> Tally? {
+  :online(mount) = volumes.look_for(disk) else return none
 
   // A copy's row is saved before its first byte and outlasts its last. So the records are asked
   // about each name after it's been listed, and before it's measured.
   sizes = volumes.sizes_on(disk, except: name => is_listed(database.state(), disk, name)) catch e {
     volumes.fail_if_own(e)
     logging.warn("can't count a disk's strays", [("disk", "{disk}"), ("why", "{e}")])
-    return :uncounted
+    return none
   }
 
-  if not volumes.has_same_folder(disk, mount) { return :uncounted }  // It may have missed some.
+  if not volumes.has_same_folder(disk, mount) { return none }  // It may have missed some.
   for name, size in sizes {
     log_stray(disk, name, size)
-    if not tasks.yield_now() { return :uncounted }
+    if not tasks.yield_now() { return none }
   }
 
   tally = Tally { count: sizes.size, bytes: sizes.values().sum() }
   Counts.put(disk, Count { mount, sizes, bytes: tally.bytes })
-  :counted(tally)
+  tally
 }
 
 fn is_listed(state: State, disk: Str, name: Str) -> Bool {

@@ -82,16 +82,19 @@ pub fn prepare(disk: Str) {
 // not, the disk may have been away, or something may just have made a file beside its folder.
 pub type Mount { device: Int, inode: Int, directory_changed: system.FileTime }
 
-// A disk is unreachable if the look for its folder failed, as after a hardware fault.
-pub type Sighting = present(Mount) | absent | unreachable
+// Whether a disk is there. It's online if its folder is found, and offline otherwise. One that's
+// unreachable may still be in place, but the look for its folder failed, as after a hardware fault.
+pub type Presence = online(Mount) | absent | unreachable
+
+pub fn Presence.is_online(self) -> Bool { self is :online(_) }
 
 // Fails, as do the functions below that ask whether a disk is there, if the server can't look.
-pub fn look_for(disk: Str) -> Sighting {
+pub fn look_for(disk: Str) -> Presence {
   {
     folder = io.stat(folder_of(disk)) else return :absent
     if folder.kind is not :folder { return :absent }
     directory = file_details.metadata(directory_of(disk), follow: true) else return :absent
-    :present(Mount {
+    :online(Mount {
       device: folder.device,
       inode: folder.inode,
       directory_changed: directory.changed,
@@ -102,17 +105,12 @@ pub fn look_for(disk: Str) -> Sighting {
   }
 }
 
-// It's none if the disk is offline.
-pub fn mount_of(disk: Str) -> Mount? {
-  if look_for(disk) is :present(mount) { mount } else { none }
-}
-
 // Whether the disk has the folder that it had then, though it may have been away meanwhile.
 pub fn has_same_folder(disk: Str, then: Mount) -> Bool {
-  mount_of(disk) is some(now) and now.device == then.device and now.inode == then.inode
+  look_for(disk) is :online(now) and now.device == then.device and now.inode == then.inode
 }
 
-pub fn is_online(disk: Str) -> Bool { mount_of(disk) is not none }
+pub fn is_online(disk: Str) -> Bool { look_for(disk).is_online() }
 
 pub fn offline_among(disks: [Text]) -> List<Text> { disks.filter(disk => not is_online(disk)) }
 
