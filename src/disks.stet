@@ -6,6 +6,7 @@ import server/verbs { Verbs }
 import ./readers { Readers }
 import ./state { Capacity, Name, State, database }
 import ./strays { Census, Tally }
+import ./surveys
 import ./volumes
 
 pub fn add_routes(edit router: http.Router<Text>) {
@@ -153,7 +154,7 @@ fn list(_: Staff<Text>) -> DiskList {
     }
   }
 
-  DiskList { disks: show(database.state().disks.all().keys()) }
+  DiskList { disks: show(database.state().disk_names()) }
 }
 
 data NewDisk is Json { name: Name, enclosure: Name, capacity: Capacity }
@@ -178,7 +179,7 @@ fn redeclare(
   name: Name,
   changes: Corrections,
 ) -> Response {
-  survey = strays.survey(database.state().disks.all().keys())
+  survey = surveys.of_every_disk()
   saved = database.write(request, operator, (state, _) => {
     state.redeclare_disk(name, changes.enclosure, changes.capacity, survey)
     http.empty(200)

@@ -9,6 +9,7 @@ import server/verbs { Verbs }
 import ./damage { Inspection }
 import ./readers { Readers }
 import ./state { CopyState, State, StoredFile, database }
+import ./surveys
 import ./volumes
 import ./leftovers
 import ./placement
@@ -100,7 +101,7 @@ FileList is Json { writes_null = true }
 fn list(caller: SignedIn<Text>, request: Request, wanted: Wanted) -> FileList {
   claim before page_of(_, member, _, _) { member == caller.id }
 
-  offline = volumes.offline_among(database.state().disks.all().keys())
+  offline = surveys.offline_disks()
   database.read(request, state => page_of(state, caller.id, wanted, offline))
 }
 

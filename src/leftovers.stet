@@ -58,7 +58,7 @@ pub fn clear_if_idle(file_id: Str) -> Bool? {
 // disk has a task of its own, since one that comes back full of old copies can take hours.
 pub fn keep_sweeping() {
   while not tasks.is_canceled() {
-    disks = database.state().disks.all().keys()
+    disks = database.state().disk_names()
     _ = tasks.race(
       () => await_more_disks(disks.size),
       () => {

@@ -12,6 +12,7 @@ import ./planner { Move, rest_between_batches }
 import ./readers { Readers }
 import ./state { Fault, Reservation, State, database }
 import ./strays
+import ./surveys
 import ./turns { Turn }
 import ./volumes { ReadBack, Replaced }
 
@@ -83,7 +84,7 @@ type Run {
 } where taken <= moves.size
 
 fn Run.new(orders_version: Int) -> Run {
-  offline = volumes.offline_among(database.state().disks.all().keys())
+  offline = surveys.offline_disks()
   marks_version = database.state().marks_version
   moves = plan_moves()
   Run { orders_version, marks_version, offline, moves, gives_way_at: next_replan() }
@@ -169,7 +170,7 @@ fn urgent_moves() -> List<Move> {
 
 // It's empty if the server is stopping.
 fn plan_moves() -> List<Move> {
-  survey = strays.survey(database.state().disks.all().keys())
+  survey = surveys.of_every_disk()
   state = database.state()
   cores.compute(() => state.plan(survey).moves) else []
 }
@@ -227,8 +228,8 @@ fn make_move(turn: Turn, move: Move) -> Bool {
     :unsure => return give_up(move, :copy_failed)
   }
 
-  survey = strays.survey([move.to])
-  if survey.stray_bytes.is_empty() { return false }  // The disk has gone offline.
+  survey = surveys.of([move.to])
+  if not survey.is_usable(move.to) { return false }
   room = database.change(rules.no_caller(), (state, _) => state.begin_move(move, survey))
     else return false
 

@@ -2,13 +2,15 @@
 // move is checked again as it's made, against the disks as they are then.
 import ./placement { Candidate }
 
+// `is_usable` and `unrecorded` are as a survey found them. A disk that isn't usable is planned for,
+// and reported, as if it were offline.
 pub data PlanDisk {
   name: Text,
   enclosure: Text,
   capacity: Int,
   is_retiring: Bool,
-  is_online: Bool,
-  stray_bytes: Size = 0,
+  is_usable: Bool,
+  unrecorded: Size = 0,
 }
 
 // `damaged` are the homes whose copies are marked.
@@ -122,8 +124,8 @@ spec fn keeps_moves(was: [Move], now: [Move]) -> Bool {
   every move in was { now.has(move) }
 }
 
-// The disks as they would be after the moves so far. Only strays and kept copies take up room here,
-// since other copies are about to be kept or erased.
+// The disks as they would be after the moves so far. Only unrecorded bytes and kept copies take up
+// room here, since other copies are about to be kept or erased.
 type Board { disks: Map<Text, PlanDisk>, free: Map<Text, Int>, moves: List<Move> = [] }
   claim every move in @moves { @disks.get(move.to)?.is_retiring == false }
   claim every method {
@@ -135,7 +137,7 @@ fn Board.new(disks: [PlanDisk], files: [PlanFile]) -> Board {
 
   var board = Board {
     disks: Map.of(disks, disk => (disk.name, disk)),
-    free: Map.of(disks, disk => (disk.name, disk.capacity - disk.stray_bytes)),
+    free: Map.of(disks, disk => (disk.name, disk.capacity - disk.unrecorded)),
   }
 
   for file in files {
@@ -164,7 +166,7 @@ fn Board.enclosures_beside(self, file: PlanFile, home: Str) -> List<Text> {
 fn Board.misplaced(self, file: PlanFile) -> List<Text> {
   file.homes
     .filter(home => @cause_for(file, home) is not :rebalance)
-    .sorted_by(home => (Int(@cause_for(file, home)), @disk(home).is_online))
+    .sorted_by(home => (Int(@cause_for(file, home)), @disk(home).is_usable))
 }
 
 fn Board.cause_for(self, file: PlanFile, home: Str) -> Cause {
@@ -182,7 +184,7 @@ fn Board.best_for(self, file: PlanFile, home: Str) -> Candidate? {
   claim if result is some(best) { @disks.get(best.name)?.is_retiring == false }
 
   candidates = @disks.filter_map((name, disk) => {
-    if disk.is_retiring or not disk.is_online { return none }
+    if disk.is_retiring or not disk.is_usable { return none }
     Candidate { name, enclosure: disk.enclosure, capacity: disk.capacity, free: @room_on(name) }
   })
 

@@ -1,8 +1,8 @@
 import random
 
 // A disk in the enclosure that its name begins with.
-fn disk(name: Str, capacity: Int, is_retiring: Bool = false, is_online: Bool = true) -> PlanDisk {
-  PlanDisk { name, enclosure: name[..1], capacity, is_retiring, is_online }
+fn disk(name: Str, capacity: Int, is_retiring: Bool = false, is_usable: Bool = true) -> PlanDisk {
+  PlanDisk { name, enclosure: name[..1], capacity, is_retiring, is_usable }
 }
 
 fn file(id: Str, size: Size, take homes: List<Text>) -> PlanFile { PlanFile { id, size, homes } }
@@ -37,9 +37,9 @@ fn shares_enclosure(disks: [PlanDisk], moved: PlanFile, from: Str, to: Str) -> B
 
 fn can_take(disks: [PlanDisk], files: [PlanFile], moved: PlanFile, from: Str, to: Str) -> Bool {
   target = named(disks, to)
-  target.is_online
+  target.is_usable
     and not target.is_retiring
-    and load_on(files, to) + target.stray_bytes + moved.size <= target.capacity
+    and load_on(files, to) + target.unrecorded + moved.size <= target.capacity
     and not shares_enclosure(disks, moved, from, to)
 }
 
@@ -59,7 +59,7 @@ fn random_store(seed: u64) -> (List<PlanDisk>, List<PlanFile>) {
   for i in 0..1 + rng.below(7) {
     name = "{rng.below(4)}-{i}"
     disks.push(
-      disk(name, 1 + rng.below(40), is_retiring: rng.below(4) == 0, is_online: rng.below(8) > 0)
+      disk(name, 1 + rng.below(40), is_retiring: rng.below(4) == 0, is_usable: rng.below(8) > 0)
     )
   }
 
@@ -72,7 +72,7 @@ fn random_store(seed: u64) -> (List<PlanDisk>, List<PlanFile>) {
   }
 
   for edit each in disks {
-    if rng.below(3) == 0 { each.stray_bytes = Size(rng.below(20)) }
+    if rng.below(3) == 0 { each.unrecorded = Size(rng.below(20)) }
   }
 
   for edit each in files {
@@ -118,14 +118,14 @@ test "no copy is rebalanced onto a disk that could take one that has to move" (s
 
 test "no good copy moves while a dead one of its file has to, and has somewhere to go" (seed: u64) {
   var (disks, files) = random_store(seed)
-  for i, edit each in disks { each.is_online = (seed >> i) % 4 > 0 }
+  for i, edit each in disks { each.is_usable = (seed >> i) % 4 > 0 }
   for move in plan(disks, files).moves {
     moved = files.first_where(each => each.id == move.file_id) else panic("it moves a known file")
-    if move.cause is :retiring | :shared_enclosure and named(disks, move.from).is_online {
+    if move.cause is :retiring | :shared_enclosure and named(disks, move.from).is_usable {
       for home in bad_homes_of(disks, moved) {
         // One that only shares an enclosure waits for those on retiring disks, which may part them.
         if move.cause is :retiring and not named(disks, home).is_retiring { continue }
-        expect named(disks, home).is_online
+        expect named(disks, home).is_usable
           or not disks.any(target => can_take(disks, files, moved, home, target.name))
       }
     }
@@ -178,7 +178,7 @@ test "a report says what's in the way" {
   (spare, obstacle) = each(
     (disk("b2", 100), Obstacle.no_separate_enclosure),
     (disk("c1", 9), Obstacle.no_room),
-    (disk("c1", 100, is_online: false), Obstacle.disk_offline),
+    (disk("c1", 100, is_usable: false), Obstacle.disk_offline),
   )
   disks = [disk("a1", 10, is_retiring: true), disk("b1", 1 << 40), spare]
   expect plan(disks, [file("f", 10, ["a1", "b1"])]).stuck

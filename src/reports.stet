@@ -8,8 +8,7 @@ import ./files { CopyView }
 import ./options
 import ./planner { BatchLimits, Cause, Move, Obstacle, Plan }
 import ./state { Fault, State, database }
-import ./strays
-import ./volumes
+import ./surveys
 
 pub fn add_routes(edit router: http.Router<Text>) {
   // These look at every file.
@@ -83,7 +82,7 @@ spec fn Window.has(self, at: Int) -> Bool { @offset <= at < @offset + @limit }
 
 // The plan is worked out from the records at each request, so it's never out of date.
 fn show(_: Staff<Text>, request: Request, window: Window) -> PlanView {
-  survey = strays.survey(database.state().disks.all().keys())
+  survey = surveys.of_every_disk()
   (limits, people) = (options.current().batch, database.members())
   database.read(request, state => view(state, people, state.plan(survey), limits, window))
 }
@@ -177,8 +176,7 @@ data RiskView {
 data RiskList is Json { count: Int, unreadable_count: Int, files: List<RiskView> }
 
 fn show_risks(_: Staff<Text>, request: Request, window: Window) -> RiskList {
-  (offline, people) =
-    (volumes.offline_among(database.state().disks.all().keys()), database.members())
+  (offline, people) = (surveys.offline_disks(), database.members())
   database.read(request, state => list_risks(state, people, offline, window))
 }
 

@@ -18,6 +18,7 @@ import ./readers { Readers }
 import ./stages { StoredCopy }
 import ./state { Position, Scrub, State, Totals, database }
 import ./strays
+import ./surveys
 import ./turns { Turn }
 import ./volumes
 
@@ -103,8 +104,8 @@ fn keep_schedule() {
 }
 
 fn run_batch() {
-  // After a start, no stray is counted yet. If the server can't look, the copies will be skipped.
-  { _ = strays.survey(database.state().disks.all().keys()) } catch _ {}
+  // Only a stray that's been counted is taken. If the server can't look, copies will be skipped.
+  strays.count_where_needed() catch _ {}
   batch = plan_batch() else return
   var found = Totals {}
   for copies in batch.copies.chunks_by(position => position.file_id[..]) {
@@ -222,7 +223,7 @@ fn take_stray(turn: Turn, number: Int, from: Str) {
   }
 
   id = turn.file_id
-  survey = strays.survey(database.state().disks.all().keys())
+  survey = surveys.of_every_disk()
   (holders, moves) = (strays.holders_of(id), database.state().moves_to_strays(id, from, survey))
   for move in moves.filter(move => holders.has(move.to)) {
     found = volumes.read_stray(turn, move.to, move.size) catch failure {

@@ -8,7 +8,7 @@ import ./options { Quota }
 import ./placement { Candidate }
 import ./planner { Cause, Move, Plan, PlanDisk, PlanFile }
 import ./stages { Stage, StageKind, StoredCopy }
-import ./strays { Survey }
+import ./surveys { Survey }
 import ./turns { Turn }
 import ./volumes { Digest, Erased, Place, ReadBack, Replaced }
 
@@ -373,6 +373,8 @@ fn are_new_copies_apart(disks: Disks, old_homes: [Text], homes: [Text]) -> Bool 
 
 // ## Disks
 
+pub fn State.disk_names(self) -> List<Text> { @disks.all().keys() }
+
 pub fn State.add_disk(edit self, name: Str, enclosure: Str, capacity: Capacity) {
   if @disks.has(name) {
     fail error.conflict("there's already a disk of that name", code: "taken")
@@ -393,7 +395,7 @@ pub fn State.redeclare_disk(
 ) {
   disk = error.found(@disks.get(name))
   new_capacity = capacity else disk.capacity
-  held = disk.used + (survey.stray_bytes.get(name) else 0)
+  held = disk.used + (survey.unrecorded_on(name) else 0)
   if new_capacity < disk.capacity and new_capacity < held {
     fail error.conflict("the disk already holds more than that", code: "too_small")
   }
@@ -448,12 +450,12 @@ pub spec fn State.is_fully_protected(self, file: StoredFile, offline: [Text]) ->
 fn State.candidates(self, survey: Survey) -> List<Candidate> {
   @disks.all().to_list().filter_map(((name, disk)) => {
     if disk.is_retiring { return none }
-    stray_bytes = try survey.stray_bytes.get(name)
+    unrecorded = try survey.unrecorded_on(name)
     Candidate {
       name,
       enclosure: disk.enclosure,
       capacity: disk.capacity,
-      free: disk.capacity - disk.used - stray_bytes,
+      free: disk.capacity - disk.used - unrecorded,
     }
   })
 }
@@ -500,7 +502,7 @@ spec fn State.has_reserved(self, room: Reservation) -> Bool {
     and stored.size == room.size
 }
 
-// Returns none, and changes nothing, if the disk is retiring, isn't in the survey, hasn't the room,
+// Returns none, and changes nothing, if the disk is retiring, isn't usable, hasn't the room,
 // or still has another copy of this file.
 pub fn State.reserve(
   edit self,
@@ -512,8 +514,8 @@ pub fn State.reserve(
   claim (result is not none)
     == ((old @disks).row(disk_name) is some(disk)
       and not disk.is_retiring
-      and survey.stray_bytes.get(disk_name) is some(stray_bytes)
-      and disk.used + stray_bytes + size <= disk.capacity
+      and survey.unrecorded_on(disk_name) is some(unrecorded)
+      and disk.used + unrecorded + size <= disk.capacity
       and (old @copies).row((file_id, disk_name)) is none)
   claim if result is some(room) {
     room == Reservation { file_id, disk: disk_name, size, place: :own } and @has_reserved(room)
@@ -532,8 +534,8 @@ fn State.reserve_spare(edit self, file_id: Str, disk_name: Str, survey: Survey) 
       and room.place is :spare
       and @has_reserved(room)
       and (old @disks).row(disk_name) is some(disk)
-      and survey.stray_bytes.get(disk_name) is some(stray_bytes)
-      and disk.used + stray_bytes + room.size <= disk.capacity
+      and survey.unrecorded_on(disk_name) is some(unrecorded)
+      and disk.used + unrecorded + room.size <= disk.capacity
   }
 
   var stored = @copies.get((file_id, disk_name)) else panic("each of a file's homes has a copy")
@@ -546,15 +548,15 @@ fn State.reserve_spare(edit self, file_id: Str, disk_name: Str, survey: Survey) 
 
 fn State.take_room(edit self, disk_name: Str, size: Size, survey: Survey) -> Bool {
   var disk = @disks.get(disk_name) else panic("disks are never removed")
-  stray_bytes = survey.stray_bytes.get(disk_name) else return false
-  if disk.is_retiring or size > disk.capacity - disk.used - stray_bytes { return false }
+  unrecorded = survey.unrecorded_on(disk_name) else return false
+  if disk.is_retiring or size > disk.capacity - disk.used - unrecorded { return false }
 
   disk.used += size
   @disks.put(disk_name, disk)
   true
 }
 
-// Reserves room for each copy of a new file, on disks that are in the survey.
+// Reserves room for each copy of a new file, on usable disks.
 pub fn State.reserve_upload(
   edit self,
   id: Str,
@@ -887,8 +889,8 @@ pub fn State.plan(self, survey: Survey) -> Plan {
     enclosure: disk.enclosure,
     capacity: disk.capacity,
     is_retiring: disk.is_retiring,
-    is_online: survey.stray_bytes.has(name),
-    stray_bytes: survey.stray_bytes.get(name) else 0,
+    is_usable: survey.is_usable(name),
+    unrecorded: survey.unrecorded_on(name) else 0,
   })
 
   files = @files.all().map(row => plan_file(row.key(), row.value()))
@@ -990,7 +992,7 @@ fn State.after_move(self, move: Move) -> StoredFile? {
 
 // ## Taking strays
 
-// The ways to replace this copy by a stray on one of the surveyed disks, the file's best first.
+// The ways to replace this copy by a stray on a usable disk, the file's best first.
 // Each is a move whose bytes are already there.
 pub fn State.moves_to_strays(self, id: Str, from: Str, survey: Survey) -> List<Move> {
   file = @files.get(id) else return []

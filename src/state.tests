@@ -8,7 +8,7 @@ import system { FakeDisk }
 import ./helpers { in_turn, write_copy }
 import ./options
 import ./stages { forged_copy }
-import ./strays { forged_survey }
+import ./surveys { forged_survey }
 
 with Fs, Disk, FileInfo, FileControl = FakeDisk.new(),
   settings.Given = settings.give(options.Options { disks_folder: "disks" })

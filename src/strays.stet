@@ -34,25 +34,14 @@ fn Census.needs_count(self, recount_if_none: Bool) -> Bool {
   @presence.is_online() and (@strays is none or (recount_if_none and @strays?.count == 0))
 }
 
+// Counts the strays of each disk that needs it, as all do after a start.
+pub fn count_where_needed() {
+  for disk in database.state().disk_names() { _ = look_at(disk) }
+}
+
 // Returns none if the task is canceled first.
 fn in_counting_slot<R>(disk: Str, work: fn() -> R fails error.Error) -> R? fails error.Error {
   slots.run_when_free("strays of {disk}", () => 1, forever, work)
-}
-
-// The stray bytes on each disk that's online and counted. No other may take a copy. Only `survey`
-// makes one, so no room can be handed out without a look at the disk. What a damaged copy has grown
-// by is included, since `used` doesn't count that either.
-pub type Survey { pub readonly stray_bytes: Map<Text, Size> }
-
-pub fn survey(disks: [Text]) -> Survey {
-  var stray_bytes = Map<Text, Size>()
-  for disk in disks {
-    if look_at(disk).strays is some(tally) {
-      stray_bytes[disk] = tally.bytes + database.state().excess_on(disk)
-    }
-  }
-
-  Survey { stray_bytes }
 }
 
 // Fails if strays that were found after a copy was begun have taken its room.

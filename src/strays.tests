@@ -13,8 +13,6 @@ import ./scenes {
 
 with scenarios
 
-pub fn forged_survey(take stray_bytes: Map<Text, Size>) -> Survey { Survey { stray_bytes } }
-
 const sixty = "x".repeat(60)
 
 // The `used`, `strays` and `stray_bytes` of the disk at this place in the list.

@@ -12,6 +12,7 @@ import ./leftovers
 import ./options
 import ./state { Reservation, State, StoredFile, database }
 import ./strays
+import ./surveys
 import ./turns { Turn }
 import ./volumes { Digest, ReadBack }
 
@@ -69,7 +70,7 @@ fn store(
   }
 
   id = turn.file_id
-  survey = strays.survey(database.state().disks.all().keys())
+  survey = surveys.of_every_disk()
   (wanted, quota) = (options.current().copies, options.current().quota)
   rooms = database.change(caller, (state, tx) => {
     state.check_name_is_free(tx.user_id, name)
