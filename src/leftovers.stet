@@ -196,7 +196,8 @@ fn is_needless(file_id: Str, disk: Str, place: Place) -> Bool {
 // for the next sweep.
 fn set_aside(turn: Turn, leftover: Leftover) {
   size = database.state().files.get(turn.file_id)?.size else return
-  strays.add(leftover.disk, volumes.name_at(turn.file_id, leftover.place), size, () => {
+  name = volumes.name_at(turn.file_id, leftover.place)
+  strays.while_setting_aside(leftover.disk, name, size, () => {
     database.change(rules.no_caller(), (state, tx) => {
       tx.allow_when_full()
       state.set_aside(turn, leftover)

@@ -237,10 +237,11 @@ fn take_stray(turn: Turn, number: Int, from: Str) {
       continue
     }
 
-    strays.expect_taken(move.to, id)
-    is_taken = database.change(rules.no_caller(), (state, tx) => {
-      tx.allow_when_full()
-      state.is_scrubbing(number) and state.take_stray(move, found)
+    is_taken = strays.while_taking(move.to, id, move.size, () => {
+      database.change(rules.no_caller(), (state, tx) => {
+        tx.allow_when_full()
+        state.is_scrubbing(number) and state.take_stray(move, found)
+      })
     })
 
     if is_taken {

@@ -48,8 +48,8 @@ fn in_counting_slot<R>(disk: Str, work: fn() -> R fails error.Error) -> R? fails
 pub fn check_room(disk: Str) {
   state = database.state()
   stored = state.disks.get(disk) else panic("disks are never removed")
-  catch_up(state, disk)
-  if stored.used + Counts.bytes_on(disk) + state.excess_on(disk) > stored.capacity {
+  stray_bytes = last_count(state, disk)?.tally.bytes else 0
+  if stored.used + stray_bytes + state.excess_on(disk) > stored.capacity {
     fail error.new(507, "a disk turned out to have too little room", code: "no_room")
   }
 }
@@ -62,37 +62,6 @@ pub fn forget(erased: Erased) {
 // The disks whose last count has a stray with exactly this name. It doesn't look at them.
 pub fn holders_of(file_id: Str) -> List<Text> { Counts.holders_of(file_id) }
 
-// Called before a change that may take this stray. It stops counting once the records show that,
-// so that its bytes are never left out, nor counted twice while that change's task catches up.
-pub fn expect_taken(disk: Str, file_id: Str) {
-  catch_up(database.state(), disk)
-  Counts.set_offered(disk, file_id)
-}
-
-// Runs a change that may drop this name from the disk's records. In the same way, it counts as a
-// stray once they show that. No count runs meanwhile, since one could miss it.
-pub fn add(disk: Str, name: Str, size: Size, change: fn() fails error.Error) {
-  _ = in_counting_slot(disk, () => {
-    catch_up(database.state(), disk)
-    Counts.set_coming(disk, name, size)
-    change()
-    catch_up(database.state(), disk)
-    true
-  })
-}
-
-// Brings a disk's count into line with what the records show of those two kinds of change.
-fn catch_up(state: State, disk: Str) {
-  if Counts.offered_on(disk) is some(file_id) and state.counts_on(file_id, disk) {
-    Counts.forget_file(disk, file_id)
-  }
-
-  name = Counts.coming_to(disk) else return
-  if not is_listed(state, disk, name) and Counts.add_coming(disk, name) is some(size) {
-    log_stray(disk, name, size)
-  }
-}
-
 fn log_stray(disk: Str, name: Str, size: Size) {
   logging.warn("found a stray", [("disk", "{disk}"), ("file", "{name}"), ("bytes", "{size}")])
 }
@@ -104,8 +73,8 @@ fn look_without_counting(disk: Str) -> Census {
     return Census { presence }
   }
 
-  catch_up(database.state(), disk)
-  Census { presence, strays: Counts.tally_of(disk, mount) }
+  last = last_count(database.state(), disk)
+  Census { presence, strays: if last?.mount == mount { last?.tally } else { none } }
 }
 
 // Returns none if the folder can't be read through.
@@ -136,72 +105,127 @@ fn is_listed(state: State, disk: Str, name: Str) -> Bool {
   state.copies.get((file_id, disk)) is some(stored) and stored.spare is not :unused
 }
 
+// ## Changes to a count
+//
+// A stray comes or goes by a change to the records, which another task may see before the one that
+// saved it hears back. So the count is told first, and follows once the records show the change.
+// That way a stray's bytes are never left out, nor counted twice.
+
+type ChangeKind = taken | set_aside
+
+data Change { kind: ChangeKind, name: Text, size: Size }
+
+fn Change.is_shown_by(self, state: State, disk: Str) -> Bool {
+  match @kind {
+    :taken => state.counts_on(@name, disk)
+    :set_aside => not is_listed(state, disk, @name)
+  }
+}
+
+// Runs `save`, which may make this stray its file's copy.
+pub fn while_taking<R: Owned>(
+  disk: Str,
+  file_id: Str,
+  size: Size,
+  save: fn() -> R fails error.Error,
+) -> R fails error.Error {
+  while_saving(disk, Change { kind: :taken, name: file_id, size }, save)
+}
+
+// Runs `save`, which may drop this name from the disk's records, and so make it a stray. No count
+// runs meanwhile, since one could miss it.
+pub fn while_setting_aside(disk: Str, name: Str, size: Size, save: fn() fails error.Error) {
+  _ = in_counting_slot(
+    disk,
+    () => while_saving(disk, Change { kind: :set_aside, name, size }, save),
+  )
+}
+
+fn while_saving<R>(disk: Str, change: Change, save: fn() -> R fails error.Error) -> R
+    fails error.Error {
+  catch_up(database.state(), disk)  // This change takes the place of the last of its kind.
+  Counts.await_change(disk, change)
+  saved = save()
+  catch_up(database.state(), disk)
+  saved
+}
+
+// This is the only way to read a disk's tally, so that it's never behind these records.
+fn last_count(state: State, disk: Str) -> Summary? {
+  catch_up(state, disk)
+  Counts.summary_of(disk)
+}
+
+fn catch_up(state: State, disk: Str) {
+  for kind in ChangeKind.all {
+    change = Counts.awaited(disk, kind) else continue
+    if change.is_shown_by(state, disk) and Counts.apply(disk, change) {
+      log_stray(disk, change.name, change.size)
+    }
+  }
+}
+
+// ## The counts
+
 // `bytes` is the sum of the `sizes`.
 data Count { mount: Mount, sizes: Map<Text, Size>, bytes: Size }
+
+data Summary { mount: Mount, tally: Tally }
 
 locked port Counts = CountsByDisk {
   put,
   forget_disk,
   forget_file,
-  set_offered,
-  offered_on,
-  set_coming,
-  coming_to,
-  add_coming,
-  tally_of,
-  bytes_on,
+  await_change,
+  awaited,
+  apply,
+  summary_of,
   holders_of,
 }
 
 default Counts = CountsByDisk {}
 
-// `offered` has the last stray on each disk that a scrub set about taking, and `coming` the name
-// and size of a leftover that's about to become one.
+// A disk awaits one change of each kind at most, since there's one scrub, and one counting slot.
 type CountsByDisk {
   by_disk: Map<Text, Count> = Map(),
-  offered: Map<Text, Text> = Map(),
-  coming: Map<Text, (Text, Size)> = Map(),
+  changes: Map<(Text, ChangeKind), Change> = Map(),
 }
 
 fn CountsByDisk.put(edit self, disk: Str, take found: Count) { @by_disk[disk] = found }
 
 fn CountsByDisk.forget_disk(edit self, disk: Str) { @by_disk.swap_remove(disk) }
 
+// A file that has gone is no longer about to be set aside, either.
 fn CountsByDisk.forget_file(edit self, disk: Str, name: Str) {
-  if @coming_to(disk) == name { @coming.swap_remove(disk) }
+  if @awaited(disk, :set_aside)?.name == name { @changes.swap_remove((disk, :set_aside)) }
   edit found = @by_disk.get(disk) else return
   if found.sizes.swap_remove(name) is some(size) { found.bytes -= size }
 }
 
-fn CountsByDisk.set_offered(edit self, disk: Str, name: Str) { @offered[disk] = name }
-
-fn CountsByDisk.offered_on(self, disk: Str) -> Text? { @offered.get(disk) }
-
-fn CountsByDisk.set_coming(edit self, disk: Str, name: Str, size: Size) {
-  @coming[disk] = (name, size)
+fn CountsByDisk.await_change(edit self, disk: Str, change: Change) {
+  @changes[(disk, change.kind)] = change
 }
 
-fn CountsByDisk.coming_to(self, disk: Str) -> Text? { @coming.get(disk)?.0 }
+fn CountsByDisk.awaited(self, disk: Str, kind: ChangeKind) -> Change? { @changes.get((disk, kind)) }
 
-// Returns its size, unless another task has got here first.
-fn CountsByDisk.add_coming(edit self, disk: Str, name: Str) -> Size? {
-  (coming, size) = try @coming.get(disk)
-  if coming != name { return none }
-  @forget_file(disk, name)
-  if edit @by_disk.get(disk) is some(found) {
-    found.sizes[name] = size
-    found.bytes += size
+// Returns true if that adds a stray, which it does for only one of the tasks that race to.
+// A taking goes on being awaited, since a count that was under way may yet put the stray back.
+fn CountsByDisk.apply(edit self, disk: Str, change: Change) -> Bool {
+  is_new = change.kind is :set_aside
+  if is_new and @awaited(disk, :set_aside) != change { return false }
+  @forget_file(disk, change.name)
+  if is_new and edit @by_disk.get(disk) is some(found) {
+    found.sizes[change.name] = change.size
+    found.bytes += change.size
   }
 
-  size
+  is_new
 }
 
-fn CountsByDisk.tally_of(self, disk: Str, mount: Mount) -> Tally? {
+fn CountsByDisk.summary_of(self, disk: Str) -> Summary? {
   found = try @by_disk.get(disk)
-  if found.mount == mount { Tally { count: found.sizes.size, bytes: found.bytes } } else { none }
+  Summary { mount: found.mount, tally: Tally { count: found.sizes.size, bytes: found.bytes } }
 }
-
-fn CountsByDisk.bytes_on(self, disk: Str) -> Size { @by_disk.get(disk)?.bytes else 0 }
 
 fn CountsByDisk.holders_of(self, name: Str) -> List<Text> {
   @by_disk.filter_map((disk, found) => if found.sizes.has(name) { copy disk } else { none })
