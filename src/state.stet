@@ -1,6 +1,8 @@
 // The stored data, and the rules that every change to it has to follow.
 must only panic explicitly
 
+part state/planning, state/quotas, state/scrubs
+
 import error
 import server/saved_state { Tx }
 import server/store
@@ -92,50 +94,6 @@ pub FileIndexes is store.Indexes<Text, StoredFile> {
     @owner.add_amount(file.owner, file.size)
     @owner_and_name.add_unique((file.owner, file.name))
   }
-}
-
-// An upload that's been let in, and has neither become a file nor been given up.
-pub data Upload { owner: Text, size: Size }
-
-pub data UploadIndexes { owner: store.Index<Text> }
-
-pub UploadIndexes is store.Indexes<Text, Upload> {
-  fn add_keys(edit self, _id: Text, upload: Upload) { @owner.add_amount(upload.owner, upload.size) }
-}
-
-// No upload outlasts a restart, so these aren't saved.
-pub type Uploads = store.Table<Text, Upload, store.Unsaved, UploadIndexes>
-
-// One of a file's copies, by its place in the list of homes, which a move doesn't change.
-pub data Position { file_id: Text = "", home: Size = 0 }
-
-// What a scrub has found. The copies that were `checked` include those that were `damaged`.
-pub data Totals { checked: Int = 0, damaged: Int = 0, skipped: Int = 0 }
-
-// The current or latest scrub. It takes the files in order of id, and has done all before `next`.
-pub data Scrub {
-  number: Int = 0,
-  is_running: Bool = false,
-  started_at: Moment? = none,
-  finished_at: Moment? = none,
-  idle_since: Moment? = none,  // when it ended or was stopped, or before any, the first start
-  next: Position = Position {},
-  files_left: Int = 0,
-  totals: Totals = Totals {},
-}
-
-// Whether the file existed when this scrub started.
-pub fn Scrub.covers(self, file: StoredFile) -> Bool { file.scrubs_before < @number }
-
-// Stops counting a deleted file among those that are left.
-fn Scrub.leave_out(edit self, id: Str, file: StoredFile) {
-  if @is_running and @covers(file) and id >= @next.file_id { @files_left -= 1 }
-}
-
-// How long it is until an idle scrub's schedule needs attention.
-pub fn Scrub.wait_left(self, interval: Duration?, now: Moment) -> Duration {
-  since = @idle_since else return 0s
-  if interval is some(length) { length - (now - since) } else { forever }
 }
 
 pub type Disks = store.Table<Text, StoredDisk>
@@ -684,17 +642,6 @@ pub fn State.check_name_is_free(self, owner: Str, name: Str) {
   }
 }
 
-// Counts an upload toward its member's quotas, and fails if it would pass either.
-pub fn State.admit_upload(edit self, id: Str, owner: Str, size: Size, quota: Quota) {
-  count = @files.count_by(it => it.owner, owner) + @uploads.count_by(it => it.owner, owner)
-  bytes = @files.sum_by(it => it.owner, owner) + @uploads.sum_by(it => it.owner, owner)
-  if count >= quota.files or size > quota.bytes - bytes {
-    fail error.conflict("this file would take you past your quota", code: "over_quota")
-  }
-
-  @uploads.insert(id, Upload { owner, size })
-}
-
 // Records an upload, given what was read back from each of its homes, in the same order.
 pub fn State.add_file(edit self, tx: Tx, id: Str, take file: StoredFile, found: [ReadBack]) {
   require file.owner == tx.user_id and found.size == file.homes.size >= 1
@@ -820,106 +767,7 @@ pub fn State.clear_mark(edit self, id: Str, disk: Str) {
   @marks_version += 1
 }
 
-// ## Scrubs
-
-// It does nothing if one is running.
-pub fn State.start_scrub(edit self, now: Moment) {
-  if @scrub.is_running { return }
-  @scrub = Scrub {
-    number: plus(@scrub.number, 1),
-    is_running: true,
-    started_at: now,
-    files_left: @files.size(),
-  }
-}
-
-// It does nothing unless one is running.
-pub fn State.stop_scrub(edit self, now: Moment) {
-  if not @scrub.is_running { return }
-  @scrub.is_running = false
-  @scrub.idle_since = now
-}
-
-// Begins the wait for the first scrub, or starts one that's due.
-pub fn State.keep_scrub_schedule(edit self, interval: Duration?, now: Moment) {
-  if @scrub.is_running { return }
-  if @scrub.idle_since is none { @scrub.idle_since = now }
-  if @scrub.wait_left(interval, now) <= 0s { @start_scrub(now) }
-}
-
-fn plus(count: Int, more: Int) -> Int {
-  count.checked_add(more) else panic("no count gets that high")
-}
-
-pub fn State.is_scrubbing(self, number: Int) -> Bool {
-  @scrub.is_running and @scrub.number == number
-}
-
-// Adds a batch to the scrub of this number, unless that's been stopped. `next` is none after its
-// last batch.
-pub fn State.advance_scrub(edit self, number: Int, found: Totals, next: Position?, now: Moment) {
-  if not @is_scrubbing(number) { return }
-  @scrub.totals = Totals {
-    checked: plus(@scrub.totals.checked, found.checked),
-    damaged: plus(@scrub.totals.damaged, found.damaged),
-    skipped: plus(@scrub.totals.skipped, found.skipped),
-  }
-
-  for row in @files.all().from(@scrub.next.file_id) {
-    if next is some(position) and row.key() >= position.file_id { break }
-    if @scrub.covers(row.value()) { @scrub.files_left -= 1 }
-  }
-
-  if next is some(position) {
-    @scrub.next = position
-  } else {
-    @stop_scrub(now)
-    @scrub.finished_at = now
-  }
-}
-
 // ## Moves
-
-pub fn State.plan(self, survey: Survey) -> Plan {
-  claim @is_covered_by(result)
-  claim every move in result.moves { @disks.row(move.to)?.is_retiring == false }
-
-  disks = @disks.all().to_list().map(((name, disk)) => PlanDisk {
-    name,
-    enclosure: disk.enclosure,
-    capacity: disk.capacity,
-    is_retiring: disk.is_retiring,
-    is_usable: survey.is_usable(name),
-    unrecorded: survey.unrecorded_on(name) else 0,
-  })
-
-  files = @files.all().map(row => plan_file(row.key(), row.value()))
-  prove every id: Text {
-    if @files.row(id) is some(file) { files.has(plan_file(id, file)) }
-  }
-
-  prove every name: Text {
-    if @disks.row(name)?.is_retiring == true { planner.is_retiring(disks, name) }
-  }
-
-  planner.plan(disks, files)
-}
-
-fn plan_file(id: Str, file: StoredFile) -> PlanFile {
-  PlanFile { id, size: file.size, homes: file.homes, damaged: file.damaged, misses: file.misses }
-}
-
-// Each copy that's marked or on a retiring disk has a move, or its file is reported.
-pub spec fn State.is_covered_by(self, plan: Plan) -> Bool {
-  every id: Text {
-    if @files.row(id) is some(file) {
-      every home in file.homes {
-        (@disks.row(home)?.is_retiring != true and not file.damaged.has(home))
-          or plan.moves_or_reports(id, home)
-      }
-    }
-  }
-}
 
 // Reserves room for the new copy. Returns none if the move isn't possible or needed now.
 pub fn State.begin_move(edit self, move: Move, survey: Survey) -> Reservation? {
