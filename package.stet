@@ -10,5 +10,5 @@ limits src/main.stet
   may edit ($DISKS or disks) including $MORE_DISKS
   only src/main, src/state, src/volumes may use files except files.read
   only src/main, src/state, src/volumes, src/files may use files.read
-  // No change may skip the proof of the rules in src/state.stet.
+  // No change may skip the proof of the rules in src/state/rules.stet.
   nobody may use saved_state.Tx.skip_proof

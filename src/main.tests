@@ -177,7 +177,7 @@ test "nobody else can tell that a member has a file" {
   })
 }
 
-// This fails if a generated request breaks a rule in state.stet, causes a panic or gets a 500.
+// This fails if a generated request breaks one of `State.rules`, causes a panic or gets a 500.
 test "no sequence of requests breaks a rule" (seed: request_search.Seed) {
   request_search.run(with_two_disks, seed, set_up_customer)
 }
