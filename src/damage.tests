@@ -1,9 +1,9 @@
 import tasks
 import server/scenarios { TestClient, kill, remove_file, start, wait, write_file }
+import ./helpers { change_byte, copy_path }
 import ./scenes {
-  Harm, copy_path, disks_with, harm, headers_of, health, mount, of_each_disk, order,
-  rest_of_download, send_file, sign_up, stall_download, unmount, with_disks, with_hello,
-  with_server,
+  Harm, disks_with, harm, headers_of, health, mount, of_each_disk, order, rest_of_download,
+  send_file, sign_up, stall_download, unmount, with_disks, with_hello, with_server,
 }
 import ./scrubs { scrub }
 
@@ -95,7 +95,7 @@ test "a copy that decays as it's sent is marked, unless it has left or is offlin
       :offline | :offline_and_back => {}
     }
 
-    io.open_to_write("disks/a1/copies-of-a1/{id}").write_at(size - 1, "?")
+    change_byte("a1", id, size - 1)
     if meanwhile is :offline | :offline_and_back { unmount("a1") }
     if meanwhile is :offline_and_back { mount("a1") }
     expect rest_of_download("slow").size < size
@@ -122,9 +122,7 @@ test "a scrub marks a changed copy, which is then repaired, while its disk's dir
     ann = sign_up("ann")
     id = send_file(ann, "x", "#".repeat(size)).text_at("id")
     order(olga, "/plan/pause")
-    if is_changed {
-      io.open_to_write("disks/a1/copies-of-a1/{id}").write_at(5, "?")
-    }
+    if is_changed { change_byte("a1", id, 5) }
 
     with_probe(() => {
       found = if is_changed { 1 } else { 0 }

@@ -1,8 +1,9 @@
 import tasks
 import server/scenarios { TestClient, anonymous, close, kill, start, wait, write_file }
+import ./helpers { copy_path }
 import ./scenes {
-  bytes_on, declare_disk, headers_of, log_in, mount, rest_of_download, send_file, sign_up, statuses,
-  stall_download, unmount, with_disks, with_server,
+  bytes_on, declare_disk, headers_of, log_in, mount, rest_of_download, send_file, sign_up,
+  stall_download, statuses, unmount, with_disks, with_server,
 }
 
 with scenarios
@@ -47,7 +48,7 @@ test "a disk needs a directory that's its own" {
     write_file("disks/a1/copies-of-b1/x", "another disk's")
     expect declare_disk(olga, "a1", "a", 100).text_at("error") == "directory_in_use"
 
-    write_file("disks/a2/copies-of-a2/x", "another store's")
+    write_file(copy_path("a2", "x"), "another store's")
     expect declare_disk(olga, "a2", "a", 100).text_at("error") == "directory_in_use"
     expect olga.get("/disks").int_at("disks.size") == 0
   })

@@ -4,10 +4,10 @@ import tasks
 import server/scenarios {
   becomes_true, close, power_loss, read_file, remove_file, start, wait, write_file,
 }
+import ./helpers { change_byte, copy_path, io_path }
 import ./scenes {
-  bytes_on, copy_path, disks_with, headers_of, health, is_accounted_for, mount, order,
-  rest_of_download, send_file, sign_up, stall_download, unmount, with_disks, with_hello,
-  with_server,
+  bytes_on, disks_with, headers_of, health, is_accounted_for, mount, order, rest_of_download,
+  send_file, sign_up, stall_download, unmount, with_disks, with_hello, with_server,
 }
 
 with scenarios
@@ -133,10 +133,9 @@ test "whatever its copies and its headers, a download's 200 has the file, from a
 // Changes a byte in each of a file's copies, and leaves their times as they were.
 fn decay(id: Str, at: Size) {
   for disk in ["a1", "b1"] {
-    folder = "copies-of-{disk}"
-    path: Path = "disks/{disk}/{folder}/{id}"
+    path = io_path(disk, id)
     modified = io.stat(path)?.modified else panic("the copy is there")
-    io.open_to_write(path).write_at(at, "?")
+    change_byte(disk, id, at)
     file_details.set_times(path, modified, modified)
   }
 }

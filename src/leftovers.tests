@@ -1,8 +1,9 @@
 import io
 import random
 import server/scenarios { becomes_true, kill, start, wait, write_file }
+import ./helpers { copy_path, io_path }
 import ./scenes {
-  bytes_on, copy_path, disks_with, is_accounted_for, mount, send_file, sign_up, unmount, with_disks,
+  bytes_on, disks_with, is_accounted_for, mount, send_file, sign_up, unmount, with_disks,
   with_server,
 }
 
@@ -40,7 +41,7 @@ fn use_after_sweeping(are_jammed: [Bool]) -> Int {
   ids = List.filled_by(are_jammed.size, i => send_file(ann, "{i}", "x").text_at("id")).sorted()
   for i, id in ids {
     if not are_jammed[i] { continue }
-    io.remove("disks/a1/copies-of-a1/{id}")
+    io.remove(io_path("a1", id))
     write_file("{copy_path("a1", id)}/in-the-way", "")
   }
 

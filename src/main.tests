@@ -5,9 +5,10 @@ import server/access_test { Customer }
 import server/request_search
 import server/scenarios { TestClient, anonymous, becomes_true, power_loss, read_file, start, wait }
 import server/two_worlds
+import ./helpers { copy_path }
 import ./scenes {
-  bytes_on, copy_path, declare_disk, disks_with, is_accounted_for, log_in, send_file, sign_up,
-  with_disks, with_server,
+  bytes_on, declare_disk, disks_with, is_accounted_for, log_in, send_file, sign_up, with_disks,
+  with_server,
 }
 
 with scenarios

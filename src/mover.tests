@@ -4,9 +4,10 @@ import sim
 import server/scenarios {
   TestClient, becomes_true, close, read_file, start, wait, write, write_file,
 }
+import ./helpers { copy_path, io_path }
 import ./scenes {
-  bytes_on, copy_path, mark, mount, unmount, declare_disk, disks_with, headers_of, is_accounted_for,
-  health, send_file, sign_up, statuses, with_disks, with_server,
+  bytes_on, declare_disk, disks_with, headers_of, health, is_accounted_for, mark, mount, send_file,
+  sign_up, statuses, unmount, with_disks, with_server,
 }
 
 with scenarios
@@ -227,7 +228,7 @@ test "while marks keep coming, a repair that keeps failing doesn't hold up the o
     start(["BATCH_MOVES=1"])
     ann = sign_up("ann")
     (jammed, ids) = (send_file(ann, "jammed", "123456").text_at("id"), send_files(ann, 40))
-    io.remove("disks/a1/copies-of-a1/{jammed}")
+    io.remove(io_path("a1", jammed))
     write_file("{copy_path("a1", jammed)}/in-the-way", "")
     expect ann.get("/files/{jammed}/content").status() == 200
     for id in ids {
@@ -242,10 +243,7 @@ test "while marks keep coming, a repair that keeps failing doesn't hold up the o
 }
 
 // Makes the next move of this file to this disk fail to create its copy. It then clears this away.
-fn obstruct(disk: Str, id: Str) {
-  folder = "copies-of-{disk}"
-  io.make_folders("disks/{disk}/{folder}/{id}")
-}
+fn obstruct(disk: Str, id: Str) { io.make_folders(io_path(disk, id)) }
 
 type Holdup = no_room | target_offline | no_good_copy | write_fails
 

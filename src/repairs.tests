@@ -1,14 +1,14 @@
 // Tests of how the whole server repairs marked copies.
-import io
 import tasks
 import server/scenarios {
   close, power_loss, TestClient, becomes_true, consistently, kill, read_file, start, wait,
   write_file,
 }
+import ./helpers { change_byte, copy_path }
 import ./scenes {
-  headers_of, rest_of_download, sign_up, stall_download, with_server, Harm, bytes_on, copy_path,
-  disks_with, find_damage, harm, health, is_accounted_for, mark, mount, of_each_disk, order,
-  send_file, unmount, with_disks, with_hello,
+  Harm, bytes_on, disks_with, find_damage, harm, headers_of, health, is_accounted_for, mark, mount,
+  of_each_disk, order, rest_of_download, send_file, sign_up, stall_download, unmount, with_disks,
+  with_hello, with_server,
 }
 
 with scenarios
@@ -180,7 +180,7 @@ test "a read of the old copy doesn't hold the room of a repair that a crash cut 
   with_server(() => {
     olga = with_disks([("a1", 1 << 40), ("b1", size)])  // So a1's copy is read first.
     id = send_file(sign_up("ann"), "x", "#".repeat(size)).text_at("id")
-    io.open_to_write("disks/a1/copies-of-a1/{id}").write_at(size - 1, "?")
+    change_byte("a1", id, size - 1)
     expect olga.post("/scrub", "").status() == 202
     while bytes_on("a1") == size { _ = tasks.sleep(1ms) }
     order(olga, "/scrub/stop")
@@ -240,7 +240,7 @@ test "a replaced copy keeps its room until its own downloads end, and they don't
     wait(1s)
     mount("b1")
 
-    io.open_to_write("disks/a1/copies-of-a1/{id}").write_at(size - 1, "?")
+    change_byte("a1", id, size - 1)
     find_damage(ann, "a1", id)
     order(olga, "/plan/resume")
     wait(15s)

@@ -5,10 +5,11 @@ import tasks
 import server/scenarios {
   TestClient, checkpoint, kill, power_loss, read_file, start, wait, write_file,
 }
+import ./helpers { change_byte, copies_folder, copy_path, io_path, unmounted_folder }
 import ./scenes {
-  disks_with, harm, health, mount, of_each_disk, order, unmount, with_disks, with_hello, back_up,
-  restore, bytes_on, copy_folder, copy_path, is_accounted_for, mark, while_stopped, send_file,
-  sign_up, with_server, headers_of, rest_of_download, stall_download,
+  back_up, bytes_on, copy_folder, disks_with, harm, headers_of, health, is_accounted_for, mark,
+  mount, of_each_disk, order, rest_of_download, restore, send_file, sign_up, stall_download,
+  unmount, while_stopped, with_disks, with_hello, with_server,
 }
 import ./scrubs { begin, scrub }
 
@@ -164,7 +165,7 @@ test "an old copy that waited for a download is kept if its replacement has deca
     wait(5s)
     expect disks_with(id, large) == ["a1", "b1"] and of_each_disk(olga, "copies") == [0, 1]
 
-    io.open_to_write("disks/b1/copies-of-b1/{id}").write_at(0, "?")
+    change_byte("b1", id, 0)
     expect rest_of_download("slow") == large
     wait(15s)
     expect disks_with(id, large) == ["a1"] and standing(olga, 0) == "draining 0 1 {large.size}"
@@ -191,7 +192,7 @@ test "a repair's new copy is kept if a restart finds that it's the last" {
     wait(15s)
     if is_last {
       expect read_file(spare) == "hello" and standing(olga, 0) == "active 5 1 5"
-      while_stopped(() => io.rename("disks/a1/copies-of-a1/{id}.new", "disks/a1/copies-of-a1/{id}"))
+      while_stopped(() => io.rename(io_path("a1", "{id}.new"), io_path("a1", id)))
       _ = scrub(olga)
       wait(5s)
     }
@@ -273,8 +274,8 @@ const names: List<Text> = ["a1", "b1", "c1", "d1"]
 type Step = unplug | plug_in | retire | reinstate | damage | scrub | crash_and_back_up | restore
 
 // Where a disk's copies are, whether it's plugged in or not.
-fn folder_of(disk: Str, unplugged: [Text]) -> Text {
-  if unplugged.has(disk) { "disks/unmounted-{disk}" } else { "disks/{disk}/copies-of-{disk}" }
+fn folder_of(disk: Str, unplugged: [Text]) -> Path {
+  if unplugged.has(disk) { unmounted_folder(disk) } else { copies_folder(disk) }
 }
 
 fn intact_copies(id: Str, unplugged: [Text]) -> List<Text> {

@@ -5,6 +5,7 @@ import server/scenarios {
   Reply, TestClient, anonymous, as_user, read_file, remove_file, send_sigterm, start, write,
   write_bytes_until, write_file,
 }
+import ./helpers { copies_folder, copy_path, io_path, unmounted_folder }
 import ./main
 
 // Runs a scene on a machine that has directories for six disks, none of them declared yet.
@@ -39,13 +40,9 @@ pub fn declare_disk(operator: TestClient, name: Str, enclosure: Str, capacity: I
 }
 
 // Leaves the disk's directory empty, as a mount point is.
-pub fn unmount(disk: Str) {
-  io.rename("disks/{disk}/copies-of-{disk}", "disks/unmounted-{disk}")
-}
+pub fn unmount(disk: Str) { io.rename(copies_folder(disk), unmounted_folder(disk)) }
 
-pub fn mount(disk: Str) {
-  io.rename("disks/unmounted-{disk}", "disks/{disk}/copies-of-{disk}")
-}
+pub fn mount(disk: Str) { io.rename(unmounted_folder(disk), copies_folder(disk)) }
 
 pub fn while_stopped(work: fn()) {
   send_sigterm()
@@ -125,8 +122,7 @@ pub fn harm(disk: Str, id: Str, how: Harm) {
     :missing => remove_file(path)
     :unreadable => {
       remove_file(path)
-      folder = "copies-of-{disk}"
-      io.make_folders("disks/{disk}/{folder}/{id}")
+      io.make_folders(io_path(disk, id))
     }
   }
 }
@@ -170,18 +166,13 @@ pub fn rest_of_download(connection: Str) -> Text {
 
 const all_disks: List<Text> = ["a1", "a2", "b1", "b2", "c1", "d1"]
 
-pub fn copy_path(disk: Str, id: Str) -> Text { "disks/{disk}/copies-of-{disk}/{id}" }
-
 // The disks that really have these contents under this id.
 pub fn disks_with(id: Str, contents: Str) -> List<Text> {
   all_disks.filter(disk => read_file(copy_path(disk, id)) == contents)
 }
 
 // How many bytes a disk really holds.
-pub fn bytes_on(disk: Str) -> Int {
-  folder = "copies-of-{disk}"
-  io.list("disks/{disk}/{folder}").sum(entry => entry.stat.size)
-}
+pub fn bytes_on(disk: Str) -> Int { io.list(copies_folder(disk)).sum(entry => entry.stat.size) }
 
 // Whether each disk holds exactly what the server says that it does.
 pub fn is_accounted_for(operator: TestClient) -> Bool {

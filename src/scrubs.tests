@@ -1,9 +1,10 @@
 import server/scenarios {
   TestClient, becomes_true, checkpoint, kill, move_clock, power_loss, start, wait, write_file,
 }
+import ./helpers { copy_path }
 import ./scenes {
-  Harm, copy_path, disks_with, harm, health, log_in, mount, of_each_disk, order, send_file, sign_up,
-  unmount, with_disks, with_hello, with_server,
+  Harm, disks_with, harm, health, log_in, mount, of_each_disk, order, send_file, sign_up, unmount,
+  with_disks, with_hello, with_server,
 }
 
 with scenarios

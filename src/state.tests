@@ -5,7 +5,7 @@ import io
 import settings
 import sha256
 import system { FakeDisk }
-import ./helpers { in_turn, write_copy }
+import ./helpers { copies_folder, in_turn, io_path, write_copy }
 import ./options
 import ./stages { forged_copy }
 import ./surveys { forged_survey }
@@ -127,7 +127,7 @@ test "a copy takes up room from its reservation until its release" {
 
   expect state.reserve("small", "a1", 1, no_strays()) is none
 
-  io.make_folders("disks/a1/copies-of-a1")
+  io.make_folders(copies_folder("a1"))
   for _ in 0..2 {
     in_turn("new", turn => state.release(volumes.erase(turn, "a1", :own)))
   }
@@ -286,8 +286,8 @@ const to_stray = Move { file_id: "f", size: 5, from: "a1", to: "a2", cause: :dam
 
 // Puts a stray on a2, reads it, and offers it in place of a1's copy.
 fn State.offer_stray(edit self, contents: Str) -> Bool {
-  io.make_folders("disks/a2/copies-of-a2")
-  io.save("disks/a2/copies-of-a2/f", contents)
+  io.make_folders(copies_folder("a2"))
+  io.save(io_path("a2", "f"), contents)
   turns.try_take("f", turn => @take_stray(to_stray, volumes.read_stray(turn, "a2", contents.size)))
     == true
 }

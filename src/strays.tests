@@ -6,9 +6,10 @@ import server/scenarios {
   TestClient, becomes_true, checkpoint, consistently, read_file, remove_file, start, stored_rows,
   wait, write_file,
 }
+import ./helpers { copies_folder, copy_path, io_path, unmounted_folder }
 import ./scenes {
-  back_up, bytes_on, copy_path, disks_with, mount, order, restore, send_file, sign_up, statuses,
-  unmount, while_stopped, with_disks, with_hello, with_server,
+  back_up, bytes_on, disks_with, mount, order, restore, send_file, sign_up, statuses, unmount,
+  while_stopped, with_disks, with_hello, with_server,
 }
 
 with scenarios
@@ -48,7 +49,7 @@ test "a disk that comes back with a stray takes no copy that doesn't fit beside 
     order(olga, "/plan/pause")
     _ = with_disks([("c1", 100)])
     unmount("c1")
-    write_file("disks/unmounted-c1/junk", "?".repeat(60))
+    write_file("{unmounted_folder("c1")}/junk", "?".repeat(60))
     start([])
 
     mount("c1")
@@ -67,7 +68,7 @@ test "a disk that was away unnoticed is counted once, subfolders and all, by who
     ann = sign_up("ann")
     since = checkpoint()
     unmount("a1")
-    write_file("disks/unmounted-a1/old/photos/junk", "?".repeat(90))
+    write_file("{unmounted_folder("a1")}/old/photos/junk", "?".repeat(90))
     mount("a1")
 
     statuses =
@@ -104,12 +105,12 @@ test "a disk takes no copy, and isn't retired, until its strays can be counted" 
   with_server(() => {
     olga = with_disks([("a1", 100), ("b1", 100)])
     ann = sign_up("ann")
-    file_details.chmod("disks/a1/copies-of-a1", 0o300)
+    file_details.chmod(copies_folder("a1"), 0o300)
     start([])
     expect send_file(ann, "x", "hello").status() == 507
     expect olga.post("/disks/a1/retire", "").text_at("status") == "draining"
 
-    file_details.chmod("disks/a1/copies-of-a1", 0o700)
+    file_details.chmod(copies_folder("a1"), 0o700)
     expect olga.get("/disks").text_at("disks.0.status") == "retired"
     order(olga, "/disks/a1/reinstate")
     expect send_file(ann, "x", "hello").status() == 201
@@ -118,7 +119,7 @@ test "a disk takes no copy, and isn't retired, until its strays can be counted" 
 
 test "a disk that's in place with a stray isn't retired, whatever keeps it from being looked at" {
   (is_folder, is_restarted) = (each(false, true), each(false, true))
-  locked: Path = if is_folder { "disks/a1/copies-of-a1" } else { "disks/a1" }
+  locked: Path = if is_folder { copies_folder("a1") } else { "disks/a1" }
   with_server(() => {
     olga = with_disks([("a1", 100)])
     write_file(copy_path("a1", "junk"), "abc")
@@ -205,7 +206,7 @@ test "even an empty stray keeps a disk draining, except while it's offline" {
   with_server(() => {
     olga = with_disks([("a1", 100)])
     unmount("a1")
-    write_file("disks/unmounted-a1/junk", "")
+    write_file("{unmounted_folder("a1")}/junk", "")
     expect olga.post("/disks/a1/retire", "").text_at("status") == "retired"
     mount("a1")
     expect olga.get("/disks").text_at("disks.0.status") == "draining"
@@ -232,7 +233,7 @@ test "a file in a folder that has taken a copy's place is a stray, and is never 
       start([])
     }
 
-    while_stopped(() => io.remove_tree("disks/a1/copies-of-a1/{id}"))
+    while_stopped(() => io.remove_tree(io_path("a1", id)))
     wait(1s)
     expect statuses(olga)[0] == "retired" and figures(olga, 0) == [0, 0, 0]
   })
@@ -270,9 +271,8 @@ const names: List<Text> = ["a1", "b1", "c1"]
 
 // The size of each file in a disk's folder, by its name. It's empty if the disk is offline.
 fn contents_of(disk: Str) -> Map<Text, Int> {
-  folder = "copies-of-{disk}"
-  if not io.exists("disks/{disk}/{folder}") { return Map() }
-  Map.of(io.list("disks/{disk}/{folder}"), entry => (entry.name, entry.stat.size))
+  if not io.exists(copies_folder(disk)) { return Map() }
+  Map.of(io.list(copies_folder(disk)), entry => (entry.name, entry.stat.size))
 }
 
 // Those of them that the saved records don't list for that disk.
@@ -316,7 +316,7 @@ fn take_step(step: Step, label: Str, olga: TestClient, ann: TestClient) {
       disk = names[at % 3]
       unmount(disk)
       expect olga.get("/disks").json_at("disks.{at % 3}.is_online") == "false"
-      write_file("disks/unmounted-{disk}/junk-{label}", "?".repeat(size % 24))
+      write_file("{unmounted_folder(disk)}/junk-{label}", "?".repeat(size % 24))
       mount(disk)
     }
     :back_up => back_up()

@@ -5,11 +5,11 @@ import tasks
 import server/scenarios {
   TestClient, checkpoint, kill, power_loss, remove_file, start, wait, write_file,
 }
+import ./helpers { copy_path, io_path, unmounted_folder }
 import ./placement
 import ./scenes {
-  back_up, copy_path, disks_with, harm, health, of_each_disk, order, restore, unmount,
-  while_stopped, with_disks, with_hello, with_server, is_accounted_for, mount, send_file, sign_up,
-  statuses,
+  back_up, disks_with, harm, health, is_accounted_for, mount, of_each_disk, order, restore,
+  send_file, sign_up, statuses, unmount, while_stopped, with_disks, with_hello, with_server,
 }
 import ./scrubs { await_end, begin, scrub }
 
@@ -32,10 +32,7 @@ fn homes(owner: TestClient, id: Str) -> List<Text> {
   List.filled_by(Size(shown.int_at("copies.size")), i => shown.text_at("copies.{i}.disk"))
 }
 
-fn stat_of(disk: Str, id: Str) -> io.Stat? {
-  folder = "copies-of-{disk}"
-  io.stat("disks/{disk}/{folder}/{id}")
-}
+fn stat_of(disk: Str, id: Str) -> io.Stat? { io.stat(io_path(disk, id)) }
 
 // Backs up the records, and then drains a1 and b1.
 fn drain_after_backup(operator: TestClient) {
@@ -179,7 +176,7 @@ test "only a real file with exactly the file's id is taken" {
 
     // This link is as long as the file, too.
     write_file(copy_path("d1", "other"), "hello")
-    file_details.make_symlink("other", "disks/d1/copies-of-d1/{id}")
+    file_details.make_symlink("other", io_path("d1", id))
     start([])
     expect scrub(olga) == [2, 1, 0, 0] and homes(ann, id) == ["a1", "b1"]
     expect of_each_disk(olga, "strays") == [0, 0, 2, 2]
@@ -320,7 +317,7 @@ test "whatever fails as a stray is taken, it stays whole, and the old copy goes 
 test "a stray that was never synced is, before the file counts on it" {
   with_four_disks((olga, ann, id) => {
     harm("a1", id, :changed)
-    while_stopped(() => io.create_new("disks/c1/copies-of-c1/{id}", replacing: none).add("hello"))
+    while_stopped(() => io.create_new(io_path("c1", id), replacing: none).add("hello"))
     expect scrub(olga) == [2, 1, 0, 0] and homes(ann, id) == ["b1", "c1"]
     power_loss()
     expect disks_with(id, "hello") == ["b1", "c1"]
@@ -340,9 +337,7 @@ test "a disk that the restored records don't know is declared again, and its str
     _ = with_disks([("c1", 100), ("d1", 100)])
     while_stopped(
       () => for disk in ["c1", "d1"] {
-        folder = "copies-of-{disk}"
-        aside = "unmounted-{disk}"
-        io.rename("disks/{aside}/{id}", "disks/{disk}/{folder}/{id}")
+        io.rename("{unmounted_folder(disk)}/{id}", io_path(disk, id))
       }
     )
 

@@ -1,6 +1,6 @@
 import settings
 import system { FakeDisk }
-import ./helpers { in_turn, write_copy }
+import ./helpers { copies_folder, in_turn, io_path, write_copy }
 
 with Fs, Disk, FileInfo, FileControl = FakeDisk.new(),
   settings.Given = settings.give(options.Options { disks_folder: "disks" })
@@ -27,11 +27,11 @@ test "a finished copy outlasts a power failure, and reads back" {
 }
 
 test "what's read back comes from the disk, and not from what was sent to it" {
-  io.make_folders("disks/a1/copies-of-a1")
+  io.make_folders(copies_folder("a1"))
   in_turn("f", turn => {
     var writer = create(turn, "a1", 5, :own)
     writer.add("hello")
-    io.open_to_write("disks/a1/copies-of-a1/f").add("!")
+    io.open_to_write(io_path("a1", "f")).add("!")
     found = writer.finish()
     expect found.size == 6 and found.sha256 == sha256.sha256("hello!")
   })
@@ -61,7 +61,7 @@ test "an erased copy stays erased" {
 
 test "nothing is written to an unmounted disk, or taken for erased there" {
   write_hello()
-  io.rename("disks/a1/copies-of-a1", "elsewhere")
+  io.rename(copies_folder("a1"), "elsewhere")
   in_turn("g", turn => {
     expect create(turn, "a1", 5, :own) fails io.Error { reason: :missing, .. }
   })
