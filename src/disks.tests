@@ -2,7 +2,7 @@ import tasks
 import server/scenarios { TestClient, anonymous, close, kill, start, wait, write_file }
 import ./helpers { copy_path }
 import ./scenes {
-  bytes_on, declare_disk, headers_of, log_in, mount, rest_of_download, send_file, sign_up,
+  bytes_on, declare_disk, headers_of, log_in, mount, order, rest_of_download, send_file, sign_up,
   stall_download, statuses, unmount, with_disks, with_server,
 }
 
@@ -121,7 +121,7 @@ test "a disk is draining until its download ends, even once the file is deleted"
     id = send_file(ann, "x", "x".repeat(large_size)).text_at("id")
     stall_download("slow", headers_of("ann"), id)
     _ = with_disks([("b2", large_size), ("c1", large_size)])
-    for disk in ["a1", "b1"] { expect olga.post("/disks/{disk}/retire", "").status() == 200 }
+    for disk in ["a1", "b1"] { order(olga, "/disks/{disk}/retire") }
     wait(15s)
 
     // The copy that's being read is the one that hasn't been erased.
@@ -160,10 +160,10 @@ fn with_file_on_a1(scene: fn(TestClient, TestClient, Str)) {
     olga = with_disks([("a1", large_size)])
     start(["COPIES=1"])
     expect statuses_of_a1(olga)[1..] == ["retired", "retired", "retired"]
-    expect olga.post("/disks/a1/reinstate", "").status() == 200
+    order(olga, "/disks/a1/reinstate")
     ann = sign_up("ann")
     id = send_file(ann, "x", "x".repeat(large_size)).text_at("id")
-    expect olga.post("/disks/a1/retire", "").status() == 200
+    order(olga, "/disks/a1/retire")
     scene(olga, ann, id)
   })
 }
@@ -216,7 +216,7 @@ test "a repeated request isn't carried out again, and its key can't be used for 
     olga = with_disks([("a1", 100)])
     repeater = olga.with_header("idempotency-key", "the-same-key-each-time")
     expect repeater.post("/disks/a1/retire", "").text_at("status") == "retired"
-    expect olga.post("/disks/a1/reinstate", "").status() == 200
+    order(olga, "/disks/a1/reinstate")
 
     repeat = repeater.post("/disks/a1/retire", "")
     expect repeat.header("x-already-done") == "1" and repeat.text_at("status") == "active"

@@ -7,8 +7,8 @@ import server/scenarios { TestClient, anonymous, becomes_true, power_loss, read_
 import server/two_worlds
 import ./helpers { copy_path }
 import ./scenes {
-  bytes_on, declare_disk, disks_with, is_accounted_for, log_in, send_file, sign_up, with_disks,
-  with_server,
+  bytes_on, declare_disk, disks_with, is_accounted_for, log_in, order, send_file, sign_up,
+  with_disks, with_server,
 }
 
 with scenarios
@@ -25,8 +25,8 @@ test "whatever fails during a drain, every file stays protected and no disk over
     olga = with_disks([("a1", 100), ("b1", 100)])
     ann = sign_up("ann")
     ids = ["x", "y", "z"].map(name => send_file(ann, name, "hello").text_at("id"))
-    expect olga.post("/plan/pause", "").status() == 204
-    expect olga.post("/disks/a1/retire", "").status() == 200
+    order(olga, "/plan/pause")
+    order(olga, "/disks/a1/retire")
     expect declare_disk(olga, "a2", "a", 10).status() == 201
 
     simulate(() => {
@@ -44,7 +44,7 @@ test "whatever fails during a drain, every file stays protected and no disk over
     expect is_safe(ids)
 
     // The drain goes on from wherever it had got to, and the third file has nowhere to go.
-    expect olga.post("/plan/resume", "").status() == 204
+    order(olga, "/plan/resume")
     expect becomes_true(70s, () => bytes_on("a1") == 5 and is_accounted_for(olga))
     expect bytes_on("a2") == 10 and olga.get("/plan").int_at("stuck_count") == 1
     for id in ids { expect ann.get("/files/{id}/content").body == "hello" }
@@ -56,7 +56,7 @@ test "downloads go on throughout a move" {
     olga = with_disks([("a1", 100), ("b1", 100)])
     ann = sign_up("ann")
     id = send_file(ann, "x", "hello").text_at("id")
-    for disk in ["a1", "b1"] { expect olga.post("/disks/{disk}/retire", "").status() == 200 }
+    for disk in ["a1", "b1"] { order(olga, "/disks/{disk}/retire") }
 
     simulate(only: [], () => {
       _ = tasks.all(
@@ -98,8 +98,8 @@ test "after any run of steps, each file is whole and protected, and moved or rep
         :delete(at) => if not stored.is_empty() {
           expect ann.delete("/files/{stored.remove(Int(at) % stored.size).0}").status() == 204
         }
-        :retire(at) => expect olga.post("/disks/{names[at % 5]}/retire", "").status() == 200
-        :reinstate(at) => expect olga.post("/disks/{names[at % 5]}/reinstate", "").status() == 200
+        :retire(at) => order(olga, "/disks/{names[at % 5]}/retire")
+        :reinstate(at) => order(olga, "/disks/{names[at % 5]}/reinstate")
         :resize(at, capacity) => {
           body = json.object().put("capacity", 1 + Int(capacity) % 60).finish()
           expect olga.patch("/disks/{names[at % 5]}", body).status() is 200 | 409

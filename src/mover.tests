@@ -6,8 +6,8 @@ import server/scenarios {
 }
 import ./helpers { copy_path, io_path }
 import ./scenes {
-  bytes_on, declare_disk, disks_with, headers_of, health, is_accounted_for, mark, mount, send_file,
-  sign_up, statuses, unmount, with_disks, with_server,
+  bytes_on, declare_disk, disks_with, headers_of, health, is_accounted_for, mark, mount, order,
+  send_file, sign_up, statuses, unmount, with_disks, with_server,
 }
 
 with scenarios
@@ -15,10 +15,6 @@ with scenarios
 // Uploads files of 5 bytes, and returns their ids.
 fn send_files(member: TestClient, count: Size) -> List<Text> {
   List.filled_by(count, i => send_file(member, "{i}", "hello").text_at("id"))
-}
-
-fn retire(operator: TestClient, disk: Str) {
-  expect operator.post("/disks/{disk}/retire", "").status() == 200
 }
 
 fn is_settled(operator: TestClient) -> Bool {
@@ -31,17 +27,17 @@ test "a retired disk is drained in batches, which an operator can pause" {
     start(["BATCH_MOVES=2"])
     ann = sign_up("ann")
     ids = send_files(ann, 7)
-    retire(olga, "a1")
+    order(olga, "/disks/a1/retire")
     expect declare_disk(olga, "a2", "a", 100).status() == 201
     wait(1.5s)
     expect bytes_on("a2") == 20
 
-    expect olga.post("/plan/pause", "").status() == 204
+    order(olga, "/plan/pause")
     start([])
     wait(2m)
     expect bytes_on("a2") == 20 and olga.get("/disks").text_at("disks.0.status") == "draining"
 
-    expect olga.post("/plan/resume", "").status() == 204
+    order(olga, "/plan/resume")
     expect becomes_true(3s, () => is_settled(olga))
     expect olga.get("/disks").text_at("disks.0.status") == "retired" and bytes_on("a1") == 0
     for id in ids {
@@ -56,7 +52,7 @@ test "the mover keeps to the limit on a batch's bytes" {
     olga = with_disks([("a1", 100), ("b1", 100)])
     start(["BATCH_BYTES=14"])
     _ = send_files(sign_up("ann"), 5)
-    retire(olga, "a1")
+    order(olga, "/disks/a1/retire")
     expect declare_disk(olga, "a2", "a", 100).status() == 201
     wait(500ms)
     for moved in [10, 20, 25] {
@@ -82,7 +78,7 @@ test "a file with nowhere to go stays and is reported, and moves once there's ro
     olga = with_disks([("a1", 100), ("b1", 100)])
     ann = sign_up("ann")
     ids = send_files(ann, 2)
-    retire(olga, "a1")
+    order(olga, "/disks/a1/retire")
     expect declare_disk(olga, "a2", "a", 9).status() == 201
     wait(5s)
 
@@ -134,7 +130,7 @@ test "a disk that goes offline during a drain isn't charged for the rest of the 
     olga = with_disks([("a1", 100), ("b1", 100)])
     start(["BATCH_MOVES=1"])
     _ = send_files(sign_up("ann"), 4)
-    retire(olga, "a1")
+    order(olga, "/disks/a1/retire")
     expect declare_disk(olga, "a2", "a", 100).status() == 201
     wait(500ms)
     unmount("a2")
@@ -155,7 +151,7 @@ test "whenever a disk goes offline, no kind of move takes room on it until it's 
         expect olga.patch("/disks/a1", `{"capacity":30}`).status() == 200
         for id in ids { mark(ann, "a1", id) }
       }
-      :retiring => retire(olga, "a1")
+      :retiring => order(olga, "/disks/a1/retire")
       :shared_enclosure => expect olga.patch("/disks/b1", `{"enclosure":"a"}`).status() == 200
       :rebalance => {}
     }
@@ -179,7 +175,7 @@ fn with_long_rebalancing(scene: fn(TestClient, TestClient)) {
   with_server(() => {
     olga = with_disks([("b1", 1_000), ("c1", 500)])
     start(["BATCH_MOVES=1"])
-    expect olga.post("/plan/pause", "").status() == 204
+    order(olga, "/plan/pause")
     ann = sign_up("ann")
     _ = send_files(ann, 100)
     _ = with_disks([("a1", 1), ("b2", 1 << 40)])
@@ -193,9 +189,9 @@ test "an upload that ends on a retiring disk doesn't wait for rebalancing to fin
       () => send_file(ann.with_slow_body(5s), "late", "x"),
       () => {
         wait(1s)
-        retire(olga, "a1")
+        order(olga, "/disks/a1/retire")
         expect declare_disk(olga, "a2", "a", 1).status() == 201
-        resume(olga)
+        order(olga, "/plan/resume")
       },
     )
 
@@ -209,8 +205,8 @@ test "a repair waits for no more than the batch that's under way" {
   with_long_rebalancing((olga, ann) => {
     id = send_file(ann, "urgent", "x").text_at("id")
     expect olga.patch("/disks/a1", `{"capacity":2}`).status() == 200
-    if is_draining { retire(olga, "b1") }
-    resume(olga)
+    if is_draining { order(olga, "/disks/b1/retire") }
+    order(olga, "/plan/resume")
     wait(5s)
 
     write_file(copy_path("b2", id), "?")
@@ -251,7 +247,7 @@ test "whatever held up a move off a retiring disk, rebalancing delays it by a mi
   holdup = each(Holdup.all)
   with_long_rebalancing((olga, ann) => {
     id = send_file(ann, "urgent", "x").text_at("id")
-    retire(olga, "a1")
+    order(olga, "/disks/a1/retire")
     expect declare_disk(olga, "a2", "a", 1).status() == 201
     filler = send_file(ann, "filler", if holdup is :no_room { "y" } else { "" }).text_at("id")
     match holdup {
@@ -261,7 +257,7 @@ test "whatever held up a move off a retiring disk, rebalancing delays it by a mi
       :write_fails => obstruct("a2", id)
     }
 
-    resume(olga)
+    order(olga, "/plan/resume")
     wait(5s)
     expect bytes_on("a1") == 1
     match holdup {
@@ -285,9 +281,9 @@ test "moves that keep failing, for over a minute a try, don't hold up rebalancin
       for disk in ["a1", "b2"] { write_file(copy_path(disk, id), "?") }
     }
 
-    retire(olga, "a1")
+    order(olga, "/disks/a1/retire")
     expect declare_disk(olga, "a2", "a", 70).status() == 201
-    resume(olga)
+    order(olga, "/plan/resume")
     wait(5m)
     expect bytes_on("b1") == 0 and olga.get("/plan").int_at("failing_count") == 70
   })
@@ -300,19 +296,17 @@ fn with_planned_move(scene: fn(TestClient, TestClient, Str)) {
     olga = with_disks([("a1", 100), ("b1", 100)])
     ann = sign_up("ann")
     id = send_files(ann, 1)[0]
-    expect olga.post("/plan/pause", "").status() == 204
-    retire(olga, "a1")
+    order(olga, "/plan/pause")
+    order(olga, "/disks/a1/retire")
     expect declare_disk(olga, "a2", "a", 5).status() == 201
     scene(olga, ann, id)
   })
 }
 
-fn resume(operator: TestClient) { expect operator.post("/plan/resume", "").status() == 204 }
-
 test "a damaged copy isn't passed on" {
   with_planned_move((olga, _, id) => {
     write_file(copy_path(each("a1", "b1"), id), "jello")
-    resume(olga)
+    order(olga, "/plan/resume")
     wait(5s)
     expect disks_with(id, "hello").has("a2") and bytes_on("a1") == 0
   })
@@ -321,7 +315,7 @@ test "a damaged copy isn't passed on" {
 test "a dead disk is drained from the other copies" {
   with_planned_move((olga, _, id) => {
     unmount("a1")
-    resume(olga)
+    order(olga, "/plan/resume")
     wait(5s)
     expect disks_with(id, "hello") == ["a2", "b1"]
     disks = olga.get("/disks")
@@ -334,9 +328,9 @@ test "with room for one of a file's two retiring copies, the dead one is replace
     olga = with_disks([("a1", 1_000), ("b1", 1_000)])
     ann = sign_up("ann")
     ids = send_files(ann, 40)
-    expect olga.post("/plan/pause", "").status() == 204
+    order(olga, "/plan/pause")
     unmount("a1")
-    for disk in ["a1", "b1"] { retire(olga, disk) }
+    for disk in ["a1", "b1"] { order(olga, "/disks/{disk}/retire") }
     _ = with_disks([("c1", 1_000)])
 
     plan = olga.get("/plan")
@@ -347,7 +341,7 @@ test "with room for one of a file's two retiring copies, the dead one is replace
       expect plan.text_at("stuck.{i}.obstacle") == "no_separate_enclosure"
     }
 
-    resume(olga)
+    order(olga, "/plan/resume")
     wait(10s)
     for id in ids {
       expect disks_with(id, "hello") == ["b1", "c1"] and health(ann, id) == "good good 2"
@@ -367,7 +361,7 @@ test "whenever a disk dies in a drain, each file that hasn't moved yet ends up f
     start(["BATCH_MOVES=2"])
     ann = sign_up("ann")
     ids = send_files(ann, 14)
-    for disk in ["a1", "b1"] { retire(olga, disk) }
+    for disk in ["a1", "b1"] { order(olga, "/disks/{disk}/retire") }
     if delay == 0ms { unmount(dead) }
     _ = with_disks([("c1", 100)])
     wait(delay)
@@ -384,7 +378,7 @@ test "a file with no good copy is reported, and left until it has one" {
   with_planned_move((olga, _, id) => {
     write_file(copy_path("a1", id), "jello")
     unmount("b1")
-    resume(olga)
+    order(olga, "/plan/resume")
     wait(5s)
     expect olga.get("/plan").text_at("failing.0.fault") == "no_good_copy"
     expect bytes_on("a1") == 5 and bytes_on("a2") == 0
@@ -406,7 +400,7 @@ test "a file with no good copy doesn't keep a sound one from the room" {
     ann = sign_up("ann")
     damage(send_file(ann, "lost", "123456").text_at("id"), 6)
     sound = send_file(ann, "sound", "hello").text_at("id")
-    retire(olga, "a1")
+    order(olga, "/disks/a1/retire")
     expect declare_disk(olga, "a2", "a", 10).status() == 201
     wait(65s)
     expect disks_with(sound, "hello") == ["a2", "b1"]
@@ -426,7 +420,7 @@ test "whichever files are lost, a sound one is left behind only if it doesn't fi
     }
 
     capacity = 5 + rng.below(20)
-    retire(olga, "a1")
+    order(olga, "/disks/a1/retire")
     expect declare_disk(olga, "a2", "a", capacity).status() == 201
     wait(6m)  // Each plan may find just one more that's lost.
 
@@ -443,7 +437,7 @@ test "a file that was only out of reach doesn't wait for ever behind one that's 
     damage(send_file(ann, "lost", "123456").text_at("id"), 6)
     sound = send_file(ann, "sound", "hello").text_at("id")
     for disk in ["a1", "b1"] { unmount(disk) }
-    retire(olga, "a1")
+    order(olga, "/disks/a1/retire")
     expect declare_disk(olga, "a2", "a", 10).status() == 201
     wait(65s)
 
@@ -466,7 +460,7 @@ test "whichever files are or were lost, room for one goes to a file that can use
       if fates[i] is not :sound { damage(id, contents[i].size) }
     }
 
-    retire(olga, "a1")
+    order(olga, "/disks/a1/retire")
     expect declare_disk(olga, "a2", "a", 6).status() == 201
     wait(10m)
     for i, id in ids {
@@ -481,7 +475,7 @@ test "whichever files are or were lost, room for one goes to a file that can use
 test "the old copy stays if the new one reads back wrong" {
   with_planned_move((olga, _, id) => {
     _ = tasks.all(
-      () => resume(olga),
+      () => order(olga, "/plan/resume"),
       () => {
         await_copy("a2", id)
         write_file(copy_path("a2", id), "jello")
@@ -499,12 +493,12 @@ test "the old copy stays if the new one reads back wrong" {
 test "a healthy disk isn't blamed for a move that failed on another" {
   with_planned_move((olga, _, id) => {
     obstruct("a2", id)
-    resume(olga)
+    order(olga, "/plan/resume")
     wait(5s)
     expect olga.get("/plan").text_at("failing.0.fault") == "copy_failed"
 
-    expect olga.post("/plan/pause", "").status() == 204
-    retire(olga, "a2")
+    order(olga, "/plan/pause")
+    order(olga, "/disks/a2/retire")
     expect declare_disk(olga, "c1", "c", 100).status() == 201
     plan = olga.get("/plan")
     expect plan.text_at("moves.0.to") == "c1" and plan.int_at("failing_count") == 0
@@ -530,12 +524,12 @@ test "once a move has a new target, it's shown as failing only if its source is 
       },
       () => {
         wait(1s)
-        resume(olga)
+        order(olga, "/plan/resume")
       },
     )
 
     wait(15s)
-    expect olga.post("/plan/pause", "").status() == 204
+    order(olga, "/plan/pause")
     expect olga.get("/plan").text_at("failing.0.fault") == fault.name
 
     expect declare_disk(olga, "c1", "c", 1 << 40).status() == 201
@@ -554,7 +548,7 @@ test "a file that's deleted in the middle of its move leaves nothing behind" {
   with_planned_move((olga, ann, id) => {
     simulate(only: [], () => {
       _ = tasks.all(
-        () => resume(olga),
+        () => order(olga, "/plan/resume"),
         () => {
           _ = tasks.sleep(2ms * Sim.below(20))
           expect ann.delete("/files/{id}").status() == 204
@@ -573,7 +567,7 @@ test "a move waits for room that an upload has taken since the plan was made" {
       () => send_file(ann.with_slow_body(10s), "late", "12345"),
       () => {
         wait(1s)
-        resume(olga)
+        order(olga, "/plan/resume")
         wait(1s)
         expect olga.get("/plan").text_at("failing.0.fault") == "target_busy"
       },

@@ -10,6 +10,7 @@ import ./scenes {
   of_each_disk, order, rest_of_download, send_file, sign_up, stall_download, unmount, with_disks,
   with_hello, with_server,
 }
+import ./scrubs { begin }
 
 with scenarios
 
@@ -181,10 +182,10 @@ test "a read of the old copy doesn't hold the room of a repair that a crash cut 
     olga = with_disks([("a1", 1 << 40), ("b1", size)])  // So a1's copy is read first.
     id = send_file(sign_up("ann"), "x", "#".repeat(size)).text_at("id")
     change_byte("a1", id, size - 1)
-    expect olga.post("/scrub", "").status() == 202
+    begin(olga)
     while bytes_on("a1") == size { _ = tasks.sleep(1ms) }
     order(olga, "/scrub/stop")
-    expect olga.post("/scrub", "").status() == 202
+    begin(olga)
     kill()
     expect read_file(copy_path("a1", "{id}.new")) is not none
 
@@ -320,7 +321,7 @@ test "after any run of steps, a file that kept one intact copy has two, and no d
           reply = ann.get("/files/{ids[file % 3]}/content")
           expect reply.body == "hello" or (reply.status() == 503 and unplugged is not none)
         }
-        :scrub => expect olga.post("/scrub", "").status() == 202
+        :scrub => begin(olga)
         :unplug(at) => if unplugged.take() is some(disk) {
           mount(disk)
         } else {
@@ -342,7 +343,7 @@ test "after any run of steps, a file that kept one intact copy has two, and no d
     if unplugged is some(disk) { mount(disk) }
     for name in names { order(olga, "/disks/{name}/reinstate") }
     wait(5s)
-    expect olga.post("/scrub", "").status() == 202
+    begin(olga)
     wait(75s)
     for id in ids {
       expect health(ann, id) == "good good 2" and disks_with(id, "hello").size == 2

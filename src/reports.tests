@@ -1,6 +1,7 @@
 import server/scenarios { start }
 import ./scenes {
-  declare_disk, harm, mount, send_file, sign_up, unmount, with_disks, with_hello, with_server,
+  declare_disk, harm, mount, order, send_file, sign_up, unmount, with_disks, with_hello,
+  with_server,
 }
 
 with scenarios
@@ -9,13 +10,13 @@ test "a retirement's plan has its moves in batches, and the files with nowhere t
   with_server(() => {
     olga = with_disks([("a1", 100), ("b1", 100)])
     start(["BATCH_MOVES=2"])
-    expect olga.post("/plan/pause", "").status() == 204
+    order(olga, "/plan/pause")
     ann = sign_up("ann")
     for name in ["x", "y", "z"] { expect send_file(ann, name, "12").status() == 201 }
     large = send_file(ann, "large", "1234567").text_at("id")
     expect olga.get("/plan").int_at("move_count") == 0
 
-    expect olga.post("/disks/a1/retire", "").status() == 200
+    order(olga, "/disks/a1/retire")
     last = olga.get("/plan?offset=3&limit=2")
     expect last.int_at("stuck_count") == 4 and last.int_at("stuck.size") == 1
     expect last.text_at("stuck.0.obstacle") == "no_separate_enclosure"
@@ -36,10 +37,10 @@ test "a retirement's plan has its moves in batches, and the files with nowhere t
 test "paging through a plan shows each file on a retiring disk once" {
   with_server(() => {
     olga = with_disks([("a1", 100), ("b1", 100)])
-    expect olga.post("/plan/pause", "").status() == 204
+    order(olga, "/plan/pause")
     ann = sign_up("ann")
     ids = List.filled_by(7, i => send_file(ann, "{i}", "12").text_at("id"))
-    expect olga.post("/disks/a1/retire", "").status() == 200
+    order(olga, "/disks/a1/retire")
     expect declare_disk(olga, "a2", "a", 8).status() == 201
 
     var shown = List<Text>()

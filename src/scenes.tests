@@ -83,8 +83,9 @@ pub fn health(owner: TestClient, id: Str) -> Text {
   "{states.join(" ")} {shown.int_at("protection")}"
 }
 
+// Posts an operator's order that needs no body. Only one about a disk has a reply.
 pub fn order(operator: TestClient, path: Str) {
-  expect operator.post(path, "").status() is 200 | 204
+  expect operator.post(path, "").status() == if path.starts_with("/disks/") { 200 } else { 204 }
 }
 
 // Runs a scene in which Ann's file "hello" is on a1 and b1, of 100 bytes each, and the mover is

@@ -124,7 +124,7 @@ test "a scrub goes on after a kill, and stopping one keeps its marks" {
 
     begin(olga)
     wait(1.5s)
-    expect olga.post("/scrub/stop", "").status() == 204
+    order(olga, "/scrub/stop")
     stopped = olga.get("/scrub")
     expect stopped.json_at("is_running") == "false" and stopped.json_at("finished_at") == "null"
     start([])

@@ -4,8 +4,8 @@ import server/scenarios {
   becomes_true, close, kill, set_disk_fault, start, wait, write, write_bytes,
 }
 import ./scenes {
-  begin_upload, bytes_on, disks_with, headers_of, is_accounted_for, log_in, of_each_disk, send_file,
-  sign_up, unmount, with_disks, with_server,
+  begin_upload, bytes_on, disks_with, headers_of, is_accounted_for, log_in, of_each_disk, order,
+  send_file, sign_up, unmount, with_disks, with_server,
 }
 
 with scenarios
@@ -27,7 +27,7 @@ test "each upload has a copy in two enclosures" {
 test "uploads go by the same weights as the plan, so none has to move" {
   with_server(() => {
     olga = with_disks([("a1", 1_000), ("a2", 9_000), ("b1", 300), ("c1", 3_000)])
-    expect olga.post("/plan/pause", "").status() == 204
+    order(olga, "/plan/pause")
     ann = sign_up("ann")
     for i in 0..30 { expect send_file(ann, "{i}", "12345").status() == 201 }
     expect bytes_on("a2") > 2 * bytes_on("a1") and olga.get("/plan").int_at("move_count") == 0
