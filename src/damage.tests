@@ -10,7 +10,7 @@ import ./scrubs { scrub }
 with scenarios
 
 // The statuses of a download, a range and a HEAD.
-fn statuses(member: TestClient, id: Str) -> List<Int> {
+fn download_statuses(member: TestClient, id: Str) -> List<Int> {
   url = "/files/{id}/content"
   ranger = member.with_header("range", "bytes=0-0")
   [member.get(url).status(), ranger.get(url).status(), member.call("HEAD", url, "").status()]
@@ -22,14 +22,15 @@ test "a download marks a damaged copy once, and the mark stays until the copy ma
     harm("b1", id, how)
     unmount("a1")
     expect health(ann, id) == "offline good 1"
-    expect statuses(ann, id) == [503, 503, 503] and health(ann, id) == "offline damaged 0"
+    expect download_statuses(ann, id) == [503, 503, 503] and health(ann, id) == "offline damaged 0"
 
     kill()
     start([])
-    expect statuses(ann, id) == [503, 503, 503] and of_each_disk(olga, "damage_found") == [0, 1]
+    expect download_statuses(ann, id) == [503, 503, 503]
+      and of_each_disk(olga, "damage_found") == [0, 1]
     mount("a1")
     unmount("b1")
-    expect statuses(ann, id) == [200, 206, 200] and health(ann, id) == "good damaged 1"
+    expect download_statuses(ann, id) == [200, 206, 200] and health(ann, id) == "good damaged 1"
   })
 }
 
@@ -38,19 +39,20 @@ test "a marked copy is tried last, and only a whole download clears its mark" {
   with_hello((olga, ann, id) => {
     harm(first, id, :changed)
     unmount(second)
-    expect statuses(ann, id) == [503, 503, 503]
+    expect download_statuses(ann, id) == [503, 503, 503]
     mount(second)
     expect ann.with_header("range", "bytes=0-0").get("/files/{id}/content").body == "h"
 
     write_file(copy_path(first, id), "hello")
-    expect statuses(ann, id) == [200, 206, 200] and health(ann, id).contains("damaged")
+    expect download_statuses(ann, id) == [200, 206, 200] and health(ann, id).contains("damaged")
 
     unmount(second)
     expect ann.call("HEAD", "/files/{id}/content", "").status() == 503
-    expect statuses(ann, id) == [200, 206, 200] and not health(ann, id).contains("damaged")
+    expect download_statuses(ann, id) == [200, 206, 200] and not health(ann, id).contains("damaged")
 
     harm(first, id, :changed)
-    expect statuses(ann, id) == [503, 503, 503] and of_each_disk(olga, "damage_found").sum() == 2
+    expect download_statuses(ann, id) == [503, 503, 503]
+      and of_each_disk(olga, "damage_found").sum() == 2
   })
 }
 

@@ -2,8 +2,8 @@ import tasks
 import server/scenarios { TestClient, anonymous, close, kill, start, wait, write_file }
 import ./helpers { copy_path }
 import ./scenes {
-  bytes_on, declare_disk, headers_of, log_in, mount, order, rest_of_download, send_file, sign_up,
-  stall_download, statuses, unmount, with_disks, with_server,
+  bytes_on, declare_disk, disk_statuses, headers_of, log_in, mount, order, rest_of_download,
+  send_file, sign_up, stall_download, unmount, with_disks, with_server,
 }
 
 with scenarios
@@ -132,13 +132,13 @@ test "a disk is draining until its download ends, even once the file is deleted"
       ["retired", "draining", "active", "active"]
     }
 
-    expect statuses(olga) == expected
+    expect disk_statuses(olga) == expected
     expect olga.post("/disks/{being_read}/retire", "").text_at("status") == "draining"
     expect ann.delete("/files/{id}").status() == 204
-    expect statuses(olga) == expected
+    expect disk_statuses(olga) == expected
 
     expect rest_of_download("slow") == "x".repeat(large_size)
-    expect statuses(olga) == ["retired", "retired", "active", "active"]
+    expect disk_statuses(olga) == ["retired", "retired", "active", "active"]
   })
 }
 
@@ -146,7 +146,7 @@ test "a disk is draining until its download ends, even once the file is deleted"
 fn statuses_of_a1(operator: TestClient) -> List<Text> {
   repeater = operator.with_header("idempotency-key", "the-same-key-each-time")
   [
-    statuses(operator)[0],
+    disk_statuses(operator)[0],
     operator.post("/disks/a1/retire", "").text_at("status"),
     operator.patch("/disks/a1", `{"enclosure":"a"}`).text_at("status"),
     repeater.post("/disks/a1/retire", "").text_at("status"),

@@ -6,8 +6,8 @@ import server/scenarios {
 }
 import ./helpers { copy_path, io_path }
 import ./scenes {
-  bytes_on, declare_disk, disks_with, headers_of, health, is_accounted_for, mark, mount, order,
-  send_file, sign_up, statuses, unmount, with_disks, with_server,
+  bytes_on, declare_disk, disk_statuses, disks_with, headers_of, health, is_accounted_for, mark,
+  mount, order, send_file, sign_up, unmount, with_disks, with_server,
 }
 
 with scenarios
@@ -347,7 +347,7 @@ test "with room for one of a file's two retiring copies, the dead one is replace
       expect disks_with(id, "hello") == ["b1", "c1"] and health(ann, id) == "good good 2"
     }
 
-    expect statuses(olga) == ["retired", "draining", "active"]
+    expect disk_statuses(olga) == ["retired", "draining", "active"]
     _ = with_disks([("d1", 1_000)])
     wait(10s)
     for id in ids { expect disks_with(id, "hello") == ["c1", "d1"] }

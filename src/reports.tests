@@ -13,7 +13,7 @@ test "a retirement's plan has its moves in batches, and the files with nowhere t
     order(olga, "/plan/pause")
     ann = sign_up("ann")
     for name in ["x", "y", "z"] { expect send_file(ann, name, "12").status() == 201 }
-    large = send_file(ann, "large", "1234567").text_at("id")
+    largest = send_file(ann, "large", "1234567").text_at("id")
     expect olga.get("/plan").int_at("move_count") == 0
 
     order(olga, "/disks/a1/retire")
@@ -27,7 +27,7 @@ test "a retirement's plan has its moves in batches, and the files with nowhere t
     expect plan.int_at("move_count") == 3 and plan.int_at("bytes_to_move") == 6
     expect [0, 1, 2].map(i => plan.int_at("moves.{i}.batch")) == [1, 1, 2]
     expect plan.text_at("moves.0.from") == "a1" and plan.text_at("moves.0.to") == "a2"
-    expect plan.int_at("stuck_count") == 1 and plan.text_at("stuck.0.file") == large
+    expect plan.int_at("stuck_count") == 1 and plan.text_at("stuck.0.file") == largest
     expect plan.text_at("stuck.0.name") == "large" and plan.text_at("stuck.0.obstacle") == "no_room"
     expect plan.text_at("stuck.0.owner") == "ann"
     expect ann.get("/plan").status() == 403

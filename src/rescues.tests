@@ -7,9 +7,9 @@ import server/scenarios {
 }
 import ./helpers { change_byte, copies_folder, copy_path, io_path, unmounted_folder }
 import ./scenes {
-  back_up, bytes_on, copy_folder, disks_with, harm, headers_of, health, is_accounted_for, mark,
-  mount, of_each_disk, order, rest_of_download, restore, send_file, sign_up, stall_download,
-  unmount, while_stopped, with_disks, with_hello, with_server,
+  back_up, bytes_on, copy_folder, disks_with, harm, headers_of, health, is_accounted_for, large,
+  mark, mount, of_each_disk, order, rest_of_download, restore, send_file, sign_up, stall_download,
+  standing, unmount, while_stopped, with_disks, with_hello, with_server,
 }
 import ./scrubs { begin, scrub }
 
@@ -22,13 +22,6 @@ fn replace_disk(operator: TestClient, disk: Str, by: Str) {
   _ = with_disks([(by, 100)])
   order(operator, "/plan/resume")
   wait(5s)
-}
-
-// The `status`, `used`, `strays` and `stray_bytes` of the disk at this place in the list.
-fn standing(operator: TestClient, at: Int) -> Text {
-  listed = operator.get("/disks")
-  figures = ["used", "strays", "stray_bytes"].map(field => listed.json_at("disks.{at}.{field}"))
-  "{listed.text_at("disks.{at}.status")} {figures.join(" ")}"
 }
 
 type Loss = marked | changed | offline
@@ -124,8 +117,6 @@ test "a backup that shows a file's last copies as given up doesn't have them era
     expect ann.get("/files/{id}/content").body == "hello"
   })
 }
-
-const large = "#".repeat(4 << 20)
 
 test "a backup from the middle of a move doesn't have the finished copy erased" {
   is_restored = each(true, false)

@@ -106,10 +106,20 @@ pub fn of_each_disk(operator: TestClient, field: Str) -> List<Int> {
 }
 
 // The status of each disk, in the order of their names.
-pub fn statuses(operator: TestClient) -> List<Text> {
+pub fn disk_statuses(operator: TestClient) -> List<Text> {
   listed = operator.get("/disks")
   List.filled_by(Size(listed.int_at("disks.size")), i => listed.text_at("disks.{i}.status"))
 }
+
+// The `status`, `used`, `strays` and `stray_bytes` of the disk at this place in the list.
+pub fn standing(operator: TestClient, at: Int) -> Text {
+  listed = operator.get("/disks")
+  numbers = ["used", "strays", "stray_bytes"].map(field => listed.json_at("disks.{at}.{field}"))
+  "{listed.text_at("disks.{at}.status")} {numbers.join(" ")}"
+}
+
+// A file that takes long enough to read or copy for a scene to act meanwhile.
+pub const large = "#".repeat(4 << 20)
 
 pub type Harm = changed | cut_short | grown | missing | unreadable
 

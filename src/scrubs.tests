@@ -16,7 +16,7 @@ fn is_running(operator: TestClient) -> Bool {
 }
 
 // How many copies were checked, damaged and skipped, and how many files are left.
-fn figures(operator: TestClient) -> List<Int> {
+fn progress(operator: TestClient) -> List<Int> {
   shown = operator.get("/scrub")
   ["checked", "damaged", "skipped", "files_left"].map(field => shown.int_at(field))
 }
@@ -24,7 +24,7 @@ fn figures(operator: TestClient) -> List<Int> {
 pub fn await_end(operator: TestClient) -> List<Int> {
   expect becomes_true(2m, () => not is_running(operator))
   expect operator.get("/scrub").json_at("finished_at") != "null"
-  figures(operator)
+  progress(operator)
 }
 
 pub fn scrub(operator: TestClient) -> List<Int> {
@@ -68,7 +68,7 @@ test "a scrub finds any kind of damage, which is counted once and then repaired"
       expect scrub(olga) == [2, 1, 0, 0]
       kill()
       start([])
-      expect figures(olga) == [2, 1, 0, 0] and health(ann, id) == "damaged good 1"
+      expect progress(olga) == [2, 1, 0, 0] and health(ann, id) == "damaged good 1"
       expect olga.get("/risks").int_at("count") == 1 and olga.get("/plan").int_at("move_count") == 1
       expect ann.with_header("range", "bytes=0-0").get("/files/{id}/content").body == "h"
     }
@@ -103,7 +103,7 @@ test "a scrub keeps to either limit on a batch, even if that parts a file's copi
     begin(olga)
     wait(500ms)
     for expected in [[3, 0, 0, 3], [6, 0, 0, 1], [8, 0, 0, 0]] {
-      expect figures(olga) == expected
+      expect progress(olga) == expected
       wait(1s)
     }
   })
@@ -116,7 +116,7 @@ test "a scrub goes on after a kill, and stopping one keeps its marks" {
     began = started_at(olga)
     wait(1s)
     begin(olga)
-    expect becomes_true(10s, () => figures(olga)[0] >= 30)
+    expect becomes_true(10s, () => progress(olga)[0] >= 30)
     wait(each(0ms, 1s))
     kill()
     start([])
@@ -147,13 +147,13 @@ test "a scrub leaves out the files that come or go meanwhile, and follows those 
   with_files(10, "BATCH_MOVES=5", (olga, ann, ids) => {
     begin(olga)
     wait(500ms)
-    expect figures(olga) == [5, 0, 0, 8]
+    expect progress(olga) == [5, 0, 0, 8]
     later = List.filled_by(3, i => send_file(ann, "later {i}", "y").text_at("id"))
     for id in [ids[0], ids[2], ids[9], later[0]] {
       expect ann.delete("/files/{id}").status() == 204
     }
 
-    expect figures(olga) == [5, 0, 0, 6]
+    expect progress(olga) == [5, 0, 0, 6]
 
     _ = with_disks([("a2", 100)])
     order(olga, "/disks/a1/retire")

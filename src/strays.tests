@@ -8,19 +8,13 @@ import server/scenarios {
 }
 import ./helpers { copies_folder, copy_path, io_path, unmounted_folder }
 import ./scenes {
-  back_up, bytes_on, disks_with, mount, order, restore, send_file, sign_up, statuses, unmount,
-  while_stopped, with_disks, with_hello, with_server,
+  back_up, bytes_on, disk_statuses, disks_with, mount, of_each_disk, order, restore, send_file,
+  sign_up, standing, unmount, while_stopped, with_disks, with_hello, with_server,
 }
 
 with scenarios
 
 const sixty = "x".repeat(60)
-
-// The `used`, `strays` and `stray_bytes` of the disk at this place in the list.
-fn figures(operator: TestClient, at: Int) -> List<Int> {
-  listed = operator.get("/disks")
-  ["used", "strays", "stray_bytes"].map(field => listed.int_at("disks.{at}.{field}"))
-}
 
 test "copies that a restored backup doesn't know of take up room, and are left alone" {
   with_server(() => {
@@ -32,7 +26,7 @@ test "copies that a restored backup doesn't know of take up room, and are left a
     restore()
 
     expect send_file(ann, "large", "y".repeat(41)).status() == 507
-    expect figures(olga, 0) == [0, 1, 60] and figures(olga, 1) == [0, 1, 60]
+    expect standing(olga, 0) == "active 0 1 60" and standing(olga, 1) == "active 0 1 60"
     expect send_file(ann, "small", "y".repeat(40)).status() == 201
     expect olga.patch("/disks/a1", `{"capacity":99}`).status() == 409
 
@@ -56,7 +50,7 @@ test "a disk that comes back with a stray takes no copy that doesn't fit beside 
     order(olga, "/disks/a1/retire")
     order(olga, "/plan/resume")
     expect consistently(2m, () => bytes_on("c1") == 60)
-    expect figures(olga, 2) == [0, 1, 60]
+    expect standing(olga, 2) == "active 0 1 60"
     plan = olga.get("/plan")
     expect plan.text_at("stuck.0.file") == id and plan.text_at("stuck.0.obstacle") == "no_room"
   })
@@ -73,11 +67,11 @@ test "a disk that was away unnoticed is counted once, subfolders and all, by who
 
     statuses =
       simulate(only: [], () => tasks.map_index(4, i => send_file(ann, "{i}", "1234").status()))
-    expect statuses.sorted() == [201, 201, 507, 507] and figures(olga, 0) == [8, 1, 90]
+    expect statuses.sorted() == [201, 201, 507, 507] and standing(olga, 0) == "active 8 1 90"
     expect since.log_lines().count(line => line.contains("old/photos/junk")) == 1
 
     unmount("a1")
-    expect figures(olga, 0) == [8, 0, 0]
+    expect standing(olga, 0) == "active 8 0 0"
   })
 }
 
@@ -126,10 +120,10 @@ test "a disk that's in place with a stray isn't retired, whatever keeps it from 
     expect olga.post("/disks/a1/retire", "").int_at("strays") == 1
     file_details.chmod(locked, 0)
     if is_restarted { start([]) }
-    expect statuses(olga) == ["draining"]
+    expect disk_statuses(olga) == ["draining"]
 
     file_details.chmod(locked, 0o700)
-    expect statuses(olga) == ["draining"] and figures(olga, 0) == [0, 1, 3]
+    expect standing(olga, 0) == "draining 0 1 3"
   })
 }
 
@@ -169,11 +163,11 @@ test "a disk with a file's only bytes isn't retired until they've been taken off
 
 test "a move replaces the stray that it finds under its file's id" {
   with_forgotten_moves(["a1"], (olga, _, id) => {
-    expect figures(olga, 1) == [0, 1, 60]
+    expect standing(olga, 1) == "active 0 1 60"
     order(olga, "/disks/a1/retire")
     order(olga, "/plan/resume")
     wait(5s)
-    expect disks_with(id, sixty).has("a2") and figures(olga, 1) == [60, 0, 0]
+    expect disks_with(id, sixty).has("a2") and standing(olga, 1) == "active 60 0 0"
   })
 }
 
@@ -195,7 +189,7 @@ test "whatever a stray of the same file holds, it goes only if a good copy takes
     order(olga, "/plan/resume")
     wait(5s)
     if has_source {
-      expect disks_with(id, "hello") == ["a2", "b1"] and figures(olga, 1) == [5, 0, 0]
+      expect disks_with(id, "hello") == ["a2", "b1"] and standing(olga, 1) == "active 5 0 0"
     } else {
       expect consistently(70s, () => disks_with(id, contents) == ["a2"])
     }
@@ -223,19 +217,19 @@ test "a file in a folder that has taken a copy's place is a stray, and is never 
       write_file(inside, "abc")
     })
 
-    expect figures(olga, 0)[1..] == [1, 3]
+    expect standing(olga, 0) == "active 5 1 3"
     _ = with_disks([("c1", 100)])
     order(olga, "/disks/a1/retire")
     for _ in 0..2 {
       wait(70s)
       expect disks_with(id, "hello") == ["b1", "c1"] and read_file(inside) == "abc"
-      expect statuses(olga)[0] == "draining" and figures(olga, 0)[1..] == [1, 3]
+      expect standing(olga, 0) == "draining 5 1 3"
       start([])
     }
 
     while_stopped(() => io.remove_tree(io_path("a1", id)))
     wait(1s)
-    expect statuses(olga)[0] == "retired" and figures(olga, 0) == [0, 0, 0]
+    expect standing(olga, 0) == "retired 0 0 0"
   })
 }
 
@@ -257,13 +251,13 @@ test "wherever and whenever a file is put among a disk's copies, it's counted be
       :by_nothing => {}
     }
 
-    expect noticed is :by_nothing or figures(olga, 0) == [5, 1, 3]
+    expect noticed is :by_nothing or standing(olga, 0) == "active 5 1 3"
     if is_deleted { expect ann.delete("/files/{id}").status() == 204 }
     expect olga.post("/disks/a1/retire", "").text_at("status") == "draining"
     _ = with_disks([("c1", 100)])
     order(olga, "/plan/resume")
-    expect consistently(15s, () => statuses(olga)[0] == "draining")
-    expect figures(olga, 0)[1..] == [1, 3] and read_file(path) == "abc"
+    expect consistently(15s, () => disk_statuses(olga)[0] == "draining")
+    expect standing(olga, 0).ends_with(" 1 3") and read_file(path) == "abc"
   })
 }
 
@@ -341,7 +335,7 @@ test "after any run of steps, each stray is shown, keeps its room and keeps its 
       listed = olga.get("/disks")
       for at, disk in names {
         (now, strays) = (contents_of(disk), strays_on(disk))
-        expect figures(olga, at)[1..] == [strays.size, strays.values().sum()]
+        expect standing(olga, at).ends_with(" {strays.size} {strays.values().sum()}")
         expect strays.is_empty() or listed.text_at("disks.{at}.status") != "retired"
         for name, size in strays_before[at] {
           expect now.get(name) == size or ann.get("/files/{name}/content").status() == 200
@@ -377,7 +371,7 @@ test "a copy that's under way isn't written past the strays that its disk comes 
         unmount("c1")
         _ = olga.get("/disks")
         mount("c1")
-        expect figures(olga, 2)[2] == junk and bytes_on("c1") < size
+        expect of_each_disk(olga, "stray_bytes")[2] == junk and bytes_on("c1") < size
       },
     )
 
@@ -396,6 +390,6 @@ test "a restore revives a token, and a later upload is left as strays that aren'
 
     restore()
     expect ann.get("/files").int_at("files.size") == 0 and olga.get("/risks").int_at("count") == 0
-    expect figures(olga, 0) == [0, 1, 5] and figures(olga, 1) == [0, 1, 5]
+    expect standing(olga, 0) == "active 0 1 5" and standing(olga, 1) == "active 0 1 5"
   })
 }

@@ -8,8 +8,8 @@ import server/scenarios {
 import ./helpers { copy_path, io_path, unmounted_folder }
 import ./placement
 import ./scenes {
-  back_up, disks_with, harm, health, is_accounted_for, mount, of_each_disk, order, restore,
-  send_file, sign_up, statuses, unmount, while_stopped, with_disks, with_hello, with_server,
+  back_up, disk_statuses, disks_with, harm, health, is_accounted_for, large, mount, of_each_disk,
+  order, restore, send_file, sign_up, unmount, while_stopped, with_disks, with_hello, with_server,
 }
 import ./scrubs { await_end, begin, scrub }
 
@@ -39,7 +39,7 @@ fn drain_after_backup(operator: TestClient) {
   back_up()
   for path in ["/disks/a1/retire", "/disks/b1/retire", "/plan/resume"] { order(operator, path) }
   wait(5s)
-  expect statuses(operator)[..2] == ["retired", "retired"]
+  expect disk_statuses(operator)[..2] == ["retired", "retired"]
   expect of_each_disk(operator, "used")[..2] == [0, 0]
 }
 
@@ -92,7 +92,7 @@ test "an offline copy gives way to a stray only once its disk is retired" {
     for disk in ["a1", "b1"] { order(olga, "/disks/{disk}/retire") }
     expect scrub(olga) == [0, 0, 2, 0]
     expect homes(ann, id) == ["c1", "d1"] and health(ann, id) == "good good 2"
-    expect statuses(olga) == ["retired", "retired", "active", "active"]
+    expect disk_statuses(olga) == ["retired", "retired", "active", "active"]
     expect of_each_disk(olga, "damage_found") == [0, 0, 0, 0]
   })
 }
@@ -139,7 +139,7 @@ test "a stray isn't taken in place of an intact copy, or on a retiring disk" {
     remove_file(copy_path("a1", id))
     order(olga, "/disks/c1/retire")
     expect scrub(olga) == [2, 1, 0, 0] and health(ann, id) == "damaged good 1"
-    expect statuses(olga)[2] == "draining" and of_each_disk(olga, "strays") == [0, 0, 1, 0]
+    expect disk_statuses(olga)[2] == "draining" and of_each_disk(olga, "strays") == [0, 0, 1, 0]
 
     order(olga, "/disks/c1/reinstate")
     expect scrub(olga) == [2, 1, 0, 0] and homes(ann, id) == ["b1", "c1"]
@@ -218,8 +218,6 @@ test "a running mover doesn't get ahead of the scrub, and repairs what has no st
     expect health(ann, id) == "good good 2" and is_accounted_for(olga)
   })
 }
-
-const large = "#".repeat(4 << 20)
 
 type Upset = deleted | retired | unplugged | removed | stopped
 
