@@ -5,9 +5,10 @@ import resource
 import socket
 import time
 
-from support.server import call, send, start_server, upload
+from support.server import (
+    MIB, call, declare, log_in_operator, make_directories, send, sign_up, start_server, upload,
+)
 
-MIB = 1 << 20
 SERVER_OPEN_FILES = 1024  # This sets how many connections the server takes.
 DOWNLOADS = 900
 
@@ -23,17 +24,14 @@ def stall_download(token, file_id):
 
 
 def main():
-    for folder in ["disks/a1", "disks/b1"]:
-        os.makedirs(folder)
-
+    make_directories(["a1", "b1"])
     resource.setrlimit(resource.RLIMIT_NOFILE, (SERVER_OPEN_FILES, SERVER_OPEN_FILES))
     server = start_server()
     try:
-        olga = call("POST", "/login", name="olga", password="olga's password")["token"]
-        ann = call("POST", "/join", name="ann", password="ann's password")["token"]
-        bo = call("POST", "/join", name="bo", password="bo's password")["token"]
-        for disk in ["a1", "b1"]:
-            call("POST", "/disks", olga, name=disk, enclosure=disk[0], capacity=100 * MIB)
+        olga = log_in_operator()
+        ann = sign_up("ann")
+        bo = sign_up("bo")
+        declare(olga, ["a1", "b1"], 100 * MIB)
 
         # It's too large to fit in a connection's buffers.
         large, _ = upload(ann, "large", bytes(MIB), 32)

@@ -7,24 +7,24 @@ import os
 import time
 from concurrent.futures import ThreadPoolExecutor
 
-from support.server import call, downloaded_hash, flip_last_byte, send, start_server, upload
+from support.server import (
+    MIB, declare, downloaded_hash, flip_last_byte, log_in_operator, make_directories, send, sign_up,
+    start_server, upload,
+)
 
 LARGE_MIB = int(os.environ.get("LARGE_MIB", 1024))
-MIB = 1 << 20
 
 
 def main():
-    for folder in ["disks/a1", "disks/b1"]:
-        os.makedirs(folder)
+    make_directories(["a1", "b1"])
 
     # On one core, Bo's requests can't get around a download that doesn't give way.
     server = start_server(STET_CORES="1")
     try:
-        olga = call("POST", "/login", name="olga", password="olga's password")["token"]
-        ann = call("POST", "/join", name="ann", password="ann's password")["token"]
-        bo = call("POST", "/join", name="bo", password="bo's password")["token"]
-        for disk in ["a1", "b1"]:
-            call("POST", "/disks", olga, name=disk, enclosure=disk[0], capacity=1 << 40)
+        olga = log_in_operator()
+        ann = sign_up("ann")
+        bo = sign_up("bo")
+        declare(olga, ["a1", "b1"], 1 << 40)
 
         # A repair would undo the damage before this script does.
         send("POST", "/plan/pause", olga)

@@ -8,25 +8,22 @@ import os
 import time
 from concurrent.futures import ThreadPoolExecutor
 
-from support.server import bytes_on, call, downloaded_hash, start_server, upload
+from support.server import (
+    MIB, bytes_on, call, declare, downloaded_hash, log_in_operator, make_directories, of_each_disk,
+    sign_up, start_server, stop, upload, wait_for,
+)
 
 FILES = int(os.environ.get("FILES", 300))
 LARGE_MIB = int(os.environ.get("LARGE_MIB", 128))
-MIB = 1 << 20
 SMALL_BYTES = 1000
 # Each disk has room for one copy of everything, and not a byte more.
 CAPACITY = LARGE_MIB * MIB + FILES * SMALL_BYTES
+# The more files there are, the longer a drain and each look at it take.
+PATIENCE = {"seconds": 300 + FILES / 10, "every": 0.01 + FILES / 100_000}
 
 
 def start():
     return start_server(MORE_DISKS=os.path.abspath("mounted"), BATCH_MOVES=str(FILES // 5))
-
-
-def wait_for(condition):
-    deadline = time.monotonic() + 300 + FILES / 10
-    while not condition():
-        assert time.monotonic() < deadline, open("log").read()[-2000:]
-        time.sleep(0.01 + FILES / 100_000)
 
 
 def timed(label, work):
@@ -37,16 +34,15 @@ def timed(label, work):
 
 
 def main():
-    for folder in ["disks/a1", "disks/b1", "mounted"]:
-        os.makedirs(folder)
+    make_directories(["a1", "b1"])
+    os.makedirs("mounted")
     os.symlink(os.path.abspath("mounted"), "disks/a2")
 
     server = start()
     try:
-        olga = call("POST", "/login", name="olga", password="olga's password")["token"]
-        ann = call("POST", "/join", name="ann", password="ann's password")["token"]
-        for disk in ["a1", "b1"]:
-            call("POST", "/disks", olga, name=disk, enclosure=disk[0], capacity=CAPACITY)
+        olga = log_in_operator()
+        ann = sign_up("ann")
+        declare(olga, ["a1", "b1"], CAPACITY)
 
         files = [timed("large upload", lambda: upload(ann, "large", os.urandom(MIB), LARGE_MIB))]
         with ThreadPoolExecutor(8) as pool:
@@ -57,17 +53,17 @@ def main():
         assert timed("plan", lambda: call("GET", "/plan", olga))["stuck_count"] == len(files)
 
         # The large file moves first, so this kill comes in the middle of its move, or soon after.
-        call("POST", "/disks", olga, name="a2", enclosure="a", capacity=CAPACITY)
-        wait_for(lambda: bytes_on("a2") > 0)
+        declare(olga, ["a2"], CAPACITY)
+        wait_for(lambda: bytes_on("a2") > 0, **PATIENCE)
         server.kill()
         server.wait()
         server = timed("restart", start)
 
         def is_drained():
             assert bytes_on("a2") <= CAPACITY
-            return call("GET", "/disks", olga)["disks"][0]["used"] == 0
+            return of_each_disk(olga, "used")[0] == 0
 
-        timed("drain", lambda: wait_for(is_drained))
+        timed("drain", lambda: wait_for(is_drained, **PATIENCE))
         assert [bytes_on(disk) for disk in ["a1", "a2", "b1"]] == [0, CAPACITY, CAPACITY]
 
         # With the other enclosure gone, every download has to come from a moved copy.
@@ -75,8 +71,7 @@ def main():
         for file_id, digest in files:
             assert downloaded_hash(ann, file_id) == digest
 
-        server.terminate()
-        assert server.wait(30) == 0
+        stop(server)
     finally:
         server.kill()
 

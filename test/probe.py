@@ -8,10 +8,12 @@ import multiprocessing
 import os
 import time
 
-from support.server import call, flip_last_byte, send, start_server, upload, wait_for
+from support.server import (
+    MIB, call, copies_folder, declare, flip_last_byte, log_in_operator, make_directories,
+    of_each_disk, send, sign_up, start_server, upload, wait_for,
+)
 
 LARGE_MIB = int(os.environ.get("LARGE_MIB", 300))
-MIB = 1 << 20
 
 
 def probe():
@@ -21,8 +23,8 @@ def probe():
 
 
 def blink():
-    os.rename("disks/a1/copies-of-a1", "disks/away")
-    os.rename("disks/away", "disks/a1/copies-of-a1")
+    os.rename(copies_folder("a1"), "disks/away")
+    os.rename("disks/away", copies_folder("a1"))
 
 
 @contextlib.contextmanager
@@ -44,15 +46,12 @@ def repeating(action):
 
 
 def main():
-    for folder in ["disks/a1", "disks/b1"]:
-        os.makedirs(folder)
-
+    make_directories(["a1", "b1"])
     server = start_server(BATCH_MOVES="1000", BATCH_BYTES=str(1 << 40))
     try:
-        olga = call("POST", "/login", name="olga", password="olga's password")["token"]
-        ann = call("POST", "/join", name="ann", password="ann's password")["token"]
-        for disk in ["a1", "b1"]:
-            call("POST", "/disks", olga, name=disk, enclosure=disk[0], capacity=1 << 40)
+        olga = log_in_operator()
+        ann = sign_up("ann")
+        declare(olga, ["a1", "b1"], 1 << 40)
 
         def scrub():
             send("POST", "/scrub", olga)
@@ -60,15 +59,12 @@ def main():
             found = call("GET", "/scrub", olga)
             return found["checked"], found["damaged"], found["skipped"]
 
-        def damage_found():
-            return [disk["damage_found"] for disk in call("GET", "/disks", olga)["disks"]]
-
         large, _ = upload(ann, "large", os.urandom(MIB), LARGE_MIB)
         send("POST", "/plan/pause", olga)
         with repeating(probe):
             assert scrub() == (2, 0, 0)
             flip_last_byte("a1", large)
-            assert scrub() == (2, 1, 0) and damage_found() == [1, 0]
+            assert scrub() == (2, 1, 0) and of_each_disk(olga, "damage_found") == [1, 0]
             assert call("GET", f"/files/{large}", ann)["protection"] == 1
             send("POST", "/plan/resume", olga)
             wait_for(lambda: call("GET", f"/files/{large}", ann)["protection"] == 2)
@@ -83,7 +79,7 @@ def main():
                 for _ in range(5):
                     assert scrub()[1] == 0
 
-        assert damage_found() == [1, 0]
+        assert of_each_disk(olga, "damage_found") == [1, 0]
     finally:
         server.kill()
 

@@ -7,20 +7,18 @@ import hashlib
 import os
 import time
 
-from support.server import bytes_on, call, flip_last_byte, start_server, upload
+from support.server import (
+    MIB, bytes_on, call, copy_path, declare, flip_last_byte, log_in_operator, make_directories,
+    of_each_disk, sign_up, start_server, stop, upload, wait_for,
+)
 
 LARGE_MIB = int(os.environ.get("LARGE_MIB", 50))
-MIB = 1 << 20
 SIZE = LARGE_MIB * MIB
 CAPACITY = 2 * SIZE
 
 
-def wait_for(condition):
-    deadline = time.monotonic() + 300
-    while not condition():
-        assert bytes_on("a1") <= CAPACITY
-        assert time.monotonic() < deadline, open("log").read()[-2000:]
-        time.sleep(0.001)
+def check_capacity():
+    assert bytes_on("a1") <= CAPACITY
 
 
 def hash_of(path):
@@ -32,43 +30,43 @@ def hash_of(path):
 
 
 def main():
-    for folder in ["disks/a1", "disks/b1"]:
-        os.makedirs(folder)
-
+    make_directories(["a1", "b1"])
     server = start_server(SCRUB_SECONDS="2")
     try:
-        olga = call("POST", "/login", name="olga", password="olga's password")["token"]
-        ann = call("POST", "/join", name="ann", password="ann's password")["token"]
-        for disk in ["a1", "b1"]:
-            call("POST", "/disks", olga, name=disk, enclosure=disk[0], capacity=CAPACITY)
+        olga = log_in_operator()
+        ann = sign_up("ann")
+        declare(olga, ["a1", "b1"], CAPACITY)
 
         large, digest = upload(ann, "large", os.urandom(MIB), LARGE_MIB)
-        path = f"disks/a1/copies-of-a1/{large}"
+        path = copy_path("a1", large)
 
         def is_healed():
             time.sleep(0.02)
-            used = call("GET", "/disks", olga)["disks"][0]["used"]
+            used = of_each_disk(olga, "used")[0]
             return used == SIZE and call("GET", f"/files/{large}", ann)["protection"] == 2
 
         # The kill comes once the new copy has this many bytes, or else once it's in place.
         for written in [1, SIZE, CAPACITY]:
             began, old_inode = time.monotonic(), os.stat(path).st_ino
             flip_last_byte("a1", large)
-            wait_for(lambda: bytes_on("a1") >= SIZE + written or os.stat(path).st_ino != old_inode)
+            wait_for(
+                lambda: bytes_on("a1") >= SIZE + written or os.stat(path).st_ino != old_inode,
+                every=0.001,
+                meanwhile=check_capacity,
+            )
             server.kill()
             server.wait()
             assert bytes_on("a1") <= CAPACITY and os.stat(path).st_size == SIZE
             assert os.stat(path).st_ino == old_inode or hash_of(path) == digest
 
             server = start_server(SCRUB_SECONDS="2")
-            wait_for(is_healed)
+            wait_for(is_healed, every=0.001, meanwhile=check_capacity)
             print(f"found, killed and repaired: {time.monotonic() - began:.2f} s", flush=True)
-            assert call("GET", "/disks", olga)["disks"][0]["strays"] == 0
+            assert of_each_disk(olga, "strays")[0] == 0
             assert bytes_on("a1") == SIZE and hash_of(path) == digest
 
-        assert [disk["damage_found"] for disk in call("GET", "/disks", olga)["disks"]] == [3, 0]
-        server.terminate()
-        assert server.wait(30) == 0
+        assert of_each_disk(olga, "damage_found") == [3, 0]
+        stop(server)
     finally:
         server.kill()
 

@@ -8,11 +8,11 @@ import shutil
 import time
 
 from support.server import (
-    bytes_on, call, downloaded_hash, send, start_server, stop, upload, wait_for
+    MIB, bytes_on, call, copy_path, declare, downloaded_hash, log_in_operator, make_directories,
+    of_each_disk, send, sign_up, start_server, stop, upload, wait_for,
 )
 
 LARGE_MIB = int(os.environ.get("LARGE_MIB", 400))
-MIB = 1 << 20
 SIZE = LARGE_MIB * MIB
 DATA = os.environ.get("DATA", "data")
 
@@ -21,51 +21,42 @@ SETTINGS = {"COPIES": "1", "STET_CORES": "1"}
 
 
 def main():
-    for disk in ["a1", "b1"]:
-        os.makedirs(f"disks/{disk}")
-
+    make_directories(["a1", "b1"])
     server = start_server(**SETTINGS)
     try:
-        olga = call("POST", "/login", name="olga", password="olga's password")["token"]
-        ann = call("POST", "/join", name="ann", password="ann's password")["token"]
-
-        def declare(disk):
-            call("POST", "/disks", olga, name=disk, enclosure=disk[0], capacity=SIZE)
-
-        def of_each_disk(field):
-            return [disk[field] for disk in call("GET", "/disks", olga)["disks"]]
-
-        declare("a1")
+        olga = log_in_operator()
+        ann = sign_up("ann")
+        declare(olga, ["a1"], SIZE)
         large, digest = upload(ann, "large", os.urandom(MIB), LARGE_MIB)
         send("POST", "/disks/a1/retire", olga)
-        declare("b1")
+        declare(olga, ["b1"], SIZE)
         wait_for(lambda: bytes_on("b1") > 0)
         stop(server)
         shutil.copytree(DATA, "backup")
 
         server = start_server(**SETTINGS)
-        wait_for(lambda: of_each_disk("used") == [0, SIZE])
-        assert of_each_disk("strays") == [0, 0]
+        wait_for(lambda: of_each_disk(olga, "used") == [0, SIZE])
+        assert of_each_disk(olga, "strays") == [0, 0]
         stop(server)
         shutil.rmtree(DATA)
         shutil.copytree("backup", DATA)
 
         server = start_server(**SETTINGS)
-        wait_for(lambda: of_each_disk("used") == [SIZE, 0])
-        assert of_each_disk("strays") == [0, 1] and bytes_on("b1") == SIZE
+        wait_for(lambda: of_each_disk(olga, "used") == [SIZE, 0])
+        assert of_each_disk(olga, "strays") == [0, 1] and bytes_on("b1") == SIZE
         send("POST", "/scrub", olga)
-        wait_for(lambda: of_each_disk("used") == [0, SIZE])
-        assert of_each_disk("strays") == [0, 0] and downloaded_hash(ann, large) == digest
+        wait_for(lambda: of_each_disk(olga, "used") == [0, SIZE])
+        assert of_each_disk(olga, "strays") == [0, 0] and downloaded_hash(ann, large) == digest
 
         # b1 is away while a scrub takes a stray on a1 in its place, so its old copy has to wait.
         send("POST", "/plan/pause", olga)
         send("POST", "/disks/a1/reinstate", olga)
         send("POST", "/disks/b1/retire", olga)
-        os.link(f"disks/b1/copies-of-b1/{large}", f"disks/a1/copies-of-a1/{large}")
+        os.link(copy_path("b1", large), copy_path("a1", large))
         os.rename("disks/b1", "disks/away")
         os.utime("disks/a1")
         send("POST", "/scrub", olga)
-        wait_for(lambda: of_each_disk("used") == [SIZE, SIZE])
+        wait_for(lambda: of_each_disk(olga, "used") == [SIZE, SIZE])
         stop(server)
         os.rename("disks/away", "disks/b1")
 
@@ -73,7 +64,7 @@ def main():
         began, longest = time.monotonic(), 0
         while bytes_on("b1") > 0:
             asked = time.monotonic()
-            assert of_each_disk("strays") == [0, 0] and asked < began + 300
+            assert of_each_disk(olga, "strays") == [0, 0] and asked < began + 300
             assert call("GET", f"/files/{large}", ann)["protection"] == 1
             longest = max(longest, time.monotonic() - asked)
             time.sleep(0.01)

@@ -7,46 +7,38 @@ import os
 import shutil
 import time
 
-from support.server import bytes_on, call, downloaded_hash, send, start_server, stop, upload, wait_for
+from support.server import (
+    MIB, bytes_on, call, copy_path, declare, downloaded_hash, log_in_operator, make_directories,
+    of_each_disk, send, sign_up, start_server, stop, upload, wait_for,
+)
 
 LARGE_MIB = int(os.environ.get("LARGE_MIB", 50))
-MIB = 1 << 20
 SIZE = LARGE_MIB * MIB
 DATA = os.environ.get("DATA", "data")
 
 
 def identity_of(disk, file_id):
-    stat = os.stat(f"disks/{disk}/copies-of-{disk}/{file_id}")
+    stat = os.stat(copy_path(disk, file_id))
     return stat.st_ino, stat.st_size, stat.st_mtime_ns
 
 
 def main():
-    for disk in ["a1", "b1", "c1", "d1"]:
-        os.makedirs(f"disks/{disk}")
-
+    make_directories(["a1", "b1", "c1", "d1"])
     server = start_server()
     try:
-        olga = call("POST", "/login", name="olga", password="olga's password")["token"]
-        ann = call("POST", "/join", name="ann", password="ann's password")["token"]
-
-        def declare(disks):
-            for disk in disks:
-                call("POST", "/disks", olga, name=disk, enclosure=disk[0], capacity=2 * SIZE)
-
-        def of_each_disk(field):
-            return [disk[field] for disk in call("GET", "/disks", olga)["disks"]]
-
-        declare(["a1", "b1"])
+        olga = log_in_operator()
+        ann = sign_up("ann")
+        declare(olga, ["a1", "b1"], 2 * SIZE)
         large, digest = upload(ann, "large", os.urandom(MIB), LARGE_MIB)
         send("POST", "/plan/pause", olga)
-        declare(["c1", "d1"])
+        declare(olga, ["c1", "d1"], 2 * SIZE)
         stop(server)
         shutil.copytree(DATA, "backup")
 
         server = start_server()
         for path in ["/disks/a1/retire", "/disks/b1/retire", "/plan/resume"]:
             send("POST", path, olga)
-        wait_for(lambda: of_each_disk("used") == [0, 0, SIZE, SIZE])
+        wait_for(lambda: of_each_disk(olga, "used") == [0, 0, SIZE, SIZE])
         strays = [identity_of(disk, large) for disk in ["c1", "d1"]]
 
         # The first scrub isn't killed, and times the rest, which are each killed a bit further on.
@@ -56,7 +48,7 @@ def main():
             shutil.rmtree(DATA)
             shutil.copytree("backup", DATA)
             server = start_server()
-            assert of_each_disk("strays") == [0, 0, 1, 1]
+            assert of_each_disk(olga, "strays") == [0, 0, 1, 1]
 
             began = time.monotonic()
             send("POST", "/scrub", olga)
@@ -70,7 +62,8 @@ def main():
             length = length or time.monotonic() - began
             assert [identity_of(disk, large) for disk in ["c1", "d1"]] == strays
             assert call("GET", f"/files/{large}", ann)["protection"] == 2
-            assert of_each_disk("used")[2:] == [SIZE, SIZE] and of_each_disk("strays") == [0] * 4
+            assert of_each_disk(olga, "used")[2:] == [SIZE, SIZE]
+            assert of_each_disk(olga, "strays") == [0] * 4
             assert bytes_on("c1") == bytes_on("d1") == SIZE
 
         print(f"took both strays: {length:.2f} s", flush=True)

@@ -8,7 +8,10 @@ import resource
 import socket
 import time
 
-from support.server import call, send, start_server, upload, wait_for
+from support.server import (
+    copy_path, declare, log_in_operator, make_directories, of_each_disk, send, sign_up,
+    start_server, upload, wait_for,
+)
 
 OPEN_FILES = 1024
 ADDRESS = ("127.0.0.1", int(os.environ["PORT"]))
@@ -33,10 +36,7 @@ def stall_upload(token, name):
 
 
 def check_under_stalled_uploads(server, olga):
-    members = [
-        call("POST", "/join", name=f"member{i}", password="a long password")["token"]
-        for i in range(24)
-    ]
+    members = [sign_up(f"member{i}") for i in range(24)]
 
     def check(is_short):
         status, body = ask(early, olga, "GET", "/disks")
@@ -77,7 +77,7 @@ def sparing(server, count):
 def check_every_route(server, olga, ann, hello):
     send("POST", "/plan/pause", olga)
     send("POST", "/disks/a1/retire", olga)
-    call("POST", "/disks", olga, name="d1", enclosure="d", capacity=10**9)
+    declare(olga, ["d1"], 10**9)
     requests = [
         (olga, "GET", "/disks"),
         (olga, "POST", "/disks/c1/retire"),
@@ -130,10 +130,10 @@ def check_every_route(server, olga, ann, hello):
         assert json.loads(ask(early, olga, "GET", "/risks")[1])["count"] == 0
 
     send("POST", "/plan/resume", olga)
-    wait_for(lambda: call("GET", "/disks", olga)["disks"][0]["status"] == "retired")
+    wait_for(lambda: of_each_disk(olga, "status")[0] == "retired")
 
     for count in range(4):
-        os.makedirs(f"disks/e{count}")
+        make_directories([f"e{count}"])
         disk = json.dumps({"name": f"e{count}", "enclosure": "e", "capacity": 1})
         with sparing(server, count):
             status, body = ask(early, olga, "POST", "/disks", disk)
@@ -141,23 +141,20 @@ def check_every_route(server, olga, ann, hello):
 
 
 def main():
-    for disk in ["a1", "b1", "c1", "d1"]:
-        os.makedirs(f"disks/{disk}")
-
+    make_directories(["a1", "b1", "c1", "d1"])
     resource.setrlimit(resource.RLIMIT_NOFILE, (OPEN_FILES, OPEN_FILES))
     server = start_server()
     try:
-        olga = call("POST", "/login", name="olga", password="olga's password")["token"]
-        ann = call("POST", "/join", name="ann", password="ann's password")["token"]
-        for disk in ["a1", "b1", "c1"]:
-            call("POST", "/disks", olga, name=disk, enclosure=disk[0], capacity=10**9)
+        olga = log_in_operator()
+        ann = sign_up("ann")
+        declare(olga, ["a1", "b1", "c1"], 10**9)
 
         send("POST", "/disks/c1/retire", olga)
-        open("disks/c1/copies-of-c1/stray", "w").close()
+        open(copy_path("c1", "stray"), "w").close()
         os.utime("disks/c1")
         hello, _ = upload(ann, "hello", b"hello")
         check_under_stalled_uploads(server, olga)
-        wait_for(lambda: call("GET", "/disks", olga)["disks"][0]["used"] == 5)
+        wait_for(lambda: of_each_disk(olga, "used")[0] == 5)
         check_every_route(server, olga, ann, hello)
     finally:
         server.kill()

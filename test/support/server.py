@@ -6,6 +6,13 @@ import os
 import subprocess
 import time
 
+MIB = 1 << 20
+
+
+def make_directories(disks):
+    for disk in disks:
+        os.makedirs(f"disks/{disk}")
+
 
 def start_server(**more_settings):
     settings = dict(
@@ -23,11 +30,13 @@ def stop(server):
     assert server.wait(30) == 0
 
 
-def wait_for(condition):
-    deadline = time.monotonic() + 300
+def wait_for(condition, seconds=300, every=0.002, meanwhile=lambda: None):
+    """`meanwhile` is called each time that the condition doesn't hold yet."""
+    deadline = time.monotonic() + seconds
     while not condition():
+        meanwhile()
         assert time.monotonic() < deadline, open("log").read()[-2000:]
-        time.sleep(0.002)
+        time.sleep(every)
 
 
 def send(method, path, token="", body=None, headers={}):
@@ -44,9 +53,28 @@ def call(method, path, token="", **fields):
     return json.load(send(method, path, token, body, {"content-type": "application/json"}))
 
 
+def log_in_operator():
+    return call("POST", "/login", name="olga", password="olga's password")["token"]
+
+
+def sign_up(name):
+    return call("POST", "/join", name=name, password=f"{name}'s password")["token"]
+
+
+def declare(operator, disks, capacity):
+    """Declares each disk in the enclosure that its name begins with."""
+    for disk in disks:
+        call("POST", "/disks", operator, name=disk, enclosure=disk[0], capacity=capacity)
+
+
+def of_each_disk(operator, field):
+    """One figure of each disk, in the order of their names."""
+    return [disk[field] for disk in call("GET", "/disks", operator)["disks"]]
+
+
 def downloaded_hash(token, file_id):
     response, digest = send("GET", f"/files/{file_id}/content", token), hashlib.sha256()
-    while chunk := response.read(1 << 20):
+    while chunk := response.read(MIB):
         digest.update(chunk)
     return digest.hexdigest()
 
@@ -61,9 +89,17 @@ def upload(token, name, block, times=1):
     return json.load(response)["id"], digest.hexdigest()
 
 
+def copies_folder(disk):
+    return f"disks/{disk}/copies-of-{disk}"
+
+
+def copy_path(disk, name):
+    return f"{copies_folder(disk)}/{name}"
+
+
 def bytes_on(disk):
     total = 0
-    for entry in os.scandir(f"disks/{disk}/copies-of-{disk}"):
+    for entry in os.scandir(copies_folder(disk)):
         try:
             total += entry.stat().st_size
         except FileNotFoundError:
@@ -72,7 +108,7 @@ def bytes_on(disk):
 
 
 def flip_last_byte(disk, file_id):
-    with open(f"disks/{disk}/copies-of-{disk}/{file_id}", "r+b") as copy:
+    with open(copy_path(disk, file_id), "r+b") as copy:
         copy.seek(-1, os.SEEK_END)
         last = copy.read(1)[0]
         copy.seek(-1, os.SEEK_END)
