@@ -1,4 +1,5 @@
-// Clears away the copies that no file counts on, but never one that may be its file's last.
+// Clears away the copies that no file counts on. Most are erased, but one that may be its file's
+// last becomes a stray.
 import error
 import logging
 import tasks
@@ -105,8 +106,9 @@ fn sweep(disk: Str, edit backlog: List<Text>) -> Duration {
   wasted
 }
 
-// Erases those of a file's leftovers that are online and not being read, and returns false if
-// something failed. The rest stay on the record for a later sweep.
+// Takes off the record those of a file's leftovers that are online and not being read, and returns
+// false if something failed. Each is erased, or set aside as a stray if the file may need it. The
+// rest stay on the record for a later sweep.
 //
 // The disks in `earlier` had theirs before this turn. Since then the file's other copies may have
 // gone bad, or the records may have been restored, so such a leftover could be its last copy.

@@ -26,6 +26,15 @@ pub data PlanFile {
 // Why a copy should move. Only a repair, of a damaged one, may go to the disk that it's on.
 pub type Cause = damaged | retiring | shared_enclosure | rebalance
 
+// Which of a file's copies moves first, lowest first. One that's damaged or on a retiring disk goes
+// before one that shares an enclosure, since moving it may also part the two.
+table place_in_line(cause: Cause) -> Int {
+  :damaged          => 1
+  :retiring         => 2
+  :shared_enclosure => 3
+  :rebalance        => 4
+}
+
 // Why it can't.
 pub type Obstacle = no_separate_enclosure | no_room | disk_offline
 
@@ -160,23 +169,27 @@ fn Board.enclosures_beside(self, file: PlanFile, home: Str) -> List<Text> {
   file.homes.filter(other => other != home).map(other => @disk(other).enclosure)
 }
 
-// The copies that have to move. Those that are damaged or on retiring disks come first, since
-// moving one may also part it from another in its enclosure. Of two with the same cause, an offline
-// one comes first, since there may be a disk for only one, and the other still protects its file.
+// The copies that have to move, in order. Of two with the same cause, an offline one comes first,
+// since there may be a disk for only one, and the other still protects its file.
 fn Board.misplaced(self, file: PlanFile) -> List<Text> {
   file.homes
-    .filter(home => @cause_for(file, home) is not :rebalance)
-    .sorted_by(home => (Int(@cause_for(file, home)), @disk(home).is_usable))
+    .filter(home => @need_to_move(file, home) is not none)
+    .sorted_by(home => (place_in_line(@cause_if_moved(file, home)), @disk(home).is_usable))
 }
 
-fn Board.cause_for(self, file: PlanFile, home: Str) -> Cause {
+// Why this copy has to move. It's none if it may stay, though it may still move to rebalance.
+fn Board.need_to_move(self, file: PlanFile, home: Str) -> Cause? {
   if file.damaged.has(home) { return :damaged }
 
   disk = @disk(home)
   if disk.is_retiring { return :retiring }
 
   is_shared = file.homes.any(other => other != home and @disk(other).enclosure == disk.enclosure)
-  if is_shared { :shared_enclosure } else { :rebalance }
+  if is_shared { :shared_enclosure } else { none }
+}
+
+fn Board.cause_if_moved(self, file: PlanFile, home: Str) -> Cause {
+  @need_to_move(file, home) else :rebalance
 }
 
 // The disk that this file likes best among those that could take the copy at `home`.
@@ -199,7 +212,8 @@ fn Board.add_move(edit self, edit file: PlanFile, from: Str, to: Str) {
   proved require @disks.get(to)?.is_retiring == false
   claim is_tracked(old file, file, @moves)
 
-  @moves.push(Move { file_id: file.id, size: file.size, from, to, cause: @cause_for(file, from) })
+  cause = @cause_if_moved(file, from)
+  @moves.push(Move { file_id: file.id, size: file.size, from, to, cause })
   @add_room(from, file.size)
   @add_room(to, -file.size)
   file.homes[file.homes.find(from) else panic("a copy moves from one of its homes")] = to
@@ -227,7 +241,7 @@ fn Board.move_misplaced_of(edit self, edit file: PlanFile, round: Round) {
   if round is :repairs and (file.damaged.is_empty() or file.misses > 0) { return }
   for home in @misplaced(file) {
     if round is :repairs and not file.damaged.has(home) { continue }
-    if @cause_for(file, home) is :rebalance { continue }  // The copy beside it has just left.
+    if @need_to_move(file, home) is none { continue }  // The copy beside it has just left.
     if @best_for(file, home) is some(target) { @add_move(edit file, home, target.name) }
   }
 }
@@ -261,7 +275,7 @@ fn Board.rebalance(edit self, edit file: PlanFile, waiting: Map<Text, Size>) {
   claim is_tracked(old file, file, @moves)
 
   for home in file.homes.sorted_by(home => @score(file, home)) {
-    if @cause_for(file, home) is not :rebalance { continue }
+    if @need_to_move(file, home) is not none { continue }
 
     target = @best_for(file, home) else continue
 
@@ -296,7 +310,7 @@ fn Board.explain(self, file: PlanFile) -> Stuck? {
     :no_room
   }
 
-  Stuck { file_id: file.id, disk: home, cause: @cause_for(file, home), obstacle }
+  Stuck { file_id: file.id, disk: home, cause: @cause_if_moved(file, home), obstacle }
 }
 
 pub data BatchLimits { moves: Size = 100, bytes: Size = 256 << 20 } where moves >= 1

@@ -136,9 +136,10 @@ pub fn State.reserve_upload(
   rooms
 }
 
-// ## Giving it back
+// ## Giving room back
 
-// A place whose bytes are waiting to be erased.
+// A place whose bytes have been given up. They're waiting to be erased, or else to become a stray
+// if they may be their file's last.
 pub data Leftover { disk: Text, place: Place }
 
 spec fn is_outgoing(copies: Copies, file_id: Str, leftover: Leftover) -> Bool {
