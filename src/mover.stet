@@ -23,29 +23,29 @@ fn next_replan() -> MonotonicTime { Clock.monotonic() + replan_interval }
 
 pub fn keep_moving() {
   while not tasks.is_canceled() {
-    (version, marks) = (database.state().orders_version, database.state().marks_version)
-    may_have_more = (not database.state().is_paused and run_plan(version)) catch failure {
+    (orders, wakeups) = (database.state().orders_version, database.state().mover_wakeups)
+    may_have_more = (not database.state().is_paused and run_plan(orders)) catch failure {
       logging.warn("can't follow the plan", [("why", "{failure}")])
       false
     }
 
-    if not may_have_more { wait_for_news(version, marks) }
+    if not may_have_more { wait_for_news(orders, wakeups) }
   }
 }
 
-// Returns once the orders or the marks have changed, or it's time to plan again anyway.
-fn wait_for_news(version: Int, marks: Int) {
+// Returns once there are new orders or a new wakeup, or it's time to plan again anyway.
+fn wait_for_news(orders: Int, wakeups: Int) {
   deadline = next_replan()
 
   // A scrub's progress wakes a watch too.
-  while not has_news(database.state(), version, marks) and not tasks.is_canceled() {
-    news = database.watch(state => has_news(state, version, marks))
+  while not has_news(database.state(), orders, wakeups) and not tasks.is_canceled() {
+    news = database.watch(state => has_news(state, orders, wakeups))
     if not news.key.wait_until(deadline - Clock.monotonic(), () => news.is_due()) { return }
   }
 }
 
-fn has_news(state: State, version: Int, marks: Int) -> Bool {
-  state.orders_version != version or state.marks_version != marks
+fn has_news(state: State, orders: Int, wakeups: Int) -> Bool {
+  state.orders_version != orders or state.mover_wakeups != wakeups
 }
 
 // ## Following a plan
@@ -74,7 +74,7 @@ fn run_plan(orders_version: Int) -> Bool {
 // A plan that's being followed, with what it was made from.
 type Run {
   orders_version: Int,
-  marks_version: Int,
+  mover_wakeups: Int,
   offline: List<Text>,
   moves: List<Move>,
   taken: Size = 0,  // how many of the moves have been handed out in batches
@@ -85,9 +85,9 @@ type Run {
 
 fn Run.new(orders_version: Int) -> Run {
   offline = surveys.offline_disks()
-  marks_version = database.state().marks_version
+  mover_wakeups = database.state().mover_wakeups
   moves = plan_moves()
-  Run { orders_version, marks_version, offline, moves, gives_way_at: next_replan() }
+  Run { orders_version, mover_wakeups, offline, moves, gives_way_at: next_replan() }
 }
 
 fn Run.next_batch(edit self) -> List<Move>? {
@@ -120,11 +120,11 @@ fn Run.attempt(edit self, move: Move) {
   if move.cause is not :rebalance { @gives_way_at = next_replan() }
 }
 
-// Plans again if the marks have changed, so that their repairs go first. That may happen after
-// every batch, so it doesn't start over on the moves that have just failed.
+// Plans again after a wakeup, so that new repairs go first. That may happen after every batch,
+// so it doesn't start over on the moves that have just failed.
 fn Run.take_up_repairs(edit self) {
-  if database.state().marks_version == @marks_version { return }
-  @marks_version = database.state().marks_version
+  if database.state().mover_wakeups == @mover_wakeups { return }
+  @mover_wakeups = database.state().mover_wakeups
   @setbacks.forget_if_stale()
   @follow(plan_moves().filter(move => not @setbacks.would_recur(move)))
 }

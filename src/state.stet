@@ -33,12 +33,13 @@ pub type State {
   pub readonly is_paused: Bool = false,
   // This goes up whenever an operator changes what the mover should do.
   pub readonly orders_version: Int = 0,
-  // This goes up whenever a read marks a copy or clears its mark, or a stray is taken.
-  pub readonly marks_version: Int = 0,
+  // This goes up to wake the mover, and have it plan its repairs again: whenever a read marks a
+  // copy or clears its mark, or a stray is taken.
+  pub readonly mover_wakeups: Int = 0,
   pub readonly scrub: Scrub = Scrub {},
 }
 
-pub State is store.Tables
+pub State is store.Tables { mover_wakeups as "marks_version" }
 
 pub const database = saved_state.Database<State>.new()
 
@@ -54,7 +55,7 @@ pub State is saved_state.Stored {
       uploads: _,
       is_paused: _,
       orders_version: _,
-      marks_version: _,
+      mover_wakeups: _,
       scrub: _,
     } = after
 

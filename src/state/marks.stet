@@ -58,7 +58,7 @@ pub fn State.mark_damaged(edit self, id: Str, disk: Str, size_found: Size?) {
   file.damaged.push(disk)
   @files.put(id, file)
   _ = @disks.update(disk, stored => { stored.damage_found += 1 })
-  @marks_version += 1
+  @mover_wakeups += 1
 }
 
 // Records that a copy has been read through and matched, so its file isn't lost.
@@ -70,5 +70,5 @@ pub fn State.clear_mark(edit self, id: Str, disk: Str) {
   file.damaged.retain(home => home != disk)
   if file.fault == :no_good_copy { file.clear_fault() }
   @files.put(id, file)
-  @marks_version += 1
+  @mover_wakeups += 1
 }

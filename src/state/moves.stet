@@ -141,6 +141,6 @@ pub fn State.take_stray(edit self, move: Move, found: ReadBack) -> Bool {
   @disks.put(move.to, disk)
   @copies.insert((move.file_id, move.to), StoredCopy(move.to, size))
   if not @finish_move(move, found) { panic("the move has just been found to be possible") }
-  @marks_version += 1  // A file that was lost can now be repaired.
+  @mover_wakeups += 1  // A file that was lost can now be repaired.
   true
 }
