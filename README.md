@@ -1,15 +1,39 @@
 # Drain and Rebalance Disks
 
-An HTTP file store that spreads copies across unequal disks in separate enclosures, and moves them
-in small steps when a disk is added or retired. It also finds damaged copies, and repairs them.
+This is an HTTP file store for a small company whose storage has grown into an assortment of
+unequal disks. It keeps each file on two disks that are unlikely to fail together. When you add or
+retire a disk, it moves the copies in small steps while the store stays in use. It also finds
+damaged copies, and repairs them.
+
+## How it works
+*Members* sign up, and upload and download their own files. *Operators* look after the disks.
+
+Each disk is a directory, usually a mount point. An operator declares its capacity and its
+*enclosure*, which names the group of disks that could fail with it, such as a shelf. The store puts
+a file's copies in different enclosures, and gives each disk a share of the files that goes by its
+capacity. The copies are in a folder named `copies-of-NAME` in that directory. A disk is *offline*
+while that folder can't be found. It then takes no copies, but nothing leaves it, so you have to
+retire a dead disk yourself.
+
+The *records* say which files there are and where their copies lie, and are kept apart from the
+disks. A file in a disk's folder that they don't list for that disk is a *stray*. Most strays come
+of restoring older records.
+
+Two jobs run in the background:
+- The *mover* works out a *plan* of the copies that should be on other disks, and moves them a batch
+  at a time. It erases an old copy only once the new one has been read back and matched. A file
+  whose copy has to move, but has nowhere to go, is reported as *stuck*.
+- A *scrub* reads every copy, and *marks* those that are damaged, for the mover to repair.
 
 ## Running it
-Build it with `stet build`. Each disk is a directory in disks/, usually a mount point.
+From the top of this project, build the server, make directories for three disks, and start it:
 
+    stet build
     mkdir -p disks/a1 disks/b1 disks/c1
     OPERATOR_NAME=olga OPERATOR_PASSWORD='a long password' tmp/main
 
-In another terminal, declare two disks, store a file, and then replace one of the disks:
+In another terminal, in the same folder, log in as the operator Olga and sign up as the member Ann.
+Then declare two disks, store a file, and replace one of the disks:
 
     token() { curl -s 127.0.0.1:8080/$1 -d name=$2 -d 'password=a long password' | sed 's/.*"token":"\([^"]*\)".*/\1/'; }
     OLGA=$(token login olga); ANN=$(token join ann)
@@ -24,45 +48,51 @@ In another terminal, declare two disks, store a file, and then replace one of th
     olga /disks --json '{"name": "c1", "enclosure": "shelf-c", "capacity": 2000000}'
     sleep 1; ann /files     # It's now on b1 and c1.
 
-| Setting | Default | |
+The server takes its settings from these environment variables.
+
+| Setting | Default | What it does |
 |-|-|-|
-| `OPERATOR_NAME`, `OPERATOR_PASSWORD` | | Adds an operator at the start, once for each name. A new `OPERATOR_PASSWORD` doesn't change an existing operator's password |
-| `HOST`, `PORT` | 127.0.0.1, 8080 | Where it listens |
-| `DATA` | data | The records of members, files and copies. **Back this up,** and again after files move: the disks can't rebuild it (Restoring a backup, below) |
-| `DISKS` | disks | Has a directory for each disk. If some are links, list their targets in `MORE_DISKS`, with commas between |
-| `COPIES` | 2 | Copies of each new file, from 1 to 8. A change applies only to later uploads |
-| `BATCH_MOVES`, `BATCH_BYTES` | 100, 256 MiB | The most in one batch of moves, or of a scrub's copies. A second's rest follows each |
-| `SCRUB_SECONDS` | 30 days | How long after the last scrub ended or was stopped, or else after the first start, the next starts by itself. 0 means never |
-| `QUOTA_FILES`, `QUOTA_BYTES` | 100,000, 1 TiB | The most that one member may store, counting uploads under way |
+| `OPERATOR_NAME`, `OPERATOR_PASSWORD` | | These add an operator at the start, once for each name. A new password doesn't change an existing operator's. |
+| `HOST`, `PORT` | 127.0.0.1, 8080 | The server listens here. |
+| `DATA` | data | This folder holds the records. **Back it up,** and again after files move, since the disks can't rebuild it (Restoring a backup, below). |
+| `DISKS` | disks | This folder has a directory for each disk. If some are links, list their targets in `MORE_DISKS`, with commas between. |
+| `COPIES` | 2 | Each new file gets this many copies, from 1 to 8. A change applies only to later uploads. |
+| `BATCH_MOVES`, `BATCH_BYTES` | 100, 256 MiB | A batch of moves, or of a scrub's copies, has at most this much. A second's rest follows each. |
+| `SCRUB_SECONDS` | 30 days | A scrub starts by itself this long after the last ended or was stopped, or else after the first start. 0 means never. |
+| `QUOTA_FILES`, `QUOTA_BYTES` | 100,000, 1 TiB | One member may store at most this much, counting uploads under way. |
 
 ## Routes
 Sizes are in bytes, here and in the settings. `POST /join` and `POST /login` take a `name` and a
 `password` and return a bearer `token`, which `POST /logout` ends.
 
-| For members | |
+| For members | What it does |
 |-|-|
-| `POST /files?name=NAME` | Stores the body, of up to 4 GiB. It gets 507 unless every copy has room in an enclosure of its own |
-| `GET /files?from=&limit=` | Lists your files by name. Pass `next` as `from` for the next page |
-| `GET /files/:id` | Its size, `sha256`, `copies` and `protection`. Each copy's `state` is `damaged`, `offline` or `good`, and `protection` is the number of enclosures with a good one |
-| `GET /files/:id/content` | Downloads it, or a range of it. See below |
-| `DELETE /files/:id` | Deletes it |
+| `POST /files?name=NAME` | Stores the body, of up to 4 GiB. It gets 507 unless every copy has room in an enclosure of its own. |
+| `GET /files?from=&limit=` | Lists your files by name, up to 1,000 at a time. Pass `next` as `from` for the next page. |
+| `GET /files/:id` | Shows a file's size, `sha256`, `copies` and `protection`. Each copy's `state` is `damaged`, `offline` or `good`, and `protection` is the number of enclosures with a good one. |
+| `GET /files/:id/content` | Downloads the file, or a range of it. |
+| `DELETE /files/:id` | Deletes the file. |
 
 A whole download begins once a copy has been read through and found to match the file's `sha256`,
 and gets 503 `unreadable` if none does. It tries marked copies last, and a range or a HEAD never
 uses one. **A range that's answered 206 isn't checked,** so check the `sha256` of a file that you
 put together from ranges.
 
-| For operators | |
+| For operators | What it does |
 |-|-|
-| `POST /disks` | Declares a disk by its `name`, `enclosure` and `capacity`. Files then move to it for its share |
-| `GET /disks` | Each disk's `used` bytes, its `strays` and `stray_bytes`, its `damage_found`, and its `status`: `active`, `draining`, or `retired` and safe to unplug |
-| `PATCH /disks/:name` | Corrects its `enclosure` or `capacity` |
-| `POST /disks/:name/retire`, `…/reinstate` | Starts draining it, or takes it back into use |
-| `GET /plan?offset=&limit=` | The `moves` that are left, by batch, those that are `failing`, and the `stuck` files |
-| `POST /plan/pause`, `…/resume` | Stops the mover after its current move, or starts it. Pause first to preview a change's plan |
-| `GET /risks?offset=&limit=` | The `files` whose `protection` is below their number of copies, lowest first and then by id, with their `count`, and the `unreadable_count` of those that have 0 |
-| `POST /scrub`, `POST /scrub/stop` | Starts a scrub unless one is running, or abandons it |
-| `GET /scrub` | The current or latest scrub: `is_running`, `started_at`, `finished_at`, `files_left`, and the copies that it `checked`, found `damaged` and `skipped` |
+| `POST /disks` | Declares a disk by its `name`, `enclosure` and `capacity`. Files then move to it for its share. |
+| `GET /disks` | Shows each disk's `status`, its `used` bytes, its `strays` and `stray_bytes`, and its `damage_found`. |
+| `PATCH /disks/:name` | Corrects a disk's `enclosure` or `capacity`. |
+| `POST /disks/:name/retire`, `…/reinstate` | Starts draining a disk, or takes it back into use. |
+| `GET /plan?offset=&limit=` | Lists the `moves` that are left, by batch, those that are `failing`, and the `stuck` files, up to 10,000 of each at a time. |
+| `POST /plan/pause`, `…/resume` | Stops the mover after its current move, or starts it. Pause first to preview a change's plan. |
+| `GET /risks?offset=&limit=` | Lists the `files` whose `protection` is below their number of copies, lowest first and then by id, up to 10,000 at a time. It gives their `count`, and the `unreadable_count` of those that have 0. |
+| `POST /scrub`, `POST /scrub/stop` | Starts a scrub unless one is running, or abandons one if it is. |
+| `GET /scrub` | Shows the current or latest scrub: `is_running`, `started_at`, `finished_at`, `files_left`, and the copies that it `checked`, found `damaged` and `skipped`. |
+
+A disk's `status` is `active` until you retire it, then `draining`, and at last `retired`, when it's
+safe to unplug. But **don't wipe a `retired` disk that has come back until its old copies have been
+checked,** since one may be its file's last. Wait until it shows `used` 0 and is still `retired`.
 
 A move's `cause` is `damaged`, `retiring`, `shared_enclosure` or `rebalance`.
 A stuck file's `obstacle` is `no_separate_enclosure`, `no_room` or `disk_offline`. A failing move's
@@ -74,7 +104,7 @@ that fill its memory stop the mover.
 
 ## Damage and repairs
 A scrub reads each copy of each file once, and skips those that are offline. It goes on while the
-mover is paused, and after a restart. A scrub, a download or a move *marks* a copy that it finds
+mover is paused, and after a restart. A scrub, a download or a move marks a copy that it finds
 missing, unreadable or not matching on an online disk, and that disk's `damage_found` goes up for
 good. The mark goes when the copy is replaced, or is read through and matches. A failure that the
 server can't tell from a disk's, such as the system's running out of memory, may mark an intact
@@ -82,13 +112,11 @@ copy.
 
 The mover repairs marked copies first, from any intact copy, and obeys the pause. A repair goes to
 the file's best disk with room. If that's the copy's own disk, the new copy is written to `ID.new`,
-read back, and renamed over the old one, and `used` counts both meanwhile. A disk is offline
-while its folder `copies-of-NAME` can't be found. It then takes no copies, but nothing leaves it, so
-retire a dead disk yourself.
+read back, and renamed over the old one, and `used` counts both meanwhile.
 
 When a scrub finds a copy damaged, or skips one that's offline on a retiring disk, it looks on the
-active, online disks for a stray (below) that's named by the file's id. If one is read through and
-has the file's size and `sha256`, it becomes the file's copy where it lies, even while the mover is
+active, online disks for a stray that's named by the file's id. If one is read through and has
+the file's size and `sha256`, it becomes the file's copy where it lies, even while the mover is
 paused, and the old copy is erased. Of several, the file takes the one on its best disk, but none in
 an enclosure with another of its copies. The log names each that's taken. The scrub's counts, and
 `damage_found`, go by the old copies.
@@ -114,11 +142,10 @@ No scrub takes a stray named `ID.new`, which is from a repair that was cut short
 left of a file, stop the server, rename it to `ID` in the same folder, start the server and scrub.
 
 ## Restoring a backup
-Back up and restore DATA with the server stopped. A file in a disk's folder, `copies-of-NAME`, that
-the records don't list for that disk is a *stray*. Strays are counted, and the log names each, at a
-start, when a disk comes back online, and before it's called `retired`. They take up room, and keep
-a retiring disk `draining`. A scrub takes back those that their files need. Remove the rest by hand,
-and restart.
+Back up and restore DATA with the server stopped. The copies that the restored records don't list
+are strays. Strays are counted, and the log names each, at a start, when a disk comes back online,
+and before it's called `retired`. They take up room, and keep a retiring disk `draining`. A scrub
+takes back those that their files need. Remove the rest by hand, and restart.
 
 No record is rebuilt, so a restore still loses whatever happened after the backup:
 - Later uploads are gone from their members' lists, and their copies are strays. `GET /risks`
@@ -144,16 +171,14 @@ No record is rebuilt, so a restore still loses whatever happened after the backu
    would put its disk's `used` over its capacity, so raise that, or scrub again if `used` has
    fallen.
 
-## What's proved, and what's tested
-These limits apply to all of the proofs:
+## What's proved
+`stet prove` checks the claims in the code, for every input. These limits apply to all of them:
 - They take the libraries' word for how they save records, write files, sign members in and let one
   task at a time hold a lock.
-- Most say what can't happen. That an upload, a move or a scrub goes ahead when it should is only
-  tested, and so is getting through crashes, power failures and full disks.
 - They go by the records, which they follow from a new server's first start. Records that are loaded
   aren't checked.
-- Finding which disks are offline, finding and counting strays, and counting downloads are only
-  tested. The proofs go by what was found.
+- They go by what the server found of its disks, strays and downloads, and most say only what can't
+  happen. The next section lists what that leaves to the tests.
 
 **The records.** They show each copy as *being written*, *kept* or *given up*. These are proved of
 every change, and checked again as it's made:
@@ -190,17 +215,6 @@ It follows, and is proved, that a file's copies are on different disks, each rec
   records a stray as being written or given up, which would have it erased after a crash.
 - An upload is acknowledged only after it's been recorded, with as many copies as COPIES asks for.
 
-Only tested:
-- That a hash is of the bytes that were uploaded or read, and that the check of a stored copy, by a
-  download, a scrub or a move, fails if the hash is wrong.
-- That a disk's name and a file's id lead to the right path.
-- Finding which copies have been waiting, and that one that isn't erased becomes a counted stray. So
-  it's only tested that no restart, restore or returning disk erases a file's last intact copy.
-- The quotas, and that room is given back only after an erase, or as a copy becomes a stray.
-- Leaving room for strays in the plan, in a lowered capacity and in a copy that's under way, and for
-  a damaged copy that has grown.
-- Which stray a scrub takes, and that it then stops counting as a stray.
-
 **What operators see.** These are proved:
 - A retiring disk is shown as `retired` exactly when no file counts on it, no copy is on its way to
   it, no download is reading from it, and its folder is missing or has no stray.
@@ -214,15 +228,6 @@ Only tested:
 - A batch of moves is worked out to be as long as its limits allow. Only a single large file goes
   past them.
 
-Only tested:
-- That a file is called stuck only if no disk can take it, and that a planned move fits.
-- That the mover and the report keep to the batches, that repairs go first, and that a file's
-  offline copy moves before its good one.
-- That a server that's short of open files gives true replies or 503.
-- That the mover makes each move or reports its fault, and which moves are shown as `failing`.
-- That `GET /risks` counts, sorts and pages all of the files that were found to be at risk.
-- When a copy is marked or its mark cleared, and a scrub's coverage, counts, limits and schedule.
-
 **What members see.** These are proved:
 - A file's `protection` is exactly how many enclosures have to fail to lose all of its copies that
   are neither marked nor offline. So it counts a copy whose damage hasn't been found yet.
@@ -232,26 +237,49 @@ Only tested:
 - Looking a file up by its id, as showing, downloading and deleting do, gives the same answer or
   refusal whatever files other members have. That says nothing of timing.
 
-Only tested:
-- That a whole download has the bytes that were uploaded: telling which requests are for the whole
-  file, checking the copy before and as it's sent, and stopping if a check fails.
-- That the copy that's sent unchecked is the one that had no mark.
-- The `state` that a copy shows.
-- That nothing else in a reply, such as a list's paging or a quota's refusal, depends on another
-  member's files. Free room is shared, and does (NOTES.md).
-
 **Placement.** It's proved that the disks chosen for an upload have room and are in different
 enclosures, and that too few are chosen only if no other enclosure has a candidate with room.
-Finding the candidates and weighting them are only tested.
 
-test/drain.py runs the built server, and has been run by hand with 100,000 files, one of them of
-4 GiB. test/crowd.py checks that one member's stalled downloads don't lock the others out.
-test/damage.py downloads past a damaged copy, and has been run by hand with 4 GiB. So has a
-restore that left 100,000 strays on each of two disks, which took 2 s to count.
-test/repair.py kills the server in the middle of repairs, and has been run by hand with 4 GiB. So
-has a scrub of 100,000 files that found every copy on one disk missing.
-test/restore.py kills it as a scrub takes back strays, and has been run by hand with 4 GiB. Each
-stray is synced and saved by itself, which took about 4 ms with 200,000 small ones waiting.
-test/rescue.py restores a backup from the middle of a move, and times other requests while an old
-copy is checked. test/probe.py scrubs and repairs beside a mount check. Both have been run by hand
-with 4 GiB. test/shortage.py runs the server out of open files.
+## What's only tested
+`stet test` runs the real server on a simulated network, disk and clock. With `--scripts`, it also
+runs the scripts in test/, which try the built server with large files, kills and too few open
+files. The tests check the following, and no proof does.
+
+**Getting the work done**
+- An upload, a move or a scrub goes ahead when it should, and the store gets through crashes, power
+  failures and full disks.
+- The server finds which disks are offline, finds and counts the strays, and counts the downloads.
+- A server that's short of open files gives true replies or 503.
+
+**The bytes**
+- A disk's name and a file's id lead to the right path.
+- A hash is of the bytes that were uploaded or read, and the check of a stored copy, by a download,
+  a scrub or a move, fails if the hash is wrong.
+- The server finds which old copies have been waiting, and one that isn't erased becomes a counted
+  stray. So it's only tested that no restart, restore or returning disk erases a file's last intact
+  copy.
+- A scrub takes the right stray, which then stops counting as one.
+- A copy is marked, and its mark cleared, when it should be. A scrub covers every copy, counts them
+  rightly, and keeps to its limits and its schedule.
+
+**Room**
+- The quotas are kept, and room is given back only after an erase, or as a copy becomes a stray.
+- Room is left for strays in the plan, in a lowered capacity and in a copy that's under way, and for
+  a damaged copy that has grown.
+- An upload finds the disks that are its candidates, and weights them by capacity.
+
+**What operators see**
+- A file is called stuck only if no disk can take it, and a planned move fits.
+- The mover and the report keep to the batches, repairs go first, and a file's offline copy moves
+  before its good one.
+- The mover makes each move or reports its fault, and the right moves are shown as `failing`.
+- `GET /risks` counts, sorts and pages all of the files that were found to be at risk.
+
+**What members see**
+- A whole download has the bytes that were uploaded. That takes telling which requests are for the
+  whole file, checking the copy before and as it's sent, and stopping if a check fails.
+- The copy that's sent unchecked is the one that had no mark.
+- Each copy shows the right `state`.
+- Nothing in a reply beyond what's proved above, such as a list's paging or a quota's refusal,
+  depends on another member's files. Free room is shared, and does (NOTES.md).
+- One member's stalled downloads don't lock the others out.
