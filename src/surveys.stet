@@ -7,7 +7,8 @@ import ./strays
 import ./volumes
 
 // Which disks are usable. Only `of` makes one, so no room can be handed out without a look.
-pub type Survey { unrecorded_by_disk: Map<Text, Size> }
+// Code asks its methods, and claims read its field, so that they don't share a slip in those.
+pub type Survey { pub readonly unrecorded_by_disk: Map<Text, Size> }
 
 pub fn Survey.is_usable(self, disk: Str) -> Bool { @unrecorded_by_disk.has(disk) }
 

@@ -67,7 +67,7 @@ pub fn State.reserve(
   claim (result is not none)
     == ((old @disks).row(disk_name) is some(disk)
       and not disk.is_retiring
-      and survey.unrecorded_on(disk_name) is some(unrecorded)
+      and survey.unrecorded_by_disk.get(disk_name) is some(unrecorded)
       and disk.used + unrecorded + size <= disk.capacity
       and (old @copies).row((file_id, disk_name)) is none)
   claim if result is some(room) {
@@ -87,7 +87,7 @@ fn State.reserve_spare(edit self, file_id: Str, disk_name: Str, survey: Survey) 
       and room.place is :spare
       and @has_reserved(room)
       and (old @disks).row(disk_name) is some(disk)
-      and survey.unrecorded_on(disk_name) is some(unrecorded)
+      and survey.unrecorded_by_disk.get(disk_name) is some(unrecorded)
       and disk.used + unrecorded + room.size <= disk.capacity
   }
 
